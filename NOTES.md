@@ -1,0 +1,15 @@
+# Notes
+
+## Open questions
+- **Is a temporary area memory, even where no usable entry lies under it?** It's taken to be, as ACPI's reclaimable areas are, so its pages are freed by `reclaim`.
+- **What about a byte that no entry mentions?** It may be a hole or a device, so it's reserved.
+- **What if the kernel reserves bytes that are in use?** If they're in one of its blocks, it's refused. If the allocator's own records are there, those move away, but what the bytes held earlier is gone. So an area whose contents matter belongs in the map.
+
+## Rules that must always hold
+1. Where map entries conflict, the more restrictive one wins: reserved, then temporary, then usable.
+2. Reserved bytes are never written, and temporary bytes aren't written until they're reclaimed.
+3. A growing table never lands on an area that's being reserved, or on a block that's being carved.
+4. No byte has two owners: a block keeps what I put in it for as long as it's mine.
+5. When the table moves, the new copy is protected and the old one is free again.
+6. Every wholly free page is handed over exactly once, and no other page ever is.
+7. After reclaiming, the allocator holds nothing in the region but one byte for each page.

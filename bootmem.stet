@@ -1,0 +1,3 @@
+// Memory for a kernel that has no heap yet.
+
+pub module
