@@ -87,6 +87,25 @@ pub fn Request.fit(self, gap: Area) -> Area? {
   if room.start <= start <= room.end - @size { Area.at(start, @size) } else { none }
 }
 
+// Does the same as `fit`, but with a place that shares no byte with `avoid`.
+pub fn Request.fit_around(self, gap: Area, avoid: Area) -> Area? {
+  claim if result is some(place) {
+    place.size() == @size and @can_start_at(place.start, gap) and not place.overlaps(avoid)
+  }
+
+  claim every start: Address {
+    if @can_start_at(start, gap) and not Area.at(start, @size).overlaps(avoid) {
+      result is some(place)
+        and if @side is :bottom { place.start <= start } else { place.start >= start }
+    }
+  }
+
+  if not gap.overlaps(avoid) { return @fit(gap) }
+  below = @fit(gap.intersection(Area { start: 0, end: avoid.start }))
+  above = @fit(gap.intersection(Area { start: avoid.end, end: address_limit }))
+  if @side is :bottom { below else above } else { above else below }
+}
+
 spec fn Request.can_start_at(self, start: Int, gap: Area) -> Bool {
   start % @align == 0
     and gap.start <= start

@@ -28,3 +28,11 @@ test "a gap that's large enough may still have no aligned place" {
   expect request.fit(area(1, 25)) is none
   expect request.fit(area(1, 26)) == area(16, 26)
 }
+
+test "a block goes around an area that it has to avoid" {
+  low = Request { size: 10, align: 1, side: :bottom }
+  high = Request { ..low, side: :top }
+  expect low.fit_around(area(0, 100), area(9, 20)) == area(20, 30)
+  expect high.fit_around(area(0, 100), area(80, 91)) == area(70, 80)
+  expect high.fit_around(area(0, 100), area(9, 91)) is none
+}

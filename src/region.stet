@@ -1,0 +1,18 @@
+// The simulated memory: a list of bytes, and the physical address of the first.
+import ./area { Address, Area, address_limit }
+
+pub type Region { base: Address, bytes: List<u8> } where base + bytes.size <= address_limit
+
+pub fn Region.new(take bytes: List<u8>, base: Address) -> Region {
+  require base + bytes.size <= address_limit
+
+  Region { base, bytes }
+}
+
+pub fn Region.area(self) -> Area { Area.at(@base, @bytes.size) }
+
+pub fn Region.slice(self, area: Area) -> edit [u8] {
+  require @area().contains(area)
+
+  @bytes[area.start - @base..area.end - @base]
+}
