@@ -16,3 +16,7 @@ pub fn Region.slice(self, area: Area) -> edit [u8] {
 
   @bytes[area.start - @base..area.end - @base]
 }
+
+pub fn Region.copy_bytes(edit self, from: Area, to: Address) {
+  @bytes.copy_items(from.start - @base, to - @base, from.size())
+}

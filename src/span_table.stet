@@ -2,9 +2,11 @@
 //
 // Each row holds the address at which a span starts and the span's usage, and the next row says
 // where it ends. So no byte can be left out or listed twice. The rows are in order of address, and
-// neighbors never have the same usage.
+// neighbors never have the same usage. Once it outgrows its built-in rows, the table lives in the
+// region, and has a row for itself.
 import ./area { Address, Area, Request, nowhere }
 import ./firmware { Spans }
+import ./problem { Problem }
 import ./region { Region }
 import ./span { Span, Usage }
 
@@ -14,20 +16,61 @@ const usage_bits = 3
 // The first rows are in the record itself, so a simple map costs no write to the region.
 const built_in_rows = 32
 
+// Painting an area adds a row at its start and one at its end, at most.
+pub const rows_per_paint = 2
+
+// A new home has room to record itself, and then for the largest change, which paints two areas.
+const spare_rows = 3 * rows_per_paint
+
 pub type SpanTable {
   built_in: [u8; built_in_rows * row_size] = [0; built_in_rows * row_size],
+  pub readonly home: Area? = none,  // Where the rows are, if they're in the region.
   pub readonly count: Size = 0,
 }
 
-pub fn SpanTable.new(edit region: Region, spans: Spans) -> SpanTable {
+// Nothing is written until the whole map has been read, since any entry may rule a place out.
+pub fn SpanTable.new(edit region: Region, spans: Spans) -> SpanTable fails Problem {
+  var count = 0
+  for _ in spans { count += 1 }
+
   var table = SpanTable {}
+  if count > built_in_rows {
+    table.home = choose_home(count, request => last_fit(spans, request))
+  }
+
   for span in spans {
     var splice = Splice { from: table.count, to: table.count }
     splice.add_row(span.area.start, span.usage)
     table.apply(edit region, splice)
   }
 
+  if table.home is some(home) {
+    table.paint(edit region, Span { area: home, usage: :span_table })
+  }
+
   table
+}
+
+fn last_fit(spans: Spans, request: Request) -> Area? {
+  var last: Area? = none
+  for span in spans {
+    if span.usage is :free { last = request.fit(span.area) else last }
+  }
+
+  last
+}
+
+// Finds a place for a table that has `count` rows now. It asks for twice what's needed, so that
+// moves are rare, and settles for less if memory is short.
+fn choose_home(count: Size, find: fn(Request) -> Area?) -> Area fails Problem {
+  needed = count + spare_rows
+  var extra = needed
+  loop {
+    request = Request { size: (needed + extra) * row_size, align: row_size, side: :top }
+    if find(request) is some(home) { return home }
+    if extra == 0 { fail :no_room_for_table }
+    extra /= 2
+  }
 }
 
 pub fn SpanTable.span(self, region: Region, row: Size) -> Span {
@@ -50,7 +93,38 @@ pub fn SpanTable.find_room(self, region: Region, request: Request, avoid: Area =
   none
 }
 
-// Gives an area a new usage, whatever it had before. The table has to have room for the rows.
+// Gives an area a new usage, whatever it had before, and first moves the table if it has to.
+pub fn SpanTable.mark(edit self, edit region: Region, span: Span) fails Problem {
+  @make_room(edit region, @plan(region, span).added_rows(), avoid: span.area)
+  @paint(edit region, span)
+}
+
+// Sees to it that the table can take `new_rows` more rows, and lies outside `avoid`. That's the
+// area that the caller is about to paint, which the table itself may still list as free.
+pub fn SpanTable.make_room(edit self, edit region: Region, new_rows: Int, avoid: Area)
+    fails Problem {
+  require new_rows <= spare_rows - rows_per_paint
+
+  is_in_the_way = @home is some(home) and home.overlaps(avoid)
+  if @count + new_rows <= @rows(region).size / row_size and not is_in_the_way { return }
+  @move_to(edit region, choose_home(@count, request => @find_room(region, request, avoid)))
+}
+
+// The rows are copied before either home is painted, because only the new one has room for that.
+fn SpanTable.move_to(edit self, edit region: Region, new_home: Area) {
+  old_home = replace(edit @home, new_home)
+  size = @count * row_size
+  if old_home is some(home) {
+    region.copy_bytes(Area.at(home.start, size), to: new_home.start)
+  } else {
+    region.slice(new_home)[..size].copy_from(@built_in[..size])
+  }
+
+  @paint(edit region, Span { area: new_home, usage: :span_table })
+  if old_home is some(home) { @paint(edit region, Span { area: home, usage: :free }) }
+}
+
+// Does what `mark` does, for a caller that has already made room.
 pub fn SpanTable.paint(edit self, edit region: Region, span: Span) {
   @apply(edit region, @plan(region, span))
 }
@@ -80,8 +154,8 @@ fn SpanTable.plan(self, region: Region, span: Span) -> Splice {
   splice
 }
 
-fn SpanTable.apply(edit self, edit _region: Region, splice: Splice) {
-  edit rows = @built_in[..]
+fn SpanTable.apply(edit self, edit region: Region, splice: Splice) {
+  edit rows = if @home is some(home) { region.slice(home) } else { @built_in[..] }
   rows.copy_items(
     splice.to * row_size,
     (splice.from + splice.count) * row_size,
@@ -95,7 +169,9 @@ fn SpanTable.apply(edit self, edit _region: Region, splice: Splice) {
   @count += splice.added_rows()
 }
 
-fn SpanTable.rows(self, _region: Region) -> [u8] { @built_in[..] }
+fn SpanTable.rows(self, region: Region) -> [u8] {
+  if @home is some(home) { region.slice(home) } else { @built_in[..] }
+}
 
 fn start_of(rows: [u8], row: Int) -> Address { Int(rows.load_le64(row * row_size) >> usage_bits) }
 

@@ -49,3 +49,65 @@ test "a search takes the first gap that fits, from either side" {
   expect table.find_room(region, Request { ..low, size: 21 }) is none
   expect table.find_room(region, low, avoid: area(45, 50)) == area(50, 56)
 }
+
+// Reserves single bytes at the bottom, until one more would move the table.
+fn fill_up(edit table: SpanTable, edit region: Region) {
+  while table.count + rows_per_paint <= table.rows(region).size / row_size {
+    table.paint(edit region, Span { area: area(table.count, table.count + 1), usage: :reserved })
+  }
+}
+
+fn expect_only_home_is_listed(table: SpanTable, region: Region) {
+  home = table.home else panic("the table has moved")
+  for offset, usage in usages(table, region) {
+    expect (usage is :span_table) == home.has(base + offset)
+  }
+}
+
+test "a full table moves into the region, and each move frees the home before" {
+  var (table, region) = all_free(20_000)
+  for _ in 0..4 {
+    fill_up(edit table, edit region)
+    before = usages(table, region)
+    old_home = table.home
+    table.make_room(edit region, rows_per_paint, avoid: nowhere)
+    expect table.home != old_home
+    expect_only_home_is_listed(table, region)
+    expect usages(table, region)[..1000] == before[..1000]
+  }
+}
+
+test "a growing table stays off the area that's being reserved" {
+  var (table, region) = all_free(4000)
+  fill_up(edit table, edit region)
+  wanted = area(each(3000, 3500, 3990), 3999)  // The table would have gone to the top.
+  table.mark(edit region, Span { area: wanted, usage: :reserved })
+  expect region.slice(wanted).all(byte => byte == 0)
+  expect_only_home_is_listed(table, region)
+}
+
+test "a table settles for less than double, and changes nothing if even that won't fit" {
+  var (table, region) = all_free(4000)
+  fill_up(edit table, edit region)
+  before = usages(table, region)
+  needed = (table.count + spare_rows) * row_size
+
+  too_much = Span { area: area(100, 4000 - needed + 1), usage: :reserved }
+  expect table.mark(edit region, too_much) fails :no_room_for_table
+  expect usages(table, region) == before and table.home is none
+
+  table.mark(edit region, Span { area: area(100, 4000 - needed), usage: :reserved })
+  expect table.home == area(4000 - needed, 4000)
+}
+
+test "a long map's first home avoids an area that only its last entry reserves" {
+  var region = Region.new(List.filled(4000, u8(0)), base)
+  var map = List.filled_by(40, i => Entry { start: u64(base + 2 * i), size: 1, kind: :temporary })
+  map.insert(0, Entry { start: base, size: 4000, kind: :usable })
+  map.push(Entry { start: base + 3000, size: 1000, kind: :reserved })
+
+  table = SpanTable.new(edit region, firmware.resolve(map, region.area()))
+  expect table.home?.end == base + 3000
+  expect region.slice(area(3000, 4000)).all(byte => byte == 0)
+  expect_only_home_is_listed(table, region)
+}
