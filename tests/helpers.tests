@@ -1,0 +1,25 @@
+import bootmem { Area, BootAllocator, Entry, Kind, Span }
+
+// Every byte starts as this, so that a stray write shows.
+pub const untouched: u8 = 0xa5
+
+pub fn area(start: Int, end: Int) -> Area { Area { start, end } }
+
+pub fn entry(start: Int, end: Int, kind: Kind) -> Entry {
+  Entry { start: u64(start), size: u64(end - start), kind }
+}
+
+// Starts on a region at address 0 that's usable, except where the entries say otherwise.
+pub fn start(size: Size, entries: [Entry] = []) -> BootAllocator {
+  var map: List<Entry> = [entry(0, size, :usable)]
+  map.extend(entries)
+  BootAllocator.new(List.filled(size, untouched), 0, edit map)
+}
+
+pub fn spans(boot: BootAllocator) -> List<Span> {
+  var all = List<Span>()
+  boot.each_span(span => all.push(span))
+  all
+}
+
+pub fn is_untouched(bytes: [u8]) -> Bool { bytes.all(byte => byte == untouched) }
