@@ -72,6 +72,18 @@ pub fn BootAllocator.allocate(
   Block { area: place, lifetime }
 }
 
+// Keeps an area from ever being written or given out again. It's refused if any of it is in a
+// block, since the block's owner could still write there. If the allocator's own records are in the
+// way, they move. As in the map, what lies outside the region is ignored.
+pub fn BootAllocator.reserve(edit self, area: Area) fails Problem {
+  claim never allocates
+
+  wanted = area.intersection(@region.area())
+  if wanted.is_empty() { return }
+  if @table.any_in(@region, wanted, usage => usage is :permanent | :startup) { fail :in_use }
+  @table.mark(edit @region, Span { area: wanted, usage: :reserved })
+}
+
 // Returns a block's bytes, to read or to change. The block has to come from this allocator.
 pub fn BootAllocator.bytes(self, block: Block) -> edit [u8] { @region.slice(block.area) }
 

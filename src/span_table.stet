@@ -81,6 +81,20 @@ pub fn SpanTable.span(self, region: Region, row: Size) -> Span {
   Span { area: Area { start: start_of(rows, row), end }, usage: usage_of(rows, row) }
 }
 
+// Whether any byte of an area has a usage that passes the test.
+pub fn SpanTable.any_in(self, region: Region, area: Area, passes: fn(Usage) -> Bool) -> Bool {
+  require region.area().contains(area), not area.is_empty()
+
+  rows = @rows(region)
+  first = @count.partition_point(row => start_of(rows, row) <= area.start) - 1
+  for row in first..@count {
+    if start_of(rows, row) >= area.end { break }
+    if passes(usage_of(rows, row)) { return true }
+  }
+
+  false
+}
+
 // Returns the free place that's nearest to the request's side and shares no byte with `avoid`.
 pub fn SpanTable.find_room(self, region: Region, request: Request, avoid: Area = nowhere) -> Area? {
   rows = @rows(region)
