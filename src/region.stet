@@ -20,3 +20,11 @@ pub fn Region.slice(self, area: Area) -> edit [u8] {
 pub fn Region.copy_bytes(edit self, from: Area, to: Address) {
   @bytes.copy_items(from.start - @base, to - @base, from.size())
 }
+
+pub fn Region.byte(self, at: Int) -> edit u8 { @bytes[at - @base] }
+
+pub fn Region.load_address(self, at: Int) -> Address { Int(@bytes.load_le64(at - @base)) }
+
+pub fn Region.store_address(edit self, at: Int, address: Address) {
+  @bytes.store_le64(at - @base, u64(address))
+}

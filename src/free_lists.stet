@@ -1,0 +1,147 @@
+// A buddy allocator whose lists are threaded through the free pages themselves.
+//
+// A run of order n is 2^n pages, at an address that's a multiple of its size. Each order has a
+// doubly linked list of its free runs, with the links at the start of each run. A directory has one
+// byte for each page, which says whether a run starts there. It can't be in the pages, since what
+// the kernel writes to one that it has taken could look like anything.
+import ./area { Address, Alignment, Area, address_limit }
+import ./region { Region }
+
+// A free page has to hold two links.
+pub type PageSize = Alignment where it >= 16
+
+// With the smallest pages, a run of this order is the whole address space.
+const max_order = 52
+
+pub type Order = Int where 0 <= it <= max_order
+
+// Where a free run keeps its links, and the link that ends a list.
+const next_link = 0
+const previous_link = 8
+const no_run = address_limit
+
+// A directory's byte is 0, or one of these plus the order of the run that starts at its page.
+const free_tag = 0x40
+const taken_tag = 0x80
+
+pub type FreeLists {
+  pub readonly page_size: PageSize,
+  pub readonly free_pages: Size = 0,
+  directory: Address,
+  heads: [Address; max_order + 1] = [no_run; max_order + 1],
+  filled_orders: u64 = 0,  // Bit n is set if there's a free run of order n.
+}
+
+// The directory has a byte for each page that the region touches.
+pub fn directory_size(region: Region, page_size: PageSize) -> Size {
+  region.area().end.ceil_div(page_size) - region.area().start / page_size
+}
+
+pub fn FreeLists.new(edit region: Region, directory: Area, page_size: PageSize) -> FreeLists {
+  require directory.size() == directory_size(region, page_size)
+
+  region.slice(directory).fill(0)
+  FreeLists { page_size, directory: directory.start }
+}
+
+// Adds the whole pages of an area. None of them may have been added before.
+pub fn FreeLists.add(edit self, edit region: Region, area: Area) {
+  pages = area.whole_pages(@page_size) else return
+  var at = pages.start
+  while at < pages.end {
+    size = largest_run(at, pages.end)
+    @release(edit region, at, size.trailing_zeros() - @page_bits())
+    at += size
+  }
+}
+
+// Returns the size of the largest aligned run that starts at `start` and doesn't pass `end`.
+fn largest_run(start: Address, end: Address) -> Size {
+  require start < end
+
+  1 << min(start.trailing_zeros(), (end - start).bit_width() - 1)
+}
+
+// Takes a run, by splitting the smallest free one that's large enough.
+pub fn FreeLists.take_run(edit self, edit region: Region, order: Order) -> Area? {
+  large_enough = @filled_orders >> order
+  if large_enough == 0 { return none }
+
+  found = order + large_enough.trailing_zeros()
+  run = @heads[found]
+  @unlink(edit region, run, found)
+  for half in reverse order..found { @link(edit region, run + @run_size(half), half) }
+
+  region.byte(@tag_address(region, run)) = u8(taken_tag + order)
+  @free_pages -= 1 << order
+  Area.at(run, @run_size(order))
+}
+
+// Returns the run that was taken at exactly this address, unless it has been put back.
+pub fn FreeLists.taken_run(self, region: Region, address: Address) -> Area? {
+  Area.at(address, @run_size(try @taken_order(region, address)))
+}
+
+// Returns false, and changes nothing, if no taken run starts at the address.
+pub fn FreeLists.put_back(edit self, edit region: Region, address: Address) -> Bool {
+  order = @taken_order(region, address) else return false
+  region.byte(@tag_address(region, address)) = 0
+  @release(edit region, address, order)
+  true
+}
+
+fn FreeLists.taken_order(self, region: Region, address: Address) -> Order? {
+  if not region.area().has(address) or (address & (@page_size - 1)) != 0 { return none }
+  tag = Int(region.byte(@tag_address(region, address)))
+  if tag >= taken_tag { tag - taken_tag } else { none }
+}
+
+// Frees a run, and joins it to its buddy for as long as that's free and whole.
+fn FreeLists.release(edit self, edit region: Region, start: Address, first_order: Order) {
+  @free_pages += 1 << first_order
+  var run = start, order = first_order
+  loop {
+    decreases max_order - order
+
+    buddy = run ^ @run_size(order)
+    if not region.area().has(buddy) { break }
+    if region.byte(@tag_address(region, buddy)) != free_tag + order { break }
+    @unlink(edit region, buddy, order)
+    run = min(run, buddy)
+    order += 1
+  }
+
+  @link(edit region, run, order)
+}
+
+fn FreeLists.link(edit self, edit region: Region, run: Address, order: Order) {
+  next = replace(edit @heads[order], run)
+  region.store_address(run + next_link, next)
+  region.store_address(run + previous_link, no_run)
+  if next != no_run { region.store_address(next + previous_link, run) }
+
+  region.byte(@tag_address(region, run)) = u8(free_tag + order)
+  @filled_orders |= u64(1) << order
+}
+
+fn FreeLists.unlink(edit self, edit region: Region, run: Address, order: Order) {
+  next = region.load_address(run + next_link)
+  previous = region.load_address(run + previous_link)
+  if next != no_run { region.store_address(next + previous_link, previous) }
+  if previous == no_run {
+    @heads[order] = next
+  } else {
+    region.store_address(previous + next_link, next)
+  }
+
+  region.byte(@tag_address(region, run)) = 0
+  if @heads[order] == no_run { @filled_orders &= ~(u64(1) << order) }
+}
+
+fn FreeLists.tag_address(self, region: Region, page: Address) -> Int {
+  @directory + (page >> @page_bits()) - (region.area().start >> @page_bits())
+}
+
+fn FreeLists.page_bits(self) -> Int { @page_size.trailing_zeros() }
+
+fn FreeLists.run_size(self, order: Order) -> Size { @page_size << order }

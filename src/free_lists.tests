@@ -1,0 +1,97 @@
+const page = 16
+
+fn pages(first: Int, end: Int) -> Area { Area { start: first * page, end: end * page } }
+
+// Makes empty lists for pages 3 to 39, with the directory in the first three.
+fn empty_lists() -> (FreeLists, Region) {
+  var region = Region.new(List.filled(37 * page, u8(0xff)), 3 * page)
+  lists = FreeLists.new(edit region, Area.at(3 * page, 37), page)
+  (lists, region)
+}
+
+// Follows every list, checks its links, and returns the runs in order of address.
+fn free_runs(lists: FreeLists, region: Region) -> List<Area> {
+  var runs = List<Area>()
+  for order, head in lists.heads {
+    expect (head != no_run) == (((lists.filled_orders >> order) & 1) == 1)
+    var previous = no_run, run = head
+    while run != no_run {
+      expect region.load_address(run + previous_link) == previous
+      runs.push(Area.at(run, page << order))
+      (previous, run) = (run, region.load_address(run + next_link))
+    }
+  }
+
+  expect runs.sum(run => run.size()) == lists.free_pages * page
+  runs.sorted_by(run => run.start)
+}
+
+const all_runs: List<Area> = [pages(6, 8), pages(8, 16), pages(16, 32), pages(32, 40)]
+
+test "an area's whole pages become the largest aligned runs" {
+  var (lists, region) = empty_lists()
+  lists.add(edit region, Area { start: 6 * page - 1, end: 39 * page + 15 })
+  expect free_runs(lists, region)
+    == [pages(6, 8), pages(8, 16), pages(16, 32), pages(32, 36), pages(36, 38), pages(38, 39)]
+}
+
+test "areas that are added one after another join up" {
+  var (lists, region) = empty_lists()
+  cut = each(6..=40)
+  lists.add(edit region, pages(cut, 40))
+  lists.add(edit region, pages(6, cut))
+  expect free_runs(lists, region) == all_runs
+}
+
+test "a run is split only if none of the right size is free" {
+  var (lists, region) = empty_lists()
+  lists.add(edit region, pages(15, 32))
+  expect lists.take_run(edit region, 0) == pages(15, 16)
+  expect lists.take_run(edit region, 1) == pages(16, 18)
+  expect free_runs(lists, region) == [pages(18, 20), pages(20, 24), pages(24, 32)]
+  expect lists.take_run(edit region, each(4, max_order)) is none
+}
+
+test "only the start of a taken run can be put back, and only once" {
+  var (lists, region) = empty_lists()
+  lists.add(edit region, pages(8, 16))
+  expect lists.take_run(edit region, 1) == pages(8, 10)
+  for address in 0..50 * page {
+    if address != 8 * page { expect not lists.put_back(edit region, address) }
+  }
+
+  expect lists.put_back(edit region, 8 * page)
+  expect not lists.put_back(edit region, 8 * page)
+}
+
+type SmallOrder = Int where 0 <= it <= 3
+type Step = take_run(SmallOrder) | put_back(u8)
+
+test "taken runs never overlap, and all join up again" (steps: List<Step>) {
+  var (lists, region) = empty_lists()
+  var taken = List<Area>()
+  lists.add(edit region, pages(6, 40))
+  for step in steps {
+    match step {
+      :take_run(order) => if lists.take_run(edit region, order) is some(run) {
+        expect run.size() == page << order and run.start % run.size() == 0
+        expect pages(6, 40).contains(run) and not taken.any(other => other.overlaps(run))
+        region.slice(run).fill(free_tag)
+        taken.push(run)
+      }
+      :put_back(pick) => if not taken.is_empty() {
+        expect lists.put_back(edit region, taken.swap_remove(Int(pick) % taken.size).start)
+      }
+    }
+
+    free = free_runs(lists, region)
+    expect (free + taken).sum(run => run.size()) == 34 * page
+  }
+
+  for run in taken {
+    expect region.slice(run).all(byte => byte == free_tag)
+    expect lists.put_back(edit region, run.start)
+  }
+
+  expect free_runs(lists, region) == all_runs
+}
