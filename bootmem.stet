@@ -1,11 +1,13 @@
 // Memory for a kernel that has no heap yet.
 //
-// A BootAllocator reads the firmware's map and carves early blocks.
+// A BootAllocator reads the firmware's map and carves early blocks. `hand_over` then turns it into
+// a PageAllocator.
 
 pub module
 
-import ./src/area { Request, anywhere }
+import ./src/area { Request, anywhere, nowhere }
 import ./src/firmware
+import ./src/free_lists { FreeLists }
 import ./src/problem
 import ./src/region { Region }
 import ./src/span
@@ -17,6 +19,8 @@ pub type Area = area.Area
 pub type BlockSize = area.BlockSize
 pub type Entry = firmware.Entry
 pub type Kind = firmware.Kind
+pub type Order = free_lists.Order
+pub type PageSize = free_lists.PageSize
 pub type Problem = problem.Problem
 pub type Span = span.Span
 pub type Usage = span.Usage
@@ -37,22 +41,54 @@ table Lifetime.side(self) -> area.Side {
 }
 
 // Memory that an allocator has given out. Only an allocator can make one.
-pub type Block { pub readonly area: Area, lifetime: Lifetime }
+pub type Block { pub readonly area: Area, origin: Origin }
 
-pub unique type BootAllocator { region: Region, table: SpanTable }
+type Origin = carved(Lifetime) | free_lists
+
+pub unique type BootAllocator {
+  region: Region,
+  table: SpanTable,
+  page_size: PageSize,
+  // This is set aside from the start, so that the handover can't fail. It isn't written until then.
+  directory: Area = nowhere,
+}
 
 // Takes charge of `memory`, whose first byte has the physical address `base`. The map's entries may
 // overlap and come in any order, and are sorted in place. From here on any usable byte may be
 // written, so whatever has to survive, such as the kernel's own image, belongs in the map.
-pub fn BootAllocator.new(take memory: List<u8>, base: Address, edit map: [Entry]) -> BootAllocator
-    fails Problem {
+pub fn BootAllocator.new(
+  take memory: List<u8>,
+  base: Address,
+  edit map: [Entry],
+  page_size: PageSize = 4096,
+) -> BootAllocator fails Problem {
   require base + memory.size <= area.address_limit
   claim never allocates
 
+  if memory.is_empty() { fail :no_room_for_table }
   var region = Region.new(memory, base)
   firmware.sort(edit map)
   table = SpanTable.new(edit region, firmware.resolve(map, region.area()))
-  BootAllocator { region, table }
+  var boot = BootAllocator { region, table, page_size }
+  boot.place_directory(avoid: nowhere)
+  boot
+}
+
+// Finds the directory a place outside `avoid`, and leaves the table with room to paint that area.
+fn BootAllocator.place_directory(edit self, avoid: Area) fails Problem {
+  @table.make_room(edit @region, 2 * span_table.rows_per_paint, avoid)
+
+  // It holds nothing yet, so its new place may overlap its old one.
+  @paint_directory(:free)
+  size = free_lists.directory_size(@region, @page_size)
+  place = @table.find_room(@region, Request { size, align: 1, side: :bottom }, avoid)
+  @directory = place else @directory
+  @paint_directory(:directory)
+  if place is none { fail :no_room_for_table }
+}
+
+fn BootAllocator.paint_directory(edit self, usage: Usage) {
+  if not @directory.is_empty() { @table.paint(edit @region, Span { area: @directory, usage }) }
 }
 
 // Carves a block, at the lowest address that fits if it's permanent, and otherwise at the highest.
@@ -69,7 +105,7 @@ pub fn BootAllocator.allocate(
   request = Request { size, align, side: lifetime.side(), bounds: within }
   place = @table.find_room(@region, request) else fail :out_of_memory
   @table.mark(edit @region, Span { area: place, usage: lifetime.usage() })
-  Block { area: place, lifetime }
+  Block { area: place, origin: :carved(lifetime) }
 }
 
 // Keeps an area from ever being written or given out again. It's refused if any of it is in a
@@ -81,6 +117,7 @@ pub fn BootAllocator.reserve(edit self, area: Area) fails Problem {
   wanted = area.intersection(@region.area())
   if wanted.is_empty() { return }
   if @table.any_in(@region, wanted, usage => usage is :permanent | :startup) { fail :in_use }
+  if @directory.overlaps(wanted) { @place_directory(avoid: wanted) }
   @table.mark(edit @region, Span { area: wanted, usage: :reserved })
 }
 
@@ -94,3 +131,62 @@ pub fn BootAllocator.peek(self, area: Area) -> [u8] { @region.slice(area) }
 pub fn BootAllocator.each_span(self, visit: fn(Span)) {
   for row in 0..@table.count { visit(@table.span(@region, row)) }
 }
+
+// Gives every page that's wholly free to a page allocator, which takes this one's place.
+pub fn BootAllocator.hand_over(take self) -> PageAllocator {
+  claim never allocates
+
+  var region = take @region
+  var lists = FreeLists.new(edit region, @directory, @page_size)
+  for row in 0..@table.count {
+    span = @table.span(region, row)
+    if span.usage is :free { lists.add(edit region, span.area) }
+  }
+
+  PageAllocator { region, lists }
+}
+
+pub unique type PageAllocator { region: Region, lists: FreeLists }
+
+pub fn PageAllocator.free_pages(self) -> Size { @lists.free_pages }
+
+// Takes 2^order pages in a row, at an address that's a multiple of their size. They aren't cleared.
+pub fn PageAllocator.allocate(edit self, order: Order = 0) -> Block fails Problem {
+  claim never allocates
+
+  run = @lists.take_run(edit @region, order) else fail :out_of_memory
+  Block { area: run, origin: :free_lists }
+}
+
+// Gives back all the pages that `allocate` returned at this address. Any other address is refused,
+// and so is freeing twice.
+pub fn PageAllocator.free(edit self, address: Address) fails Problem {
+  claim never allocates
+
+  if not @lists.put_back(edit @region, address) { fail :not_allocated }
+}
+
+// Returns the pages that `allocate` returned at this address, unless they've been freed. It's for
+// a kernel that has kept only the address, as in a page table.
+pub fn PageAllocator.block_at(self, address: Address) -> Block? {
+  Block { area: try @lists.taken_run(@region, address), origin: :free_lists }
+}
+
+// Whether the block's memory is still given out.
+pub fn PageAllocator.is_live(self, block: Block) -> Bool {
+  match block.origin {
+    :carved(_) => true
+    :free_lists => @lists.taken_run(@region, block.area.start) == block.area
+  }
+}
+
+// Returns a block's bytes, to read or to change. The block has to come from this allocator, or from
+// the one that handed over to it.
+pub fn PageAllocator.bytes(self, block: Block) -> edit [u8] {
+  require @is_live(block)
+
+  @region.slice(block.area)
+}
+
+// Returns any part of the region to read.
+pub fn PageAllocator.peek(self, area: Area) -> [u8] { @region.slice(area) }

@@ -3,14 +3,14 @@ import ./helpers { area, entry, is_untouched, spans, start }
 
 test "permanent blocks come from the bottom, and startup blocks from the top" {
   var boot = start(4096, [entry(0, 1024, :reserved), entry(4000, 4096, :temporary)])
-  expect boot.allocate(100, :permanent).area == area(1024, 1124)
+  expect boot.allocate(100, :permanent).area == area(1040, 1140)  // After the directory's 16 bytes.
   expect boot.allocate(100, :startup).area == area(3896, 3996)
 }
 
 test "a small block fills the padding that an aligned one left" {
   var boot = start(4096, [entry(0, 1000, :reserved)])
   expect boot.allocate(10, :permanent, align: 2048).area.start == 2048
-  expect boot.allocate(10, :permanent).area.start == 1000
+  expect boot.allocate(10, :permanent).area.start == 1016
 }
 
 test "a block stays within the addresses that it asks for" {

@@ -1,7 +1,9 @@
-import bootmem { Area, BootAllocator, Entry, Kind, Span }
+import bootmem { Area, BootAllocator, Entry, Kind, PageAllocator, Span }
 
 // Every byte starts as this, so that a stray write shows.
 pub const untouched: u8 = 0xa5
+
+pub const page = 256
 
 pub fn area(start: Int, end: Int) -> Area { Area { start, end } }
 
@@ -13,13 +15,21 @@ pub fn entry(start: Int, end: Int, kind: Kind) -> Entry {
 pub fn start(size: Size, entries: [Entry] = []) -> BootAllocator {
   var map: List<Entry> = [entry(0, size, :usable)]
   map.extend(entries)
-  BootAllocator.new(List.filled(size, untouched), 0, edit map)
+  BootAllocator.new(List.filled(size, untouched), 0, edit map, page_size: page)
 }
 
 pub fn spans(boot: BootAllocator) -> List<Span> {
   var all = List<Span>()
   boot.each_span(span => all.push(span))
   all
+}
+
+// Takes every free page, and returns their numbers in order.
+pub fn drain(edit pages: PageAllocator) -> List<Int> {
+  var numbers = List<Int>()
+  while pages.free_pages() > 0 { numbers.push(pages.allocate().area.start / page) }
+  expect pages.allocate() fails :out_of_memory
+  numbers.sorted()
 }
 
 pub fn is_untouched(bytes: [u8]) -> Bool { bytes.all(byte => byte == untouched) }

@@ -1,5 +1,5 @@
 import bootmem { Area, BootAllocator, Lifetime, Span, Usage }
-import ./helpers { area, entry, is_untouched, spans, start }
+import ./helpers { area, entry, is_untouched, spans, start, untouched }
 
 fn find(boot: BootAllocator, usage: Usage) -> Area? {
   spans(boot).first_where(span => span.usage == usage)?.area
@@ -9,7 +9,7 @@ test "blocks go around a reserved area" {
   var boot = start(4096)
   boot.reserve(area(0, 1001))
   boot.reserve(area(4000, 1 << 56))
-  expect boot.allocate(8, :permanent).area.start == 1008
+  expect boot.allocate(8, :permanent).area.start == 1024  // After the directory's 16 bytes.
   expect boot.allocate(8, :startup).area.end == 4000
 }
 
@@ -63,4 +63,20 @@ test "the table moves out of an area that's reserved under it" {
   expect spans(boot).has(Span { area: area(home.start, wanted.start), usage: :free })
   expect spans(boot).has(Span { area: wanted, usage: :reserved })
   expect spans(boot).has(Span { area: area(wanted.end, home.end), usage: :free })
+}
+
+test "the directory moves out of an area that's reserved under it" {
+  var boot = start(4096)
+  expect find(boot, :directory) == area(0, 16)
+  boot.reserve(area(0, 1))
+  expect find(boot, :directory) == area(1, 17)
+  expect boot.hand_over().peek(area(0, 1)) == [untouched]
+}
+
+test "a reservation that leaves no room for the directory is refused" {
+  var boot = start(4096)
+  before = spans(boot)
+  expect boot.reserve(area(15, 4096)) fails :no_room_for_table
+  expect spans(boot) == before
+  boot.reserve(area(0, 4080))
 }

@@ -1,0 +1,59 @@
+import bootmem { BootAllocator }
+import ./helpers { area, drain, entry, is_untouched, page, start }
+
+test "only the pages that are wholly free are handed over" {
+  var boot = start(8 * page, [
+    entry(3 * page - 1, 3 * page + 1, :reserved),
+    entry(5 * page, 6 * page, :temporary),
+  ])
+  _ = boot.allocate(1, :startup)
+  var pages = boot.hand_over()
+  expect drain(edit pages) == [1, 4, 6]  // The directory is in page 0.
+  expect is_untouched(pages.peek(area(2 * page, 4 * page)))
+  expect is_untouched(pages.peek(area(5 * page, 6 * page)))
+}
+
+test "a page that two usable entries share is handed over, once" {
+  var map = [
+    entry(0, page + 7, :usable),
+    entry(page + 7, 3 * page, :usable),
+    entry(2 * page, 3 * page, :usable),
+  ]
+  boot = BootAllocator.new(List.filled(4 * page, u8(0)), 0, edit map, page_size: page)
+  var pages = boot.hand_over()
+  expect drain(edit pages) == [1, 2]
+}
+
+test "the handover works when every byte has been carved" {
+  var boot = start(4 * page)
+  _ = boot.allocate(4 * page - 4, :permanent, align: 1)
+  var pages = boot.hand_over()
+  expect drain(edit pages) == []
+}
+
+test "a map with no free memory is refused" {
+  expect start(0) fails :no_room_for_table
+  expect start(page, [entry(0, page, each(:temporary, :reserved))]) fails :no_room_for_table
+}
+
+test "an early block keeps its contents, and can't be freed" {
+  var boot = start(4 * page)
+  block = boot.allocate(page, each(:permanent, :startup), align: page)
+  boot.bytes(block).fill(7)
+  var pages = boot.hand_over()
+  expect pages.free(block.area.start) fails :not_allocated
+  expect pages.bytes(block).all(byte => byte == 7)
+}
+
+test "pages can be found and freed by their address, once" {
+  var pages = start(8 * page).hand_over()
+  block = pages.allocate(order: 2)
+  expect block.area == area(4 * page, 8 * page) and pages.free_pages() == 3
+  expect pages.block_at(4 * page)?.area == block.area and pages.is_live(block)
+  expect pages.free(5 * page) fails :not_allocated
+
+  pages.free(4 * page)
+  expect pages.block_at(4 * page) is none and not pages.is_live(block)
+  expect pages.free(4 * page) fails :not_allocated
+  expect pages.free_pages() == 7
+}
