@@ -1,13 +1,14 @@
 // Memory for a kernel that has no heap yet.
 //
 // A BootAllocator reads the firmware's map and carves early blocks. `hand_over` then turns it into
-// a PageAllocator.
+// a PageAllocator, whose `reclaim` frees all that was needed only for starting up.
 
 pub module
 
 import ./src/area { Request, anywhere, nowhere }
 import ./src/firmware
 import ./src/free_lists { FreeLists }
+import ./src/handover
 import ./src/problem
 import ./src/region { Region }
 import ./src/span
@@ -138,15 +139,26 @@ pub fn BootAllocator.hand_over(take self) -> PageAllocator {
 
   var region = take @region
   var lists = FreeLists.new(edit region, @directory, @page_size)
-  for row in 0..@table.count {
-    span = @table.span(region, row)
-    if span.usage is :free { lists.add(edit region, span.area) }
-  }
-
-  PageAllocator { region, lists }
+  handover.add_free_pages(@table, edit region, edit lists)
+  PageAllocator { region, lists, boot_table: take @table }
 }
 
-pub unique type PageAllocator { region: Region, lists: FreeLists }
+pub unique type PageAllocator {
+  region: Region,
+  lists: FreeLists,
+  boot_table: SpanTable?,  // This is none once startup memory has been reclaimed.
+}
+
+// Frees the startup blocks, the firmware's temporary areas and the boot allocator's table. Returns
+// how many pages that gained, which is 0 if it has been done before.
+pub fn PageAllocator.reclaim(edit self) -> Size {
+  claim never allocates
+
+  table = @boot_table.take() else return 0
+  before = @lists.free_pages
+  handover.add_startup_pages(table, edit @region, edit @lists)
+  @lists.free_pages - before
+}
 
 pub fn PageAllocator.free_pages(self) -> Size { @lists.free_pages }
 
@@ -175,7 +187,8 @@ pub fn PageAllocator.block_at(self, address: Address) -> Block? {
 // Whether the block's memory is still given out.
 pub fn PageAllocator.is_live(self, block: Block) -> Bool {
   match block.origin {
-    :carved(_) => true
+    :carved(:permanent) => true
+    :carved(:startup) => @boot_table is not none
     :free_lists => @lists.taken_run(@region, block.area.start) == block.area
   }
 }
