@@ -22,7 +22,7 @@ pub const rows_per_paint = 2
 // A new home has room to record itself, and then for the largest change, which paints two areas.
 const spare_rows = 3 * rows_per_paint
 
-pub type SpanTable {
+pub unique type SpanTable {
   built_in: [u8; built_in_rows * row_size] = [0; built_in_rows * row_size],
   pub readonly home: Area? = none,  // Where the rows are, if they're in the region.
   pub readonly count: Size = 0,
