@@ -1,0 +1,67 @@
+// Times each stage on 1 GiB, with far more entries and blocks than a small kernel would have.
+import bootmem { Area, BootAllocator, Entry, Lifetime }
+import random
+
+const memory_size = 1 << 30
+const map_entries = 1_000_000
+const early_calls = 20_000
+
+fn lap(edit start: MonotonicTime, title: Str) {
+  now = Clock.monotonic()
+  Console.print("{title}: {now - start}")
+  start = now
+}
+
+fn whole_region() -> Entry { Entry { start: 0, size: memory_size, kind: :usable } }
+
+fn time_long_map() {
+  var rng = random.new(1)
+  var map = List.filled_by(map_entries, _ => Entry {
+    start: u64(rng.below(memory_size / 2)),
+    size: u64(rng.below(200)),
+    kind: if rng.chance(0.1) { :reserved } else { :temporary },
+  })
+
+  map.push(whole_region())
+  memory = List.filled(memory_size, u8(1))
+  var start = Clock.monotonic()
+  boot = BootAllocator.new(memory, 0, edit map)
+  lap(edit start, "Reading a map of {map_entries} entries")
+  var pages = boot.hand_over()
+  lap(edit start, "Handing over {pages.free_pages()} pages")
+  gained = pages.reclaim()
+  lap(edit start, "Reclaiming {gained} pages")
+}
+
+fn time_many_calls() {
+  var rng = random.new(2), map = [whole_region()]
+  var boot = BootAllocator.new(List.filled(memory_size, u8(1)), 0, edit map)
+  var start = Clock.monotonic()
+  for _ in 0..early_calls {
+    lifetime = if rng.chance(0.5) { Lifetime.permanent } else { :startup }
+    _ = boot.allocate(1 + rng.below(500), lifetime, align: 8 << rng.below(4))
+  }
+
+  lap(edit start, "Carving {early_calls} blocks")
+  for _ in 0..early_calls {
+    boot.reserve(Area.at(memory_size / 4 + rng.below(memory_size / 2), 4))
+  }
+
+  lap(edit start, "Reserving {early_calls} areas")
+
+  var pages = boot.hand_over()
+  var addresses = List.filled_by(pages.free_pages(), _ => 0)
+  start = Clock.monotonic()
+  for edit address in addresses { address = pages.allocate().area.start }
+  lap(edit start, "Taking {addresses.size} pages")
+
+  rng.shuffle(edit addresses)
+  start = Clock.monotonic()
+  for address in addresses { pages.free(address) }
+  lap(edit start, "Freeing them in random order")
+}
+
+fn main() {
+  time_long_map()
+  time_many_calls()
+}
