@@ -77,8 +77,7 @@ pub fn SpanTable.span(self, region: Region, row: Size) -> Span {
   require row < @count
 
   rows = @rows(region)
-  end = if row + 1 < @count { start_of(rows, row + 1) } else { region.area().end }
-  Span { area: Area { start: start_of(rows, row), end }, usage: usage_of(rows, row) }
+  Span { area: area_of(rows, row, @count, region), usage: usage_of(rows, row) }
 }
 
 // Whether any byte of an area has a usage that passes the test.
@@ -101,7 +100,11 @@ pub fn SpanTable.find_room(self, region: Region, request: Request, avoid: Area =
   for step in 0..@count {
     row = if request.side is :bottom { step } else { @count - 1 - step }
     if usage_of(rows, row) is not :free { continue }
-    if request.fit_around(@span(region, row).area, avoid) is some(place) { return place }
+
+    // Most gaps are slivers of padding, which aren't worth trying to align a block in.
+    gap = area_of(rows, row, @count, region)
+    if gap.size() < request.size { continue }
+    if request.fit_around(gap, avoid) is some(place) { return place }
   }
 
   none
@@ -188,6 +191,11 @@ fn SpanTable.rows(self, region: Region) -> [u8] {
 }
 
 fn start_of(rows: [u8], row: Int) -> Address { Int(rows.load_le64(row * row_size) >> usage_bits) }
+
+inline fn area_of(rows: [u8], row: Int, count: Size, region: Region) -> Area {
+  end = if row + 1 < count { start_of(rows, row + 1) } else { region.area().end }
+  Area { start: start_of(rows, row), end }
+}
 
 fn usage_of(rows: [u8], row: Int) -> Usage {
   Usage.all[rows[row * row_size] & ((1 << usage_bits) - 1)]
