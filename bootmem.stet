@@ -77,6 +77,9 @@ pub fn BootAllocator.new(
 
 // Finds the directory a place outside `avoid`, and leaves the table with room to paint that area.
 fn BootAllocator.place_directory(edit self, avoid: Area) fails Problem {
+  claim @region.is_same_in(old @region, avoid)
+  claim if succeeds { not @directory.overlaps(avoid) }
+
   @table.make_room(edit @region, 2 * span_table.rows_per_paint, avoid)
 
   // It holds nothing yet, so its new place may overlap its old one.
@@ -102,6 +105,13 @@ pub fn BootAllocator.allocate(
   within: Area = anywhere,
 ) -> Block fails Problem {
   claim never allocates
+  claim if succeeds {
+    result.area.size() == size and result.area.start % align == 0 and within.contains(result.area)
+  }
+
+  claim if succeeds {
+    @table.is_outside(result.area) and @region.is_same_in(old @region, result.area)
+  }
 
   request = Request { size, align, side: lifetime.side(), bounds: within }
   place = @table.find_room(@region, request) else fail :out_of_memory
@@ -114,6 +124,14 @@ pub fn BootAllocator.allocate(
 // way, they move. As in the map, what lies outside the region is ignored.
 pub fn BootAllocator.reserve(edit self, area: Area) fails Problem {
   claim never allocates
+
+  // Whether or not it succeeds, it writes no byte of the area.
+  claim @region.is_same_in(old @region, area)
+
+  spec in_region = area.intersection((old @region).area())
+  claim if succeeds {
+    @table.is_outside(in_region) and not @directory.overlaps(in_region)
+  }
 
   wanted = area.intersection(@region.area())
   if wanted.is_empty() { return }

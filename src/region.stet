@@ -11,6 +11,20 @@ pub fn Region.new(take bytes: List<u8>, base: Address) -> Region {
 
 pub fn Region.area(self) -> Area { Area.at(@base, @bytes.size) }
 
+// Whether this region holds the same as an earlier one, at every address in an area.
+pub spec fn Region.is_same_in(self, before: Region, area: Area) -> Bool {
+  @base == before.base and @bytes.size == before.bytes.size and every i in 0..@bytes.size {
+    if area.has(@base + i) { @bytes[i] == before.bytes[i] }
+  }
+}
+
+// The same, at every address outside an area.
+pub spec fn Region.is_same_outside(self, before: Region, area: Area) -> Bool {
+  @base == before.base
+    and @bytes.size == before.bytes.size
+    and every i in 0..@bytes.size { area.has(@base + i) or @bytes[i] == before.bytes[i] }
+}
+
 pub fn Region.slice(self, area: Area) -> edit [u8] {
   require @area().contains(area)
 

@@ -96,6 +96,13 @@ pub fn SpanTable.any_in(self, region: Region, area: Area, passes: fn(Usage) -> B
 
 // Returns the free place that's nearest to the request's side and shares no byte with `avoid`.
 pub fn SpanTable.find_room(self, region: Region, request: Request, avoid: Area = nowhere) -> Area? {
+  claim if result is some(place) {
+    place.size() == request.size
+      and place.start % request.align == 0
+      and request.bounds.contains(place)
+      and not place.overlaps(avoid)
+  }
+
   rows = @rows(region)
   for step in 0..@count {
     row = if request.side is :bottom { step } else { @count - 1 - step }
@@ -112,6 +119,9 @@ pub fn SpanTable.find_room(self, region: Region, request: Request, avoid: Area =
 
 // Gives an area a new usage, whatever it had before, and first moves the table if it has to.
 pub fn SpanTable.mark(edit self, edit region: Region, span: Span) fails Problem {
+  claim region.is_same_in(old region, span.area)
+  claim if succeeds { @is_outside(span.area) }
+
   @make_room(edit region, @plan(region, span).added_rows(), avoid: span.area)
   @paint(edit region, span)
 }
@@ -121,6 +131,8 @@ pub fn SpanTable.mark(edit self, edit region: Region, span: Span) fails Problem 
 pub fn SpanTable.make_room(edit self, edit region: Region, new_rows: Int, avoid: Area)
     fails Problem {
   require new_rows <= spare_rows - rows_per_paint
+  claim region.is_same_in(old region, avoid)
+  claim if succeeds { @is_outside(avoid) }
 
   is_in_the_way = @home is some(home) and home.overlaps(avoid)
   if @count + new_rows <= @rows(region).size / row_size and not is_in_the_way { return }
@@ -129,6 +141,9 @@ pub fn SpanTable.make_room(edit self, edit region: Region, new_rows: Int, avoid:
 
 // The rows are copied before either home is painted, because only the new one has room for that.
 fn SpanTable.move_to(edit self, edit region: Region, new_home: Area) {
+  require @count * row_size <= new_home.size()
+  claim @home == new_home and region.is_same_outside(old region, new_home)
+
   old_home = replace(edit @home, new_home)
   size = @count * row_size
   if old_home is some(home) {
@@ -143,7 +158,13 @@ fn SpanTable.move_to(edit self, edit region: Region, new_home: Area) {
 
 // Does what `mark` does, for a caller that has already made room.
 pub fn SpanTable.paint(edit self, edit region: Region, span: Span) {
+  claim @home == old @home and region.is_same_outside(old region, @home else nowhere)
+
   @apply(edit region, @plan(region, span))
+}
+
+pub spec fn SpanTable.is_outside(self, area: Area) -> Bool {
+  not (@home else nowhere).overlaps(area)
 }
 
 // A change to the table: the rows in from..to give way to the first `count` of `rows`.
@@ -172,6 +193,8 @@ fn SpanTable.plan(self, region: Region, span: Span) -> Splice {
 }
 
 fn SpanTable.apply(edit self, edit region: Region, splice: Splice) {
+  claim @home == old @home and region.is_same_outside(old region, @home else nowhere)
+
   edit rows = if @home is some(home) { region.slice(home) } else { @built_in[..] }
   rows.copy_items(
     splice.to * row_size,
