@@ -14,11 +14,19 @@ pub table Kind | usage: Usage {
 pub data Entry { start: u64, size: u64, kind: Kind }
 
 // Sorts the map where it is, since there's nowhere yet to put a copy.
-pub fn sort(edit map: [Entry]) { sorted.sort_unstable(edit map, (a, b) => a.start < b.start) }
+pub fn sort(edit map: [Entry]) {
+  // The library's sort makes no claim about the order, so there's nothing to prove this from.
+  tested claim is_in_order(map) and is_permutation(map, old map)
+
+  sorted.sort_unstable(edit map, (a, b) => a.start < b.start)
+}
 
 // Returns the spans that a sorted map describes. They cover the bounds exactly, and no two
 // neighbors have the same usage.
 pub fn resolve(map: [Entry], bounds: Area) -> Spans {
+  claim result.map == map and result.at == bounds.start and result.end == bounds.end
+  claim if is_in_order(map) { result.is_valid() }
+
   var spans = Spans { map, at: bounds.start, end: bounds.end }
   spans.move_to(bounds.start)
   spans
@@ -36,10 +44,35 @@ pub type Spans {
 
 pub Spans is Iterator {
   fn next(edit self) -> Span? {
+    claim @map == old @map and @end == old @end
+    claim (result is none) == (old @at == @end)
+    claim if (old self).is_valid() {
+      @is_valid()
+        and if result is some(span) {
+          span.area.start == old @at
+            and span.area.end == @at
+            and not span.area.is_empty()
+            and every address in span.area.start..span.area.end {
+              span.usage == strictest(@map, address)
+            }
+        }
+    }
+
     if @at == @end { return none }
     start = @at
     kind = @kind_here()
-    while @at < @end and @kind_here() == kind { @move_to(@next_edge()) }
+    while @at < @end and @kind_here() == kind {
+      invariant @map == old @map and @end == old @end
+      invariant if (old self).is_valid() {
+        @is_valid()
+          and start <= @at
+          and (start < @at or @kind_here() == kind)
+          and every address in start..@at { strictest(@map, address) == kind.usage }
+      }
+
+      @move_to(@next_edge())
+    }
+
     Span { area: Area { start, end: @at }, usage: kind.usage }
   }
 }
@@ -54,6 +87,11 @@ fn Spans.kind_here(self) -> Kind {
 
 // Returns the next address at which an entry starts or a kind stops.
 fn Spans.next_edge(self) -> Address {
+  claim if @is_valid() and @at < @end {
+    @at < result <= @end
+      and every address in @at..result { strictest(@map, address) == @kind_here().usage }
+  }
+
   var edge = @end
   if @map.get(@passed) is some(entry) and entry.start < u64(edge) { edge = Int(entry.start) }
   for reach in @reach {
@@ -64,11 +102,56 @@ fn Spans.next_edge(self) -> Address {
 }
 
 fn Spans.move_to(edit self, address: Address) {
+  claim @map == old @map and @end == old @end and @at == address
+  claim if (old self).knows_passed() and old @at <= address <= @end { @is_valid() }
+
   @at = address
   while @map.get(@passed) is some(entry) and entry.start <= u64(address) {
+    invariant @map == old @map and @end == old @end and @at == address
+    invariant if (old self).knows_passed() and old @at <= address <= @end { @knows_passed() }
+
     // What an entry says of addresses past the region's end doesn't matter.
     entry_end = min(entry.start.saturating_add(entry.size), u64(@end))
     @reach[Int(entry.kind)] = max(@reach[Int(entry.kind)], Int(entry_end))
     @passed += 1
   }
+}
+
+// The rule for conflicts, and what the sweep's proof rests on.
+
+spec fn strictest(map: [Entry], address: Int) -> Usage {
+  if is_listed(map, address, :reserved) { return :reserved }
+  if is_listed(map, address, :temporary) { return :temporary }
+  if is_listed(map, address, :usable) { :free } else { :reserved }
+}
+
+spec fn is_listed(map: [Entry], address: Int, kind: Kind) -> Bool {
+  any entry in map {
+    entry.kind == kind and entry.start <= address < entry.start + entry.size
+  }
+}
+
+pub spec fn is_in_order(map: [Entry]) -> Bool {
+  every j in 0..map.size {
+    every i in 0..j { map[i].start <= map[j].start }
+  }
+}
+
+pub spec fn Spans.is_valid(self) -> Bool {
+  @knows_passed() and every i in @passed..@map.size { @map[i].start > @at }
+}
+
+// Each reach is far enough for every entry that has been passed, and no further than one of them.
+spec fn Spans.knows_passed(self) -> Bool {
+  is_in_order(@map)
+    and @at <= @end
+    and @passed <= @map.size
+    and (every i in 0..@passed {
+      @map[i].start <= @at and min(@map[i].start + @map[i].size, @end) <= @reach[Int(@map[i].kind)]
+    })
+    and every kind: Kind {
+      @reach[Int(kind)] == 0 or any i in 0..@passed {
+        @map[i].kind == kind and @reach[Int(kind)] <= @map[i].start + @map[i].size
+      }
+    }
 }
