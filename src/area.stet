@@ -27,7 +27,11 @@ pub fn Area.has(self, address: Int) -> Bool { @start <= address < @end }
 
 pub fn Area.contains(self, other: Area) -> Bool { @start <= other.start and other.end <= @end }
 
-pub fn Area.overlaps(self, other: Area) -> Bool { max(@start, other.start) < min(@end, other.end) }
+pub fn Area.overlaps(self, other: Area) -> Bool {
+  claim result == any address in @start..@end { other.has(address) }
+
+  max(@start, other.start) < min(@end, other.end)
+}
 
 // Returns the part of this area that's also in the other, which may be empty.
 pub fn Area.intersection(self, other: Area) -> Area {

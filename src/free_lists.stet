@@ -58,6 +58,7 @@ pub fn FreeLists.add(edit self, edit region: Region, area: Area) {
 // Returns the size of the largest aligned run that starts at `start` and doesn't pass `end`.
 fn largest_run(start: Address, end: Address) -> Size {
   require start < end
+  claim result.is_power_of_two() and start % result == 0 and start + result <= end
 
   1 << min(start.trailing_zeros(), (end - start).bit_width() - 1)
 }
