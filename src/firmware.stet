@@ -62,7 +62,6 @@ pub Spans is Iterator {
     start = @at
     kind = @kind_here()
     while @at < @end and @kind_here() == kind {
-      invariant @map == old @map and @end == old @end
       invariant if (old self).is_valid() {
         @is_valid()
           and start <= @at
@@ -107,9 +106,6 @@ fn Spans.move_to(edit self, address: Address) {
 
   @at = address
   while @map.get(@passed) is some(entry) and entry.start <= u64(address) {
-    invariant @map == old @map and @end == old @end and @at == address
-    invariant if (old self).knows_passed() and old @at <= address <= @end { @knows_passed() }
-
     // What an entry says of addresses past the region's end doesn't matter.
     entry_end = min(entry.start.saturating_add(entry.size), u64(@end))
     @reach[Int(entry.kind)] = max(@reach[Int(entry.kind)], Int(entry_end))
