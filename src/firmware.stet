@@ -15,8 +15,9 @@ pub data Entry { start: u64, size: u64, kind: Kind }
 
 // Sorts the map where it is, since there's nowhere yet to put a copy.
 pub fn sort(edit map: [Entry]) {
-  // The library's sort makes no claim about the order, so there's nothing to prove this from.
-  tested claim is_in_order(map) and is_permutation(map, old map)
+  // The library's sort makes no claim about the order, so there's nothing to prove these from.
+  tested claim every i in 1..map.size { map[i - 1].start <= map[i].start }
+  tested claim is_permutation(map, old map)
 
   sorted.sort_unstable(edit map, (a, b) => a.start < b.start)
 }
