@@ -13,3 +13,11 @@
 5. When the table moves, the new copy is protected and the old one is free again.
 6. Every wholly free page is handed over exactly once, and no other page ever is.
 7. After reclaiming, the allocator holds nothing in the region but one byte for each page.
+
+## Other rules
+- An early block can't be freed by itself. One that's needed only briefly is a startup block, and a permanent one is never freed.
+- Areas can be reserved only before the handover.
+- Parts of an entry or a reservation that lie outside the region are ignored, as is a page that's only partly inside it.
+- The page directory is set aside by `new`, at the lowest free address, so a map with no room for it is refused.
+- If memory is too short for the table to double, it grows by less.
+- A block of pages is known by its address and size. If those pages are freed and then taken again, the old block counts as live again, and `free` accepts its address.
