@@ -4,6 +4,7 @@
 - **Is a temporary area memory, even where no usable entry lies under it?** It's taken to be, as ACPI's reclaimable areas are, so its pages are freed by `reclaim`.
 - **What about a byte that no entry mentions?** It may be a hole or a device, so it's reserved.
 - **What if the kernel reserves bytes that are in use?** If they're in one of its blocks, it's refused. If the allocator's own records are there, those move away, but what the bytes held earlier is gone. So an area whose contents matter belongs in the map.
+- **May the allocator keep more than a byte for each page, to catch every block that's another allocator's?** It's taken that it may not. After reclaiming, it knows which pages hold permanent blocks, and the lowest 32 reserved areas that share a page with one. If there are more, and the kernel passes `bytes` another allocator's permanent block that lies wholly in such pages, it can reach those further areas, against rule 2. Closing that means keeping the table, against rule 7, or numbering the allocators through a port, which every importer would have to provide or trust.
 
 ## Rules that must always hold
 1. Where map entries conflict, the more restrictive one wins: reserved, then temporary, then usable.
@@ -20,4 +21,5 @@
 - Parts of an entry or a reservation that lie outside the region are ignored, as is a page that's only partly inside it.
 - The page directory is set aside by `new`, at the lowest free address, so a map with no room for it is refused.
 - If memory is too short for the table to double, it grows by less.
+- An early block is known by its area and its lifetime, and not by who carved it. Another allocator's counts as live if this one gave out those bytes for that lifetime too, or, after reclaiming, if they're left over in a permanent block's page.
 - A block of pages is known by its address and size. If those pages are freed and then taken again, the old block counts as live again, and `free` accepts its address.

@@ -50,7 +50,7 @@ demo/main.stet boots a volcano sensor, and prints what becomes of its memory. Bu
 | `free(address)` | Gives them back, and joins them to their free neighbors. |
 | `free_pages()`, `block_at(address)`, `is_live(block)` | Say how many pages are free, which were taken at an address, and whether a block is still given out. |
 
-Both have `bytes(block)`, to read or change a block, and `peek(area)`, to read any part of the region. Blocks aren't cleared. Use a block only with the allocator that it came from, or the one that this handed over to.
+Both have `bytes(block)`, to read or change a block, and `peek(area)`, to read any part of the region. Blocks aren't cleared. `bytes` panics unless `is_live(block)`, which looks the block up in the allocator's own records, so it refuses one that's stale, or that another allocator carved from bytes which this one hasn't given out.
 
 A call that's refused fails with a `Problem`, and leaves every block and reservation as it was.
 

@@ -6,6 +6,7 @@
 pub module
 
 import ./src/area { Request, anywhere, nowhere }
+import ./src/fences { Fences }
 import ./src/firmware
 import ./src/free_lists { FreeLists }
 import ./src/handover
@@ -140,8 +141,17 @@ pub fn BootAllocator.reserve(edit self, area: Area) fails Problem {
   @table.mark(edit @region, Span { area: wanted, usage: :reserved })
 }
 
-// Returns a block's bytes, to read or to change. The block has to come from this allocator.
-pub fn BootAllocator.bytes(self, block: Block) -> edit [u8] { @region.slice(block.area) }
+// Whether this allocator has given out all of the block's bytes, for the block's lifetime.
+pub fn BootAllocator.is_live(self, block: Block) -> Bool {
+  block.origin is :carved(lifetime) and @table.is_all(@region, block.area, lifetime.usage())
+}
+
+// Returns a live block's bytes, to read or to change.
+pub fn BootAllocator.bytes(self, block: Block) -> edit [u8] {
+  require @is_live(block)
+
+  @region.slice(block.area)
+}
 
 // Returns any part of the region to read, such as the firmware's data in a temporary area.
 pub fn BootAllocator.peek(self, area: Area) -> [u8] { @region.slice(area) }
@@ -165,6 +175,7 @@ pub unique type PageAllocator {
   region: Region,
   lists: FreeLists,
   boot_table: SpanTable?,  // This is none once startup memory has been reclaimed.
+  fences: Fences = Fences.new(),
 }
 
 // Frees the startup blocks, the firmware's temporary areas and the boot allocator's table. Returns
@@ -174,6 +185,7 @@ pub fn PageAllocator.reclaim(edit self) -> Size {
 
   table = @boot_table.take() else return 0
   before = @lists.free_pages
+  @fences = handover.keep_permanent_pages(table, edit @region, edit @lists)
   handover.add_startup_pages(table, edit @region, edit @lists)
   @lists.free_pages - before
 }
@@ -202,17 +214,22 @@ pub fn PageAllocator.block_at(self, address: Address) -> Block? {
   Block { area: try @lists.taken_run(@region, address), origin: :free_lists }
 }
 
-// Whether the block's memory is still given out.
+// Whether the block's memory is still given out, by this allocator or the one that handed over.
 pub fn PageAllocator.is_live(self, block: Block) -> Bool {
   match block.origin {
-    :carved(:permanent) => true
-    :carved(:startup) => @boot_table is not none
+    :carved(lifetime) => if @boot_table is some(table) {
+      table.is_all(@region, block.area, lifetime.usage())
+    } else {
+      lifetime is :permanent
+        and @lists.keeps_all(@region, block.area)
+        and not @lists.directory.overlaps(block.area)
+        and not @fences.overlap(block.area)
+    }
     :free_lists => @lists.taken_run(@region, block.area.start) == block.area
   }
 }
 
-// Returns a block's bytes, to read or to change. The block has to come from this allocator, or from
-// the one that handed over to it.
+// Returns a live block's bytes, to read or to change.
 pub fn PageAllocator.bytes(self, block: Block) -> edit [u8] {
   require @is_live(block)
 

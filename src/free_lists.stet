@@ -24,10 +24,13 @@ const no_run = address_limit
 const free_tag = 0x40
 const taken_tag = 0x80
 
+// Or it's this, if the page holds part of a permanent block.
+const kept_tag = 1
+
 pub type FreeLists {
   pub readonly page_size: PageSize,
   pub readonly free_pages: Size = 0,
-  directory: Address,
+  pub readonly directory: Area,
   heads: [Address; max_order + 1] = [no_run; max_order + 1],
   filled_orders: u64 = 0,  // Bit n is set if there's a free run of order n.
 }
@@ -41,7 +44,7 @@ pub fn FreeLists.new(edit region: Region, directory: Area, page_size: PageSize) 
   require directory.size() == directory_size(region, page_size)
 
   region.slice(directory).fill(0)
-  FreeLists { page_size, directory: directory.start }
+  FreeLists { page_size, directory }
 }
 
 // Adds the whole pages of an area. None of them may have been added before.
@@ -61,6 +64,22 @@ fn largest_run(start: Address, end: Address) -> Size {
   claim result.is_power_of_two() and start % result == 0 and start + result <= end
 
   1 << min(start.trailing_zeros(), (end - start).bit_width() - 1)
+}
+
+// Notes that the pages which an area touches hold a permanent block. They're never to be added.
+pub fn FreeLists.keep(edit self, edit region: Region, area: Area) {
+  region.slice(@tags_of(region, area)).fill(kept_tag)
+}
+
+// Whether an area is in the region, and touches only pages that are kept.
+pub fn FreeLists.keeps_all(self, region: Region, area: Area) -> Bool {
+  region.area().contains(area)
+    and not area.is_empty()
+    and region.slice(@tags_of(region, area)).all(tag => tag == kept_tag)
+}
+
+pub fn FreeLists.keeps_any(self, region: Region, area: Area) -> Bool {
+  region.slice(@tags_of(region, area)).has(kept_tag)
 }
 
 // Takes a run, by splitting the smallest free one that's large enough.
@@ -140,7 +159,14 @@ fn FreeLists.unlink(edit self, edit region: Region, run: Address, order: Order) 
 }
 
 fn FreeLists.tag_address(self, region: Region, page: Address) -> Int {
-  @directory + (page >> @page_bits()) - (region.area().start >> @page_bits())
+  @directory.start + (page >> @page_bits()) - (region.area().start >> @page_bits())
+}
+
+// Returns the part of the directory that's about the pages which an area touches.
+fn FreeLists.tags_of(self, region: Region, area: Area) -> Area {
+  require region.area().contains(area), not area.is_empty()
+
+  Area { start: @tag_address(region, area.start), end: @tag_address(region, area.end - 1) + 1 }
 }
 
 fn FreeLists.page_bits(self) -> Int { @page_size.trailing_zeros() }

@@ -1,5 +1,6 @@
 // Moves pages from the boot table to the free lists, in two rounds that share no page.
 import ./area { Area, nowhere }
+import ./fences { Fences }
 import ./free_lists { FreeLists }
 import ./region { Region }
 import ./span_table { SpanTable }
@@ -10,6 +11,26 @@ pub fn add_free_pages(table: SpanTable, edit region: Region, edit lists: FreeLis
     span = table.span(region, row)
     if span.usage is :free { lists.add(edit region, span.area) }
   }
+}
+
+// Notes where the permanent blocks are, so that one can be recognized when the table is gone.
+pub fn keep_permanent_pages(
+  table: SpanTable,
+  edit region: Region,
+  edit lists: FreeLists,
+) -> Fences {
+  for row in 0..table.count {
+    span = table.span(region, row)
+    if span.usage is :permanent { lists.keep(edit region, span.area) }
+  }
+
+  var fences = Fences.new()
+  for row in 0..table.count {
+    span = table.span(region, row)
+    if span.usage is :reserved and lists.keeps_any(region, span.area) { fences.add(span.area) }
+  }
+
+  fences
 }
 
 // The second round: every other page that holds nothing that outlives startup. Such a page may be

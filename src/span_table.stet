@@ -94,6 +94,13 @@ pub fn SpanTable.any_in(self, region: Region, area: Area, passes: fn(Usage) -> B
   false
 }
 
+// Whether an area is a part of the region whose every byte has this usage.
+pub fn SpanTable.is_all(self, region: Region, area: Area, usage: Usage) -> Bool {
+  region.area().contains(area)
+    and not area.is_empty()
+    and not @any_in(region, area, other => other != usage)
+}
+
 // Returns the free place that's nearest to the request's side and shares no byte with `avoid`.
 pub fn SpanTable.find_room(self, region: Region, request: Request, avoid: Area = nowhere) -> Area? {
   claim if result is some(place) {

@@ -1,0 +1,97 @@
+// A block opens only bytes that this allocator has given out, and only while they are.
+import bootmem { Area, Block, Lifetime, Problem }
+import sim
+import tasks
+import ./helpers { area, entry, page, start }
+
+fn panics(call: concurrent fn() fails Problem) -> Bool {
+  sim.allow_panics(1)
+  tasks.isolated(() => call()) catch tasks.StopReport(_) { return true }
+  false
+}
+
+// Carves exactly this area, which has to be above 0, from another allocator.
+fn foreign(place: Area, lifetime: Lifetime = :permanent) -> Block {
+  var map = [entry(0, place.end, :usable)]
+  var other = bootmem.BootAllocator.new(List.filled(place.end, u8(0)), 0, edit map, 1 << 20)
+  other.allocate(place.size(), lifetime, align: 1, within: place)
+}
+
+test "another allocator's block can't be used to write reserved bytes" {
+  block = foreign(area(16, 20), each(Lifetime.all))
+  expect panics(() => {
+    var boot = start(0x10000, [entry(0, 0x8000, :reserved)])
+    boot.bytes(block).fill(0)
+  })
+}
+
+test "nor can it after the handover, or after reclaiming" {
+  block = foreign(area(16, 20), each(Lifetime.all))
+  is_reclaimed = each(false, true)
+  expect panics(() => {
+    var pages = start(0x10000, [entry(0, 0x8000, :reserved)]).hand_over()
+    if is_reclaimed { _ = pages.reclaim() }
+    pages.bytes(block).fill(0)
+  })
+}
+
+test "a block is refused if it strays by one byte onto anything that matters" {
+  var boot = start(4 * page)
+  low = boot.allocate(96, :permanent, align: 1)  // It follows the directory's 4 bytes.
+  boot.reserve(area(100, 101))
+  high = boot.allocate(page - 101, :permanent, align: 1)
+  last = boot.allocate(8, :permanent, within: area(4 * page - 8, 4 * page))
+  stray = foreign(
+    each(
+      area(3, 100),
+      area(4, 101),
+      area(100, page),
+      area(101, page + 1),
+      area(101, 4 * page),
+      area(4 * page - 8, 4 * page + 1),
+    )
+  )
+
+  expect [low, high, last].all(block => boot.is_live(block)) and not boot.is_live(stray)
+  var pages = boot.hand_over()
+  for _ in 0..2 {
+    expect [low, high, last].all(block => pages.is_live(block)) and not pages.is_live(stray)
+    _ = pages.reclaim()
+  }
+}
+
+test "among many reserved areas, every block stays live, and the lowest 32 stay fenced" {
+  var boot = start(16 * page), blocks = List<Block>()
+  for n in 0..40 {
+    blocks.push(boot.allocate(1, :permanent, align: 1))
+    boot.reserve(area(17 + 2 * n, 18 + 2 * n))
+  }
+
+  var pages = boot.hand_over()
+  _ = pages.reclaim()
+  expect blocks.all(block => pages.is_live(block))
+  for n in 0..32 {
+    expect not pages.is_live(foreign(area(17 + 2 * n, 18 + 2 * n)))
+  }
+}
+
+test "a boot allocator refuses a block of pages" {
+  var pages = start(2 * page).hand_over(), boot = start(2 * page)
+  expect boot.allocate(page, :startup).area == area(page, 2 * page)
+  expect not boot.is_live(pages.allocate())
+}
+
+test "a block can be written until it's reclaimed or freed, and no longer" {
+  (is_carved, is_gone) = (each(false, true), each(false, true))
+  expect is_gone == panics(() => {
+    var boot = start(8 * page)
+    scratch = boot.allocate(page, :startup)
+    var pages = boot.hand_over()
+    block = if is_carved { scratch } else { pages.allocate() }
+    if is_gone {
+      if is_carved { _ = pages.reclaim() } else { pages.free(block.area.start) }
+    }
+
+    pages.bytes(block).fill(0)
+  })
+}
