@@ -20,6 +20,6 @@
 - Areas can be reserved only before the handover.
 - Parts of an entry or a reservation that lie outside the region are ignored, as is a page that's only partly inside it.
 - The page directory is set aside by `new`, at the lowest free address, so a map with no room for it is refused.
-- If memory is too short for the table to double, it grows by less.
+- If memory is too short for the table to double, or that would crowd out the page directory, it grows by less.
 - An early block is known by its area and its lifetime, and not by who carved it. Another allocator's counts as live if this one gave out those bytes for that lifetime too, or, after reclaiming, if they're left over in a permanent block's page.
 - A block of pages is known by its address and size. If those pages are freed and then taken again, the old block counts as live again, and `free` accepts its address.

@@ -70,7 +70,8 @@ pub fn BootAllocator.new(
   if memory.is_empty() { fail :no_room_for_table }
   var region = Region.new(memory, base)
   firmware.sort(edit map)
-  table = SpanTable.new(edit region, firmware.resolve(map, region.area()))
+  spans = firmware.resolve(map, region.area())
+  table = SpanTable.new(edit region, spans, leave: free_lists.directory_size(region, page_size))
   var boot = BootAllocator { region, table, page_size }
   boot.place_directory(avoid: nowhere)
   boot
@@ -81,11 +82,11 @@ fn BootAllocator.place_directory(edit self, avoid: Area) fails Problem {
   claim @region.is_same_in(old @region, avoid)
   claim if succeeds { not @directory.overlaps(avoid) }
 
-  @table.make_room(edit @region, 2 * span_table.rows_per_paint, avoid)
+  size = free_lists.directory_size(@region, @page_size)
+  @table.make_room(edit @region, 2 * span_table.rows_per_paint, avoid, leave: size)
 
   // It holds nothing yet, so its new place may overlap its old one.
   @paint_directory(:free)
-  size = free_lists.directory_size(@region, @page_size)
   place = @table.find_room(@region, Request { size, align: 1, side: :bottom }, avoid)
   @directory = place else @directory
   @paint_directory(:directory)

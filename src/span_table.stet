@@ -29,13 +29,15 @@ pub unique type SpanTable {
 }
 
 // Nothing is written until the whole map has been read, since any entry may rule a place out.
-pub fn SpanTable.new(edit region: Region, spans: Spans) -> SpanTable fails Problem {
+// `leave` is as for `make_room`.
+pub fn SpanTable.new(edit region: Region, spans: Spans, leave: Size = 0) -> SpanTable
+    fails Problem {
   var count = 0
   for _ in spans { count += 1 }
 
   var table = SpanTable {}
   if count > built_in_rows {
-    table.home = choose_home(count, request => last_fit(spans, request))
+    table.home = choose_home(count, leave, request => last_fit(spans, request))
   }
 
   for span in spans {
@@ -62,12 +64,14 @@ fn last_fit(spans: Spans, request: Request) -> Area? {
 
 // Finds a place for a table that has `count` rows now. It asks for twice what's needed, so that
 // moves are rare, and settles for less if memory is short.
-fn choose_home(count: Size, find: fn(Request) -> Area?) -> Area fails Problem {
+fn choose_home(count: Size, leave: Size, find: fn(Request) -> Area?) -> Area fails Problem {
   needed = count + spare_rows
   var extra = needed
   loop {
-    request = Request { size: (needed + extra) * row_size, align: row_size, side: :top }
-    if find(request) is some(home) { return home }
+    size = (needed + extra) * row_size
+    margin = if extra > 0 { leave.round_up(row_size) } else { 0 }
+    request = Request { size: margin + size, align: row_size, side: :top }
+    if find(request) is some(place) { return Area { start: place.end - size, end: place.end } }
     if extra == 0 { fail :no_room_for_table }
     extra /= 2
   }
@@ -134,16 +138,23 @@ pub fn SpanTable.mark(edit self, edit region: Region, span: Span) fails Problem 
 }
 
 // Sees to it that the table can take `new_rows` more rows, and lies outside `avoid`. That's the
-// area that the caller is about to paint, which the table itself may still list as free.
-pub fn SpanTable.make_room(edit self, edit region: Region, new_rows: Int, avoid: Area)
-    fails Problem {
+// area that the caller is about to paint, which the table itself may still list as free. It takes
+// more room than it needs only if that leaves `leave` bytes beside it, for the caller to place
+// next.
+pub fn SpanTable.make_room(
+  edit self,
+  edit region: Region,
+  new_rows: Int,
+  avoid: Area,
+  leave: Size = 0,
+) fails Problem {
   require new_rows <= spare_rows - rows_per_paint
   claim region.is_same_in(old region, avoid)
   claim if succeeds { @is_outside(avoid) }
 
   is_in_the_way = @home is some(home) and home.overlaps(avoid)
   if @count + new_rows <= @rows(region).size / row_size and not is_in_the_way { return }
-  @move_to(edit region, choose_home(@count, request => @find_room(region, request, avoid)))
+  @move_to(edit region, choose_home(@count, leave, request => @find_room(region, request, avoid)))
 }
 
 // The rows are copied before either home is painted, because only the new one has room for that.

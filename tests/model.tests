@@ -1,7 +1,7 @@
 // Runs whole boots beside a model that has an owner and a value for each byte.
 import bootmem { Area, Block, BootAllocator, Entry, Kind, Lifetime, PageAllocator, Usage }
 import random { Rng }
-import ./helpers { area, spans }
+import ./helpers { area, entry, spans }
 
 // The model doesn't say where the allocator's tables go, only that they take bytes that are free.
 type Model { base: Int, page_size: Int, owners: List<Usage>, contents: List<u8> }
@@ -14,9 +14,8 @@ fn Model.new(memory: [u8], base: Int, map: [Entry], page_size: Int) -> Model {
     (:reserved, :reserved),
   ] {
     for entry in map.filter(entry => entry.kind == kind) {
-      for address in Int(entry.start)..Int(entry.start + entry.size) {
-        if edit owners.get(address - base) is some(owner) { owner = usage }
-      }
+      end = min(Int(entry.start + entry.size), base + memory.size)
+      for address in max(Int(entry.start), base)..end { owners[address - base] = usage }
     }
   }
 
@@ -24,6 +23,8 @@ fn Model.new(memory: [u8], base: Int, map: [Entry], page_size: Int) -> Model {
 }
 
 fn Model.area(self) -> Area { area(@base, @base + @owners.size) }
+
+fn Model.directory_size(self) -> Int { (@area().end - 1) / @page_size - @base / @page_size + 1 }
 
 fn Model.offsets(self, part: Area) -> List<Int> {
   List.filled_by(part.size(), i => part.start + i - @base).filter(at => 0 <= at < @owners.size)
@@ -59,8 +60,7 @@ fn Model.compare(self, boot: BootAllocator) -> List<Usage> {
   // There's one copy of the table at most, and it has a row of 8 bytes for each span.
   homes = all.filter(span => span.usage is :span_table)
   expect homes.size <= 1 and all.size * 8 <= (homes.first()?.area.size() else 256)
-  expect usages.count(usage => usage is :directory)
-    == (@area().end - 1) / @page_size - @base / @page_size + 1
+  expect usages.count(usage => usage is :directory) == @directory_size()
 
   @expect_contents(boot.peek(@area()), [:reserved, :temporary, :permanent, :startup])
   usages
@@ -86,7 +86,7 @@ fn Model.places(self, usages: [Usage], size: Int, align: Int, within: Area) -> L
 // A table may be refused room only if memory really is short: there's no gap on either side of the
 // area that would hold both it and the directory.
 fn Model.expect_no_room(self, usages: [Usage], rows: Int, avoid: Area) {
-  size = 2 * (rows + 6) * 8 + usages.count(usage => usage is :directory)
+  size = (rows + 6) * 8 + @directory_size().round_up(8)
   for side in [area(0, avoid.start), area(avoid.end, 1 << 56)] {
     expect @places(usages, size, 8, side).is_empty()
   }
@@ -133,35 +133,52 @@ fn Model.reserve(edit self, edit boot: BootAllocator, usages: [Usage], edit rng:
 }
 
 fn Model.random_area(self, edit rng: Rng, max_size: Int) -> Area {
-  start = max(@base - 20 + rng.below(@owners.size + 40), 0)
-  area(start, start + rng.below(max_size))
+  clipped(@base - 20 + rng.below(@owners.size + 40), rng.below(max_size))
 }
 
-// Takes runs until none is left, scribbles on them, and lists their pages.
+fn clipped(start: Int, size: Int) -> Area {
+  area(start.clamp(0, 1 << 56), (start + size).clamp(0, 1 << 56))
+}
+
+// Takes runs until none is left, and scribbles on them. They have to be just the `free` pages.
 fn Model.take_all(
   self,
+  free: [Int],
   edit pages: PageAllocator,
   edit taken: List<Block>,
   edit rng: Rng,
-) -> List<Int> {
-  var found = List<Int>()
+) {
+  var left = Set.of(free)
   while pages.free_pages() > 0 {
+    expect pages.free_pages() == left.size
     order = rng.below(3)
-    block = pages.allocate(order) catch :out_of_memory { pages.allocate() }
+    block = pages.allocate(order) catch :out_of_memory {
+      expect not left.any(start => @starts_run(left, start, order))
+      pages.allocate()
+    }
+
     expect block.area.start % block.area.size() == 0
     pages.bytes(block).copy_from(rng.bytes(block.area.size()))
-    for address in block.area.start..block.area.end by @page_size { found.push(address) }
+    for address in block.area.start..block.area.end by @page_size {
+      expect left.swap_remove(address)
+    }
+
     taken.push(block)
   }
 
   expect pages.allocate() fails :out_of_memory
-  found.sorted()
+  expect left.is_empty()
+}
+
+fn Model.starts_run(self, free: Set<Int>, start: Int, order: Int) -> Bool {
+  start % (@page_size << order) == 0
+    and every n in 0..1 << order { free.has(start + n * @page_size) }
 }
 
 fn Model.finish(self, take boot: BootAllocator, edit rng: Rng) {
   usages = @compare(boot)
   var pages = boot.hand_over(), taken = List<Block>()
-  expect @take_all(edit pages, edit taken, edit rng) == @pages(usages, usage => usage is :free)
+  @take_all(@pages(usages, usage => usage is :free), edit pages, edit taken, edit rng)
 
   // Some pages are still taken when startup memory is reclaimed, and some have been freed.
   rng.shuffle(edit taken)
@@ -176,7 +193,7 @@ fn Model.finish(self, take boot: BootAllocator, edit rng: Rng) {
 
   expected = @pages(usages, usage => usage is not (:reserved | :permanent | :directory))
   expect gained == expected.size - @pages(usages, usage => usage is :free).size
-  expect @take_all(edit pages, edit taken, edit rng) == expected
+  @take_all(expected, edit pages, edit taken, edit rng)
   @expect_contents(pages.peek(@area()), [:reserved, :permanent])
 }
 
@@ -189,8 +206,8 @@ fn random_map(base: Int, size: Int, edit rng: Rng) -> List<Entry> {
   }
 
   for _ in 0..rng.below(40) {
-    start = max(base - 50 + rng.below(size + 100), 0)
-    part = area(start, start + rng.below(if rng.below(6) == 0 { 1500 } else { 40 }))
+    start = base - 50 + rng.below(size + 100)
+    part = clipped(start, rng.below(if rng.below(6) == 0 { 1500 } else { 40 }))
     if not part.overlaps(room) {
       map.push(Entry {
         start: u64(part.start),
@@ -204,22 +221,69 @@ fn random_map(base: Int, size: Int, edit rng: Rng) -> List<Entry> {
   map
 }
 
-test "a whole boot agrees with a model of every byte" (seed: u32) {
-  var rng = random.new(seed)
-  (base, size, page_size) = (rng.below(300), 2400 + rng.below(4000), 16 << rng.below(4))
-  memory = rng.bytes(size)
-  var map = random_map(base, size, edit rng)
-  var model = Model.new(memory, base, map, page_size)
-  var boot = BootAllocator.new(memory, base, edit map, page_size)
+// The region lies at either end of the address space, across a power of two, or anywhere.
+fn random_base(size: Int, edit rng: Rng) -> Int {
+  match rng.below(5) {
+    0 => rng.below(300)
+    1 => (1 << 56) - size
+    2 => (1 << 56) - size - rng.below(300)
+    3 => (1 << (16 + rng.below(40))) - rng.below(size)
+    else => rng.below((1 << 56) - size)
+  }
+}
 
-  for _ in 0..rng.below(150) {
-    usages = model.compare(boot)
+fn Model.run(edit self, take boot: BootAllocator, calls: Int, edit rng: Rng) {
+  for _ in 0..calls {
+    usages = @compare(boot)
     if rng.below(3) == 0 {
-      model.reserve(edit boot, usages, edit rng)
+      @reserve(edit boot, usages, edit rng)
     } else {
-      model.allocate(edit boot, usages, edit rng)
+      @allocate(edit boot, usages, edit rng)
     }
   }
 
-  model.finish(boot, edit rng)
+  @finish(boot, edit rng)
+}
+
+test "a whole boot agrees with a model of every byte" (seed: u32) {
+  var rng = random.new(seed)
+  (size, page_size) = (2400 + rng.below(4000), 16 << rng.below(4))
+  (base, memory) = (random_base(size, edit rng), rng.bytes(size))
+  var map = random_map(base, size, edit rng)
+  var model = Model.new(memory, base, map, page_size)
+  model.run(BootAllocator.new(memory, base, edit map, page_size), rng.below(150), edit rng)
+}
+
+// Returns a map of this many spans, of which the last is free and the rest are a few bytes each.
+fn tight_map(base: Int, rows: Int, gap: Area, edit rng: Rng) -> List<Entry> {
+  var map: List<Entry> = [entry(gap.start, gap.end, :usable)], at = base
+  for row in reverse 0..rows - 2 {
+    end = at + 1 + rng.below(4)
+    if row % 2 == 0 { map.push(entry(at, end, Kind.all[rng.below(2)])) }
+    at = end
+  }
+
+  rng.shuffle(edit map)
+  map
+}
+
+test "so does a boot whose map only just fits, or only just doesn't" (seed: u32) {
+  var rng = random.new(seed)
+  rows = if rng.chance(0.5) { 26 + rng.below(10) } else { 2 + rng.below(50) }
+  (size, page_size) = (1400 + rng.below(100), 16 << rng.below(4))
+  (base, memory) = (random_base(size, edit rng), rng.bytes(size))
+
+  // The gap is near what the directory needs, with no table, the smallest one or a larger one.
+  table_size = (rows + 6) * [0, 8, 8, 9 + rng.below(8)][rng.below(4)]
+  gap_size = max(table_size + size / page_size - 12 + rng.below(30), 1)
+  var map = tight_map(base, rows, area(base + size - gap_size, base + size), edit rng)
+  var model = Model.new(memory, base, map, page_size)
+  boot = BootAllocator.new(memory, base, edit map, page_size) catch problem {
+    expect problem == :no_room_for_table
+    model.expect_no_room(model.owners, rows, area(0, 0))
+    if rows <= 28 { expect gap_size < model.directory_size() }
+    return
+  }
+
+  model.run(boot, rng.below(30), edit rng)
 }

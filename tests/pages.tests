@@ -36,6 +36,14 @@ test "a map with no free memory is refused" {
   expect start(page, [entry(0, page, each(:temporary, :reserved))]) fails :no_room_for_table
 }
 
+test "a long map is accepted whenever one gap holds the smallest table and the directory" {
+  // There are 42 spans, so the table needs 384 bytes, and the directory needs 16.
+  gap = each(400..800)
+  var entries = List.filled_by(20, i => entry(2 * i + 1, 2 * i + 2, :reserved))
+  entries.push(entry(0, 16 * page - gap, :temporary))
+  expect start(16 * page, entries) succeeds
+}
+
 test "an early block keeps its contents, and can't be freed" {
   var boot = start(4 * page)
   block = boot.allocate(page, each(:permanent, :startup), align: page)
