@@ -149,8 +149,7 @@ pub fn BootAllocator.is_live(self, block: Block) -> Bool {
 
 // Returns a live block's bytes, to read or to change.
 pub fn BootAllocator.bytes(self, block: Block) -> edit [u8] {
-  require @is_live(block)
-
+  if not @is_live(block) { panic("the block isn't live in this allocator") }
   @region.slice(block.area)
 }
 
@@ -232,8 +231,7 @@ pub fn PageAllocator.is_live(self, block: Block) -> Bool {
 
 // Returns a live block's bytes, to read or to change.
 pub fn PageAllocator.bytes(self, block: Block) -> edit [u8] {
-  require @is_live(block)
-
+  if not @is_live(block) { panic("the block isn't live in this allocator") }
   @region.slice(block.area)
 }
 
