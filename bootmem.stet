@@ -12,6 +12,7 @@ import ./src/free_lists { FreeLists }
 import ./src/handover
 import ./src/problem
 import ./src/region { Region }
+import ./src/sorting
 import ./src/span
 import ./src/span_table { SpanTable }
 
@@ -69,7 +70,7 @@ pub fn BootAllocator.new(
 
   if memory.is_empty() { fail :no_room_for_table }
   var region = Region.new(memory, base)
-  firmware.sort(edit map)
+  sorting.sort(edit map)
   spans = firmware.resolve(map, region.area())
   table = SpanTable.new(edit region, spans, leave: free_lists.directory_size(region, page_size))
   var boot = BootAllocator { region, table, page_size }

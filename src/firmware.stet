@@ -1,6 +1,6 @@
 // Turns the firmware's untidy map into spans that are in order and don't overlap.
-import sorted
 import ./area { Address, Area }
+import ./sorting { is_in_order }
 import ./span { Span, Usage }
 
 // These go from the least restrictive to the most.
@@ -12,15 +12,6 @@ pub table Kind | usage: Usage {
 
 // A line of the firmware's map. It may be empty, or run past the end of the address space.
 pub data Entry { start: u64, size: u64, kind: Kind }
-
-// Sorts the map where it is, since there's nowhere yet to put a copy.
-pub fn sort(edit map: [Entry]) {
-  // The library's sort makes no claim about the order, so there's nothing to prove these from.
-  tested claim every i in 1..map.size { map[i - 1].start <= map[i].start }
-  tested claim is_permutation(map, old map)
-
-  sorted.sort_unstable(edit map, (a, b) => a.start < b.start)
-}
 
 // Returns the spans that a sorted map describes. They cover the bounds exactly, and no two
 // neighbors have the same usage.
@@ -125,12 +116,6 @@ spec fn strictest(map: [Entry], address: Int) -> Usage {
 spec fn is_listed(map: [Entry], address: Int, kind: Kind) -> Bool {
   any entry in map {
     entry.kind == kind and entry.start <= address < entry.start + entry.size
-  }
-}
-
-pub spec fn is_in_order(map: [Entry]) -> Bool {
-  every j in 0..map.size {
-    every i in 0..j { map[i].start <= map[j].start }
   }
 }
 
