@@ -11,18 +11,38 @@ pub fn Region.new(take bytes: List<u8>, base: Address) -> Region {
 
 pub fn Region.area(self) -> Area { Area.at(@base, @bytes.size) }
 
+// The byte at an address, or 0 if that's outside the region.
+pub spec fn Region.at(self, address: Int) -> u8 {
+  if @base <= address < @base + @bytes.size { @bytes[address - @base] } else { 0 }
+}
+
+// The bytes of an area, or none at all if it isn't inside the region.
+pub spec fn Region.contents(self, area: Area) -> [u8] {
+  if @area().contains(area) { @bytes[area.start - @base..area.end - @base] } else { [] }
+}
+
 // Whether this region holds the same as an earlier one, at every address in an area.
 pub spec fn Region.is_same_in(self, before: Region, area: Area) -> Bool {
-  @base == before.base and @bytes.size == before.bytes.size and every i in 0..@bytes.size {
-    if area.has(@base + i) { @bytes[i] == before.bytes[i] }
-  }
+  @area() == before.area()
+    and every address in area.start..area.end { @at(address) == before.at(address) }
 }
 
 // The same, at every address outside an area.
 pub spec fn Region.is_same_outside(self, before: Region, area: Area) -> Bool {
-  @base == before.base
-    and @bytes.size == before.bytes.size
-    and every i in 0..@bytes.size { area.has(@base + i) or @bytes[i] == before.bytes[i] }
+  @area() == before.area() and every address in 0..address_limit {
+    area.has(address) or @at(address) == before.at(address)
+  }
+}
+
+pub proof fn same_contents(after: Region, before: Region, area: Area) {
+  require after.is_same_in(before, area)
+  claim after.contents(area) == before.contents(area)
+
+  prove every i in 0..after.contents(area).size {
+    after.contents(area)[i] == before.contents(area)[i]
+  } by {
+    prove after.at(area.start + i) == before.at(area.start + i)
+  }
 }
 
 pub fn Region.slice(self, area: Area) -> edit [u8] {

@@ -4,7 +4,10 @@
 // where it ends. So no byte can be left out or listed twice. The rows are in order of address, and
 // neighbors never have the same usage. Once it outgrows its built-in rows, the table lives in the
 // region, and has a row for itself.
-import ./area { Address, Area, Request, nowhere }
+part proofs/span_table
+
+import ./area { Address, Area, Request, address_limit, nowhere }
+import ./byte_map { ByteMap }
 import ./firmware { Spans }
 import ./problem { Problem }
 import ./region { Region }
@@ -26,6 +29,18 @@ pub unique type SpanTable {
   built_in: [u8; built_in_rows * row_size] = [0; built_in_rows * row_size],
   pub readonly home: Area? = none,  // Where the rows are, if they're in the region.
   pub readonly count: Size = 0,
+  pub readonly usages: ProofOnly<ByteMap<Usage>> = proof_only(byte_map.filled(Usage.reserved)),
+}
+
+// Whether the stored rows say just what `usages` does, of every byte in the region.
+pub spec fn SpanTable.is_stored_in(self, region: Region) -> Bool {
+  @count * row_size <= @storage(region).size
+    and describes(@stored(region), region.area().start, region.area().end, @usages)
+}
+
+// Where a row's span starts. The row after the last starts at the region's end.
+pub spec fn SpanTable.edge(self, region: Region, row: Int) -> Int {
+  row_end(@stored(region), row - 1, region.area().end)
 }
 
 // Nothing is written until the whole map has been read, since any entry may rule a place out.
@@ -79,9 +94,27 @@ fn choose_home(count: Size, leave: Size, find: fn(Request) -> Area?) -> Area fai
 
 pub fn SpanTable.span(self, region: Region, row: Size) -> Span {
   require row < @count
+  claim result.area.start == @edge(region, row) and result.area.end == @edge(region, row + 1)
+  claim if @is_stored_in(region) { @has_span(region.area(), result) }
+  claim if @is_stored_in(region) and row == 0 { result.area.start == region.area().start }
 
   rows = @rows(region)
   Span { area: area_of(rows, row, @count, region), usage: usage_of(rows, row) }
+}
+
+// Whether every byte of a span has its usage, and the bytes on either side don't.
+pub spec fn SpanTable.has_span(self, bounds: Area, span: Span) -> Bool {
+  Span { area, usage } = span
+  bounds.contains(area)
+    and not area.is_empty()
+    and @gives(area, usage)
+    and (area.start == bounds.start or @usages.at(area.start - 1) != usage)
+    and (area.end == bounds.end or @usages.at(area.end) != usage)
+}
+
+// Whether every byte of an area has this usage.
+pub spec fn SpanTable.gives(self, area: Area, usage: Usage) -> Bool {
+  every address in area.start..area.end { @usages.at(address) == usage }
 }
 
 // Whether any byte of an area has a usage that passes the test.
@@ -177,8 +210,17 @@ fn SpanTable.move_to(edit self, edit region: Region, new_home: Area) {
 // Does what `mark` does, for a caller that has already made room.
 pub fn SpanTable.paint(edit self, edit region: Region, span: Span) {
   claim @home == old @home and region.is_same_outside(old region, @home else nowhere)
+  claim identical(@usages, (old @usages).painted(span.area.start, span.area.end, span.usage))
+  claim if (old self).is_stored_in(old region) { @is_stored_in(region) }
 
-  @apply(edit region, @plan(region, span))
+  spec before = @stored(region)
+  splice = @plan(region, span)
+  @apply(edit region, splice)
+  proof if (old self).is_stored_in(old region) {
+    splice_paints(before, @stored(region), region.area(), @usages, splice, span)
+  }
+
+  @usages = proof_only(@usages.painted(span.area.start, span.area.end, span.usage))
 }
 
 pub spec fn SpanTable.is_outside(self, area: Area) -> Bool {
@@ -189,14 +231,23 @@ pub spec fn SpanTable.is_outside(self, area: Area) -> Bool {
 type Splice { from: Size, to: Size, rows: [u64; 2] = [0; 2], count: Size = 0 }
 
 fn Splice.add_row(edit self, start: Address, usage: Usage) {
-  @rows[@count] = (u64(start) << usage_bits) | u64(Int(usage))
+  @rows[@count] = encode(start, usage)
   @count += 1
+}
+
+fn encode(start: Address, usage: Usage) -> u64 {
+  claim decode(result) == Row { start, usage }
+
+  (u64(start) << usage_bits) | u64(Int(usage))
 }
 
 fn Splice.added_rows(self) -> Int { @count - (@to - @from) }
 
 fn SpanTable.plan(self, region: Region, span: Span) -> Splice {
   require region.area().contains(span.area), not span.area.is_empty()
+  claim if @is_stored_in(region) {
+    result.from <= result.to and result.paints(@stored(region), region.area().end, span)
+  }
 
   rows = @rows(region)
   Span { area, usage } = span
@@ -212,26 +263,65 @@ fn SpanTable.plan(self, region: Region, span: Span) -> Splice {
 
 fn SpanTable.apply(edit self, edit region: Region, splice: Splice) {
   claim @home == old @home and region.is_same_outside(old region, @home else nowhere)
+  claim @count * row_size <= @storage(region).size and identical(@usages, old @usages)
+  claim if splice.from <= splice.to { splice.turns((old self).stored(old region), @stored(region)) }
 
   edit rows = if @home is some(home) { region.slice(home) } else { @built_in[..] }
-  rows.copy_items(
-    splice.to * row_size,
-    (splice.from + splice.count) * row_size,
-    (@count - splice.to) * row_size,
-  )
+  splice.write_to(edit rows, @count)
+  @count += splice.added_rows()
+}
 
-  for i in 0..splice.count {
-    rows.store_le64((splice.from + i) * row_size, splice.rows[i])
+fn Splice.write_to(self, edit rows: [u8], count: Size) {
+  spec new_count = count + @count - (@to - @from)
+  claim 0 <= new_count and new_count * row_size <= rows.size
+  claim if @from <= @to { @turns(decoded(old rows, count), decoded(rows, new_count)) }
+
+  rows.copy_items(@to * row_size, (@from + @count) * row_size, (count - @to) * row_size)
+  spec shifted = rows
+  prove every row in 0..@from { row_at(rows, row) == row_at(old rows, row) } by {
+    same_row(rows, row, old rows, row)
   }
 
-  @count += splice.added_rows()
+  prove every row in @from + @count..new_count {
+    row_at(rows, row) == row_at(old rows, row - @from - @count + @to)
+  } by {
+    same_row(rows, row, old rows, row - @from - @count + @to)
+  }
+
+  for i in 0..@count {
+    invariant i <= 2
+    invariant every row in 0..new_count {
+      row_at(rows, row)
+        == if @from <= row < @from + i { decode(@rows[row - @from]) } else { row_at(shifted, row) }
+    }
+
+    store_row(edit rows, @from + i, @rows[i])
+  }
+}
+
+fn store_row(edit rows: [u8], row: Int, word: u64) {
+  claim row_at(rows, row) == decode(word)
+  claim every other in 0..rows.size / row_size {
+    other == row or row_at(rows, other) == row_at(old rows, other)
+  }
+
+  rows.store_le64(row * row_size, word)
+  prove every other in 0..rows.size / row_size {
+    if other != row { row_at(rows, other) == row_at(old rows, other) }
+  } by {
+    same_row(rows, other, old rows, other)
+  }
 }
 
 fn SpanTable.rows(self, region: Region) -> [u8] {
   if @home is some(home) { region.slice(home) } else { @built_in[..] }
 }
 
-fn start_of(rows: [u8], row: Int) -> Address { Int(rows.load_le64(row * row_size) >> usage_bits) }
+fn start_of(rows: [u8], row: Int) -> Address {
+  claim result == row_at(rows, row).start
+
+  Int(rows.load_le64(row * row_size) >> usage_bits)
+}
 
 inline fn area_of(rows: [u8], row: Int, count: Size, region: Region) -> Area {
   end = if row + 1 < count { start_of(rows, row + 1) } else { region.area().end }
@@ -239,5 +329,7 @@ inline fn area_of(rows: [u8], row: Int, count: Size, region: Region) -> Area {
 }
 
 fn usage_of(rows: [u8], row: Int) -> Usage {
+  claim if (row + 1) * row_size <= rows.size { result == row_at(rows, row).usage }
+
   Usage.all[rows[row * row_size] & ((1 << usage_bits) - 1)]
 }

@@ -1,0 +1,131 @@
+// What a valid table is, and why a splice keeps it valid.
+part of span_table
+
+spec data Row { start: Int, usage: Usage }
+
+spec fn decode(word: u64) -> Row {
+  Row { start: word / 8, usage: Usage.all.get(word % 8) else :reserved }
+}
+
+spec fn row_at(bytes: [u8], row: Int) -> Row {
+  opaque
+
+  at = row * row_size
+  decode(if 0 <= at and at + row_size <= bytes.size { bytes.load_le64(at) } else { 0 })
+}
+
+// The rows that are stored in some bytes.
+spec fn decoded(bytes: [u8], count: Int) -> [Row] {
+  opaque
+
+  require count >= 0
+  claim result.size == count
+  claim every row in 0..count { result[row] == row_at(bytes, row) }
+
+  range_list(0, count).map(row => row_at(bytes, row))
+}
+
+spec fn SpanTable.storage(self, region: Region) -> [u8] {
+  if @home is some(home) { region.contents(home) } else { @built_in[..] }
+}
+
+spec fn SpanTable.stored(self, region: Region) -> [Row] { decoded(@storage(region), @count) }
+
+spec fn row_end(rows: [Row], row: Int, end: Int) -> Int {
+  if 0 <= row + 1 < rows.size { rows[row + 1].start } else { end }
+}
+
+// Whether these are the fewest rows that give each address in start..end its usage.
+spec fn describes(rows: [Row], start: Int, end: Int, usages: ByteMap<Usage>) -> Bool {
+  opaque
+
+  rows.size > 0
+    and rows[0].start == start
+    and (every j in 0..rows.size {
+      every i in 0..j { rows[i].start < rows[j].start }
+    })
+    and (every i in 0..rows.size { start <= rows[i].start < end })
+    and (every i in 1..rows.size { rows[i - 1].usage != rows[i].usage })
+    and every i in 0..rows.size {
+      every address in rows[i].start..row_end(rows, i, end) { usages.at(address) == rows[i].usage }
+    }
+}
+
+// Whether `after` is what a splice makes of `before`.
+spec fn Splice.turns(self, before: [Row], after: [Row]) -> Bool {
+  @from <= @to <= before.size
+    and @count <= 2
+    and after.size == before.size + @count - (@to - @from)
+    and every i in 0..after.size {
+      after[i]
+        == if i < @from {
+          before[i]
+        } else if i < @from + @count {
+          decode(@rows[i - @from])
+        } else {
+          before[i - @from - @count + @to]
+        }
+    }
+}
+
+proof fn same_row(a: [u8], i: Int, b: [u8], j: Int) {
+  require 0 <= i, (i + 1) * row_size <= a.size, 0 <= j, (j + 1) * row_size <= b.size
+  require every k in 0..row_size { a[i * row_size + k] == b[j * row_size + k] }
+  claim row_at(a, i) == row_at(b, j)
+
+  loads_same(a, i * row_size, b, j * row_size)
+}
+
+// Whether a splice takes out the rows that start in a span or at its end, and puts one back at
+// either edge where the usage changes.
+spec fn Splice.paints(self, rows: [Row], end: Int, span: Span) -> Bool {
+  opaque
+
+  if not (@from <= @to and 1 <= @to <= rows.size) { return false }
+  opens = @from == 0 or rows[@from - 1].usage != span.usage
+  closes = span.area.end < end and rows[@to - 1].usage != span.usage
+  (@from == 0 or rows[@from - 1].start < span.area.start)
+    and (@from == rows.size or rows[@from].start >= span.area.start)
+    and rows[@to - 1].start <= span.area.end
+    and (@to == rows.size or rows[@to].start > span.area.end)
+    and @count == (if opens { 1 } else { 0 }) + (if closes { 1 } else { 0 })
+    and (if opens {
+      decode(@rows[0]) == Row { start: span.area.start, usage: span.usage }
+    })
+    and if closes {
+      decode(@rows[@count - 1]) == Row { start: span.area.end, usage: rows[@to - 1].usage }
+    }
+}
+
+proof fn splice_paints(
+  before: [Row],
+  after: [Row],
+  bounds: Area,
+  usages: ByteMap<Usage>,
+  splice: Splice,
+  span: Span,
+) {
+  require describes(before, bounds.start, bounds.end, usages)
+  require bounds.contains(span.area), not span.area.is_empty()
+  require splice.paints(before, bounds.end, span), splice.turns(before, after)
+
+  spec painted = usages.painted(span.area.start, span.area.end, span.usage)
+  claim describes(after, bounds.start, bounds.end, painted)
+
+  unfold describes(before, bounds.start, bounds.end, usages)
+  unfold splice.paints(before, bounds.end, span)
+  prove after.size > 0 and after[0].start == bounds.start
+  prove every j in 0..after.size {
+    every i in 0..j { after[i].start < after[j].start }
+  }
+
+  prove every i in 0..after.size { bounds.start <= after[i].start < bounds.end }
+  prove every i in 1..after.size { after[i - 1].usage != after[i].usage }
+  prove every i in 0..after.size {
+    every address in after[i].start..row_end(after, i, bounds.end) {
+      painted.at(address) == after[i].usage
+    }
+  }
+
+  unfold describes(after, bounds.start, bounds.end, painted)
+}
