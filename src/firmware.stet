@@ -27,9 +27,9 @@ pub fn resolve(map: [Entry], bounds: Area) -> Spans {
 // A sweep up through memory. It remembers only how far each kind reaches, so it needs no storage
 // however deeply the entries overlap.
 pub type Spans {
-  map: [Entry],
-  at: Address,
-  end: Address,
+  pub readonly map: [Entry],
+  pub readonly at: Address,
+  pub readonly end: Address,
   passed: Size = 0,              // How many entries start at or before `at`.
   reach: [Address; 3] = [0; 3],  // For each kind, the furthest end of those entries.
 }
@@ -44,6 +44,7 @@ pub Spans is Iterator {
           span.area.start == old @at
             and span.area.end == @at
             and not span.area.is_empty()
+            and (@at == @end or strictest(@map, @at) != span.usage)
             and every address in span.area.start..span.area.end {
               span.usage == strictest(@map, address)
             }
@@ -69,6 +70,8 @@ pub Spans is Iterator {
 }
 
 fn Spans.kind_here(self) -> Kind {
+  claim if @is_valid() and @at < @end { result.usage == strictest(@map, @at) }
+
   for kind in reverse Kind.all {
     if @reach[Int(kind)] > @at { return kind }
   }
@@ -107,7 +110,7 @@ fn Spans.move_to(edit self, address: Address) {
 
 // The rule for conflicts, and what the sweep's proof rests on.
 
-spec fn strictest(map: [Entry], address: Int) -> Usage {
+pub spec fn strictest(map: [Entry], address: Int) -> Usage {
   if is_listed(map, address, :reserved) { return :reserved }
   if is_listed(map, address, :temporary) { return :temporary }
   if is_listed(map, address, :usable) { :free } else { :reserved }
@@ -117,6 +120,24 @@ spec fn is_listed(map: [Entry], address: Int, kind: Kind) -> Bool {
   any entry in map {
     entry.kind == kind and entry.start <= address < entry.start + entry.size
   }
+}
+
+pub proof fn order_is_ignored(a: [Entry], b: [Entry]) {
+  require is_permutation(a, b)
+  claim every address: Int { strictest(a, address) == strictest(b, address) }
+
+  permutation_has_same_items(a, b)
+  prove every address: Int {
+    every kind: Kind { is_listed(a, address, kind) == is_listed(b, address, kind) }
+  }
+}
+
+// The addresses that are still to be swept.
+pub spec fn Spans.rest(self) -> Area { Area { start: min(@at, @end), end: @end } }
+
+pub spec fn Spans.is_free(self, area: Area) -> Bool {
+  @rest().contains(area)
+    and every address in area.start..area.end { strictest(@map, address) is :free }
 }
 
 pub spec fn Spans.is_valid(self) -> Bool {

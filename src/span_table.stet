@@ -8,7 +8,7 @@ part proofs/span_table
 
 import ./area { Address, Area, Request, address_limit, nowhere }
 import ./byte_map { ByteMap }
-import ./firmware { Spans }
+import ./firmware { Spans, strictest }
 import ./problem { Problem }
 import ./region { Region }
 import ./span { Span, Usage }
@@ -38,6 +38,26 @@ pub spec fn SpanTable.is_stored_in(self, region: Region) -> Bool {
     and describes(@stored(region), region.area().start, region.area().end, @usages)
 }
 
+// Whether the rows are stored, and list just their own home as the table's.
+pub spec fn SpanTable.is_valid(self, region: Region) -> Bool {
+  @is_stored_in(region) and every address: Int {
+    (@usages.at(address) is :span_table) == (@home else nowhere).has(address)
+      and (region.area().has(address) or @usages.at(address) is :reserved)
+  }
+}
+
+// A byte's usage, apart from whether the table happens to lie on it.
+pub spec fn SpanTable.usage_under(self, address: Int) -> Usage {
+  if @usages.at(address) is :span_table { :free } else { @usages.at(address) }
+}
+
+// Whether `after` differs from `before` only in bytes that are free or the table's own.
+pub spec fn SpanTable.allows(self, before: Region, after: Region) -> Bool {
+  after.area() == before.area() and every address: Int {
+    @usage_under(address) is :free or after.at(address) == before.at(address)
+  }
+}
+
 // Where a row's span starts. The row after the last starts at the region's end.
 pub spec fn SpanTable.edge(self, region: Region, row: Int) -> Int {
   row_end(@stored(region), row - 1, region.area().end)
@@ -47,6 +67,16 @@ pub spec fn SpanTable.edge(self, region: Region, row: Int) -> Int {
 // `leave` is as for `make_room`.
 pub fn SpanTable.new(edit region: Region, spans: Spans, leave: Size = 0) -> SpanTable
     fails Problem {
+  spec is_whole = spans.is_valid() and spans.rest() == (old region).area() and spans.at < spans.end
+  claim region.area() == (old region).area()
+  claim if is_whole and succeeds {
+    result.is_valid(region)
+      and result.allows(old region, region)
+      and every address in spans.at..spans.end {
+        result.usage_under(address) == strictest(spans.map, address)
+      }
+  }
+
   var count = 0
   for _ in spans { count += 1 }
 
@@ -55,12 +85,8 @@ pub fn SpanTable.new(edit region: Region, spans: Spans, leave: Size = 0) -> Span
     table.home = choose_home(count, leave, request => last_fit(spans, request))
   }
 
-  for span in spans {
-    var splice = Splice { from: table.count, to: table.count }
-    splice.add_row(span.area.start, span.usage)
-    table.apply(edit region, splice)
-  }
-
+  prove if is_whole and table.home is some(home) { spans.is_free(home) }
+  table.fill(edit region, spans)
   if table.home is some(home) {
     table.paint(edit region, Span { area: home, usage: :span_table })
   }
@@ -68,9 +94,56 @@ pub fn SpanTable.new(edit region: Region, spans: Spans, leave: Size = 0) -> Span
   table
 }
 
+// Gives an empty table a row for each span.
+fn SpanTable.fill(edit self, edit region: Region, spans: Spans) {
+  spec is_whole = old @count == 0
+    and spans.is_valid()
+    and spans.rest() == (old region).area()
+    and spans.at < spans.end
+  claim @home == old @home and region.is_same_outside(old region, @home else nowhere)
+  claim if is_whole {
+    @is_stored_in(region) and @has_read(spans, spans.end, old @usages)
+  }
+
+  for span in spans {
+    invariant @home == old @home and region.is_same_outside(old region, @home else nowhere)
+    invariant _rest.map == spans.map and _rest.end == spans.end
+    invariant if is_whole {
+      _rest.is_valid() and spans.at <= _rest.at and (@count == 0) == (_rest.at == spans.at)
+    }
+
+    invariant if is_whole { @has_read(spans, _rest.at, old @usages) }
+    invariant if is_whole and @count > 0 {
+      @count * row_size <= @storage(region).size
+        and describes(@stored(region), spans.at, _rest.at, @usages)
+        and (_rest.at == spans.end or strictest(spans.map, _rest.at) != @usages.at(_rest.at - 1))
+    }
+
+    spec before = @stored(region)
+    var splice = Splice { from: @count, to: @count }
+    splice.add_row(span.area.start, span.usage)
+    @apply(edit region, splice)
+    proof if is_whole {
+      splice_appends(before, @stored(region), spans.at, @usages, splice, span)
+    }
+
+    @usages = proof_only(@usages.painted(span.area.start, span.area.end, span.usage))
+  }
+}
+
 fn last_fit(spans: Spans, request: Request) -> Area? {
+  claim if spans.is_valid() and result is some(place) {
+    place.size() == request.size and spans.is_free(place)
+  }
+
   var last: Area? = none
   for span in spans {
+    invariant _rest.map == spans.map and _rest.end == spans.end
+    invariant if spans.is_valid() { _rest.is_valid() and spans.at <= _rest.at }
+    invariant if spans.is_valid() and last is some(place) {
+      place.size() == request.size and spans.is_free(place)
+    }
+
     if span.usage is :free { last = request.fit(span.area) else last }
   }
 
@@ -120,11 +193,22 @@ pub spec fn SpanTable.gives(self, area: Area, usage: Usage) -> Bool {
 // Whether any byte of an area has a usage that passes the test.
 pub fn SpanTable.any_in(self, region: Region, area: Area, passes: fn(Usage) -> Bool) -> Bool {
   require region.area().contains(area), not area.is_empty()
+  claim if @is_stored_in(region) {
+    result == any address in area.start..area.end { passes(@usages.at(address)) }
+  }
 
   rows = @rows(region)
   first = @count.partition_point(row => start_of(rows, row) <= area.start) - 1
   for row in first..@count {
+    invariant if @is_stored_in(region) {
+      every address in area.start..min(@edge(region, row), area.end) {
+        not passes(@usages.at(address))
+      }
+    }
+
     if start_of(rows, row) >= area.end { break }
+    spec shared = max(area.start, @edge(region, row))
+    prove if @is_stored_in(region) { @usages.at(shared) == @stored(region)[row].usage }
     if passes(usage_of(rows, row)) { return true }
   }
 
@@ -133,6 +217,10 @@ pub fn SpanTable.any_in(self, region: Region, area: Area, passes: fn(Usage) -> B
 
 // Whether an area is a part of the region whose every byte has this usage.
 pub fn SpanTable.is_all(self, region: Region, area: Area, usage: Usage) -> Bool {
+  claim if @is_stored_in(region) {
+    result == (region.area().contains(area) and not area.is_empty() and @gives(area, usage))
+  }
+
   region.area().contains(area)
     and not area.is_empty()
     and not @any_in(region, area, other => other != usage)
@@ -145,6 +233,10 @@ pub fn SpanTable.find_room(self, region: Region, request: Request, avoid: Area =
       and place.start % request.align == 0
       and request.bounds.contains(place)
       and not place.overlaps(avoid)
+  }
+
+  claim if @is_stored_in(region) and result is some(place) {
+    region.area().contains(place) and @gives(place, :free)
   }
 
   rows = @rows(region)
@@ -165,6 +257,16 @@ pub fn SpanTable.find_room(self, region: Region, request: Request, avoid: Area =
 pub fn SpanTable.mark(edit self, edit region: Region, span: Span) fails Problem {
   claim region.is_same_in(old region, span.area)
   claim if succeeds { @is_outside(span.area) }
+  claim if (old self).is_valid(old region) and span.usage is not :span_table {
+    @is_valid(region) and (old self).allows(old region, region) and every address: Int {
+      @usage_under(address)
+        == if succeeds and span.area.has(address) {
+          span.usage
+        } else {
+          (old self).usage_under(address)
+        }
+    }
+  }
 
   @make_room(edit region, @plan(region, span).added_rows(), avoid: span.area)
   @paint(edit region, span)
@@ -185,15 +287,29 @@ pub fn SpanTable.make_room(
   claim region.is_same_in(old region, avoid)
   claim if succeeds { @is_outside(avoid) }
 
+  // A move takes only free bytes, loses no row, and leaves the old home free.
+  claim if (old self).is_valid(old region) {
+    @is_valid(region)
+      and (@home == old @home or (old self).gives(@home else nowhere, :free))
+      and (old self).allows(old region, region)
+      and every address: Int { @usage_under(address) == (old self).usage_under(address) }
+  }
+
   is_in_the_way = @home is some(home) and home.overlaps(avoid)
   if @count + new_rows <= @rows(region).size / row_size and not is_in_the_way { return }
-  @move_to(edit region, choose_home(@count, leave, request => @find_room(region, request, avoid)))
+  new_home = choose_home(@count, leave, request => @find_room(region, request, avoid))
+  prove if @is_valid(region) { @gives(new_home, :free) }
+  @move_to(edit region, new_home)
 }
 
 // The rows are copied before either home is painted, because only the new one has room for that.
 fn SpanTable.move_to(edit self, edit region: Region, new_home: Area) {
   require @count * row_size <= new_home.size()
   claim @home == new_home and region.is_same_outside(old region, new_home)
+  claim if (old self).is_valid(old region) and (old self).gives(new_home, :free) {
+    @is_valid(region)
+      and every address: Int { @usage_under(address) == (old self).usage_under(address) }
+  }
 
   old_home = replace(edit @home, new_home)
   size = @count * row_size
@@ -201,6 +317,13 @@ fn SpanTable.move_to(edit self, edit region: Region, new_home: Area) {
     region.copy_bytes(Area.at(home.start, size), to: new_home.start)
   } else {
     region.slice(new_home)[..size].copy_from(@built_in[..size])
+  }
+
+  proof if (old self).is_valid(old region) and (old self).gives(new_home, :free) {
+    prove @count > 0
+    prove @usages.at(new_home.start) is :free and @usages.at(new_home.end - 1) is :free
+    same_rows(@storage(region), (old self).storage(old region), @count)
+    prove @is_stored_in(region)
   }
 
   @paint(edit region, Span { area: new_home, usage: :span_table })

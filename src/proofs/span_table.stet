@@ -129,3 +129,45 @@ proof fn splice_paints(
 
   unfold describes(after, bounds.start, bounds.end, painted)
 }
+
+proof fn same_rows(a: [u8], b: [u8], count: Int) {
+  require 0 <= count, count * row_size <= a.size, count * row_size <= b.size
+  require every i in 0..count * row_size { a[i] == b[i] }
+  claim decoded(a, count) == decoded(b, count)
+
+  prove every row in 0..count { row_at(a, row) == row_at(b, row) } by { same_row(a, row, b, row) }
+}
+
+// Whether the usages are the map's up to `end`, and as they were `before` elsewhere.
+spec fn SpanTable.has_read(self, spans: Spans, end: Int, before: ByteMap<Usage>) -> Bool {
+  every address: Int {
+    @usages.at(address)
+      == if spans.at <= address < end { strictest(spans.map, address) } else { before.at(address) }
+  }
+}
+
+proof fn splice_appends(
+  before: [Row],
+  after: [Row],
+  start: Int,
+  usages: ByteMap<Usage>,
+  splice: Splice,
+  span: Span,
+) {
+  require if before.size == 0 {
+    span.area.start == start
+  } else {
+    describes(before, start, span.area.start, usages)
+      and usages.at(span.area.start - 1) != span.usage
+  }
+
+  require not span.area.is_empty(), splice.turns(before, after)
+  require splice.from == before.size, splice.to == before.size, splice.count == 1
+  require decode(splice.rows[0]) == Row { start: span.area.start, usage: span.usage }
+
+  spec painted = usages.painted(span.area.start, span.area.end, span.usage)
+  claim describes(after, start, span.area.end, painted)
+
+  unfold describes(before, start, span.area.start, usages)
+  unfold describes(after, start, span.area.end, painted)
+}
