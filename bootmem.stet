@@ -55,6 +55,33 @@ pub unique type BootAllocator {
   // This is set aside from the start, so that the handover can't fail. It isn't written until then.
   directory: Area = nowhere,
 }
+  claim @table.is_valid(@region)
+  claim every address: Int {
+    (@table.usages.at(address) is :directory) == @directory.has(address)
+  }
+  // No call writes a byte that's reserved, temporary or in a block, or takes a reservation back.
+  claim every pub method except [bytes] {
+    every address: Int {
+      ((old self).owner(address) is :free or @byte(address) == (old self).byte(address))
+        and if (old self).owner(address) is :reserved { @owner(address) is :reserved }
+    }
+  }
+
+// What the table says of a byte. Those outside the region are reserved.
+pub spec fn BootAllocator.usage(self, address: Int) -> Usage { @table.usages.at(address) }
+
+// The same, but the bytes under the allocator's own tables count as free, since those can move.
+pub spec fn BootAllocator.owner(self, address: Int) -> Usage {
+  if @usage(address) is :span_table | :directory { :free } else { @usage(address) }
+}
+
+pub spec fn BootAllocator.byte(self, address: Int) -> u8 { @region.at(address) }
+
+pub spec fn BootAllocator.has_given_out(self, block: Block) -> Bool {
+  block.origin is :carved(lifetime)
+    and not block.area.is_empty()
+    and @table.gives(block.area, lifetime.usage())
+}
 
 // Takes charge of `memory`, whose first byte has the physical address `base`. The map's entries may
 // overlap and come in any order, and are sorted in place. From here on any usable byte may be
@@ -68,9 +95,23 @@ pub fn BootAllocator.new(
   require base + memory.size <= area.address_limit
   claim never allocates
 
+  // The most restrictive entry wins, and only the bytes that it leaves free may have been written.
+  claim if succeeds {
+    every address: Int {
+      if base <= address < base + (old memory).size {
+        result.owner(address) == firmware.strictest(old map, address)
+          and (result.owner(address) is :free
+            or result.byte(address) == (old memory)[address - base])
+      } else {
+        result.owner(address) is :reserved
+      }
+    }
+  }
+
   if memory.is_empty() { fail :no_room_for_table }
   var region = Region.new(memory, base)
   sorting.sort(edit map)
+  proof firmware.order_is_ignored(map, old map)
   spans = firmware.resolve(map, region.area())
   table = SpanTable.new(edit region, spans, leave: free_lists.directory_size(region, page_size))
   var boot = BootAllocator { region, table, page_size }
@@ -82,20 +123,24 @@ pub fn BootAllocator.new(
 fn BootAllocator.place_directory(edit self, avoid: Area) fails Problem {
   claim @region.is_same_in(old @region, avoid)
   claim if succeeds { not @directory.overlaps(avoid) }
+  claim every address: Int {
+    @owner(address) == (old self).owner(address)
+      and (@owner(address) is :free or @byte(address) == (old self).byte(address))
+  }
 
   size = free_lists.directory_size(@region, @page_size)
   @table.make_room(edit @region, 2 * span_table.rows_per_paint, avoid, leave: size)
 
   // It holds nothing yet, so its new place may overlap its old one.
-  @paint_directory(:free)
+  paint_unless_empty(edit @table, edit @region, @directory, :free)
   place = @table.find_room(@region, Request { size, align: 1, side: :bottom }, avoid)
   @directory = place else @directory
-  @paint_directory(:directory)
+  paint_unless_empty(edit @table, edit @region, @directory, :directory)
   if place is none { fail :no_room_for_table }
 }
 
-fn BootAllocator.paint_directory(edit self, usage: Usage) {
-  if not @directory.is_empty() { @table.paint(edit @region, Span { area: @directory, usage }) }
+fn paint_unless_empty(edit table: SpanTable, edit region: Region, area: Area, usage: Usage) {
+  if not area.is_empty() { table.paint(edit region, Span { area, usage }) }
 }
 
 // Carves a block, at the lowest address that fits if it's permanent, and otherwise at the highest.
@@ -115,6 +160,17 @@ pub fn BootAllocator.allocate(
   claim if succeeds {
     @table.is_outside(result.area) and @region.is_same_in(old @region, result.area)
   }
+
+  // The block takes only bytes that were free, and no other byte changes hands.
+  claim every address: Int {
+    if succeeds and result.area.has(address) {
+      (old self).usage(address) is :free and @usage(address) == lifetime.usage()
+    } else {
+      @owner(address) == (old self).owner(address)
+    }
+  }
+
+  claim if succeeds { @has_given_out(result) }
 
   request = Request { size, align, side: lifetime.side(), bounds: within }
   place = @table.find_room(@region, request) else fail :out_of_memory
@@ -136,6 +192,19 @@ pub fn BootAllocator.reserve(edit self, area: Area) fails Problem {
     @table.is_outside(in_region) and not @directory.overlaps(in_region)
   }
 
+  // If it succeeds, the whole area is reserved, and none of it was in a block. No other byte
+  // changes hands.
+  claim every address: Int {
+    if succeeds and area.has(address) {
+      @usage(address) is :reserved and (old self).usage(address) is not (:permanent | :startup)
+    } else {
+      @owner(address) == (old self).owner(address)
+    }
+  }
+
+  claim (fails :in_use)
+    == any address in area.start..area.end { (old self).usage(address) is :permanent | :startup }
+
   wanted = area.intersection(@region.area())
   if wanted.is_empty() { return }
   if @table.any_in(@region, wanted, usage => usage is :permanent | :startup) { fail :in_use }
@@ -145,6 +214,8 @@ pub fn BootAllocator.reserve(edit self, area: Area) fails Problem {
 
 // Whether this allocator has given out all of the block's bytes, for the block's lifetime.
 pub fn BootAllocator.is_live(self, block: Block) -> Bool {
+  claim result == @has_given_out(block)
+
   block.origin is :carved(lifetime) and @table.is_all(@region, block.area, lifetime.usage())
 }
 
@@ -155,7 +226,11 @@ pub fn BootAllocator.bytes(self, block: Block) -> edit [u8] {
 }
 
 // Returns any part of the region to read, such as the firmware's data in a temporary area.
-pub fn BootAllocator.peek(self, area: Area) -> [u8] { @region.slice(area) }
+pub fn BootAllocator.peek(self, area: Area) -> [u8] {
+  claim result.size == area.size() and every i, byte in result { byte == @byte(area.start + i) }
+
+  @region.slice(area)
+}
 
 // Visits the whole region in order of address. Neighboring blocks of one lifetime share a span.
 pub fn BootAllocator.each_span(self, visit: fn(Span)) {

@@ -10,7 +10,7 @@ import ./area { Address, Area, Request, address_limit, nowhere }
 import ./byte_map { ByteMap }
 import ./firmware { Spans, strictest }
 import ./problem { Problem }
-import ./region { Region }
+import ./region { Region, same_contents }
 import ./span { Span, Usage }
 
 const row_size = 8
@@ -44,6 +44,18 @@ pub spec fn SpanTable.is_valid(self, region: Region) -> Bool {
     (@usages.at(address) is :span_table) == (@home else nowhere).has(address)
       and (region.area().has(address) or @usages.at(address) is :reserved)
   }
+}
+
+// A table depends on no part of the region but its home.
+pub proof fn only_home_matters(table: SpanTable, before: Region, after: Region) {
+  about table.is_valid(before), table.is_valid(after)
+
+  require after.is_same_in(before, table.home else nowhere)
+
+  claim table.is_valid(after) == table.is_valid(before)
+  claim every row: Int { table.edge(after, row) == table.edge(before, row) }
+
+  same_contents(after, before, table.home else nowhere)
 }
 
 // A byte's usage, apart from whether the table happens to lie on it.
@@ -217,8 +229,12 @@ pub fn SpanTable.any_in(self, region: Region, area: Area, passes: fn(Usage) -> B
 
 // Whether an area is a part of the region whose every byte has this usage.
 pub fn SpanTable.is_all(self, region: Region, area: Area, usage: Usage) -> Bool {
-  claim if @is_stored_in(region) {
-    result == (region.area().contains(area) and not area.is_empty() and @gives(area, usage))
+  claim if @is_valid(region) and usage is not :reserved {
+    result == (not area.is_empty() and @gives(area, usage))
+  }
+
+  prove if not area.is_empty() and @gives(area, usage) {
+    @usages.at(area.start) == usage and @usages.at(area.end - 1) == usage
   }
 
   region.area().contains(area)
