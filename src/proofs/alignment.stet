@@ -1,0 +1,119 @@
+// The arithmetic of pages and runs, so that other proofs need only add and compare.
+import ../area { Address, address_limit }
+import ../free_lists { Order, PageSize }
+
+pub spec fn is_aligned(address: Int, size: Int) -> Bool {
+  opaque
+
+  size > 0 and address >= 0 and address % size == 0
+}
+
+// The size of a run, in bytes.
+pub spec fn bytes_in(page_size: PageSize, order: Order) -> Int {
+  opaque
+
+  claim result >= page_size and (order > 0 or result == page_size)
+
+  page_size << order
+}
+
+pub proof fn aligned_are_apart(a: Int, b: Int, size: Int) {
+  require is_aligned(a, size), is_aligned(b, size)
+  claim a == b or a + size <= b or b + size <= a
+}
+
+pub proof fn aligned_sum(a: Int, b: Int, size: Int) {
+  require is_aligned(a, size), is_aligned(b, size)
+  claim is_aligned(a + b, size)
+
+  division_is_unique(a + b, size, a / size + b / size, 0)
+}
+
+proof fn aligned_to_factor(address: Int, size: Int, factor: Int) {
+  require size > 0, factor > 0, is_aligned(address, size * factor)
+  claim is_aligned(address, size)
+
+  division_is_unique(address, size, address / (size * factor) * factor, 0)
+}
+
+// A run starts and ends at a page's edge.
+pub proof fn run_is_whole_pages(run: Int, page_size: PageSize, order: Order) {
+  require is_aligned(run, bytes_in(page_size, order))
+  claim is_aligned(run, page_size) and is_aligned(run + bytes_in(page_size, order), page_size)
+
+  size = bytes_in(page_size, order)
+  prove size == page_size * (1 << order)
+  aligned_sum(run, size, size)
+  aligned_to_factor(run, page_size, 1 << order)
+  aligned_to_factor(run + size, page_size, 1 << order)
+}
+
+pub proof fn run_has_halves(run: Int, page_size: PageSize, half: Order, whole: Order) {
+  require whole == half + 1
+
+  spec size = bytes_in(page_size, half)
+  claim bytes_in(page_size, whole) == 2 * size
+  claim if is_aligned(run, 2 * size) { is_aligned(run, size) and is_aligned(run + size, size) }
+
+  if is_aligned(run, 2 * size) {
+    aligned_to_factor(run, size, 2)
+    aligned_sum(run, size, size)
+  }
+}
+
+pub proof fn page_size_is_shift(page_size: PageSize) {
+  claim 4 <= page_size.trailing_zeros() <= 56 and page_size == 1 << page_size.trailing_zeros()
+}
+
+proof fn flipping_a_bit(run: Address, bit: Int) {
+  require 0 <= bit <= 56, run % (1 << bit) == 0
+
+  spec buddy = run ^ (1 << bit)
+  claim buddy == run + (1 << bit) or buddy == run - (1 << bit) by bits
+  claim min(run, buddy) % (1 << (bit + 1)) == 0 by bits
+}
+
+// A run and its buddy are the two halves of a run of the next order.
+pub proof fn buddies_join(run: Address, page_size: PageSize, order: Order, size: Size) {
+  require size == bytes_in(page_size, order), is_aligned(run, size)
+
+  spec buddy = run ^ size
+  claim (buddy == run + size or buddy == run - size) and is_aligned(min(run, buddy), 2 * size)
+
+  page_size_is_shift(page_size)
+  bit = page_size.trailing_zeros() + order
+  shift_of_sum(page_size.trailing_zeros(), order)
+  prove size == 1 << bit
+  prove bit <= 56
+  flipping_a_bit(run, bit)
+}
+
+pub spec fn page_number(address: Int, page_size: PageSize) -> Int {
+  opaque
+
+  address / page_size
+}
+
+pub proof fn page_numbers_rise(low: Int, high: Int, page_size: PageSize) {
+  require 0 <= low <= high
+  claim page_number(low, page_size) <= page_number(high, page_size)
+}
+
+pub proof fn same_page(page: Int, address: Int, page_size: PageSize) {
+  require is_aligned(page, page_size), address >= 0
+  claim (page_number(address, page_size) == page_number(page, page_size))
+    == (page <= address < page + page_size)
+
+  quotient_bound(address, page_size, page / page_size)
+  quotient_bound(address, page_size, page / page_size + 1)
+}
+
+// Where the page that has an address starts.
+pub spec fn page_start(address: Int, page_size: PageSize) -> Int {
+  opaque
+
+  claim if address >= 0 { is_aligned(result, page_size) }
+  claim result <= address < result + page_size
+
+  if address < 0 { address } else { address / page_size * page_size }
+}
