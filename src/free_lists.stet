@@ -4,7 +4,14 @@
 // doubly linked list of its free runs, with the links at the start of each run. A directory has one
 // byte for each page, which says whether a run starts there. It can't be in the pages, since what
 // the kernel writes to one that it has taken could look like anything.
+part proofs/runs
+
 import ./area { Address, Alignment, Area, address_limit }
+import ./byte_map { ByteMap }
+import ./proofs/alignment {
+  aligned_are_apart, bytes_in, is_aligned, page_number, page_size_is_shift, run_is_whole_pages,
+  same_page,
+}
 import ./region { Region }
 
 // A free page has to hold two links.
@@ -27,13 +34,22 @@ const taken_tag = 0x80
 // Or it's this, if the page holds part of a permanent block.
 const kept_tag = 1
 
+// A page is withheld until it's added, and for a moment while its run is being split or joined.
+pub type State = withheld | kept | free | taken
+
 pub type FreeLists {
   pub readonly page_size: PageSize,
   pub readonly free_pages: Size = 0,
   pub readonly directory: Area,
   heads: [Address; max_order + 1] = [no_run; max_order + 1],
   filled_orders: u64 = 0,  // Bit n is set if there's a free run of order n.
+  cells: ProofOnly<ByteMap<Cell>> = proof_only(byte_map.filled(Cell { state: :withheld })),
+  clock: ProofOnly<Ticks> = proof_only(Ticks {}),
 }
+
+pub spec fn FreeLists.state(self, address: Int) -> State { @cells.at(address).state }
+
+pub spec fn FreeLists.free_bytes(self) -> Int { free_below(@cells, address_limit) }
 
 // The directory has a byte for each page that the region touches.
 pub fn directory_size(region: Region, page_size: PageSize) -> Size {
@@ -92,7 +108,7 @@ pub fn FreeLists.take_run(edit self, edit region: Region, order: Order) -> Area?
   @unlink(edit region, run, found)
   for half in reverse order..found { @link(edit region, run + @run_size(half), half) }
 
-  region.byte(@tag_address(region, run)) = u8(taken_tag + order)
+  @set_run(edit region, run, order, :taken)
   @free_pages -= 1 << order
   Area.at(run, @run_size(order))
 }
@@ -105,7 +121,7 @@ pub fn FreeLists.taken_run(self, region: Region, address: Address) -> Area? {
 // Returns false, and changes nothing, if no taken run starts at the address.
 pub fn FreeLists.put_back(edit self, edit region: Region, address: Address) -> Bool {
   order = @taken_order(region, address) else return false
-  region.byte(@tag_address(region, address)) = 0
+  @set_run(edit region, address, order, :withheld)
   @release(edit region, address, order)
   true
 }
@@ -140,7 +156,7 @@ fn FreeLists.link(edit self, edit region: Region, run: Address, order: Order) {
   region.store_address(run + previous_link, no_run)
   if next != no_run { region.store_address(next + previous_link, run) }
 
-  region.byte(@tag_address(region, run)) = u8(free_tag + order)
+  @set_run(edit region, run, order, :free)
   @filled_orders |= u64(1) << order
 }
 
@@ -154,11 +170,43 @@ fn FreeLists.unlink(edit self, edit region: Region, run: Address, order: Order) 
     region.store_address(previous + next_link, next)
   }
 
-  region.byte(@tag_address(region, run)) = 0
+  @set_run(edit region, run, order, :withheld)
   if @heads[order] == no_run { @filled_orders &= ~(u64(1) << order) }
 }
 
+// Records a run's new state in the directory.
+fn FreeLists.set_run(edit self, edit region: Region, run: Address, order: Order, state: State) {
+  spec size = (old self).size_of(order)
+  spec cell = Cell { state, start: run, end: run + size, order, age: (old @clock).now }
+  proved require @has_right_runs(region), @can_set(region.area(), run, order), state is not :kept
+  claim identical(self, FreeLists {
+    ..old self,
+    cells: proof_only((old @cells).painted(run, run + size, cell)),
+  })
+
+  claim @has_right_runs(region) and region.is_same_outside(old region, @directory)
+  claim @free_bytes() - (old self).free_bytes()
+    == (if state is :free { size } else { 0 })
+      - (if (old self).state(run) is :free { size } else { 0 })
+
+  proof tag_at(self, region, run)
+  proof run_at(self, region.area(), run)
+  proof count_changes(@cells, cell, @state(run) is :free, address_limit)
+  region.byte(@tag_address(region, run)) = match state {
+    :free => u8(free_tag + order)
+    :taken => u8(taken_tag + order)
+    else => 0
+  }
+
+  @cells = proof_only(@cells.painted(run, run + size, cell))
+  proof runs_stay_sound(old self, self, region.area(), cell)
+  proof tags_stay_right(old self, old region, self, region, cell)
+}
+
 fn FreeLists.tag_address(self, region: Region, page: Address) -> Int {
+  claim result == @tag_place(region.area(), page)
+
+  proof page_size_is_shift(@page_size)
   @directory.start + (page >> @page_bits()) - (region.area().start >> @page_bits())
 }
 
@@ -171,4 +219,8 @@ fn FreeLists.tags_of(self, region: Region, area: Area) -> Area {
 
 fn FreeLists.page_bits(self) -> Int { @page_size.trailing_zeros() }
 
-fn FreeLists.run_size(self, order: Order) -> Size { @page_size << order }
+fn FreeLists.run_size(self, order: Order) -> Size {
+  claim result == @size_of(order)
+
+  @page_size << order
+}

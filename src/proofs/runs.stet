@@ -1,0 +1,226 @@
+// Why runs never overlap, and why the directory always says where they are.
+part of free_lists
+
+// What a byte is being used for. If it's free or taken, the rest describes its run.
+spec data Cell { state: State, start: Int = 0, end: Int = 0, order: Order = 0, age: Int = 0 }
+
+spec data Ticks { now: Int = 0 }
+
+spec fn Cell.is_in_run(self) -> Bool { @state is :free | :taken }
+
+spec fn FreeLists.size_of(self, order: Order) -> Int { bytes_in(@page_size, order) }
+
+// Whether a run here would be aligned, inside the region, and clear of the directory.
+spec fn FreeLists.can_hold(self, bounds: Area, run: Int, order: Order) -> Bool {
+  end = run + @size_of(order)
+  is_aligned(run, @size_of(order))
+    and bounds.start <= run
+    and end <= bounds.end
+    and (end <= @directory.start or @directory.end <= run)
+}
+
+spec fn FreeLists.has_run(self, run: Int, order: Order, state: State) -> Bool {
+  cell = @cells.at(run)
+  cell.state == state and cell.start == run and cell.order == order
+}
+
+spec fn FreeLists.withholds(self, start: Int, end: Int) -> Bool {
+  every address in start..end { @state(address) is :withheld }
+}
+
+// All of a run's bytes agree on which run they're in, so no two runs share a byte.
+spec fn FreeLists.has_sound_runs(self, bounds: Area) -> Bool {
+  opaque
+
+  every address: Int {
+    cell = @cells.at(address)
+    if cell.is_in_run() {
+      cell.start <= address < cell.end
+        and cell.end == cell.start + @size_of(cell.order)
+        and @can_hold(bounds, cell.start, cell.order)
+        and every other in cell.start..cell.end { @cells.at(other) == cell }
+    }
+  }
+}
+
+proof fn run_at(lists: FreeLists, bounds: Area, address: Int) {
+  require lists.has_sound_runs(bounds), Int.min_value() <= address <= Int.max_value()
+
+  spec cell = lists.cells.at(address)
+  claim if cell.is_in_run() {
+    cell.start <= address < cell.end
+      and cell.end == cell.start + lists.size_of(cell.order)
+      and lists.can_hold(bounds, cell.start, cell.order)
+      and every other in cell.start..cell.end { lists.cells.at(other) == cell }
+  }
+
+  unfold lists.has_sound_runs(bounds)
+}
+
+// Whether `after` differs in just one run, which was either a whole run or wholly withheld.
+spec fn FreeLists.sets_run(self, after: FreeLists, bounds: Area, cell: Cell) -> Bool {
+  after.page_size == @page_size
+    and after.directory == @directory
+    and identical(after.cells, @cells.painted(cell.start, cell.end, cell))
+    and cell.state is not :kept
+    and cell.end == cell.start + @size_of(cell.order)
+    and @can_set(bounds, cell.start, cell.order)
+}
+
+spec fn FreeLists.can_set(self, bounds: Area, run: Int, order: Order) -> Bool {
+  @can_hold(bounds, run, order)
+    and (@withholds(run, run + @size_of(order))
+      or @has_run(run, order, :free)
+      or @has_run(run, order, :taken))
+}
+
+proof fn runs_stay_sound(before: FreeLists, after: FreeLists, bounds: Area, cell: Cell) {
+  require before.has_sound_runs(bounds), before.sets_run(after, bounds, cell)
+  claim after.has_sound_runs(bounds)
+
+  run_at(before, bounds, cell.start)
+  prove every address: Int {
+    other = before.cells.at(address)
+    if other.is_in_run() and not (cell.start <= address < cell.end) {
+      other.end <= cell.start or cell.end <= other.start
+    }
+  } by {
+    run_at(before, bounds, address)
+    other = before.cells.at(address)
+    shared = max(other.start, cell.start)
+    prove if shared < other.end { before.cells.at(shared) == other }
+  }
+
+  unfold before.has_sound_runs(bounds)
+  unfold after.has_sound_runs(bounds)
+}
+
+spec fn FreeLists.tag_place(self, bounds: Area, address: Int) -> Int {
+  @directory.start + page_number(address, @page_size) - page_number(bounds.start, @page_size)
+}
+
+spec fn FreeLists.right_tag(self, address: Int) -> Int {
+  cell = @cells.at(address)
+  is_first_page = address < cell.start + @page_size
+  match cell.state {
+    :free if is_first_page => free_tag + cell.order
+    :taken if is_first_page => taken_tag + cell.order
+    :kept => kept_tag
+    else => 0
+  }
+}
+
+spec fn FreeLists.has_right_tags(self, region: Region) -> Bool {
+  opaque
+
+  every address in region.area().start..region.area().end {
+    place = @tag_place(region.area(), address)
+    @directory.start <= place < @directory.end and region.at(place) == @right_tag(address)
+  }
+}
+
+proof fn tag_at(lists: FreeLists, region: Region, address: Int) {
+  require lists.has_right_tags(region), region.area().start <= address < region.area().end
+
+  spec place = lists.tag_place(region.area(), address)
+  claim lists.directory.start <= place < lists.directory.end
+    and region.at(place) == lists.right_tag(address)
+
+  unfold lists.has_right_tags(region)
+}
+
+// A page's tag says just whether a run starts there.
+proof fn tag_tells(lists: FreeLists, region: Region, page: Address) {
+  require lists.has_right_runs(region), region.area().has(page), is_aligned(page, lists.page_size)
+
+  spec cell = lists.cells.at(page)
+  claim region.at(lists.tag_place(region.area(), page)) == lists.right_tag(page)
+  claim if cell.is_in_run() {
+    (page < cell.start + lists.page_size) == (cell.start == page)
+  }
+
+  tag_at(lists, region, page)
+  run_at(lists, region.area(), page)
+  if cell.is_in_run() {
+    run_is_whole_pages(cell.start, lists.page_size, cell.order)
+    aligned_are_apart(page, cell.start, lists.page_size)
+  }
+}
+
+proof fn tags_stay_right(
+  before: FreeLists,
+  was: Region,
+  after: FreeLists,
+  region: Region,
+  cell: Cell,
+) {
+  spec place = before.tag_place(was.area(), cell.start)
+
+  require before.has_right_runs(was), before.sets_run(after, was.area(), cell)
+  require region.area() == was.area(), region.at(place) == after.right_tag(cell.start)
+  require every address: Address { address == place or region.at(address) == was.at(address) }
+
+  claim after.has_right_tags(region)
+
+  run_at(before, was.area(), cell.start)
+  run_is_whole_pages(cell.start, before.page_size, cell.order)
+  prove every address in was.area().start..was.area().end {
+    other = after.tag_place(was.area(), address)
+    after.directory.start <= other < after.directory.end
+      and region.at(other) == after.right_tag(address)
+  } by {
+    tag_at(before, was, address)
+    same_page(cell.start, address, before.page_size)
+  }
+
+  unfold after.has_right_tags(region)
+}
+
+spec fn FreeLists.has_right_runs(self, region: Region) -> Bool {
+  @has_sound_runs(region.area()) and @has_right_tags(region)
+}
+
+// The runs depend on no part of the region but the directory, and not on the lists' heads.
+proof fn runs_unchanged(before: FreeLists, was: Region, after: FreeLists, region: Region) {
+  require before.has_right_runs(was), region.is_same_in(was, before.directory)
+  require after.page_size == before.page_size, after.directory == before.directory
+  require identical(after.cells, before.cells)
+  claim after.has_right_runs(region)
+
+  unfold before.has_sound_runs(was.area())
+  unfold after.has_sound_runs(region.area())
+  unfold before.has_right_tags(was)
+  unfold after.has_right_tags(region)
+}
+
+// How many bytes below `end` are free.
+spec fn free_below(cells: ByteMap<Cell>, end: Int) -> Int {
+  opaque
+
+  if end <= 0 { return 0 }
+  free_below(cells, end - 1) + if cells.at(end - 1).state is :free { 1 } else { 0 }
+}
+
+proof fn count_changes(before: ByteMap<Cell>, cell: Cell, was_free: Bool, end: Int) {
+  require 0 <= cell.start <= cell.end
+  require every address in cell.start..cell.end { (before.at(address).state is :free) == was_free }
+  decreases max(end, 0)
+
+  spec size = min(end, cell.end) - min(end, cell.start)
+  spec after = before.painted(cell.start, cell.end, cell)
+  claim free_below(after, end) - free_below(before, end)
+    == (if cell.state is :free { size } else { 0 }) - (if was_free { size } else { 0 })
+
+  unfold free_below(before, end)
+  unfold free_below(after, end)
+  if end > 0 { count_changes(before, cell, was_free, end - 1) }
+}
+
+proof fn none_free(cells: ByteMap<Cell>, end: Int) {
+  require every address in 0..end { cells.at(address).state is not :free }
+  decreases max(end, 0)
+  claim free_below(cells, end) == 0
+
+  unfold free_below(cells, end)
+  if end > 0 { none_free(cells, end - 1) }
+}
