@@ -4,7 +4,7 @@
 // doubly linked list of its free runs, with the links at the start of each run. A directory has one
 // byte for each page, which says whether a run starts there. It can't be in the pages, since what
 // the kernel writes to one that it has taken could look like anything.
-part proofs/runs
+part proofs/links, proofs/runs
 
 import ./area { Address, Alignment, Area, address_limit }
 import ./byte_map { ByteMap }
@@ -12,7 +12,7 @@ import ./proofs/alignment {
   aligned_are_apart, bytes_in, is_aligned, page_number, page_size_is_shift, run_is_whole_pages,
   same_page,
 }
-import ./region { Region }
+import ./region { Region, same_word }
 
 // A free page has to hold two links.
 pub type PageSize = Alignment where it >= 16
@@ -48,6 +48,41 @@ pub type FreeLists {
 }
 
 pub spec fn FreeLists.state(self, address: Int) -> State { @cells.at(address).state }
+
+// Whether the directory and the links say just what `cells` does.
+spec fn FreeLists.is_stored_in(self, region: Region) -> Bool {
+  @has_right_runs(region) and @has_right_links(region)
+}
+
+// Whether a change wrote only the directory, and bytes that were free before it or are after it.
+pub spec fn FreeLists.wrote_only_own(self, region: Region, before: FreeLists, was: Region) -> Bool {
+  @page_size == before.page_size
+    and @directory == before.directory
+    and region.area() == was.area()
+    and every address: Address {
+      region.at(address) == was.at(address)
+        or @directory.has(address)
+        or @state(address) is :free
+        or before.state(address) is :free
+    }
+}
+
+// Whether start..end has a new state, and every other byte is in the run that it was in.
+spec fn FreeLists.changes_just(
+  self,
+  before: FreeLists,
+  start: Int,
+  end: Int,
+  state: State,
+) -> Bool {
+  every address: Int {
+    if start <= address < end {
+      @state(address) == state
+    } else {
+      @cells.at(address) == before.cells.at(address)
+    }
+  }
+}
 
 pub spec fn FreeLists.free_bytes(self) -> Int { free_below(@cells, address_limit) }
 
@@ -151,27 +186,100 @@ fn FreeLists.release(edit self, edit region: Region, start: Address, first_order
 }
 
 fn FreeLists.link(edit self, edit region: Region, run: Address, order: Order) {
-  next = replace(edit @heads[order], run)
+  spec end = run + (old self).size_of(order)
+  proved require @is_stored_in(region), @can_hold(region.area(), run, order), @withholds(run, end)
+  claim @is_stored_in(region) and @wrote_only_own(region, old self, old region)
+  claim @changes_just(old self, run, end, :free)
+  claim @free_bytes() == (old self).free_bytes() + (end - run) and @free_pages == old @free_pages
+
+  proof links_at(self, region, run, order)
+  proof links_are_apart(self, region.area(), @heads[order])
+  next = @heads[order]
   region.store_address(run + next_link, next)
   region.store_address(run + previous_link, no_run)
   if next != no_run { region.store_address(next + previous_link, run) }
+  @set_head(order, run)
 
+  proof runs_unchanged(old self, old region, self, region)
   @set_run(edit region, run, order, :free)
-  @filled_orders |= u64(1) << order
+  spec tagged = self
+  @clock = proof_only(Ticks { now: @clock.now + 1 })
+  proof {
+    runs_unchanged(tagged, region, self, region)
+    links_are_apart(self, region.area(), no_run)
+    prove every other: Address {
+      if (old self).is_free_run(other) {
+        (other + 16 <= run or run + 16 <= other)
+          and next_of(region, other) == next_of(old region, other)
+          and previous_of(region, other)
+            == if other == next { run } else { previous_of(old region, other) }
+      }
+    } by {
+      links_are_apart(old self, region.area(), other)
+    }
+
+    pushing_keeps_links(old self, old region, self, region, run, order)
+  }
 }
 
 fn FreeLists.unlink(edit self, edit region: Region, run: Address, order: Order) {
+  spec end = run + (old self).size_of(order)
+  proved require @is_stored_in(region), @has_run(run, order, :free)
+  claim @is_stored_in(region) and @wrote_only_own(region, old self, old region)
+  claim @changes_just(old self, run, end, :withheld)
+  claim @free_bytes() == (old self).free_bytes() - (end - run) and @free_pages == old @free_pages
+
   next = region.load_address(run + next_link)
   previous = region.load_address(run + previous_link)
+  proof {
+    links_at(self, region, run, order)
+    run_at(self, region.area(), run)
+    links_are_apart(self, region.area(), next)
+    links_are_apart(self, region.area(), previous)
+    links_are_apart(self, region.area(), no_run)
+  }
+
   if next != no_run { region.store_address(next + previous_link, previous) }
   if previous == no_run {
-    @heads[order] = next
+    @set_head(order, next)
   } else {
     region.store_address(previous + next_link, next)
   }
 
+  proof runs_unchanged(old self, old region, self, region)
   @set_run(edit region, run, order, :withheld)
-  if @heads[order] == no_run { @filled_orders &= ~(u64(1) << order) }
+  prove every other: Address {
+    if (old self).is_free_run(other) and other != run {
+      next_of(region, other) == (if other == previous { next } else { next_of(old region, other) })
+        and previous_of(region, other)
+          == if other == next { previous } else { previous_of(old region, other) }
+    }
+  } by {
+    links_are_apart(old self, region.area(), other)
+  }
+
+  proof removing_keeps_links(old self, old region, self, region, run, order)
+}
+
+fn FreeLists.set_head(edit self, order: Order, head: Address) {
+  claim @has_new_head(old self, order, head)
+  claim identical(self, FreeLists { ..old self, heads: @heads, filled_orders: @filled_orders })
+
+  prove every other: Order {
+    has_bit(@filled_orders | (u64(1) << order), other)
+        == (other == order or has_bit(@filled_orders, other))
+      and has_bit(@filled_orders & ~(u64(1) << order), other)
+        == (other != order and has_bit(@filled_orders, other))
+  } by {
+    one_bit_changes(@filled_orders, order, other)
+  }
+
+  @heads[order] = head
+  if head == no_run {
+    @filled_orders &= ~(u64(1) << order)
+  } else {
+    @filled_orders |= u64(1) << order
+  }
 }
 
 // Records a run's new state in the directory.
@@ -189,6 +297,14 @@ fn FreeLists.set_run(edit self, edit region: Region, run: Address, order: Order,
     == (if state is :free { size } else { 0 })
       - (if (old self).state(run) is :free { size } else { 0 })
 
+  claim every at: Int {
+    if at + 8 <= @directory.start or @directory.end <= at {
+      region.word_at(at) == (old region).word_at(at)
+    }
+  }
+
+  claim @has_same_other_runs(old self, run)
+
   proof tag_at(self, region, run)
   proof run_at(self, region.area(), run)
   proof count_changes(@cells, cell, @state(run) is :free, address_limit)
@@ -201,6 +317,13 @@ fn FreeLists.set_run(edit self, edit region: Region, run: Address, order: Order,
   @cells = proof_only(@cells.painted(run, run + size, cell))
   proof runs_stay_sound(old self, self, region.area(), cell)
   proof tags_stay_right(old self, old region, self, region, cell)
+  prove every at: Int {
+    if at + 8 <= @directory.start or @directory.end <= at {
+      region.word_at(at) == (old region).word_at(at)
+    }
+  } by {
+    same_word(region, old region, at)
+  }
 }
 
 fn FreeLists.tag_address(self, region: Region, page: Address) -> Int {

@@ -57,8 +57,45 @@ pub fn Region.copy_bytes(edit self, from: Area, to: Address) {
 
 pub fn Region.byte(self, at: Int) -> edit u8 { @bytes[at - @base] }
 
-pub fn Region.load_address(self, at: Int) -> Address { Int(@bytes.load_le64(at - @base)) }
+pub fn Region.load_address(self, at: Int) -> Address {
+  claim result == @word_at(at)
+
+  Int(@bytes.load_le64(at - @base))
+}
 
 pub fn Region.store_address(edit self, at: Int, address: Address) {
+  claim @word_at(at) == address and @area() == (old self).area()
+  claim every other: Int { at <= other < at + 8 or @at(other) == (old self).at(other) }
+  claim every other: Int {
+    at - 8 < other < at + 8 or @word_at(other) == (old self).word_at(other)
+  }
+
   @bytes.store_le64(at - @base, u64(address))
+  prove every other: Int {
+    if not (at - 8 < other < at + 8) { @word_at(other) == (old self).word_at(other) }
+  } by {
+    same_word(self, old self, other)
+  }
+}
+
+// The number in the 8 bytes at an address, or 0 if they aren't all in the region.
+pub spec fn Region.word_at(self, at: Int) -> Int {
+  opaque
+
+  if @base <= at and at + 8 <= @base + @bytes.size { Int(@bytes.load_le64(at - @base)) } else { 0 }
+}
+
+pub proof fn same_word(after: Region, before: Region, at: Int) {
+  require after.area() == before.area()
+  require every address in at..at + 8 { after.at(address) == before.at(address) }
+  claim after.word_at(at) == before.word_at(at)
+
+  offset = at - after.base
+  if 0 <= offset and offset + 8 <= after.bytes.size {
+    prove every i in offset..offset + 8 { after.bytes[i] == before.bytes[i] } by {
+      prove after.at(after.base + i) == before.at(after.base + i)
+    }
+
+    loads_same(after.bytes, offset, before.bytes, offset)
+  }
 }

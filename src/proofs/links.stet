@@ -1,0 +1,231 @@
+// Why each order's list has all the free runs of that order, and nothing else.
+part of free_lists
+
+spec fn next_of(region: Region, run: Int) -> Int { region.word_at(run + next_link) }
+
+spec fn previous_of(region: Region, run: Int) -> Int { region.word_at(run + previous_link) }
+
+spec fn FreeLists.is_free_run(self, run: Int) -> Bool {
+  @state(run) is :free and @cells.at(run).start == run
+}
+
+// A run's neighbors link back to it. Each list goes from newer runs to older, so it has no cycle.
+spec fn FreeLists.is_linked(self, region: Region, run: Int) -> Bool {
+  cell = @cells.at(run)
+  (next, previous) = (next_of(region, run), previous_of(region, run))
+  cell.age < @clock.now
+    and (next == no_run
+      or (@has_run(next, cell.order, :free)
+        and previous_of(region, next) == run
+        and @cells.at(next).age < cell.age))
+    and if previous == no_run {
+      @heads[cell.order] == run
+    } else {
+      @has_run(previous, cell.order, :free) and next_of(region, previous) == run
+    }
+    and 0 <= next <= no_run
+    and 0 <= previous <= no_run
+}
+
+spec fn FreeLists.has_right_head(self, region: Region, order: Order) -> Bool {
+  head = @heads[order]
+  has_bit(@filled_orders, order) == (head != no_run)
+    and (head == no_run or (@has_run(head, order, :free) and previous_of(region, head) == no_run))
+}
+
+spec fn FreeLists.has_right_links(self, region: Region) -> Bool {
+  opaque
+
+  (every run: Address {
+    if @is_free_run(run) { @is_linked(region, run) }
+  }) and every order: Order { @has_right_head(region, order) }
+}
+
+proof fn links_at(lists: FreeLists, region: Region, run: Address, order: Order) {
+  require lists.has_right_links(region)
+  claim lists.has_right_head(region, order)
+  claim if lists.is_free_run(run) { lists.is_linked(region, run) }
+
+  unfold lists.has_right_links(region)
+}
+
+spec fn has_bit(bits: u64, order: Order) -> Bool {
+  opaque
+
+  ((bits >> order) & 1) == 1
+}
+
+proof fn one_bit_changes(bits: u64, order: Order, other: Order) {
+  claim has_bit(bits | (u64(1) << order), other) == (other == order or has_bit(bits, other)) by bits
+  claim has_bit(bits & ~(u64(1) << order), other)
+    == (other != order and has_bit(bits, other)) by bits
+}
+
+// A run's links share no byte with those of another.
+proof fn links_are_apart(lists: FreeLists, bounds: Area, run: Address) {
+  require lists.has_sound_runs(bounds)
+  claim if lists.is_free_run(run) {
+    bounds.start <= run
+      and run + 16 <= bounds.end
+      and (run + 16 <= lists.directory.start or lists.directory.end <= run)
+      and every address in run..run + 16 { lists.cells.at(address) == lists.cells.at(run) }
+  }
+
+  run_at(lists, bounds, run)
+}
+
+// Whether two states have the same free runs, apart from the one at `run`.
+spec fn FreeLists.has_same_other_runs(self, before: FreeLists, run: Int) -> Bool {
+  every other: Address {
+    if other != run and (@is_free_run(other) or before.is_free_run(other)) {
+      @cells.at(other) == before.cells.at(other)
+    }
+  }
+}
+
+spec fn FreeLists.has_new_head(self, before: FreeLists, order: Order, head: Int) -> Bool {
+  every other: Order {
+    if other == order {
+      @heads[other] == head and has_bit(@filled_orders, other) == (head != no_run)
+    } else {
+      @heads[other] == before.heads[other]
+        and has_bit(@filled_orders, other) == has_bit(before.filled_orders, other)
+    }
+  }
+}
+
+proof fn pushing_keeps_links(
+  before: FreeLists,
+  was: Region,
+  after: FreeLists,
+  region: Region,
+  run: Address,
+  order: Order,
+) {
+  spec head = before.heads[order]
+
+  require before.has_right_links(was), not before.is_free_run(run), not after.is_free_run(no_run)
+  require after.has_run(run, order, :free), after.has_same_other_runs(before, run)
+  require after.cells.at(run).age == before.clock.now, after.clock.now == before.clock.now + 1
+  require after.has_new_head(before, order, run)
+  require next_of(region, run) == head, previous_of(region, run) == no_run
+  require every other: Address {
+    if before.is_free_run(other) {
+      next_of(region, other) == next_of(was, other)
+        and previous_of(region, other) == if other == head { run } else { previous_of(was, other) }
+    }
+  }
+
+  claim after.has_right_links(region)
+
+  links_at(before, was, head, order)
+  prove every other: Address {
+    if after.is_free_run(other) { after.is_linked(region, other) }
+  } by {
+    links_at(before, was, other, order)
+  }
+
+  prove every other: Order { after.has_right_head(region, other) } by {
+    links_at(before, was, run, other)
+  }
+
+  unfold after.has_right_links(region)
+}
+
+proof fn removing_keeps_links(
+  before: FreeLists,
+  was: Region,
+  after: FreeLists,
+  region: Region,
+  run: Address,
+  order: Order,
+) {
+  spec next = next_of(was, run)
+  spec previous = previous_of(was, run)
+
+  require before.has_right_links(was),
+    before.has_run(run, order, :free),
+    not before.is_free_run(no_run)
+  require not after.is_free_run(run), after.has_same_other_runs(before, run)
+  require after.clock.now == before.clock.now
+  require after.has_new_head(
+    before,
+    order,
+    if previous == no_run { next } else { before.heads[order] },
+  )
+  require every other: Address {
+    if before.is_free_run(other) and other != run {
+      next_of(region, other) == (if other == previous { next } else { next_of(was, other) })
+        and previous_of(region, other)
+          == if other == next { previous } else { previous_of(was, other) }
+    }
+  }
+
+  claim after.has_right_links(region)
+
+  links_at(before, was, run, order)
+  links_at(before, was, next, order)
+  links_at(before, was, previous, order)
+  prove every other: Address {
+    if after.is_free_run(other) { after.is_linked(region, other) }
+  } by {
+    links_at(before, was, other, order)
+  }
+
+  prove every other: Order { after.has_right_head(region, other) } by {
+    links_at(before, was, run, other)
+  }
+
+  unfold after.has_right_links(region)
+}
+
+// The lists depend on no part of the region but the free runs.
+proof fn links_unchanged(before: FreeLists, was: Region, after: FreeLists, region: Region) {
+  require before.has_right_links(was),
+    before.has_sound_runs(was.area()),
+    region.area() == was.area()
+  require after.heads == before.heads, after.filled_orders == before.filled_orders
+  require after.clock.now == before.clock.now, after.has_same_other_runs(before, -1)
+  require every address: Address {
+    if before.state(address) is :free { region.at(address) == was.at(address) }
+  }
+
+  claim after.has_right_links(region)
+
+  prove every run: Address {
+    if before.is_free_run(run) {
+      next_of(region, run) == next_of(was, run)
+        and previous_of(region, run) == previous_of(was, run)
+    }
+  } by {
+    links_are_apart(before, was.area(), run)
+    same_word(region, was, run + next_link)
+    same_word(region, was, run + previous_link)
+  }
+
+  prove every run: Address {
+    if after.is_free_run(run) { after.is_linked(region, run) }
+  } by {
+    links_at(before, was, run, 0)
+  }
+
+  prove every order: Order { after.has_right_head(region, order) } by {
+    links_at(before, was, 0, order)
+  }
+
+  unfold after.has_right_links(region)
+}
+
+// No free run is lost, since following its links back leads to its list's head.
+proof fn is_reachable(lists: FreeLists, region: Region, run: Address, order: Order) {
+  require lists.has_right_links(region), lists.has_run(run, order, :free), run != no_run
+  decreases max(lists.clock.now - lists.cells.at(run).age, 0)
+  claim has_bit(lists.filled_orders, order)
+
+  links_at(lists, region, run, order)
+  previous = previous_of(region, run)
+  if previous != no_run {
+    links_at(lists, region, previous, order)
+    is_reachable(lists, region, previous, order)
+  }
+}
