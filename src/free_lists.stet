@@ -9,8 +9,9 @@ part proofs/links, proofs/runs
 import ./area { Address, Alignment, Area, address_limit }
 import ./byte_map { ByteMap }
 import ./proofs/alignment {
-  aligned_are_apart, bytes_in, is_aligned, page_number, page_size_is_shift, run_is_whole_pages,
-  same_page,
+  aligned_are_apart, page_is_in, whole_pages_are, order_of_size, buddies_join, page_numbers_rise,
+  page_start, run_has_halves, bytes_in, is_aligned, page_number, page_size_is_shift,
+  run_is_whole_pages, same_page,
 }
 import ./region { Region, same_word }
 
@@ -54,6 +55,33 @@ spec fn FreeLists.is_stored_in(self, region: Region) -> Bool {
   @has_right_runs(region) and @has_right_links(region)
 }
 
+pub spec fn FreeLists.is_valid(self, region: Region) -> Bool {
+  @is_stored_in(region) and @free_pages * @page_size == @free_bytes()
+}
+
+// Whether an area is exactly one run that has been taken.
+pub spec fn FreeLists.has_taken(self, area: Area) -> Bool {
+  cell = @cells.at(area.start)
+  cell.state is :taken and cell.start == area.start and cell.end == area.end
+}
+
+// Whether start..end has a new state, and nothing else has changed but how free pages are grouped.
+spec fn FreeLists.sets_just(self, before: FreeLists, start: Int, end: Int, state: State) -> Bool {
+  every address: Int {
+    if start <= address < end {
+      @state(address) == state
+    } else {
+      @state(address) == before.state(address)
+        and (@state(address) is :free or @cells.at(address) == before.cells.at(address))
+    }
+  }
+}
+
+// Where the taken run that has an address starts.
+pub spec fn FreeLists.taken_from(self, address: Int) -> Int? {
+  if @state(address) is :taken { @cells.at(address).start } else { none }
+}
+
 // Whether a change wrote only the directory, and bytes that were free before it or are after it.
 pub spec fn FreeLists.wrote_only_own(self, region: Region, before: FreeLists, was: Region) -> Bool {
   @page_size == before.page_size
@@ -88,23 +116,55 @@ pub spec fn FreeLists.free_bytes(self) -> Int { free_below(@cells, address_limit
 
 // The directory has a byte for each page that the region touches.
 pub fn directory_size(region: Region, page_size: PageSize) -> Size {
+  claim if not region.area().is_empty() { result == pages_touched(region.area(), page_size) }
+
   region.area().end.ceil_div(page_size) - region.area().start / page_size
 }
 
 pub fn FreeLists.new(edit region: Region, directory: Area, page_size: PageSize) -> FreeLists {
   require directory.size() == directory_size(region, page_size)
+  claim result.is_valid(region) and region.is_same_outside(old region, directory)
+  claim result.directory == directory and result.page_size == page_size
+  claim every address: Int { result.state(address) is :withheld }
 
-  region.slice(directory).fill(0)
-  FreeLists { page_size, directory }
+  region.fill(directory, 0)
+  lists = FreeLists { page_size, directory }
+  proof starts_valid(lists, region)
+  lists
 }
 
 // Adds the whole pages of an area. None of them may have been added before.
 pub fn FreeLists.add(edit self, edit region: Region, area: Area) {
-  pages = area.whole_pages(@page_size) else return
+  proved require @is_valid(region), region.area().contains(area), not area.overlaps(@directory)
+  proved require every address: Int {
+    if page_is_in(address, @page_size, area.start, area.end) { @state(address) is :withheld }
+  }
+
+  claim @is_valid(region) and @wrote_only_own(region, old self, old region)
+  claim every address: Int {
+    @state(address)
+        == (if page_is_in(address, @page_size, area.start, area.end) {
+          :free
+        } else {
+          (old self).state(address)
+        })
+      and @taken_from(address) == (old self).taken_from(address)
+  }
+
+  whole_pages = area.whole_pages(@page_size)
+  proof whole_pages_are(area, @page_size, whole_pages)
+  pages = whole_pages else return
   var at = pages.start
   while at < pages.end {
+    invariant pages.start <= at <= pages.end
+    invariant @is_valid(region) and @wrote_only_own(region, old self, old region)
+    invariant @sets_just(old self, pages.start, at, :free)
+
     size = largest_run(at, pages.end)
-    @release(edit region, at, size.trailing_zeros() - @page_bits())
+    order = Order(size.trailing_zeros() - @page_bits())
+    proof order_of_size(size, @page_size, order)
+    prove is_aligned(at, size)
+    @release(edit region, at, order)
     at += size
   }
 }
@@ -135,48 +195,154 @@ pub fn FreeLists.keeps_any(self, region: Region, area: Area) -> Bool {
 
 // Takes a run, by splitting the smallest free one that's large enough.
 pub fn FreeLists.take_run(edit self, edit region: Region, order: Order) -> Area? {
+  proved require @is_valid(region)
+  claim @is_valid(region) and @wrote_only_own(region, old self, old region)
+  claim if result is some(run) {
+    @has_taken(run) and run.size() == @page_size << order and run.start % run.size() == 0
+  }
+
+  claim every address: Int {
+    if result is some(run) and run.has(address) {
+      (old self).state(address) is :free and @taken_from(address) == run.start
+    } else {
+      @state(address) == (old self).state(address)
+        and @taken_from(address) == (old self).taken_from(address)
+    }
+  }
+
+  claim if result is none and order == 0 {
+    every address: Int { @state(address) is not :free }
+  }
+
   large_enough = @filled_orders >> order
+  proof if large_enough == 0 and order == 0 { nothing_is_free(self, region) }
   if large_enough == 0 { return none }
 
-  found = order + large_enough.trailing_zeros()
+  found = Order(order + large_enough.trailing_zeros())
   run = @heads[found]
-  @unlink(edit region, run, found)
-  for half in reverse order..found { @link(edit region, run + @run_size(half), half) }
+  proof lowest_bit_from(@filled_orders, order)
+  proof links_at(self, region, run, found)
+  @split(edit region, run, found, order)
 
+  spec (split, was) = (self, region)
   @set_run(edit region, run, order, :taken)
+  proof only_tag_changed(split, was, self, region, run)
+  spec tagged = self
   @free_pages -= 1 << order
+  proof count_is_ignored(tagged, self, region, order)
+  prove run % @size_of(order) == 0 by { unfold is_aligned(run, @size_of(order)) }
   Area.at(run, @run_size(order))
+}
+
+// Unlinks the first part of a free run, and leaves the rest free.
+fn FreeLists.split(edit self, edit region: Region, run: Address, whole: Order, part: Order) {
+  proved require @is_stored_in(region), @has_run(run, whole, :free), part <= whole
+  claim @is_stored_in(region) and @wrote_only_own(region, old self, old region)
+  claim @has_split(old self, region.area(), run, part)
+
+  proof run_at(self, region.area(), run)
+  @unlink(edit region, run, whole)
+  for half in reverse part..whole {
+    invariant @is_stored_in(region) and @wrote_only_own(region, old self, old region)
+    invariant @has_split(old self, region.area(), run, half)
+
+    proof run_has_halves(run, @page_size, half, half + 1)
+    @link(edit region, run + @run_size(half), half)
+  }
 }
 
 // Returns the run that was taken at exactly this address, unless it has been put back.
 pub fn FreeLists.taken_run(self, region: Region, address: Address) -> Area? {
+  proved require @is_valid(region)
+  claim (result is not none) == (@taken_from(address) == address)
+  claim if result is some(run) { run.start == address and @has_taken(run) }
+  claim if result is some(run) {
+    every other in run.start..run.end { @state(other) is :taken }
+  }
+
+  proof run_at(self, region.area(), address)
   Area.at(address, @run_size(try @taken_order(region, address)))
 }
 
 // Returns false, and changes nothing, if no taken run starts at the address.
 pub fn FreeLists.put_back(edit self, edit region: Region, address: Address) -> Bool {
+  proved require @is_valid(region)
+  claim @is_valid(region) and @wrote_only_own(region, old self, old region)
+  claim result == ((old self).taken_from(address) == address)
+  claim every other: Int {
+    if (old self).taken_from(other) == address {
+      result and @state(other) is :free
+    } else {
+      @state(other) == (old self).state(other)
+        and @taken_from(other) == (old self).taken_from(other)
+    }
+  }
+
+  proof run_at(self, region.area(), address)
+  prove every other: Int {
+    if @taken_from(other) == address {
+      @cells.at(other) == @cells.at(address) and address <= other < @cells.at(address).end
+    }
+  } by {
+    run_at(self, region.area(), other)
+  }
+
   order = @taken_order(region, address) else return false
   @set_run(edit region, address, order, :withheld)
+  proof only_tag_changed(old self, old region, self, region, address)
   @release(edit region, address, order)
   true
 }
 
 fn FreeLists.taken_order(self, region: Region, address: Address) -> Order? {
+  proved require @has_right_runs(region)
+  claim (result is not none) == (@taken_from(address) == address)
+  claim if result is some(order) { @has_run(address, order, :taken) }
+
+  proof run_at(self, region.area(), address)
+  proof if @taken_from(address) == address {
+    run_is_whole_pages(address, @page_size, @cells.at(address).order)
+  }
+
+  proof unfold is_aligned(address, @page_size)
   if not region.area().has(address) or (address & (@page_size - 1)) != 0 { return none }
+  proof tag_tells(self, region, address)
   tag = Int(region.byte(@tag_address(region, address)))
   if tag >= taken_tag { tag - taken_tag } else { none }
 }
 
 // Frees a run, and joins it to its buddy for as long as that's free and whole.
 fn FreeLists.release(edit self, edit region: Region, start: Address, first_order: Order) {
+  spec end = start + (old self).size_of(first_order)
+  proved require @is_valid(region),
+    @can_hold(region.area(), start, first_order),
+    @withholds(start, end)
+  claim @is_valid(region) and @wrote_only_own(region, old self, old region)
+  claim @sets_just(old self, start, end, :free)
+
   @free_pages += 1 << first_order
+  proof count_is_ignored(old self, self, region, first_order)
   var run = start, order = first_order
   loop {
     decreases max_order - order
+    invariant 0 <= order <= max_order and 0 <= run <= start and end <= run + @size_of(order)
+    invariant @is_stored_in(region) and @wrote_only_own(region, old self, old region)
+    invariant @can_hold(region.area(), run, order)
+    invariant @sets_just(old self, run, run + @size_of(order), :withheld)
+    invariant every address in run..run + @size_of(order) {
+      start <= address < end or (old self).state(address) is :free
+    }
 
-    buddy = run ^ @run_size(order)
+    invariant @free_pages * @page_size == @free_bytes() + @size_of(order)
+
+    size = @run_size(order)
+    buddy = run ^ size
     if not region.area().has(buddy) { break }
+    proof buddies_join(run, @page_size, order, size)
+    proof tag_tells(self, region, buddy)
     if region.byte(@tag_address(region, buddy)) != free_tag + order { break }
+    proof run_at(self, region.area(), buddy)
+    proof run_has_halves(run, @page_size, order, order + 1)
     @unlink(edit region, buddy, order)
     run = min(run, buddy)
     order += 1

@@ -51,6 +51,13 @@ pub fn Region.slice(self, area: Area) -> edit [u8] {
   @bytes[area.start - @base..area.end - @base]
 }
 
+pub fn Region.fill(edit self, area: Area, byte: u8) {
+  claim @is_same_outside(old self, area)
+  claim every address in area.start..area.end { @at(address) == byte }
+
+  @slice(area).fill(byte)
+}
+
 pub fn Region.copy_bytes(edit self, from: Area, to: Address) {
   @bytes.copy_items(from.start - @base, to - @base, from.size())
 }

@@ -1,5 +1,5 @@
 // The arithmetic of pages and runs, so that other proofs need only add and compare.
-import ../area { Address, address_limit }
+import ../area { Area, Address, address_limit }
 import ../free_lists { Order, PageSize }
 
 pub spec fn is_aligned(address: Int, size: Int) -> Bool {
@@ -79,6 +79,7 @@ pub proof fn buddies_join(run: Address, page_size: PageSize, order: Order, size:
 
   spec buddy = run ^ size
   claim (buddy == run + size or buddy == run - size) and is_aligned(min(run, buddy), 2 * size)
+  claim is_aligned(buddy, page_size) and (order < 52 or size == 1 << 56)
 
   page_size_is_shift(page_size)
   bit = page_size.trailing_zeros() + order
@@ -86,6 +87,8 @@ pub proof fn buddies_join(run: Address, page_size: PageSize, order: Order, size:
   prove size == 1 << bit
   prove bit <= 56
   flipping_a_bit(run, bit)
+  aligned_to_factor(min(run, buddy), size, 2)
+  run_is_whole_pages(min(run, buddy), page_size, order)
 }
 
 pub spec fn page_number(address: Int, page_size: PageSize) -> Int {
@@ -116,4 +119,49 @@ pub spec fn page_start(address: Int, page_size: PageSize) -> Int {
   claim result <= address < result + page_size
 
   if address < 0 { address } else { address / page_size * page_size }
+}
+
+// Whether all of the page that has an address lies in start..end.
+pub spec fn page_is_in(address: Int, page_size: PageSize, start: Int, end: Int) -> Bool {
+  start <= page_start(address, page_size) <= end - page_size
+}
+
+// Rounding an area to pages keeps just the addresses whose whole page is in it.
+pub proof fn whole_pages_are(area: Area, page_size: PageSize, pages: Area?) {
+  require pages == area.whole_pages(page_size)
+  claim if pages is some(found) {
+    is_aligned(found.start, page_size) and is_aligned(found.end, page_size)
+  }
+
+  claim every address: Int {
+    page_is_in(address, page_size, area.start, area.end)
+      == (pages is some(found) and found.has(address))
+  }
+
+  prove every address: Int {
+    page_is_in(address, page_size, area.start, area.end)
+      == (pages is some(found) and found.has(address))
+  } by {
+    page = page_start(address, page_size)
+    if address >= 0 {
+      unfold is_aligned(page, page_size)
+      prove if area.start <= page <= area.end - page_size {
+        pages is some(found) and found.has(page)
+      }
+
+      if pages is some(found) {
+        aligned_are_apart(page, found.start, page_size)
+        aligned_are_apart(page, found.end, page_size)
+      }
+    }
+  }
+}
+
+pub proof fn order_of_size(size: Size, page_size: PageSize, order: Order) {
+  require size.is_power_of_two(), order == size.trailing_zeros() - page_size.trailing_zeros()
+  claim size == bytes_in(page_size, order)
+
+  page_size_is_shift(page_size)
+  shift_of_sum(page_size.trailing_zeros(), order)
+  prove size == 1 << size.trailing_zeros()
 }

@@ -229,3 +229,55 @@ proof fn is_reachable(lists: FreeLists, region: Region, run: Address, order: Ord
     is_reachable(lists, region, previous, order)
   }
 }
+
+proof fn lowest_bit_from(bits: u64, order: Order) {
+  spec found = order + (bits >> order).trailing_zeros()
+  claim if (bits >> order) != 0 and found <= max_order { has_bit(bits, found) } by bits
+}
+
+// If no order's bit is set, no byte is free.
+proof fn nothing_is_free(lists: FreeLists, region: Region) {
+  require lists.is_stored_in(region), lists.filled_orders == 0
+  claim every address: Int { lists.state(address) is not :free }
+
+  prove every order: Order { not has_bit(0, order) }
+  prove every address: Int { lists.state(address) is not :free } by {
+    cell = lists.cells.at(address)
+    run_at(lists, region.area(), address)
+    is_reachable(lists, region, cell.start, cell.order)
+  }
+}
+
+// Taking a withheld run, or withholding a taken one, leaves the lists alone.
+proof fn only_tag_changed(
+  before: FreeLists,
+  was: Region,
+  after: FreeLists,
+  region: Region,
+  run: Address,
+) {
+  require before.is_stored_in(was), region.is_same_outside(was, before.directory)
+  require identical(after, FreeLists { ..before, cells: proof_only(after.cells) })
+  require after.has_same_other_runs(before, run),
+    not before.is_free_run(run),
+    not after.is_free_run(run)
+  claim after.has_right_links(region)
+
+  prove every address: Address {
+    if before.state(address) is :free { region.at(address) == was.at(address) }
+  } by {
+    run_at(before, was.area(), address)
+  }
+
+  links_unchanged(before, was, after, region)
+}
+
+// Counting a run in or out leaves the rest as it was.
+proof fn count_is_ignored(before: FreeLists, after: FreeLists, region: Region, order: Order) {
+  require before.is_stored_in(region),
+    identical(after, FreeLists { ..before, free_pages: after.free_pages })
+  claim after.is_stored_in(region) and (1 << order) * after.page_size == after.size_of(order)
+
+  runs_unchanged(before, region, after, region)
+  links_unchanged(before, region, after, region)
+}

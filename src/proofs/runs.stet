@@ -224,3 +224,39 @@ proof fn none_free(cells: ByteMap<Cell>, end: Int) {
   unfold free_below(cells, end)
   if end > 0 { none_free(cells, end - 1) }
 }
+
+spec fn pages_touched(area: Area, page_size: PageSize) -> Int {
+  page_number(area.end - 1, page_size) - page_number(area.start, page_size) + 1
+}
+
+proof fn starts_valid(lists: FreeLists, region: Region) {
+  require identical(lists, FreeLists { page_size: lists.page_size, directory: lists.directory })
+  require region.area().is_empty()
+    or lists.directory.size() == pages_touched(region.area(), lists.page_size)
+  require every address in lists.directory.start..lists.directory.end { region.at(address) == 0 }
+  claim lists.is_valid(region)
+
+  bounds = region.area()
+  none_free(lists.cells, address_limit)
+  prove every address in bounds.start..bounds.end {
+    lists.directory.start <= lists.tag_place(bounds, address) < lists.directory.end
+  } by {
+    page_numbers_rise(bounds.start, address, lists.page_size)
+    page_numbers_rise(address, bounds.end - 1, lists.page_size)
+  }
+
+  prove every order: Order { not has_bit(0, order) }
+  prove lists.has_sound_runs(bounds) by { unfold lists.has_sound_runs(bounds) }
+  prove lists.has_right_tags(region) by { unfold lists.has_right_tags(region) }
+  prove lists.has_right_links(region) by { unfold lists.has_right_links(region) }
+}
+
+// Whether the only change is that one run's worth of free bytes is now withheld.
+spec fn FreeLists.has_split(self, before: FreeLists, bounds: Area, run: Int, order: Order) -> Bool {
+  end = run + @size_of(order)
+  @can_hold(bounds, run, order)
+    and @sets_just(before, run, end, :withheld)
+    and (every address in run..end { before.state(address) is :free })
+    and @free_bytes() == before.free_bytes() - @size_of(order)
+    and @free_pages == before.free_pages
+}
