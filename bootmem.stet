@@ -6,6 +6,7 @@
 pub module
 
 import ./src/area { Request, anywhere, nowhere }
+import ./src/byte_map { ByteMap }
 import ./src/fences { Fences }
 import ./src/firmware
 import ./src/free_lists { FreeLists }
@@ -241,10 +242,21 @@ pub fn BootAllocator.each_span(self, visit: fn(Span)) {
 pub fn BootAllocator.hand_over(take self) -> PageAllocator {
   claim never allocates
 
+  // Every wholly free page is handed over, and no other. Only those and the directory are written.
+  claim not result.is_reclaimed() and result.page_size() == old @page_size
+  claim every address: Int {
+    result.is_free(address) == handover.is_in_free_page(old @table.usages, old @page_size, address)
+      and result.taken_from(address) is none
+      and result.usage(address) == (old self).usage(address)
+      and (result.byte(address) == (old self).byte(address)
+        or result.usage(address) is :directory
+        or result.is_free(address))
+  }
+
   var region = take @region
   var lists = FreeLists.new(edit region, @directory, @page_size)
   handover.add_free_pages(@table, edit region, edit lists)
-  PageAllocator { region, lists, boot_table: take @table }
+  PageAllocator { region, lists, usages: @table.usages, boot_table: take @table }
 }
 
 pub unique type PageAllocator {
@@ -252,6 +264,84 @@ pub unique type PageAllocator {
   lists: FreeLists,
   boot_table: SpanTable?,  // This is none once startup memory has been reclaimed.
   fences: Fences = Fences.new(),
+  usages: ProofOnly<ByteMap<Usage>>,  // What the table said at the handover.
+}
+  // The pages that are free or taken are just those that were wholly free, and after reclaiming,
+  // all those with no reserved byte, no permanent block and no part of the directory.
+  claim every address: Int {
+    (@lists.state(address) is :free | :taken)
+      == if @boot_table is none {
+        handover.is_in_spare_page(@usages, @lists.page_size, address)
+      } else {
+        handover.is_in_free_page(@usages, @lists.page_size, address)
+      }
+  }
+  // The records in the region agree with that.
+  claim @lists.is_valid(@region)
+  claim handover.lists_directory(@usages, @lists)
+    and handover.is_reserved_outside(@usages, @region.area())
+  claim if @boot_table is some(table) {
+    table.is_valid(@region) and identical(table.usages, @usages)
+  }
+  claim every address: Int {
+    if @boot_table is none {
+      @usages.at(address) is not :permanent or @lists.state(address) is :kept
+    } else {
+      @lists.state(address) is not :kept
+    }
+  }
+  claim if @boot_table is none {
+    handover.are_fenced(@fences, @usages, @lists, @region.area().start, @region.area().end)
+  }
+  // A call writes only the directory and pages that are free, before it or after it.
+  claim every pub method except [bytes] {
+    @page_size() == (old self).page_size() and every address: Int {
+      @usage(address) == (old self).usage(address)
+        and (@byte(address) == (old self).byte(address)
+          or @usage(address) is :directory
+          or @is_free(address)
+          or (old self).is_free(address))
+    }
+  }
+  claim every pub method except [bytes, reclaim] {
+    @is_reclaimed() == (old self).is_reclaimed() and @lacks_fences() == (old self).lacks_fences()
+  }
+
+// What a byte was used for at the handover.
+pub spec fn PageAllocator.usage(self, address: Int) -> Usage { @usages.at(address) }
+
+pub spec fn PageAllocator.byte(self, address: Int) -> u8 { @region.at(address) }
+
+pub spec fn PageAllocator.page_size(self) -> PageSize { @lists.page_size }
+
+pub spec fn PageAllocator.is_reclaimed(self) -> Bool { @boot_table is none }
+
+pub spec fn PageAllocator.is_free(self, address: Int) -> Bool { @lists.state(address) is :free }
+
+// If a byte is in pages that `allocate` returned and that haven't been freed, where those start.
+pub spec fn PageAllocator.taken_from(self, address: Int) -> Int? { @lists.taken_from(address) }
+
+// Whether reclaiming found more reserved areas in the permanent blocks' pages than it could note.
+pub spec fn PageAllocator.lacks_fences(self) -> Bool {
+  @is_reclaimed() and @fences.has_overflowed()
+}
+
+// Whether all of a block's bytes were carved for its lifetime, and that hasn't ended.
+pub spec fn PageAllocator.has_carved(self, block: Block) -> Bool {
+  block.origin is :carved(lifetime)
+    and (lifetime is :permanent or not @is_reclaimed())
+    and not block.area.is_empty()
+    and every address in block.area.start..block.area.end { @usage(address) == lifetime.usage() }
+}
+
+// Whether the kernel could write a byte without breaking a rule or harming the allocator.
+pub spec fn PageAllocator.may_lend(self, address: Int) -> Bool {
+  not @is_free(address) and match @usage(address) {
+    :free | :permanent | :startup => true
+    :temporary | :span_table => @is_reclaimed()
+    :reserved => @lacks_fences()  // NOTES.md has this case.
+    :directory => false
+  }
 }
 
 // Frees the startup blocks, the firmware's temporary areas and the boot allocator's table. Returns
@@ -259,18 +349,56 @@ pub unique type PageAllocator {
 pub fn PageAllocator.reclaim(edit self) -> Size {
   claim never allocates
 
+  // What's taken stays taken, and every other page that it may have is now free.
+  claim @is_reclaimed() and result == @free_pages() - (old self).free_pages()
+  claim if (old self).is_reclaimed() { identical(self, old self) }
+  claim every address: Int {
+    @taken_from(address) == (old self).taken_from(address)
+      and @is_free(address)
+        == (@taken_from(address) is none
+          and handover.is_in_spare_page(@usages, @page_size(), address))
+  }
+
   table = @boot_table.take() else return 0
   before = @lists.free_pages
-  @fences = handover.keep_permanent_pages(table, edit @region, edit @lists)
+  handover.keep_permanent_pages(table, edit @region, edit @lists)
+  @fences = handover.find_fences(table, @region, @lists)
   handover.add_startup_pages(table, edit @region, edit @lists)
   @lists.free_pages - before
 }
 
-pub fn PageAllocator.free_pages(self) -> Size { @lists.free_pages }
+pub fn PageAllocator.free_pages(self) -> Size {
+  claim result * @page_size() == @lists.free_bytes()
+
+  @lists.free_pages
+}
 
 // Takes 2^order pages in a row, at an address that's a multiple of their size. They aren't cleared.
 pub fn PageAllocator.allocate(edit self, order: Order = 0) -> Block fails Problem {
   claim never allocates
+
+  claim if succeeds {
+    result.area.size() == @page_size() << order and result.area.start % result.area.size() == 0
+  }
+
+  claim if succeeds {
+    result.origin is :free_lists and @lists.has_taken(result.area)
+  }
+
+  // It takes only pages that were free, which then aren't, and it changes no other page.
+  claim every address: Int {
+    if succeeds and result.area.has(address) {
+      (old self).is_free(address) and @taken_from(address) == result.area.start
+    } else {
+      @is_free(address) == (old self).is_free(address)
+        and @taken_from(address) == (old self).taken_from(address)
+    }
+  }
+
+  // No free page is out of reach.
+  claim if fails and order == 0 {
+    every address: Int { not @is_free(address) }
+  }
 
   run = @lists.take_run(edit @region, order) else fail :out_of_memory
   Block { area: run, origin: :free_lists }
@@ -280,6 +408,16 @@ pub fn PageAllocator.allocate(edit self, order: Order = 0) -> Block fails Proble
 // and so is freeing twice.
 pub fn PageAllocator.free(edit self, address: Address) fails Problem {
   claim never allocates
+
+  claim succeeds == ((old self).taken_from(address) == address)
+  claim every other: Int {
+    if (old self).taken_from(other) == address {
+      succeeds and @is_free(other)
+    } else {
+      @is_free(other) == (old self).is_free(other)
+        and @taken_from(other) == (old self).taken_from(other)
+    }
+  }
 
   if not @lists.put_back(edit @region, address) { fail :not_allocated }
 }
@@ -292,6 +430,16 @@ pub fn PageAllocator.block_at(self, address: Address) -> Block? {
 
 // Whether the block's memory is still given out, by this allocator or the one that handed over.
 pub fn PageAllocator.is_live(self, block: Block) -> Bool {
+  claim if @has_carved(block) { result }
+  claim if block.origin is :free_lists { result == @lists.has_taken(block.area) }
+  claim if result {
+    every address in block.area.start..block.area.end { @may_lend(address) }
+  }
+
+  prove if @has_carved(block) {
+    @usage(block.area.start) is not :reserved and @usage(block.area.end - 1) is not :reserved
+  }
+
   match block.origin {
     :carved(lifetime) => if @boot_table is some(table) {
       table.is_all(@region, block.area, lifetime.usage())
@@ -312,4 +460,8 @@ pub fn PageAllocator.bytes(self, block: Block) -> edit [u8] {
 }
 
 // Returns any part of the region to read.
-pub fn PageAllocator.peek(self, area: Area) -> [u8] { @region.slice(area) }
+pub fn PageAllocator.peek(self, area: Area) -> [u8] {
+  claim result.size == area.size() and every i, byte in result { byte == @byte(area.start + i) }
+
+  @region.slice(area)
+}

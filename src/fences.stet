@@ -13,13 +13,34 @@ pub type Fences {
   count: Size = 0,  // This includes any that there was no room for.
 }
 
-pub fn Fences.new() -> Fences { Fences {} }
+pub fn Fences.new() -> Fences {
+  claim every address: Int { not result.cover(address) }
+
+  Fences {}
+}
 
 pub fn Fences.add(edit self, area: Area) {
+  claim every address: Int {
+    if @cover(address) { (old self).cover(address) or area.has(address) }
+  }
+
+  claim @has_overflowed()
+    or (not (old self).has_overflowed() and every address: Int {
+      @cover(address) == ((old self).cover(address) or area.has(address))
+    })
+
   if @count < max_fences { @areas[@count] = area }
   @count += 1
 }
 
 pub fn Fences.overlap(self, area: Area) -> Bool {
+  claim result == any address in area.start..area.end { @cover(address) }
+
   @areas[..min(@count, max_fences)].any(fence => fence.overlaps(area))
+}
+
+pub spec fn Fences.has_overflowed(self) -> Bool { @count > max_fences }
+
+pub spec fn Fences.cover(self, address: Int) -> Bool {
+  any i in 0..min(@count, max_fences) { @areas[i].start <= address < @areas[i].end }
 }

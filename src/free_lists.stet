@@ -9,9 +9,9 @@ part proofs/links, proofs/runs
 import ./area { Address, Alignment, Area, address_limit }
 import ./byte_map { ByteMap }
 import ./proofs/alignment {
-  aligned_are_apart, page_is_in, whole_pages_are, order_of_size, buddies_join, page_numbers_rise,
-  page_start, run_has_halves, bytes_in, is_aligned, page_number, page_size_is_shift,
-  run_is_whole_pages, same_page,
+  aligned_are_apart, first_in_page, page_touches, touched_pages_are, page_is_in, whole_pages_are,
+  order_of_size, buddies_join, page_numbers_rise, page_start, run_has_halves, bytes_in, is_aligned,
+  page_number, page_size_is_shift, run_is_whole_pages, same_page,
 }
 import ./region { Region, same_word }
 
@@ -75,6 +75,31 @@ spec fn FreeLists.sets_just(self, before: FreeLists, start: Int, end: Int, state
         and (@state(address) is :free or @cells.at(address) == before.cells.at(address))
     }
   }
+}
+
+pub spec fn FreeLists.has_same_runs(self, before: FreeLists) -> Bool {
+  @page_size == before.page_size
+    and @directory == before.directory
+    and @free_pages == before.free_pages
+    and every address: Int {
+      (@state(address) is :free) == (before.state(address) is :free)
+        and @taken_from(address) == before.taken_from(address)
+    }
+}
+
+// The lists depend on no part of the region but the directory and the free pages.
+pub proof fn only_own_bytes_matter(lists: FreeLists, before: Region, after: Region) {
+  about lists.is_valid(before), lists.is_valid(after)
+
+  require lists.is_valid(before), after.is_same_in(before, lists.directory)
+  require every address: Address {
+    if lists.state(address) is :free { after.at(address) == before.at(address) }
+  }
+
+  claim lists.is_valid(after)
+
+  runs_unchanged(lists, before, lists, after)
+  links_unchanged(lists, before, lists, after)
 }
 
 // Where the taken run that has an address starts.
@@ -179,18 +204,59 @@ fn largest_run(start: Address, end: Address) -> Size {
 
 // Notes that the pages which an area touches hold a permanent block. They're never to be added.
 pub fn FreeLists.keep(edit self, edit region: Region, area: Area) {
-  region.slice(@tags_of(region, area)).fill(kept_tag)
+  proved require @is_valid(region),
+    every address: Int {
+      if page_touches(address, @page_size, area) { @state(address) is :withheld | :kept }
+    }
+
+  claim @is_valid(region)
+    and @has_same_runs(old self)
+    and region.is_same_outside(old region, @directory)
+  claim every address: Int {
+    @state(address)
+      == if page_touches(address, @page_size, area) { :kept } else { (old self).state(address) }
+  }
+
+  region.fill(@tags_of(region, area), kept_tag)
+  spec cell = kept_cell(area, @page_size)
+  @cells = proof_only(@cells.painted(cell.start, cell.end, cell))
+  proof keeping_is_valid(old self, old region, self, region, area)
 }
 
 // Whether an area is in the region, and touches only pages that are kept.
 pub fn FreeLists.keeps_all(self, region: Region, area: Area) -> Bool {
+  proved require @is_valid(region)
+  claim result
+    == (region.area().contains(area)
+      and not area.is_empty()
+      and every address in area.start..area.end { @state(address) is :kept })
+
   region.area().contains(area)
     and not area.is_empty()
-    and region.slice(@tags_of(region, area)).all(tag => tag == kept_tag)
+    and not @has_page(region, area, is_kept: false)
 }
 
-pub fn FreeLists.keeps_any(self, region: Region, area: Area) -> Bool {
-  region.slice(@tags_of(region, area)).has(kept_tag)
+// Whether an area touches a page that's kept, or else one that isn't.
+pub fn FreeLists.has_page(self, region: Region, area: Area, is_kept: Bool) -> Bool {
+  proved require @is_valid(region)
+  claim result == any address in area.start..area.end { (@state(address) is :kept) == is_kept }
+
+  place = @tags_of(region, area)
+  tags = region.slice(place)
+  found = tags.find_where(tag => (tag == kept_tag) == is_kept)
+  proof if found is some(i) {
+    address = first_in_page(area, page_number(area.start, @page_size) + i, @page_size)
+    tag_at(self, region, address)
+    prove (@state(address) is :kept) == is_kept
+  } else {
+    prove every address in area.start..area.end { (@state(address) is :kept) != is_kept } by {
+      touched_pages_are(address, @page_size, area)
+      tag_at(self, region, address)
+      prove tags[@tag_place(region.area(), address) - place.start] == @right_tag(address)
+    }
+  }
+
+  found is not none
 }
 
 // Takes a run, by splitting the smallest free one that's large enough.

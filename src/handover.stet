@@ -1,33 +1,96 @@
 // Moves pages from the boot table to the free lists, in two rounds that share no page.
-import ./area { Area, nowhere }
+part proofs/handover
+
+import ./area { Area, address_limit, nowhere }
+import ./byte_map { ByteMap }
 import ./fences { Fences }
-import ./free_lists { FreeLists }
+import ./free_lists { FreeLists, PageSize }
+import ./proofs/alignment {
+  aligned_are_apart, page_is_in, page_start, page_touches, whole_pages_are,
+}
 import ./region { Region }
-import ./span_table { SpanTable }
+import ./span { Span, Usage }
+import ./span_table { SpanTable, only_home_matters }
 
 // The first round: the pages that lie wholly inside a free span.
 pub fn add_free_pages(table: SpanTable, edit region: Region, edit lists: FreeLists) {
+  spec page_size = (old lists).page_size
+  proved require are_valid(table, lists, region),
+    every address: Int { lists.state(address) is :withheld }
+  claim are_valid(table, lists, region) and lists.wrote_only_own(region, old lists, old region)
+  claim every address: Int {
+    lists.state(address)
+      == if is_in_free_page(table.usages, page_size, address) { :free } else { :withheld }
+  }
+
+  proof span_table.edges_cover(table, region)
   for row in 0..table.count {
+    invariant are_valid(table, lists, region)
+      and lists.wrote_only_own(region, old lists, old region)
+    invariant every address: Int {
+      is_added =
+        address < table.edge(old region, row) and is_in_free_page(table.usages, page_size, address)
+      lists.state(address) == if is_added { :free } else { :withheld }
+    }
+
+    proof only_home_matters(table, old region, region)
     span = table.span(region, row)
+    proof free_pages_of_span(table, region.area(), span, page_size)
     if span.usage is :free { lists.add(edit region, span.area) }
+    proof only_home_matters(table, old region, region)
   }
 }
 
 // Notes where the permanent blocks are, so that one can be recognized when the table is gone.
-pub fn keep_permanent_pages(
-  table: SpanTable,
-  edit region: Region,
-  edit lists: FreeLists,
-) -> Fences {
-  for row in 0..table.count {
-    span = table.span(region, row)
-    if span.usage is :permanent { lists.keep(edit region, span.area) }
+pub fn keep_permanent_pages(table: SpanTable, edit region: Region, edit lists: FreeLists) {
+  spec page_size = (old lists).page_size
+  proved require are_valid(table, lists, region), has_first_round(lists, table.usages)
+  claim are_valid(table, lists, region) and has_first_round(lists, table.usages)
+  claim lists.has_same_runs(old lists) and region.is_same_outside(old region, lists.directory)
+  claim every address: Int {
+    if table.usages.at(address) is :permanent { lists.state(address) is :kept }
   }
 
+  proof span_table.edges_cover(table, region)
+  for row in 0..table.count {
+    invariant are_valid(table, lists, region) and has_first_round(lists, table.usages)
+    invariant lists.has_same_runs(old lists) and region.is_same_outside(old region, lists.directory)
+    invariant every address: Int {
+      if address < table.edge(old region, row) and table.usages.at(address) is :permanent {
+        lists.state(address) is :kept
+      }
+    }
+
+    proof only_home_matters(table, old region, region)
+    span = table.span(region, row)
+    if span.usage is not :permanent { continue }
+    prove every address: Int {
+      if page_touches(address, page_size, span.area) {
+        not is_in_spare_page(table.usages, page_size, address)
+      }
+    } by {
+      page_is_kept(table.usages, page_size, span.area, address)
+    }
+
+    lists.keep(edit region, span.area)
+    proof only_home_matters(table, old region, region)
+  }
+}
+
+// Returns the reserved areas that touch a page which has been kept.
+pub fn find_fences(table: SpanTable, region: Region, lists: FreeLists) -> Fences {
+  proved require are_valid(table, lists, region)
+  claim are_fenced(result, table.usages, lists, region.area().start, region.area().end)
+
+  proof span_table.edges_cover(table, region)
   var fences = Fences.new()
   for row in 0..table.count {
+    invariant are_fenced(fences, table.usages, lists, region.area().start, table.edge(region, row))
+
     span = table.span(region, row)
-    if span.usage is :reserved and lists.keeps_any(region, span.area) { fences.add(span.area) }
+    if span.usage is :reserved and lists.has_page(region, span.area, is_kept: true) {
+      fences.add(span.area)
+    }
   }
 
   fences
@@ -37,21 +100,188 @@ pub fn keep_permanent_pages(
 // made of several spans, so this adds whole stretches between the areas that it has to leave alone.
 // It overwrites the table's home, which is why it takes the table.
 pub fn add_startup_pages(take table: SpanTable, edit region: Region, edit lists: FreeLists) {
+  spec page_size = (old lists).page_size
+  spec usages = (old table).usages
+  proved require are_valid(table, lists, region), has_first_round(lists, table.usages)
+  claim lists.is_valid(region) and lists.wrote_only_own(region, old lists, old region)
+  claim every address: Int {
+    lists.state(address)
+        == (if is_in_startup_page(usages, page_size, address) {
+          :free
+        } else {
+          (old lists).state(address)
+        })
+      and lists.taken_from(address) == (old lists).taken_from(address)
+  }
+
+  proof span_table.edges_cover(table, region)
   home = table.home else nowhere
   var start = region.area().start, around_home = nowhere
   for row in 0..table.count {
+    invariant are_valid(table, lists, region)
+      and lists.wrote_only_own(region, old lists, old region)
+    invariant every address in home.start..home.end { lists.state(address) is not :free }
+    invariant region.area().start <= start
+      and starts_stretch(usages, page_size, start, table.edge(old region, row))
+    invariant has_reclaimed(old lists, lists, usages, start, around_home)
+    invariant around_home == nowhere
+      or (is_stretch(usages, page_size, around_home)
+        and around_home.end < start
+        and around_home.contains(home))
+
+    proof only_home_matters(table, old region, region)
     span = table.span(region, row)
-    left_alone = match span.usage {
-      :free => span.area.whole_pages(lists.page_size) else continue  // The first round had these.
-      else => if span.usage.outlives_startup { span.area } else { continue }
-    }
+    proof free_pages_of_span(table, region.area(), span, page_size)
+    left_alone = part_to_leave(span, lists.page_size) else continue
 
     // Adding pages writes links into them, so the table's own wait until its last row is read.
     stretch = Area { start, end: left_alone.start }
-    if stretch.overlaps(home) { around_home = stretch } else { lists.add(edit region, stretch) }
+    prove every address in span.area.start..span.area.end {
+      is_barrier(usages, page_size, address) == left_alone.has(address)
+    }
+
+    prove is_stretch(usages, page_size, stretch)
+    if stretch.overlaps(home) {
+      prove stretch.contains(home)
+      around_home = stretch
+    } else {
+      add_stretch(stretch, table.usages, edit region, edit lists)
+    }
+
+    proof only_home_matters(table, old region, region)
     start = left_alone.end
   }
 
-  lists.add(edit region, Area { start, end: region.area().end })
-  lists.add(edit region, around_home)
+  add_stretch(Area { start, end: region.area().end }, table.usages, edit region, edit lists)
+  prove has_reclaimed(old lists, lists, usages, address_limit, around_home)
+  add_stretch(around_home, table.usages, edit region, edit lists)
+}
+
+// Returns the part of a span that the second round has to leave alone.
+fn part_to_leave(span: Span, page_size: PageSize) -> Area? {
+  claim if not span.area.is_empty() and result is some(area) {
+    span.area.contains(area) and not area.is_empty()
+  }
+
+  claim every address in span.area.start..span.area.end {
+    (result is some(area) and area.has(address))
+      == (span.usage.outlives_startup
+        or (span.usage is :free and page_is_in(address, page_size, span.area.start, span.area.end)))
+  }
+
+  if span.usage.outlives_startup { return span.area }
+  if span.usage is not :free { return none }
+  pages = span.area.whole_pages(page_size)  // The first round had these.
+  proof whole_pages_are(span.area, page_size, pages)
+  pages
+}
+
+fn add_stretch(
+  area: Area,
+  usages: ProofOnly<ByteMap<Usage>>,
+  edit region: Region,
+  edit lists: FreeLists,
+) {
+  spec page_size = (old lists).page_size
+  proved require lists.is_valid(region), lists_directory(usages, lists)
+  proved require is_reserved_outside(usages, region.area())
+  proved require area.is_empty() or is_stretch(usages, page_size, area)
+  proved require every address in area.start..area.end {
+    if is_in_startup_page(usages, page_size, address) { lists.state(address) is :withheld }
+  }
+
+  claim lists.is_valid(region) and lists.wrote_only_own(region, old lists, old region)
+  claim every address: Int {
+    is_added = area.has(address) and is_in_startup_page(usages, page_size, address)
+    lists.state(address) == (if is_added { :free } else { (old lists).state(address) })
+      and lists.taken_from(address) == (old lists).taken_from(address)
+  }
+
+  if area.is_empty() { return }
+  prove not is_barrier(usages, page_size, area.start)
+    and not is_barrier(usages, page_size, area.end - 1)
+  prove every address: Int {
+    page_is_in(address, page_size, area.start, area.end)
+      == (area.has(address) and is_in_startup_page(usages, page_size, address))
+  } by {
+    page_of_stretch(usages, page_size, area, address)
+  }
+
+  lists.add(edit region, area)
+}
+
+// The claims above are written in terms of these.
+
+// Whether every byte of the page that has this address is free.
+pub spec fn is_in_free_page(usages: ByteMap<Usage>, page_size: PageSize, address: Int) -> Bool {
+  opaque
+
+  claim if result {
+    usages.at(address) is :free and is_in_spare_page(usages, page_size, address)
+  }
+
+  page = page_start(address, page_size)
+  address >= 0 and every other in page..page + page_size { usages.at(other) is :free }
+}
+
+// Whether that page has no reserved byte, no permanent block and no part of the directory.
+pub spec fn is_in_spare_page(usages: ByteMap<Usage>, page_size: PageSize, address: Int) -> Bool {
+  opaque
+
+  claim if result {
+    usages.at(address) is not (:reserved | :permanent | :directory)
+  }
+
+  page = page_start(address, page_size)
+  address >= 0 and every other in page..page + page_size {
+    usages.at(other) is not (:reserved | :permanent | :directory)
+  }
+}
+
+pub spec fn is_in_startup_page(usages: ByteMap<Usage>, page_size: PageSize, address: Int) -> Bool {
+  is_in_spare_page(usages, page_size, address) and not is_in_free_page(usages, page_size, address)
+}
+
+// Whether the lists have just the first round's pages, and can be given the second's.
+pub spec fn has_first_round(lists: FreeLists, usages: ByteMap<Usage>) -> Bool {
+  every address: Int {
+    (lists.state(address) is :free | :taken) == is_in_free_page(usages, lists.page_size, address)
+      and if is_in_spare_page(usages, lists.page_size, address) {
+        lists.state(address) is not :kept
+      }
+  }
+}
+
+// Whether only reserved bytes are fenced, and unless there were too many, all of those that are in
+// start..end and in a kept page.
+pub spec fn are_fenced(
+  fences: Fences,
+  usages: ByteMap<Usage>,
+  lists: FreeLists,
+  start: Int,
+  end: Int,
+) -> Bool {
+  every address: Int {
+    needs_fence =
+      start <= address < end and lists.state(address) is :kept and not fences.has_overflowed()
+    if usages.at(address) is :reserved {
+      fences.cover(address) or not needs_fence
+    } else {
+      not fences.cover(address)
+    }
+  }
+}
+
+pub spec fn is_reserved_outside(usages: ByteMap<Usage>, bounds: Area) -> Bool {
+  every address: Int { bounds.has(address) or usages.at(address) is :reserved }
+}
+
+pub spec fn lists_directory(usages: ByteMap<Usage>, lists: FreeLists) -> Bool {
+  every address: Int {
+    (usages.at(address) is :directory) == lists.directory.has(address)
+  }
+}
+
+spec fn are_valid(table: SpanTable, lists: FreeLists, region: Region) -> Bool {
+  table.is_valid(region) and lists.is_valid(region) and lists_directory(table.usages, lists)
 }

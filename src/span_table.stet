@@ -46,6 +46,12 @@ pub spec fn SpanTable.is_valid(self, region: Region) -> Bool {
   }
 }
 
+pub proof fn edges_cover(table: SpanTable, region: Region) {
+  require table.is_stored_in(region)
+  claim table.edge(region, 0) == region.area().start
+    and table.edge(region, table.count) == region.area().end
+}
+
 // A table depends on no part of the region but its home.
 pub proof fn only_home_matters(table: SpanTable, before: Region, after: Region) {
   about table.is_valid(before), table.is_valid(after)

@@ -165,3 +165,47 @@ pub proof fn order_of_size(size: Size, page_size: PageSize, order: Order) {
   shift_of_sum(page_size.trailing_zeros(), order)
   prove size == 1 << size.trailing_zeros()
 }
+
+// Whether the page that has an address shares a byte with an area, which isn't empty.
+pub spec fn page_touches(address: Int, page_size: PageSize, area: Area) -> Bool {
+  address >= 0 and area.start - page_size < page_start(address, page_size) < area.end
+}
+
+pub proof fn touched_pages_are(address: Int, page_size: PageSize, area: Area) {
+  require not area.is_empty()
+
+  spec touches = page_touches(address, page_size, area)
+  spec first = page_start(area.start, page_size)
+  spec last = page_start(area.end - 1, page_size)
+  claim touches == (first <= address < last + page_size)
+  claim if address >= 0 {
+    touches
+      == (page_number(area.start, page_size)
+        <= page_number(address, page_size)
+        <= page_number(area.end - 1, page_size))
+  }
+
+  unfold is_aligned(first, page_size)
+  if address >= 0 {
+    page = page_start(address, page_size)
+    aligned_are_apart(page, first, page_size)
+    aligned_are_apart(page, last, page_size)
+    same_page(page, address, page_size)
+    same_page(page, area.start, page_size)
+    same_page(page, area.end - 1, page_size)
+    page_numbers_rise(min(page, area.start), max(page, area.start), page_size)
+    page_numbers_rise(min(page, area.end - 1), max(page, area.end - 1), page_size)
+  }
+}
+
+// The first address of an area that's in the page with this number.
+pub spec fn first_in_page(area: Area, number: Int, page_size: PageSize) -> Int {
+  opaque
+
+  claim if not area.is_empty()
+      and page_number(area.start, page_size) <= number <= page_number(area.end - 1, page_size) {
+    area.start <= result < area.end and page_number(result, page_size) == number
+  }
+
+  if number == page_number(area.start, page_size) { area.start } else { number * page_size }
+}

@@ -260,3 +260,78 @@ spec fn FreeLists.has_split(self, before: FreeLists, bounds: Area, run: Int, ord
     and @free_bytes() == before.free_bytes() - @size_of(order)
     and @free_pages == before.free_pages
 }
+
+// The pages that an area touches, as kept.
+spec fn kept_cell(area: Area, page_size: PageSize) -> Cell {
+  Cell {
+    state: :kept,
+    start: page_start(area.start, page_size),
+    end: page_start(area.end - 1, page_size) + page_size,
+  }
+}
+
+proof fn keeping_is_valid(
+  before: FreeLists,
+  was: Region,
+  after: FreeLists,
+  region: Region,
+  area: Area,
+) {
+  spec bounds = was.area()
+  spec cell = kept_cell(area, before.page_size)
+
+  require before.is_valid(was), bounds.contains(area), not area.is_empty(), region.area() == bounds
+  require every address: Int {
+    if page_touches(address, before.page_size, area) { before.state(address) is :withheld | :kept }
+  }
+
+  require identical(after, FreeLists {
+    ..before,
+    cells: proof_only(before.cells.painted(cell.start, cell.end, cell)),
+  })
+
+  require every address: Address {
+    is_tag =
+      before.tag_place(bounds, area.start) <= address <= before.tag_place(bounds, area.end - 1)
+    region.at(address) == if is_tag { kept_tag } else { was.at(address) }
+  }
+
+  claim after.is_valid(region) and region.is_same_outside(was, before.directory)
+  claim every address: Int {
+    page_touches(address, before.page_size, area) == (cell.start <= address < cell.end)
+  }
+
+  prove every address: Int {
+    page_touches(address, before.page_size, area) == (cell.start <= address < cell.end)
+  } by {
+    touched_pages_are(address, before.page_size, area)
+  }
+
+  prove cell.start >= 0 by { unfold is_aligned(cell.start, before.page_size) }
+  prove every address in cell.start..cell.end { not before.cells.at(address).is_in_run() }
+  tag_at(before, was, area.start)
+  tag_at(before, was, area.end - 1)
+  prove after.has_sound_runs(bounds) by {
+    unfold before.has_sound_runs(bounds)
+    unfold after.has_sound_runs(bounds)
+  }
+
+  prove every address in bounds.start..bounds.end {
+    place = after.tag_place(bounds, address)
+    after.directory.start <= place < after.directory.end
+      and region.at(place) == after.right_tag(address)
+  } by {
+    tag_at(before, was, address)
+    touched_pages_are(address, before.page_size, area)
+  }
+
+  prove after.has_right_tags(region) by { unfold after.has_right_tags(region) }
+  prove every address: Address {
+    if before.state(address) is :free { region.at(address) == was.at(address) }
+  } by {
+    run_at(before, bounds, address)
+  }
+
+  links_unchanged(before, was, after, region)
+  count_changes(before.cells, cell, false, address_limit)
+}

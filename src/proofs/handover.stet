@@ -1,0 +1,93 @@
+// Why the two rounds add just the pages that they should.
+part of handover
+
+proof fn free_pages_of_span(table: SpanTable, bounds: Area, span: Span, page_size: PageSize) {
+  require table.has_span(bounds, span), is_reserved_outside(table.usages, bounds)
+  claim every address: Int {
+    (span.area.has(address) and is_in_free_page(table.usages, page_size, address))
+      == (span.usage is :free and page_is_in(address, page_size, span.area.start, span.area.end))
+  }
+
+  prove if span.usage is :free {
+    table.usages.at(span.area.start - 1) is not :free
+      and table.usages.at(span.area.end) is not :free
+  }
+
+  prove every address: Int {
+    (span.area.has(address) and is_in_free_page(table.usages, page_size, address))
+      == (span.usage is :free and page_is_in(address, page_size, span.area.start, span.area.end))
+  } by {
+    unfold is_in_free_page(table.usages, page_size, address)
+  }
+}
+
+// Whether the second round has to leave a byte alone.
+spec fn is_barrier(usages: ByteMap<Usage>, page_size: PageSize, address: Int) -> Bool {
+  usages.at(address).outlives_startup or is_in_free_page(usages, page_size, address)
+}
+
+// Whether an area starts just after a barrier, and has none in it.
+spec fn starts_stretch(usages: ByteMap<Usage>, page_size: PageSize, start: Int, end: Int) -> Bool {
+  start <= end
+    and is_barrier(usages, page_size, start - 1)
+    and every address in start..end { not is_barrier(usages, page_size, address) }
+}
+
+spec fn is_stretch(usages: ByteMap<Usage>, page_size: PageSize, area: Area) -> Bool {
+  starts_stretch(usages, page_size, area.start, area.end)
+    and is_barrier(usages, page_size, area.end)
+}
+
+proof fn page_of_stretch(usages: ByteMap<Usage>, page_size: PageSize, area: Area, address: Int) {
+  require is_stretch(usages, page_size, area)
+  claim page_is_in(address, page_size, area.start, area.end)
+    == (area.start <= address < area.end and is_in_startup_page(usages, page_size, address))
+
+  unfold is_in_spare_page(usages, page_size, address)
+  page_is_shared(usages, page_size, address, area.start - 1)
+  page_is_shared(usages, page_size, address, area.end)
+}
+
+proof fn page_is_shared(usages: ByteMap<Usage>, page_size: PageSize, address: Int, other: Int) {
+  spec page = page_start(address, page_size)
+  claim if page <= other < page + page_size and is_in_startup_page(usages, page_size, address) {
+    not is_barrier(usages, page_size, other)
+  }
+
+  unfold is_in_spare_page(usages, page_size, address)
+  unfold is_in_free_page(usages, page_size, address)
+  unfold is_in_free_page(usages, page_size, other)
+  if address >= 0 and other >= 0 {
+    aligned_are_apart(page, page_start(other, page_size), page_size)
+  }
+}
+
+// No page that a permanent block touches is ever handed over.
+proof fn page_is_kept(usages: ByteMap<Usage>, page_size: PageSize, area: Area, address: Int) {
+  require not area.is_empty(),
+    every other in area.start..area.end { usages.at(other) is :permanent }
+  claim if page_touches(address, page_size, area) {
+    not is_in_spare_page(usages, page_size, address)
+  }
+
+  unfold is_in_spare_page(usages, page_size, address)
+  shared = max(area.start, page_start(address, page_size))
+  prove if shared < area.end { usages.at(shared) is :permanent }
+}
+
+// Whether the second round has added its pages below `end`, apart from those in `put_off`.
+spec fn has_reclaimed(
+  before: FreeLists,
+  after: FreeLists,
+  usages: ByteMap<Usage>,
+  end: Int,
+  put_off: Area,
+) -> Bool {
+  every address: Int {
+    is_added = address < end
+      and not put_off.has(address)
+      and is_in_startup_page(usages, before.page_size, address)
+    after.state(address) == (if is_added { :free } else { before.state(address) })
+      and after.taken_from(address) == before.taken_from(address)
+  }
+}
