@@ -335,13 +335,19 @@ pub spec fn PageAllocator.has_carved(self, block: Block) -> Bool {
 }
 
 // Whether the kernel could write a byte without breaking a rule or harming the allocator.
-pub spec fn PageAllocator.may_lend(self, address: Int) -> Bool {
+pub spec fn PageAllocator.may_lend(self, block: Block, address: Int) -> Bool {
   not @is_free(address) and match @usage(address) {
     :free | :permanent | :startup => true
     :temporary | :span_table => @is_reclaimed()
-    :reserved => @lacks_fences()  // NOTES.md has this case.
+    :reserved => @lacks_fences() and @is_foreign_permanent(block)  // NOTES.md has this case.
     :directory => false
   }
+}
+
+// Whether a block is a permanent one that can't have been carved here.
+pub spec fn PageAllocator.is_foreign_permanent(self, block: Block) -> Bool {
+  block.origin is :carved(:permanent)
+    and any address in block.area.start..block.area.end { @usage(address) is not :permanent }
 }
 
 // Frees the startup blocks, the firmware's temporary areas and the boot allocator's table. Returns
@@ -433,7 +439,7 @@ pub fn PageAllocator.is_live(self, block: Block) -> Bool {
   claim if @has_carved(block) { result }
   claim if block.origin is :free_lists { result == @lists.has_taken(block.area) }
   claim if result {
-    every address in block.area.start..block.area.end { @may_lend(address) }
+    every address in block.area.start..block.area.end { @may_lend(block, address) }
   }
 
   prove if @has_carved(block) {

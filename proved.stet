@@ -1,6 +1,10 @@
 // Laws about whole boots. Each is a function that makes any calls a kernel could, in any order.
 // This file is only here for its proofs, and the package's users can't import it.
-import ./bootmem { Alignment, Area, Block, BlockSize, BootAllocator, Lifetime }
+import ./bootmem {
+  Alignment, Area, Block, BlockSize, Address, BootAllocator, Entry, Lifetime, Order, PageAllocator,
+  PageSize, Problem,
+}
+import ./src/firmware { strictest }
 
 // A write may name any block at all, even one that's stale or another allocator's.
 pub type BootCall =
@@ -42,4 +46,126 @@ pub fn write_early(edit boot: BootAllocator, block: Block, at: Size, value: u8) 
   }
 
   boot.bytes(block)[at] = value
+}
+
+pub type PageCall = allocate(Order) | free(Address) | reclaim | write(Block, Size, u8)
+
+pub fn make_page_calls(edit pages: PageAllocator, calls: [PageCall]) {
+  claim keeps_bytes(old pages, pages, calls) and keeps_taken(old pages, pages, calls)
+
+  for call in calls {
+    invariant keeps_bytes(old pages, pages, calls) and keeps_taken(old pages, pages, calls)
+
+    match call {
+      :allocate(order) => _ = pages.allocate(order) catch _ { continue }
+      :free(address) => pages.free(address) catch _ { continue }
+      :reclaim => _ = pages.reclaim()
+      :write(block, at, value) => write_late(edit pages, block, at, value)
+    }
+  }
+}
+
+// A reserved byte isn't written, nor a temporary one before it's reclaimed, and an early block is
+// written only by the kernel. The one exception is the last open question in NOTES.md.
+spec fn keeps_bytes(before: PageAllocator, after: PageAllocator, calls: [PageCall]) -> Bool {
+  every address: Int {
+    may_change = match before.usage(address) {
+      :reserved => after.lacks_fences() and is_written(calls, address)
+      :temporary => after.is_reclaimed()
+      :permanent => is_written(calls, address)
+      :startup => after.is_reclaimed() or is_written(calls, address)
+      :free | :span_table | :directory => true
+    }
+
+    after.usage(address) == before.usage(address)
+      and (may_change or after.byte(address) == before.byte(address))
+  }
+}
+
+// Whether the kernel writes to a block that has this address.
+spec fn is_written(calls: [PageCall], address: Int) -> Bool {
+  any call in calls {
+    call is :write(block, _, _) and block.area.start <= address < block.area.end
+  }
+}
+
+// Pages stay taken until they're freed.
+spec fn keeps_taken(before: PageAllocator, after: PageAllocator, calls: [PageCall]) -> Bool {
+  every address: Int {
+    if before.taken_from(address) is some(start) {
+      after.taken_from(address) == start
+        or any call in calls { call is :free(freed) and freed == start }
+    }
+  }
+}
+
+pub fn write_late(edit pages: PageAllocator, block: Block, at: Size, value: u8) {
+  claim pages.is_reclaimed() == (old pages).is_reclaimed()
+  claim pages.lacks_fences() == (old pages).lacks_fences()
+  claim every address: Int {
+    pages.usage(address) == (old pages).usage(address)
+      and pages.is_free(address) == (old pages).is_free(address)
+      and pages.taken_from(address) == (old pages).taken_from(address)
+      and (pages.byte(address) == (old pages).byte(address)
+        or (block.area.has(address) and (old pages).may_lend(block, address)))
+  }
+
+  pages.bytes(block)[at] = value
+}
+
+// No page is given out twice, unless it has been freed in between.
+pub fn allocate_twice(
+  edit pages: PageAllocator,
+  first: Order,
+  calls: [PageCall],
+  second: Order,
+) -> (Block, Block) fails Problem {
+  claim if succeeds and not calls.has(:free(result.0.area.start)) {
+    not result.0.area.overlaps(result.1.area)
+  }
+
+  block = pages.allocate(first)
+  make_page_calls(edit pages, calls)
+  (block, pages.allocate(second))
+}
+
+// Once a byte is reserved, by the map or by a call, it's never given out or written.
+pub fn finish_boot(take boot: BootAllocator, early: [BootCall], late: [PageCall]) -> PageAllocator {
+  claim every address: Int {
+    if (old boot).owner(address) is :reserved {
+      is_left_alone(result, late, address, (old boot).byte(address))
+    }
+  }
+
+  make_boot_calls(edit boot, early)
+  var pages = boot.hand_over()
+  make_page_calls(edit pages, late)
+  pages
+}
+
+// The same from the very start, for any map in any order.
+pub fn boot_from_map(
+  take memory: List<u8>,
+  base: Address,
+  edit map: [Entry],
+  page_size: PageSize,
+  early: [BootCall],
+  late: [PageCall],
+) -> PageAllocator fails Problem {
+  claim if succeeds {
+    every address in base..base + (old memory).size {
+      if strictest(old map, address) is :reserved {
+        is_left_alone(result, late, address, (old memory)[address - base])
+      }
+    }
+  }
+
+  finish_boot(BootAllocator.new(memory, base, edit map, page_size), early, late)
+}
+
+spec fn is_left_alone(pages: PageAllocator, calls: [PageCall], address: Int, byte: u8) -> Bool {
+  pages.usage(address) is :reserved
+    and not pages.is_free(address)
+    and pages.taken_from(address) is none
+    and (pages.byte(address) == byte or (pages.lacks_fences() and is_written(calls, address)))
 }
