@@ -431,6 +431,9 @@ pub fn PageAllocator.free(edit self, address: Address) fails Problem {
 // Returns the pages that `allocate` returned at this address, unless they've been freed. It's for
 // a kernel that has kept only the address, as in a page table.
 pub fn PageAllocator.block_at(self, address: Address) -> Block? {
+  claim (result is not none) == (@taken_from(address) == address)
+  claim if result is some(block) { block.area.start == address and @lists.has_taken(block.area) }
+
   Block { area: try @lists.taken_run(@region, address), origin: :free_lists }
 }
 

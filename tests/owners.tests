@@ -75,6 +75,16 @@ test "among many reserved areas, every block stays live, and the lowest 32 stay 
   }
 }
 
+test "reserved areas in other pages don't use up the fences" {
+  var boot = start(16 * page, List.filled_by(40, n => entry(100 + 2 * n, 101 + 2 * n, :reserved)))
+  cell = area(2 * page + 8, 2 * page + 9)
+  block = boot.allocate(8, :permanent, within: area(2 * page, cell.start))
+  boot.reserve(cell)
+  var pages = boot.hand_over()
+  _ = pages.reclaim()
+  expect pages.is_live(block) and not pages.is_live(foreign(cell))
+}
+
 test "a boot allocator refuses a block of pages" {
   var pages = start(2 * page).hand_over(), boot = start(2 * page)
   expect boot.allocate(page, :startup).area == area(page, 2 * page)

@@ -44,6 +44,18 @@ test "a long map is accepted whenever one gap holds the smallest table and the d
   expect start(16 * page, entries) succeeds
 }
 
+test "pages of any size work at either end of the address space" {
+  (size, page_size) = (1 << 13, 1 << each(4, 12, 13, 14, 32, 56))
+  var map = [entry(0, 1 << 56, :usable)]
+  base = each(0, (1 << 56) - size)
+  var pages = BootAllocator.new(List.filled(size, u8(0)), base, edit map, page_size).hand_over()
+  count = (size - size.ceil_div(page_size)) / page_size  // The directory has the first.
+  blocks = List.filled_by(count, _ => pages.allocate())
+  expect pages.allocate() fails :out_of_memory
+  for block in blocks { pages.free(block.area.start) }
+  expect pages.reclaim() == 0 and pages.free_pages() == count
+}
+
 test "an early block keeps its contents, and can't be freed" {
   var boot = start(4 * page)
   block = boot.allocate(page, each(:permanent, :startup), align: page)
