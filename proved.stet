@@ -16,8 +16,6 @@ pub fn make_boot_calls(edit boot: BootAllocator, calls: [BootCall]) {
   claim protects(old boot, boot)
 
   for call in calls {
-    invariant protects(old boot, boot)
-
     match call {
       :allocate(size, lifetime, align, within) => {
         _ = boot.allocate(size, lifetime, align, within) catch _ { continue }

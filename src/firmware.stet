@@ -55,6 +55,7 @@ pub Spans is Iterator {
     start = @at
     kind = @kind_here()
     while @at < @end and @kind_here() == kind {
+      // Every address that has been swept since `start` is of this one kind.
       invariant if (old self).is_valid() {
         @is_valid()
           and start <= @at
@@ -125,11 +126,6 @@ spec fn is_listed(map: [Entry], address: Int, kind: Kind) -> Bool {
 pub proof fn order_is_ignored(a: [Entry], b: [Entry]) {
   require is_permutation(a, b)
   claim every address: Int { strictest(a, address) == strictest(b, address) }
-
-  permutation_has_same_items(a, b)
-  prove every address: Int {
-    every kind: Kind { is_listed(a, address, kind) == is_listed(b, address, kind) }
-  }
 }
 
 // The addresses that are still to be swept.

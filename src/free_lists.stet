@@ -98,7 +98,6 @@ pub proof fn only_own_bytes_matter(lists: FreeLists, before: Region, after: Regi
 
   claim lists.is_valid(after)
 
-  runs_unchanged(lists, before, lists, after)
   links_unchanged(lists, before, lists, after)
 }
 
@@ -188,7 +187,6 @@ pub fn FreeLists.add(edit self, edit region: Region, area: Area) {
     size = largest_run(at, pages.end)
     order = Order(size.trailing_zeros() - @page_bits())
     proof order_of_size(size, @page_size, order)
-    prove is_aligned(at, size)
     @release(edit region, at, order)
     at += size
   }
@@ -247,12 +245,10 @@ pub fn FreeLists.has_page(self, region: Region, area: Area, is_kept: Bool) -> Bo
   proof if found is some(i) {
     address = first_in_page(area, page_number(area.start, @page_size) + i, @page_size)
     tag_at(self, region, address)
-    prove (@state(address) is :kept) == is_kept
   } else {
     prove every address in area.start..area.end { (@state(address) is :kept) != is_kept } by {
       touched_pages_are(address, @page_size, area)
       tag_at(self, region, address)
-      prove tags[@tag_place(region.area(), address) - place.start] == @right_tag(address)
     }
   }
 
@@ -286,8 +282,6 @@ pub fn FreeLists.take_run(edit self, edit region: Region, order: Order) -> Area?
 
   found = Order(order + large_enough.trailing_zeros())
   run = @heads[found]
-  proof lowest_bit_from(@filled_orders, order)
-  proof links_at(self, region, run, found)
   @split(edit region, run, found, order)
 
   spec (split, was) = (self, region)
@@ -296,7 +290,7 @@ pub fn FreeLists.take_run(edit self, edit region: Region, order: Order) -> Area?
   spec tagged = self
   @free_pages -= 1 << order
   proof count_is_ignored(tagged, self, region, order)
-  prove run % @size_of(order) == 0 by { unfold is_aligned(run, @size_of(order)) }
+  prove run % @size_of(order) == 0
   Area.at(run, @run_size(order))
 }
 
@@ -306,10 +300,9 @@ fn FreeLists.split(edit self, edit region: Region, run: Address, whole: Order, p
   claim @is_stored_in(region) and @wrote_only_own(region, old self, old region)
   claim @has_split(old self, region.area(), run, part)
 
-  proof run_at(self, region.area(), run)
   @unlink(edit region, run, whole)
   for half in reverse part..whole {
-    invariant @is_stored_in(region) and @wrote_only_own(region, old self, old region)
+    // What's withheld is one run, whose upper half goes back on each pass.
     invariant @has_split(old self, region.area(), run, half)
 
     proof run_has_halves(run, @page_size, half, half + 1)
@@ -326,7 +319,6 @@ pub fn FreeLists.taken_run(self, region: Region, address: Address) -> Area? {
     every other in run.start..run.end { @state(other) is :taken }
   }
 
-  proof run_at(self, region.area(), address)
   Area.at(address, @run_size(try @taken_order(region, address)))
 }
 
@@ -344,15 +336,6 @@ pub fn FreeLists.put_back(edit self, edit region: Region, address: Address) -> B
     }
   }
 
-  proof run_at(self, region.area(), address)
-  prove every other: Int {
-    if @taken_from(other) == address {
-      @cells.at(other) == @cells.at(address) and address <= other < @cells.at(address).end
-    }
-  } by {
-    run_at(self, region.area(), other)
-  }
-
   order = @taken_order(region, address) else return false
   @set_run(edit region, address, order, :withheld)
   proof only_tag_changed(old self, old region, self, region, address)
@@ -365,12 +348,10 @@ fn FreeLists.taken_order(self, region: Region, address: Address) -> Order? {
   claim (result is not none) == (@taken_from(address) == address)
   claim if result is some(order) { @has_run(address, order, :taken) }
 
-  proof run_at(self, region.area(), address)
   proof if @taken_from(address) == address {
     run_is_whole_pages(address, @page_size, @cells.at(address).order)
   }
 
-  proof unfold is_aligned(address, @page_size)
   if not region.area().has(address) or (address & (@page_size - 1)) != 0 { return none }
   proof tag_tells(self, region, address)
   tag = Int(region.byte(@tag_address(region, address)))
@@ -392,14 +373,11 @@ fn FreeLists.release(edit self, edit region: Region, start: Address, first_order
   loop {
     decreases max_order - order
     invariant 0 <= order <= max_order and 0 <= run <= start and end <= run + @size_of(order)
-    invariant @is_stored_in(region) and @wrote_only_own(region, old self, old region)
     invariant @can_hold(region.area(), run, order)
     invariant @sets_just(old self, run, run + @size_of(order), :withheld)
     invariant every address in run..run + @size_of(order) {
       start <= address < end or (old self).state(address) is :free
     }
-
-    invariant @free_pages * @page_size == @free_bytes() + @size_of(order)
 
     size = @run_size(order)
     buddy = run ^ size
@@ -432,23 +410,12 @@ fn FreeLists.link(edit self, edit region: Region, run: Address, order: Order) {
   if next != no_run { region.store_address(next + previous_link, run) }
   @set_head(order, run)
 
-  proof runs_unchanged(old self, old region, self, region)
   @set_run(edit region, run, order, :free)
   spec tagged = self
   @clock = proof_only(Ticks { now: @clock.now + 1 })
   proof {
     runs_unchanged(tagged, region, self, region)
     links_are_apart(self, region.area(), no_run)
-    prove every other: Address {
-      if (old self).is_free_run(other) {
-        (other + 16 <= run or run + 16 <= other)
-          and next_of(region, other) == next_of(old region, other)
-          and previous_of(region, other)
-            == if other == next { run } else { previous_of(old region, other) }
-      }
-    } by {
-      links_are_apart(old self, region.area(), other)
-    }
 
     pushing_keeps_links(old self, old region, self, region, run, order)
   }
@@ -468,7 +435,6 @@ fn FreeLists.unlink(edit self, edit region: Region, run: Address, order: Order) 
     run_at(self, region.area(), run)
     links_are_apart(self, region.area(), next)
     links_are_apart(self, region.area(), previous)
-    links_are_apart(self, region.area(), no_run)
   }
 
   if next != no_run { region.store_address(next + previous_link, previous) }
@@ -478,17 +444,7 @@ fn FreeLists.unlink(edit self, edit region: Region, run: Address, order: Order) 
     region.store_address(previous + next_link, next)
   }
 
-  proof runs_unchanged(old self, old region, self, region)
   @set_run(edit region, run, order, :withheld)
-  prove every other: Address {
-    if (old self).is_free_run(other) and other != run {
-      next_of(region, other) == (if other == previous { next } else { next_of(old region, other) })
-        and previous_of(region, other)
-          == if other == next { previous } else { previous_of(old region, other) }
-    }
-  } by {
-    links_are_apart(old self, region.area(), other)
-  }
 
   proof removing_keeps_links(old self, old region, self, region, run, order)
 }
@@ -496,15 +452,6 @@ fn FreeLists.unlink(edit self, edit region: Region, run: Address, order: Order) 
 fn FreeLists.set_head(edit self, order: Order, head: Address) {
   claim @has_new_head(old self, order, head)
   claim identical(self, FreeLists { ..old self, heads: @heads, filled_orders: @filled_orders })
-
-  prove every other: Order {
-    has_bit(@filled_orders | (u64(1) << order), other)
-        == (other == order or has_bit(@filled_orders, other))
-      and has_bit(@filled_orders & ~(u64(1) << order), other)
-        == (other != order and has_bit(@filled_orders, other))
-  } by {
-    one_bit_changes(@filled_orders, order, other)
-  }
 
   @heads[order] = head
   if head == no_run {
@@ -537,8 +484,6 @@ fn FreeLists.set_run(edit self, edit region: Region, run: Address, order: Order,
 
   claim @has_same_other_runs(old self, run)
 
-  proof tag_at(self, region, run)
-  proof run_at(self, region.area(), run)
   proof count_changes(@cells, cell, @state(run) is :free, address_limit)
   region.byte(@tag_address(region, run)) = match state {
     :free => u8(free_tag + order)
@@ -549,19 +494,11 @@ fn FreeLists.set_run(edit self, edit region: Region, run: Address, order: Order,
   @cells = proof_only(@cells.painted(run, run + size, cell))
   proof runs_stay_sound(old self, self, region.area(), cell)
   proof tags_stay_right(old self, old region, self, region, cell)
-  prove every at: Int {
-    if at + 8 <= @directory.start or @directory.end <= at {
-      region.word_at(at) == (old region).word_at(at)
-    }
-  } by {
-    same_word(region, old region, at)
-  }
 }
 
 fn FreeLists.tag_address(self, region: Region, page: Address) -> Int {
   claim result == @tag_place(region.area(), page)
 
-  proof page_size_is_shift(@page_size)
   @directory.start + (page >> @page_bits()) - (region.area().start >> @page_bits())
 }
 

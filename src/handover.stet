@@ -23,7 +23,6 @@ pub fn add_free_pages(table: SpanTable, edit region: Region, edit lists: FreeLis
       == if is_in_free_page(table.usages, page_size, address) { :free } else { :withheld }
   }
 
-  proof span_table.edges_cover(table, region)
   for row in 0..table.count {
     invariant are_valid(table, lists, region)
       and lists.wrote_only_own(region, old lists, old region)
@@ -51,7 +50,6 @@ pub fn keep_permanent_pages(table: SpanTable, edit region: Region, edit lists: F
     if table.usages.at(address) is :permanent { lists.state(address) is :kept }
   }
 
-  proof span_table.edges_cover(table, region)
   for row in 0..table.count {
     invariant are_valid(table, lists, region) and has_first_round(lists, table.usages)
     invariant lists.has_same_runs(old lists) and region.is_same_outside(old region, lists.directory)
@@ -82,7 +80,6 @@ pub fn find_fences(table: SpanTable, region: Region, lists: FreeLists) -> Fences
   proved require are_valid(table, lists, region)
   claim are_fenced(result, table.usages, lists, region.area().start, region.area().end)
 
-  proof span_table.edges_cover(table, region)
   var fences = Fences.new()
   for row in 0..table.count {
     invariant are_fenced(fences, table.usages, lists, region.area().start, table.edge(region, row))
@@ -114,7 +111,6 @@ pub fn add_startup_pages(take table: SpanTable, edit region: Region, edit lists:
       and lists.taken_from(address) == (old lists).taken_from(address)
   }
 
-  proof span_table.edges_cover(table, region)
   home = table.home else nowhere
   var start = region.area().start, around_home = nowhere
   for row in 0..table.count {
@@ -136,13 +132,9 @@ pub fn add_startup_pages(take table: SpanTable, edit region: Region, edit lists:
 
     // Adding pages writes links into them, so the table's own wait until its last row is read.
     stretch = Area { start, end: left_alone.start }
-    prove every address in span.area.start..span.area.end {
-      is_barrier(usages, page_size, address) == left_alone.has(address)
-    }
 
     prove is_stretch(usages, page_size, stretch)
     if stretch.overlaps(home) {
-      prove stretch.contains(home)
       around_home = stretch
     } else {
       add_stretch(stretch, table.usages, edit region, edit lists)
@@ -153,7 +145,6 @@ pub fn add_startup_pages(take table: SpanTable, edit region: Region, edit lists:
   }
 
   add_stretch(Area { start, end: region.area().end }, table.usages, edit region, edit lists)
-  prove has_reclaimed(old lists, lists, usages, address_limit, around_home)
   add_stretch(around_home, table.usages, edit region, edit lists)
 }
 
@@ -172,7 +163,6 @@ fn part_to_leave(span: Span, page_size: PageSize) -> Area? {
   if span.usage.outlives_startup { return span.area }
   if span.usage is not :free { return none }
   pages = span.area.whole_pages(page_size)  // The first round had these.
-  proof whole_pages_are(span.area, page_size, pages)
   pages
 }
 
@@ -198,8 +188,6 @@ fn add_stretch(
   }
 
   if area.is_empty() { return }
-  prove not is_barrier(usages, page_size, area.start)
-    and not is_barrier(usages, page_size, area.end - 1)
   prove every address: Int {
     page_is_in(address, page_size, area.start, area.end)
       == (area.has(address) and is_in_startup_page(usages, page_size, address))

@@ -37,12 +37,6 @@ pub spec fn Region.is_same_outside(self, before: Region, area: Area) -> Bool {
 pub proof fn same_contents(after: Region, before: Region, area: Area) {
   require after.is_same_in(before, area)
   claim after.contents(area) == before.contents(area)
-
-  prove every i in 0..after.contents(area).size {
-    after.contents(area)[i] == before.contents(area)[i]
-  } by {
-    prove after.at(area.start + i) == before.at(area.start + i)
-  }
 }
 
 pub fn Region.slice(self, area: Area) -> edit [u8] {
@@ -78,11 +72,6 @@ pub fn Region.store_address(edit self, at: Int, address: Address) {
   }
 
   @bytes.store_le64(at - @base, u64(address))
-  prove every other: Int {
-    if not (at - 8 < other < at + 8) { @word_at(other) == (old self).word_at(other) }
-  } by {
-    same_word(self, old self, other)
-  }
 }
 
 // The number in the 8 bytes at an address, or 0 if they aren't all in the region.
@@ -96,13 +85,4 @@ pub proof fn same_word(after: Region, before: Region, at: Int) {
   require after.area() == before.area()
   require every address in at..at + 8 { after.at(address) == before.at(address) }
   claim after.word_at(at) == before.word_at(at)
-
-  offset = at - after.base
-  if 0 <= offset and offset + 8 <= after.bytes.size {
-    prove every i in offset..offset + 8 { after.bytes[i] == before.bytes[i] } by {
-      prove after.at(after.base + i) == before.at(after.base + i)
-    }
-
-    loads_same(after.bytes, offset, before.bytes, offset)
-  }
 }

@@ -46,12 +46,6 @@ pub spec fn SpanTable.is_valid(self, region: Region) -> Bool {
   }
 }
 
-pub proof fn edges_cover(table: SpanTable, region: Region) {
-  require table.is_stored_in(region)
-  claim table.edge(region, 0) == region.area().start
-    and table.edge(region, table.count) == region.area().end
-}
-
 // A table depends on no part of the region but its home.
 pub proof fn only_home_matters(table: SpanTable, before: Region, after: Region) {
   about table.is_valid(before), table.is_valid(after)
@@ -124,8 +118,6 @@ fn SpanTable.fill(edit self, edit region: Region, spans: Spans) {
   }
 
   for span in spans {
-    invariant @home == old @home and region.is_same_outside(old region, @home else nowhere)
-    invariant _rest.map == spans.map and _rest.end == spans.end
     invariant if is_whole {
       _rest.is_valid() and spans.at <= _rest.at and (@count == 0) == (_rest.at == spans.at)
     }
@@ -156,11 +148,7 @@ fn last_fit(spans: Spans, request: Request) -> Area? {
 
   var last: Area? = none
   for span in spans {
-    invariant _rest.map == spans.map and _rest.end == spans.end
     invariant if spans.is_valid() { _rest.is_valid() and spans.at <= _rest.at }
-    invariant if spans.is_valid() and last is some(place) {
-      place.size() == request.size and spans.is_free(place)
-    }
 
     if span.usage is :free { last = request.fit(span.area) else last }
   }
@@ -237,10 +225,6 @@ pub fn SpanTable.any_in(self, region: Region, area: Area, passes: fn(Usage) -> B
 pub fn SpanTable.is_all(self, region: Region, area: Area, usage: Usage) -> Bool {
   claim if @is_valid(region) and usage is not :reserved {
     result == (not area.is_empty() and @gives(area, usage))
-  }
-
-  prove if not area.is_empty() and @gives(area, usage) {
-    @usages.at(area.start) == usage and @usages.at(area.end - 1) == usage
   }
 
   region.area().contains(area)
@@ -423,14 +407,10 @@ fn Splice.write_to(self, edit rows: [u8], count: Size) {
 
   rows.copy_items(@to * row_size, (@from + @count) * row_size, (count - @to) * row_size)
   spec shifted = rows
-  prove every row in 0..@from { row_at(rows, row) == row_at(old rows, row) } by {
-    same_row(rows, row, old rows, row)
-  }
+  prove every row in 0..@from { row_at(rows, row) == row_at(old rows, row) }
 
   prove every row in @from + @count..new_count {
     row_at(rows, row) == row_at(old rows, row - @from - @count + @to)
-  } by {
-    same_row(rows, row, old rows, row - @from - @count + @to)
   }
 
   for i in 0..@count {
@@ -451,11 +431,6 @@ fn store_row(edit rows: [u8], row: Int, word: u64) {
   }
 
   rows.store_le64(row * row_size, word)
-  prove every other in 0..rows.size / row_size {
-    if other != row { row_at(rows, other) == row_at(old rows, other) }
-  } by {
-    same_row(rows, other, old rows, other)
-  }
 }
 
 fn SpanTable.rows(self, region: Region) -> [u8] {

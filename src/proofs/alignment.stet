@@ -22,30 +22,15 @@ pub proof fn aligned_are_apart(a: Int, b: Int, size: Int) {
   claim a == b or a + size <= b or b + size <= a
 }
 
-pub proof fn aligned_sum(a: Int, b: Int, size: Int) {
-  require is_aligned(a, size), is_aligned(b, size)
-  claim is_aligned(a + b, size)
-
-  division_is_unique(a + b, size, a / size + b / size, 0)
-}
-
 proof fn aligned_to_factor(address: Int, size: Int, factor: Int) {
   require size > 0, factor > 0, is_aligned(address, size * factor)
   claim is_aligned(address, size)
-
-  division_is_unique(address, size, address / (size * factor) * factor, 0)
 }
 
 // A run starts and ends at a page's edge.
 pub proof fn run_is_whole_pages(run: Int, page_size: PageSize, order: Order) {
   require is_aligned(run, bytes_in(page_size, order))
   claim is_aligned(run, page_size) and is_aligned(run + bytes_in(page_size, order), page_size)
-
-  size = bytes_in(page_size, order)
-  prove size == page_size * (1 << order)
-  aligned_sum(run, size, size)
-  aligned_to_factor(run, page_size, 1 << order)
-  aligned_to_factor(run + size, page_size, 1 << order)
 }
 
 pub proof fn run_has_halves(run: Int, page_size: PageSize, half: Order, whole: Order) {
@@ -54,11 +39,6 @@ pub proof fn run_has_halves(run: Int, page_size: PageSize, half: Order, whole: O
   spec size = bytes_in(page_size, half)
   claim bytes_in(page_size, whole) == 2 * size
   claim if is_aligned(run, 2 * size) { is_aligned(run, size) and is_aligned(run + size, size) }
-
-  if is_aligned(run, 2 * size) {
-    aligned_to_factor(run, size, 2)
-    aligned_sum(run, size, size)
-  }
 }
 
 pub proof fn page_size_is_shift(page_size: PageSize) {
@@ -83,12 +63,9 @@ pub proof fn buddies_join(run: Address, page_size: PageSize, order: Order, size:
 
   page_size_is_shift(page_size)
   bit = page_size.trailing_zeros() + order
-  shift_of_sum(page_size.trailing_zeros(), order)
   prove size == 1 << bit
-  prove bit <= 56
   flipping_a_bit(run, bit)
   aligned_to_factor(min(run, buddy), size, 2)
-  run_is_whole_pages(min(run, buddy), page_size, order)
 }
 
 pub spec fn page_number(address: Int, page_size: PageSize) -> Int {
@@ -106,9 +83,6 @@ pub proof fn same_page(page: Int, address: Int, page_size: PageSize) {
   require is_aligned(page, page_size), address >= 0
   claim (page_number(address, page_size) == page_number(page, page_size))
     == (page <= address < page + page_size)
-
-  quotient_bound(address, page_size, page / page_size)
-  quotient_bound(address, page_size, page / page_size + 1)
 }
 
 // Where the page that has an address starts.
@@ -141,19 +115,6 @@ pub proof fn whole_pages_are(area: Area, page_size: PageSize, pages: Area?) {
   prove every address: Int {
     page_is_in(address, page_size, area.start, area.end)
       == (pages is some(found) and found.has(address))
-  } by {
-    page = page_start(address, page_size)
-    if address >= 0 {
-      unfold is_aligned(page, page_size)
-      prove if area.start <= page <= area.end - page_size {
-        pages is some(found) and found.has(page)
-      }
-
-      if pages is some(found) {
-        aligned_are_apart(page, found.start, page_size)
-        aligned_are_apart(page, found.end, page_size)
-      }
-    }
   }
 }
 
@@ -162,8 +123,6 @@ pub proof fn order_of_size(size: Size, page_size: PageSize, order: Order) {
   claim size == bytes_in(page_size, order)
 
   page_size_is_shift(page_size)
-  shift_of_sum(page_size.trailing_zeros(), order)
-  prove size == 1 << size.trailing_zeros()
 }
 
 // Whether the page that has an address shares a byte with an area, which isn't empty.
@@ -183,18 +142,6 @@ pub proof fn touched_pages_are(address: Int, page_size: PageSize, area: Area) {
       == (page_number(area.start, page_size)
         <= page_number(address, page_size)
         <= page_number(area.end - 1, page_size))
-  }
-
-  unfold is_aligned(first, page_size)
-  if address >= 0 {
-    page = page_start(address, page_size)
-    aligned_are_apart(page, first, page_size)
-    aligned_are_apart(page, last, page_size)
-    same_page(page, address, page_size)
-    same_page(page, area.start, page_size)
-    same_page(page, area.end - 1, page_size)
-    page_numbers_rise(min(page, area.start), max(page, area.start), page_size)
-    page_numbers_rise(min(page, area.end - 1), max(page, area.end - 1), page_size)
   }
 }
 

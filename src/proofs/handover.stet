@@ -12,13 +12,6 @@ proof fn free_pages_of_span(table: SpanTable, bounds: Area, span: Span, page_siz
     table.usages.at(span.area.start - 1) is not :free
       and table.usages.at(span.area.end) is not :free
   }
-
-  prove every address: Int {
-    (span.area.has(address) and is_in_free_page(table.usages, page_size, address))
-      == (span.usage is :free and page_is_in(address, page_size, span.area.start, span.area.end))
-  } by {
-    unfold is_in_free_page(table.usages, page_size, address)
-  }
 }
 
 // Whether the second round has to leave a byte alone.
@@ -42,24 +35,6 @@ proof fn page_of_stretch(usages: ByteMap<Usage>, page_size: PageSize, area: Area
   require is_stretch(usages, page_size, area)
   claim page_is_in(address, page_size, area.start, area.end)
     == (area.start <= address < area.end and is_in_startup_page(usages, page_size, address))
-
-  unfold is_in_spare_page(usages, page_size, address)
-  page_is_shared(usages, page_size, address, area.start - 1)
-  page_is_shared(usages, page_size, address, area.end)
-}
-
-proof fn page_is_shared(usages: ByteMap<Usage>, page_size: PageSize, address: Int, other: Int) {
-  spec page = page_start(address, page_size)
-  claim if page <= other < page + page_size and is_in_startup_page(usages, page_size, address) {
-    not is_barrier(usages, page_size, other)
-  }
-
-  unfold is_in_spare_page(usages, page_size, address)
-  unfold is_in_free_page(usages, page_size, address)
-  unfold is_in_free_page(usages, page_size, other)
-  if address >= 0 and other >= 0 {
-    aligned_are_apart(page, page_start(other, page_size), page_size)
-  }
 }
 
 // No page that a permanent block touches is ever handed over.
@@ -71,8 +46,6 @@ proof fn page_is_kept(usages: ByteMap<Usage>, page_size: PageSize, area: Area, a
   }
 
   unfold is_in_spare_page(usages, page_size, address)
-  shared = max(area.start, page_start(address, page_size))
-  prove if shared < area.end { usages.at(shared) is :permanent }
 }
 
 // Whether the second round has added its pages below `end`, apart from those in `put_off`.

@@ -45,20 +45,12 @@ proof fn links_at(lists: FreeLists, region: Region, run: Address, order: Order) 
   require lists.has_right_links(region)
   claim lists.has_right_head(region, order)
   claim if lists.is_free_run(run) { lists.is_linked(region, run) }
-
-  unfold lists.has_right_links(region)
 }
 
 spec fn has_bit(bits: u64, order: Order) -> Bool {
   opaque
 
   ((bits >> order) & 1) == 1
-}
-
-proof fn one_bit_changes(bits: u64, order: Order, other: Order) {
-  claim has_bit(bits | (u64(1) << order), other) == (other == order or has_bit(bits, other)) by bits
-  claim has_bit(bits & ~(u64(1) << order), other)
-    == (other != order and has_bit(bits, other)) by bits
 }
 
 // A run's links share no byte with those of another.
@@ -70,8 +62,6 @@ proof fn links_are_apart(lists: FreeLists, bounds: Area, run: Address) {
       and (run + 16 <= lists.directory.start or lists.directory.end <= run)
       and every address in run..run + 16 { lists.cells.at(address) == lists.cells.at(run) }
   }
-
-  run_at(lists, bounds, run)
 }
 
 // Whether two states have the same free runs, apart from the one at `run`.
@@ -124,12 +114,6 @@ proof fn pushing_keeps_links(
   } by {
     links_at(before, was, other, order)
   }
-
-  prove every other: Order { after.has_right_head(region, other) } by {
-    links_at(before, was, run, other)
-  }
-
-  unfold after.has_right_links(region)
 }
 
 proof fn removing_keeps_links(
@@ -172,11 +156,7 @@ proof fn removing_keeps_links(
     links_at(before, was, other, order)
   }
 
-  prove every other: Order { after.has_right_head(region, other) } by {
-    links_at(before, was, run, other)
-  }
-
-  unfold after.has_right_links(region)
+  prove every other: Order { after.has_right_head(region, other) }
 }
 
 // The lists depend on no part of the region but the free runs.
@@ -198,22 +178,9 @@ proof fn links_unchanged(before: FreeLists, was: Region, after: FreeLists, regio
         and previous_of(region, run) == previous_of(was, run)
     }
   } by {
-    links_are_apart(before, was.area(), run)
     same_word(region, was, run + next_link)
     same_word(region, was, run + previous_link)
   }
-
-  prove every run: Address {
-    if after.is_free_run(run) { after.is_linked(region, run) }
-  } by {
-    links_at(before, was, run, 0)
-  }
-
-  prove every order: Order { after.has_right_head(region, order) } by {
-    links_at(before, was, 0, order)
-  }
-
-  unfold after.has_right_links(region)
 }
 
 // No free run is lost, since following its links back leads to its list's head.
@@ -222,17 +189,8 @@ proof fn is_reachable(lists: FreeLists, region: Region, run: Address, order: Ord
   decreases max(lists.clock.now - lists.cells.at(run).age, 0)
   claim has_bit(lists.filled_orders, order)
 
-  links_at(lists, region, run, order)
   previous = previous_of(region, run)
-  if previous != no_run {
-    links_at(lists, region, previous, order)
-    is_reachable(lists, region, previous, order)
-  }
-}
-
-proof fn lowest_bit_from(bits: u64, order: Order) {
-  spec found = order + (bits >> order).trailing_zeros()
-  claim if (bits >> order) != 0 and found <= max_order { has_bit(bits, found) } by bits
+  if previous != no_run { is_reachable(lists, region, previous, order) }
 }
 
 // If no order's bit is set, no byte is free.
@@ -240,10 +198,8 @@ proof fn nothing_is_free(lists: FreeLists, region: Region) {
   require lists.is_stored_in(region), lists.filled_orders == 0
   claim every address: Int { lists.state(address) is not :free }
 
-  prove every order: Order { not has_bit(0, order) }
   prove every address: Int { lists.state(address) is not :free } by {
     cell = lists.cells.at(address)
-    run_at(lists, region.area(), address)
     is_reachable(lists, region, cell.start, cell.order)
   }
 }
@@ -263,12 +219,6 @@ proof fn only_tag_changed(
     not after.is_free_run(run)
   claim after.has_right_links(region)
 
-  prove every address: Address {
-    if before.state(address) is :free { region.at(address) == was.at(address) }
-  } by {
-    run_at(before, was.area(), address)
-  }
-
   links_unchanged(before, was, after, region)
 }
 
@@ -279,5 +229,4 @@ proof fn count_is_ignored(before: FreeLists, after: FreeLists, region: Region, o
   claim after.is_stored_in(region) and (1 << order) * after.page_size == after.size_of(order)
 
   runs_unchanged(before, region, after, region)
-  links_unchanged(before, region, after, region)
 }

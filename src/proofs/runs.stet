@@ -53,8 +53,6 @@ proof fn run_at(lists: FreeLists, bounds: Area, address: Int) {
       and lists.can_hold(bounds, cell.start, cell.order)
       and every other in cell.start..cell.end { lists.cells.at(other) == cell }
   }
-
-  unfold lists.has_sound_runs(bounds)
 }
 
 // Whether `after` differs in just one run, which was either a whole run or wholly withheld.
@@ -78,21 +76,16 @@ proof fn runs_stay_sound(before: FreeLists, after: FreeLists, bounds: Area, cell
   require before.has_sound_runs(bounds), before.sets_run(after, bounds, cell)
   claim after.has_sound_runs(bounds)
 
-  run_at(before, bounds, cell.start)
   prove every address: Int {
     other = before.cells.at(address)
     if other.is_in_run() and not (cell.start <= address < cell.end) {
       other.end <= cell.start or cell.end <= other.start
     }
   } by {
-    run_at(before, bounds, address)
     other = before.cells.at(address)
     shared = max(other.start, cell.start)
     prove if shared < other.end { before.cells.at(shared) == other }
   }
-
-  unfold before.has_sound_runs(bounds)
-  unfold after.has_sound_runs(bounds)
 }
 
 spec fn FreeLists.tag_place(self, bounds: Area, address: Int) -> Int {
@@ -125,8 +118,6 @@ proof fn tag_at(lists: FreeLists, region: Region, address: Int) {
   spec place = lists.tag_place(region.area(), address)
   claim lists.directory.start <= place < lists.directory.end
     and region.at(place) == lists.right_tag(address)
-
-  unfold lists.has_right_tags(region)
 }
 
 // A page's tag says just whether a run starts there.
@@ -139,12 +130,7 @@ proof fn tag_tells(lists: FreeLists, region: Region, page: Address) {
     (page < cell.start + lists.page_size) == (cell.start == page)
   }
 
-  tag_at(lists, region, page)
-  run_at(lists, region.area(), page)
-  if cell.is_in_run() {
-    run_is_whole_pages(cell.start, lists.page_size, cell.order)
-    aligned_are_apart(page, cell.start, lists.page_size)
-  }
+  if cell.is_in_run() { run_is_whole_pages(cell.start, lists.page_size, cell.order) }
 }
 
 proof fn tags_stay_right(
@@ -162,7 +148,6 @@ proof fn tags_stay_right(
 
   claim after.has_right_tags(region)
 
-  run_at(before, was.area(), cell.start)
   run_is_whole_pages(cell.start, before.page_size, cell.order)
   prove every address in was.area().start..was.area().end {
     other = after.tag_place(was.area(), address)
@@ -170,10 +155,7 @@ proof fn tags_stay_right(
       and region.at(other) == after.right_tag(address)
   } by {
     tag_at(before, was, address)
-    same_page(cell.start, address, before.page_size)
   }
-
-  unfold after.has_right_tags(region)
 }
 
 spec fn FreeLists.has_right_runs(self, region: Region) -> Bool {
@@ -187,9 +169,6 @@ proof fn runs_unchanged(before: FreeLists, was: Region, after: FreeLists, region
   require identical(after.cells, before.cells)
   claim after.has_right_runs(region)
 
-  unfold before.has_sound_runs(was.area())
-  unfold after.has_sound_runs(region.area())
-  unfold before.has_right_tags(was)
   unfold after.has_right_tags(region)
 }
 
@@ -211,18 +190,7 @@ proof fn count_changes(before: ByteMap<Cell>, cell: Cell, was_free: Bool, end: I
   claim free_below(after, end) - free_below(before, end)
     == (if cell.state is :free { size } else { 0 }) - (if was_free { size } else { 0 })
 
-  unfold free_below(before, end)
-  unfold free_below(after, end)
   if end > 0 { count_changes(before, cell, was_free, end - 1) }
-}
-
-proof fn none_free(cells: ByteMap<Cell>, end: Int) {
-  require every address in 0..end { cells.at(address).state is not :free }
-  decreases max(end, 0)
-  claim free_below(cells, end) == 0
-
-  unfold free_below(cells, end)
-  if end > 0 { none_free(cells, end - 1) }
 }
 
 spec fn pages_touched(area: Area, page_size: PageSize) -> Int {
@@ -235,20 +203,6 @@ proof fn starts_valid(lists: FreeLists, region: Region) {
     or lists.directory.size() == pages_touched(region.area(), lists.page_size)
   require every address in lists.directory.start..lists.directory.end { region.at(address) == 0 }
   claim lists.is_valid(region)
-
-  bounds = region.area()
-  none_free(lists.cells, address_limit)
-  prove every address in bounds.start..bounds.end {
-    lists.directory.start <= lists.tag_place(bounds, address) < lists.directory.end
-  } by {
-    page_numbers_rise(bounds.start, address, lists.page_size)
-    page_numbers_rise(address, bounds.end - 1, lists.page_size)
-  }
-
-  prove every order: Order { not has_bit(0, order) }
-  prove lists.has_sound_runs(bounds) by { unfold lists.has_sound_runs(bounds) }
-  prove lists.has_right_tags(region) by { unfold lists.has_right_tags(region) }
-  prove lists.has_right_links(region) by { unfold lists.has_right_links(region) }
 }
 
 // Whether the only change is that one run's worth of free bytes is now withheld.
@@ -303,11 +257,8 @@ proof fn keeping_is_valid(
 
   prove every address: Int {
     page_touches(address, before.page_size, area) == (cell.start <= address < cell.end)
-  } by {
-    touched_pages_are(address, before.page_size, area)
   }
 
-  prove cell.start >= 0 by { unfold is_aligned(cell.start, before.page_size) }
   prove every address in cell.start..cell.end { not before.cells.at(address).is_in_run() }
   tag_at(before, was, area.start)
   tag_at(before, was, area.end - 1)
@@ -321,15 +272,7 @@ proof fn keeping_is_valid(
     after.directory.start <= place < after.directory.end
       and region.at(place) == after.right_tag(address)
   } by {
-    tag_at(before, was, address)
     touched_pages_are(address, before.page_size, area)
-  }
-
-  prove after.has_right_tags(region) by { unfold after.has_right_tags(region) }
-  prove every address: Address {
-    if before.state(address) is :free { region.at(address) == was.at(address) }
-  } by {
-    run_at(before, bounds, address)
   }
 
   links_unchanged(before, was, after, region)

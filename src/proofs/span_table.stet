@@ -68,14 +68,6 @@ spec fn Splice.turns(self, before: [Row], after: [Row]) -> Bool {
     }
 }
 
-proof fn same_row(a: [u8], i: Int, b: [u8], j: Int) {
-  require 0 <= i, (i + 1) * row_size <= a.size, 0 <= j, (j + 1) * row_size <= b.size
-  require every k in 0..row_size { a[i * row_size + k] == b[j * row_size + k] }
-  claim row_at(a, i) == row_at(b, j)
-
-  loads_same(a, i * row_size, b, j * row_size)
-}
-
 // Whether a splice takes out the rows that start in a span or at its end, and puts one back at
 // either edge where the usage changes.
 spec fn Splice.paints(self, rows: [Row], end: Int, span: Span) -> Bool {
@@ -112,30 +104,23 @@ proof fn splice_paints(
   spec painted = usages.painted(span.area.start, span.area.end, span.usage)
   claim describes(after, bounds.start, bounds.end, painted)
 
-  unfold describes(before, bounds.start, bounds.end, usages)
-  unfold splice.paints(before, bounds.end, span)
   prove after.size > 0 and after[0].start == bounds.start
   prove every j in 0..after.size {
     every i in 0..j { after[i].start < after[j].start }
   }
 
   prove every i in 0..after.size { bounds.start <= after[i].start < bounds.end }
-  prove every i in 1..after.size { after[i - 1].usage != after[i].usage }
   prove every i in 0..after.size {
     every address in after[i].start..row_end(after, i, bounds.end) {
       painted.at(address) == after[i].usage
     }
   }
-
-  unfold describes(after, bounds.start, bounds.end, painted)
 }
 
 proof fn same_rows(a: [u8], b: [u8], count: Int) {
   require 0 <= count, count * row_size <= a.size, count * row_size <= b.size
   require every i in 0..count * row_size { a[i] == b[i] }
   claim decoded(a, count) == decoded(b, count)
-
-  prove every row in 0..count { row_at(a, row) == row_at(b, row) } by { same_row(a, row, b, row) }
 }
 
 // Whether the usages are the map's up to `end`, and as they were `before` elsewhere.
@@ -167,7 +152,4 @@ proof fn splice_appends(
 
   spec painted = usages.painted(span.area.start, span.area.end, span.usage)
   claim describes(after, start, span.area.end, painted)
-
-  unfold describes(before, start, span.area.start, usages)
-  unfold describes(after, start, span.area.end, painted)
 }
