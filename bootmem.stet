@@ -68,22 +68,6 @@ pub unique type BootAllocator {
     }
   }
 
-// What the table says of a byte. Those outside the region are reserved.
-pub spec fn BootAllocator.usage(self, address: Int) -> Usage { @table.usages.at(address) }
-
-// The same, but the bytes under the allocator's own tables count as free, since those can move.
-pub spec fn BootAllocator.owner(self, address: Int) -> Usage {
-  if @usage(address) is :span_table | :directory { :free } else { @usage(address) }
-}
-
-pub spec fn BootAllocator.byte(self, address: Int) -> u8 { @region.at(address) }
-
-pub spec fn BootAllocator.has_given_out(self, block: Block) -> Bool {
-  block.origin is :carved(lifetime)
-    and not block.area.is_empty()
-    and @table.gives(block.area, lifetime.usage())
-}
-
 // Takes charge of `memory`, whose first byte has the physical address `base`. The map's entries may
 // overlap and come in any order, and are sorted in place. From here on any usable byte may be
 // written, so whatever has to survive, such as the kernel's own image, belongs in the map.
@@ -307,49 +291,6 @@ pub unique type PageAllocator {
     @is_reclaimed() == (old self).is_reclaimed() and @lacks_fences() == (old self).lacks_fences()
   }
 
-// What a byte was used for at the handover.
-pub spec fn PageAllocator.usage(self, address: Int) -> Usage { @usages.at(address) }
-
-pub spec fn PageAllocator.byte(self, address: Int) -> u8 { @region.at(address) }
-
-pub spec fn PageAllocator.page_size(self) -> PageSize { @lists.page_size }
-
-pub spec fn PageAllocator.is_reclaimed(self) -> Bool { @boot_table is none }
-
-pub spec fn PageAllocator.is_free(self, address: Int) -> Bool { @lists.state(address) is :free }
-
-// If a byte is in pages that `allocate` returned and that haven't been freed, where those start.
-pub spec fn PageAllocator.taken_from(self, address: Int) -> Int? { @lists.taken_from(address) }
-
-// Whether reclaiming found more reserved areas in the permanent blocks' pages than it could note.
-pub spec fn PageAllocator.lacks_fences(self) -> Bool {
-  @is_reclaimed() and @fences.has_overflowed()
-}
-
-// Whether all of a block's bytes were carved for its lifetime, and that hasn't ended.
-pub spec fn PageAllocator.has_carved(self, block: Block) -> Bool {
-  block.origin is :carved(lifetime)
-    and (lifetime is :permanent or not @is_reclaimed())
-    and not block.area.is_empty()
-    and every address in block.area.start..block.area.end { @usage(address) == lifetime.usage() }
-}
-
-// Whether the kernel could write a byte without breaking a rule or harming the allocator.
-pub spec fn PageAllocator.may_lend(self, block: Block, address: Int) -> Bool {
-  not @is_free(address) and match @usage(address) {
-    :free | :permanent | :startup => true
-    :temporary | :span_table => @is_reclaimed()
-    :reserved => @lacks_fences() and @is_foreign_permanent(block)  // NOTES.md has this case.
-    :directory => false
-  }
-}
-
-// Whether a block is a permanent one that can't have been carved here.
-pub spec fn PageAllocator.is_foreign_permanent(self, block: Block) -> Bool {
-  block.origin is :carved(:permanent)
-    and any address in block.area.start..block.area.end { @usage(address) is not :permanent }
-}
-
 // Frees the startup blocks, the firmware's temporary areas and the boot allocator's table. Returns
 // how many pages that gained, which is 0 if it has been done before.
 pub fn PageAllocator.reclaim(edit self) -> Size {
@@ -473,4 +414,65 @@ pub fn PageAllocator.peek(self, area: Area) -> [u8] {
   claim result.size == area.size() and every i, byte in result { byte == @byte(area.start + i) }
 
   @region.slice(area)
+}
+
+// The claims above are written in terms of these, which are never compiled.
+
+// What the table says of a byte. Those outside the region are reserved.
+pub spec fn BootAllocator.usage(self, address: Int) -> Usage { @table.usages.at(address) }
+
+// The same, but the bytes under the allocator's own tables count as free, since those can move.
+pub spec fn BootAllocator.owner(self, address: Int) -> Usage {
+  if @usage(address) is :span_table | :directory { :free } else { @usage(address) }
+}
+
+pub spec fn BootAllocator.byte(self, address: Int) -> u8 { @region.at(address) }
+
+pub spec fn BootAllocator.has_given_out(self, block: Block) -> Bool {
+  block.origin is :carved(lifetime)
+    and not block.area.is_empty()
+    and @table.gives(block.area, lifetime.usage())
+}
+
+// What a byte was used for at the handover.
+pub spec fn PageAllocator.usage(self, address: Int) -> Usage { @usages.at(address) }
+
+pub spec fn PageAllocator.byte(self, address: Int) -> u8 { @region.at(address) }
+
+pub spec fn PageAllocator.page_size(self) -> PageSize { @lists.page_size }
+
+pub spec fn PageAllocator.is_reclaimed(self) -> Bool { @boot_table is none }
+
+pub spec fn PageAllocator.is_free(self, address: Int) -> Bool { @lists.state(address) is :free }
+
+// If a byte is in pages that `allocate` returned and that haven't been freed, where those start.
+pub spec fn PageAllocator.taken_from(self, address: Int) -> Int? { @lists.taken_from(address) }
+
+// Whether reclaiming found more reserved areas in the permanent blocks' pages than it could note.
+pub spec fn PageAllocator.lacks_fences(self) -> Bool {
+  @is_reclaimed() and @fences.has_overflowed()
+}
+
+// Whether all of a block's bytes were carved for its lifetime, and that hasn't ended.
+pub spec fn PageAllocator.has_carved(self, block: Block) -> Bool {
+  block.origin is :carved(lifetime)
+    and (lifetime is :permanent or not @is_reclaimed())
+    and not block.area.is_empty()
+    and every address in block.area.start..block.area.end { @usage(address) == lifetime.usage() }
+}
+
+// Whether the kernel could write a byte without breaking a rule or harming the allocator.
+pub spec fn PageAllocator.may_lend(self, block: Block, address: Int) -> Bool {
+  not @is_free(address) and match @usage(address) {
+    :free | :permanent | :startup => true
+    :temporary | :span_table => @is_reclaimed()
+    :reserved => @lacks_fences() and @is_foreign_permanent(block)  // NOTES.md has this case.
+    :directory => false
+  }
+}
+
+// Whether a block is a permanent one that can't have been carved here.
+pub spec fn PageAllocator.is_foreign_permanent(self, block: Block) -> Bool {
+  block.origin is :carved(:permanent)
+    and any address in block.area.start..block.area.end { @usage(address) is not :permanent }
 }

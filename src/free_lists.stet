@@ -9,9 +9,8 @@ part proofs/links, proofs/runs
 import ./area { Address, Alignment, Area, address_limit }
 import ./byte_map { ByteMap }
 import ./proofs/alignment {
-  aligned_are_apart, first_in_page, page_touches, touched_pages_are, page_is_in, whole_pages_are,
-  order_of_size, buddies_join, page_numbers_rise, page_start, run_has_halves, bytes_in, is_aligned,
-  page_number, page_size_is_shift, run_is_whole_pages, same_page,
+  buddies_join, bytes_in, first_in_page, is_aligned, order_of_size, page_is_in, page_number,
+  page_start, page_touches, run_has_halves, run_is_whole_pages, touched_pages_are, whole_pages_are,
 }
 import ./region { Region, same_word }
 
@@ -44,99 +43,10 @@ pub type FreeLists {
   pub readonly directory: Area,
   heads: [Address; max_order + 1] = [no_run; max_order + 1],
   filled_orders: u64 = 0,  // Bit n is set if there's a free run of order n.
+  // These are only for proofs: each byte's state and run, and how many runs have been linked.
   cells: ProofOnly<ByteMap<Cell>> = proof_only(byte_map.filled(Cell { state: :withheld })),
   clock: ProofOnly<Ticks> = proof_only(Ticks {}),
 }
-
-pub spec fn FreeLists.state(self, address: Int) -> State { @cells.at(address).state }
-
-// Whether the directory and the links say just what `cells` does.
-spec fn FreeLists.is_stored_in(self, region: Region) -> Bool {
-  @has_right_runs(region) and @has_right_links(region)
-}
-
-pub spec fn FreeLists.is_valid(self, region: Region) -> Bool {
-  @is_stored_in(region) and @free_pages * @page_size == @free_bytes()
-}
-
-// Whether an area is exactly one run that has been taken.
-pub spec fn FreeLists.has_taken(self, area: Area) -> Bool {
-  cell = @cells.at(area.start)
-  cell.state is :taken and cell.start == area.start and cell.end == area.end
-}
-
-// Whether start..end has a new state, and nothing else has changed but how free pages are grouped.
-spec fn FreeLists.sets_just(self, before: FreeLists, start: Int, end: Int, state: State) -> Bool {
-  every address: Int {
-    if start <= address < end {
-      @state(address) == state
-    } else {
-      @state(address) == before.state(address)
-        and (@state(address) is :free or @cells.at(address) == before.cells.at(address))
-    }
-  }
-}
-
-pub spec fn FreeLists.has_same_runs(self, before: FreeLists) -> Bool {
-  @page_size == before.page_size
-    and @directory == before.directory
-    and @free_pages == before.free_pages
-    and every address: Int {
-      (@state(address) is :free) == (before.state(address) is :free)
-        and @taken_from(address) == before.taken_from(address)
-    }
-}
-
-// The lists depend on no part of the region but the directory and the free pages.
-pub proof fn only_own_bytes_matter(lists: FreeLists, before: Region, after: Region) {
-  about lists.is_valid(before), lists.is_valid(after)
-
-  require lists.is_valid(before), after.is_same_in(before, lists.directory)
-  require every address: Address {
-    if lists.state(address) is :free { after.at(address) == before.at(address) }
-  }
-
-  claim lists.is_valid(after)
-
-  links_unchanged(lists, before, lists, after)
-}
-
-// Where the taken run that has an address starts.
-pub spec fn FreeLists.taken_from(self, address: Int) -> Int? {
-  if @state(address) is :taken { @cells.at(address).start } else { none }
-}
-
-// Whether a change wrote only the directory, and bytes that were free before it or are after it.
-pub spec fn FreeLists.wrote_only_own(self, region: Region, before: FreeLists, was: Region) -> Bool {
-  @page_size == before.page_size
-    and @directory == before.directory
-    and region.area() == was.area()
-    and every address: Address {
-      region.at(address) == was.at(address)
-        or @directory.has(address)
-        or @state(address) is :free
-        or before.state(address) is :free
-    }
-}
-
-// Whether start..end has a new state, and every other byte is in the run that it was in.
-spec fn FreeLists.changes_just(
-  self,
-  before: FreeLists,
-  start: Int,
-  end: Int,
-  state: State,
-) -> Bool {
-  every address: Int {
-    if start <= address < end {
-      @state(address) == state
-    } else {
-      @cells.at(address) == before.cells.at(address)
-    }
-  }
-}
-
-pub spec fn FreeLists.free_bytes(self) -> Int { free_below(@cells, address_limit) }
 
 // The directory has a byte for each page that the region touches.
 pub fn directory_size(region: Region, page_size: PageSize) -> Size {
@@ -515,4 +425,96 @@ fn FreeLists.run_size(self, order: Order) -> Size {
   claim result == @size_of(order)
 
   @page_size << order
+}
+
+// The claims above are written in terms of these, which are never compiled.
+
+pub spec fn FreeLists.state(self, address: Int) -> State { @cells.at(address).state }
+
+// Whether the directory and the links say just what `cells` does.
+spec fn FreeLists.is_stored_in(self, region: Region) -> Bool {
+  @has_right_runs(region) and @has_right_links(region)
+}
+
+pub spec fn FreeLists.is_valid(self, region: Region) -> Bool {
+  @is_stored_in(region) and @free_pages * @page_size == @free_bytes()
+}
+
+// Whether an area is exactly one run that has been taken.
+pub spec fn FreeLists.has_taken(self, area: Area) -> Bool {
+  cell = @cells.at(area.start)
+  cell.state is :taken and cell.start == area.start and cell.end == area.end
+}
+
+// Whether start..end has a new state, and nothing else has changed but how free pages are grouped.
+spec fn FreeLists.sets_just(self, before: FreeLists, start: Int, end: Int, state: State) -> Bool {
+  every address: Int {
+    if start <= address < end {
+      @state(address) == state
+    } else {
+      @state(address) == before.state(address)
+        and (@state(address) is :free or @cells.at(address) == before.cells.at(address))
+    }
+  }
+}
+
+pub spec fn FreeLists.has_same_runs(self, before: FreeLists) -> Bool {
+  @page_size == before.page_size
+    and @directory == before.directory
+    and @free_pages == before.free_pages
+    and every address: Int {
+      (@state(address) is :free) == (before.state(address) is :free)
+        and @taken_from(address) == before.taken_from(address)
+    }
+}
+
+// Where the taken run that has an address starts.
+pub spec fn FreeLists.taken_from(self, address: Int) -> Int? {
+  if @state(address) is :taken { @cells.at(address).start } else { none }
+}
+
+// Whether a change wrote only the directory, and bytes that were free before it or are after it.
+pub spec fn FreeLists.wrote_only_own(self, region: Region, before: FreeLists, was: Region) -> Bool {
+  @page_size == before.page_size
+    and @directory == before.directory
+    and region.area() == was.area()
+    and every address: Address {
+      region.at(address) == was.at(address)
+        or @directory.has(address)
+        or @state(address) is :free
+        or before.state(address) is :free
+    }
+}
+
+// Whether start..end has a new state, and every other byte is in the run that it was in.
+spec fn FreeLists.changes_just(
+  self,
+  before: FreeLists,
+  start: Int,
+  end: Int,
+  state: State,
+) -> Bool {
+  every address: Int {
+    if start <= address < end {
+      @state(address) == state
+    } else {
+      @cells.at(address) == before.cells.at(address)
+    }
+  }
+}
+
+pub spec fn FreeLists.free_bytes(self) -> Int { free_below(@cells, address_limit) }
+
+// The lists depend on no part of the region but the directory and the free pages.
+pub proof fn only_own_bytes_matter(lists: FreeLists, before: Region, after: Region) {
+  about lists.is_valid(before), lists.is_valid(after)
+
+  require lists.is_valid(before), after.is_same_in(before, lists.directory)
+  require every address: Address {
+    if lists.state(address) is :free { after.at(address) == before.at(address) }
+  }
+
+  claim lists.is_valid(after)
+
+  links_unchanged(lists, before, lists, after)
 }

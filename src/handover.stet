@@ -1,13 +1,11 @@
 // Moves pages from the boot table to the free lists, in two rounds that share no page.
 part proofs/handover
 
-import ./area { Area, address_limit, nowhere }
+import ./area { Area, nowhere }
 import ./byte_map { ByteMap }
 import ./fences { Fences }
 import ./free_lists { FreeLists, PageSize }
-import ./proofs/alignment {
-  aligned_are_apart, page_is_in, page_start, page_touches, whole_pages_are,
-}
+import ./proofs/alignment { page_is_in, page_start, page_touches }
 import ./region { Region }
 import ./span { Span, Usage }
 import ./span_table { SpanTable, only_home_matters }

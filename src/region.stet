@@ -11,34 +11,6 @@ pub fn Region.new(take bytes: List<u8>, base: Address) -> Region {
 
 pub fn Region.area(self) -> Area { Area.at(@base, @bytes.size) }
 
-// The byte at an address, or 0 if that's outside the region.
-pub spec fn Region.at(self, address: Int) -> u8 {
-  if @base <= address < @base + @bytes.size { @bytes[address - @base] } else { 0 }
-}
-
-// The bytes of an area, or none at all if it isn't inside the region.
-pub spec fn Region.contents(self, area: Area) -> [u8] {
-  if @area().contains(area) { @bytes[area.start - @base..area.end - @base] } else { [] }
-}
-
-// Whether this region holds the same as an earlier one, at every address in an area.
-pub spec fn Region.is_same_in(self, before: Region, area: Area) -> Bool {
-  @area() == before.area()
-    and every address in area.start..area.end { @at(address) == before.at(address) }
-}
-
-// The same, at every address outside an area.
-pub spec fn Region.is_same_outside(self, before: Region, area: Area) -> Bool {
-  @area() == before.area() and every address in 0..address_limit {
-    area.has(address) or @at(address) == before.at(address)
-  }
-}
-
-pub proof fn same_contents(after: Region, before: Region, area: Area) {
-  require after.is_same_in(before, area)
-  claim after.contents(area) == before.contents(area)
-}
-
 pub fn Region.slice(self, area: Area) -> edit [u8] {
   require @area().contains(area)
 
@@ -74,11 +46,41 @@ pub fn Region.store_address(edit self, at: Int, address: Address) {
   @bytes.store_le64(at - @base, u64(address))
 }
 
+// The claims above are written in terms of these, which are never compiled.
+
+// The byte at an address, or 0 if that's outside the region.
+pub spec fn Region.at(self, address: Int) -> u8 {
+  if @base <= address < @base + @bytes.size { @bytes[address - @base] } else { 0 }
+}
+
+// The bytes of an area, or none at all if it isn't inside the region.
+pub spec fn Region.contents(self, area: Area) -> [u8] {
+  if @area().contains(area) { @bytes[area.start - @base..area.end - @base] } else { [] }
+}
+
+// Whether this region holds the same as an earlier one, at every address in an area.
+pub spec fn Region.is_same_in(self, before: Region, area: Area) -> Bool {
+  @area() == before.area()
+    and every address in area.start..area.end { @at(address) == before.at(address) }
+}
+
+// The same, at every address outside an area.
+pub spec fn Region.is_same_outside(self, before: Region, area: Area) -> Bool {
+  @area() == before.area() and every address in 0..address_limit {
+    area.has(address) or @at(address) == before.at(address)
+  }
+}
+
 // The number in the 8 bytes at an address, or 0 if they aren't all in the region.
 pub spec fn Region.word_at(self, at: Int) -> Int {
   opaque
 
   if @base <= at and at + 8 <= @base + @bytes.size { Int(@bytes.load_le64(at - @base)) } else { 0 }
+}
+
+pub proof fn same_contents(after: Region, before: Region, area: Area) {
+  require after.is_same_in(before, area)
+  claim after.contents(area) == before.contents(area)
 }
 
 pub proof fn same_word(after: Region, before: Region, at: Int) {

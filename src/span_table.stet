@@ -6,7 +6,7 @@
 // region, and has a row for itself.
 part proofs/span_table
 
-import ./area { Address, Area, Request, address_limit, nowhere }
+import ./area { Address, Area, Request, nowhere }
 import ./byte_map { ByteMap }
 import ./firmware { Spans, strictest }
 import ./problem { Problem }
@@ -29,50 +29,8 @@ pub unique type SpanTable {
   built_in: [u8; built_in_rows * row_size] = [0; built_in_rows * row_size],
   pub readonly home: Area? = none,  // Where the rows are, if they're in the region.
   pub readonly count: Size = 0,
+  // This is only for proofs, which show that the rows agree with it.
   pub readonly usages: ProofOnly<ByteMap<Usage>> = proof_only(byte_map.filled(Usage.reserved)),
-}
-
-// Whether the stored rows say just what `usages` does, of every byte in the region.
-pub spec fn SpanTable.is_stored_in(self, region: Region) -> Bool {
-  @count * row_size <= @storage(region).size
-    and describes(@stored(region), region.area().start, region.area().end, @usages)
-}
-
-// Whether the rows are stored, and list just their own home as the table's.
-pub spec fn SpanTable.is_valid(self, region: Region) -> Bool {
-  @is_stored_in(region) and every address: Int {
-    (@usages.at(address) is :span_table) == (@home else nowhere).has(address)
-      and (region.area().has(address) or @usages.at(address) is :reserved)
-  }
-}
-
-// A table depends on no part of the region but its home.
-pub proof fn only_home_matters(table: SpanTable, before: Region, after: Region) {
-  about table.is_valid(before), table.is_valid(after)
-
-  require after.is_same_in(before, table.home else nowhere)
-
-  claim table.is_valid(after) == table.is_valid(before)
-  claim every row: Int { table.edge(after, row) == table.edge(before, row) }
-
-  same_contents(after, before, table.home else nowhere)
-}
-
-// A byte's usage, apart from whether the table happens to lie on it.
-pub spec fn SpanTable.usage_under(self, address: Int) -> Usage {
-  if @usages.at(address) is :span_table { :free } else { @usages.at(address) }
-}
-
-// Whether `after` differs from `before` only in bytes that are free or the table's own.
-pub spec fn SpanTable.allows(self, before: Region, after: Region) -> Bool {
-  after.area() == before.area() and every address: Int {
-    @usage_under(address) is :free or after.at(address) == before.at(address)
-  }
-}
-
-// Where a row's span starts. The row after the last starts at the region's end.
-pub spec fn SpanTable.edge(self, region: Region, row: Int) -> Int {
-  row_end(@stored(region), row - 1, region.area().end)
 }
 
 // Nothing is written until the whole map has been read, since any entry may rule a place out.
@@ -179,21 +137,6 @@ pub fn SpanTable.span(self, region: Region, row: Size) -> Span {
 
   rows = @rows(region)
   Span { area: area_of(rows, row, @count, region), usage: usage_of(rows, row) }
-}
-
-// Whether every byte of a span has its usage, and the bytes on either side don't.
-pub spec fn SpanTable.has_span(self, bounds: Area, span: Span) -> Bool {
-  Span { area, usage } = span
-  bounds.contains(area)
-    and not area.is_empty()
-    and @gives(area, usage)
-    and (area.start == bounds.start or @usages.at(area.start - 1) != usage)
-    and (area.end == bounds.end or @usages.at(area.end) != usage)
-}
-
-// Whether every byte of an area has this usage.
-pub spec fn SpanTable.gives(self, area: Area, usage: Usage) -> Bool {
-  every address in area.start..area.end { @usages.at(address) == usage }
 }
 
 // Whether any byte of an area has a usage that passes the test.
@@ -352,10 +295,6 @@ pub fn SpanTable.paint(edit self, edit region: Region, span: Span) {
   @usages = proof_only(@usages.painted(span.area.start, span.area.end, span.usage))
 }
 
-pub spec fn SpanTable.is_outside(self, area: Area) -> Bool {
-  not (@home else nowhere).overlaps(area)
-}
-
 // A change to the table: the rows in from..to give way to the first `count` of `rows`.
 type Splice { from: Size, to: Size, rows: [u64; 2] = [0; 2], count: Size = 0 }
 
@@ -452,4 +391,68 @@ fn usage_of(rows: [u8], row: Int) -> Usage {
   claim if (row + 1) * row_size <= rows.size { result == row_at(rows, row).usage }
 
   Usage.all[rows[row * row_size] & ((1 << usage_bits) - 1)]
+}
+
+// The claims above are written in terms of these, which are never compiled.
+
+// Whether the stored rows say just what `usages` does, of every byte in the region.
+pub spec fn SpanTable.is_stored_in(self, region: Region) -> Bool {
+  @count * row_size <= @storage(region).size
+    and describes(@stored(region), region.area().start, region.area().end, @usages)
+}
+
+// Whether the rows are stored, and list just their own home as the table's.
+pub spec fn SpanTable.is_valid(self, region: Region) -> Bool {
+  @is_stored_in(region) and every address: Int {
+    (@usages.at(address) is :span_table) == (@home else nowhere).has(address)
+      and (region.area().has(address) or @usages.at(address) is :reserved)
+  }
+}
+
+// A byte's usage, apart from whether the table happens to lie on it.
+pub spec fn SpanTable.usage_under(self, address: Int) -> Usage {
+  if @usages.at(address) is :span_table { :free } else { @usages.at(address) }
+}
+
+// Whether `after` differs from `before` only in bytes that are free or the table's own.
+pub spec fn SpanTable.allows(self, before: Region, after: Region) -> Bool {
+  after.area() == before.area() and every address: Int {
+    @usage_under(address) is :free or after.at(address) == before.at(address)
+  }
+}
+
+// Where a row's span starts. The row after the last starts at the region's end.
+pub spec fn SpanTable.edge(self, region: Region, row: Int) -> Int {
+  row_end(@stored(region), row - 1, region.area().end)
+}
+
+// Whether every byte of a span has its usage, and the bytes on either side don't.
+pub spec fn SpanTable.has_span(self, bounds: Area, span: Span) -> Bool {
+  Span { area, usage } = span
+  bounds.contains(area)
+    and not area.is_empty()
+    and @gives(area, usage)
+    and (area.start == bounds.start or @usages.at(area.start - 1) != usage)
+    and (area.end == bounds.end or @usages.at(area.end) != usage)
+}
+
+// Whether every byte of an area has this usage.
+pub spec fn SpanTable.gives(self, area: Area, usage: Usage) -> Bool {
+  every address in area.start..area.end { @usages.at(address) == usage }
+}
+
+pub spec fn SpanTable.is_outside(self, area: Area) -> Bool {
+  not (@home else nowhere).overlaps(area)
+}
+
+// A table depends on no part of the region but its home.
+pub proof fn only_home_matters(table: SpanTable, before: Region, after: Region) {
+  about table.is_valid(before), table.is_valid(after)
+
+  require after.is_same_in(before, table.home else nowhere)
+
+  claim table.is_valid(after) == table.is_valid(before)
+  claim every row: Int { table.edge(after, row) == table.edge(before, row) }
+
+  same_contents(after, before, table.home else nowhere)
 }

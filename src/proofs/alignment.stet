@@ -1,5 +1,5 @@
 // The arithmetic of pages and runs, so that other proofs need only add and compare.
-import ../area { Area, Address, address_limit }
+import ../area { Address, Area, address_limit }
 import ../free_lists { Order, PageSize }
 
 pub spec fn is_aligned(address: Int, size: Int) -> Bool {
@@ -15,11 +15,6 @@ pub spec fn bytes_in(page_size: PageSize, order: Order) -> Int {
   claim result >= page_size and (order > 0 or result == page_size)
 
   page_size << order
-}
-
-pub proof fn aligned_are_apart(a: Int, b: Int, size: Int) {
-  require is_aligned(a, size), is_aligned(b, size)
-  claim a == b or a + size <= b or b + size <= a
 }
 
 proof fn aligned_to_factor(address: Int, size: Int, factor: Int) {
@@ -72,17 +67,6 @@ pub spec fn page_number(address: Int, page_size: PageSize) -> Int {
   opaque
 
   address / page_size
-}
-
-pub proof fn page_numbers_rise(low: Int, high: Int, page_size: PageSize) {
-  require 0 <= low <= high
-  claim page_number(low, page_size) <= page_number(high, page_size)
-}
-
-pub proof fn same_page(page: Int, address: Int, page_size: PageSize) {
-  require is_aligned(page, page_size), address >= 0
-  claim (page_number(address, page_size) == page_number(page, page_size))
-    == (page <= address < page + page_size)
 }
 
 // Where the page that has an address starts.
