@@ -80,6 +80,8 @@ pub fn BootAllocator.new(
   require base + memory.size <= area.address_limit
   claim never allocates
 
+  claim if succeeds { result.page_size == page_size }
+
   // The most restrictive entry wins, and only the bytes that it leaves free may have been written.
   claim if succeeds {
     every address: Int {
@@ -384,6 +386,11 @@ pub fn PageAllocator.is_live(self, block: Block) -> Bool {
   claim if block.origin is :free_lists { result == @lists.has_taken(block.area) }
   claim if result {
     every address in block.area.start..block.area.end { @may_lend(block, address) }
+  }
+
+  // An early block never reaches pages that have been taken since.
+  claim if result and block.origin is :carved(_) {
+    every address in block.area.start..block.area.end { @taken_from(address) is none }
   }
 
   prove if @has_carved(block) {
