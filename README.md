@@ -48,7 +48,7 @@ demo/main.stet boots a volcano sensor, and prints what becomes of its memory. Bu
 | `reclaim()` | Frees the startup blocks, the temporary areas and the boot table, and returns how many pages that gained. |
 | `allocate(order = 0)` | Takes 2^order pages, aligned to their size. |
 | `free(address)` | Gives them back, and joins them to their free neighbors. |
-| `free_pages()`, `block_at(address)`, `is_live(block)` | Say how many pages are free, which were taken at an address, and whether a block is still given out. |
+| `free_pages()`, `block_at(address)` | Say how many pages are free, and which were taken at an address. |
 
 Both have `bytes(block)`, to read or change a block, and `peek(area)`, to read any part of the region. Blocks aren't cleared. `bytes` panics unless `is_live(block)`, which looks the block up in the allocator's own records, so it refuses one that's stale, or that another allocator carved from bytes which this one hasn't given out.
 
@@ -63,23 +63,32 @@ A call that's refused fails with a `Problem`, and leaves every block and reserva
 
 ## What it costs
 
-The table has 8 bytes for each span. Its first 32 rows are in the allocator's own record, and after that it moves into the region and doubles as it fills. Carving and reserving take time in proportion to its rows, which suits hundreds or thousands of early blocks, and not millions. Taking or freeing pages takes at most one step for each order.
+The table has 8 bytes for each span. Its first 32 rows are in the allocator's own record, and after that it moves into the region and doubles as it fills. Carving and reserving take time in proportion to its rows, which suits hundreds or thousands of early blocks, and not millions. Taking or freeing pages takes at most one step for each order. For an early block, `bytes` makes a binary search of the table, or after reclaiming reads one byte for each of the block's pages, so call it once outside a loop.
 
-bench/main.stet times each stage on 1 GiB. On one machine, a map of a million entries took 70 ms to read, the handover 3 ms, and carving 20,000 blocks 240 ms. A page took 35 ns to take, and 90 ns to free in random order.
+bench/main.stet times each stage on 1 GiB. On one machine, a map of a million entries took 160 ms to read, its handover 10 ms and its reclaiming 40 ms. Carving 20,000 blocks took 550 ms. A page took 100 ns to take, and 300 ns to free in random order.
 
 ## How sure it is
 
+The proofs are about calls that return. proved.stet has the laws about whole boots, which hold for any map and any calls in any order, with the kernel's own writes through `bytes` among them.
+
 **Proved**
-- `reserve` writes no byte of the area that it's reserving, even if the table grows or moves. If it succeeds, both of the allocator's tables lie outside that area.
-- A carved block has the size and alignment that were asked for, and lies `within` its bounds. Carving it writes none of its bytes, and leaves the table outside it.
-- Reading a sorted map gives every address the most restrictive kind that covers it. Sorting the map, and storing what was read in the table, are only tested.
-- Rounding an area to pages keeps all of its whole pages, and no partial one.
+- After `new`, every byte has the most restrictive kind that the map gives it, whatever the map's order. The allocator's own tables lie only on bytes that are usable.
+- A byte that's reserved, by the map or by `reserve`, is never given out or written from then on. A temporary byte isn't written before it's reclaimed. There's one exception, below.
+- `reserve` writes no byte of its area, even if the table grows or moves. If it succeeds, the whole area is reserved, and both of the allocator's tables lie outside it. It fails with `:in_use` exactly when part of the area is in a block.
+- A carved block takes only bytes that were free, has the size and alignment that were asked for, and lies `within` its bounds. It stays live, and the allocator writes none of its bytes, for as long as its lifetime lasts.
+- When the table moves, it takes only bytes that were free, its old home is free again, and it says the same as before of every other byte.
+- `hand_over` frees every wholly free page, and no other. `reclaim` adds every other page that has no reserved byte, no permanent block and no part of the page directory, and leaves taken pages taken.
+- The page allocator's `allocate` takes only free pages, in an aligned run of the right size, so no page is given out twice unless it's freed in between. A single page is refused only if none is free. The allocator writes nothing to pages while they're taken.
+- `free` accepts exactly the addresses that `allocate` returned and that are still taken, and frees just those pages. `free_pages` is the number that are free.
+- A refused call leaves every block, reservation and page as it was.
 - `new`, `reserve`, `hand_over`, `reclaim`, `free` and both `allocate`s never use the heap.
 
-**Only tested,** by examples and by random boots beside a model of every byte (tests/model.tests)
-- No later call writes a reserved byte or a block, or a temporary byte before it's reclaimed.
-- Blocks take only free bytes, at the lowest or highest place that fits, and a call is refused only for the reasons above.
-- When the table moves, the new copy is protected and the old one is free again.
-- Every wholly free page is handed over exactly once, and no other page is. After reclaiming, only pages with a reserved byte, a permanent block or the page directory are held back.
+**The exception.** The allocator itself never writes a reserved byte, and none of its own blocks reaches one. But another allocator's permanent block can, through `bytes`, if all of these hold: startup memory has been reclaimed, more than 32 reserved areas share a page with a permanent block, and the foreign block lies wholly in pages that hold permanent blocks. That it takes more than 32, and such pages, is only tested. NOTES.md says what closing this would cost.
 
-**Checked at run time,** with a panic: that a size is positive, that an alignment or a page size is a power of two, that a page has at least 16 bytes, that no address passes 2^56, that `peek` stays inside the region, and that `bytes` isn't given a block that's no longer live.
+**Only tested,** by examples and by random boots beside a model of every byte (tests/model.tests). Those lie anywhere up to 2^56, and some have maps that only just fit.
+- No call panics on valid input, and every call ends.
+- Blocks go to the lowest or highest place that fits.
+- `:no_room_for_table`, and `:out_of_memory` for an early block or for several pages, come only when memory really is short. So it's only tested that `new`, `reserve` and carving ever succeed, and that free neighbors join up.
+- `each_span` visits every span of the table.
+
+**Checked at run time,** with a panic: that a size is positive, that an alignment or a page size is a power of two, that a page has at least 16 bytes, that no address passes 2^56, that `peek` stays inside the region, and that `bytes` is given a block that's live in this allocator.
