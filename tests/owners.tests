@@ -75,6 +75,18 @@ test "among many reserved areas, every block stays live, and the lowest 32 stay 
   }
 }
 
+test "another allocator's block can't write the 33rd reserved area in a permanent block's page" {
+  cells = List.filled_by(33, n => entry(100 + 2 * n, 101 + 2 * n, :reserved))
+  block = foreign(area(164, 165))
+  expect panics(() => {
+    var boot = start(16 * page, cells)
+    _ = boot.allocate(8, :permanent)
+    var pages = boot.hand_over()
+    _ = pages.reclaim()
+    pages.bytes(block).fill(0)
+  })
+}
+
 test "reserved areas in other pages don't use up the fences" {
   var boot = start(16 * page, List.filled_by(40, n => entry(100 + 2 * n, 101 + 2 * n, :reserved)))
   cell = area(2 * page + 8, 2 * page + 9)
