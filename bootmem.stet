@@ -289,9 +289,7 @@ pub unique type PageAllocator {
           or (old self).is_free(address))
     }
   }
-  claim every pub method except [bytes, reclaim] {
-    @is_reclaimed() == (old self).is_reclaimed() and @lacks_fences() == (old self).lacks_fences()
-  }
+  claim every pub method except [bytes, reclaim] { @is_reclaimed() == (old self).is_reclaimed() }
 
 // Frees the startup blocks, the firmware's temporary areas and the boot allocator's table. Returns
 // how many pages that gained, which is 0 if it has been done before.
@@ -385,7 +383,7 @@ pub fn PageAllocator.is_live(self, block: Block) -> Bool {
   claim if @has_carved(block) { result }
   claim if block.origin is :free_lists { result == @lists.has_taken(block.area) }
   claim if result {
-    every address in block.area.start..block.area.end { @may_lend(block, address) }
+    every address in block.area.start..block.area.end { @may_lend(address) }
   }
 
   // An early block never reaches pages that have been taken since.
@@ -455,11 +453,6 @@ pub spec fn PageAllocator.is_free(self, address: Int) -> Bool { @lists.state(add
 // If a byte is in pages that `allocate` returned and that haven't been freed, where those start.
 pub spec fn PageAllocator.taken_from(self, address: Int) -> Int? { @lists.taken_from(address) }
 
-// Whether reclaiming found more reserved areas in the permanent blocks' pages than it could note.
-pub spec fn PageAllocator.lacks_fences(self) -> Bool {
-  @is_reclaimed() and @fences.has_overflowed()
-}
-
 // Whether all of a block's bytes were carved for its lifetime, and that hasn't ended.
 pub spec fn PageAllocator.has_carved(self, block: Block) -> Bool {
   block.origin is :carved(lifetime)
@@ -469,17 +462,10 @@ pub spec fn PageAllocator.has_carved(self, block: Block) -> Bool {
 }
 
 // Whether the kernel could write a byte without breaking a rule or harming the allocator.
-pub spec fn PageAllocator.may_lend(self, block: Block, address: Int) -> Bool {
+pub spec fn PageAllocator.may_lend(self, address: Int) -> Bool {
   not @is_free(address) and match @usage(address) {
     :free | :permanent | :startup => true
     :temporary | :span_table => @is_reclaimed()
-    :reserved => @lacks_fences() and @is_foreign_permanent(block)  // NOTES.md has this case.
-    :directory => false
+    :reserved | :directory => false
   }
-}
-
-// Whether a block is a permanent one that can't have been carved here.
-pub spec fn PageAllocator.is_foreign_permanent(self, block: Block) -> Bool {
-  block.origin is :carved(:permanent)
-    and any address in block.area.start..block.area.end { @usage(address) is not :permanent }
 }

@@ -64,11 +64,11 @@ pub fn make_page_calls(edit pages: PageAllocator, calls: [PageCall]) {
 }
 
 // A reserved byte isn't written, nor a temporary one before it's reclaimed, and an early block is
-// written only by the kernel. The one exception is the last open question in NOTES.md.
+// written only by the kernel.
 spec fn keeps_bytes(before: PageAllocator, after: PageAllocator, calls: [PageCall]) -> Bool {
   every address: Int {
     may_change = match before.usage(address) {
-      :reserved => after.lacks_fences() and is_written(calls, address)
+      :reserved => false
       :temporary => after.is_reclaimed()
       :permanent => is_written(calls, address)
       :startup => after.is_reclaimed() or is_written(calls, address)
@@ -99,13 +99,12 @@ spec fn keeps_taken(before: PageAllocator, after: PageAllocator, calls: [PageCal
 
 pub fn write_late(edit pages: PageAllocator, block: Block, at: Size, value: u8) {
   claim pages.is_reclaimed() == (old pages).is_reclaimed()
-  claim pages.lacks_fences() == (old pages).lacks_fences()
   claim every address: Int {
     pages.usage(address) == (old pages).usage(address)
       and pages.is_free(address) == (old pages).is_free(address)
       and pages.taken_from(address) == (old pages).taken_from(address)
       and (pages.byte(address) == (old pages).byte(address)
-        or (block.area.has(address) and (old pages).may_lend(block, address)))
+        or (block.area.has(address) and (old pages).may_lend(address)))
   }
 
   pages.bytes(block)[at] = value
@@ -131,7 +130,7 @@ pub fn allocate_twice(
 pub fn finish_boot(take boot: BootAllocator, early: [BootCall], late: [PageCall]) -> PageAllocator {
   claim every address: Int {
     if (old boot).owner(address) is :reserved {
-      is_left_alone(result, late, address, (old boot).byte(address))
+      is_left_alone(result, address, (old boot).byte(address))
     }
   }
 
@@ -153,7 +152,7 @@ pub fn boot_from_map(
   claim if succeeds {
     every address in base..base + (old memory).size {
       if strictest(old map, address) is :reserved {
-        is_left_alone(result, late, address, (old memory)[address - base])
+        is_left_alone(result, address, (old memory)[address - base])
       }
     }
   }
@@ -161,9 +160,9 @@ pub fn boot_from_map(
   finish_boot(BootAllocator.new(memory, base, edit map, page_size), early, late)
 }
 
-spec fn is_left_alone(pages: PageAllocator, calls: [PageCall], address: Int, byte: u8) -> Bool {
+spec fn is_left_alone(pages: PageAllocator, address: Int, byte: u8) -> Bool {
   pages.usage(address) is :reserved
     and not pages.is_free(address)
     and pages.taken_from(address) is none
-    and (pages.byte(address) == byte or (pages.lacks_fences() and is_written(calls, address)))
+    and pages.byte(address) == byte
 }
