@@ -4,7 +4,7 @@
 - **Is a temporary area memory, even where no usable entry lies under it?** It's taken to be, as ACPI's reclaimable areas are, so its pages are freed by `reclaim`.
 - **What about a byte that no entry mentions?** It may be a hole or a device, so it's reserved.
 - **What if the kernel reserves bytes that are in use?** If they're in one of its blocks, it's refused. If the allocator's own records are there, those move away, but what the bytes held earlier is gone. So an area whose contents matter belongs in the map.
-- **May the allocator keep more than a byte for each page, to catch every block that's another allocator's?** It's taken that it may not. After reclaiming, it knows which pages hold permanent blocks, and the lowest 32 reserved areas that share a page with one. If there are more, and the kernel passes `bytes` another allocator's permanent block that lies wholly in such pages, it can reach those further areas, against rule 2. Closing that means keeping the table, against rule 7, or numbering the allocators through a port, which every importer would have to provide or trust.
+- **Which comes first, "reserved bytes are never written" or the tiny footprint?** The first is taken to. If more than 32 reserved areas share pages with permanent blocks, `reclaim` keeps the boot table, which takes 8 to 16 bytes for each span. Freeing it would let another allocator's block reach some of those areas through `bytes`.
 
 ## Rules that must always hold
 1. Where map entries conflict, the more restrictive one wins: reserved, then temporary, then usable.
@@ -13,7 +13,7 @@
 4. No byte has two owners: a block keeps what I put in it for as long as it's mine.
 5. When the table moves, the new copy is protected and the old one is free again.
 6. Every wholly free page is handed over exactly once, and no other page ever is.
-7. After reclaiming, the allocator holds nothing in the region but one byte for each page.
+7. After reclaiming, the allocator holds nothing in the region but one byte for each page, unless rule 2 needs the table, as above.
 
 ## Other rules
 - An early block can't be freed by itself. One that's needed only briefly is a startup block, and a permanent one is never freed.

@@ -1,6 +1,6 @@
 # bootmem
 
-Memory for a kernel that has no heap yet. It makes sense of an untidy firmware map, carves early blocks from a simulated region of bytes, and keeps its growing table in that same region. Then it hands the rest to a buddy page allocator, and later reclaims what was needed only for starting up. All that it keeps in the region after that is one byte for each page.
+Memory for a kernel that has no heap yet. It makes sense of an untidy firmware map, carves early blocks from a simulated region of bytes, and keeps its growing table in that same region. Then it hands the rest to a buddy page allocator, and later reclaims what was needed only for starting up. What it keeps in the region after that is one byte for each page, and in one rare case the table too.
 
 Add it to a program with `stet add PATH/TO/THIS/FOLDER boot/bootmem`.
 
@@ -45,7 +45,7 @@ demo/main.stet boots a volcano sensor, and prints what becomes of its memory. Bu
 
 | PageAllocator | What it does |
 |-|-|
-| `reclaim()` | Frees the startup blocks, the temporary areas and the boot table, and returns how many pages that gained. |
+| `reclaim()` | Frees the startup blocks, the temporary areas and the boot table, and returns how many pages that gained. The table stays if more than 32 reserved areas share pages with permanent blocks, since `bytes` then needs it to protect them. |
 | `allocate(order = 0)` | Takes 2^order pages, aligned to their size. |
 | `free(address)` | Gives them back, and joins them to their free neighbors. |
 | `free_pages()`, `block_at(address)` | Say how many pages are free, and which were taken at an address. |
@@ -73,17 +73,15 @@ The proofs are about calls that return. proved.stet has the laws about whole boo
 
 **Proved**
 - After `new`, every byte has the most restrictive kind that the map gives it, whatever the map's order. The allocator's own tables lie only on bytes that are usable.
-- A byte that's reserved, by the map or by `reserve`, is never given out or written from then on. A temporary byte isn't written before it's reclaimed. There's one exception, below.
+- A byte that's reserved, by the map or by `reserve`, is never given out or written from then on. A temporary byte isn't written before it's reclaimed.
 - `reserve` writes no byte of its area, even if the table grows or moves. If it succeeds, the whole area is reserved, and both of the allocator's tables lie outside it. It fails with `:in_use` exactly when part of the area is in a block.
 - A carved block takes only bytes that were free, has the size and alignment that were asked for, and lies `within` its bounds. It stays live, and the allocator writes none of its bytes, for as long as its lifetime lasts.
 - When the table moves, it takes only bytes that were free, its old home is free again, and it says the same as before of every other byte.
-- `hand_over` frees every wholly free page, and no other. `reclaim` adds every other page that has no reserved byte, no permanent block and no part of the page directory, and leaves taken pages taken.
+- `hand_over` frees every wholly free page, and no other. `reclaim` adds every other page that has no reserved byte, no permanent block and no part of the page directory or of a table that stays, and leaves taken pages taken. The table stays only if more than 32 reserved areas share pages with permanent blocks.
 - The page allocator's `allocate` takes only free pages, in an aligned run of the right size, so no page is given out twice unless it's freed in between. A single page is refused only if none is free. The allocator writes nothing to pages while they're taken.
 - `free` accepts exactly the addresses that `allocate` returned and that are still taken, and frees just those pages. `free_pages` is the number that are free.
 - A refused call leaves every block, reservation and page as it was.
 - `new`, `reserve`, `hand_over`, `reclaim`, `free` and both `allocate`s never use the heap.
-
-**The exception.** The allocator itself never writes a reserved byte, and none of its own blocks reaches one. But another allocator's permanent block can, through `bytes`, if all of these hold: startup memory has been reclaimed, more than 32 reserved areas share a page with a permanent block, and the foreign block lies wholly in pages that hold permanent blocks. That it takes more than 32, and such pages, is only tested. NOTES.md says what closing this would cost.
 
 **Only tested,** by examples and by random boots beside a model of every byte (tests/model.tests). Those lie anywhere up to 2^56, and some have maps that only just fit.
 - No call panics on valid input, and every call ends.

@@ -248,19 +248,27 @@ pub fn BootAllocator.hand_over(take self) -> PageAllocator {
 pub unique type PageAllocator {
   region: Region,
   lists: FreeLists,
-  boot_table: SpanTable?,  // This is none once startup memory has been reclaimed.
+  // Reclaiming swaps the table for fences, unless it would take too many. One or the other has to
+  // say which bytes beside a permanent block are reserved.
+  boot_table: SpanTable?,
   fences: Fences = Fences.new(),
+  has_reclaimed: Bool = false,
   usages: ProofOnly<ByteMap<Usage>>,  // What the table said at the handover.
 }
   // The pages that are free or taken are just those that were wholly free, and after reclaiming,
-  // all those with no reserved byte, no permanent block and no part of the directory.
+  // all those with no reserved byte, no permanent block and none of the records that it keeps.
   claim every address: Int {
     (@lists.state(address) is :free | :taken)
-      == if @boot_table is none {
-        handover.is_in_spare_page(@usages, @lists.page_size, address)
+      == if @has_reclaimed {
+        handover.is_in_spare_page(@usages, @lists.page_size, @keeps_table(), address)
       } else {
         handover.is_in_free_page(@usages, @lists.page_size, address)
       }
+  }
+  // The table lasts until reclaiming, and past it only if it has to.
+  claim @has_reclaimed or @boot_table is not none
+  claim if @keeps_table() {
+    handover.crowding(@usages, @lists.page_size, @region.area().start, @region.area().end) > 32
   }
   // The records in the region agree with that.
   claim @lists.is_valid(@region)
@@ -270,14 +278,15 @@ pub unique type PageAllocator {
     table.is_valid(@region) and identical(table.usages, @usages)
   }
   claim every address: Int {
-    if @boot_table is none {
+    if @has_reclaimed {
       @usages.at(address) is not :permanent or @lists.state(address) is :kept
     } else {
       @lists.state(address) is not :kept
     }
   }
   claim if @boot_table is none {
-    handover.are_fenced(@fences, @usages, @lists, @region.area().start, @region.area().end)
+    not @fences.has_overflowed()
+      and handover.are_fenced(@fences, @usages, @lists, @region.area().start, @region.area().end)
   }
   // A call writes only the directory and pages that are free, before it or after it.
   claim every pub method except [bytes] {
@@ -289,10 +298,13 @@ pub unique type PageAllocator {
           or (old self).is_free(address))
     }
   }
-  claim every pub method except [bytes, reclaim] { @is_reclaimed() == (old self).is_reclaimed() }
+  claim every pub method except [bytes, reclaim] {
+    @is_reclaimed() == (old self).is_reclaimed() and @keeps_table() == (old self).keeps_table()
+  }
 
 // Frees the startup blocks, the firmware's temporary areas and the boot allocator's table. Returns
-// how many pages that gained, which is 0 if it has been done before.
+// how many pages that gained, which is 0 if it has been done before. The table stays if more than
+// 32 reserved areas share pages with permanent blocks.
 pub fn PageAllocator.reclaim(edit self) -> Size {
   claim never allocates
 
@@ -303,14 +315,17 @@ pub fn PageAllocator.reclaim(edit self) -> Size {
     @taken_from(address) == (old self).taken_from(address)
       and @is_free(address)
         == (@taken_from(address) is none
-          and handover.is_in_spare_page(@usages, @page_size(), address))
+          and handover.is_in_spare_page(@usages, @page_size(), @keeps_table(), address))
   }
 
-  table = @boot_table.take() else return 0
+  if @has_reclaimed { return 0 }
+  table = @boot_table.take() else panic("the table lasts until reclaiming")
   before = @lists.free_pages
   handover.keep_permanent_pages(table, edit @region, edit @lists)
   @fences = handover.find_fences(table, @region, @lists)
-  handover.add_startup_pages(table, edit @region, edit @lists)
+  keeps_table = @fences.has_overflowed()
+  @boot_table = handover.add_startup_pages(table, keeps_table, edit @region, edit @lists)
+  @has_reclaimed = true
   @lists.free_pages - before
 }
 
@@ -396,11 +411,11 @@ pub fn PageAllocator.is_live(self, block: Block) -> Bool {
   }
 
   match block.origin {
+    :carved(:startup) if @has_reclaimed => false
     :carved(lifetime) => if @boot_table is some(table) {
       table.is_all(@region, block.area, lifetime.usage())
     } else {
-      lifetime is :permanent
-        and @lists.keeps_all(@region, block.area)
+      @lists.keeps_all(@region, block.area)
         and not @lists.directory.overlaps(block.area)
         and not @fences.overlap(block.area)
     }
@@ -446,7 +461,9 @@ pub spec fn PageAllocator.byte(self, address: Int) -> u8 { @region.at(address) }
 
 pub spec fn PageAllocator.page_size(self) -> PageSize { @lists.page_size }
 
-pub spec fn PageAllocator.is_reclaimed(self) -> Bool { @boot_table is none }
+pub spec fn PageAllocator.is_reclaimed(self) -> Bool { @has_reclaimed }
+
+pub spec fn PageAllocator.keeps_table(self) -> Bool { @has_reclaimed and @boot_table is not none }
 
 pub spec fn PageAllocator.is_free(self, address: Int) -> Bool { @lists.state(address) is :free }
 
@@ -465,7 +482,8 @@ pub spec fn PageAllocator.has_carved(self, block: Block) -> Bool {
 pub spec fn PageAllocator.may_lend(self, address: Int) -> Bool {
   not @is_free(address) and match @usage(address) {
     :free | :permanent | :startup => true
-    :temporary | :span_table => @is_reclaimed()
+    :temporary => @is_reclaimed()
+    :span_table => @is_reclaimed() and not @keeps_table()
     :reserved | :directory => false
   }
 }

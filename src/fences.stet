@@ -4,13 +4,13 @@
 // another allocator's block off the reserved bytes of those pages.
 import ./area { Area, nowhere }
 
-// They're in the allocator's record, since it may keep nothing more in the region. Permanent blocks
+// They're in the allocator's record, so that they cost nothing in the region. Permanent blocks
 // are packed together, so there are seldom more than a few.
 const max_fences = 32
 
 pub type Fences {
   areas: [Area; max_fences] = [nowhere; max_fences],
-  count: Size = 0,  // This includes any that there was no room for.
+  pub readonly count: Size = 0,  // This includes any that there was no room for.
 }
 
 pub fn Fences.new() -> Fences {
@@ -39,7 +39,7 @@ pub fn Fences.overlap(self, area: Area) -> Bool {
   @areas[..min(@count, max_fences)].any(fence => fence.overlaps(area))
 }
 
-pub spec fn Fences.has_overflowed(self) -> Bool { @count > max_fences }
+pub fn Fences.has_overflowed(self) -> Bool { @count > max_fences }
 
 pub spec fn Fences.cover(self, address: Int) -> Bool {
   any i in 0..min(@count, max_fences) { @areas[i].start <= address < @areas[i].end }

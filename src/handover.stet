@@ -1,7 +1,7 @@
 // Moves pages from the boot table to the free lists, in two rounds that share no page.
 part proofs/handover
 
-import ./area { Area, nowhere }
+import ./area { Address, Area, nowhere }
 import ./byte_map { ByteMap }
 import ./fences { Fences }
 import ./free_lists { FreeLists, PageSize }
@@ -62,7 +62,7 @@ pub fn keep_permanent_pages(table: SpanTable, edit region: Region, edit lists: F
     if span.usage is not :permanent { continue }
     prove every address: Int {
       if page_touches(address, page_size, span.area) {
-        not is_in_spare_page(table.usages, page_size, address)
+        is_in_permanent_page(table.usages, page_size, address)
       }
     } by {
       page_is_kept(table.usages, page_size, span.area, address)
@@ -75,14 +75,19 @@ pub fn keep_permanent_pages(table: SpanTable, edit region: Region, edit lists: F
 
 // Returns the reserved areas that touch a page which has been kept.
 pub fn find_fences(table: SpanTable, region: Region, lists: FreeLists) -> Fences {
-  proved require are_valid(table, lists, region)
-  claim are_fenced(result, table.usages, lists, region.area().start, region.area().end)
+  spec start = region.area().start
+  proved require are_valid(table, lists, region), has_first_round(lists, table.usages)
+  claim are_fenced(result, table.usages, lists, start, region.area().end)
+  claim result.count <= crowding(table.usages, lists.page_size, start, region.area().end)
 
   var fences = Fences.new()
   for row in 0..table.count {
-    invariant are_fenced(fences, table.usages, lists, region.area().start, table.edge(region, row))
+    invariant are_fenced(fences, table.usages, lists, start, table.edge(region, row))
+    invariant fences.count
+      <= crowding(table.usages, lists.page_size, start, table.edge(region, row))
 
     span = table.span(region, row)
+    proof crowding_grows(table.usages, lists.page_size, start, span.area.start, span.area.end)
     if span.usage is :reserved and lists.has_page(region, span.area, is_kept: true) {
       fences.add(span.area)
     }
@@ -93,21 +98,29 @@ pub fn find_fences(table: SpanTable, region: Region, lists: FreeLists) -> Fences
 
 // The second round: every other page that holds nothing that outlives startup. Such a page may be
 // made of several spans, so this adds whole stretches between the areas that it has to leave alone.
-// It overwrites the table's home, which is why it takes the table.
-pub fn add_startup_pages(take table: SpanTable, edit region: Region, edit lists: FreeLists) {
+// It either overwrites the table's home, or leaves that alone too and gives the table back.
+pub fn add_startup_pages(
+  take table: SpanTable,
+  keeps_table: Bool,
+  edit region: Region,
+  edit lists: FreeLists,
+) -> SpanTable? {
   spec page_size = (old lists).page_size
   spec usages = (old table).usages
   proved require are_valid(table, lists, region), has_first_round(lists, table.usages)
   claim lists.is_valid(region) and lists.wrote_only_own(region, old lists, old region)
   claim every address: Int {
     lists.state(address)
-        == (if is_in_startup_page(usages, page_size, address) {
+        == (if is_in_startup_page(usages, page_size, keeps_table, address) {
           :free
         } else {
           (old lists).state(address)
         })
       and lists.taken_from(address) == (old lists).taken_from(address)
   }
+
+  claim (result is not none) == keeps_table
+  claim if result is some(kept) { kept.is_valid(region) and identical(kept.usages, usages) }
 
   home = table.home else nowhere
   var start = region.area().start, around_home = nowhere
@@ -116,71 +129,87 @@ pub fn add_startup_pages(take table: SpanTable, edit region: Region, edit lists:
       and lists.wrote_only_own(region, old lists, old region)
     invariant every address in home.start..home.end { lists.state(address) is not :free }
     invariant region.area().start <= start
-      and starts_stretch(usages, page_size, start, table.edge(old region, row))
-    invariant has_reclaimed(old lists, lists, usages, start, around_home)
+      and starts_stretch(usages, page_size, keeps_table, start, table.edge(old region, row))
+    invariant has_reclaimed(old lists, lists, usages, keeps_table, start, around_home)
     invariant around_home == nowhere
-      or (is_stretch(usages, page_size, around_home)
+      or (is_stretch(usages, page_size, keeps_table, around_home)
         and around_home.end < start
         and around_home.contains(home))
 
     proof only_home_matters(table, old region, region)
     span = table.span(region, row)
     proof free_pages_of_span(table, region.area(), span, page_size)
-    left_alone = part_to_leave(span, lists.page_size) else continue
+    left_alone = part_to_leave(span, lists.page_size, keeps_table) else continue
 
     // Adding pages writes links into them, so the table's own wait until its last row is read.
     stretch = Area { start, end: left_alone.start }
 
-    prove is_stretch(usages, page_size, stretch)
+    prove is_stretch(usages, page_size, keeps_table, stretch)
     if stretch.overlaps(home) {
       around_home = stretch
     } else {
-      add_stretch(stretch, table.usages, edit region, edit lists)
+      add_stretch(stretch, table.usages, keeps_table, edit region, edit lists)
     }
 
     proof only_home_matters(table, old region, region)
     start = left_alone.end
   }
 
-  add_stretch(Area { start, end: region.area().end }, table.usages, edit region, edit lists)
-  add_stretch(around_home, table.usages, edit region, edit lists)
+  add_stretch(
+    Area { start, end: region.area().end },
+    table.usages,
+    keeps_table,
+    edit region,
+    edit lists,
+  )
+  add_stretch(around_home, table.usages, keeps_table, edit region, edit lists)
+  if not keeps_table { return none }
+  proof only_home_matters(table, old region, region)
+  table
 }
 
 // Returns the part of a span that the second round has to leave alone.
-fn part_to_leave(span: Span, page_size: PageSize) -> Area? {
+fn part_to_leave(span: Span, page_size: PageSize, keeps_table: Bool) -> Area? {
   claim if not span.area.is_empty() and result is some(area) {
     span.area.contains(area) and not area.is_empty()
   }
 
   claim every address in span.area.start..span.area.end {
     (result is some(area) and area.has(address))
-      == (span.usage.outlives_startup
+      == (stays(span.usage, keeps_table)
         or (span.usage is :free and page_is_in(address, page_size, span.area.start, span.area.end)))
   }
 
-  if span.usage.outlives_startup { return span.area }
+  if stays(span.usage, keeps_table) { return span.area }
   if span.usage is not :free { return none }
   pages = span.area.whole_pages(page_size)  // The first round had these.
   pages
 }
 
+fn stays(usage: Usage, keeps_table: Bool) -> Bool {
+  usage.outlives_startup or (keeps_table and usage is :span_table)
+}
+
 fn add_stretch(
   area: Area,
   usages: ProofOnly<ByteMap<Usage>>,
+  keeps_table: Bool,
   edit region: Region,
   edit lists: FreeLists,
 ) {
   spec page_size = (old lists).page_size
   proved require lists.is_valid(region), lists_directory(usages, lists)
   proved require is_reserved_outside(usages, region.area())
-  proved require area.is_empty() or is_stretch(usages, page_size, area)
+  proved require area.is_empty() or is_stretch(usages, page_size, keeps_table, area)
   proved require every address in area.start..area.end {
-    if is_in_startup_page(usages, page_size, address) { lists.state(address) is :withheld }
+    if is_in_startup_page(usages, page_size, keeps_table, address) {
+      lists.state(address) is :withheld
+    }
   }
 
   claim lists.is_valid(region) and lists.wrote_only_own(region, old lists, old region)
   claim every address: Int {
-    is_added = area.has(address) and is_in_startup_page(usages, page_size, address)
+    is_added = area.has(address) and is_in_startup_page(usages, page_size, keeps_table, address)
     lists.state(address) == (if is_added { :free } else { (old lists).state(address) })
       and lists.taken_from(address) == (old lists).taken_from(address)
   }
@@ -188,9 +217,9 @@ fn add_stretch(
   if area.is_empty() { return }
   prove every address: Int {
     page_is_in(address, page_size, area.start, area.end)
-      == (area.has(address) and is_in_startup_page(usages, page_size, address))
+      == (area.has(address) and is_in_startup_page(usages, page_size, keeps_table, address))
   } by {
-    page_of_stretch(usages, page_size, area, address)
+    page_of_stretch(usages, page_size, keeps_table, area, address)
   }
 
   lists.add(edit region, area)
@@ -203,38 +232,86 @@ pub spec fn is_in_free_page(usages: ByteMap<Usage>, page_size: PageSize, address
   opaque
 
   claim if result {
-    usages.at(address) is :free and is_in_spare_page(usages, page_size, address)
+    usages.at(address) is :free
+      and every keeps_table: Bool { is_in_spare_page(usages, page_size, keeps_table, address) }
   }
 
   page = page_start(address, page_size)
   address >= 0 and every other in page..page + page_size { usages.at(other) is :free }
 }
 
-// Whether that page has no reserved byte, no permanent block and no part of the directory.
-pub spec fn is_in_spare_page(usages: ByteMap<Usage>, page_size: PageSize, address: Int) -> Bool {
+// Whether that page holds part of a permanent block.
+spec fn is_in_permanent_page(usages: ByteMap<Usage>, page_size: PageSize, address: Int) -> Bool {
+  opaque
+
+  page = page_start(address, page_size)
+  any other in page..page + page_size { usages.at(other) is :permanent }
+}
+
+// Whether it has no reserved byte, no permanent block, and no part of the directory or a kept
+// table.
+pub spec fn is_in_spare_page(
+  usages: ByteMap<Usage>,
+  page_size: PageSize,
+  keeps_table: Bool,
+  address: Int,
+) -> Bool {
   opaque
 
   claim if result {
-    usages.at(address) is not (:reserved | :permanent | :directory)
+    is_spare(usages.at(address), keeps_table)
+      and not is_in_permanent_page(usages, page_size, address)
   }
 
   page = page_start(address, page_size)
-  address >= 0 and every other in page..page + page_size {
-    usages.at(other) is not (:reserved | :permanent | :directory)
-  }
+  address >= 0 and every other in page..page + page_size { is_spare(usages.at(other), keeps_table) }
 }
 
-pub spec fn is_in_startup_page(usages: ByteMap<Usage>, page_size: PageSize, address: Int) -> Bool {
-  is_in_spare_page(usages, page_size, address) and not is_in_free_page(usages, page_size, address)
+spec fn is_spare(usage: Usage, keeps_table: Bool) -> Bool {
+  usage is :free | :temporary | :startup or (usage is :span_table and not keeps_table)
+}
+
+pub spec fn is_in_startup_page(
+  usages: ByteMap<Usage>,
+  page_size: PageSize,
+  keeps_table: Bool,
+  address: Int,
+) -> Bool {
+  is_in_spare_page(usages, page_size, keeps_table, address)
+    and not is_in_free_page(usages, page_size, address)
 }
 
 // Whether the lists have just the first round's pages, and can be given the second's.
 pub spec fn has_first_round(lists: FreeLists, usages: ByteMap<Usage>) -> Bool {
   every address: Int {
     (lists.state(address) is :free | :taken) == is_in_free_page(usages, lists.page_size, address)
-      and if is_in_spare_page(usages, lists.page_size, address) {
-        lists.state(address) is not :kept
+      and if lists.state(address) is :kept {
+        is_in_permanent_page(usages, lists.page_size, address)
       }
+  }
+}
+
+// How many reserved areas start in start..end, and share a page with a permanent block.
+pub spec fn crowding(usages: ByteMap<Usage>, page_size: PageSize, start: Int, end: Int) -> Int {
+  opaque
+
+  decreases max(end - start, 0)
+
+  if end <= start { return 0 }
+  crowding(usages, page_size, start, end - 1)
+    + if starts_crowding_area(usages, page_size, start, end - 1) { 1 } else { 0 }
+}
+
+spec fn starts_crowding_area(
+  usages: ByteMap<Usage>,
+  page_size: PageSize,
+  start: Int,
+  at: Int,
+) -> Bool {
+  (at == start or usages.at(at - 1) is not :reserved) and any shared: Address {
+    at <= shared
+      and is_in_permanent_page(usages, page_size, shared)
+      and every address in at..shared + 1 { usages.at(address) is :reserved }
   }
 }
 

@@ -175,6 +175,24 @@ fn Model.starts_run(self, free: Set<Int>, start: Int, order: Int) -> Bool {
     and every n in 0..1 << order { free.has(start + n * @page_size) }
 }
 
+// Counts the reserved areas that share a page with a permanent block.
+fn Model.crowding(self) -> Int {
+  var permanent_pages = Set<Int>(), area_starts = Set<Int>(), start = 0
+  for at, owner in @owners {
+    if owner is :permanent { permanent_pages.add((@base + at) / @page_size) }
+  }
+
+  for at, owner in @owners {
+    if owner is not :reserved {
+      start = at + 1
+    } else if permanent_pages.has((@base + at) / @page_size) {
+      area_starts.add(start)
+    }
+  }
+
+  area_starts.size
+}
+
 fn Model.finish(self, take boot: BootAllocator, edit rng: Rng) {
   usages = @compare(boot)
   var pages = boot.hand_over(), taken = List<Block>()
@@ -191,7 +209,9 @@ fn Model.finish(self, take boot: BootAllocator, edit rng: Rng) {
     pages.free(block.area.start)
   }
 
-  expected = @pages(usages, usage => usage is not (:reserved | :permanent | :directory))
+  var kept: List<Usage> = [:reserved, :permanent, :directory]
+  if @crowding() > 32 { kept.push(:span_table) }
+  expected = @pages(usages, usage => not kept.has(usage))
   expect gained == expected.size - @pages(usages, usage => usage is :free).size
   @take_all(expected, edit pages, edit taken, edit rng)
   @expect_contents(pages.peek(@area()), [:reserved, :permanent])
@@ -252,6 +272,16 @@ test "a whole boot agrees with a model of every byte" (seed: u32) {
   var map = random_map(base, size, edit rng)
   var model = Model.new(memory, base, map, page_size)
   model.run(BootAllocator.new(memory, base, edit map, page_size), rng.below(150), edit rng)
+}
+
+test "so does a boot with bad cells among its permanent blocks" (seed: u32) {
+  var rng = random.new(seed)
+  (size, page_size) = (3500 + rng.below(500), 16 << rng.below(4))
+  (base, memory) = (random_base(size, edit rng), rng.bytes(size))
+  var map: List<Entry> = [entry(base, base + size, :usable)]
+  for n in 0..30 + rng.below(10) { map.push(entry(base + 3 * n, base + 3 * n + 1, :reserved)) }
+  var model = Model.new(memory, base, map, page_size)
+  model.run(BootAllocator.new(memory, base, edit map, page_size), rng.below(30), edit rng)
 }
 
 // Returns a map of this many spans, of which the last is free and the rest are a few bytes each.

@@ -60,17 +60,24 @@ test "a block is refused if it strays by one byte onto anything that matters" {
   }
 }
 
-test "among many reserved areas, every block stays live, and the lowest 32 stay fenced" {
+test "among any number of reserved areas, just the permanent blocks stay live" {
+  count = each(1, 32, 33, 100)
   var boot = start(16 * page), blocks = List<Block>()
-  for n in 0..40 {
+  scratch = boot.allocate(1, :startup)
+  for n in 0..count {
     blocks.push(boot.allocate(1, :permanent, align: 1))
     boot.reserve(area(17 + 2 * n, 18 + 2 * n))
   }
 
   var pages = boot.hand_over()
   _ = pages.reclaim()
-  expect blocks.all(block => pages.is_live(block))
-  for n in 0..32 {
+  while pages.free_pages() > 0 {
+    taken = pages.allocate()
+    pages.bytes(taken).fill(0)
+  }
+
+  expect blocks.all(block => pages.is_live(block)) and not pages.is_live(scratch)
+  for n in 0..count {
     expect not pages.is_live(foreign(area(17 + 2 * n, 18 + 2 * n)))
   }
 }

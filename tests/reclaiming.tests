@@ -51,3 +51,14 @@ test "the table's own pages are reclaimed without losing its later rows" {
   _ = pages.reclaim()
   expect drain(edit pages) == List.filled_by(30, i => 1 + i) + List.filled_by(100, i => 32 + 2 * i)
 }
+
+test "the table stays only if more than 32 reserved areas share a permanent block's page" {
+  count = each(32, 33)
+  var boot = start(8 * page, List.filled_by(count, n => entry(100 + 2 * n, 101 + 2 * n, :reserved)))
+  _ = boot.allocate(8, :permanent)
+  _ = boot.allocate(page, :startup)
+  var pages = boot.hand_over()
+  expect pages.reclaim() > 0
+  expect pages.reclaim() == 0
+  expect drain(edit pages) == List.filled_by(if count == 32 { 7 } else { 2 }, n => n + 1)
+}

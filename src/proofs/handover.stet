@@ -15,37 +15,74 @@ proof fn free_pages_of_span(table: SpanTable, bounds: Area, span: Span, page_siz
 }
 
 // Whether the second round has to leave a byte alone.
-spec fn is_barrier(usages: ByteMap<Usage>, page_size: PageSize, address: Int) -> Bool {
-  usages.at(address).outlives_startup or is_in_free_page(usages, page_size, address)
+spec fn is_barrier(
+  usages: ByteMap<Usage>,
+  page_size: PageSize,
+  keeps_table: Bool,
+  address: Int,
+) -> Bool {
+  stays(usages.at(address), keeps_table) or is_in_free_page(usages, page_size, address)
 }
 
 // Whether an area starts just after a barrier, and has none in it.
-spec fn starts_stretch(usages: ByteMap<Usage>, page_size: PageSize, start: Int, end: Int) -> Bool {
+spec fn starts_stretch(
+  usages: ByteMap<Usage>,
+  page_size: PageSize,
+  keeps_table: Bool,
+  start: Int,
+  end: Int,
+) -> Bool {
   start <= end
-    and is_barrier(usages, page_size, start - 1)
-    and every address in start..end { not is_barrier(usages, page_size, address) }
+    and is_barrier(usages, page_size, keeps_table, start - 1)
+    and every address in start..end { not is_barrier(usages, page_size, keeps_table, address) }
 }
 
-spec fn is_stretch(usages: ByteMap<Usage>, page_size: PageSize, area: Area) -> Bool {
-  starts_stretch(usages, page_size, area.start, area.end)
-    and is_barrier(usages, page_size, area.end)
+spec fn is_stretch(
+  usages: ByteMap<Usage>,
+  page_size: PageSize,
+  keeps_table: Bool,
+  area: Area,
+) -> Bool {
+  starts_stretch(usages, page_size, keeps_table, area.start, area.end)
+    and is_barrier(usages, page_size, keeps_table, area.end)
 }
 
-proof fn page_of_stretch(usages: ByteMap<Usage>, page_size: PageSize, area: Area, address: Int) {
-  require is_stretch(usages, page_size, area)
+proof fn page_of_stretch(
+  usages: ByteMap<Usage>,
+  page_size: PageSize,
+  keeps_table: Bool,
+  area: Area,
+  address: Int,
+) {
+  require is_stretch(usages, page_size, keeps_table, area)
   claim page_is_in(address, page_size, area.start, area.end)
-    == (area.start <= address < area.end and is_in_startup_page(usages, page_size, address))
+    == (area.start <= address < area.end
+      and is_in_startup_page(usages, page_size, keeps_table, address))
 }
 
-// No page that a permanent block touches is ever handed over.
 proof fn page_is_kept(usages: ByteMap<Usage>, page_size: PageSize, area: Area, address: Int) {
   require not area.is_empty(),
     every other in area.start..area.end { usages.at(other) is :permanent }
   claim if page_touches(address, page_size, area) {
-    not is_in_spare_page(usages, page_size, address)
+    is_in_permanent_page(usages, page_size, address)
   }
 
-  unfold is_in_spare_page(usages, page_size, address)
+  unfold is_in_permanent_page(usages, page_size, address)
+}
+
+proof fn crowding_grows(
+  usages: ByteMap<Usage>,
+  page_size: PageSize,
+  start: Int,
+  from: Int,
+  to: Int,
+) {
+  require start <= from < to
+  decreases to - from
+  claim crowding(usages, page_size, start, to) - crowding(usages, page_size, start, from)
+    >= if starts_crowding_area(usages, page_size, start, from) { 1 } else { 0 }
+
+  if from + 1 < to { crowding_grows(usages, page_size, start, from, to - 1) }
 }
 
 // Whether the second round has added its pages below `end`, apart from those in `put_off`.
@@ -53,13 +90,14 @@ spec fn has_reclaimed(
   before: FreeLists,
   after: FreeLists,
   usages: ByteMap<Usage>,
+  keeps_table: Bool,
   end: Int,
   put_off: Area,
 ) -> Bool {
   every address: Int {
     is_added = address < end
       and not put_off.has(address)
-      and is_in_startup_page(usages, before.page_size, address)
+      and is_in_startup_page(usages, before.page_size, keeps_table, address)
     after.state(address) == (if is_added { :free } else { before.state(address) })
       and after.taken_from(address) == before.taken_from(address)
   }
