@@ -44,6 +44,13 @@ test "a long map is accepted whenever one gap holds the smallest table and the d
   expect start(16 * page, entries) succeeds
 }
 
+test "the table leaves the directory the only gap that's large enough for it" {
+  // The directory needs 1,024 bytes. The table needs 704, so any of the 41 gaps would hold it.
+  var map = List.filled_by(40, n => entry(4 * n * page, (4 * n + 3) * page, :usable))
+  map.push(entry(1000 * page, 1005 * page, :usable))
+  expect BootAllocator.new(List.filled(1024 * page, u8(0)), 0, edit map, page) succeeds
+}
+
 test "pages of any size work at either end of the address space" {
   (size, page_size) = (1 << 13, 1 << each(4, 12, 13, 14, 32, 56))
   var map = [entry(0, 1 << 56, :usable)]
