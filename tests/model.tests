@@ -83,13 +83,20 @@ fn Model.places(self, usages: [Usage], size: Int, align: Int, within: Area) -> L
   found
 }
 
-// A table may be refused room only if memory really is short: there's no gap on either side of the
-// area that would hold both it and the directory.
+// A call may be refused room for a table only if there's no way at all to place those that it has
+// to, outside `avoid`. The directory may overlap its old place, and the table may not.
 fn Model.expect_no_room(self, usages: [Usage], rows: Int, avoid: Area) {
-  size = (rows + 6) * 8 + @directory_size().round_up(8)
-  for side in [area(0, avoid.start), area(avoid.end, 1 << 56)] {
-    expect @places(usages, size, 8, side).is_empty()
-  }
+  var left = copy usages
+  for at in @offsets(avoid) { left[at] = :reserved }
+  (table_size, directory_size) = ((rows + 6) * 8, @directory_size())
+  homes = @places(left, table_size, 8, @area())
+  without_directory = left.map(usage => if usage is :directory { :free } else { usage })
+  directories = @places(without_directory, directory_size, 1, @area())
+  if homes.is_empty() or directories.is_empty() { return }
+
+  // They overlap even when they're as far apart as they can be.
+  expect homes[0] + table_size > directories[directories.size - 1]
+  expect directories[0] + directory_size > homes[homes.size - 1]
 }
 
 fn Model.allocate(edit self, edit boot: BootAllocator, usages: [Usage], edit rng: Rng) {
@@ -117,8 +124,7 @@ fn Model.allocate(edit self, edit boot: BootAllocator, usages: [Usage], edit rng
   }
 }
 
-fn Model.reserve(edit self, edit boot: BootAllocator, usages: [Usage], edit rng: Rng) {
-  wanted = @random_area(edit rng, if rng.below(8) == 0 { 1000 } else { 10 })
+fn Model.reserve(edit self, edit boot: BootAllocator, usages: [Usage], wanted: Area) {
   is_in_use = @offsets(wanted).any(at => @owners[at] is :permanent | :startup)
   before = copy boot.peek(@area())
 
@@ -256,7 +262,8 @@ fn Model.run(edit self, take boot: BootAllocator, calls: Int, edit rng: Rng) {
   for _ in 0..calls {
     usages = @compare(boot)
     if rng.below(3) == 0 {
-      @reserve(edit boot, usages, edit rng)
+      wanted = @random_area(edit rng, if rng.below(8) == 0 { 1000 } else { 10 })
+      @reserve(edit boot, usages, wanted)
     } else {
       @allocate(edit boot, usages, edit rng)
     }
@@ -316,4 +323,38 @@ test "so does a boot whose map only just fits, or only just doesn't" (seed: u32)
   }
 
   model.run(boot, rng.below(30), edit rng)
+}
+
+test "so does a boot whose tables compete for a few gaps" (seed: u32) {
+  var rng = random.new(seed)
+  (size, page_size) = (4000 + rng.below(4000), 16)
+  (base, memory) = (random_base(size, edit rng), rng.bytes(size))
+  var map =
+    List.filled_by(12 + rng.below(6), n => entry(base + 2 * n, base + 2 * n + 1, :temporary))
+
+  // Each gap is near what the table needs, or the directory, or both.
+  gaps = 1 + rng.below(3)
+  rows = 2 * (map.size + gaps)
+  needs = [(rows + 6) * 8, size / page_size, (rows + 6) * 8 + size / page_size]
+  for n in 0..gaps {
+    start = base + 100 + 1200 * n + rng.below(8)
+    map.push(entry(start, start + needs[rng.below(3)] - 2 + rng.below(16), :usable))
+  }
+
+  var model = Model.new(memory, base, map, page_size)
+  var boot = BootAllocator.new(memory, base, edit map, page_size) catch :no_room_for_table {
+    model.expect_no_room(model.owners, rows, area(0, 0))
+    return
+  }
+
+  // Bad cells turn up at either end of the directory.
+  for _ in 0..3 {
+    usages = model.compare(boot)
+    start = base + (usages.find(:directory) else panic("there's always a directory"))
+    cell = start
+      + if rng.chance(0.5) { rng.below(4) } else { model.directory_size() - 1 - rng.below(4) }
+    model.reserve(edit boot, usages, area(cell, cell + 1))
+  }
+
+  model.finish(boot, edit rng)
 }
