@@ -100,7 +100,7 @@ pub fn BootAllocator.new(
   sorting.sort(edit map)
   proof firmware.order_is_ignored(map, old map)
   spans = firmware.resolve(map, region.area())
-  table = SpanTable.new(edit region, spans, leave: free_lists.directory_size(region, page_size))
+  table = SpanTable.new(edit region, spans, next: directory_request(region, page_size))
   var boot = BootAllocator { region, table, page_size }
   boot.place_directory(avoid: nowhere)
   boot
@@ -115,15 +115,24 @@ fn BootAllocator.place_directory(edit self, avoid: Area) fails Problem {
       and (@owner(address) is :free or @byte(address) == (old self).byte(address))
   }
 
-  size = free_lists.directory_size(@region, @page_size)
-  @table.make_room(edit @region, 2 * span_table.rows_per_paint, avoid, leave: size)
+  request = directory_request(@region, @page_size)
 
-  // It holds nothing yet, so its new place may overlap its old one.
+  // It holds nothing yet, so its new place may overlap its old one. If it has no place so far, it
+  // may still fit where the table was, and the table should take as little as it can.
+  nearby = @table.with_free_neighbors(@region, @directory)
+  leave =
+    request.fit_around(nearby, avoid) else @table.find_room(@region, request, avoid) else anywhere
+  @table.make_room(edit @region, 2 * span_table.rows_per_paint, avoid, leave)
+
   paint_unless_empty(edit @table, edit @region, @directory, :free)
-  place = @table.find_room(@region, Request { size, align: 1, side: :bottom }, avoid)
+  place = @table.find_room(@region, request, avoid)
   @directory = place else @directory
   paint_unless_empty(edit @table, edit @region, @directory, :directory)
   if place is none { fail :no_room_for_table }
+}
+
+fn directory_request(region: Region, page_size: PageSize) -> Request {
+  Request { size: free_lists.directory_size(region, page_size), align: 1, side: :bottom }
 }
 
 fn paint_unless_empty(edit table: SpanTable, edit region: Region, area: Area, usage: Usage) {

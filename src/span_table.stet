@@ -6,7 +6,7 @@
 // region, and has a row for itself.
 part proofs/span_table
 
-import ./area { Address, Area, Request, nowhere }
+import ./area { Address, Area, Request, anywhere, nowhere }
 import ./byte_map { ByteMap }
 import ./firmware { Spans, strictest }
 import ./problem { Problem }
@@ -34,8 +34,8 @@ pub unique type SpanTable {
 }
 
 // Nothing is written until the whole map has been read, since any entry may rule a place out.
-// `leave` is as for `make_room`.
-pub fn SpanTable.new(edit region: Region, spans: Spans, leave: Size = 0) -> SpanTable
+// If it can, it leaves room for `next`, which the caller is about to place.
+pub fn SpanTable.new(edit region: Region, spans: Spans, next: Request? = none) -> SpanTable
     fails Problem {
   spec is_whole = spans.is_valid() and spans.rest() == (old region).area() and spans.at < spans.end
   claim region.area() == (old region).area()
@@ -52,6 +52,7 @@ pub fn SpanTable.new(edit region: Region, spans: Spans, leave: Size = 0) -> Span
 
   var table = SpanTable {}
   if count > built_in_rows {
+    leave = if next is some(request) { last_fit(spans, request) else nowhere } else { nowhere }
     table.home = choose_home(count, leave, request => last_fit(spans, request))
   }
 
@@ -115,16 +116,21 @@ fn last_fit(spans: Spans, request: Request) -> Area? {
 }
 
 // Finds a place for a table that has `count` rows now. It asks for twice what's needed, so that
-// moves are rare, and settles for less if memory is short.
-fn choose_home(count: Size, leave: Size, find: fn(Request) -> Area?) -> Area fails Problem {
+// moves are rare, and settles for less if memory outside `leave` is short.
+fn choose_home(count: Size, leave: Area, find: fn(Request) -> Area?) -> Area fails Problem {
   needed = count + spare_rows
   var extra = needed
   loop {
-    size = (needed + extra) * row_size
-    margin = if extra > 0 { leave.round_up(row_size) } else { 0 }
-    request = Request { size: margin + size, align: row_size, side: :top }
-    if find(request) is some(place) { return Area { start: place.end - size, end: place.end } }
-    if extra == 0 { fail :no_room_for_table }
+    request = Request { size: (needed + extra) * row_size, align: row_size, side: :top }
+    above = Request { ..request, bounds: Area { ..anywhere, start: leave.end } }
+    below = Request { ..request, bounds: Area { ..anywhere, end: leave.start } }
+    if (find(above) else find(below)) is some(home) { return home }
+
+    // As a last resort it goes first, in case the directory fits after it or in another gap.
+    if extra == 0 {
+      return find(Request { ..request, side: :bottom }) else fail :no_room_for_table
+    }
+
     extra /= 2
   }
 }
@@ -175,6 +181,16 @@ pub fn SpanTable.is_all(self, region: Region, area: Area, usage: Usage) -> Bool 
     and not @any_in(region, area, other => other != usage)
 }
 
+// Returns a span's area, together with any free span on either side of it.
+pub fn SpanTable.with_free_neighbors(self, region: Region, area: Area) -> Area {
+  if area.is_empty() { return area }
+  rows = @rows(region)
+  row = @count.partition_point(other => start_of(rows, other) < area.start)
+  first = if row > 0 and usage_of(rows, row - 1) is :free { row - 1 } else { row }
+  last = if row + 1 < @count and usage_of(rows, row + 1) is :free { row + 1 } else { row }
+  Area { start: start_of(rows, first), end: area_of(rows, last, @count, region).end }
+}
+
 // Returns the free place that's nearest to the request's side and shares no byte with `avoid`.
 pub fn SpanTable.find_room(self, region: Region, request: Request, avoid: Area = nowhere) -> Area? {
   claim if result is some(place) {
@@ -222,15 +238,14 @@ pub fn SpanTable.mark(edit self, edit region: Region, span: Span) fails Problem 
 }
 
 // Sees to it that the table can take `new_rows` more rows, and lies outside `avoid`. That's the
-// area that the caller is about to paint, which the table itself may still list as free. It takes
-// more room than it needs only if that leaves `leave` bytes beside it, for the caller to place
-// next.
+// area that the caller is about to paint, which the table itself may still list as free. It stays
+// off `leave` too, unless even its smallest home fits nowhere else.
 pub fn SpanTable.make_room(
   edit self,
   edit region: Region,
   new_rows: Int,
   avoid: Area,
-  leave: Size = 0,
+  leave: Area = nowhere,
 ) fails Problem {
   require new_rows <= spare_rows - rows_per_paint
   claim region.is_same_in(old region, avoid)
