@@ -1,5 +1,5 @@
 import bootmem { BootAllocator }
-import ./helpers { area, drain, entry, is_untouched, page, start }
+import ./helpers { area, drain, entry, is_untouched, page, spans, start }
 
 test "only the pages that are wholly free are handed over" {
   var boot = start(8 * page, [
@@ -49,6 +49,13 @@ test "the table leaves the directory the only gap that's large enough for it" {
   var map = List.filled_by(40, n => entry(4 * n * page, (4 * n + 3) * page, :usable))
   map.push(entry(1000 * page, 1005 * page, :usable))
   expect BootAllocator.new(List.filled(1024 * page, u8(0)), 0, edit map, page) succeeds
+}
+
+test "a map that fits the built-in rows needs no gap for a table" {
+  var map = List.filled_by(15, n => entry(2 * n * page, (2 * n + 1) * page, :usable))
+  var boot = BootAllocator.new(List.filled(30 * page, u8(0)), 0, edit map, page)
+  boot.reserve(area(0, 1))  // The directory has to move.
+  expect spans(boot).size == 32
 }
 
 test "pages of any size work at either end of the address space" {
