@@ -1,7 +1,9 @@
 // Runs whole boots beside a model that has an owner and a value for each byte.
-import bootmem { Area, Block, BootAllocator, Entry, Kind, Lifetime, PageAllocator, Usage }
+import bootmem { Area, Block, BootAllocator, Entry, Kind, Lifetime, PageAllocator, Span, Usage }
 import random { Rng }
 import ./helpers { area, entry, spans }
+
+const no_span = Span { area: area(0, 0), usage: :reserved }
 
 // The model doesn't say where the allocator's tables go, only that they take bytes that are free.
 type Model { base: Int, page_size: Int, owners: List<Usage>, contents: List<u8> }
@@ -83,26 +85,63 @@ fn Model.places(self, usages: [Usage], size: Int, align: Int, within: Area) -> L
   found
 }
 
-// A call may be refused room for a table only if there's no way at all to place those that it has
-// to, outside `avoid`. The directory may overlap its old place, and the table may not.
-fn Model.expect_no_room(self, usages: [Usage], rows: Int, avoid: Area) {
-  var left = copy usages
-  for at in @offsets(avoid) { left[at] = :reserved }
-  (table_size, directory_size) = ((rows + 6) * 8, @directory_size())
-  homes = @places(left, table_size, 8, @area())
-  without_directory = left.map(usage => if usage is :directory { :free } else { usage })
-  directories = @places(without_directory, directory_size, 1, @area())
-  if homes.is_empty() or directories.is_empty() { return }
+fn Model.painted(self, usages: [Usage], span: Span) -> List<Usage> {
+  var after = copy usages
+  for at in @offsets(span.area) { after[at] = span.usage }
+  after
+}
+
+fn without_directory(usages: [Usage]) -> List<Usage> {
+  usages.map(usage => if usage is :directory { :free } else { usage })
+}
+
+fn count_spans(usages: [Usage]) -> Int {
+  var count = 1
+  for at in 1..usages.size {
+    if usages[at] != usages[at - 1] { count += 1 }
+  }
+
+  count
+}
+
+// Whether the table is in a new span's way, or too small for it. A directory that has to be placed
+// takes one more row.
+fn Model.must_move_table(self, usages: [Usage], span: Span) -> Bool {
+  after = @painted(usages, span)
+  has_directory = after.count(usage => usage is :directory) == @directory_size()
+  rows = if has_directory { count_spans(after) } else { count_spans(without_directory(after)) + 1 }
+  size = usages.count(usage => usage is :span_table)
+  after.count(usage => usage is :span_table) < size or rows > if size == 0 { 32 } else { size / 8 }
+}
+
+// A new span may be refused for lack of room only if there's no way at all to place the tables that
+// have to move. The directory may overlap its old place, but neither may overlap the table's.
+fn Model.expect_no_room(self, usages: [Usage], span: Span) {
+  after = @painted(usages, span)
+  (table_size, directory_size) = ((count_spans(usages) + 6) * 8, @directory_size())
+  directories = @places(without_directory(after), directory_size, 1, @area())
+  if directories.is_empty() { return }
+  expect @must_move_table(usages, span)
+  homes = @places(after, table_size, 8, @area())
+  if homes.is_empty() { return }
 
   // They overlap even when they're as far apart as they can be.
   expect homes[0] + table_size > directories[directories.size - 1]
   expect directories[0] + directory_size > homes[homes.size - 1]
 }
 
+fn Model.expect_no_needless_move(self, usages: [Usage], span: Span, boot: BootAllocator) {
+  home = spans(boot).first_where(other => other.usage is :span_table)?.area.start
+  if home != usages.find(:span_table).map(at => @base + at) {
+    expect @must_move_table(usages, span)
+  }
+}
+
 fn Model.allocate(edit self, edit boot: BootAllocator, usages: [Usage], edit rng: Rng) {
   size = 1 + rng.below(if rng.below(12) == 0 { 600 } else { 20 })
   align = 1 << rng.below(7)
   lifetime = Lifetime.all[rng.below(2)]
+  usage = if lifetime is :permanent { Usage.permanent } else { :startup }
   within = if rng.below(4) == 0 { @random_area(edit rng, 2000) } else { area(0, 1 << 56) }
   places = @places(usages, size, align, within)
   expected = if lifetime is :permanent { places.first() } else { places.last() }
@@ -110,31 +149,34 @@ fn Model.allocate(edit self, edit boot: BootAllocator, usages: [Usage], edit rng
   block = boot.allocate(size, lifetime, align, within) catch problem {
     expect problem == if expected is none { :out_of_memory } else { :no_room_for_table }
     if expected is some(start) {
-      @expect_no_room(usages, spans(boot).size, area(start, start + size))
+      @expect_no_room(usages, Span { area: area(start, start + size), usage })
     }
 
     return
   }
 
   expect expected == block.area.start and block.area.size() == size
+  @expect_no_needless_move(usages, Span { area: block.area, usage }, boot)
   boot.bytes(block).copy_from(rng.bytes(size))
   for at in @offsets(block.area) {
-    @owners[at] = if lifetime is :permanent { :permanent } else { :startup }
+    @owners[at] = usage
     @contents[at] = boot.bytes(block)[@base + at - block.area.start]
   }
 }
 
 fn Model.reserve(edit self, edit boot: BootAllocator, usages: [Usage], wanted: Area) {
+  span = Span { area: wanted, usage: :reserved }
   is_in_use = @offsets(wanted).any(at => @owners[at] is :permanent | :startup)
   before = copy boot.peek(@area())
 
   boot.reserve(wanted) catch problem {
     expect problem == if is_in_use { :in_use } else { :no_room_for_table }
-    if not is_in_use { @expect_no_room(usages, spans(boot).size, wanted) }
+    if not is_in_use { @expect_no_room(usages, span) }
     return
   }
 
   expect not is_in_use
+  @expect_no_needless_move(usages, span, boot)
   for at in @offsets(wanted) { (@owners[at], @contents[at]) = (:reserved, before[at]) }
 }
 
@@ -317,8 +359,7 @@ test "so does a boot whose map only just fits, or only just doesn't" (seed: u32)
   var model = Model.new(memory, base, map, page_size)
   boot = BootAllocator.new(memory, base, edit map, page_size) catch problem {
     expect problem == :no_room_for_table
-    model.expect_no_room(model.owners, rows, area(0, 0))
-    if rows <= 28 { expect gap_size < model.directory_size() }
+    model.expect_no_room(model.owners, no_span)
     return
   }
 
@@ -343,7 +384,7 @@ test "so does a boot whose tables compete for a few gaps" (seed: u32) {
 
   var model = Model.new(memory, base, map, page_size)
   var boot = BootAllocator.new(memory, base, edit map, page_size) catch :no_room_for_table {
-    model.expect_no_room(model.owners, rows, area(0, 0))
+    model.expect_no_room(model.owners, no_span)
     return
   }
 
