@@ -4,7 +4,7 @@
 - **Is a temporary area memory, even where no usable entry lies under it?** It's taken to be, as ACPI's reclaimable areas are, so its pages are freed by `reclaim`.
 - **What about a byte that no entry mentions?** It may be a hole or a device, so it's reserved.
 - **What if the kernel reserves bytes that are in use?** If they're in one of its blocks, it's refused. If the allocator's own records are there, those move away, but what the bytes held earlier is gone. So an area whose contents matter belongs in the map.
-- **Which comes first, "reserved bytes are never written" or the tiny footprint?** The first is taken to. If more than 32 reserved areas share pages with permanent blocks, `reclaim` keeps the boot table, which takes 8 to 16 bytes for each span. Freeing it would let another allocator's block reach some of those areas through `bytes`.
+- **Which comes first, "reserved bytes are never written" or the tiny footprint?** The first is taken to. If more than 32 reserved areas share pages with permanent blocks, `reclaim` keeps the boot table, which takes about 8 to 16 bytes for each span. Freeing it would let another allocator's block reach some of those areas through `bytes`.
 
 ## Rules that must always hold
 1. Where map entries conflict, the more restrictive one wins: reserved, then temporary, then usable.
@@ -20,6 +20,8 @@
 - Areas can be reserved only before the handover.
 - Parts of an entry or a reservation that lie outside the region are ignored, as is a page that's only partly inside it.
 - The page directory is set aside by `new`, at the lowest free address, so a map with no room for it is refused.
-- If memory is too short for the table to double, or that would crowd out the page directory, it grows by less.
+- The table moves only when it's full, or in an area that's being reserved. Placing the page directory always counts as needing one more row.
+- If memory is too short for the table to double, or that would crowd out the page directory, it grows by less. A new home needs at least six spare rows, and can't overlap the old one or the directory.
+- A refused `reserve` may still have moved the table.
 - An early block is known by its area and its lifetime, and not by who carved it. Another allocator's counts as live if this one gave out those bytes for that lifetime too, or, after reclaiming, if they're left over in a permanent block's page.
 - A block of pages is known by its address and size. If those pages are freed and then taken again, the old block counts as live again, and `free` accepts its address.

@@ -54,7 +54,7 @@ pub unique type BootAllocator {
   table: SpanTable,
   page_size: PageSize,
   // This is set aside from the start, so that the handover can't fail. It isn't written until then.
-  directory: Area = nowhere,
+  directory: Area,
 }
   claim @table.is_valid(@region)
   claim every address: Int {
@@ -100,43 +100,16 @@ pub fn BootAllocator.new(
   sorting.sort(edit map)
   proof firmware.order_is_ignored(map, old map)
   spans = firmware.resolve(map, region.area())
-  table = SpanTable.new(edit region, spans, next: directory_request(region, page_size))
-  var boot = BootAllocator { region, table, page_size }
-  boot.place_directory(avoid: nowhere)
-  boot
+  request = directory_request(region, page_size)
+  var table = SpanTable.new(edit region, spans, next: request)
+  directory = table.find_room(region, request) else fail :no_room_for_table
+  table.paint(edit region, Span { area: directory, usage: :directory })
+  BootAllocator { region, table, page_size, directory }
 }
 
-// Finds the directory a place outside `avoid`, and leaves the table with room to paint that area.
-fn BootAllocator.place_directory(edit self, avoid: Area) fails Problem {
-  claim @region.is_same_in(old @region, avoid)
-  claim if succeeds { not @directory.overlaps(avoid) }
-  claim every address: Int {
-    @owner(address) == (old self).owner(address)
-      and (@owner(address) is :free or @byte(address) == (old self).byte(address))
-  }
-
-  request = directory_request(@region, @page_size)
-
-  // It holds nothing yet, so its new place may overlap its old one. If it has no place so far, it
-  // may still fit where the table was, and the table should take as little as it can.
-  nearby = @table.with_free_neighbors(@region, @directory)
-  leave =
-    request.fit_around(nearby, avoid) else @table.find_room(@region, request, avoid) else anywhere
-  @table.make_room(edit @region, 2 * span_table.rows_per_paint, avoid, leave)
-
-  paint_unless_empty(edit @table, edit @region, @directory, :free)
-  place = @table.find_room(@region, request, avoid)
-  @directory = place else @directory
-  paint_unless_empty(edit @table, edit @region, @directory, :directory)
-  if place is none { fail :no_room_for_table }
-}
-
+// It goes at the very start of a gap, so it adds one row to the table at most.
 fn directory_request(region: Region, page_size: PageSize) -> Request {
   Request { size: free_lists.directory_size(region, page_size), align: 1, side: :bottom }
-}
-
-fn paint_unless_empty(edit table: SpanTable, edit region: Region, area: Area, usage: Usage) {
-  if not area.is_empty() { table.paint(edit region, Span { area, usage }) }
 }
 
 // Carves a block, at the lowest address that fits if it's permanent, and otherwise at the highest.
@@ -204,8 +177,48 @@ pub fn BootAllocator.reserve(edit self, area: Area) fails Problem {
   wanted = area.intersection(@region.area())
   if wanted.is_empty() { return }
   if @table.any_in(@region, wanted, usage => usage is :permanent | :startup) { fail :in_use }
-  if @directory.overlaps(wanted) { @place_directory(avoid: wanted) }
-  @table.mark(edit @region, Span { area: wanted, usage: :reserved })
+  if @directory.overlaps(wanted) {
+    @reserve_under_directory(wanted)
+  } else {
+    @table.mark(edit @region, Span { area: wanted, usage: :reserved })
+  }
+}
+
+// Reserves an area, and moves the directory out of it.
+fn BootAllocator.reserve_under_directory(edit self, area: Area) fails Problem {
+  claim @region.is_same_in(old @region, area)
+  claim if succeeds {
+    @table.is_outside(area) and not @directory.overlaps(area)
+  } else {
+    fails :no_room_for_table
+  }
+
+  claim every address: Int {
+    was = (old self).owner(address)
+    @owner(address) == (if succeeds and area.has(address) { :reserved } else { was })
+      and (was is :free or @byte(address) == (old self).byte(address))
+  }
+
+  // It holds nothing yet, so its new place may overlap its old one.
+  request = directory_request(@region, @page_size)
+  nearby = @table.with_free_neighbors(@region, @directory)
+  leave =
+    request.fit_around(nearby, area) else @table.find_room(@region, request, area) else nowhere
+
+  // Its new place takes a row, and each end of its old one that joins a free span gives one back.
+  span = Span { area, usage: :reserved }
+  var new_rows = @table.added_rows(@region, span) + 1
+  if nearby.start < @directory.start < area.start { new_rows -= 1 }
+  if area.end < @directory.end < nearby.end { new_rows -= 1 }
+  @table.make_room(edit @region, new_rows, area, leave)
+
+  // In this order, the table never has more rows than it starts or ends with.
+  @table.paint(edit @region, Span { area: @directory, usage: :free })
+  place = @table.find_room(@region, request, area)
+  if place is not none { @table.paint(edit @region, span) }
+  @directory = place else @directory
+  @table.paint(edit @region, Span { area: @directory, usage: :directory })
+  if place is none { fail :no_room_for_table }
 }
 
 // Whether this allocator has given out all of the block's bytes, for the block's lifetime.

@@ -20,7 +20,7 @@ const usage_bits = 3
 const built_in_rows = 32
 
 // Painting an area adds a row at its start and one at its end, at most.
-pub const rows_per_paint = 2
+const rows_per_paint = 2
 
 // A new home has room to record itself, and then for the largest change, which paints two areas.
 const spare_rows = 3 * rows_per_paint
@@ -34,7 +34,7 @@ pub unique type SpanTable {
 }
 
 // Nothing is written until the whole map has been read, since any entry may rule a place out.
-// If it can, it leaves room for `next`, which the caller is about to place.
+// It leaves a row for `next`, which the caller is about to place, and room for it too if it can.
 pub fn SpanTable.new(edit region: Region, spans: Spans, next: Request? = none) -> SpanTable
     fails Problem {
   spec is_whole = spans.is_valid() and spans.rest() == (old region).area() and spans.at < spans.end
@@ -51,7 +51,7 @@ pub fn SpanTable.new(edit region: Region, spans: Spans, next: Request? = none) -
   for _ in spans { count += 1 }
 
   var table = SpanTable {}
-  if count > built_in_rows {
+  if count + 1 > built_in_rows {
     leave = if next is some(request) { last_fit(spans, request) else nowhere } else { nowhere }
     table.home = choose_home(count, leave, request => last_fit(spans, request))
   }
@@ -183,7 +183,6 @@ pub fn SpanTable.is_all(self, region: Region, area: Area, usage: Usage) -> Bool 
 
 // Returns a span's area, together with any free span on either side of it.
 pub fn SpanTable.with_free_neighbors(self, region: Region, area: Area) -> Area {
-  if area.is_empty() { return area }
   rows = @rows(region)
   row = @count.partition_point(other => start_of(rows, other) < area.start)
   first = if row > 0 and usage_of(rows, row - 1) is :free { row - 1 } else { row }
@@ -233,8 +232,13 @@ pub fn SpanTable.mark(edit self, edit region: Region, span: Span) fails Problem 
     }
   }
 
-  @make_room(edit region, @plan(region, span).added_rows(), avoid: span.area)
+  @make_room(edit region, @added_rows(region, span), avoid: span.area)
   @paint(edit region, span)
+}
+
+// How many rows the table would gain by painting a span. It's negative if it would lose some.
+pub fn SpanTable.added_rows(self, region: Region, span: Span) -> Int {
+  @plan(region, span).added_rows()
 }
 
 // Sees to it that the table can take `new_rows` more rows, and lies outside `avoid`. That's the

@@ -388,14 +388,31 @@ test "so does a boot whose tables compete for a few gaps" (seed: u32) {
     return
   }
 
-  // Bad cells turn up at either end of the directory.
-  for _ in 0..3 {
+  // Each area to reserve starts and ends near an edge of the directory.
+  for _ in 0..5 {
     usages = model.compare(boot)
     start = base + (usages.find(:directory) else panic("there's always a directory"))
-    cell = start
-      + if rng.chance(0.5) { rng.below(4) } else { model.directory_size() - 1 - rng.below(4) }
-    model.reserve(edit boot, usages, area(cell, cell + 1))
+    edges = [start, start + model.directory_size()]
+    (a, b) = (edges[rng.below(2)] - 4 + rng.below(9), edges[rng.below(2)] - 4 + rng.below(9))
+    model.reserve(edit boot, usages, area(min(a, b), max(a, b)))
   }
 
   model.finish(boot, edit rng)
+}
+
+test "the directory can move down into free bytes, however full the table is" {
+  // The table and then the directory fill the gap at 400.
+  memory = List.filled(4000, u8(0))
+  var map = List.filled_by(17, n => entry(2 * n, 2 * n + 1, :temporary))
+  map.extend([entry(400, 1014, :usable), entry(2000, 2120, :usable), entry(3000, 4000, :temporary)])
+  var model = Model.new(memory, 0, map, 16), boot = BootAllocator.new(memory, 0, edit map, 16)
+  expect spans(boot).has(Span { area: area(760, 1010), usage: :directory })
+
+  // The table shrinks, moves to the gap at 2000, and gains up to 7 rows, which fills it.
+  var areas: List<Area> = [area(0, 100), area(400, 401)]
+  for n in 0..each(2, 3) { areas.push(area(3001 + 2 * n, 3002 + 2 * n)) }
+  areas.push(area(each(3999, 4000), 4000))
+  areas.push(area(each(759..=761), each(1009..=1011)))
+  for wanted in areas { model.reserve(edit boot, model.compare(boot), wanted) }
+  _ = model.compare(boot)
 }
