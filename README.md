@@ -76,6 +76,7 @@ The proofs are about calls that return. proved.stet has the laws about whole boo
 - A byte that's reserved, by the map or by `reserve`, is never given out or written from then on. A temporary byte isn't written before it's reclaimed.
 - `reserve` writes no byte of its area, even if the table grows or moves. If it succeeds, the whole area is reserved, and both of the allocator's tables lie outside it. It fails with `:in_use` exactly when part of the area is in a block.
 - A carved block takes only bytes that were free, has the size and alignment that were asked for, and lies `within` its bounds. It stays live, and the allocator writes none of its bytes, for as long as its lifetime lasts.
+- A permanent block goes to the lowest free place that fits, and a startup one to the highest. Carving fails with `:out_of_memory` only if there's no such place. The bytes under the allocator's own tables aren't free.
 - When the table moves, it takes only bytes that were free, its old home is free again, and it says the same as before of every other byte.
 - `hand_over` frees every wholly free page, and no other. `reclaim` adds every other page that has no reserved byte, no permanent block and no part of the page directory or of a table that stays, and leaves taken pages taken. The table stays only if more than 32 reserved areas share pages with permanent blocks.
 - The page allocator's `allocate` takes only free pages, in an aligned run of the right size, so no page is given out twice unless it's freed in between. A single page is refused only if none is free. The allocator writes nothing to pages while they're taken.
@@ -85,8 +86,9 @@ The proofs are about calls that return. proved.stet has the laws about whole boo
 
 **Only tested,** by examples and by random boots beside a model of every byte (tests/model.tests). Those lie anywhere up to 2^56, and some have maps that only just fit.
 - No call panics on valid input, and every call ends.
-- Blocks go to the lowest or highest place that fits.
-- `:no_room_for_table`, and `:out_of_memory` for an early block or for several pages, come only when memory really is short. So it's only tested that `new`, `reserve` and carving ever succeed, and that free neighbors join up.
+- The table moves only when it's full or in the way, and `:no_room_for_table` comes only when the tables can't be placed. So it's only tested that `new`, `reserve` and carving ever succeed.
+- Several pages are refused only if no aligned run of them is free, which needs free neighbors to join up.
+- The page directory is just one byte for each page.
 - `each_span` visits every span of the table.
 
 **Checked at run time,** with a panic: that a size is positive, that an alignment or a page size is a power of two, that a page has at least 16 bytes, that no address passes 2^56, that `peek` stays inside the region, and that `bytes` is given a block that's live in this allocator.

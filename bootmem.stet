@@ -37,6 +37,9 @@ table Lifetime.usage(self) -> Usage {
   :startup   => :startup
 }
 
+// The other claims use that table too, so they wouldn't notice a slip in it.
+claim Lifetime.permanent.usage() is :permanent and Lifetime.startup.usage() is :startup
+
 // The two kinds of block start from opposite ends of memory, so that permanent ones are packed into
 // few pages, and startup ones leave whole pages behind.
 table Lifetime.side(self) -> area.Side {
@@ -140,6 +143,20 @@ pub fn BootAllocator.allocate(
   }
 
   claim if succeeds { @has_given_out(result) }
+
+  // No free place that fits is overlooked.
+  claim every start: Address {
+    if start % align == 0
+        and within.start <= start
+        and start + size <= within.end
+        and (every address in start..start + size { (old self).usage(address) is :free }) {
+      if succeeds {
+        if lifetime is :permanent { result.area.start <= start } else { result.area.start >= start }
+      } else {
+        fails :no_room_for_table
+      }
+    }
+  }
 
   request = Request { size, align, side: lifetime.side(), bounds: within }
   place = @table.find_room(@region, request) else fail :out_of_memory

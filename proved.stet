@@ -37,6 +37,7 @@ spec fn protects(before: BootAllocator, after: BootAllocator) -> Bool {
 
 // A write through `bytes` reaches only that block, and only bytes that have been given out.
 pub fn write_early(edit boot: BootAllocator, block: Block, at: Size, value: u8) {
+  claim boot.byte(block.area.start + at) == value
   claim every address: Int {
     boot.usage(address) == (old boot).usage(address)
       and (boot.byte(address) == (old boot).byte(address)
@@ -98,6 +99,7 @@ spec fn keeps_taken(before: PageAllocator, after: PageAllocator, calls: [PageCal
 }
 
 pub fn write_late(edit pages: PageAllocator, block: Block, at: Size, value: u8) {
+  claim pages.byte(block.area.start + at) == value
   claim pages.is_reclaimed() == (old pages).is_reclaimed()
   claim every address: Int {
     pages.usage(address) == (old pages).usage(address)

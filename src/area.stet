@@ -110,7 +110,7 @@ pub fn Request.fit_around(self, gap: Area, avoid: Area) -> Area? {
   if @side is :bottom { below else above } else { above else below }
 }
 
-spec fn Request.can_start_at(self, start: Int, gap: Area) -> Bool {
+pub spec fn Request.can_start_at(self, start: Int, gap: Area) -> Bool {
   start % @align == 0
     and gap.start <= start
     and start + @size <= gap.end

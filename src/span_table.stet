@@ -203,9 +203,27 @@ pub fn SpanTable.find_room(self, region: Region, request: Request, avoid: Area =
     region.area().contains(place) and @gives(place, :free)
   }
 
+  claim every start: Address {
+    if @is_stored_in(region) and @has_room_at(region, request, avoid, start) {
+      result is some(place)
+        and if request.side is :bottom { place.start <= start } else { place.start >= start }
+    }
+  }
+
   rows = @rows(region)
   for step in 0..@count {
+    invariant every start: Address {
+      if @is_stored_in(region) and @has_room_at(region, request, avoid, start) {
+        if request.side is :bottom {
+          start >= @edge(region, step)
+        } else {
+          start < @edge(region, @count - step)
+        }
+      }
+    }
+
     row = if request.side is :bottom { step } else { @count - 1 - step }
+    proof if @is_stored_in(region) { room_is_in_one_row(self, region, request, avoid, row) }
     if usage_of(rows, row) is not :free { continue }
 
     // Most gaps are slivers of padding, which aren't worth trying to align a block in.
@@ -220,7 +238,7 @@ pub fn SpanTable.find_room(self, region: Region, request: Request, avoid: Area =
 // Gives an area a new usage, whatever it had before, and first moves the table if it has to.
 pub fn SpanTable.mark(edit self, edit region: Region, span: Span) fails Problem {
   claim region.is_same_in(old region, span.area)
-  claim if succeeds { @is_outside(span.area) }
+  claim if succeeds { @is_outside(span.area) } else { fails :no_room_for_table }
   claim if (old self).is_valid(old region) and span.usage is not :span_table {
     @is_valid(region) and (old self).allows(old region, region) and every address: Int {
       @usage_under(address)
@@ -253,7 +271,7 @@ pub fn SpanTable.make_room(
 ) fails Problem {
   require new_rows <= spare_rows - rows_per_paint
   claim region.is_same_in(old region, avoid)
-  claim if succeeds { @is_outside(avoid) }
+  claim if succeeds { @is_outside(avoid) } else { fails :no_room_for_table }
 
   // A move takes only free bytes, loses no row, and leaves the old home free.
   claim if (old self).is_valid(old region) {
@@ -458,6 +476,19 @@ pub spec fn SpanTable.has_span(self, bounds: Area, span: Span) -> Bool {
 // Whether every byte of an area has this usage.
 pub spec fn SpanTable.gives(self, area: Area, usage: Usage) -> Bool {
   every address in area.start..area.end { @usages.at(address) == usage }
+}
+
+// Whether a request could be met at this address.
+pub spec fn SpanTable.has_room_at(
+  self,
+  region: Region,
+  request: Request,
+  avoid: Area,
+  start: Address,
+) -> Bool {
+  request.can_start_at(start, region.area())
+    and not Area.at(start, request.size).overlaps(avoid)
+    and every address in start..start + request.size { @usages.at(address) is :free }
 }
 
 pub spec fn SpanTable.is_outside(self, area: Area) -> Bool {

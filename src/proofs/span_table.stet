@@ -153,3 +153,23 @@ proof fn splice_appends(
   spec painted = usages.painted(span.area.start, span.area.end, span.usage)
   claim describes(after, start, span.area.end, painted)
 }
+
+// Neighbors never have the same usage, so free bytes that start in a row all lie in it.
+proof fn room_is_in_one_row(
+  table: SpanTable,
+  region: Region,
+  request: Request,
+  avoid: Area,
+  row: Int,
+) {
+  require table.is_stored_in(region), 0 <= row < table.count
+
+  spec end = table.edge(region, row + 1)
+  claim every start: Address {
+    if table.has_room_at(region, request, avoid, start) and table.edge(region, row) <= start < end {
+      table.stored(region)[row].usage is :free and start + request.size <= end
+    }
+  }
+
+  prove end == region.area().end or table.usages.at(end) != table.stored(region)[row].usage
+}
