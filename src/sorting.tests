@@ -22,3 +22,12 @@ test "grouping leaves each entry near its place" (seed: u32) {
     expect highest <= map[at].start
   }
 }
+
+// Insertion alone would take minutes over this, and run out of time.
+test "a long map in reverse order is sorted quickly, whichever bits differ" {
+  (count, shift) = (1 << 19, each(0, 45))
+  var map =
+    List.filled_by(count, i => Entry { start: u64(count - 1 - i) << shift, size: 1, kind: :usable })
+  sort(edit map)
+  for i, entry in map { expect entry.start == u64(i) << shift }
+}
