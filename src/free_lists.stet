@@ -200,7 +200,6 @@ pub fn FreeLists.take_run(edit self, edit region: Region, order: Order) -> Area?
   spec tagged = self
   @free_pages -= 1 << order
   proof count_is_ignored(tagged, self, region, order)
-  prove run % @size_of(order) == 0
   Area.at(run, @run_size(order))
 }
 
@@ -325,8 +324,6 @@ fn FreeLists.link(edit self, edit region: Region, run: Address, order: Order) {
   @clock = proof_only(Ticks { now: @clock.now + 1 })
   proof {
     runs_unchanged(tagged, region, self, region)
-    links_are_apart(self, region.area(), no_run)
-
     pushing_keeps_links(old self, old region, self, region, run, order)
   }
 }

@@ -22,6 +22,7 @@ pub fn add_free_pages(table: SpanTable, edit region: Region, edit lists: FreeLis
   }
 
   for row in 0..table.count {
+    // The links go only in free pages, so the table's later rows can still be read.
     invariant are_valid(table, lists, region)
       and lists.wrote_only_own(region, old lists, old region)
     invariant every address: Int {

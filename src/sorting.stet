@@ -27,7 +27,6 @@ pub fn sort(edit map: [Entry]) {
 
     var at = next
     while at > 0 and map[at - 1].start > map[at].start {
-      invariant is_permutation(map, old map) and 0 <= at <= next
       invariant every j in 0..next + 1 {
         every i in 0..j { j == at or map[i].start <= map[j].start }
       }

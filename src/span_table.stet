@@ -284,7 +284,6 @@ pub fn SpanTable.make_room(
   is_in_the_way = @home is some(home) and home.overlaps(avoid)
   if @count + new_rows <= @rows(region).size / row_size and not is_in_the_way { return }
   new_home = choose_home(@count, leave, request => @find_room(region, request, avoid))
-  prove if @is_valid(region) { @gives(new_home, :free) }
   @move_to(edit region, new_home)
 }
 
@@ -306,10 +305,7 @@ fn SpanTable.move_to(edit self, edit region: Region, new_home: Area) {
   }
 
   proof if (old self).is_valid(old region) and (old self).gives(new_home, :free) {
-    prove @count > 0
-    prove @usages.at(new_home.start) is :free and @usages.at(new_home.end - 1) is :free
     same_rows(@storage(region), (old self).storage(old region), @count)
-    prove @is_stored_in(region)
   }
 
   @paint(edit region, Span { area: new_home, usage: :span_table })

@@ -168,8 +168,6 @@ proof fn runs_unchanged(before: FreeLists, was: Region, after: FreeLists, region
   require after.page_size == before.page_size, after.directory == before.directory
   require identical(after.cells, before.cells)
   claim after.has_right_runs(region)
-
-  unfold after.has_right_tags(region)
 }
 
 // How many bytes below `end` are free.

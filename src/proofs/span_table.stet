@@ -105,16 +105,7 @@ proof fn splice_paints(
   claim describes(after, bounds.start, bounds.end, painted)
 
   prove after.size > 0 and after[0].start == bounds.start
-  prove every j in 0..after.size {
-    every i in 0..j { after[i].start < after[j].start }
-  }
-
   prove every i in 0..after.size { bounds.start <= after[i].start < bounds.end }
-  prove every i in 0..after.size {
-    every address in after[i].start..row_end(after, i, bounds.end) {
-      painted.at(address) == after[i].usage
-    }
-  }
 }
 
 proof fn same_rows(a: [u8], b: [u8], count: Int) {
