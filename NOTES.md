@@ -5,6 +5,9 @@
 - **What about a byte that no entry mentions?** It may be a hole or a device, so it's reserved.
 - **What if the kernel reserves bytes that are in use?** If they're in one of its blocks, it's refused. If the allocator's own records are there, those move away, but what the bytes held earlier is gone. So an area whose contents matter belongs in the map.
 - **Which comes first, "reserved bytes are never written" or the tiny footprint?** The first is taken to. If more than 32 reserved areas share pages with permanent blocks, `reclaim` keeps the boot table, which takes about 8 to 16 bytes for each span. Freeing it would let another allocator's block reach some of those areas through `bytes`.
+- **Should a freed block stay dead once its pages are taken again?** It doesn't. A block of pages is known by its address and size, so the old block counts as live again, `bytes` lets it write the new owner's pages, and `free` accepts its address. Catching that needs a counter for each page, and a `free` that takes the block.
+- **Should the page directory make way for a block that needs its bytes?** It doesn't, and it's at the lowest free address. So a device that reaches only the lowest addresses can be refused a block `within` them. The directory could move, as it does for `reserve`.
+- **Should holes cost directory bytes?** They do: the directory is one piece, with a byte for every page of the region. So a map is refused if no gap is that large, such as one of two small banks that are far apart. A directory for each bank would avoid that, but add a search to every `free`.
 
 ## Rules that must always hold
 1. Where map entries conflict, the more restrictive one wins: reserved, then temporary, then usable.
@@ -24,4 +27,3 @@
 - If memory is too short for the table to double, or that would crowd out the page directory, it grows by less. A new home needs at least six spare rows, and can't overlap the old one or the directory.
 - A refused `reserve` may still have moved the table.
 - An early block is known by its area and its lifetime, and not by who carved it. Another allocator's counts as live if this one gave out those bytes for that lifetime too, or, after reclaiming, if they're left over in a permanent block's page.
-- A block of pages is known by its address and size. If those pages are freed and then taken again, the old block counts as live again, and `free` accepts its address.

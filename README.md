@@ -50,7 +50,7 @@ demo/main.stet boots a volcano sensor, and prints what becomes of its memory. Bu
 | `free(address)` | Gives them back, and joins them to their free neighbors. |
 | `free_pages()`, `block_at(address)` | Say how many pages are free, and which were taken at an address. |
 
-Both have `bytes(block)`, to read or change a block, and `peek(area)`, to read any part of the region. Blocks aren't cleared. `bytes` panics unless `is_live(block)`, which looks the block up in the allocator's own records, so it refuses one that's stale, or that another allocator carved from bytes which this one hasn't given out.
+Both have `bytes(block)`, to read or change a block, and `peek(area)`, to read any part of the region. Blocks aren't cleared. `bytes` panics unless `is_live(block)`, which looks the block up in the allocator's own records, so no block reaches a reserved byte, a free page or the allocator's tables. But a block is known only by its area and how it was given out, so one that was freed is live again if the same pages are taken again, and another allocator's can pass for one of this one's.
 
 A call that's refused fails with a `Problem`, and leaves every block and reservation as it was.
 
@@ -81,7 +81,7 @@ The proofs are about calls that return. proved.stet has the laws about whole boo
 - `hand_over` frees every wholly free page, and no other. `reclaim` adds every other page that has no reserved byte, no permanent block and no part of the page directory or of a table that stays, and leaves taken pages taken. The table stays only if more than 32 reserved areas share pages with permanent blocks.
 - The page allocator's `allocate` takes only free pages, in an aligned run of the right size, so no page is given out twice unless it's freed in between. A single page is refused only if none is free. The allocator writes nothing to pages while they're taken.
 - `free` accepts exactly the addresses that `allocate` returned and that are still taken, and frees just those pages. `free_pages` is the number that are free.
-- A refused call leaves every block, reservation and page as it was.
+- A refused call leaves every block and reservation as it was, and after the handover, every page.
 - `new`, `reserve`, `hand_over`, `reclaim`, `free` and both `allocate`s never use the heap.
 
 **Only tested,** by examples and by random boots beside a model of every byte (tests/model.tests). Those lie anywhere up to 2^56, and some have maps that only just fit.
@@ -91,4 +91,4 @@ The proofs are about calls that return. proved.stet has the laws about whole boo
 - The page directory is just one byte for each page.
 - `each_span` visits every span of the table.
 
-**Checked at run time,** with a panic: that a size is positive, that an alignment or a page size is a power of two, that a page has at least 16 bytes, that no address passes 2^56, that `peek` stays inside the region, and that `bytes` is given a block that's live in this allocator.
+**Checked at run time,** with a panic: that a size is positive, that an alignment or a page size is a power of two, that a page has at least 16 bytes, that an order is from 0 to 52, that an address is from 0 to 2^56, that `peek` stays inside the region, and that `bytes` is given a block that's live in this allocator.
