@@ -194,36 +194,39 @@ pub fn BootAllocator.reserve(edit self, area: Area) fails Problem {
   wanted = area.intersection(@region.area())
   if wanted.is_empty() { return }
   if @table.any_in(@region, wanted, usage => usage is :permanent | :startup) { fail :in_use }
-  if @directory.overlaps(wanted) {
-    @reserve_under_directory(wanted)
-  } else {
-    @table.mark(edit @region, Span { area: wanted, usage: :reserved })
-  }
+  @mark(Span { area: wanted, usage: :reserved })
 }
 
-// Reserves an area, and moves the directory out of it.
-fn BootAllocator.reserve_under_directory(edit self, area: Area) fails Problem {
-  claim @region.is_same_in(old @region, area)
+// Gives an area a new usage, and moves whichever of the tables lie there out of it.
+fn BootAllocator.mark(edit self, span: Span) fails Problem {
+  proved require span.usage is :reserved | :permanent | :startup
+  claim @region.is_same_in(old @region, span.area)
+  claim @directory == old @directory or (succeeds and (old @directory).overlaps(span.area))
   claim if succeeds {
-    @table.is_outside(area) and not @directory.overlaps(area)
+    @table.is_outside(span.area) and not @directory.overlaps(span.area)
   } else {
     fails :no_room_for_table
   }
 
   claim every address: Int {
     was = (old self).owner(address)
-    @owner(address) == (if succeeds and area.has(address) { :reserved } else { was })
+    @owner(address) == (if succeeds and span.area.has(address) { span.usage } else { was })
       and (was is :free or @byte(address) == (old self).byte(address))
   }
 
-  // It holds nothing yet, so its new place may overlap its old one.
+  area = span.area
+  if not @directory.overlaps(area) {
+    @table.mark(edit @region, span)
+    return
+  }
+
+  // The directory holds nothing yet, so its new place may overlap its old one.
   request = directory_request(@region, @page_size)
   nearby = @table.with_free_neighbors(@region, @directory)
   leave =
     request.fit_around(nearby, area) else @table.find_room(@region, request, area) else nowhere
 
   // Its new place takes a row, and each end of its old one that joins a free span gives one back.
-  span = Span { area, usage: :reserved }
   var new_rows = @table.added_rows(@region, span) + 1
   if nearby.start < @directory.start < area.start { new_rows -= 1 }
   if area.end < @directory.end < nearby.end { new_rows -= 1 }
