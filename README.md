@@ -38,7 +38,7 @@ demo/main.stet boots a volcano sensor, and prints what becomes of its memory. Bu
 | BootAllocator | What it does |
 |-|-|
 | `new(memory, base, edit map, page_size = 4096)` | Takes the bytes that start at the physical address `base`, and sorts the map in place. Reserved wins over temporary, and temporary over usable. What no entry mentions is reserved. |
-| `allocate(size, lifetime, align = 8, within)` | Carves a `:permanent` block at the lowest address that fits, or a `:startup` one at the highest. |
+| `allocate(size, lifetime, align = 8, within)` | Carves a `:permanent` block at the lowest address that fits, or a `:startup` one at the highest. If no free place fits, the bytes under the allocator's own tables count as free too, and the tables move out of the block's way. |
 | `reserve(area)` | Keeps an area from being written or given out. The allocator's own tables move out of it. |
 | `each_span(visit)` | Visits the tidied map, with what has been carved from it. |
 | `hand_over()` | Uses up the boot allocator, and returns a PageAllocator that has every wholly free page. It can't fail. |
@@ -56,8 +56,8 @@ A call that's refused fails with a `Problem`, and leaves every block and reserva
 
 | Problem | When |
 |-|-|
-| `:out_of_memory` | Nothing free fits the request. |
-| `:no_room_for_table` | One of the allocator's tables has to be placed, grow or move, and no gap would hold it. |
+| `:out_of_memory` | Nothing free fits the request. For an early block, nothing would fit even with the allocator's tables gone. |
+| `:no_room_for_table` | One of the allocator's tables has to be placed, grow or move, and no gap would hold it. For an early block, no other place is then tried. |
 | `:in_use` | Part of the area to reserve is in a block. |
 | `:not_allocated` | `free` was given an address that `allocate` didn't return, or that's already free. |
 

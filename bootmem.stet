@@ -116,7 +116,8 @@ fn directory_request(region: Region, page_size: PageSize) -> Request {
 }
 
 // Carves a block, at the lowest address that fits if it's permanent, and otherwise at the highest.
-// `within` is for a device that can reach only some addresses. The block isn't cleared.
+// `within` is for a device that can reach only some addresses. The block isn't cleared. If no free
+// place fits, the bytes under the allocator's own tables count as free too, and the tables move.
 pub fn BootAllocator.allocate(
   edit self,
   size: BlockSize,
@@ -130,13 +131,17 @@ pub fn BootAllocator.allocate(
   }
 
   claim if succeeds {
-    @table.is_outside(result.area) and @region.is_same_in(old @region, result.area)
+    @table.is_outside(result.area)
+      and not @directory.overlaps(result.area)
+      and @region.is_same_in(old @region, result.area)
   }
 
-  // The block takes only bytes that were free, and no other byte changes hands.
+  claim @directory == old @directory or (succeeds and (old @directory).overlaps(result.area))
+
+  // The block takes only bytes that were free or under a table, and no other byte changes hands.
   claim every address: Int {
     if succeeds and result.area.has(address) {
-      (old self).usage(address) is :free and @usage(address) == lifetime.usage()
+      (old self).owner(address) is :free and @usage(address) == lifetime.usage()
     } else {
       @owner(address) == (old self).owner(address)
     }
@@ -144,14 +149,38 @@ pub fn BootAllocator.allocate(
 
   claim if succeeds { @has_given_out(result) }
 
-  // No free place that fits is overlooked.
+  // No free place that fits is overlooked, and no table makes way while there is one.
   claim every start: Address {
     if start % align == 0
         and within.start <= start
         and start + size <= within.end
         and (every address in start..start + size { (old self).usage(address) is :free }) {
       if succeeds {
-        if lifetime is :permanent { result.area.start <= start } else { result.area.start >= start }
+        (old @table).gives(result.area, :free)
+          and if lifetime is :permanent {
+            result.area.start <= start
+          } else {
+            result.area.start >= start
+          }
+      } else {
+        fails :no_room_for_table
+      }
+    }
+  }
+
+  // Failing that, nor is any place that would be free with the tables gone.
+  claim every start: Address {
+    if start % align == 0
+        and within.start <= start
+        and start + size <= within.end
+        and (every address in start..start + size { (old self).owner(address) is :free }) {
+      if succeeds {
+        (old @table).gives(result.area, :free)
+          or if lifetime is :permanent {
+            result.area.start <= start
+          } else {
+            result.area.start >= start
+          }
       } else {
         fails :no_room_for_table
       }
@@ -159,8 +188,9 @@ pub fn BootAllocator.allocate(
   }
 
   request = Request { size, align, side: lifetime.side(), bounds: within }
-  place = @table.find_room(@region, request) else fail :out_of_memory
-  @table.mark(edit @region, Span { area: place, usage: lifetime.usage() })
+  found = @table.find_room(@region, request) else @table.find_room_without_tables(@region, request)
+  place = found else fail :out_of_memory
+  @mark(Span { area: place, usage: lifetime.usage() })
   Block { area: place, origin: :carved(lifetime) }
 }
 

@@ -235,6 +235,35 @@ pub fn SpanTable.find_room(self, region: Region, request: Request, avoid: Area =
   none
 }
 
+// Does the same as `find_room`, but as if the bytes under this table and the directory were free.
+pub fn SpanTable.find_room_without_tables(self, region: Region, request: Request) -> Area? {
+  proved require @is_valid(region)
+  claim if result is some(place) {
+    place.size() == request.size and @could_make_room_at(region, request, place.start)
+  }
+
+  claim every start: Address {
+    if @could_make_room_at(region, request, start) {
+      result is some(place)
+        and if request.side is :bottom { place.start <= start } else { place.start >= start }
+    }
+  }
+
+  // A gap may be made of several spans, so it's tried again each time that it grows by one.
+  var gap_start = region.area().start, found: Area? = none
+  for row in 0..@count {
+    span = @span(region, row)
+    if span.usage is not (:free | :span_table | :directory) {
+      gap_start = span.area.end
+    } else if request.fit(Area { start: gap_start, end: span.area.end }) is some(place) {
+      if request.side is :bottom { return place }
+      found = place
+    }
+  }
+
+  found
+}
+
 // Gives an area a new usage, whatever it had before, and first moves the table if it has to.
 pub fn SpanTable.mark(edit self, edit region: Region, span: Span) fails Problem {
   claim region.is_same_in(old region, span.area)
@@ -485,6 +514,21 @@ pub spec fn SpanTable.has_room_at(
   request.can_start_at(start, region.area())
     and not Area.at(start, request.size).overlaps(avoid)
     and every address in start..start + request.size { @usages.at(address) is :free }
+}
+
+// Whether it could be, with this table and the directory gone.
+pub spec fn SpanTable.could_make_room_at(
+  self,
+  region: Region,
+  request: Request,
+  start: Address,
+) -> Bool {
+  request.can_start_at(start, region.area())
+    and every address in start..start + request.size { @could_free(address) }
+}
+
+spec fn SpanTable.could_free(self, address: Int) -> Bool {
+  @usages.at(address) is :free | :span_table | :directory
 }
 
 pub spec fn SpanTable.is_outside(self, area: Area) -> Bool {

@@ -1,4 +1,4 @@
-import bootmem { Area, BootAllocator, Entry, Kind, PageAllocator, Span }
+import bootmem { Area, BootAllocator, Entry, Kind, PageAllocator, Span, Usage }
 
 // Every byte starts as this, so that a stray write shows.
 pub const untouched: u8 = 0xa5
@@ -12,16 +12,20 @@ pub fn entry(start: Int, end: Int, kind: Kind) -> Entry {
 }
 
 // Starts on a region at address 0 that's usable, except where the entries say otherwise.
-pub fn start(size: Size, entries: [Entry] = []) -> BootAllocator {
+pub fn start(size: Size, entries: [Entry] = [], page_size: Int = page) -> BootAllocator {
   var map: List<Entry> = [entry(0, size, :usable)]
   map.extend(entries)
-  BootAllocator.new(List.filled(size, untouched), 0, edit map, page_size: page)
+  BootAllocator.new(List.filled(size, untouched), 0, edit map, page_size)
 }
 
 pub fn spans(boot: BootAllocator) -> List<Span> {
   var all = List<Span>()
   boot.each_span(span => all.push(span))
   all
+}
+
+pub fn find(boot: BootAllocator, usage: Usage) -> Area? {
+  spans(boot).first_where(span => span.usage == usage)?.area
 }
 
 // Takes every free page, and returns their numbers in order.

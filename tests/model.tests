@@ -135,15 +135,42 @@ fn Model.expect_no_needless_move(self, usages: [Usage], span: Span, boot: BootAl
   if home != usages.find(:span_table).map(at => @base + at) {
     expect @must_move_table(usages, span)
   }
+
+  directory = spans(boot).first_where(other => other.usage is :directory)?.area.start
+  if directory != usages.find(:directory).map(at => @base + at) {
+    expect @offsets(span.area).any(at => usages[at] is :directory)
+  }
 }
 
-fn Model.allocate(edit self, edit boot: BootAllocator, usages: [Usage], edit rng: Rng) {
+fn Model.allocate_anywhere(edit self, edit boot: BootAllocator, usages: [Usage], edit rng: Rng) {
   size = 1 + rng.below(if rng.below(12) == 0 { 600 } else { 20 })
+  within = if rng.below(4) == 0 { @random_area(edit rng, 2000) } else { area(0, 1 << 56) }
+  @allocate(edit boot, usages, size, within, edit rng)
+}
+
+// Asks for a block within bounds that lie closely around one of the tables, or around both.
+fn Model.allocate_on_tables(edit self, edit boot: BootAllocator, usages: [Usage], edit rng: Rng) {
+  tables = spans(boot).filter(span => span.usage is :span_table | :directory)
+  (a, b) = (tables[rng.below(tables.size)].area, tables[rng.below(tables.size)].area)
+  start = min(a.start, b.start) - rng.below(12)
+  within = clipped(start, max(a.end, b.end) + rng.below(12) - start)
+  size = 1 + rng.below(if rng.chance(0.5) { 30 } else { a.size() + 30 })
+  @allocate(edit boot, usages, size, within, edit rng)
+}
+
+fn Model.allocate(
+  edit self,
+  edit boot: BootAllocator,
+  usages: [Usage],
+  size: Int,
+  within: Area,
+  edit rng: Rng,
+) {
   align = 1 << rng.below(7)
   lifetime = Lifetime.all[rng.below(2)]
   usage = if lifetime is :permanent { Usage.permanent } else { :startup }
-  within = if rng.below(4) == 0 { @random_area(edit rng, 2000) } else { area(0, 1 << 56) }
-  places = @places(usages, size, align, within)
+  var places = @places(usages, size, align, within)
+  if places.is_empty() { places = @places(@owners, size, align, within) }
   expected = if lifetime is :permanent { places.first() } else { places.last() }
 
   block = boot.allocate(size, lifetime, align, within) catch problem {
@@ -306,8 +333,10 @@ fn Model.run(edit self, take boot: BootAllocator, calls: Int, edit rng: Rng) {
     if rng.below(3) == 0 {
       wanted = @random_area(edit rng, if rng.below(8) == 0 { 1000 } else { 10 })
       @reserve(edit boot, usages, wanted)
+    } else if rng.below(8) == 0 {
+      @allocate_on_tables(edit boot, usages, edit rng)
     } else {
-      @allocate(edit boot, usages, edit rng)
+      @allocate_anywhere(edit boot, usages, edit rng)
     }
   }
 

@@ -1,9 +1,5 @@
-import bootmem { Area, BootAllocator, Lifetime, Span, Usage }
-import ./helpers { area, entry, is_untouched, spans, start, untouched }
-
-fn find(boot: BootAllocator, usage: Usage) -> Area? {
-  spans(boot).first_where(span => span.usage == usage)?.area
-}
+import bootmem { Lifetime, Span }
+import ./helpers { area, entry, find, is_untouched, spans, start, untouched }
 
 test "blocks go around a reserved area" {
   var boot = start(4096)
