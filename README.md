@@ -1,6 +1,6 @@
 # bootmem
 
-Memory for a kernel that has no heap yet. It makes sense of an untidy firmware map, carves early blocks from a simulated region of bytes, and keeps its growing table in that same region. Then it hands the rest to a buddy page allocator, and later reclaims what was needed only for starting up. What it keeps in the region after that is one byte for each page, and in one rare case the table too.
+Memory for a kernel that has no heap yet. It makes sense of an untidy firmware map, carves early blocks from a simulated region of bytes, and keeps its growing table in that same region. Then it hands the rest to a buddy page allocator, and later reclaims what was needed only for starting up. What it keeps in the region after that is one byte for each page at most, and in one rare case the table too.
 
 Add it to a program with `stet add PATH/TO/THIS/FOLDER boot/bootmem`.
 
@@ -63,6 +63,8 @@ A call that's refused fails with a `Problem`, and leaves every block and reserva
 
 ## What it costs
 
+The page directory has one byte for each page of a bank, which is a longest run of pages that each have a usable or temporary byte in the map. It has none for the pages before the first bank, after the last, or in the seven widest holes between banks. So up to eight banks cost the same however far apart they are, and with more, each page of the other holes costs a byte. The allocator's own record says which holes are left out.
+
 The table has 8 bytes for each span. Its first 32 rows are in the allocator's own record, and after that it moves into the region and doubles as it fills. Carving and reserving take time in proportion to its rows, which suits hundreds or thousands of early blocks, and not millions. Taking or freeing pages takes at most one step for each order. For an early block, `bytes` makes a binary search of the table, or after reclaiming reads one byte for each of the block's pages, so call it once outside a loop.
 
 bench/main.stet times each stage on 1 GiB. On one machine, a map of a million entries took 160 ms to read, its handover 10 ms and its reclaiming 40 ms. Carving 20,000 blocks took 550 ms. A page took 100 ns to take, and 300 ns to free in random order.
@@ -88,7 +90,7 @@ The proofs are about calls that return. proved.stet has the laws about whole boo
 - No call panics on valid input, and every call ends.
 - The table moves only when it's full or in the way, and `:no_room_for_table` comes only when the tables can't be placed. So it's only tested that `new`, `reserve` and carving ever succeed.
 - Several pages are refused only if no aligned run of them is free, which needs free neighbors to join up.
-- The page directory is just one byte for each page.
+- The page directory has no more bytes than "What it costs" says.
 - `each_span` visits every span of the table.
 
 **Checked at run time,** with a panic: that a size is positive, that an alignment or a page size is a power of two, that a page has at least 16 bytes, that an order is from 0 to 52, that an address is from 0 to 2^56, that `peek` stays inside the region, and that `bytes` is given a block that's live in this allocator.

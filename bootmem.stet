@@ -11,6 +11,7 @@ import ./src/fences { Fences }
 import ./src/firmware
 import ./src/free_lists { FreeLists }
 import ./src/handover
+import ./src/page_index { PageIndex }
 import ./src/problem
 import ./src/region { Region }
 import ./src/sorting
@@ -58,6 +59,7 @@ pub unique type BootAllocator {
   page_size: PageSize,
   // This is set aside from the start, so that the handover can't fail. It isn't written until then.
   directory: Area,
+  index: PageIndex,
 }
   claim @table.is_valid(@region)
   claim every address: Int {
@@ -103,17 +105,17 @@ pub fn BootAllocator.new(
   sorting.sort(edit map)
   proof firmware.order_is_ignored(map, old map)
   spans = firmware.resolve(map, region.area())
-  request = directory_request(region, page_size)
+  index = PageIndex.new(spans, page_size)
+  if index.size() == 0 { fail :no_room_for_table }
+  request = directory_request(index.size())
   var table = SpanTable.new(edit region, spans, next: request)
   directory = table.find_room(region, request) else fail :no_room_for_table
   table.paint(edit region, Span { area: directory, usage: :directory })
-  BootAllocator { region, table, page_size, directory }
+  BootAllocator { region, table, page_size, directory, index }
 }
 
 // It goes at the very start of a gap, so it adds one row to the table at most.
-fn directory_request(region: Region, page_size: PageSize) -> Request {
-  Request { size: free_lists.directory_size(region, page_size), align: 1, side: :bottom }
-}
+fn directory_request(size: BlockSize) -> Request { Request { size, align: 1, side: :bottom } }
 
 // Carves a block, at the lowest address that fits if it's permanent, and otherwise at the highest.
 // `within` is for a device that can reach only some addresses. The block isn't cleared. If no free
@@ -251,7 +253,7 @@ fn BootAllocator.mark(edit self, span: Span) fails Problem {
   }
 
   // The directory holds nothing yet, so its new place may overlap its old one.
-  request = directory_request(@region, @page_size)
+  request = directory_request(@directory.size())
   nearby = @table.with_free_neighbors(@region, @directory)
   leave =
     request.fit_around(nearby, area) else @table.find_room(@region, request, area) else nowhere
@@ -312,7 +314,7 @@ pub fn BootAllocator.hand_over(take self) -> PageAllocator {
   }
 
   var region = take @region
-  var lists = FreeLists.new(edit region, @directory, @page_size)
+  var lists = FreeLists.new(edit region, @directory, @index, @page_size)
   handover.add_free_pages(@table, edit region, edit lists)
   PageAllocator { region, lists, usages: @table.usages, boot_table: take @table }
 }

@@ -2,12 +2,13 @@
 //
 // A run of order n is 2^n pages, at an address that's a multiple of its size. Each order has a
 // doubly linked list of its free runs, with the links at the start of each run. A directory has one
-// byte for each page, which says whether a run starts there. It can't be in the pages, since what
-// the kernel writes to one that it has taken could look like anything.
+// byte for each page that the index lists, which says whether a run starts there. It can't be in
+// the pages, since what the kernel writes to one that it has taken could look like anything.
 part proofs/links, proofs/runs
 
 import ./area { Address, Alignment, Area, address_limit }
 import ./byte_map { ByteMap }
+import ./page_index { PageIndex }
 import ./proofs/alignment {
   buddies_join, bytes_in, first_in_page, is_aligned, order_of_size, page_is_in, page_number,
   page_start, page_touches, run_has_halves, run_is_whole_pages, touched_pages_are, whole_pages_are,
@@ -41,6 +42,7 @@ pub type FreeLists {
   pub readonly page_size: PageSize,
   pub readonly free_pages: Size = 0,
   pub readonly directory: Area,
+  pub readonly index: PageIndex,
   heads: [Address; max_order + 1] = [no_run; max_order + 1],
   filled_orders: u64 = 0,  // Bit n is set if there's a free run of order n.
   // These are only for proofs: each byte's state and run, and how many runs have been linked.
@@ -48,21 +50,19 @@ pub type FreeLists {
   clock: ProofOnly<Ticks> = proof_only(Ticks {}),
 }
 
-// The directory has a byte for each page that the region touches.
-pub fn directory_size(region: Region, page_size: PageSize) -> Size {
-  claim if not region.area().is_empty() { result == pages_touched(region.area(), page_size) }
-
-  region.area().end.ceil_div(page_size) - region.area().start / page_size
-}
-
-pub fn FreeLists.new(edit region: Region, directory: Area, page_size: PageSize) -> FreeLists {
-  require directory.size() == directory_size(region, page_size)
+pub fn FreeLists.new(
+  edit region: Region,
+  directory: Area,
+  index: PageIndex,
+  page_size: PageSize,
+) -> FreeLists {
+  require directory.size() == index.size()
   claim result.is_valid(region) and region.is_same_outside(old region, directory)
   claim result.directory == directory and result.page_size == page_size
   claim every address: Int { result.state(address) is :withheld }
 
   region.fill(directory, 0)
-  lists = FreeLists { page_size, directory }
+  lists = FreeLists { page_size, directory, index }
   proof starts_valid(lists, region)
   lists
 }
@@ -151,6 +151,9 @@ pub fn FreeLists.has_page(self, region: Region, area: Area, is_kept: Bool) -> Bo
 
   place = @tags_of(region, area)
   tags = region.slice(place)
+
+  // A page that has no tag is in a hole, so it isn't kept.
+  if not is_kept and tags.size <= @page_of(area.end - 1) - @page_of(area.start) { return true }
   found = tags.find_where(tag => (tag == kept_tag) == is_kept)
   proof if found is some(i) {
     address = first_in_page(area, page_number(area.start, @page_size) + i, @page_size)
@@ -261,9 +264,9 @@ fn FreeLists.taken_order(self, region: Region, address: Address) -> Order? {
     run_is_whole_pages(address, @page_size, @cells.at(address).order)
   }
 
-  if not region.area().has(address) or (address & (@page_size - 1)) != 0 { return none }
+  if not @has_tag(region, address) or (address & (@page_size - 1)) != 0 { return none }
   proof tag_tells(self, region, address)
-  tag = Int(region.byte(@tag_address(region, address)))
+  tag = Int(region.byte(@tag_address(address)))
   if tag >= taken_tag { tag - taken_tag } else { none }
 }
 
@@ -290,10 +293,10 @@ fn FreeLists.release(edit self, edit region: Region, start: Address, first_order
 
     size = @run_size(order)
     buddy = run ^ size
-    if not region.area().has(buddy) { break }
+    if not @has_tag(region, buddy) { break }
     proof buddies_join(run, @page_size, order, size)
     proof tag_tells(self, region, buddy)
-    if region.byte(@tag_address(region, buddy)) != free_tag + order { break }
+    if region.byte(@tag_address(buddy)) != free_tag + order { break }
     proof run_at(self, region.area(), buddy)
     proof run_has_halves(run, @page_size, order, order + 1)
     @unlink(edit region, buddy, order)
@@ -392,7 +395,7 @@ fn FreeLists.set_run(edit self, edit region: Region, run: Address, order: Order,
   claim @has_same_other_runs(old self, run)
 
   proof count_changes(@cells, cell, @state(run) is :free, address_limit)
-  region.byte(@tag_address(region, run)) = match state {
+  region.byte(@tag_address(run)) = match state {
     :free => u8(free_tag + order)
     :taken => u8(taken_tag + order)
     else => 0
@@ -403,17 +406,28 @@ fn FreeLists.set_run(edit self, edit region: Region, run: Address, order: Order,
   proof tags_stay_right(old self, old region, self, region, cell)
 }
 
-fn FreeLists.tag_address(self, region: Region, page: Address) -> Int {
-  claim result == @tag_place(region.area(), page)
+fn FreeLists.has_tag(self, region: Region, address: Int) -> Bool {
+  region.area().has(address) and @index.has(@page_of(address))
+}
 
-  @directory.start + (page >> @page_bits()) - (region.area().start >> @page_bits())
+fn FreeLists.tag_address(self, page: Address) -> Int {
+  claim result == @tag_place(page)
+
+  @directory.start + @index.count_below(@page_of(page))
 }
 
 // Returns the part of the directory that's about the pages which an area touches.
 fn FreeLists.tags_of(self, region: Region, area: Area) -> Area {
   require region.area().contains(area), not area.is_empty()
 
-  Area { start: @tag_address(region, area.start), end: @tag_address(region, area.end - 1) + 1 }
+  end = @directory.start + @index.count_below(@page_of(area.end - 1) + 1)
+  Area { start: @tag_address(area.start), end }
+}
+
+fn FreeLists.page_of(self, address: Address) -> Size {
+  claim result == page_number(address, @page_size)
+
+  address >> @page_bits()
 }
 
 fn FreeLists.page_bits(self) -> Int { @page_size.trailing_zeros() }

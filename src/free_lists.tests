@@ -1,3 +1,5 @@
+import ./firmware { Entry }
+
 const page = 16
 
 fn pages(first: Int, end: Int) -> Area { Area { start: first * page, end: end * page } }
@@ -5,7 +7,9 @@ fn pages(first: Int, end: Int) -> Area { Area { start: first * page, end: end * 
 // Makes empty lists for pages 3 to 39, with the directory in the first three.
 fn empty_lists() -> (FreeLists, Region) {
   var region = Region.new(List.filled(37 * page, u8(0xff)), 3 * page)
-  lists = FreeLists.new(edit region, Area.at(3 * page, 37), page)
+  map = [Entry { start: 0, size: 40 * page, kind: :usable }]
+  index = PageIndex.new(firmware.resolve(map, region.area()), page)
+  lists = FreeLists.new(edit region, Area.at(3 * page, 37), index, page)
   (lists, region)
 }
 

@@ -6,7 +6,13 @@ import ./helpers { area, entry, spans }
 const no_span = Span { area: area(0, 0), usage: :reserved }
 
 // The model doesn't say where the allocator's tables go, only that they take bytes that are free.
-type Model { base: Int, page_size: Int, owners: List<Usage>, contents: List<u8> }
+type Model {
+  base: Int,
+  page_size: Int,
+  directory_size: Int,
+  owners: List<Usage>,
+  contents: List<u8>,
+}
 
 fn Model.new(memory: [u8], base: Int, map: [Entry], page_size: Int) -> Model {
   var owners = List.filled(memory.size, Usage.reserved)
@@ -21,12 +27,23 @@ fn Model.new(memory: [u8], base: Int, map: [Entry], page_size: Int) -> Model {
     }
   }
 
-  Model { base, page_size, owners, contents: copy memory }
+  directory_size = count_directory_bytes(owners, base, page_size)
+  Model { base, page_size, directory_size, owners, contents: copy memory }
+}
+
+// There's one for each page of a bank, and of a hole that isn't among the seven widest.
+fn count_directory_bytes(owners: [Usage], base: Int, page_size: Int) -> Int {
+  var pages = List<Int>(), holes = List<Int>()
+  for at, owner in owners {
+    if owner is not :reserved { pages.push((base + at) / page_size) }
+  }
+
+  pages.dedup()
+  for i in 1..pages.size { holes.push(pages[i] - pages[i - 1] - 1) }
+  pages.size + holes.sum() - holes.sorted().last_items(7).sum()
 }
 
 fn Model.area(self) -> Area { area(@base, @base + @owners.size) }
-
-fn Model.directory_size(self) -> Int { (@area().end - 1) / @page_size - @base / @page_size + 1 }
 
 fn Model.offsets(self, part: Area) -> List<Int> {
   List.filled_by(part.size(), i => part.start + i - @base).filter(at => 0 <= at < @owners.size)
@@ -62,7 +79,7 @@ fn Model.compare(self, boot: BootAllocator) -> List<Usage> {
   // There's one copy of the table at most, and it has a row of 8 bytes for each span.
   homes = all.filter(span => span.usage is :span_table)
   expect homes.size <= 1 and all.size * 8 <= (homes.first()?.area.size() else 256)
-  expect usages.count(usage => usage is :directory) == @directory_size()
+  expect usages.count(usage => usage is :directory) == @directory_size
 
   @expect_contents(boot.peek(@area()), [:reserved, :temporary, :permanent, :startup])
   usages
@@ -108,7 +125,7 @@ fn count_spans(usages: [Usage]) -> Int {
 // takes one more row.
 fn Model.must_move_table(self, usages: [Usage], span: Span) -> Bool {
   after = @painted(usages, span)
-  has_directory = after.count(usage => usage is :directory) == @directory_size()
+  has_directory = after.count(usage => usage is :directory) == @directory_size
   rows = if has_directory { count_spans(after) } else { count_spans(without_directory(after)) + 1 }
   size = usages.count(usage => usage is :span_table)
   after.count(usage => usage is :span_table) < size or rows > if size == 0 { 32 } else { size / 8 }
@@ -118,7 +135,7 @@ fn Model.must_move_table(self, usages: [Usage], span: Span) -> Bool {
 // have to move. The directory may overlap its old place, but neither may overlap the table's.
 fn Model.expect_no_room(self, usages: [Usage], span: Span) {
   after = @painted(usages, span)
-  (table_size, directory_size) = ((count_spans(usages) + 6) * 8, @directory_size())
+  (table_size, directory_size) = ((count_spans(usages) + 6) * 8, @directory_size)
   directories = @places(without_directory(after), directory_size, 1, @area())
   if directories.is_empty() { return }
   expect @must_move_table(usages, span)
@@ -243,6 +260,12 @@ fn Model.take_all(
 
   expect pages.allocate() fails :out_of_memory
   expect left.is_empty()
+
+  // Every page is taken now, so one in a hole that borrowed another's tag would look taken too.
+  for address in @pages(@owners, owner => owner is :reserved) {
+    expect pages.block_at(address) is none
+    expect pages.free(address) fails :not_allocated
+  }
 }
 
 fn Model.starts_run(self, free: Set<Int>, start: Int, order: Int) -> Bool {
@@ -362,6 +385,25 @@ test "so does a boot with bad cells among its permanent blocks" (seed: u32) {
   model.run(BootAllocator.new(memory, base, edit map, page_size), rng.below(30), edit rng)
 }
 
+test "so does a boot of many small banks" (seed: u32) {
+  var rng = random.new(seed)
+  (size, page_size) = (1500 + rng.below(3000), 16 << rng.below(2))
+  (base, memory) = (random_base(size, edit rng), rng.bytes(size))
+
+  // The first has room for the tables.
+  var at = base + rng.below(100) + 1000
+  var map: List<Entry> = [entry(at - 1000, at, :usable)]
+  while at < base + size {
+    bank = clipped(at + rng.below(200), 1 + rng.below(200))
+    map.push(entry(bank.start, bank.end, Kind.all[rng.below(2)]))
+    at = bank.end
+  }
+
+  rng.shuffle(edit map)
+  var model = Model.new(memory, base, map, page_size)
+  model.run(BootAllocator.new(memory, base, edit map, page_size), rng.below(60), edit rng)
+}
+
 // Returns a map of this many spans, of which the last is free and the rest are a few bytes each.
 fn tight_map(base: Int, rows: Int, gap: Area, edit rng: Rng) -> List<Entry> {
   var map: List<Entry> = [entry(gap.start, gap.end, :usable)], at = base
@@ -383,7 +425,8 @@ test "so does a boot whose map only just fits, or only just doesn't" (seed: u32)
 
   // The gap is near what the directory needs, with no table, the smallest one or a larger one.
   table_size = (rows + 6) * [0, 8, 8, 9 + rng.below(8)][rng.below(4)]
-  gap_size = max(table_size + size / page_size - 12 + rng.below(30), 1)
+  directory_size = (3 * rows + table_size) / page_size + 2
+  gap_size = max(table_size + directory_size - 12 + rng.below(30), 1)
   var map = tight_map(base, rows, area(base + size - gap_size, base + size), edit rng)
   var model = Model.new(memory, base, map, page_size)
   boot = BootAllocator.new(memory, base, edit map, page_size) catch problem {
@@ -399,18 +442,23 @@ test "so does a boot whose tables compete for a few gaps" (seed: u32) {
   var rng = random.new(seed)
   (size, page_size) = (4000 + rng.below(4000), 16)
   (base, memory) = (random_base(size, edit rng), rng.bytes(size))
-  var map =
-    List.filled_by(12 + rng.below(6), n => entry(base + 2 * n, base + 2 * n + 1, :temporary))
+  has_holes = rng.chance(0.2)
+  kind = if has_holes { Kind.temporary } else { :reserved }
+  var map = List.filled_by(12 + rng.below(6), n => entry(base + 2 * n, base + 2 * n + 1, kind))
 
-  // Each gap is near what the table needs, or the directory, or both.
+  // Each gap is near what the table needs, or a directory of every page, or both.
   gaps = 1 + rng.below(3)
   rows = 2 * (map.size + gaps)
   needs = [(rows + 6) * 8, size / page_size, (rows + 6) * 8 + size / page_size]
+  var end = base
   for n in 0..gaps {
     start = base + 100 + 1200 * n + rng.below(8)
-    map.push(entry(start, start + needs[rng.below(3)] - 2 + rng.below(16), :usable))
+    if not has_holes { map.push(entry(end, start, :temporary)) }
+    end = start + needs[rng.below(3)] - 2 + rng.below(16)
+    map.push(entry(start, end, :usable))
   }
 
+  if not has_holes { map.push(entry(end, base + size, :temporary)) }
   var model = Model.new(memory, base, map, page_size)
   var boot = BootAllocator.new(memory, base, edit map, page_size) catch :no_room_for_table {
     model.expect_no_room(model.owners, no_span)
@@ -421,7 +469,7 @@ test "so does a boot whose tables compete for a few gaps" (seed: u32) {
   for _ in 0..5 {
     usages = model.compare(boot)
     start = base + (usages.find(:directory) else panic("there's always a directory"))
-    edges = [start, start + model.directory_size()]
+    edges = [start, start + model.directory_size]
     (a, b) = (edges[rng.below(2)] - 4 + rng.below(9), edges[rng.below(2)] - 4 + rng.below(9))
     model.reserve(edit boot, usages, area(min(a, b), max(a, b)))
   }
@@ -431,16 +479,16 @@ test "so does a boot whose tables compete for a few gaps" (seed: u32) {
 
 test "the directory can move down into free bytes, however full the table is" {
   // The table and then the directory fill the gap at 400.
-  memory = List.filled(4000, u8(0))
+  memory = List.filled(6192, u8(0))
   var map = List.filled_by(17, n => entry(2 * n, 2 * n + 1, :temporary))
-  map.extend([entry(400, 1014, :usable), entry(2000, 2120, :usable), entry(3000, 4000, :temporary)])
+  map.extend([entry(400, 1014, :usable), entry(2000, 2120, :usable), entry(3000, 6192, :temporary)])
   var model = Model.new(memory, 0, map, 16), boot = BootAllocator.new(memory, 0, edit map, 16)
   expect spans(boot).has(Span { area: area(760, 1010), usage: :directory })
 
   // The table shrinks, moves to the gap at 2000, and gains up to 7 rows, which fills it.
   var areas: List<Area> = [area(0, 100), area(400, 401)]
   for n in 0..each(2, 3) { areas.push(area(3001 + 2 * n, 3002 + 2 * n)) }
-  areas.push(area(each(3999, 4000), 4000))
+  areas.push(area(each(6191, 6192), 6192))
   areas.push(area(each(759..=761), each(1009..=1011)))
   for wanted in areas { model.reserve(edit boot, model.compare(boot), wanted) }
   _ = model.compare(boot)

@@ -60,6 +60,29 @@ test "a block is refused if it strays by one byte onto anything that matters" {
   }
 }
 
+test "no part of a hole is in a live block, even between permanent ones" {
+  var boot =
+    start(8 * page, [entry(2 * page, 5 * page, :reserved), entry(6 * page, 8 * page, :reserved)])
+  below = boot.allocate(page, :permanent, align: page)
+  above = boot.allocate(page, :permanent, align: page)
+  stray = foreign(
+    each(
+      area(page, 6 * page),
+      area(page, 2 * page + 1),
+      area(3 * page, 4 * page),
+      area(5 * page - 1, 6 * page),
+      area(5 * page, 6 * page + 1),
+    )
+  )
+
+  expect not boot.is_live(stray)
+  var pages = boot.hand_over()
+  for _ in 0..2 {
+    expect pages.is_live(below) and pages.is_live(above) and not pages.is_live(stray)
+    _ = pages.reclaim()
+  }
+}
+
 test "among any number of reserved areas, just the permanent blocks stay live" {
   count = each(1, 32, 33, 100)
   var boot = start(16 * page), blocks = List<Block>()

@@ -1,5 +1,5 @@
 import bootmem { BootAllocator }
-import ./helpers { area, drain, entry, is_untouched, page, spans, start }
+import ./helpers { area, drain, entry, find, is_untouched, page, spans, start }
 
 test "only the pages that are wholly free are handed over" {
   var boot = start(8 * page, [
@@ -46,9 +46,10 @@ test "a long map is accepted whenever one gap holds the smallest table and the d
 
 test "the table leaves the directory the only gap that's large enough for it" {
   // The directory needs 1,024 bytes. The table needs 704, so any of the 41 gaps would hold it.
-  var map = List.filled_by(40, n => entry(4 * n * page, (4 * n + 3) * page, :usable))
-  map.push(entry(1000 * page, 1005 * page, :usable))
-  expect BootAllocator.new(List.filled(1024 * page, u8(0)), 0, edit map, page) succeeds
+  var entries = List.filled_by(40, n => entry((4 * n + 3) * page, (4 * n + 4) * page, :temporary))
+  entries.push(entry(160 * page, 1000 * page, :temporary))
+  entries.push(entry(1005 * page, 1024 * page, :temporary))
+  expect find(start(1024 * page, entries), :directory) == area(1000 * page, 1004 * page)
 }
 
 test "a map that fits the built-in rows needs no gap for a table" {

@@ -88,8 +88,8 @@ proof fn runs_stay_sound(before: FreeLists, after: FreeLists, bounds: Area, cell
   }
 }
 
-spec fn FreeLists.tag_place(self, bounds: Area, address: Int) -> Int {
-  @directory.start + page_number(address, @page_size) - page_number(bounds.start, @page_size)
+spec fn FreeLists.tag_place(self, address: Int) -> Int {
+  @directory.start + @index.count_below(page_number(address, @page_size))
 }
 
 spec fn FreeLists.right_tag(self, address: Int) -> Int {
@@ -107,7 +107,7 @@ spec fn FreeLists.has_right_tags(self, region: Region) -> Bool {
   opaque
 
   every address in region.area().start..region.area().end {
-    place = @tag_place(region.area(), address)
+    place = @tag_place(address)
     @directory.start <= place < @directory.end and region.at(place) == @right_tag(address)
   }
 }
@@ -115,7 +115,7 @@ spec fn FreeLists.has_right_tags(self, region: Region) -> Bool {
 proof fn tag_at(lists: FreeLists, region: Region, address: Int) {
   require lists.has_right_tags(region), region.area().start <= address < region.area().end
 
-  spec place = lists.tag_place(region.area(), address)
+  spec place = lists.tag_place(address)
   claim lists.directory.start <= place < lists.directory.end
     and region.at(place) == lists.right_tag(address)
 }
@@ -125,7 +125,7 @@ proof fn tag_tells(lists: FreeLists, region: Region, page: Address) {
   require lists.has_right_runs(region), region.area().has(page), is_aligned(page, lists.page_size)
 
   spec cell = lists.cells.at(page)
-  claim region.at(lists.tag_place(region.area(), page)) == lists.right_tag(page)
+  claim region.at(lists.tag_place(page)) == lists.right_tag(page)
   claim if cell.is_in_run() {
     (page < cell.start + lists.page_size) == (cell.start == page)
   }
@@ -140,7 +140,7 @@ proof fn tags_stay_right(
   region: Region,
   cell: Cell,
 ) {
-  spec place = before.tag_place(was.area(), cell.start)
+  spec place = before.tag_place(cell.start)
 
   require before.has_right_runs(was), before.sets_run(after, was.area(), cell)
   require region.area() == was.area(), region.at(place) == after.right_tag(cell.start)
@@ -150,7 +150,7 @@ proof fn tags_stay_right(
 
   run_is_whole_pages(cell.start, before.page_size, cell.order)
   prove every address in was.area().start..was.area().end {
-    other = after.tag_place(was.area(), address)
+    other = after.tag_place(address)
     after.directory.start <= other < after.directory.end
       and region.at(other) == after.right_tag(address)
   } by {
@@ -191,14 +191,14 @@ proof fn count_changes(before: ByteMap<Cell>, cell: Cell, was_free: Bool, end: I
   if end > 0 { count_changes(before, cell, was_free, end - 1) }
 }
 
-spec fn pages_touched(area: Area, page_size: PageSize) -> Int {
-  page_number(area.end - 1, page_size) - page_number(area.start, page_size) + 1
-}
-
 proof fn starts_valid(lists: FreeLists, region: Region) {
-  require identical(lists, FreeLists { page_size: lists.page_size, directory: lists.directory })
-  require region.area().is_empty()
-    or lists.directory.size() == pages_touched(region.area(), lists.page_size)
+  require identical(lists, FreeLists {
+    page_size: lists.page_size,
+    directory: lists.directory,
+    index: lists.index,
+  })
+
+  require lists.directory.size() == lists.index.size()
   require every address in lists.directory.start..lists.directory.end { region.at(address) == 0 }
   claim lists.is_valid(region)
 }
@@ -243,8 +243,7 @@ proof fn keeping_is_valid(
   })
 
   require every address: Address {
-    is_tag =
-      before.tag_place(bounds, area.start) <= address <= before.tag_place(bounds, area.end - 1)
+    is_tag = before.tag_place(area.start) <= address <= before.tag_place(area.end - 1)
     region.at(address) == if is_tag { kept_tag } else { was.at(address) }
   }
 
@@ -266,7 +265,7 @@ proof fn keeping_is_valid(
   }
 
   prove every address in bounds.start..bounds.end {
-    place = after.tag_place(bounds, address)
+    place = after.tag_place(address)
     after.directory.start <= place < after.directory.end
       and region.at(place) == after.right_tag(address)
   } by {
