@@ -56,7 +56,7 @@ pub fn FreeLists.new(
   index: PageIndex,
   page_size: PageSize,
 ) -> FreeLists {
-  require directory.size() == index.size()
+  proved require directory.size() == index.size()
   claim result.is_valid(region) and region.is_same_outside(old region, directory)
   claim result.directory == directory and result.page_size == page_size
   claim every address: Int { result.state(address) is :withheld }
