@@ -77,18 +77,21 @@ The proofs are about calls that return. proved.stet has the laws about whole boo
 - After `new`, every byte has the most restrictive kind that the map gives it, whatever the map's order. The allocator's own tables lie only on bytes that are usable.
 - A byte that's reserved, by the map or by `reserve`, is never given out or written from then on. A temporary byte isn't written before it's reclaimed.
 - `reserve` writes no byte of its area, even if the table grows or moves. If it succeeds, the whole area is reserved, and both of the allocator's tables lie outside it. It fails with `:in_use` exactly when part of the area is in a block.
-- A carved block takes only bytes that were free, has the size and alignment that were asked for, and lies `within` its bounds. It stays live, and the allocator writes none of its bytes, for as long as its lifetime lasts.
-- A permanent block goes to the lowest free place that fits, and a startup one to the highest. Carving fails with `:out_of_memory` only if there's no such place. The bytes under the allocator's own tables aren't free.
+- A carved block takes only bytes that were free or under the allocator's own tables, which then lie outside it. It has the size and alignment that were asked for, and lies `within` its bounds. It stays live, and the allocator writes none of its bytes, for as long as its lifetime lasts.
+- A permanent block goes to the lowest free place that fits, and a startup one to the highest. Only if there's no such place does it take bytes from under the tables, and then it goes to the lowest or highest place that would fit with them gone. Carving fails with `:out_of_memory` only if there's none of those either.
+- Neither table ever moves onto a block or a reserved byte, and carving moves the directory only if the block lies on it.
 - When the table moves, it takes only bytes that were free, its old home is free again, and it says the same as before of every other byte.
 - `hand_over` frees every wholly free page, and no other. `reclaim` adds every other page that has no reserved byte, no permanent block and no part of the page directory or of a table that stays, and leaves taken pages taken. The table stays only if more than 32 reserved areas share pages with permanent blocks.
 - The page allocator's `allocate` takes only free pages, in an aligned run of the right size, so no page is given out twice unless it's freed in between. A single page is refused only if none is free. The allocator writes nothing to pages while they're taken.
 - `free` accepts exactly the addresses that `allocate` returned and that are still taken, and frees just those pages. `free_pages` is the number that are free.
+- Every page of a bank has its own byte in the directory. No address in a hole is ever free, taken or part of a live block, so `free` refuses it and `block_at` finds nothing there.
 - A refused call leaves every block and reservation as it was, and after the handover, every page.
 - `new`, `reserve`, `hand_over`, `reclaim`, `free` and both `allocate`s never use the heap.
 
 **Only tested,** by examples and by random boots beside a model of every byte (tests/model.tests). Those lie anywhere up to 2^56, and some have maps that only just fit.
 - No call panics on valid input, and every call ends.
 - The table moves only when it's full or in the way, and `:no_room_for_table` comes only when the tables can't be placed. So it's only tested that `new`, `reserve` and carving ever succeed.
+- A block that wouldn't fit even with the tables gone is refused as `:out_of_memory`, and not with another problem.
 - Several pages are refused only if no aligned run of them is free, which needs free neighbors to join up.
 - The page directory has no more bytes than "What it costs" says.
 - `each_span` visits every span of the table.

@@ -13,6 +13,7 @@ import ./src/free_lists { FreeLists }
 import ./src/handover
 import ./src/page_index { PageIndex }
 import ./src/problem
+import ./src/proofs/alignment { page_number }
 import ./src/region { Region }
 import ./src/sorting
 import ./src/span
@@ -64,6 +65,11 @@ pub unique type BootAllocator {
   claim @table.is_valid(@region)
   claim every address: Int {
     (@table.usages.at(address) is :directory) == @directory.has(address)
+  }
+  // The directory has a byte for every page that isn't wholly reserved.
+  claim @directory.size() == @index.rank(area.address_limit)
+  claim every address: Int {
+    @table.usages.at(address) is :reserved or @index.lists(page_number(address, @page_size))
   }
   // No call writes a byte that's reserved, temporary or in a block, or takes a reservation back.
   claim every pub method except [bytes] {
@@ -190,7 +196,17 @@ pub fn BootAllocator.allocate(
   }
 
   request = Request { size, align, side: lifetime.side(), bounds: within }
-  found = @table.find_room(@region, request) else @table.find_room_without_tables(@region, request)
+  free_place = @table.find_room(@region, request)
+
+  // Free bytes are all in the region, so the first search can't have missed any.
+  prove every start: Address {
+    if request.can_start_at(start, anywhere)
+        and (every address in start..start + size { @usage(address) is :free }) {
+      @table.has_room_at(@region, request, nowhere, start) and free_place is not none
+    }
+  }
+
+  found = free_place else @table.find_room_without_tables(@region, request)
   place = found else fail :out_of_memory
   @mark(Span { area: place, usage: lifetime.usage() })
   Block { area: place, origin: :carved(lifetime) }
@@ -232,6 +248,10 @@ pub fn BootAllocator.reserve(edit self, area: Area) fails Problem {
 // Gives an area a new usage, and moves whichever of the tables lie there out of it.
 fn BootAllocator.mark(edit self, span: Span) fails Problem {
   proved require span.usage is :reserved | :permanent | :startup
+  proved require every address in span.area.start..span.area.end {
+    span.usage is :reserved or @owner(address) is :free
+  }
+
   claim @region.is_same_in(old @region, span.area)
   claim @directory == old @directory or (succeeds and (old @directory).overlaps(span.area))
   claim if succeeds {

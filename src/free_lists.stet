@@ -8,10 +8,11 @@ part proofs/links, proofs/runs
 
 import ./area { Address, Alignment, Area, address_limit }
 import ./byte_map { ByteMap }
-import ./page_index { PageIndex }
+import ./page_index { PageIndex, page_of, ranks_grow }
 import ./proofs/alignment {
   buddies_join, bytes_in, first_in_page, is_aligned, order_of_size, page_is_in, page_number,
-  page_start, page_touches, run_has_halves, run_is_whole_pages, touched_pages_are, whole_pages_are,
+  page_start, page_touches, pages_are_in_order, run_has_halves, run_is_whole_pages,
+  touched_pages_are, whole_pages_are,
 }
 import ./region { Region, same_word }
 
@@ -56,9 +57,11 @@ pub fn FreeLists.new(
   index: PageIndex,
   page_size: PageSize,
 ) -> FreeLists {
-  proved require directory.size() == index.size()
+  proved require directory.size() == index.rank(address_limit)
   claim result.is_valid(region) and region.is_same_outside(old region, directory)
-  claim result.directory == directory and result.page_size == page_size
+  claim result.directory == directory
+    and identical(result.index, index)
+    and result.page_size == page_size
   claim every address: Int { result.state(address) is :withheld }
 
   region.fill(directory, 0)
@@ -74,6 +77,7 @@ pub fn FreeLists.add(edit self, edit region: Region, area: Area) {
     if page_is_in(address, @page_size, area.start, area.end) { @state(address) is :withheld }
   }
 
+  proved require @covers_all(area.start, area.end)
   claim @is_valid(region) and @wrote_only_own(region, old self, old region)
   claim every address: Int {
     @state(address)
@@ -114,7 +118,9 @@ fn largest_run(start: Address, end: Address) -> Size {
 pub fn FreeLists.keep(edit self, edit region: Region, area: Area) {
   proved require @is_valid(region),
     every address: Int {
-      if page_touches(address, @page_size, area) { @state(address) is :withheld | :kept }
+      if page_touches(address, @page_size, area) {
+        @covers(address) and @state(address) is :withheld | :kept
+      }
     }
 
   claim @is_valid(region)
@@ -149,18 +155,25 @@ pub fn FreeLists.has_page(self, region: Region, area: Area, is_kept: Bool) -> Bo
   proved require @is_valid(region)
   claim result == any address in area.start..area.end { (@state(address) is :kept) == is_kept }
 
-  place = @tags_of(region, area)
-  tags = region.slice(place)
+  tags = region.slice(@tags_of(region, area))
+  (first, end) = (page_of(area.start, @page_size), page_of(area.end - 1, @page_size) + 1)
 
   // A page that has no tag is in a hole, so it isn't kept.
-  if not is_kept and tags.size <= @page_of(area.end - 1) - @page_of(area.start) { return true }
+  if not is_kept and tags.size < end - first {
+    proof hole_is_withheld(self, region, area)
+    return true
+  }
+
   found = tags.find_where(tag => (tag == kept_tag) == is_kept)
   proof if found is some(i) {
-    address = first_in_page(area, page_number(area.start, @page_size) + i, @page_size)
-    tag_at(self, region, address)
+    page = @index.page_at(@index.rank(first) + i, first, end)
+    pages_are_in_order(area, @page_size)
+    tag_at(self, region, first_in_page(area, page, @page_size))
   } else {
+    ranks_grow(@index, first, end)
     prove every address in area.start..area.end { (@state(address) is :kept) != is_kept } by {
       touched_pages_are(address, @page_size, area)
+      touched_tags_are(self, address, area)
       tag_at(self, region, address)
     }
   }
@@ -261,6 +274,7 @@ fn FreeLists.taken_order(self, region: Region, address: Address) -> Order? {
   claim if result is some(order) { @has_run(address, order, :taken) }
 
   proof if @taken_from(address) == address {
+    run_at(self, region.area(), address)
     run_is_whole_pages(address, @page_size, @cells.at(address).order)
   }
 
@@ -407,27 +421,24 @@ fn FreeLists.set_run(edit self, edit region: Region, run: Address, order: Order,
 }
 
 fn FreeLists.has_tag(self, region: Region, address: Int) -> Bool {
-  region.area().has(address) and @index.has(@page_of(address))
+  claim result == (region.area().has(address) and @covers(address))
+
+  region.area().has(address) and @index.has(page_of(address, @page_size))
 }
 
 fn FreeLists.tag_address(self, page: Address) -> Int {
   claim result == @tag_place(page)
 
-  @directory.start + @index.count_below(@page_of(page))
+  @directory.start + @index.count_below(page_of(page, @page_size))
 }
 
 // Returns the part of the directory that's about the pages which an area touches.
 fn FreeLists.tags_of(self, region: Region, area: Area) -> Area {
   require region.area().contains(area), not area.is_empty()
+  claim result.start == @tag_place(area.start) and result.end == @tags_end(area)
 
-  end = @directory.start + @index.count_below(@page_of(area.end - 1) + 1)
+  end = @directory.start + @index.count_below(page_of(area.end - 1, @page_size) + 1)
   Area { start: @tag_address(area.start), end }
-}
-
-fn FreeLists.page_of(self, address: Address) -> Size {
-  claim result == page_number(address, @page_size)
-
-  address >> @page_bits()
 }
 
 fn FreeLists.page_bits(self) -> Int { @page_size.trailing_zeros() }
@@ -441,6 +452,15 @@ fn FreeLists.run_size(self, order: Order) -> Size {
 // The claims above are written in terms of these, which are never compiled.
 
 pub spec fn FreeLists.state(self, address: Int) -> State { @cells.at(address).state }
+
+// Whether the page that has an address has a byte in the directory.
+pub spec fn FreeLists.covers(self, address: Int) -> Bool {
+  @index.lists(page_number(address, @page_size))
+}
+
+pub spec fn FreeLists.covers_all(self, start: Int, end: Int) -> Bool {
+  every address in start..end { @covers(address) }
+}
 
 // Whether the directory and the links say just what `cells` does.
 spec fn FreeLists.is_stored_in(self, region: Region) -> Bool {
@@ -472,6 +492,7 @@ spec fn FreeLists.sets_just(self, before: FreeLists, start: Int, end: Int, state
 pub spec fn FreeLists.has_same_runs(self, before: FreeLists) -> Bool {
   @page_size == before.page_size
     and @directory == before.directory
+    and identical(@index, before.index)
     and @free_pages == before.free_pages
     and every address: Int {
       (@state(address) is :free) == (before.state(address) is :free)
@@ -488,6 +509,7 @@ pub spec fn FreeLists.taken_from(self, address: Int) -> Int? {
 pub spec fn FreeLists.wrote_only_own(self, region: Region, before: FreeLists, was: Region) -> Bool {
   @page_size == before.page_size
     and @directory == before.directory
+    and identical(@index, before.index)
     and region.area() == was.area()
     and every address: Address {
       region.at(address) == was.at(address)

@@ -5,7 +5,9 @@ import ./area { Address, Area, nowhere }
 import ./byte_map { ByteMap }
 import ./fences { Fences }
 import ./free_lists { FreeLists, PageSize }
-import ./proofs/alignment { page_is_in, page_start, page_touches }
+import ./proofs/alignment {
+  first_in_page, page_is_in, page_number, page_start, page_touches, touched_pages_are,
+}
 import ./region { Region }
 import ./span { Span, Usage }
 import ./span_table { SpanTable, only_home_matters }
@@ -63,10 +65,11 @@ pub fn keep_permanent_pages(table: SpanTable, edit region: Region, edit lists: F
     if span.usage is not :permanent { continue }
     prove every address: Int {
       if page_touches(address, page_size, span.area) {
-        is_in_permanent_page(table.usages, page_size, address)
+        is_in_permanent_page(table.usages, page_size, address) and lists.covers(address)
       }
     } by {
       page_is_kept(table.usages, page_size, span.area, address)
+      page_is_covered(lists, span.area, address)
     }
 
     lists.keep(edit region, span.area)
@@ -340,9 +343,12 @@ pub spec fn is_reserved_outside(usages: ByteMap<Usage>, bounds: Area) -> Bool {
   every address: Int { bounds.has(address) or usages.at(address) is :reserved }
 }
 
+// Whether the directory is where the table says, and has a byte for every page that isn't wholly
+// reserved.
 pub spec fn lists_directory(usages: ByteMap<Usage>, lists: FreeLists) -> Bool {
   every address: Int {
     (usages.at(address) is :directory) == lists.directory.has(address)
+      and (usages.at(address) is :reserved or lists.covers(address))
   }
 }
 

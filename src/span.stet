@@ -9,7 +9,7 @@ pub table Usage | outlives_startup: Bool {
   permanent     | true   // Blocks that the kernel keeps.
   startup       | false  // Blocks that the kernel needs only while it starts.
   span_table    | false  // The table of these spans.
-  directory     | true   // The page allocator's byte for each page.
+  directory     | true   // The page allocator's byte for each page that its index lists.
 }
 
 // A stretch of memory that's all used in one way.

@@ -252,6 +252,23 @@ pub fn SpanTable.find_room_without_tables(self, region: Region, request: Request
   // A gap may be made of several spans, so it's tried again each time that it grows by one.
   var gap_start = region.area().start, found: Area? = none
   for row in 0..@count {
+    spec edge = @edge(region, row)
+
+    invariant region.area().start <= gap_start <= edge and not @could_free(gap_start - 1)
+    invariant every address in gap_start..edge { @could_free(address) }
+    invariant if found is some(place) {
+      request.side is :top
+        and place.size() == request.size
+        and place.end <= edge
+        and @could_make_room_at(region, request, place.start)
+    }
+
+    invariant every start: Address {
+      if @could_make_room_at(region, request, start) and start + request.size <= edge {
+        found is some(place) and place.start >= start
+      }
+    }
+
     span = @span(region, row)
     if span.usage is not (:free | :span_table | :directory) {
       gap_start = span.area.end

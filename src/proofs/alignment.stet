@@ -66,7 +66,18 @@ pub proof fn buddies_join(run: Address, page_size: PageSize, order: Order, size:
 pub spec fn page_number(address: Int, page_size: PageSize) -> Int {
   opaque
 
+  claim if address >= 0 { 0 <= result <= address }
+
   address / page_size
+}
+
+pub proof fn pages_are_in_order(area: Area, page_size: PageSize) {
+  require not area.is_empty()
+
+  spec first = page_number(area.start, page_size)
+  spec last = page_number(area.end - 1, page_size)
+  claim first <= last <= page_number(area.end, page_size)
+  claim every address in area.start..area.end { first <= page_number(address, page_size) <= last }
 }
 
 // Where the page that has an address starts.

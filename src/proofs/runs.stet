@@ -10,12 +10,14 @@ spec fn Cell.is_in_run(self) -> Bool { @state is :free | :taken }
 
 spec fn FreeLists.size_of(self, order: Order) -> Int { bytes_in(@page_size, order) }
 
-// Whether a run here would be aligned, inside the region, and clear of the directory.
+// Whether a run here would be aligned, inside the region, in listed pages and clear of the
+// directory.
 spec fn FreeLists.can_hold(self, bounds: Area, run: Int, order: Order) -> Bool {
   end = run + @size_of(order)
   is_aligned(run, @size_of(order))
     and bounds.start <= run
     and end <= bounds.end
+    and @covers_all(run, end)
     and (end <= @directory.start or @directory.end <= run)
 }
 
@@ -59,6 +61,7 @@ proof fn run_at(lists: FreeLists, bounds: Area, address: Int) {
 spec fn FreeLists.sets_run(self, after: FreeLists, bounds: Area, cell: Cell) -> Bool {
   after.page_size == @page_size
     and after.directory == @directory
+    and identical(after.index, @index)
     and identical(after.cells, @cells.painted(cell.start, cell.end, cell))
     and cell.state is not :kept
     and cell.end == cell.start + @size_of(cell.order)
@@ -89,7 +92,38 @@ proof fn runs_stay_sound(before: FreeLists, after: FreeLists, bounds: Area, cell
 }
 
 spec fn FreeLists.tag_place(self, address: Int) -> Int {
-  @directory.start + @index.count_below(page_number(address, @page_size))
+  @directory.start + @index.rank(page_number(address, @page_size))
+}
+
+// Where the tags of the pages that an area touches end.
+spec fn FreeLists.tags_end(self, area: Area) -> Int {
+  @directory.start + @index.rank(page_number(area.end - 1, @page_size) + 1)
+}
+
+proof fn tags_are_apart(lists: FreeLists, a: Int, b: Int) {
+  spec page = page_number(a, lists.page_size)
+  spec other = page_number(b, lists.page_size)
+  claim if lists.covers(a) and lists.covers(b) and page != other {
+    lists.tag_place(a) != lists.tag_place(b)
+  }
+
+  ranks_grow(lists.index, page, other)
+  ranks_grow(lists.index, other, page)
+}
+
+proof fn touched_tags_are(lists: FreeLists, address: Int, area: Area) {
+  require not area.is_empty(), address >= 0
+  claim if lists.covers(address) {
+    page_touches(address, lists.page_size, area)
+      == (lists.tag_place(area.start) <= lists.tag_place(address) < lists.tags_end(area))
+  }
+
+  touched_pages_are(address, lists.page_size, area)
+  page = page_number(address, lists.page_size)
+  first = page_number(area.start, lists.page_size)
+  end = page_number(area.end - 1, lists.page_size) + 1
+  ranks_grow(lists.index, min(page, first), max(page, first))
+  ranks_grow(lists.index, min(page, end), max(page, end))
 }
 
 spec fn FreeLists.right_tag(self, address: Int) -> Int {
@@ -103,26 +137,47 @@ spec fn FreeLists.right_tag(self, address: Int) -> Int {
   }
 }
 
+// A page that has no tag is never added or kept.
+spec fn FreeLists.has_right_tag(self, region: Region, address: Int) -> Bool {
+  if not @covers(address) { return @state(address) is :withheld }
+  place = @tag_place(address)
+  @directory.start <= place < @directory.end and region.at(place) == @right_tag(address)
+}
+
 spec fn FreeLists.has_right_tags(self, region: Region) -> Bool {
   opaque
 
-  every address in region.area().start..region.area().end {
-    place = @tag_place(address)
-    @directory.start <= place < @directory.end and region.at(place) == @right_tag(address)
-  }
+  every address in region.area().start..region.area().end { @has_right_tag(region, address) }
 }
 
 proof fn tag_at(lists: FreeLists, region: Region, address: Int) {
   require lists.has_right_tags(region), region.area().start <= address < region.area().end
+  claim lists.has_right_tag(region, address)
+}
 
-  spec place = lists.tag_place(address)
-  claim lists.directory.start <= place < lists.directory.end
-    and region.at(place) == lists.right_tag(address)
+// An area that has fewer tags than pages reaches into a hole.
+proof fn hole_is_withheld(lists: FreeLists, region: Region, area: Area) {
+  spec first = page_number(area.start, lists.page_size)
+  spec end = page_number(area.end - 1, lists.page_size) + 1
+
+  require lists.has_right_tags(region), region.area().contains(area), not area.is_empty()
+  require lists.tags_end(area) - lists.tag_place(area.start) < end - first
+
+  claim any address in area.start..area.end { lists.state(address) is :withheld }
+
+  pages_are_in_order(area, lists.page_size)
+  ranks_grow(lists.index, first, end)
+  if every address in area.start..area.end { lists.state(address) is not :withheld } {
+    prove every page in first..end { lists.index.lists(page) } by {
+      tag_at(lists, region, first_in_page(area, page, lists.page_size))
+    }
+  }
 }
 
 // A page's tag says just whether a run starts there.
 proof fn tag_tells(lists: FreeLists, region: Region, page: Address) {
   require lists.has_right_runs(region), region.area().has(page), is_aligned(page, lists.page_size)
+  require lists.covers(page)
 
   spec cell = lists.cells.at(page)
   claim region.at(lists.tag_place(page)) == lists.right_tag(page)
@@ -150,10 +205,9 @@ proof fn tags_stay_right(
 
   run_is_whole_pages(cell.start, before.page_size, cell.order)
   prove every address in was.area().start..was.area().end {
-    other = after.tag_place(address)
-    after.directory.start <= other < after.directory.end
-      and region.at(other) == after.right_tag(address)
+    after.has_right_tag(region, address)
   } by {
+    tags_are_apart(before, address, cell.start)
     tag_at(before, was, address)
   }
 }
@@ -166,7 +220,7 @@ spec fn FreeLists.has_right_runs(self, region: Region) -> Bool {
 proof fn runs_unchanged(before: FreeLists, was: Region, after: FreeLists, region: Region) {
   require before.has_right_runs(was), region.is_same_in(was, before.directory)
   require after.page_size == before.page_size, after.directory == before.directory
-  require identical(after.cells, before.cells)
+  require identical(after.index, before.index), identical(after.cells, before.cells)
   claim after.has_right_runs(region)
 }
 
@@ -198,9 +252,15 @@ proof fn starts_valid(lists: FreeLists, region: Region) {
     index: lists.index,
   })
 
-  require lists.directory.size() == lists.index.size()
+  require lists.directory.size() == lists.index.rank(address_limit)
   require every address in lists.directory.start..lists.directory.end { region.at(address) == 0 }
   claim lists.is_valid(region)
+
+  prove every address in region.area().start..region.area().end {
+    lists.has_right_tag(region, address)
+  } by {
+    ranks_grow(lists.index, page_number(address, lists.page_size), address_limit)
+  }
 }
 
 // Whether the only change is that one run's worth of free bytes is now withheld.
@@ -234,7 +294,9 @@ proof fn keeping_is_valid(
 
   require before.is_valid(was), bounds.contains(area), not area.is_empty(), region.area() == bounds
   require every address: Int {
-    if page_touches(address, before.page_size, area) { before.state(address) is :withheld | :kept }
+    if page_touches(address, before.page_size, area) {
+      before.covers(address) and before.state(address) is :withheld | :kept
+    }
   }
 
   require identical(after, FreeLists {
@@ -243,7 +305,7 @@ proof fn keeping_is_valid(
   })
 
   require every address: Address {
-    is_tag = before.tag_place(area.start) <= address <= before.tag_place(area.end - 1)
+    is_tag = before.tag_place(area.start) <= address < before.tags_end(area)
     region.at(address) == if is_tag { kept_tag } else { was.at(address) }
   }
 
@@ -259,17 +321,16 @@ proof fn keeping_is_valid(
   prove every address in cell.start..cell.end { not before.cells.at(address).is_in_run() }
   tag_at(before, was, area.start)
   tag_at(before, was, area.end - 1)
+  last = page_number(area.end - 1, before.page_size)
+  ranks_grow(before.index, last, last + 1)
   prove after.has_sound_runs(bounds) by {
     unfold before.has_sound_runs(bounds)
     unfold after.has_sound_runs(bounds)
   }
 
-  prove every address in bounds.start..bounds.end {
-    place = after.tag_place(address)
-    after.directory.start <= place < after.directory.end
-      and region.at(place) == after.right_tag(address)
-  } by {
-    touched_pages_are(address, before.page_size, area)
+  prove every address in bounds.start..bounds.end { after.has_right_tag(region, address) } by {
+    tag_at(before, was, address)
+    touched_tags_are(before, address, area)
   }
 
   links_unchanged(before, was, after, region)
