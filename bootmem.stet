@@ -207,6 +207,15 @@ pub fn BootAllocator.allocate(
   }
 
   found = free_place else @table.find_room_without_tables(@region, request)
+
+  // Nor can the second.
+  prove every start: Address {
+    if request.can_start_at(start, anywhere)
+        and (every address in start..start + size { @owner(address) is :free }) {
+      @table.could_make_room_at(@region, request, start)
+    }
+  }
+
   place = found else fail :out_of_memory
   @mark(Span { area: place, usage: lifetime.usage() })
   Block { area: place, origin: :carved(lifetime) }

@@ -167,7 +167,6 @@ pub fn FreeLists.has_page(self, region: Region, area: Area, is_kept: Bool) -> Bo
   found = tags.find_where(tag => (tag == kept_tag) == is_kept)
   proof if found is some(i) {
     page = @index.page_at(@index.rank(first) + i, first, end)
-    pages_are_in_order(area, @page_size)
     tag_at(self, region, first_in_page(area, page, @page_size))
   } else {
     ranks_grow(@index, first, end)
@@ -274,7 +273,6 @@ fn FreeLists.taken_order(self, region: Region, address: Address) -> Order? {
   claim if result is some(order) { @has_run(address, order, :taken) }
 
   proof if @taken_from(address) == address {
-    run_at(self, region.area(), address)
     run_is_whole_pages(address, @page_size, @cells.at(address).order)
   }
 

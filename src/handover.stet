@@ -5,9 +5,7 @@ import ./area { Address, Area, nowhere }
 import ./byte_map { ByteMap }
 import ./fences { Fences }
 import ./free_lists { FreeLists, PageSize }
-import ./proofs/alignment {
-  first_in_page, page_is_in, page_number, page_start, page_touches, touched_pages_are,
-}
+import ./proofs/alignment { page_is_in, page_start, page_touches }
 import ./region { Region }
 import ./span { Span, Usage }
 import ./span_table { SpanTable, only_home_matters }
@@ -60,7 +58,6 @@ pub fn keep_permanent_pages(table: SpanTable, edit region: Region, edit lists: F
       }
     }
 
-    proof only_home_matters(table, old region, region)
     span = table.span(region, row)
     if span.usage is not :permanent { continue }
     prove every address: Int {

@@ -99,7 +99,6 @@ pub inline fn PageIndex.has(self, page: Size) -> Bool {
 pub inline fn PageIndex.count_below(self, page: Size) -> Size {
   claim result == @rank(page)
 
-  proof rank_in_first_section(@sections, @count, @count, page)
   if @sections[0].has(page) { return page - @sections[0].start }
   hint.cold_path()
   @add_up_below(page)
@@ -110,12 +109,7 @@ fn PageIndex.add_up_below(self, page: Size) -> Size {
 
   hint.no_inline()
   var total = 0
-  for i, section in @sections[..@count] {
-    invariant total == rank_among(@sections, i, page)
-
-    total += section.count_below(page)
-  }
-
+  for section in @sections[..@count] { total += section.count_below(page) }
   total
 }
 

@@ -73,10 +73,6 @@ proof fn page_is_kept(usages: ByteMap<Usage>, page_size: PageSize, area: Area, a
 proof fn page_is_covered(lists: FreeLists, area: Area, address: Int) {
   require not area.is_empty(), lists.covers_all(area.start, area.end)
   claim if page_touches(address, lists.page_size, area) { lists.covers(address) }
-
-  touched_pages_are(address, lists.page_size, area)
-  shared = first_in_page(area, page_number(address, lists.page_size), lists.page_size)
-  prove if page_touches(address, lists.page_size, area) { lists.covers(shared) }
 }
 
 proof fn crowding_grows(

@@ -23,27 +23,6 @@ spec fn rank_among(sections: [Section], count: Int, page: Int) -> Int {
   rank_among(sections, count - 1, page) + max(min(page, last.end) - last.start, 0)
 }
 
-proof fn rank_in_first_section(sections: [Section], count: Int, seen: Int, page: Int) {
-  require are_in_order(sections, count), 0 <= seen <= count < sections.size
-  decreases seen
-  claim if sections[0].start <= page < sections[0].end {
-    count > 0 and (seen == 0 or rank_among(sections, seen, page) == page - sections[0].start)
-  }
-
-  if seen > 0 { rank_in_first_section(sections, count, seen - 1, page) }
-}
-
-proof fn next_rank_among(sections: [Section], count: Int, seen: Int, page: Int) {
-  require are_in_order(sections, count), 0 <= seen <= count
-  decreases seen
-  claim rank_among(sections, seen, page + 1) - rank_among(sections, seen, page)
-    == if is_among(sections, seen, page) { 1 } else { 0 }
-
-  if seen > 0 { next_rank_among(sections, count, seen - 1, page) }
-}
-
 proof fn next_rank(index: PageIndex, page: Int) {
   claim index.rank(page + 1) - index.rank(page) == if index.lists(page) { 1 } else { 0 }
-
-  next_rank_among(index.sections, index.count, index.count, page)
 }

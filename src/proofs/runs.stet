@@ -118,7 +118,6 @@ proof fn touched_tags_are(lists: FreeLists, address: Int, area: Area) {
       == (lists.tag_place(area.start) <= lists.tag_place(address) < lists.tags_end(area))
   }
 
-  touched_pages_are(address, lists.page_size, area)
   page = page_number(address, lists.page_size)
   first = page_number(area.start, lists.page_size)
   end = page_number(area.end - 1, lists.page_size) + 1
@@ -319,17 +318,12 @@ proof fn keeping_is_valid(
   }
 
   prove every address in cell.start..cell.end { not before.cells.at(address).is_in_run() }
-  tag_at(before, was, area.start)
   tag_at(before, was, area.end - 1)
   last = page_number(area.end - 1, before.page_size)
   ranks_grow(before.index, last, last + 1)
-  prove after.has_sound_runs(bounds) by {
-    unfold before.has_sound_runs(bounds)
-    unfold after.has_sound_runs(bounds)
-  }
+  prove after.has_sound_runs(bounds)
 
   prove every address in bounds.start..bounds.end { after.has_right_tag(region, address) } by {
-    tag_at(before, was, address)
     touched_tags_are(before, address, area)
   }
 

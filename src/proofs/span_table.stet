@@ -105,7 +105,6 @@ proof fn splice_paints(
   claim describes(after, bounds.start, bounds.end, painted)
 
   prove after.size > 0 and after[0].start == bounds.start
-  prove every i in 0..after.size { bounds.start <= after[i].start < bounds.end }
 }
 
 proof fn same_rows(a: [u8], b: [u8], count: Int) {
