@@ -474,6 +474,10 @@ test "so does a boot whose tables compete for a few gaps" (seed: u32) {
     model.reserve(edit boot, usages, area(min(a, b), max(a, b)))
   }
 
+  for _ in 0..rng.below(4) {
+    model.allocate_on_tables(edit boot, model.compare(boot), edit rng)
+  }
+
   model.finish(boot, edit rng)
 }
 
