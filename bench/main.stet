@@ -33,6 +33,27 @@ fn time_long_map() {
   lap(edit start, "Reclaiming {gained} pages")
 }
 
+// Every other page is a hole, apart from 64 MiB for the tables.
+fn time_many_banks() {
+  var map = List.filled_by(memory_size / 8192, n => Entry {
+    start: u64(n * 8192),
+    size: 4096,
+    kind: :usable,
+  })
+
+  map.push(Entry { start: 0, size: 64 << 20, kind: :usable })
+  memory = List.filled(memory_size, u8(1))
+  var start = Clock.monotonic()
+  var boot = BootAllocator.new(memory, 0, edit map)
+  lap(edit start, "Reading a map of small banks")
+  _ = boot.allocate(4096, :permanent, within: Area.at(0, 4096))
+  _ = boot.allocate(4096, :startup, within: Area.at(63 << 20, 4096))
+  lap(edit start, "Moving each table out of a block's way")
+  var pages = boot.hand_over()
+  _ = pages.reclaim()
+  lap(edit start, "Handing over and reclaiming {pages.free_pages()} pages")
+}
+
 fn time_many_calls() {
   var rng = random.new(2), map = [whole_region()]
   var boot = BootAllocator.new(List.filled(memory_size, u8(1)), 0, edit map)
@@ -64,4 +85,5 @@ fn time_many_calls() {
 fn main() {
   time_long_map()
   time_many_calls()
+  time_many_banks()
 }
