@@ -8,7 +8,7 @@ part proofs/links, proofs/runs
 
 import ./area { Address, Alignment, Area, address_limit }
 import ./byte_map { ByteMap }
-import ./page_index { PageIndex, page_of, ranks_grow }
+import ./page_index { PageIndex, Window, page_of, ranks_grow }
 import ./proofs/alignment {
   buddies_join, bytes_in, first_in_page, is_aligned, order_of_size, page_is_in, page_number,
   page_start, page_touches, pages_are_in_order, run_has_halves, run_is_whole_pages,
@@ -101,7 +101,8 @@ pub fn FreeLists.add(edit self, edit region: Region, area: Area) {
     size = largest_run(at, pages.end)
     order = Order(size.trailing_zeros() - @page_bits())
     proof order_of_size(size, @page_size, order)
-    @release(edit region, at, order)
+    window = @window_of(at) else panic("only listed pages are added")
+    @release(edit region, window, at, order)
     at += size
   }
 }
@@ -207,10 +208,11 @@ pub fn FreeLists.take_run(edit self, edit region: Region, order: Order) -> Area?
 
   found = Order(order + large_enough.trailing_zeros())
   run = @heads[found]
-  @split(edit region, run, found, order)
+  window = @window_of(run) else panic("a free page is listed")
+  @split(edit region, window, run, found, order)
 
   spec (split, was) = (self, region)
-  @set_run(edit region, run, order, :taken)
+  @set_run(edit region, window, run, order, :taken)
   proof only_tag_changed(split, was, self, region, run)
   spec tagged = self
   @free_pages -= 1 << order
@@ -219,18 +221,27 @@ pub fn FreeLists.take_run(edit self, edit region: Region, order: Order) -> Area?
 }
 
 // Unlinks the first part of a free run, and leaves the rest free.
-fn FreeLists.split(edit self, edit region: Region, run: Address, whole: Order, part: Order) {
+fn FreeLists.split(
+  edit self,
+  edit region: Region,
+  window: Window,
+  run: Address,
+  whole: Order,
+  part: Order,
+) {
+  proved require @is_in_window(window, run)
   proved require @is_stored_in(region), @has_run(run, whole, :free), part <= whole
   claim @is_stored_in(region) and @wrote_only_own(region, old self, old region)
   claim @has_split(old self, region.area(), run, part)
 
-  @unlink(edit region, run, whole)
+  @unlink(edit region, window, run, whole)
   for half in reverse part..whole {
     // What's withheld is one run, whose upper half goes back on each pass.
     invariant @has_split(old self, region.area(), run, half)
 
     proof run_has_halves(run, @page_size, half, half + 1)
-    @link(edit region, run + @run_size(half), half)
+    proof stays_in_window(self, window, run, run + @size_of(half))
+    @link(edit region, window, run + @run_size(half), half)
   }
 }
 
@@ -243,7 +254,9 @@ pub fn FreeLists.taken_run(self, region: Region, address: Address) -> Area? {
     every other in run.start..run.end { @state(other) is :taken }
   }
 
-  Area.at(address, @run_size(try @taken_order(region, address)))
+  proof run_at(self, region.area(), address)
+  window = try @window_of(address)
+  Area.at(address, @run_size(try @taken_order(region, window, address)))
 }
 
 // Returns false, and changes nothing, if no taken run starts at the address.
@@ -260,14 +273,17 @@ pub fn FreeLists.put_back(edit self, edit region: Region, address: Address) -> B
     }
   }
 
-  order = @taken_order(region, address) else return false
-  @set_run(edit region, address, order, :withheld)
+  proof run_at(self, region.area(), address)
+  window = @window_of(address) else return false
+  order = @taken_order(region, window, address) else return false
+  @set_run(edit region, window, address, order, :withheld)
   proof only_tag_changed(old self, old region, self, region, address)
-  @release(edit region, address, order)
+  @release(edit region, window, address, order)
   true
 }
 
-fn FreeLists.taken_order(self, region: Region, address: Address) -> Order? {
+fn FreeLists.taken_order(self, region: Region, window: Window, address: Address) -> Order? {
+  proved require @is_in_window(window, address)
   proved require @has_right_runs(region)
   claim (result is not none) == (@taken_from(address) == address)
   claim if result is some(order) { @has_run(address, order, :taken) }
@@ -276,15 +292,22 @@ fn FreeLists.taken_order(self, region: Region, address: Address) -> Order? {
     run_is_whole_pages(address, @page_size, @cells.at(address).order)
   }
 
-  if not @has_tag(region, address) or (address & (@page_size - 1)) != 0 { return none }
+  if not region.area().has(address) or (address & (@page_size - 1)) != 0 { return none }
   proof tag_tells(self, region, address)
-  tag = Int(region.byte(@tag_address(address)))
+  tag = Int(region.byte(@tag_address(window, address)))
   if tag >= taken_tag { tag - taken_tag } else { none }
 }
 
 // Frees a run, and joins it to its buddy for as long as that's free and whole.
-fn FreeLists.release(edit self, edit region: Region, start: Address, first_order: Order) {
+fn FreeLists.release(
+  edit self,
+  edit region: Region,
+  window: Window,
+  start: Address,
+  first_order: Order,
+) {
   spec end = start + (old self).size_of(first_order)
+  proved require @is_in_window(window, start)
   proved require @is_valid(region),
     @can_hold(region.area(), start, first_order),
     @withholds(start, end)
@@ -297,7 +320,7 @@ fn FreeLists.release(edit self, edit region: Region, start: Address, first_order
   loop {
     decreases max_order - order
     invariant 0 <= order <= max_order and 0 <= run <= start and end <= run + @size_of(order)
-    invariant @can_hold(region.area(), run, order)
+    invariant @can_hold(region.area(), run, order) and @is_in_window(window, run)
     invariant @sets_just(old self, run, run + @size_of(order), :withheld)
     invariant every address in run..run + @size_of(order) {
       start <= address < end or (old self).state(address) is :free
@@ -305,22 +328,23 @@ fn FreeLists.release(edit self, edit region: Region, start: Address, first_order
 
     size = @run_size(order)
     buddy = run ^ size
-    if not @has_tag(region, buddy) { break }
+    if not region.area().has(buddy) or not window.has(page_of(buddy, @page_size)) { break }
     proof buddies_join(run, @page_size, order, size)
     proof tag_tells(self, region, buddy)
-    if region.byte(@tag_address(buddy)) != free_tag + order { break }
+    if region.byte(@tag_address(window, buddy)) != free_tag + order { break }
     proof run_at(self, region.area(), buddy)
     proof run_has_halves(run, @page_size, order, order + 1)
-    @unlink(edit region, buddy, order)
+    @unlink(edit region, window, buddy, order)
     run = min(run, buddy)
     order += 1
   }
 
-  @link(edit region, run, order)
+  @link(edit region, window, run, order)
 }
 
-fn FreeLists.link(edit self, edit region: Region, run: Address, order: Order) {
+fn FreeLists.link(edit self, edit region: Region, window: Window, run: Address, order: Order) {
   spec end = run + (old self).size_of(order)
+  proved require @is_in_window(window, run)
   proved require @is_stored_in(region), @can_hold(region.area(), run, order), @withholds(run, end)
   claim @is_stored_in(region) and @wrote_only_own(region, old self, old region)
   claim @changes_just(old self, run, end, :free)
@@ -334,7 +358,7 @@ fn FreeLists.link(edit self, edit region: Region, run: Address, order: Order) {
   if next != no_run { region.store_address(next + previous_link, run) }
   @set_head(order, run)
 
-  @set_run(edit region, run, order, :free)
+  @set_run(edit region, window, run, order, :free)
   spec tagged = self
   @clock = proof_only(Ticks { now: @clock.now + 1 })
   proof {
@@ -343,8 +367,9 @@ fn FreeLists.link(edit self, edit region: Region, run: Address, order: Order) {
   }
 }
 
-fn FreeLists.unlink(edit self, edit region: Region, run: Address, order: Order) {
+fn FreeLists.unlink(edit self, edit region: Region, window: Window, run: Address, order: Order) {
   spec end = run + (old self).size_of(order)
+  proved require @is_in_window(window, run)
   proved require @is_stored_in(region), @has_run(run, order, :free)
   claim @is_stored_in(region) and @wrote_only_own(region, old self, old region)
   claim @changes_just(old self, run, end, :withheld)
@@ -366,7 +391,7 @@ fn FreeLists.unlink(edit self, edit region: Region, run: Address, order: Order) 
     region.store_address(previous + next_link, next)
   }
 
-  @set_run(edit region, run, order, :withheld)
+  @set_run(edit region, window, run, order, :withheld)
 
   proof removing_keeps_links(old self, old region, self, region, run, order)
 }
@@ -384,9 +409,17 @@ fn FreeLists.set_head(edit self, order: Order, head: Address) {
 }
 
 // Records a run's new state in the directory.
-fn FreeLists.set_run(edit self, edit region: Region, run: Address, order: Order, state: State) {
+fn FreeLists.set_run(
+  edit self,
+  edit region: Region,
+  window: Window,
+  run: Address,
+  order: Order,
+  state: State,
+) {
   spec size = (old self).size_of(order)
   spec cell = Cell { state, start: run, end: run + size, order, age: (old @clock).now }
+  proved require @is_in_window(window, run)
   proved require @has_right_runs(region), @can_set(region.area(), run, order), state is not :kept
   claim identical(self, FreeLists {
     ..old self,
@@ -407,7 +440,7 @@ fn FreeLists.set_run(edit self, edit region: Region, run: Address, order: Order,
   claim @has_same_other_runs(old self, run)
 
   proof count_changes(@cells, cell, @state(run) is :free, address_limit)
-  region.byte(@tag_address(run)) = match state {
+  region.byte(@tag_address(window, run)) = match state {
     :free => u8(free_tag + order)
     :taken => u8(taken_tag + order)
     else => 0
@@ -418,16 +451,18 @@ fn FreeLists.set_run(edit self, edit region: Region, run: Address, order: Order,
   proof tags_stay_right(old self, old region, self, region, cell)
 }
 
-fn FreeLists.has_tag(self, region: Region, address: Int) -> Bool {
-  claim result == (region.area().has(address) and @covers(address))
+fn FreeLists.window_of(self, address: Address) -> Window? {
+  claim (result is not none) == @covers(address)
+  claim if result is some(window) { @is_in_window(window, address) }
 
-  region.area().has(address) and @index.has(page_of(address, @page_size))
+  @index.find(page_of(address, @page_size))
 }
 
-fn FreeLists.tag_address(self, page: Address) -> Int {
+fn FreeLists.tag_address(self, window: Window, page: Address) -> Int {
+  proved require @is_in_window(window, page)
   claim result == @tag_place(page)
 
-  @directory.start + @index.count_below(page_of(page, @page_size))
+  @directory.start + window.place_of(page_of(page, @page_size))
 }
 
 // Returns the part of the directory that's about the pages which an area touches.
@@ -435,8 +470,9 @@ fn FreeLists.tags_of(self, region: Region, area: Area) -> Area {
   require region.area().contains(area), not area.is_empty()
   claim result.start == @tag_place(area.start) and result.end == @tags_end(area)
 
+  start = @directory.start + @index.count_below(page_of(area.start, @page_size))
   end = @directory.start + @index.count_below(page_of(area.end - 1, @page_size) + 1)
-  Area { start: @tag_address(area.start), end }
+  Area { start, end }
 }
 
 fn FreeLists.page_bits(self) -> Int { @page_size.trailing_zeros() }
@@ -458,6 +494,10 @@ pub spec fn FreeLists.covers(self, address: Int) -> Bool {
 
 pub spec fn FreeLists.covers_all(self, start: Int, end: Int) -> Bool {
   every address in start..end { @covers(address) }
+}
+
+spec fn FreeLists.is_in_window(self, window: Window, address: Int) -> Bool {
+  @index.has_window(window) and window.start <= page_number(address, @page_size) < window.end
 }
 
 // Whether the directory and the links say just what `cells` does.

@@ -4,7 +4,6 @@
 // numbers here, and not by their addresses.
 part proofs/page_index
 
-import hint
 import ./area { Address, Area, address_limit }
 import ./firmware { Spans, strictest }
 import ./free_lists { PageSize }
@@ -21,10 +20,6 @@ pub fn page_of(address: Address, page_size: PageSize) -> Size {
 
 // A run of listed pages: one bank, or several and the narrow holes between them.
 data Section { start: Size, end: Size } where start <= end
-
-fn Section.has(self, page: Size) -> Bool { @start <= page < @end }
-
-fn Section.count_below(self, page: Size) -> Size { page.clamp(@start, @end) - @start }
 
 pub type PageIndex {
   // These are in order, with a hole after each. The spare one is used only during `add`.
@@ -85,31 +80,41 @@ fn PageIndex.add(edit self, pages: Section) {
 
 fn hole_after(sections: [Section], i: Int) -> Int { sections[i + 1].start - sections[i].end }
 
-// This and `count_below` run at each step of taking or freeing pages, so they try the first section
-// before they start a loop.
-pub inline fn PageIndex.has(self, page: Size) -> Bool {
-  claim result == @lists(page)
+// A whole section, as a lookup returns it. A run of pages never leaves its section, however it's
+// split or joined, so one lookup serves for all of a call's steps.
+pub data Window { start: Size, end: Size, first_place: Size }
 
-  if @sections[0].has(page) { return true }
-  hint.cold_path()
-  @sections[..@count].any(section => section.has(page))
+pub fn Window.has(self, page: Size) -> Bool { @start <= page < @end }
+
+pub fn Window.place_of(self, page: Size) -> Int { @first_place + (page - @start) }
+
+// Returns the section that has a page, or none if the page isn't listed.
+pub fn PageIndex.find(self, page: Size) -> Window? {
+  claim (result is not none) == @lists(page)
+  claim if result is some(window) { window.has(page) and @has_window(window) }
+
+  var first_place = 0
+  for i, section in @sections[..@count] {
+    invariant first_place == size_of_first(@sections, i) and not is_among(@sections, i, page)
+
+    proof section_is_window(self, i)
+    window = Window { start: section.start, end: section.end, first_place }
+    if window.has(page) { return window }
+    first_place += section.end - section.start
+  }
+
+  none
 }
 
 // How many listed pages are below this one. If it's listed too, that's its place in the directory.
-pub inline fn PageIndex.count_below(self, page: Size) -> Size {
+pub fn PageIndex.count_below(self, page: Size) -> Size {
   claim result == @rank(page)
 
-  if @sections[0].has(page) { return page - @sections[0].start }
-  hint.cold_path()
-  @add_up_below(page)
-}
-
-fn PageIndex.add_up_below(self, page: Size) -> Size {
-  claim result == @rank(page)
-
-  hint.no_inline()
   var total = 0
-  for section in @sections[..@count] { total += section.count_below(page) }
+  for section in @sections[..@count] {
+    total += page.clamp(section.start, section.end) - section.start
+  }
+
   total
 }
 
@@ -124,13 +129,20 @@ pub spec fn PageIndex.lists(self, page: Int) -> Bool {
   is_among(@sections, @count, page)
 }
 
-// How many listed pages are below this one.
+// What `count_below` returns.
 pub spec fn PageIndex.rank(self, page: Int) -> Int {
   opaque
 
   claim result >= 0
 
   rank_among(@sections, @count, page)
+}
+
+// Whether a window has the right place for each of its pages, and ends where a hole starts.
+pub spec fn PageIndex.has_window(self, window: Window) -> Bool {
+  not @lists(window.end) and every page in window.start..window.end {
+    @lists(page) and @rank(page) == window.first_place + page - window.start
+  }
 }
 
 // Whether it lists the page of every byte below `end` that the map doesn't reserve.

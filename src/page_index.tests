@@ -13,7 +13,9 @@ fn listed(map: [Entry], end: Int = 20) -> List<Int> {
   var pages = List<Int>()
   for number in 0..=end {
     expect index.count_below(number) == pages.size
-    if index.has(number) { pages.push(number) }
+    window = index.find(number) else continue
+    expect window.place_of(number) == pages.size
+    pages.push(number)
   }
 
   expect index.size() == pages.size

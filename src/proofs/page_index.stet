@@ -1,12 +1,11 @@
 // Why the listed pages, and only those, take the directory's bytes one after another.
 part of page_index
 
-// Whether the first `count` sections each have pages, and come in order. With none in use, the
-// first has to be empty, since a lookup tries it anyway.
+// Whether the first `count` sections each have pages, and come in order.
 spec fn are_in_order(sections: [Section], count: Int) -> Bool {
   opaque
 
-  0 <= count < sections.size and (count > 0 or sections[0].end == 0) and every j in 0..count {
+  0 <= count < sections.size and every j in 0..count {
     sections[j].start < sections[j].end and every i in 0..j { sections[i].end < sections[j].start }
   }
 }
@@ -25,4 +24,37 @@ spec fn rank_among(sections: [Section], count: Int, page: Int) -> Int {
 
 proof fn next_rank(index: PageIndex, page: Int) {
   claim index.rank(page + 1) - index.rank(page) == if index.lists(page) { 1 } else { 0 }
+}
+
+spec fn size_of_first(sections: [Section], count: Int) -> Int {
+  if not (0 < count <= sections.size) { return 0 }
+  size_of_first(sections, count - 1) + sections[count - 1].end - sections[count - 1].start
+}
+
+// The sections before a page's own count in full, and those after it not at all.
+proof fn rank_in_section(sections: [Section], count: Int, i: Int, seen: Int, page: Int) {
+  require are_in_order(sections, count), 0 <= i < count < sections.size, 0 <= seen <= count
+  require sections[i].start <= page < sections[i].end
+  decreases seen
+  claim rank_among(sections, seen, page)
+    == if seen <= i {
+      size_of_first(sections, seen)
+    } else {
+      size_of_first(sections, i) + page - sections[i].start
+    }
+
+  if seen > 0 { rank_in_section(sections, count, i, seen - 1, page) }
+}
+
+proof fn section_is_window(index: PageIndex, i: Int) {
+  require 0 <= i < index.count
+
+  spec section = index.sections[i]
+  claim not index.lists(section.end)
+  claim every page in section.start..section.end {
+    index.lists(page)
+      and index.rank(page) == size_of_first(index.sections, i) + page - section.start
+  } by {
+    rank_in_section(index.sections, index.count, i, index.count, page)
+  }
 }

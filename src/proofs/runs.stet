@@ -100,6 +100,19 @@ spec fn FreeLists.tags_end(self, area: Area) -> Int {
   @directory.start + @index.rank(page_number(area.end - 1, @page_size) + 1)
 }
 
+proof fn stays_in_window(lists: FreeLists, window: Window, from: Address, to: Address) {
+  require lists.is_in_window(window, from),
+    from <= to < address_limit,
+    lists.covers_all(from, to + 1)
+  claim lists.is_in_window(window, to)
+
+  area = Area { start: from, end: to + 1 }
+  pages_are_in_order(area, lists.page_size)
+  prove if window.end <= page_number(to, lists.page_size) {
+    lists.covers(first_in_page(area, window.end, lists.page_size))
+  }
+}
+
 proof fn tags_are_apart(lists: FreeLists, a: Int, b: Int) {
   spec page = page_number(a, lists.page_size)
   spec other = page_number(b, lists.page_size)
