@@ -254,7 +254,6 @@ pub fn FreeLists.taken_run(self, region: Region, address: Address) -> Area? {
     every other in run.start..run.end { @state(other) is :taken }
   }
 
-  proof run_at(self, region.area(), address)
   window = try @window_of(address)
   Area.at(address, @run_size(try @taken_order(region, window, address)))
 }

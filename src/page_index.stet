@@ -95,7 +95,8 @@ pub fn PageIndex.find(self, page: Size) -> Window? {
 
   var first_place = 0
   for i, section in @sections[..@count] {
-    invariant first_place == size_of_first(@sections, i) and not is_among(@sections, i, page)
+    // A section's places follow those of all the sections before it.
+    invariant first_place == size_of_first(@sections, i)
 
     proof section_is_window(self, i)
     window = Window { start: section.start, end: section.end, first_place }

@@ -31,21 +31,6 @@ spec fn size_of_first(sections: [Section], count: Int) -> Int {
   size_of_first(sections, count - 1) + sections[count - 1].end - sections[count - 1].start
 }
 
-// The sections before a page's own count in full, and those after it not at all.
-proof fn rank_in_section(sections: [Section], count: Int, i: Int, seen: Int, page: Int) {
-  require are_in_order(sections, count), 0 <= i < count < sections.size, 0 <= seen <= count
-  require sections[i].start <= page < sections[i].end
-  decreases seen
-  claim rank_among(sections, seen, page)
-    == if seen <= i {
-      size_of_first(sections, seen)
-    } else {
-      size_of_first(sections, i) + page - sections[i].start
-    }
-
-  if seen > 0 { rank_in_section(sections, count, i, seen - 1, page) }
-}
-
 proof fn section_is_window(index: PageIndex, i: Int) {
   require 0 <= i < index.count
 
@@ -54,7 +39,5 @@ proof fn section_is_window(index: PageIndex, i: Int) {
   claim every page in section.start..section.end {
     index.lists(page)
       and index.rank(page) == size_of_first(index.sections, i) + page - section.start
-  } by {
-    rank_in_section(index.sections, index.count, i, index.count, page)
   }
 }

@@ -107,7 +107,6 @@ proof fn stays_in_window(lists: FreeLists, window: Window, from: Address, to: Ad
   claim lists.is_in_window(window, to)
 
   area = Area { start: from, end: to + 1 }
-  pages_are_in_order(area, lists.page_size)
   prove if window.end <= page_number(to, lists.page_size) {
     lists.covers(first_in_page(area, window.end, lists.page_size))
   }
