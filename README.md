@@ -67,7 +67,7 @@ The page directory has one byte for each page of a bank, which is a longest run 
 
 The table has 8 bytes for each span. Its first 32 rows are in the allocator's own record, and after that it moves into the region and doubles as it fills. Carving and reserving take time in proportion to its rows, which suits hundreds or thousands of early blocks, and not millions. Taking or freeing pages takes at most one step for each order, after one look through a list of up to eight banks. For an early block, `bytes` makes a binary search of the table, or after reclaiming reads one byte for each of the block's pages, so call it once outside a loop.
 
-bench/main.stet times each stage on 1 GiB. On one machine, a map of a million entries took 180 ms to read, its handover 10 ms and its reclaiming 40 ms. Carving 20,000 blocks took 550 ms. A page took 100 ns to take, and 300 ns to free in random order. With over 100,000 banks, moving both tables out of blocks' way took 4 ms.
+bench/main.stet times each stage on 1 GiB. On one machine, a map of a million entries took 200 ms to read, its handover 10 ms and its reclaiming 40 ms. Carving 20,000 blocks took 550 ms. A page took 75 ns to take, and 200 ns to free in random order. With over 100,000 banks, moving both tables out of blocks' way took 4 ms.
 
 ## How sure it is
 
