@@ -9,9 +9,11 @@ None.
 3. A table that grows or moves never lands on an area that's being reserved, or on a block, including the one that's being carved.
 4. No byte has two owners: a block keeps what I put in it for as long as it's mine.
 5. When the table moves, the new copy is protected and the old one is free again.
-6. Every wholly free page of every bank is handed over exactly once, and no other page ever is, so none of a hole.
+6. Every wholly free page of every bank is handed over exactly once, to its own zone, and no other page ever is, so none of a hole.
 7. After reclaiming, the allocator holds nothing in the region but the page directory, which has one byte for each page at most, unless rule 2 needs the table, as below.
 8. An early block is never refused as out of memory because the allocator's own tables are in its way.
+9. Pages lie within their request's bounds and in one zone, and never come from a zone while a higher one could serve the request.
+10. A request that reaches above a zone never takes it below its floor.
 
 ## Other rules
 - A temporary area is memory, even with no usable entry under it, so `reclaim` frees its pages.
@@ -23,8 +25,11 @@ None.
 - An early block can't be freed by itself. One that's needed only briefly is a startup block, and a permanent one is never freed.
 - Areas can be reserved only before the handover.
 - Parts of an entry or a reservation that lie outside the region are ignored. A page that's only partly inside it is never handed over, but can be part of a bank, since early blocks may lie there.
-- The page directory is set aside by `new`, in one piece at the lowest free address that holds it, so a map with no such gap is refused. Its size is settled by the map, and later reservations don't shrink it.
-- The table moves only when it's full, or in an area that's being reserved or carved. Placing the page directory always counts as needing one more row.
+- The page directory is set aside by `new`, in one piece where a permanent block aligned to 1 would go, so a map with no such gap is refused. When it moves, it goes by the same rule, and its old bytes count as free. Its size is settled by the map, and later reservations don't shrink it.
+- The table moves only when it's full, or in an area that's being reserved or carved. Placing the page directory always counts as needing one more row, or two if it would start at a zone's boundary with free bytes on both sides of it.
+- The table takes no notice of zones, and still goes as high as it can. If both tables need a place, the table gets its own first, so it may leave the directory only a lower zone.
 - If memory is too short for the table to double, or that would crowd out the page directory, it grows by less. A new home needs at least six spare rows, and can't overlap the old one or the directory.
-- The tables make way for a block only when no free place fits it. If they can't leave the lowest place that then fits (the highest, for a startup block), it's refused with `:no_room_for_table`, and no other place is tried.
+- The tables make way for a block only when no free place fits it. If they can't leave the place that's then chosen, it's refused with `:no_room_for_table`, and no other place is tried.
 - A refused reservation or early block may still have moved the table.
+- A zone is a range of addresses, whatever memory lies there. So a boundary may be outside the region, and the top zone is the one above the last boundary even if it's empty.
+- Reclaiming leaves the floors as they are.
