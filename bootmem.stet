@@ -18,6 +18,7 @@ import ./src/region { Region }
 import ./src/sorting
 import ./src/span
 import ./src/span_table { SpanTable }
+import ./src/zones { Zones }
 
 pub type Address = area.Address
 pub type Alignment = area.Alignment
@@ -61,6 +62,7 @@ pub unique type BootAllocator {
   // This is set aside from the start, so that the handover can't fail. It isn't written until then.
   directory: Area,
   index: PageIndex,
+  zones: Zones,
 }
   claim @table.is_valid(@region)
   claim every address: Int {
@@ -71,6 +73,7 @@ pub unique type BootAllocator {
   claim every address: Int {
     @table.usages.at(address) is :reserved or @index.lists(page_number(address, @page_size))
   }
+  claim every pub method except [bytes] { identical(@zones, (old self).zones) }
   // No call writes a byte that's reserved, temporary or in a block, or takes a reservation back.
   claim every pub method except [bytes] {
     every address: Int {
@@ -82,16 +85,22 @@ pub unique type BootAllocator {
 // Takes charge of `memory`, whose first byte has the physical address `base`. The map's entries may
 // overlap and come in any order, and are sorted in place. From here on any usable byte may be
 // written, so whatever has to survive, such as the kernel's own image, belongs in the map.
+//
+// Up to three `boundaries` cut the addresses into zones. They have to be strictly rising multiples
+// of the page size, above 0 and below 2^56.
 pub fn BootAllocator.new(
   take memory: List<u8>,
   base: Address,
   edit map: [Entry],
   page_size: PageSize = 4096,
+  boundaries: [Int] = [],
 ) -> BootAllocator fails Problem {
   require base + memory.size <= area.address_limit
   claim never allocates
 
-  claim if succeeds { result.page_size == page_size }
+  claim if succeeds {
+    result.page_size == page_size and result.zones.are_cut_at(boundaries)
+  }
 
   // The most restrictive entry wins, and only the bytes that it leaves free may have been written.
   claim if succeeds {
@@ -106,6 +115,7 @@ pub fn BootAllocator.new(
     }
   }
 
+  zones = Zones.new(boundaries, page_size)
   if memory.is_empty() { fail :no_room_for_table }
   var region = Region.new(memory, base)
   sorting.sort(edit map)
@@ -117,15 +127,16 @@ pub fn BootAllocator.new(
   var table = SpanTable.new(edit region, spans, next: request)
   directory = table.find_room(region, request) else fail :no_room_for_table
   table.paint(edit region, Span { area: directory, usage: :directory })
-  BootAllocator { region, table, page_size, directory, index }
+  BootAllocator { region, table, page_size, directory, index, zones }
 }
 
 // It goes at the very start of a gap, so it adds one row to the table at most.
 fn directory_request(size: BlockSize) -> Request { Request { size, align: 1, side: :bottom } }
 
-// Carves a block, at the lowest address that fits if it's permanent, and otherwise at the highest.
-// `within` is for a device that can reach only some addresses. The block isn't cleared. If no free
-// place fits, the bytes under the allocator's own tables count as free too, and the tables move.
+// Carves a block. A permanent one takes the lowest of the places that start in the highest zone,
+// and a startup one the highest place. `within` is for a device that can reach only some addresses.
+// The block isn't cleared. If no free place fits in any zone, the bytes under the allocator's own
+// tables count as free too, and the tables move.
 pub fn BootAllocator.allocate(
   edit self,
   size: BlockSize,
@@ -166,7 +177,7 @@ pub fn BootAllocator.allocate(
       if succeeds {
         (old @table).gives(result.area, :free)
           and if lifetime is :permanent {
-            result.area.start <= start
+            @zones.prefers(result.area.start, start)
           } else {
             result.area.start >= start
           }
@@ -185,7 +196,7 @@ pub fn BootAllocator.allocate(
       if succeeds {
         (old @table).gives(result.area, :free)
           or if lifetime is :permanent {
-            result.area.start <= start
+            @zones.prefers(result.area.start, start)
           } else {
             result.area.start >= start
           }
@@ -196,7 +207,7 @@ pub fn BootAllocator.allocate(
   }
 
   request = Request { size, align, side: lifetime.side(), bounds: within }
-  free_place = @table.find_room(@region, request)
+  free_place = @zones.search(request, part => @table.find_room(@region, part))
 
   // Free bytes are all in the region, so the first search can't have missed any.
   prove every start: Address {
@@ -206,7 +217,8 @@ pub fn BootAllocator.allocate(
     }
   }
 
-  found = free_place else @table.find_room_without_tables(@region, request)
+  found =
+    free_place else @zones.search(request, part => @table.find_room_without_tables(@region, part))
 
   // Nor can the second.
   prove every start: Address {

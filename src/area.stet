@@ -69,6 +69,11 @@ pub type Side = bottom | top
 // What a block needs of its place.
 pub data Request { size: BlockSize, align: Alignment, side: Side, bounds: Area = anywhere }
 
+// Returns the same request, but for a place that starts no lower than an address.
+pub fn Request.starting_from(self, start: Address) -> Request {
+  Request { ..self, bounds: @bounds.intersection(Area { ..anywhere, start }) }
+}
+
 // Returns the place in a gap that's nearest to the request's side, or none if it doesn't fit.
 pub fn Request.fit(self, gap: Area) -> Area? {
   claim if result is some(place) { place.size() == @size and @can_start_at(place.start, gap) }

@@ -1,5 +1,5 @@
 // The ranges of addresses that the kernel's boundaries cut memory into, numbered from the bottom.
-import ./area { Address, Area, address_limit }
+import ./area { Address, Area, Request, address_limit }
 import ./free_lists { PageSize }
 
 pub const max_zones = 4
@@ -37,6 +37,26 @@ pub fn Zones.at(self, address: Int) -> Zone {
   }
 
   @edges[1..max_zones].count(boundary => boundary <= address)
+}
+
+// Returns the best place for a request, given a search that knows nothing of zones. From the
+// bottom, that's the lowest of those that start in the highest zone. From the top, it's still the
+// highest.
+pub fn Zones.search(self, request: Request, find: fn(Request) -> Area?) -> Area? {
+  if request.side is :bottom {
+    for zone in reverse 1..@top + 1 {
+      if find(request.starting_from(@edges[zone])) is some(place) { return place }
+    }
+  }
+
+  find(request)
+}
+
+// The claims above are written in terms of these, which are never compiled.
+
+// Whether a permanent block is at least as well placed at `start` as at `other`.
+pub spec fn Zones.prefers(self, start: Int, other: Int) -> Bool {
+  @at(start) > @at(other) or (@at(start) == @at(other) and start <= other)
 }
 
 // Whether there's one zone more than there are boundaries, with each boundary between two of them.

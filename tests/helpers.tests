@@ -1,4 +1,6 @@
-import bootmem { Area, BootAllocator, Entry, Kind, PageAllocator, Span, Usage }
+import bootmem { Area, BootAllocator, Entry, Kind, PageAllocator, Problem, Span, Usage }
+import sim
+import tasks
 
 // Every byte starts as this, so that a stray write shows.
 pub const untouched: u8 = 0xa5
@@ -12,10 +14,15 @@ pub fn entry(start: Int, end: Int, kind: Kind) -> Entry {
 }
 
 // Starts on a region at address 0 that's usable, except where the entries say otherwise.
-pub fn start(size: Size, entries: [Entry] = [], page_size: Int = page) -> BootAllocator {
+pub fn start(
+  size: Size,
+  entries: [Entry] = [],
+  page_size: Int = page,
+  boundaries: [Int] = [],
+) -> BootAllocator {
   var map: List<Entry> = [entry(0, size, :usable)]
   map.extend(entries)
-  BootAllocator.new(List.filled(size, untouched), 0, edit map, page_size)
+  BootAllocator.new(List.filled(size, untouched), 0, edit map, page_size, boundaries)
 }
 
 pub fn spans(boot: BootAllocator) -> List<Span> {
@@ -37,3 +44,18 @@ pub fn drain(edit pages: PageAllocator) -> List<Int> {
 }
 
 pub fn is_untouched(bytes: [u8]) -> Bool { bytes.all(byte => byte == untouched) }
+
+pub fn panics(call: concurrent fn() fails Problem) -> Bool {
+  sim.allow_panics(1)
+  tasks.isolated(() => call()) catch tasks.StopReport(_) { return true }
+  false
+}
+
+// 512 MiB with zones below 1 MiB and 16 MiB.
+pub fn start_zoned_pc() -> BootAllocator {
+  start(512 << 20, [entry(0, 0x1000, :reserved)], 4096, [1 << 20, 16 << 20])
+}
+
+pub fn start_board(boundaries: [Int] = [0x1_0000], entries: [Entry] = []) -> BootAllocator {
+  start(256 << 10, entries, 4096, boundaries)
+}

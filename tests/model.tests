@@ -9,12 +9,19 @@ const no_span = Span { area: area(0, 0), usage: :reserved }
 type Model {
   base: Int,
   page_size: Int,
+  boundaries: List<Int>,
   directory_size: Int,
   owners: List<Usage>,
   contents: List<u8>,
 }
 
-fn Model.new(memory: [u8], base: Int, map: [Entry], page_size: Int) -> Model {
+fn Model.new(
+  memory: [u8],
+  base: Int,
+  map: [Entry],
+  page_size: Int,
+  boundaries: [Int] = [],
+) -> Model {
   var owners = List.filled(memory.size, Usage.reserved)
   for (kind, usage) in [
     (Kind.usable, Usage.free),
@@ -28,7 +35,7 @@ fn Model.new(memory: [u8], base: Int, map: [Entry], page_size: Int) -> Model {
   }
 
   directory_size = count_directory_bytes(owners, base, page_size)
-  Model { base, page_size, directory_size, owners, contents: copy memory }
+  Model { base, page_size, boundaries, directory_size, owners, contents: copy memory }
 }
 
 // There's one for each page of a bank, and of a hole that isn't among the seven widest.
@@ -41,6 +48,17 @@ fn count_directory_bytes(owners: [Usage], base: Int, page_size: Int) -> Int {
   pages.dedup()
   for i in 1..pages.size { holes.push(pages[i] - pages[i - 1] - 1) }
   pages.size + holes.sum() - holes.sorted().last_items(7).sum()
+}
+
+fn Model.boot(self, edit map: [Entry]) -> BootAllocator {
+  BootAllocator.new(@contents, @base, edit map, @page_size, @boundaries)
+}
+
+fn Model.zone_of(self, address: Int) -> Int { @boundaries.count(boundary => boundary <= address) }
+
+// Of the places that start in the highest zone, returns the lowest.
+fn Model.permanent_place(self, places: [Int]) -> Int? {
+  places.min_by(start => (-@zone_of(start), start))
 }
 
 fn Model.area(self) -> Area { area(@base, @base + @owners.size) }
@@ -188,7 +206,7 @@ fn Model.allocate(
   usage = if lifetime is :permanent { Usage.permanent } else { :startup }
   var places = @places(usages, size, align, within)
   if places.is_empty() { places = @places(@owners, size, align, within) }
-  expected = if lifetime is :permanent { places.first() } else { places.last() }
+  expected = if lifetime is :permanent { @permanent_place(places) } else { places.last() }
 
   block = boot.allocate(size, lifetime, align, within) catch problem {
     expect problem == if expected is none { :out_of_memory } else { :no_room_for_table }
@@ -350,6 +368,18 @@ fn random_base(size: Int, edit rng: Rng) -> Int {
   }
 }
 
+// A quarter of the boots have no boundaries. The others have them in or near an area.
+fn random_boundaries(near: Area, page_size: Int, edit rng: Rng) -> List<Int> {
+  var boundaries = List.filled_by(rng.below(4), _ => {
+    (near.start - 100 + rng.below(near.size() + 200)) / page_size * page_size
+  })
+
+  boundaries.retain(boundary => 0 < boundary < 1 << 56)
+  boundaries.sort()
+  boundaries.dedup()
+  boundaries
+}
+
 fn Model.run(edit self, take boot: BootAllocator, calls: Int, edit rng: Rng) {
   for _ in 0..calls {
     usages = @compare(boot)
@@ -371,8 +401,9 @@ test "a whole boot agrees with a model of every byte" (seed: u32) {
   (size, page_size) = (2400 + rng.below(4000), 16 << rng.below(4))
   (base, memory) = (random_base(size, edit rng), rng.bytes(size))
   var map = random_map(base, size, edit rng)
-  var model = Model.new(memory, base, map, page_size)
-  model.run(BootAllocator.new(memory, base, edit map, page_size), rng.below(150), edit rng)
+  boundaries = random_boundaries(area(base, base + size), page_size, edit rng)
+  var model = Model.new(memory, base, map, page_size, boundaries)
+  model.run(model.boot(edit map), rng.below(150), edit rng)
 }
 
 test "so does a boot with bad cells among its permanent blocks" (seed: u32) {
@@ -381,8 +412,9 @@ test "so does a boot with bad cells among its permanent blocks" (seed: u32) {
   (base, memory) = (random_base(size, edit rng), rng.bytes(size))
   var map: List<Entry> = [entry(base, base + size, :usable)]
   for n in 0..30 + rng.below(10) { map.push(entry(base + 3 * n, base + 3 * n + 1, :reserved)) }
-  var model = Model.new(memory, base, map, page_size)
-  model.run(BootAllocator.new(memory, base, edit map, page_size), rng.below(30), edit rng)
+  boundaries = random_boundaries(area(base, base + size), page_size, edit rng)
+  var model = Model.new(memory, base, map, page_size, boundaries)
+  model.run(model.boot(edit map), rng.below(30), edit rng)
 }
 
 test "so does a boot of many small banks" (seed: u32) {
@@ -400,8 +432,9 @@ test "so does a boot of many small banks" (seed: u32) {
   }
 
   rng.shuffle(edit map)
-  var model = Model.new(memory, base, map, page_size)
-  model.run(BootAllocator.new(memory, base, edit map, page_size), rng.below(60), edit rng)
+  boundaries = random_boundaries(area(base, base + size), page_size, edit rng)
+  var model = Model.new(memory, base, map, page_size, boundaries)
+  model.run(model.boot(edit map), rng.below(60), edit rng)
 }
 
 // Returns a map of this many spans, of which the last is free and the rest are a few bytes each.
@@ -428,8 +461,9 @@ test "so does a boot whose map only just fits, or only just doesn't" (seed: u32)
   directory_size = (3 * rows + table_size) / page_size + 2
   gap_size = max(table_size + directory_size - 12 + rng.below(30), 1)
   var map = tight_map(base, rows, area(base + size - gap_size, base + size), edit rng)
-  var model = Model.new(memory, base, map, page_size)
-  boot = BootAllocator.new(memory, base, edit map, page_size) catch problem {
+  boundaries = random_boundaries(area(base, base + size), page_size, edit rng)
+  var model = Model.new(memory, base, map, page_size, boundaries)
+  boot = model.boot(edit map) catch problem {
     expect problem == :no_room_for_table
     model.expect_no_room(model.owners, no_span)
     return
@@ -459,8 +493,9 @@ test "so does a boot whose tables compete for a few gaps" (seed: u32) {
   }
 
   if not has_holes { map.push(entry(end, base + size, :temporary)) }
-  var model = Model.new(memory, base, map, page_size)
-  var boot = BootAllocator.new(memory, base, edit map, page_size) catch :no_room_for_table {
+  boundaries = random_boundaries(area(base, base + size), page_size, edit rng)
+  var model = Model.new(memory, base, map, page_size, boundaries)
+  var boot = model.boot(edit map) catch :no_room_for_table {
     model.expect_no_room(model.owners, no_span)
     return
   }

@@ -1,14 +1,6 @@
 // A block opens only bytes that this allocator has given out, and only while they are.
-import bootmem { Area, Block, Lifetime, Problem }
-import sim
-import tasks
-import ./helpers { area, entry, page, start }
-
-fn panics(call: concurrent fn() fails Problem) -> Bool {
-  sim.allow_panics(1)
-  tasks.isolated(() => call()) catch tasks.StopReport(_) { return true }
-  false
-}
+import bootmem { Area, Block, Lifetime }
+import ./helpers { area, entry, page, panics, start }
 
 // Carves exactly this area, which has to be above 0, from another allocator.
 fn foreign(place: Area, lifetime: Lifetime = :permanent) -> Block {
