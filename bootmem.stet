@@ -124,13 +124,15 @@ pub fn BootAllocator.new(
   index = PageIndex.new(spans, page_size)
   if index.size() == 0 { fail :no_room_for_table }
   request = directory_request(index.size())
-  var table = SpanTable.new(edit region, spans, next: request)
-  directory = table.find_room(region, request) else fail :no_room_for_table
+  var table = SpanTable.new(edit region, spans, next: request, zones: zones)
+  directory =
+    zones.search(request, part => table.find_room(region, part)) else fail :no_room_for_table
   table.paint(edit region, Span { area: directory, usage: :directory })
   BootAllocator { region, table, page_size, directory, index, zones }
 }
 
-// It goes at the very start of a gap, so it adds one row to the table at most.
+// It goes at the very start of a gap or of a zone. So it adds one row to the table at most, or two
+// if it splits a gap.
 fn directory_request(size: BlockSize) -> Request { Request { size, align: 1, side: :bottom } }
 
 // Carves a block. A permanent one takes the lowest of the places that start in the highest zone,
@@ -296,22 +298,28 @@ fn BootAllocator.mark(edit self, span: Span) fails Problem {
   // The directory holds nothing yet, so its new place may overlap its old one.
   request = directory_request(@directory.size())
   nearby = @table.with_free_neighbors(@region, @directory)
-  leave =
-    request.fit_around(nearby, area) else @table.find_room(@region, request, area) else nowhere
+  leave = @room_for_directory(request, nearby, area) else nowhere
 
-  // Its new place takes a row, and each end of its old one that joins a free span gives one back.
+  // Its new place takes a row or two, and each end of its old one that joins a free span gives one
+  // back.
   var new_rows = @table.added_rows(@region, span) + 1
+  if @zones.splits_gap(request, part => @room_for_directory(part, nearby, area)) { new_rows += 1 }
   if nearby.start < @directory.start < area.start { new_rows -= 1 }
   if area.end < @directory.end < nearby.end { new_rows -= 1 }
   @table.make_room(edit @region, new_rows, area, leave)
 
   // In this order, the table never has more rows than it starts or ends with.
   @table.paint(edit @region, Span { area: @directory, usage: :free })
-  place = @table.find_room(@region, request, area)
+  place = @zones.search(request, part => @table.find_room(@region, part, area))
   if place is not none { @table.paint(edit @region, span) }
   @directory = place else @directory
   @table.paint(edit @region, Span { area: @directory, usage: :directory })
   if place is none { fail :no_room_for_table }
+}
+
+// Returns any place outside `avoid` that's free or `nearby`, which is the directory's own gap.
+fn BootAllocator.room_for_directory(self, request: Request, nearby: Area, avoid: Area) -> Area? {
+  request.fit_around(nearby, avoid) else @table.find_room(@region, request, avoid)
 }
 
 // Whether this allocator has given out all of the block's bytes, for the block's lifetime.

@@ -12,6 +12,7 @@ import ./firmware { Spans, strictest }
 import ./problem { Problem }
 import ./region { Region, same_contents }
 import ./span { Span, Usage }
+import ./zones { Zones, one_zone }
 
 const row_size = 8
 const usage_bits = 3
@@ -34,9 +35,14 @@ pub unique type SpanTable {
 }
 
 // Nothing is written until the whole map has been read, since any entry may rule a place out.
-// It leaves a row for `next`, which the caller is about to place, and room for it too if it can.
-pub fn SpanTable.new(edit region: Region, spans: Spans, next: Request? = none) -> SpanTable
-    fails Problem {
+// It leaves rows for `next`, which the caller is about to place in `zones`, and room for it too if
+// it can.
+pub fn SpanTable.new(
+  edit region: Region,
+  spans: Spans,
+  next: Request? = none,
+  zones: Zones = one_zone,
+) -> SpanTable fails Problem {
   spec is_whole = spans.is_valid() and spans.rest() == (old region).area() and spans.at < spans.end
   claim region.area() == (old region).area()
   claim if is_whole and succeeds {
@@ -50,8 +56,13 @@ pub fn SpanTable.new(edit region: Region, spans: Spans, next: Request? = none) -
   var count = 0
   for _ in spans { count += 1 }
 
+  // The second row matters only if there's just one to spare, and takes more sweeps to find out.
+  needs_two_rows = count + 1 == built_in_rows
+    and next is some(wanted)
+    and zones.splits_gap(wanted, part => last_fit(spans, part))
+
   var table = SpanTable {}
-  if count + 1 > built_in_rows {
+  if count + 1 > built_in_rows or needs_two_rows {
     leave = if next is some(request) { last_fit(spans, request) else nowhere } else { nowhere }
     table.home = choose_home(count, leave, request => last_fit(spans, request))
   }

@@ -1,7 +1,7 @@
 // Runs whole boots beside a model that has an owner and a value for each byte.
 import bootmem { Area, Block, BootAllocator, Entry, Kind, Lifetime, PageAllocator, Span, Usage }
 import random { Rng }
-import ./helpers { area, entry, spans }
+import ./helpers { area, entry, find, spans }
 
 const no_span = Span { area: area(0, 0), usage: :reserved }
 
@@ -51,7 +51,10 @@ fn count_directory_bytes(owners: [Usage], base: Int, page_size: Int) -> Int {
 }
 
 fn Model.boot(self, edit map: [Entry]) -> BootAllocator {
-  BootAllocator.new(@contents, @base, edit map, @page_size, @boundaries)
+  boot = BootAllocator.new(@contents, @base, edit map, @page_size, @boundaries)
+  expect find(boot, :directory)?.start == @directory_place(usages_of(boot))
+  expect (find(boot, :span_table) is not none) == @must_move_table(@owners, no_span)
+  boot
 }
 
 fn Model.zone_of(self, address: Int) -> Int { @boundaries.count(boundary => boundary <= address) }
@@ -86,11 +89,15 @@ fn Model.expect_contents(self, memory: [u8], kept: [Usage]) {
   }
 }
 
+fn usages_of(boot: BootAllocator) -> List<Usage> {
+  var usages = List<Usage>()
+  for span in spans(boot) { usages.grow_by(span.area.size(), span.usage) }
+  usages
+}
+
 // Checks the allocator against the model, and returns its usage of each byte.
 fn Model.compare(self, boot: BootAllocator) -> List<Usage> {
-  all = spans(boot)
-  var usages = List<Usage>()
-  for span in all { usages.grow_by(span.area.size(), span.usage) }
+  (all, usages) = (spans(boot), usages_of(boot))
   expect usages.map(usage => if usage is :span_table | :directory { :free } else { usage })
     == @owners
 
@@ -139,12 +146,25 @@ fn count_spans(usages: [Usage]) -> Int {
   count
 }
 
-// Whether the table is in a new span's way, or too small for it. A directory that has to be placed
-// takes one more row.
+// Where the directory would go, with its own bytes counted as free.
+fn Model.directory_place(self, usages: [Usage]) -> Int? {
+  @permanent_place(@places(without_directory(usages), @directory_size, 1, @area()))
+}
+
+// Placing the directory takes one more row, or two if it has free bytes on both sides.
+fn Model.rows_with_new_directory(self, usages: [Usage]) -> Int {
+  rest = without_directory(usages)
+  splits_gap = @directory_place(rest) is some(start)
+    and rest.get(start - @base - 1) == :free
+    and rest.get(start - @base + @directory_size) == :free
+  count_spans(rest) + if splits_gap { 2 } else { 1 }
+}
+
+// Whether the table is in a new span's way, or too small for it and the directory.
 fn Model.must_move_table(self, usages: [Usage], span: Span) -> Bool {
   after = @painted(usages, span)
   has_directory = after.count(usage => usage is :directory) == @directory_size
-  rows = if has_directory { count_spans(after) } else { count_spans(without_directory(after)) + 1 }
+  rows = if has_directory { count_spans(after) } else { @rows_with_new_directory(after) }
   size = usages.count(usage => usage is :span_table)
   after.count(usage => usage is :span_table) < size or rows > if size == 0 { 32 } else { size / 8 }
 }
@@ -174,6 +194,7 @@ fn Model.expect_no_needless_move(self, usages: [Usage], span: Span, boot: BootAl
   directory = spans(boot).first_where(other => other.usage is :directory)?.area.start
   if directory != usages.find(:directory).map(at => @base + at) {
     expect @offsets(span.area).any(at => usages[at] is :directory)
+    expect directory == @directory_place(usages_of(boot))
   }
 }
 
@@ -461,7 +482,7 @@ test "so does a boot whose map only just fits, or only just doesn't" (seed: u32)
   directory_size = (3 * rows + table_size) / page_size + 2
   gap_size = max(table_size + directory_size - 12 + rng.below(30), 1)
   var map = tight_map(base, rows, area(base + size - gap_size, base + size), edit rng)
-  boundaries = random_boundaries(area(base, base + size), page_size, edit rng)
+  boundaries = random_boundaries(area(base + size - gap_size, base + size), page_size, edit rng)
   var model = Model.new(memory, base, map, page_size, boundaries)
   boot = model.boot(edit map) catch problem {
     expect problem == :no_room_for_table
