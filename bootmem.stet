@@ -31,6 +31,7 @@ pub type PageSize = free_lists.PageSize
 pub type Problem = problem.Problem
 pub type Span = span.Span
 pub type Usage = span.Usage
+pub type Zone = zones.Zone
 
 // A startup block is the kernel's only until it reclaims it.
 pub type Lifetime = permanent | startup
@@ -363,7 +364,7 @@ pub fn BootAllocator.hand_over(take self) -> PageAllocator {
   }
 
   var region = take @region
-  var lists = FreeLists.new(edit region, @directory, @index, @page_size)
+  var lists = FreeLists.new(edit region, @directory, @index, @zones, @page_size)
   handover.add_free_pages(@table, edit region, edit lists)
   PageAllocator { region, lists, usages: @table.usages, boot_table: take @table }
 }
@@ -443,22 +444,31 @@ pub fn PageAllocator.reclaim(edit self) -> Size {
 
   if @has_reclaimed { return 0 }
   table = @boot_table.take() else panic("the table lasts until reclaiming")
-  before = @lists.free_pages
+  before = @lists.free_pages()
   handover.keep_permanent_pages(table, edit @region, edit @lists)
   @fences = handover.find_fences(table, @region, @lists)
   keeps_table = @fences.has_overflowed()
   @boot_table = handover.add_startup_pages(table, keeps_table, edit @region, edit @lists)
   @has_reclaimed = true
-  @lists.free_pages - before
+  @lists.free_pages() - before
 }
 
 pub fn PageAllocator.free_pages(self) -> Size {
   claim result * @page_size() == @lists.free_bytes()
 
-  @lists.free_pages
+  @lists.free_pages()
 }
 
-// Takes 2^order pages in a row, at an address that's a multiple of their size. They aren't cleared.
+// How many of those are in a zone, which has to exist.
+pub fn PageAllocator.free_pages_in(self, zone: Zone) -> Size {
+  require zone <= @lists.zones.top
+  claim result * @page_size() == @lists.free_bytes_in(zone)
+
+  @lists.free_counts[zone]
+}
+
+// Takes 2^order pages in a row, at an address that's a multiple of their size, from the highest
+// zone that has them. They aren't cleared.
 pub fn PageAllocator.allocate(edit self, order: Order = 0) -> Block fails Problem {
   claim never allocates
 
@@ -485,8 +495,12 @@ pub fn PageAllocator.allocate(edit self, order: Order = 0) -> Block fails Proble
     every address: Int { not @is_free(address) }
   }
 
-  run = @lists.take_run(edit @region, order) else fail :out_of_memory
-  Block { area: run, origin: :free_lists }
+  for zone in reverse 0..@lists.zones.top + 1 {
+    run = @lists.take_run(edit @region, zone, order) else continue
+    return Block { area: run, origin: :free_lists }
+  }
+
+  fail :out_of_memory
 }
 
 // Gives back all the pages that `allocate` returned at this address. Any other address is refused,

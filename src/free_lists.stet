@@ -1,9 +1,10 @@
 // A buddy allocator whose lists are threaded through the free pages themselves.
 //
-// A run of order n is 2^n pages, at an address that's a multiple of its size. Each order has a
-// doubly linked list of its free runs, with the links at the start of each run. A directory has one
-// byte for each page that the index lists, which says whether a run starts there. It can't be in
-// the pages, since what the kernel writes to one that it has taken could look like anything.
+// A run of order n is 2^n pages in one zone, at an address that's a multiple of its size. Each zone
+// has a doubly linked list for each order of its free runs, with the links at the start of each
+// run. A directory has one byte for each page that the index lists, which says whether a run starts
+// there. It can't be in the pages, since what the kernel writes to one that it has taken could look
+// like anything.
 part proofs/links, proofs/runs
 
 import ./area { Address, Alignment, Area, address_limit }
@@ -15,6 +16,7 @@ import ./proofs/alignment {
   touched_pages_are, whole_pages_are,
 }
 import ./region { Region, same_word }
+import ./zones { Zone, Zones, max_zones }
 
 // A free page has to hold two links.
 pub type PageSize = Alignment where it >= 16
@@ -41,11 +43,13 @@ pub type State = withheld | kept | free | taken
 
 pub type FreeLists {
   pub readonly page_size: PageSize,
-  pub readonly free_pages: Size = 0,
   pub readonly directory: Area,
   pub readonly index: PageIndex,
-  heads: [Address; max_order + 1] = [no_run; max_order + 1],
-  filled_orders: u64 = 0,  // Bit n is set if there's a free run of order n.
+  pub readonly zones: Zones,
+  // Each of these has an item for each zone.
+  pub readonly free_counts: [Size; max_zones] = [0; max_zones],
+  heads: [[Address; max_order + 1]; max_zones] = [[no_run; max_order + 1]; max_zones],
+  filled_orders: [u64; max_zones] = [0; max_zones],  // Bit n is set if a run of order n is free.
   // These are only for proofs: each byte's state and run, and how many runs have been linked.
   cells: ProofOnly<ByteMap<Cell>> = proof_only(byte_map.filled(Cell { state: :withheld })),
   clock: ProofOnly<Ticks> = proof_only(Ticks {}),
@@ -55,22 +59,26 @@ pub fn FreeLists.new(
   edit region: Region,
   directory: Area,
   index: PageIndex,
+  zones: Zones,
   page_size: PageSize,
 ) -> FreeLists {
   proved require directory.size() == index.rank(address_limit)
   claim result.is_valid(region) and region.is_same_outside(old region, directory)
   claim result.directory == directory
     and identical(result.index, index)
+    and identical(result.zones, zones)
     and result.page_size == page_size
   claim every address: Int { result.state(address) is :withheld }
 
   region.fill(directory, 0)
-  lists = FreeLists { page_size, directory, index }
+  lists = FreeLists { page_size, directory, index, zones }
   proof starts_valid(lists, region)
   lists
 }
 
-// Adds the whole pages of an area. None of them may have been added before.
+pub fn FreeLists.free_pages(self) -> Size { @free_counts.sum() }
+
+// Adds the whole pages of an area, each to its own zone. None of them may have been added before.
 pub fn FreeLists.add(edit self, edit region: Region, area: Area) {
   proved require @is_valid(region), region.area().contains(area), not area.overlaps(@directory)
   proved require every address: Int {
@@ -98,7 +106,7 @@ pub fn FreeLists.add(edit self, edit region: Region, area: Area) {
     invariant @is_valid(region) and @wrote_only_own(region, old self, old region)
     invariant @sets_just(old self, pages.start, at, :free)
 
-    size = largest_run(at, pages.end)
+    size = largest_run(at, min(pages.end, @zones.area(@zones.at(at)).end))
     order = Order(size.trailing_zeros() - @page_bits())
     proof order_of_size(size, @page_size, order)
     window = @window_of(at) else panic("only listed pages are added")
@@ -181,12 +189,15 @@ pub fn FreeLists.has_page(self, region: Region, area: Area, is_kept: Bool) -> Bo
   found is not none
 }
 
-// Takes a run, by splitting the smallest free one that's large enough.
-pub fn FreeLists.take_run(edit self, edit region: Region, order: Order) -> Area? {
+// Takes a run from a zone, by splitting the smallest free one that's large enough.
+pub fn FreeLists.take_run(edit self, edit region: Region, zone: Zone, order: Order) -> Area? {
   proved require @is_valid(region)
   claim @is_valid(region) and @wrote_only_own(region, old self, old region)
   claim if result is some(run) {
-    @has_taken(run) and run.size() == @page_size << order and run.start % run.size() == 0
+    @has_taken(run)
+      and run.size() == @page_size << order
+      and run.start % run.size() == 0
+      and @zones.area(zone).contains(run)
   }
 
   claim every address: Int {
@@ -199,15 +210,17 @@ pub fn FreeLists.take_run(edit self, edit region: Region, order: Order) -> Area?
   }
 
   claim if result is none and order == 0 {
-    every address: Int { @state(address) is not :free }
+    every address: Int {
+      @state(address) is not :free or not @zones.has(zone, address)
+    }
   }
 
-  large_enough = @filled_orders >> order
-  proof if large_enough == 0 and order == 0 { nothing_is_free(self, region) }
+  large_enough = @filled_orders[zone] >> order
+  proof if large_enough == 0 and order == 0 { nothing_is_free(self, region, zone) }
   if large_enough == 0 { return none }
 
   found = Order(order + large_enough.trailing_zeros())
-  run = @heads[found]
+  run = @heads[zone][found]
   window = @window_of(run) else panic("a free page is listed")
   @split(edit region, window, run, found, order)
 
@@ -215,7 +228,7 @@ pub fn FreeLists.take_run(edit self, edit region: Region, order: Order) -> Area?
   @set_run(edit region, window, run, order, :taken)
   proof only_tag_changed(split, was, self, region, run)
   spec tagged = self
-  @free_pages -= 1 << order
+  @free_counts[zone] -= 1 << order
   proof count_is_ignored(tagged, self, region, order)
   Area.at(run, @run_size(order))
 }
@@ -297,7 +310,7 @@ fn FreeLists.taken_order(self, region: Region, window: Window, address: Address)
   if tag >= taken_tag { tag - taken_tag } else { none }
 }
 
-// Frees a run, and joins it to its buddy for as long as that's free and whole.
+// Frees a run, and joins it to its buddy for as long as that's free, whole and in the same zone.
 fn FreeLists.release(
   edit self,
   edit region: Region,
@@ -313,7 +326,9 @@ fn FreeLists.release(
   claim @is_valid(region) and @wrote_only_own(region, old self, old region)
   claim @sets_just(old self, start, end, :free)
 
-  @free_pages += 1 << first_order
+  zone = @zones.at(start)
+  bounds = region.area().intersection(@zones.area(zone))
+  @free_counts[zone] += 1 << first_order
   proof count_is_ignored(old self, self, region, first_order)
   var run = start, order = first_order
   loop {
@@ -327,7 +342,7 @@ fn FreeLists.release(
 
     size = @run_size(order)
     buddy = run ^ size
-    if not region.area().has(buddy) or not window.has(page_of(buddy, @page_size)) { break }
+    if not bounds.has(buddy) or not window.has(page_of(buddy, @page_size)) { break }
     proof buddies_join(run, @page_size, order, size)
     proof tag_tells(self, region, buddy)
     if region.byte(@tag_address(window, buddy)) != free_tag + order { break }
@@ -347,15 +362,16 @@ fn FreeLists.link(edit self, edit region: Region, window: Window, run: Address, 
   proved require @is_stored_in(region), @can_hold(region.area(), run, order), @withholds(run, end)
   claim @is_stored_in(region) and @wrote_only_own(region, old self, old region)
   claim @changes_just(old self, run, end, :free)
-  claim @free_bytes() == (old self).free_bytes() + (end - run) and @free_pages == old @free_pages
+  claim @gains(old self, run, end - run) and @free_counts == old @free_counts
 
-  proof links_at(self, region, run, order)
-  proof links_are_apart(self, region.area(), @heads[order])
-  next = @heads[order]
+  zone = @zones.at(run)
+  proof links_at(self, region, run, @zones.zone_of(run), order)
+  proof links_are_apart(self, region.area(), @heads[zone][order])
+  next = @heads[zone][order]
   region.store_address(run + next_link, next)
   region.store_address(run + previous_link, no_run)
   if next != no_run { region.store_address(next + previous_link, run) }
-  @set_head(order, run)
+  @set_head(zone, order, run)
 
   @set_run(edit region, window, run, order, :free)
   spec tagged = self
@@ -372,12 +388,12 @@ fn FreeLists.unlink(edit self, edit region: Region, window: Window, run: Address
   proved require @is_stored_in(region), @has_run(run, order, :free)
   claim @is_stored_in(region) and @wrote_only_own(region, old self, old region)
   claim @changes_just(old self, run, end, :withheld)
-  claim @free_bytes() == (old self).free_bytes() - (end - run) and @free_pages == old @free_pages
+  claim @gains(old self, run, run - end) and @free_counts == old @free_counts
 
   next = region.load_address(run + next_link)
   previous = region.load_address(run + previous_link)
   proof {
-    links_at(self, region, run, order)
+    links_at(self, region, run, @zones.zone_of(run), order)
     run_at(self, region.area(), run)
     links_are_apart(self, region.area(), next)
     links_are_apart(self, region.area(), previous)
@@ -385,7 +401,7 @@ fn FreeLists.unlink(edit self, edit region: Region, window: Window, run: Address
 
   if next != no_run { region.store_address(next + previous_link, previous) }
   if previous == no_run {
-    @set_head(order, next)
+    @set_head(@zones.at(run), order, next)
   } else {
     region.store_address(previous + next_link, next)
   }
@@ -395,15 +411,15 @@ fn FreeLists.unlink(edit self, edit region: Region, window: Window, run: Address
   proof removing_keeps_links(old self, old region, self, region, run, order)
 }
 
-fn FreeLists.set_head(edit self, order: Order, head: Address) {
-  claim @has_new_head(old self, order, head)
+fn FreeLists.set_head(edit self, zone: Zone, order: Order, head: Address) {
+  claim @has_new_head(old self, zone, order, head)
   claim identical(self, FreeLists { ..old self, heads: @heads, filled_orders: @filled_orders })
 
-  @heads[order] = head
+  @heads[zone][order] = head
   if head == no_run {
-    @filled_orders &= ~(u64(1) << order)
+    @filled_orders[zone] &= ~(u64(1) << order)
   } else {
-    @filled_orders |= u64(1) << order
+    @filled_orders[zone] |= u64(1) << order
   }
 }
 
@@ -426,9 +442,12 @@ fn FreeLists.set_run(
   })
 
   claim @has_right_runs(region) and region.is_same_outside(old region, @directory)
-  claim @free_bytes() - (old self).free_bytes()
-    == (if state is :free { size } else { 0 })
-      - (if (old self).state(run) is :free { size } else { 0 })
+  claim @gains(
+    old self,
+    run,
+    (if state is :free { size } else { 0 })
+      - (if (old self).state(run) is :free { size } else { 0 }),
+  )
 
   claim every at: Int {
     if at + 8 <= @directory.start or @directory.end <= at {
@@ -438,7 +457,7 @@ fn FreeLists.set_run(
 
   claim @has_same_other_runs(old self, run)
 
-  proof count_changes(@cells, cell, @state(run) is :free, address_limit)
+  proof counts_change(self, cell, @state(run) is :free)
   region.byte(@tag_address(window, run)) = match state {
     :free => u8(free_tag + order)
     :taken => u8(taken_tag + order)
@@ -505,7 +524,8 @@ spec fn FreeLists.is_stored_in(self, region: Region) -> Bool {
 }
 
 pub spec fn FreeLists.is_valid(self, region: Region) -> Bool {
-  @is_stored_in(region) and @free_pages * @page_size == @free_bytes()
+  @is_stored_in(region)
+    and every zone: Zone { @free_counts[zone] * @page_size == @free_bytes_in(zone) }
 }
 
 // Whether an area is exactly one run that has been taken.
@@ -530,7 +550,8 @@ pub spec fn FreeLists.has_same_runs(self, before: FreeLists) -> Bool {
   @page_size == before.page_size
     and @directory == before.directory
     and identical(@index, before.index)
-    and @free_pages == before.free_pages
+    and identical(@zones, before.zones)
+    and @free_counts == before.free_counts
     and every address: Int {
       (@state(address) is :free) == (before.state(address) is :free)
         and @taken_from(address) == before.taken_from(address)
@@ -547,6 +568,7 @@ pub spec fn FreeLists.wrote_only_own(self, region: Region, before: FreeLists, wa
   @page_size == before.page_size
     and @directory == before.directory
     and identical(@index, before.index)
+    and identical(@zones, before.zones)
     and region.area() == was.area()
     and every address: Address {
       region.at(address) == was.at(address)
@@ -574,6 +596,18 @@ spec fn FreeLists.changes_just(
 }
 
 pub spec fn FreeLists.free_bytes(self) -> Int { free_below(@cells, address_limit) }
+
+pub spec fn FreeLists.free_bytes_in(self, zone: Zone) -> Int {
+  free_below(@cells, @zones.area(zone).end) - free_below(@cells, @zones.area(zone).start)
+}
+
+// Whether the zone that has an address has this many more free bytes, and the others have no more.
+spec fn FreeLists.gains(self, before: FreeLists, address: Int, size: Int) -> Bool {
+  every zone: Zone {
+    @free_bytes_in(zone) - before.free_bytes_in(zone)
+      == if @zones.has(zone, address) { size } else { 0 }
+  }
+}
 
 // The lists depend on no part of the region but the directory and the free pages.
 pub proof fn only_own_bytes_matter(lists: FreeLists, before: Region, after: Region) {

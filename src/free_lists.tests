@@ -5,28 +5,36 @@ const page = 16
 fn pages(first: Int, end: Int) -> Area { Area { start: first * page, end: end * page } }
 
 // Makes empty lists for pages 3 to 39, with the directory in the first three.
-fn empty_lists() -> (FreeLists, Region) {
+fn empty_lists(boundaries: [Int] = []) -> (FreeLists, Region) {
   var region = Region.new(List.filled(37 * page, u8(0xff)), 3 * page)
   map = [Entry { start: 0, size: 40 * page, kind: :usable }]
   index = PageIndex.new(firmware.resolve(map, region.area()), page)
-  lists = FreeLists.new(edit region, Area.at(3 * page, 37), index, page)
+  lists =
+    FreeLists.new(edit region, Area.at(3 * page, 37), index, Zones.new(boundaries, page), page)
   (lists, region)
 }
 
 // Follows every list, checks its links, and returns the runs in order of address.
 fn free_runs(lists: FreeLists, region: Region) -> List<Area> {
   var runs = List<Area>()
-  for order, head in lists.heads {
-    expect (head != no_run) == (((lists.filled_orders >> order) & 1) == 1)
-    var previous = no_run, run = head
-    while run != no_run {
-      expect region.load_address(run + previous_link) == previous
-      runs.push(Area.at(run, page << order))
-      (previous, run) = (run, region.load_address(run + next_link))
+  for zone, heads in lists.heads {
+    var size = 0
+    for order, head in heads {
+      expect (head != no_run) == (((lists.filled_orders[zone] >> order) & 1) == 1)
+      var previous = no_run, run = head
+      while run != no_run {
+        expect region.load_address(run + previous_link) == previous
+        expect lists.zones.area(zone).contains(Area.at(run, page << order))
+        runs.push(Area.at(run, page << order))
+        size += page << order
+        (previous, run) = (run, region.load_address(run + next_link))
+      }
     }
+
+    expect size == lists.free_counts[zone] * page
   }
 
-  expect runs.sum(run => run.size()) == lists.free_pages * page
+  expect runs.sum(run => run.size()) == lists.free_pages() * page
   runs.sorted_by(run => run.start)
 }
 
@@ -47,19 +55,27 @@ test "areas that are added one after another join up" {
   expect free_runs(lists, region) == all_runs
 }
 
+test "runs never join across a boundary" {
+  var (lists, region) = empty_lists([20 * page])
+  cut = each(16..=32)
+  lists.add(edit region, pages(cut, 32))
+  lists.add(edit region, pages(16, cut))
+  expect free_runs(lists, region) == [pages(16, 20), pages(20, 24), pages(24, 32)]
+}
+
 test "a run is split only if none of the right size is free" {
   var (lists, region) = empty_lists()
   lists.add(edit region, pages(15, 32))
-  expect lists.take_run(edit region, 0) == pages(15, 16)
-  expect lists.take_run(edit region, 1) == pages(16, 18)
+  expect lists.take_run(edit region, 0, 0) == pages(15, 16)
+  expect lists.take_run(edit region, 0, 1) == pages(16, 18)
   expect free_runs(lists, region) == [pages(18, 20), pages(20, 24), pages(24, 32)]
-  expect lists.take_run(edit region, each(4, max_order)) is none
+  expect lists.take_run(edit region, 0, each(4, max_order)) is none
 }
 
 test "only the start of a taken run can be put back, and only once" {
   var (lists, region) = empty_lists()
   lists.add(edit region, pages(8, 16))
-  expect lists.take_run(edit region, 1) == pages(8, 10)
+  expect lists.take_run(edit region, 0, 1) == pages(8, 10)
   for address in 0..50 * page {
     if address != 8 * page { expect not lists.put_back(edit region, address) }
   }
@@ -77,7 +93,7 @@ test "taken runs never overlap, and all join up again" (steps: List<Step>) {
   lists.add(edit region, pages(6, 40))
   for step in steps {
     match step {
-      :take_run(order) => if lists.take_run(edit region, order) is some(run) {
+      :take_run(order) => if lists.take_run(edit region, 0, order) is some(run) {
         expect run.size() == page << order and run.start % run.size() == 0
         expect pages(6, 40).contains(run) and not taken.any(other => other.overlaps(run))
         region.slice(run).fill(free_tag)

@@ -34,9 +34,7 @@ pub fn Zones.area(self, zone: Zone) -> Area { Area { start: @edges[zone], end: @
 
 // Returns the zone that has an address.
 pub fn Zones.at(self, address: Int) -> Zone {
-  claim if 0 <= address < address_limit {
-    result <= @top and every zone: Zone { @area(zone).has(address) == (zone == result) }
-  }
+  claim result == @zone_of(address)
 
   @edges[1..max_zones].count(boundary => boundary <= address)
 }
@@ -69,9 +67,32 @@ pub fn Zones.splits_gap(self, request: Request, find: fn(Request) -> Area?) -> B
 
 // The claims above are written in terms of these, which are never compiled.
 
+// What `at` returns.
+pub spec fn Zones.zone_of(self, address: Int) -> Zone {
+  opaque
+
+  claim if 0 <= address < address_limit {
+    result <= @top and every zone: Zone { @has(zone, address) == (zone == result) }
+  }
+
+  if address < @edges[1] {
+    0
+  } else if address < @edges[2] {
+    1
+  } else if address < @edges[3] {
+    2
+  } else {
+    3
+  }
+}
+
+pub spec fn Zones.has(self, zone: Zone, address: Int) -> Bool {
+  @edges[zone] <= address < @edges[zone + 1]
+}
+
 // Whether a permanent block is at least as well placed at `start` as at `other`.
 pub spec fn Zones.prefers(self, start: Int, other: Int) -> Bool {
-  @at(start) > @at(other) or (@at(start) == @at(other) and start <= other)
+  @zone_of(start) > @zone_of(other) or (@zone_of(start) == @zone_of(other) and start <= other)
 }
 
 // Whether there's one zone more than there are boundaries, with each boundary between two of them.

@@ -59,3 +59,8 @@ pub fn start_zoned_pc() -> BootAllocator {
 pub fn start_board(boundaries: [Int] = [0x1_0000], entries: [Entry] = []) -> BootAllocator {
   start(256 << 10, entries, 4096, boundaries)
 }
+
+// Lists how many pages are free in each of the first zones.
+pub fn free_by_zone(pages: PageAllocator, zones: Int) -> List<Int> {
+  List.filled_by(zones, zone => Int(pages.free_pages_in(zone)))
+}

@@ -1,7 +1,7 @@
 // Runs whole boots beside a model that has an owner and a value for each byte.
 import bootmem { Area, Block, BootAllocator, Entry, Kind, Lifetime, PageAllocator, Span, Usage }
 import random { Rng }
-import ./helpers { area, entry, find, spans }
+import ./helpers { area, entry, find, free_by_zone, spans }
 
 const no_span = Span { area: area(0, 0), usage: :reserved }
 
@@ -282,13 +282,16 @@ fn Model.take_all(
   var left = Set.of(free)
   while pages.free_pages() > 0 {
     expect pages.free_pages() == left.size
+    expect free_by_zone(pages, @boundaries.size + 1) == @count_by_zone(left)
     order = rng.below(3)
+    runs = @runs(left, order)
     block = pages.allocate(order) catch :out_of_memory {
-      expect not left.any(start => @starts_run(left, start, order))
-      pages.allocate()
+      expect runs.is_empty()
+      continue
     }
 
-    expect block.area.start % block.area.size() == 0
+    expect runs.has(block.area.start) and block.area.size() == @page_size << order
+    expect @zone_of(block.area.start) == runs.map(start => @zone_of(start)).max()
     pages.bytes(block).copy_from(rng.bytes(block.area.size()))
     for address in block.area.start..block.area.end by @page_size {
       expect left.swap_remove(address)
@@ -307,9 +310,18 @@ fn Model.take_all(
   }
 }
 
-fn Model.starts_run(self, free: Set<Int>, start: Int, order: Int) -> Bool {
-  start % (@page_size << order) == 0
-    and every n in 0..1 << order { free.has(start + n * @page_size) }
+fn Model.count_by_zone(self, free: Set<Int>) -> List<Int> {
+  List.filled_by(@boundaries.size + 1, zone => free.count(page => @zone_of(page) == zone))
+}
+
+// Lists where each aligned run of free pages starts, unless it crosses a boundary.
+fn Model.runs(self, free: Set<Int>, order: Int) -> List<Int> {
+  size = @page_size << order
+  free.keys().filter(start => {
+    start % size == 0
+      and @zone_of(start) == @zone_of(start + size - 1)
+      and every n in 0..1 << order { free.has(start + n * @page_size) }
+  })
 }
 
 // Counts the reserved areas that share a page with a permanent block.

@@ -1,6 +1,8 @@
 // Zones keep low memory for the devices that need it.
 import bootmem { Entry }
-import ./helpers { area, entry, find, panics, spans, start, start_board, start_zoned_pc }
+import ./helpers {
+  area, entry, find, free_by_zone, panics, spans, start, start_board, start_zoned_pc,
+}
 
 test "bad boundaries panic, even with a map that would be refused" {
   bad: List<List<Int>> = [
@@ -78,4 +80,47 @@ test "nor does it overflow when the directory moves into the middle of a gap" {
   expect spans(boot).size == 32 and find(boot, :span_table) is none
   boot.reserve(area(0x3_0000, 0x4_0000))
   expect find(boot, :directory)?.start == 0x1_0000 and find(boot, :span_table) is not none
+}
+
+test "pages come from the highest zone that has any" {
+  var pages = start_zoned_pc().hand_over()
+  expect pages.free_pages() == 131_039 and free_by_zone(pages, 3) == [255, 3840, 126_944]
+
+  high = List.filled_by(126_944, _ => pages.allocate().area.start)
+  expect high.all(address => address >= 16 << 20)
+  expect 1 << 20 <= pages.allocate().area.start < 16 << 20
+
+  pages.free(high[0])
+  expect free_by_zone(pages, 3) == [255, 3839, 1]
+  expect pages.allocate().area.start == high[0]
+}
+
+test "a run of pages never crosses a boundary" {
+  var pages = start_board([0x8000, 0x2_0000]).hand_over()
+  expect free_by_zone(pages, 3) == [8, 24, 31]
+  expect pages.allocate(order: 5) fails :out_of_memory
+  expect pages.allocate(order: 4).area.start == 0x3_0000
+  expect pages.allocate(order: 4).area.start == 0x1_0000
+  expect pages.allocate(order: 4) fails :out_of_memory
+}
+
+test "reclaimed pages count in their own zones" {
+  boot = start_board(entries: [entry(0xe000, 0x1_2000, :temporary)])
+  expect find(boot, :directory)?.start == 0x1_2000
+
+  var pages = boot.hand_over()
+  expect free_by_zone(pages, 2) == [14, 45]
+  expect pages.reclaim() == 4
+  expect free_by_zone(pages, 2) == [16, 47]
+}
+
+test "a zone may have no memory" {
+  var pages = start_board([0x4_0000, 1 << 32, (1 << 56) - 4096]).hand_over()
+  expect free_by_zone(pages, 4) == [63, 0, 0, 0]
+  expect pages.allocate(order: 5).area.start == 0x2_0000
+}
+
+test "counting the pages of a zone that doesn't exist panics" {
+  zone = each(-1..=4)
+  expect panics(() => { _ = start_board().hand_over().free_pages_in(zone) }) == (zone is not 0..=1)
 }

@@ -1,4 +1,4 @@
-// Why each order's list has all the free runs of that order, and nothing else.
+// Why each list has all the free runs of its zone and order, and nothing else.
 part of free_lists
 
 spec fn next_of(region: Region, run: Int) -> Int { region.word_at(run + next_link) }
@@ -9,28 +9,33 @@ spec fn FreeLists.is_free_run(self, run: Int) -> Bool {
   @state(run) is :free and @cells.at(run).start == run
 }
 
+// Whether a free run starts here that belongs in the list of this zone and order.
+spec fn FreeLists.belongs(self, run: Int, zone: Zone, order: Order) -> Bool {
+  @has_run(run, order, :free) and @zones.zone_of(run) == zone
+}
+
 // A run's neighbors link back to it. Each list goes from newer runs to older, so it has no cycle.
 spec fn FreeLists.is_linked(self, region: Region, run: Int) -> Bool {
-  cell = @cells.at(run)
+  (cell, zone) = (@cells.at(run), @zones.zone_of(run))
   (next, previous) = (next_of(region, run), previous_of(region, run))
   cell.age < @clock.now
     and (next == no_run
-      or (@has_run(next, cell.order, :free)
+      or (@belongs(next, zone, cell.order)
         and previous_of(region, next) == run
         and @cells.at(next).age < cell.age))
     and if previous == no_run {
-      @heads[cell.order] == run
+      @heads[zone][cell.order] == run
     } else {
-      @has_run(previous, cell.order, :free) and next_of(region, previous) == run
+      @belongs(previous, zone, cell.order) and next_of(region, previous) == run
     }
     and 0 <= next <= no_run
     and 0 <= previous <= no_run
 }
 
-spec fn FreeLists.has_right_head(self, region: Region, order: Order) -> Bool {
-  head = @heads[order]
-  has_bit(@filled_orders, order) == (head != no_run)
-    and (head == no_run or (@has_run(head, order, :free) and previous_of(region, head) == no_run))
+spec fn FreeLists.has_right_head(self, region: Region, zone: Zone, order: Order) -> Bool {
+  head = @heads[zone][order]
+  has_bit(@filled_orders[zone], order) == (head != no_run)
+    and (head == no_run or (@belongs(head, zone, order) and previous_of(region, head) == no_run))
 }
 
 spec fn FreeLists.has_right_links(self, region: Region) -> Bool {
@@ -38,12 +43,15 @@ spec fn FreeLists.has_right_links(self, region: Region) -> Bool {
 
   (every run: Address {
     if @is_free_run(run) { @is_linked(region, run) }
-  }) and every order: Order { @has_right_head(region, order) }
+  })
+    and every zone: Zone {
+      every order: Order { @has_right_head(region, zone, order) }
+    }
 }
 
-proof fn links_at(lists: FreeLists, region: Region, run: Address, order: Order) {
+proof fn links_at(lists: FreeLists, region: Region, run: Address, zone: Zone, order: Order) {
   require lists.has_right_links(region)
-  claim lists.has_right_head(region, order)
+  claim lists.has_right_head(region, zone, order)
   claim if lists.is_free_run(run) { lists.is_linked(region, run) }
 }
 
@@ -73,13 +81,21 @@ spec fn FreeLists.has_same_other_runs(self, before: FreeLists, run: Int) -> Bool
   }
 }
 
-spec fn FreeLists.has_new_head(self, before: FreeLists, order: Order, head: Int) -> Bool {
-  every other: Order {
-    if other == order {
-      @heads[other] == head and has_bit(@filled_orders, other) == (head != no_run)
-    } else {
-      @heads[other] == before.heads[other]
-        and has_bit(@filled_orders, other) == has_bit(before.filled_orders, other)
+spec fn FreeLists.has_new_head(
+  self,
+  before: FreeLists,
+  zone: Zone,
+  order: Order,
+  head: Int,
+) -> Bool {
+  identical(@zones, before.zones) and every z: Zone {
+    every n: Order {
+      if z == zone and n == order {
+        @heads[z][n] == head and has_bit(@filled_orders[z], n) == (head != no_run)
+      } else {
+        @heads[z][n] == before.heads[z][n]
+          and has_bit(@filled_orders[z], n) == has_bit(before.filled_orders[z], n)
+      }
     }
   }
 }
@@ -92,12 +108,13 @@ proof fn pushing_keeps_links(
   run: Address,
   order: Order,
 ) {
-  spec head = before.heads[order]
+  spec zone = before.zones.zone_of(run)
+  spec head = before.heads[zone][order]
 
   require before.has_right_links(was), not before.is_free_run(run), not after.is_free_run(no_run)
   require after.has_run(run, order, :free), after.has_same_other_runs(before, run)
   require after.cells.at(run).age == before.clock.now, after.clock.now == before.clock.now + 1
-  require after.has_new_head(before, order, run)
+  require after.has_new_head(before, zone, order, run)
   require next_of(region, run) == head, previous_of(region, run) == no_run
   require every other: Address {
     if before.is_free_run(other) {
@@ -108,11 +125,11 @@ proof fn pushing_keeps_links(
 
   claim after.has_right_links(region)
 
-  links_at(before, was, head, order)
+  links_at(before, was, head, zone, order)
   prove every other: Address {
     if after.is_free_run(other) { after.is_linked(region, other) }
   } by {
-    links_at(before, was, other, order)
+    links_at(before, was, other, zone, order)
   }
 }
 
@@ -124,6 +141,7 @@ proof fn removing_keeps_links(
   run: Address,
   order: Order,
 ) {
+  spec zone = before.zones.zone_of(run)
   spec next = next_of(was, run)
   spec previous = previous_of(was, run)
 
@@ -134,8 +152,9 @@ proof fn removing_keeps_links(
   require after.clock.now == before.clock.now
   require after.has_new_head(
     before,
+    zone,
     order,
-    if previous == no_run { next } else { before.heads[order] },
+    if previous == no_run { next } else { before.heads[zone][order] },
   )
   require every other: Address {
     if before.is_free_run(other) and other != run {
@@ -147,16 +166,18 @@ proof fn removing_keeps_links(
 
   claim after.has_right_links(region)
 
-  links_at(before, was, run, order)
-  links_at(before, was, next, order)
-  links_at(before, was, previous, order)
+  links_at(before, was, run, zone, order)
+  links_at(before, was, next, zone, order)
+  links_at(before, was, previous, zone, order)
   prove every other: Address {
     if after.is_free_run(other) { after.is_linked(region, other) }
   } by {
-    links_at(before, was, other, order)
+    links_at(before, was, other, zone, order)
   }
 
-  prove every other: Order { after.has_right_head(region, other) }
+  prove every z: Zone {
+    every n: Order { after.has_right_head(region, z, n) }
+  }
 }
 
 // The lists depend on no part of the region but the free runs.
@@ -164,6 +185,7 @@ proof fn links_unchanged(before: FreeLists, was: Region, after: FreeLists, regio
   require before.has_right_links(was),
     before.has_sound_runs(was.area()),
     region.area() == was.area()
+  require identical(after.zones, before.zones)
   require after.heads == before.heads, after.filled_orders == before.filled_orders
   require after.clock.now == before.clock.now, after.has_same_other_runs(before, -1)
   require every address: Address {
@@ -187,18 +209,22 @@ proof fn links_unchanged(before: FreeLists, was: Region, after: FreeLists, regio
 proof fn is_reachable(lists: FreeLists, region: Region, run: Address, order: Order) {
   require lists.has_right_links(region), lists.has_run(run, order, :free), run != no_run
   decreases max(lists.clock.now - lists.cells.at(run).age, 0)
-  claim has_bit(lists.filled_orders, order)
+  claim has_bit(lists.filled_orders[lists.zones.zone_of(run)], order)
 
   previous = previous_of(region, run)
   if previous != no_run { is_reachable(lists, region, previous, order) }
 }
 
 // If no order's bit is set, no byte is free.
-proof fn nothing_is_free(lists: FreeLists, region: Region) {
-  require lists.is_stored_in(region), lists.filled_orders == 0
-  claim every address: Int { lists.state(address) is not :free }
+proof fn nothing_is_free(lists: FreeLists, region: Region, zone: Zone) {
+  require lists.is_stored_in(region), lists.filled_orders[zone] == 0
+  claim every address: Int {
+    lists.state(address) is not :free or not lists.zones.has(zone, address)
+  }
 
-  prove every address: Int { lists.state(address) is not :free } by {
+  prove every address: Int {
+    lists.state(address) is not :free or not lists.zones.has(zone, address)
+  } by {
     cell = lists.cells.at(address)
     is_reachable(lists, region, cell.start, cell.order)
   }
@@ -225,7 +251,7 @@ proof fn only_tag_changed(
 // Counting a run in or out leaves the rest as it was.
 proof fn count_is_ignored(before: FreeLists, after: FreeLists, region: Region, order: Order) {
   require before.is_stored_in(region),
-    identical(after, FreeLists { ..before, free_pages: after.free_pages })
+    identical(after, FreeLists { ..before, free_counts: after.free_counts })
   claim after.is_stored_in(region) and (1 << order) * after.page_size == after.size_of(order)
 
   runs_unchanged(before, region, after, region)

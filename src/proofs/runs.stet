@@ -10,13 +10,14 @@ spec fn Cell.is_in_run(self) -> Bool { @state is :free | :taken }
 
 spec fn FreeLists.size_of(self, order: Order) -> Int { bytes_in(@page_size, order) }
 
-// Whether a run here would be aligned, inside the region, in listed pages and clear of the
-// directory.
+// Whether a run here would be aligned, inside the region, in listed pages of one zone and clear of
+// the directory.
 spec fn FreeLists.can_hold(self, bounds: Area, run: Int, order: Order) -> Bool {
   end = run + @size_of(order)
   is_aligned(run, @size_of(order))
     and bounds.start <= run
     and end <= bounds.end
+    and end <= @zones.area(@zones.zone_of(run)).end
     and @covers_all(run, end)
     and (end <= @directory.start or @directory.end <= run)
 }
@@ -62,6 +63,7 @@ spec fn FreeLists.sets_run(self, after: FreeLists, bounds: Area, cell: Cell) -> 
   after.page_size == @page_size
     and after.directory == @directory
     and identical(after.index, @index)
+    and identical(after.zones, @zones)
     and identical(after.cells, @cells.painted(cell.start, cell.end, cell))
     and cell.state is not :kept
     and cell.end == cell.start + @size_of(cell.order)
@@ -231,7 +233,8 @@ spec fn FreeLists.has_right_runs(self, region: Region) -> Bool {
 proof fn runs_unchanged(before: FreeLists, was: Region, after: FreeLists, region: Region) {
   require before.has_right_runs(was), region.is_same_in(was, before.directory)
   require after.page_size == before.page_size, after.directory == before.directory
-  require identical(after.index, before.index), identical(after.cells, before.cells)
+  require identical(after.index, before.index), identical(after.zones, before.zones)
+  require identical(after.cells, before.cells)
   claim after.has_right_runs(region)
 }
 
@@ -256,11 +259,27 @@ proof fn count_changes(before: ByteMap<Cell>, cell: Cell, was_free: Bool, end: I
   if end > 0 { count_changes(before, cell, was_free, end - 1) }
 }
 
+// The same, below every address at once.
+proof fn counts_change(lists: FreeLists, cell: Cell, was_free: Bool) {
+  require 0 <= cell.start <= cell.end
+  require every address in cell.start..cell.end { (lists.state(address) is :free) == was_free }
+
+  spec after = lists.cells.painted(cell.start, cell.end, cell)
+  claim every end: Address {
+    size = min(end, cell.end) - min(end, cell.start)
+    free_below(after, end) - free_below(lists.cells, end)
+      == (if cell.state is :free { size } else { 0 }) - (if was_free { size } else { 0 })
+  } by {
+    count_changes(lists.cells, cell, was_free, end)
+  }
+}
+
 proof fn starts_valid(lists: FreeLists, region: Region) {
   require identical(lists, FreeLists {
     page_size: lists.page_size,
     directory: lists.directory,
     index: lists.index,
+    zones: lists.zones,
   })
 
   require lists.directory.size() == lists.index.rank(address_limit)
@@ -280,8 +299,8 @@ spec fn FreeLists.has_split(self, before: FreeLists, bounds: Area, run: Int, ord
   @can_hold(bounds, run, order)
     and @sets_just(before, run, end, :withheld)
     and (every address in run..end { before.state(address) is :free })
-    and @free_bytes() == before.free_bytes() - @size_of(order)
-    and @free_pages == before.free_pages
+    and @gains(before, run, -@size_of(order))
+    and @free_counts == before.free_counts
 }
 
 // The pages that an area touches, as kept.
@@ -340,5 +359,5 @@ proof fn keeping_is_valid(
   }
 
   links_unchanged(before, was, after, region)
-  count_changes(before.cells, cell, false, address_limit)
+  counts_change(before, cell, false)
 }
