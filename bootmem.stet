@@ -468,12 +468,16 @@ pub fn PageAllocator.free_pages_in(self, zone: Zone) -> Size {
 }
 
 // Takes 2^order pages in a row, at an address that's a multiple of their size, from the highest
-// zone that has them. They aren't cleared.
-pub fn PageAllocator.allocate(edit self, order: Order = 0) -> Block fails Problem {
+// zone that has them `within` the bounds. They aren't cleared. Bounds that cut through a zone may
+// cost a step for each of its free runs.
+pub fn PageAllocator.allocate(edit self, order: Order = 0, within: Area = anywhere) -> Block
+    fails Problem {
   claim never allocates
 
   claim if succeeds {
-    result.area.size() == @page_size() << order and result.area.start % result.area.size() == 0
+    result.area.size() == @page_size() << order
+      and result.area.start % result.area.size() == 0
+      and within.contains(result.area)
   }
 
   claim if succeeds {
@@ -491,12 +495,12 @@ pub fn PageAllocator.allocate(edit self, order: Order = 0) -> Block fails Proble
   }
 
   // No free page is out of reach.
-  claim if fails and order == 0 {
+  claim if fails and order == 0 and within == anywhere {
     every address: Int { not @is_free(address) }
   }
 
   for zone in reverse 0..@lists.zones.top + 1 {
-    run = @lists.take_run(edit @region, zone, order) else continue
+    run = @lists.take_run(edit @region, zone, order, within) else continue
     return Block { area: run, origin: :free_lists }
   }
 

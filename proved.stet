@@ -47,7 +47,7 @@ pub fn write_early(edit boot: BootAllocator, block: Block, at: Size, value: u8) 
   boot.bytes(block)[at] = value
 }
 
-pub type PageCall = allocate(Order) | free(Address) | reclaim | write(Block, Size, u8)
+pub type PageCall = allocate(Order, Area) | free(Address) | reclaim | write(Block, Size, u8)
 
 pub fn make_page_calls(edit pages: PageAllocator, calls: [PageCall]) {
   claim keeps_bytes(old pages, pages, calls) and keeps_taken(old pages, pages, calls)
@@ -56,7 +56,7 @@ pub fn make_page_calls(edit pages: PageAllocator, calls: [PageCall]) {
     invariant keeps_bytes(old pages, pages, calls) and keeps_taken(old pages, pages, calls)
 
     match call {
-      :allocate(order) => _ = pages.allocate(order) catch _ { continue }
+      :allocate(order, within) => _ = pages.allocate(order, within) catch _ { continue }
       :free(address) => pages.free(address) catch _ { continue }
       :reclaim => _ = pages.reclaim()
       :write(block, at, value) => write_late(edit pages, block, at, value)
@@ -115,17 +115,17 @@ pub fn write_late(edit pages: PageAllocator, block: Block, at: Size, value: u8) 
 // No page is given out twice, unless it has been freed in between.
 pub fn allocate_twice(
   edit pages: PageAllocator,
-  first: Order,
+  first: (Order, Area),
   calls: [PageCall],
-  second: Order,
+  second: (Order, Area),
 ) -> (Block, Block) fails Problem {
   claim if succeeds and not calls.has(:free(result.0.area.start)) {
     not result.0.area.overlaps(result.1.area)
   }
 
-  block = pages.allocate(first)
+  block = pages.allocate(first.0, first.1)
   make_page_calls(edit pages, calls)
-  (block, pages.allocate(second))
+  (block, pages.allocate(second.0, second.1))
 }
 
 // Once a byte is reserved, by the map or by a call, it's never given out or written.

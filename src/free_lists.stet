@@ -7,7 +7,7 @@
 // like anything.
 part proofs/links, proofs/runs
 
-import ./area { Address, Alignment, Area, address_limit }
+import ./area { Address, Alignment, Area, Request, address_limit, anywhere }
 import ./byte_map { ByteMap }
 import ./page_index { PageIndex, Window, page_of, ranks_grow }
 import ./proofs/alignment {
@@ -189,8 +189,15 @@ pub fn FreeLists.has_page(self, region: Region, area: Area, is_kept: Bool) -> Bo
   found is not none
 }
 
-// Takes a run from a zone, by splitting the smallest free one that's large enough.
-pub fn FreeLists.take_run(edit self, edit region: Region, zone: Zone, order: Order) -> Area? {
+// Takes a run from a zone, by splitting the smallest free one that has room for it inside the
+// bounds.
+pub fn FreeLists.take_run(
+  edit self,
+  edit region: Region,
+  zone: Zone,
+  order: Order,
+  within: Area = anywhere,
+) -> Area? {
   proved require @is_valid(region)
   claim @is_valid(region) and @wrote_only_own(region, old self, old region)
   claim if result is some(run) {
@@ -198,6 +205,7 @@ pub fn FreeLists.take_run(edit self, edit region: Region, zone: Zone, order: Ord
       and run.size() == @page_size << order
       and run.start % run.size() == 0
       and @zones.area(zone).contains(run)
+      and within.contains(run)
   }
 
   claim every address: Int {
@@ -209,20 +217,13 @@ pub fn FreeLists.take_run(edit self, edit region: Region, zone: Zone, order: Ord
     }
   }
 
-  claim if result is none and order == 0 {
-    every address: Int {
-      @state(address) is not :free or not @zones.has(zone, address)
-    }
-  }
+  claim if result is none { identical(self, old self) and identical(region, old region) }
+  claim (result is none)
+    == every start: Address { not (old self).has_room_at(start, zone, order, within) }
 
-  large_enough = @filled_orders[zone] >> order
-  proof if large_enough == 0 and order == 0 { nothing_is_free(self, region, zone) }
-  if large_enough == 0 { return none }
-
-  found = Order(order + large_enough.trailing_zeros())
-  run = @heads[zone][found]
-  window = @window_of(run) else panic("a free page is listed")
-  @split(edit region, window, run, found, order)
+  Source { whole, whole_order, run } = try @find_source(region, zone, order, within)
+  window = @window_of(whole) else panic("a free page is listed")
+  @split(edit region, window, whole, whole_order, run, order)
 
   spec (split, was) = (self, region)
   @set_run(edit region, window, run, order, :taken)
@@ -233,28 +234,63 @@ pub fn FreeLists.take_run(edit self, edit region: Region, zone: Zone, order: Ord
   Area.at(run, @run_size(order))
 }
 
-// Unlinks the first part of a free run, and leaves the rest free.
+// A free run, and where the part that's to be taken from it starts.
+data Source { whole: Address, whole_order: Order, run: Address }
+
+// Walks a zone's lists, from the smallest runs that are large enough. If the bounds take in the
+// whole zone, the first run that it looks at will do.
+fn FreeLists.find_source(self, region: Region, zone: Zone, order: Order, within: Area) -> Source? {
+  if not within.overlaps(@zones.area(zone)) { return none }
+
+  var whole_order = Int(order)
+  while @filled_orders[zone] >> whole_order != 0 {
+    whole_order += (@filled_orders[zone] >> whole_order).trailing_zeros()
+    size = @run_size(order)
+    request = Request { size, align: size, side: :bottom, bounds: within }
+    var whole = @heads[zone][whole_order]
+    while whole != no_run {
+      if request.fit(Area.at(whole, @run_size(whole_order))) is some(place) {
+        return Source { whole, whole_order, run: place.start }
+      }
+
+      whole = region.load_address(whole + next_link)
+    }
+
+    whole_order += 1
+  }
+
+  none
+}
+
+// Unlinks one part of a free run, and leaves the rest free.
 fn FreeLists.split(
   edit self,
   edit region: Region,
   window: Window,
-  run: Address,
-  whole: Order,
-  part: Order,
+  whole: Address,
+  whole_order: Order,
+  part: Address,
+  part_order: Order,
 ) {
-  proved require @is_in_window(window, run)
-  proved require @is_stored_in(region), @has_run(run, whole, :free), part <= whole
+  proved require @is_in_window(window, whole)
+  proved require @is_stored_in(region),
+    @has_run(whole, whole_order, :free),
+    part_order <= whole_order
   claim @is_stored_in(region) and @wrote_only_own(region, old self, old region)
-  claim @has_split(old self, region.area(), run, part)
+  claim @has_split(old self, region.area(), part, part_order)
 
-  @unlink(edit region, window, run, whole)
-  for half in reverse part..whole {
-    // What's withheld is one run, whose upper half goes back on each pass.
+  @unlink(edit region, window, whole, whole_order)
+  var run = whole
+  for half in reverse part_order..whole_order {
+    // What's withheld is one run, and on each pass the half that doesn't have the part goes back.
     invariant @has_split(old self, region.area(), run, half)
 
     proof run_has_halves(run, @page_size, half, half + 1)
     proof stays_in_window(self, window, run, run + @size_of(half))
-    @link(edit region, window, run + @run_size(half), half)
+    upper = run + @run_size(half)
+    (kept, spare) = if part < upper { (run, upper) } else { (upper, run) }
+    @link(edit region, window, spare, half)
+    run = kept
   }
 }
 
@@ -526,6 +562,22 @@ spec fn FreeLists.is_stored_in(self, region: Region) -> Bool {
 pub spec fn FreeLists.is_valid(self, region: Region) -> Bool {
   @is_stored_in(region)
     and every zone: Zone { @free_counts[zone] * @page_size == @free_bytes_in(zone) }
+}
+
+// Whether a zone has an aligned run of free pages here that's inside the bounds, however those
+// pages are grouped in the lists.
+pub spec fn FreeLists.has_room_at(
+  self,
+  start: Int,
+  zone: Zone,
+  order: Order,
+  within: Area,
+) -> Bool {
+  end = start + @size_of(order)
+  is_aligned(start, @size_of(order))
+    and max(within.start, @zones.area(zone).start) <= start
+    and end <= min(within.end, @zones.area(zone).end)
+    and every address in start..end { @state(address) is :free }
 }
 
 // Whether an area is exactly one run that has been taken.

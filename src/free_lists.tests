@@ -72,6 +72,13 @@ test "a run is split only if none of the right size is free" {
   expect lists.take_run(edit region, 0, each(4, max_order)) is none
 }
 
+test "a run is split around the part that's inside the bounds" {
+  var (lists, region) = empty_lists()
+  lists.add(edit region, pages(14, 32))
+  expect lists.take_run(edit region, 0, 1, within: pages(25, 29)) == pages(26, 28)
+  expect free_runs(lists, region) == [pages(14, 16), pages(16, 24), pages(24, 26), pages(28, 32)]
+}
+
 test "only the start of a taken run can be put back, and only once" {
   var (lists, region) = empty_lists()
   lists.add(edit region, pages(8, 16))

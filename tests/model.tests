@@ -267,6 +267,16 @@ fn Model.random_area(self, edit rng: Rng, max_size: Int) -> Area {
   clipped(@base - 20 + rng.below(@owners.size + 40), rng.below(max_size))
 }
 
+// Some of a request's bounds end at a boundary, or a byte to either side of one.
+fn Model.random_bounds(self, edit rng: Rng) -> Area {
+  match rng.below(6) {
+    0 => @random_area(edit rng, 200)
+    1 => @random_area(edit rng, 4000)
+    2 => clipped(0, (rng.choice(@boundaries) else (1 << 56)) - 1 + rng.below(3))
+    else => area(0, 1 << 56)
+  }
+}
+
 fn clipped(start: Int, size: Int) -> Area {
   area(start.clamp(0, 1 << 56), (start + size).clamp(0, 1 << 56))
 }
@@ -283,9 +293,10 @@ fn Model.take_all(
   while pages.free_pages() > 0 {
     expect pages.free_pages() == left.size
     expect free_by_zone(pages, @boundaries.size + 1) == @count_by_zone(left)
-    order = rng.below(3)
-    runs = @runs(left, order)
-    block = pages.allocate(order) catch :out_of_memory {
+    order = rng.below(if rng.below(8) == 0 { 7 } else { 3 })
+    within = @random_bounds(edit rng)
+    runs = @runs(left, order, within)
+    block = pages.allocate(order, within) catch :out_of_memory {
       expect runs.is_empty()
       continue
     }
@@ -314,11 +325,12 @@ fn Model.count_by_zone(self, free: Set<Int>) -> List<Int> {
   List.filled_by(@boundaries.size + 1, zone => free.count(page => @zone_of(page) == zone))
 }
 
-// Lists where each aligned run of free pages starts, unless it crosses a boundary.
-fn Model.runs(self, free: Set<Int>, order: Int) -> List<Int> {
+// Lists where each aligned run of free pages starts, unless it crosses a boundary or its bounds.
+fn Model.runs(self, free: Set<Int>, order: Int, within: Area) -> List<Int> {
   size = @page_size << order
   free.keys().filter(start => {
     start % size == 0
+      and within.start <= start <= within.end - size
       and @zone_of(start) == @zone_of(start + size - 1)
       and every n in 0..1 << order { free.has(start + n * @page_size) }
   })

@@ -124,3 +124,29 @@ test "counting the pages of a zone that doesn't exist panics" {
   zone = each(-1..=4)
   expect panics(() => { _ = start_board().hand_over().free_pages_in(zone) }) == (zone is not 0..=1)
 }
+
+test "pages lie inside their bounds, aligned or not" {
+  var pages = start_board().hand_over()
+  expect free_by_zone(pages, 2) == [16, 47]
+
+  within = area(0x2_3000, 0x2_9000)
+  expect pages.allocate(2, within).area.start == 0x2_4000
+  expect pages.allocate(2, within) fails :out_of_memory
+  expect pages.allocate(0, within).area.start is 0x2_3000 | 0x2_8000
+  expect pages.allocate(0, area(0x3_0001, 0x3_1fff)) fails :out_of_memory
+  expect free_by_zone(pages, 2) == [16, 42]
+}
+
+test "bounds that are empty or beyond memory, and runs that are too large, are just refused" {
+  var pages = start_board().hand_over()
+  (order, within) = each(
+    (0, area(0, 0)),
+    (0, area(0x2_0000, 0x2_0000)),
+    (0, area(0x4_0000, 1 << 56)),
+    (0, area(1 << 56, 1 << 56)),
+    (52, area(1, 1 << 56)),
+  )
+
+  expect pages.allocate(order, within) fails :out_of_memory
+  expect free_by_zone(pages, 2) == [16, 47]
+}
