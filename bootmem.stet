@@ -18,7 +18,7 @@ import ./src/region { Region }
 import ./src/sorting
 import ./src/span
 import ./src/span_table { SpanTable }
-import ./src/zones { Zones }
+import ./src/zones { Zones, max_zones }
 
 pub type Address = area.Address
 pub type Alignment = area.Alignment
@@ -32,6 +32,9 @@ pub type Problem = problem.Problem
 pub type Span = span.Span
 pub type Usage = span.Usage
 pub type Zone = zones.Zone
+
+// How many pages a zone keeps from requests that reach above it.
+pub type Floor = Int where it >= 0
 
 // A startup block is the kernel's only until it reclaims it.
 pub type Lifetime = permanent | startup
@@ -354,6 +357,7 @@ pub fn BootAllocator.hand_over(take self) -> PageAllocator {
 
   // Every wholly free page is handed over, and no other. Only those and the directory are written.
   claim not result.is_reclaimed() and result.page_size() == old @page_size
+  claim identical(result.lists.zones, old @zones) and every zone: Zone { result.floor(zone) == 0 }
   claim every address: Int {
     result.is_free(address) == handover.is_in_free_page(old @table.usages, old @page_size, address)
       and result.taken_from(address) is none
@@ -377,6 +381,7 @@ pub unique type PageAllocator {
   boot_table: SpanTable?,
   fences: Fences = Fences.new(),
   has_reclaimed: Bool = false,
+  floors: [Floor; max_zones] = [0; max_zones],
   usages: ProofOnly<ByteMap<Usage>>,  // What the table said at the handover.
 }
   // The pages that are free or taken are just those that were wholly free, and after reclaiming,
@@ -425,6 +430,8 @@ pub unique type PageAllocator {
   claim every pub method except [bytes, reclaim] {
     @is_reclaimed() == (old self).is_reclaimed() and @keeps_table() == (old self).keeps_table()
   }
+  claim every pub method except [bytes] { identical(@lists.zones, (old self).lists.zones) }
+  claim every pub method except [bytes, set_floor] { @floors == old @floors }
 
 // Frees the startup blocks, the firmware's temporary areas and the boot allocator's table. Returns
 // how many pages that gained, which is 0 if it has been done before. The table stays if more than
@@ -455,6 +462,7 @@ pub fn PageAllocator.reclaim(edit self) -> Size {
 
 pub fn PageAllocator.free_pages(self) -> Size {
   claim result * @page_size() == @lists.free_bytes()
+  claim result == range_list(0, @lists.zones.top + 1).sum(zone => @free_in(zone))
 
   @lists.free_pages()
 }
@@ -462,14 +470,33 @@ pub fn PageAllocator.free_pages(self) -> Size {
 // How many of those are in a zone, which has to exist.
 pub fn PageAllocator.free_pages_in(self, zone: Zone) -> Size {
   require zone <= @lists.zones.top
-  claim result * @page_size() == @lists.free_bytes_in(zone)
+  claim result == @free_in(zone) and result * @page_size() == @lists.free_bytes_in(zone)
 
   @lists.free_counts[zone]
 }
 
+// Has a zone refuse any request that reaches above it, and would leave it fewer free pages than
+// this. The zone has to exist, and can't be the top one.
+pub fn PageAllocator.set_floor(edit self, zone: Zone, pages: Floor) {
+  require zone < @lists.zones.top
+  claim never allocates
+  claim every other: Zone {
+    @floor(other) == if other == zone { pages } else { (old self).floor(other) }
+  }
+
+  claim identical(self, PageAllocator { ..old self, floors: @floors })
+
+  @floors[zone] = pages
+}
+
+fn PageAllocator.is_barred_by_floor(self, zone: Zone, order: Order, within: Area) -> Bool {
+  within.end > @lists.zones.area(zone).end
+    and @lists.free_counts[zone] - (1 << order) < @floors[zone]
+}
+
 // Takes 2^order pages in a row, at an address that's a multiple of their size, from the highest
-// zone that has them `within` the bounds. They aren't cleared. Bounds that cut through a zone may
-// cost a step for each of its free runs.
+// zone that has them `within` the bounds and whose floor allows it. They aren't cleared. Bounds
+// that cut through a zone may cost a step for each of its free runs.
 pub fn PageAllocator.allocate(edit self, order: Order = 0, within: Area = anywhere) -> Block
     fails Problem {
   claim never allocates
@@ -494,12 +521,39 @@ pub fn PageAllocator.allocate(edit self, order: Order = 0, within: Area = anywhe
     }
   }
 
-  // No free page is out of reach.
-  claim if fails and order == 0 and within == anywhere {
+  claim if fails { fails :out_of_memory and identical(self, old self) }
+
+  // No zone that could serve it is passed over for a lower one, or for a refusal.
+  claim every zone: Zone {
+    if (old self).can_serve(zone, order, within) {
+      succeeds and result.area.start >= @zone(zone).start
+    }
+  }
+
+  // The pages are all in one zone, which could serve it.
+  claim if succeeds {
+    any zone: Zone {
+      @zone(zone).contains(result.area) and (old self).can_serve(zone, order, within)
+    }
+  }
+
+  // A request that reaches above a zone never takes it below its floor, or further below.
+  claim every zone: Zone {
+    if within.end > @zone(zone).end {
+      @free_in(zone) >= min((old self).free_in(zone), @floor(zone))
+    }
+  }
+
+  // With no floors, no free page is out of reach.
+  claim if fails
+      and order == 0
+      and within == anywhere
+      and (every zone: Zone { @floor(zone) == 0 }) {
     every address: Int { not @is_free(address) }
   }
 
   for zone in reverse 0..@lists.zones.top + 1 {
+    if @is_barred_by_floor(zone, order, within) { continue }
     run = @lists.take_run(edit @region, zone, order, within) else continue
     return Block { area: run, origin: :free_lists }
   }
@@ -607,6 +661,19 @@ pub spec fn PageAllocator.is_reclaimed(self) -> Bool { @has_reclaimed }
 pub spec fn PageAllocator.keeps_table(self) -> Bool { @has_reclaimed and @boot_table is not none }
 
 pub spec fn PageAllocator.is_free(self, address: Int) -> Bool { @lists.state(address) is :free }
+
+pub spec fn PageAllocator.zone(self, zone: Zone) -> Area { @lists.zones.area(zone) }
+
+pub spec fn PageAllocator.floor(self, zone: Zone) -> Int { @floors[zone] }
+
+// How many pages are free in a zone.
+pub spec fn PageAllocator.free_in(self, zone: Zone) -> Int { @lists.free_counts[zone] }
+
+// Whether a zone has an aligned run of free pages inside the bounds, and its floor lets it go.
+pub spec fn PageAllocator.can_serve(self, zone: Zone, order: Order, within: Area) -> Bool {
+  (within.end <= @zone(zone).end or @free_in(zone) >= @floor(zone) + (1 << order))
+    and any start: Address { @lists.has_room_at(start, zone, order, within) }
+}
 
 // If a byte is in pages that `allocate` returned and that haven't been freed, where those start.
 pub spec fn PageAllocator.taken_from(self, address: Int) -> Int? { @lists.taken_from(address) }

@@ -1,8 +1,8 @@
 // Laws about whole boots. Each is a function that makes any calls a kernel could, in any order.
 // This file is only here for its proofs, and the package's users can't import it.
 import ./bootmem {
-  Alignment, Area, Block, BlockSize, Address, BootAllocator, Entry, Lifetime, Order, PageAllocator,
-  PageSize, Problem,
+  Alignment, Area, Block, BlockSize, Address, BootAllocator, Entry, Floor, Lifetime, Order,
+  PageAllocator, PageSize, Problem, Zone,
 }
 import ./src/firmware { strictest }
 
@@ -47,7 +47,12 @@ pub fn write_early(edit boot: BootAllocator, block: Block, at: Size, value: u8) 
   boot.bytes(block)[at] = value
 }
 
-pub type PageCall = allocate(Order, Area) | free(Address) | reclaim | write(Block, Size, u8)
+pub type PageCall =
+  | allocate(Order, Area)
+  | free(Address)
+  | reclaim
+  | set_floor(Zone, Floor)
+  | write(Block, Size, u8)
 
 pub fn make_page_calls(edit pages: PageAllocator, calls: [PageCall]) {
   claim keeps_bytes(old pages, pages, calls) and keeps_taken(old pages, pages, calls)
@@ -59,6 +64,7 @@ pub fn make_page_calls(edit pages: PageAllocator, calls: [PageCall]) {
       :allocate(order, within) => _ = pages.allocate(order, within) catch _ { continue }
       :free(address) => pages.free(address) catch _ { continue }
       :reclaim => _ = pages.reclaim()
+      :set_floor(zone, floor) => pages.set_floor(zone, floor)
       :write(block, at, value) => write_late(edit pages, block, at, value)
     }
   }
@@ -148,6 +154,7 @@ pub fn boot_from_map(
   base: Address,
   edit map: [Entry],
   page_size: PageSize,
+  boundaries: [Int],
   early: [BootCall],
   late: [PageCall],
 ) -> PageAllocator fails Problem {
@@ -159,7 +166,7 @@ pub fn boot_from_map(
     }
   }
 
-  finish_boot(BootAllocator.new(memory, base, edit map, page_size), early, late)
+  finish_boot(BootAllocator.new(memory, base, edit map, page_size, boundaries), early, late)
 }
 
 spec fn is_left_alone(pages: PageAllocator, address: Int, byte: u8) -> Bool {

@@ -290,12 +290,25 @@ fn Model.take_all(
   edit rng: Rng,
 ) {
   var left = Set.of(free)
+  var floors = List.filled(@boundaries.size, 0)
   while pages.free_pages() > 0 {
     expect pages.free_pages() == left.size
-    expect free_by_zone(pages, @boundaries.size + 1) == @count_by_zone(left)
+    counts = @count_by_zone(left)
+    expect free_by_zone(pages, counts.size) == counts
+    if not floors.is_empty() and rng.below(10) == 0 {
+      zone = rng.below(floors.size)
+      floors[zone] = max(counts[zone] + 2 - rng.below(12), 0)
+      pages.set_floor(zone, floors[zone])
+    }
+
     order = rng.below(if rng.below(8) == 0 { 7 } else { 3 })
     within = @random_bounds(edit rng)
-    runs = @runs(left, order, within)
+    runs = @runs(left, order, within).filter(start => {
+      zone = @zone_of(start)
+      reaches_above = zone < @boundaries.size and within.end > @boundaries[zone]
+      not (reaches_above and counts[zone] - (1 << order) < floors[zone])
+    })
+
     block = pages.allocate(order, within) catch :out_of_memory {
       expect runs.is_empty()
       continue
@@ -311,6 +324,7 @@ fn Model.take_all(
     taken.push(block)
   }
 
+  for zone in 0..floors.size { pages.set_floor(zone, 0) }
   expect pages.allocate() fails :out_of_memory
   expect left.is_empty()
 
