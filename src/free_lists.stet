@@ -223,7 +223,7 @@ pub fn FreeLists.take_run(
 
   Source { whole, whole_order, run } = try @find_source(region, zone, order, within)
   window = @window_of(whole) else panic("a free page is listed")
-  @split(edit region, window, whole, whole_order, run, order)
+  @split(edit region, window, zone, whole, whole_order, run, order)
 
   spec (split, was) = (self, region)
   @set_run(edit region, window, run, order, :taken)
@@ -237,16 +237,24 @@ pub fn FreeLists.take_run(
 // A free run, and where the part that's to be taken from it starts.
 data Source { whole: Address, whole_order: Order, run: Address }
 
-// Walks a zone's lists, from the smallest runs that are large enough. If the bounds take in the
-// whole zone, the first run that it looks at will do.
+// If the bounds take in the whole zone, any run that's large enough will do.
 fn FreeLists.find_source(self, region: Region, zone: Zone, order: Order, within: Area) -> Source? {
+  large_enough = @filled_orders[zone] >> order
+  if large_enough == 0 { return none }
+  if not within.contains(@zones.area(zone)) { return @search(region, zone, order, within) }
+
+  whole_order = Order(order + large_enough.trailing_zeros())
+  whole = @heads[zone][whole_order]
+  Source { whole, whole_order, run: whole }
+}
+
+// Walks a zone's lists, starting with the smallest runs that are large enough.
+fn FreeLists.search(self, region: Region, zone: Zone, order: Order, within: Area) -> Source? {
   if not within.overlaps(@zones.area(zone)) { return none }
 
-  var whole_order = Int(order)
-  while @filled_orders[zone] >> whole_order != 0 {
-    whole_order += (@filled_orders[zone] >> whole_order).trailing_zeros()
-    size = @run_size(order)
-    request = Request { size, align: size, side: :bottom, bounds: within }
+  size = @run_size(order)
+  request = Request { size, align: size, side: :bottom, bounds: within }
+  for whole_order in order..max_order + 1 {
     var whole = @heads[zone][whole_order]
     while whole != no_run {
       if request.fit(Area.at(whole, @run_size(whole_order))) is some(place) {
@@ -255,8 +263,6 @@ fn FreeLists.find_source(self, region: Region, zone: Zone, order: Order, within:
 
       whole = region.load_address(whole + next_link)
     }
-
-    whole_order += 1
   }
 
   none
@@ -267,19 +273,20 @@ fn FreeLists.split(
   edit self,
   edit region: Region,
   window: Window,
+  zone: Zone,
   whole: Address,
   whole_order: Order,
   part: Address,
   part_order: Order,
 ) {
-  proved require @is_in_window(window, whole)
+  proved require @is_in_window(window, whole), @zones.zone_of(whole) == zone
   proved require @is_stored_in(region),
     @has_run(whole, whole_order, :free),
     part_order <= whole_order
   claim @is_stored_in(region) and @wrote_only_own(region, old self, old region)
   claim @has_split(old self, region.area(), part, part_order)
 
-  @unlink(edit region, window, whole, whole_order)
+  @unlink(edit region, window, zone, whole, whole_order)
   var run = whole
   for half in reverse part_order..whole_order {
     // What's withheld is one run, and on each pass the half that doesn't have the part goes back.
@@ -289,7 +296,7 @@ fn FreeLists.split(
     proof stays_in_window(self, window, run, run + @size_of(half))
     upper = run + @run_size(half)
     (kept, spare) = if part < upper { (run, upper) } else { (upper, run) }
-    @link(edit region, window, spare, half)
+    @link(edit region, window, zone, spare, half)
     run = kept
   }
 }
@@ -384,24 +391,30 @@ fn FreeLists.release(
     if region.byte(@tag_address(window, buddy)) != free_tag + order { break }
     proof run_at(self, region.area(), buddy)
     proof run_has_halves(run, @page_size, order, order + 1)
-    @unlink(edit region, window, buddy, order)
+    @unlink(edit region, window, zone, buddy, order)
     run = min(run, buddy)
     order += 1
   }
 
-  @link(edit region, window, run, order)
+  @link(edit region, window, zone, run, order)
 }
 
-fn FreeLists.link(edit self, edit region: Region, window: Window, run: Address, order: Order) {
+fn FreeLists.link(
+  edit self,
+  edit region: Region,
+  window: Window,
+  zone: Zone,
+  run: Address,
+  order: Order,
+) {
   spec end = run + (old self).size_of(order)
-  proved require @is_in_window(window, run)
+  proved require @is_in_window(window, run), @zones.zone_of(run) == zone
   proved require @is_stored_in(region), @can_hold(region.area(), run, order), @withholds(run, end)
   claim @is_stored_in(region) and @wrote_only_own(region, old self, old region)
   claim @changes_just(old self, run, end, :free)
   claim @gains(old self, run, end - run) and @free_counts == old @free_counts
 
-  zone = @zones.at(run)
-  proof links_at(self, region, run, @zones.zone_of(run), order)
+  proof links_at(self, region, run, zone, order)
   proof links_are_apart(self, region.area(), @heads[zone][order])
   next = @heads[zone][order]
   region.store_address(run + next_link, next)
@@ -418,9 +431,16 @@ fn FreeLists.link(edit self, edit region: Region, window: Window, run: Address, 
   }
 }
 
-fn FreeLists.unlink(edit self, edit region: Region, window: Window, run: Address, order: Order) {
+fn FreeLists.unlink(
+  edit self,
+  edit region: Region,
+  window: Window,
+  zone: Zone,
+  run: Address,
+  order: Order,
+) {
   spec end = run + (old self).size_of(order)
-  proved require @is_in_window(window, run)
+  proved require @is_in_window(window, run), @zones.zone_of(run) == zone
   proved require @is_stored_in(region), @has_run(run, order, :free)
   claim @is_stored_in(region) and @wrote_only_own(region, old self, old region)
   claim @changes_just(old self, run, end, :withheld)
@@ -429,7 +449,7 @@ fn FreeLists.unlink(edit self, edit region: Region, window: Window, run: Address
   next = region.load_address(run + next_link)
   previous = region.load_address(run + previous_link)
   proof {
-    links_at(self, region, run, @zones.zone_of(run), order)
+    links_at(self, region, run, zone, order)
     run_at(self, region.area(), run)
     links_are_apart(self, region.area(), next)
     links_are_apart(self, region.area(), previous)
@@ -437,7 +457,7 @@ fn FreeLists.unlink(edit self, edit region: Region, window: Window, run: Address
 
   if next != no_run { region.store_address(next + previous_link, previous) }
   if previous == no_run {
-    @set_head(@zones.at(run), order, next)
+    @set_head(zone, order, next)
   } else {
     region.store_address(previous + next_link, next)
   }
