@@ -82,8 +82,33 @@ fn time_many_calls() {
   lap(edit start, "Freeing them in random order")
 }
 
+// Every other page is left free, so that the lists are as long as they can be.
+fn time_zones() {
+  var map = [whole_region()]
+  boundaries = [1 << 20, 16 << 20, 64 << 20]
+  memory = List.filled(memory_size, u8(1))
+  var pages = BootAllocator.new(memory, 0, edit map, boundaries: boundaries).hand_over()
+  var start = Clock.monotonic()
+  addresses = List.filled_by(pages.free_pages(), _ => pages.allocate().area.start)
+  lap(edit start, "Taking {addresses.size} pages from four zones")
+  for address in addresses.filter(address => address % 8192 == 0) { pages.free(address) }
+
+  start = Clock.monotonic()
+  for _ in 0..1_000_000 {
+    pages.free(pages.allocate(within: Area.at(0, 16 << 20)).area.start)
+  }
+
+  lap(edit start, "Taking and freeing a page below a boundary a million times")
+
+  taken_page = Area.at(memory_size - 4096, 4096)
+  _ = pages.allocate(within: taken_page) catch :out_of_memory {
+    lap(edit start, "Searching {pages.free_pages_in(3)} free runs in vain")
+  }
+}
+
 fn main() {
   time_long_map()
   time_many_calls()
   time_many_banks()
+  time_zones()
 }
