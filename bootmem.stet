@@ -17,7 +17,7 @@ import ./src/proofs/alignment { page_number }
 import ./src/region { Region }
 import ./src/sorting
 import ./src/span
-import ./src/span_table { SpanTable }
+import ./src/span_table { SpanTable, room_is_in_region }
 import ./src/zones { Zones, max_zones }
 
 pub type Address = area.Address
@@ -106,6 +106,8 @@ pub fn BootAllocator.new(
     result.page_size == page_size and result.zones.are_cut_at(boundaries)
   }
 
+  claim if succeeds { result.has_best_directory() }
+
   // The most restrictive entry wins, and only the bytes that it leaves free may have been written.
   claim if succeeds {
     every address: Int {
@@ -129,8 +131,8 @@ pub fn BootAllocator.new(
   if index.size() == 0 { fail :no_room_for_table }
   request = directory_request(index.size())
   var table = SpanTable.new(edit region, spans, next: request, zones: zones)
-  directory =
-    zones.search(request, part => table.find_room(region, part)) else fail :no_room_for_table
+  proof room_is_in_region(table, region, request.size)
+  directory = table.find_best_room(region, zones, request) else fail :no_room_for_table
   table.paint(edit region, Span { area: directory, usage: :directory })
   BootAllocator { region, table, page_size, directory, index, zones }
 }
@@ -162,6 +164,7 @@ pub fn BootAllocator.allocate(
   }
 
   claim @directory == old @directory or (succeeds and (old @directory).overlaps(result.area))
+  claim @directory == old @directory or @has_best_directory()
 
   // The block takes only bytes that were free or under a table, and no other byte changes hands.
   claim every address: Int {
@@ -183,7 +186,7 @@ pub fn BootAllocator.allocate(
       if succeeds {
         (old @table).gives(result.area, :free)
           and if lifetime is :permanent {
-            @zones.prefers(result.area.start, start)
+            @zones.prefers(:bottom, result.area.start, start)
           } else {
             result.area.start >= start
           }
@@ -202,7 +205,7 @@ pub fn BootAllocator.allocate(
       if succeeds {
         (old @table).gives(result.area, :free)
           or if lifetime is :permanent {
-            @zones.prefers(result.area.start, start)
+            @zones.prefers(:bottom, result.area.start, start)
           } else {
             result.area.start >= start
           }
@@ -213,27 +216,9 @@ pub fn BootAllocator.allocate(
   }
 
   request = Request { size, align, side: lifetime.side(), bounds: within }
-  free_place = @zones.search(request, part => @table.find_room(@region, part))
-
-  // Free bytes are all in the region, so the first search can't have missed any.
-  prove every start: Address {
-    if request.can_start_at(start, anywhere)
-        and (every address in start..start + size { @usage(address) is :free }) {
-      @table.has_room_at(@region, request, nowhere, start) and free_place is not none
-    }
-  }
-
-  found =
-    free_place else @zones.search(request, part => @table.find_room_without_tables(@region, part))
-
-  // Nor can the second.
-  prove every start: Address {
-    if request.can_start_at(start, anywhere)
-        and (every address in start..start + size { @owner(address) is :free }) {
-      @table.could_make_room_at(@region, request, start)
-    }
-  }
-
+  proof room_is_in_region(@table, @region, size)
+  free_place = @table.find_best_room(@region, @zones, request)
+  found = free_place else @table.find_best_room_without_tables(@region, @zones, request)
   place = found else fail :out_of_memory
   @mark(Span { area: place, usage: lifetime.usage() })
   Block { area: place, origin: :carved(lifetime) }
@@ -252,6 +237,8 @@ pub fn BootAllocator.reserve(edit self, area: Area) fails Problem {
   claim if succeeds {
     @table.is_outside(in_region) and not @directory.overlaps(in_region)
   }
+
+  claim @directory == old @directory or @has_best_directory()
 
   // If it succeeds, the whole area is reserved, and none of it was in a block. No other byte
   // changes hands.
@@ -281,6 +268,8 @@ fn BootAllocator.mark(edit self, span: Span) fails Problem {
 
   claim @region.is_same_in(old @region, span.area)
   claim @directory == old @directory or (succeeds and (old @directory).overlaps(span.area))
+  claim @directory == old @directory or @has_best_directory()
+  claim identical(@zones, old @zones)
   claim if succeeds {
     @table.is_outside(span.area) and not @directory.overlaps(span.area)
   } else {
@@ -314,11 +303,32 @@ fn BootAllocator.mark(edit self, span: Span) fails Problem {
 
   // In this order, the table never has more rows than it starts or ends with.
   @table.paint(edit @region, Span { area: @directory, usage: :free })
-  place = @zones.search(request, part => @table.find_room(@region, part, area))
+  proof room_is_in_region(@table, @region, request.size)
+  spec (searched, was) = (@table, @region)
+  place = @table.find_best_room(@region, @zones, request, area)
   if place is not none { @table.paint(edit @region, span) }
   @directory = place else @directory
   @table.paint(edit @region, Span { area: @directory, usage: :directory })
   if place is none { fail :no_room_for_table }
+
+  // Painting freed nothing, so the search has seen every place that's left.
+  prove every address: Int { searched.usages.at(address) is not :directory }
+  prove searched.gives(@directory, :free)
+  prove every address: Int {
+    if @usage(address) is :free | :directory {
+      searched.usages.at(address) is :free and not area.has(address)
+    }
+  }
+
+  prove every start: Address {
+    if every address in start..start + request.size { @usage(address) is :free | :directory } {
+      searched.has_room_at(was, request, area, start)
+    }
+  } by {
+    shared = max(start, area.start)
+    prove if shared < start + request.size { not area.has(shared) }
+    prove every address in start..start + request.size { searched.usages.at(address) is :free }
+  }
 }
 
 // Returns any place outside `avoid` that's free or `nearby`, which is the directory's own gap.
@@ -552,6 +562,14 @@ pub fn PageAllocator.allocate(edit self, order: Order = 0, within: Area = anywhe
     every address: Int { not @is_free(address) }
   }
 
+  prove every address: Int {
+    if @is_free(address) and @floor(@lists.zones.zone_of(address)) == 0 {
+      @can_serve(@lists.zones.zone_of(address), 0, anywhere)
+    }
+  } by {
+    free_lists.free_byte_is_room(@lists, @region, address)
+  }
+
   for zone in reverse 0..@lists.zones.top + 1 {
     if @is_barred_by_floor(zone, order, within) { continue }
     run = @lists.take_run(edit @region, zone, order, within) else continue
@@ -642,6 +660,15 @@ pub spec fn BootAllocator.owner(self, address: Int) -> Usage {
 }
 
 pub spec fn BootAllocator.byte(self, address: Int) -> u8 { @region.at(address) }
+
+// Whether the directory is where a permanent block aligned to 1 would go, if its bytes were free.
+pub spec fn BootAllocator.has_best_directory(self) -> Bool {
+  every start: Address {
+    if every address in start..start + @directory.size() { @usage(address) is :free | :directory } {
+      @zones.prefers(:bottom, @directory.start, start)
+    }
+  }
+}
 
 pub spec fn BootAllocator.has_given_out(self, block: Block) -> Bool {
   block.origin is :carved(lifetime)

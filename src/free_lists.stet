@@ -5,15 +5,15 @@
 // run. A directory has one byte for each page that the index lists, which says whether a run starts
 // there. It can't be in the pages, since what the kernel writes to one that it has taken could look
 // like anything.
-part proofs/links, proofs/runs
+part proofs/links, proofs/runs, proofs/search
 
 import ./area { Address, Alignment, Area, Request, address_limit, anywhere }
 import ./byte_map { ByteMap }
 import ./page_index { PageIndex, Window, page_of, ranks_grow }
 import ./proofs/alignment {
-  buddies_join, bytes_in, first_in_page, is_aligned, order_of_size, page_is_in, page_number,
-  page_start, page_touches, pages_are_in_order, run_has_halves, run_is_whole_pages,
-  touched_pages_are, whole_pages_are,
+  buddies_join, one_is_lower_half, runs_nest, starts_smaller_run, bytes_in, first_in_page,
+  is_aligned, order_of_size, page_is_in, page_number, page_start, page_touches, pages_are_in_order,
+  run_has_halves, run_is_whole_pages, touched_pages_are, whole_pages_are,
 }
 import ./region { Region, same_word }
 import ./zones { Zone, Zones, max_zones }
@@ -218,10 +218,15 @@ pub fn FreeLists.take_run(
   }
 
   claim if result is none { identical(self, old self) and identical(region, old region) }
-  claim (result is none)
-    == every start: Address { not (old self).has_room_at(start, zone, order, within) }
+  claim if result is some(run) {
+    (old self).has_room_at(run.start, zone, order, within)
+      and @counts_more(old self, zone, -(1 << order))
+  } else {
+    every start: Address { not @has_room_at(start, zone, order, within) }
+  }
 
   Source { whole, whole_order, run } = try @find_source(region, zone, order, within)
+  proof run_at(self, region.area(), whole)
   window = @window_of(whole) else panic("a free page is listed")
   @split(edit region, window, zone, whole, whole_order, run, order)
 
@@ -231,6 +236,7 @@ pub fn FreeLists.take_run(
   spec tagged = self
   @free_counts[zone] -= 1 << order
   proof count_is_ignored(tagged, self, region, order)
+  proof counts_stay_right(old self, self, zone, -(1 << order), -@size_of(order))
   Area.at(run, @run_size(order))
 }
 
@@ -239,24 +245,58 @@ data Source { whole: Address, whole_order: Order, run: Address }
 
 // If the bounds take in the whole zone, any run that's large enough will do.
 fn FreeLists.find_source(self, region: Region, zone: Zone, order: Order, within: Area) -> Source? {
+  proved require @is_stored_in(region)
+  claim @is_answer(result, zone, order, within)
+
   large_enough = @filled_orders[zone] >> order
+  proof if large_enough == 0 {
+    all_room_is_listed(self, region, zone, order, within)
+    no_bit_above(@filled_orders[zone], order)
+  }
+
   if large_enough == 0 { return none }
   if not within.contains(@zones.area(zone)) { return @search(region, zone, order, within) }
 
   whole_order = Order(order + large_enough.trailing_zeros())
   whole = @heads[zone][whole_order]
+  proof {
+    prove has_bit(@filled_orders[zone], whole_order)
+    links_at(self, region, whole, zone, whole_order)
+    run_at(self, region.area(), whole)
+    starts_smaller_run(@page_size, whole, whole_order, order)
+  }
+
   Source { whole, whole_order, run: whole }
 }
 
 // Walks a zone's lists, starting with the smallest runs that are large enough.
 fn FreeLists.search(self, region: Region, zone: Zone, order: Order, within: Area) -> Source? {
+  proved require @is_stored_in(region)
+  claim @is_answer(result, zone, order, within)
+
   if not within.overlaps(@zones.area(zone)) { return none }
 
   size = @run_size(order)
   request = Request { size, align: size, side: :bottom, bounds: within }
+  proof all_room_is_listed(self, region, zone, order, within)
+  prove every start: Address { is_aligned(start, size) == (start % size == 0) }
   for whole_order in order..max_order + 1 {
+    invariant every start: Address {
+      if @has_room_at(start, zone, order, within) { @cells.at(start).order >= whole_order }
+    }
+
     var whole = @heads[zone][whole_order]
+    proof links_at(self, region, whole, zone, whole_order)
     while whole != no_run {
+      // Any run of this order that would do is still ahead.
+      invariant whole == no_run or @belongs(whole, zone, whole_order)
+      invariant every start: Address {
+        if @has_room_at(start, zone, order, within) and @cells.at(start).order == whole_order {
+          @leads_to(region, whole, @cells.at(start).start)
+        }
+      }
+
+      proof links_at(self, region, whole, zone, whole_order)
       if request.fit(Area.at(whole, @run_size(whole_order))) is some(place) {
         return Source { whole, whole_order, run: place.start }
       }
@@ -279,23 +319,26 @@ fn FreeLists.split(
   part: Address,
   part_order: Order,
 ) {
-  proved require @is_in_window(window, whole), @zones.zone_of(whole) == zone
-  proved require @is_stored_in(region),
-    @has_run(whole, whole_order, :free),
-    part_order <= whole_order
+  proved require @is_in_window(window, whole), @is_stored_in(region)
+  proved require @can_supply(Source { whole, whole_order, run: part }, zone, part_order, anywhere)
   claim @is_stored_in(region) and @wrote_only_own(region, old self, old region)
-  claim @has_split(old self, region.area(), part, part_order)
+  claim @has_split(old self, region.area(), zone, part, part_order) and @is_in_window(window, part)
 
+  proof run_at(self, region.area(), whole)
   @unlink(edit region, window, zone, whole, whole_order)
   var run = whole
   for half in reverse part_order..whole_order {
     // What's withheld is one run, and on each pass the half that doesn't have the part goes back.
-    invariant @has_split(old self, region.area(), run, half)
+    invariant @has_split(old self, region.area(), zone, run, half) and @is_in_window(window, run)
+    invariant @is_stored_in(region) and @wrote_only_own(region, old self, old region)
+    invariant run <= part and part + @size_of(part_order) <= run + @size_of(half)
 
     proof run_has_halves(run, @page_size, half, half + 1)
     proof stays_in_window(self, window, run, run + @size_of(half))
     upper = run + @run_size(half)
     (kept, spare) = if part < upper { (run, upper) } else { (upper, run) }
+    proof runs_nest(@page_size, part, part_order, kept, half)
+    proof one_is_lower_half(run, @size_of(half))
     @link(edit region, window, zone, spare, half)
     run = kept
   }
@@ -370,33 +413,71 @@ fn FreeLists.release(
   claim @sets_just(old self, start, end, :free)
 
   zone = @zones.at(start)
-  bounds = region.area().intersection(@zones.area(zone))
   @free_counts[zone] += 1 << first_order
   proof count_is_ignored(old self, self, region, first_order)
   var run = start, order = first_order
   loop {
     decreases max_order - order
     invariant 0 <= order <= max_order and 0 <= run <= start and end <= run + @size_of(order)
+    invariant @is_stored_in(region) and @wrote_only_own(region, old self, old region)
     invariant @can_hold(region.area(), run, order) and @is_in_window(window, run)
+    invariant @zones.zone_of(run) == zone and @counts_more(old self, zone, 1 << first_order)
+    invariant @gains(old self, zone, @size_of(first_order) - @size_of(order))
     invariant @sets_just(old self, run, run + @size_of(order), :withheld)
     invariant every address in run..run + @size_of(order) {
       start <= address < end or (old self).state(address) is :free
     }
 
-    size = @run_size(order)
-    buddy = run ^ size
-    if not bounds.has(buddy) or not window.has(page_of(buddy, @page_size)) { break }
-    proof buddies_join(run, @page_size, order, size)
-    proof tag_tells(self, region, buddy)
-    if region.byte(@tag_address(window, buddy)) != free_tag + order { break }
-    proof run_at(self, region.area(), buddy)
-    proof run_has_halves(run, @page_size, order, order + 1)
+    buddy = @free_buddy(region, window, zone, run, order) else break
     @unlink(edit region, window, zone, buddy, order)
     run = min(run, buddy)
     order += 1
   }
 
   @link(edit region, window, zone, run, order)
+  proof counts_stay_right(old self, self, zone, 1 << first_order, @size_of(first_order))
+}
+
+// Returns the free run that this one can join, if there is one.
+fn FreeLists.free_buddy(
+  self,
+  region: Region,
+  window: Window,
+  zone: Zone,
+  run: Address,
+  order: Order,
+) -> Address? {
+  proved require @is_in_window(window, run), @zones.zone_of(run) == zone
+  proved require @has_right_runs(region), @can_hold(region.area(), run, order)
+  claim if result is some(buddy) {
+    (buddy == run + @size_of(order) or buddy == run - @size_of(order))
+      and @belongs(buddy, zone, order)
+      and @is_in_window(window, buddy)
+      and order < max_order
+      and @size_of(order + 1) == 2 * @size_of(order)
+      and @can_hold(region.area(), min(run, buddy), order + 1)
+  } else {
+    not @has_free_buddy(run, order)
+  }
+
+  size = @run_size(order)
+  buddy = run ^ size
+  proof {
+    buddies_join(run, @page_size, order, size)
+    one_is_lower_half(min(run, buddy), size)
+    run_at(self, region.area(), buddy)
+    prove @has_free_buddy(run, order) == @belongs(buddy, zone, order)
+    if @belongs(buddy, zone, order) {
+      stays_in_window(self, window, min(run, buddy), max(run, buddy))
+    }
+  }
+
+  if not region.area().has(buddy) or not @zones.area(zone).has(buddy) { return none }
+  if not window.has(page_of(buddy, @page_size)) { return none }
+  proof tag_tells(self, region, buddy)
+  if region.byte(@tag_address(window, buddy)) != free_tag + order { return none }
+  proof run_has_halves(run, @page_size, order, order + 1)
+  buddy
 }
 
 fn FreeLists.link(
@@ -410,9 +491,10 @@ fn FreeLists.link(
   spec end = run + (old self).size_of(order)
   proved require @is_in_window(window, run), @zones.zone_of(run) == zone
   proved require @is_stored_in(region), @can_hold(region.area(), run, order), @withholds(run, end)
+  proved require not @has_free_buddy(run, order)
   claim @is_stored_in(region) and @wrote_only_own(region, old self, old region)
   claim @changes_just(old self, run, end, :free)
-  claim @gains(old self, run, end - run) and @free_counts == old @free_counts
+  claim @gains(old self, zone, end - run) and @free_counts == old @free_counts
 
   proof links_at(self, region, run, zone, order)
   proof links_are_apart(self, region.area(), @heads[zone][order])
@@ -444,7 +526,7 @@ fn FreeLists.unlink(
   proved require @is_stored_in(region), @has_run(run, order, :free)
   claim @is_stored_in(region) and @wrote_only_own(region, old self, old region)
   claim @changes_just(old self, run, end, :withheld)
-  claim @gains(old self, run, run - end) and @free_counts == old @free_counts
+  claim @gains(old self, zone, run - end) and @free_counts == old @free_counts
 
   next = region.load_address(run + next_link)
   previous = region.load_address(run + previous_link)
@@ -492,6 +574,7 @@ fn FreeLists.set_run(
   spec cell = Cell { state, start: run, end: run + size, order, age: (old @clock).now }
   proved require @is_in_window(window, run)
   proved require @has_right_runs(region), @can_set(region.area(), run, order), state is not :kept
+  proved require if state is :free { not @has_free_buddy(run, order) }
   claim identical(self, FreeLists {
     ..old self,
     cells: proof_only((old @cells).painted(run, run + size, cell)),
@@ -500,7 +583,7 @@ fn FreeLists.set_run(
   claim @has_right_runs(region) and region.is_same_outside(old region, @directory)
   claim @gains(
     old self,
-    run,
+    @zones.zone_of(run),
     (if state is :free { size } else { 0 })
       - (if (old self).state(run) is :free { size } else { 0 }),
   )
@@ -522,6 +605,7 @@ fn FreeLists.set_run(
 
   @cells = proof_only(@cells.painted(run, run + size, cell))
   proof runs_stay_sound(old self, self, region.area(), cell)
+  proof runs_stay_joined(old self, self, cell)
   proof tags_stay_right(old self, old region, self, region, cell)
 }
 
@@ -580,8 +664,7 @@ spec fn FreeLists.is_stored_in(self, region: Region) -> Bool {
 }
 
 pub spec fn FreeLists.is_valid(self, region: Region) -> Bool {
-  @is_stored_in(region)
-    and every zone: Zone { @free_counts[zone] * @page_size == @free_bytes_in(zone) }
+  @is_stored_in(region) and @has_right_counts()
 }
 
 // Whether a zone has an aligned run of free pages here that's inside the bounds, however those
@@ -673,12 +756,19 @@ pub spec fn FreeLists.free_bytes_in(self, zone: Zone) -> Int {
   free_below(@cells, @zones.area(zone).end) - free_below(@cells, @zones.area(zone).start)
 }
 
-// Whether the zone that has an address has this many more free bytes, and the others have no more.
-spec fn FreeLists.gains(self, before: FreeLists, address: Int, size: Int) -> Bool {
-  every zone: Zone {
-    @free_bytes_in(zone) - before.free_bytes_in(zone)
-      == if @zones.has(zone, address) { size } else { 0 }
-  }
+// A zone that has a free byte has room for a page, and counts at least one.
+pub proof fn free_byte_is_room(lists: FreeLists, region: Region, address: Int) {
+  require lists.is_valid(region), lists.state(address) is :free
+
+  spec zone = lists.zones.zone_of(address)
+  claim lists.free_counts[zone] > 0
+  claim any start: Address { lists.has_room_at(start, zone, 0, anywhere) }
+
+  cell = lists.cells.at(address)
+  run_at(lists, region.area(), address)
+  run_is_whole_pages(cell.start, lists.page_size, cell.order)
+  prove lists.has_room_at(cell.start, zone, 0, anywhere)
+  free_byte_counts(lists.cells, address, lists.zones.area(zone).start, lists.zones.area(zone).end)
 }
 
 // The lists depend on no part of the region but the directory and the free pages.

@@ -139,11 +139,13 @@ pub spec fn PageIndex.rank(self, page: Int) -> Int {
   rank_among(@sections, @count, page)
 }
 
-// Whether a window has the right place for each of its pages, and ends where a hole starts.
+// Whether a window has the right place for each of its pages, and has a hole on either side.
 pub spec fn PageIndex.has_window(self, window: Window) -> Bool {
-  not @lists(window.end) and every page in window.start..window.end {
-    @lists(page) and @rank(page) == window.first_place + page - window.start
-  }
+  not @lists(window.start - 1)
+    and not @lists(window.end)
+    and every page in window.start..window.end {
+      @lists(page) and @rank(page) == window.first_place + page - window.start
+    }
 }
 
 // Whether it lists the page of every byte below `end` that the map doesn't reserve.

@@ -292,6 +292,49 @@ pub fn SpanTable.find_room_without_tables(self, region: Region, request: Request
   found
 }
 
+// Does the same as `find_room`, but returns the place that the zones prefer.
+pub fn SpanTable.find_best_room(
+  self,
+  region: Region,
+  zones: Zones,
+  request: Request,
+  avoid: Area = nowhere,
+) -> Area? {
+  proved require @is_stored_in(region)
+  claim if result is some(place) {
+    place.size() == request.size and @has_room_at(region, request, avoid, place.start)
+  }
+
+  claim every start: Address {
+    if @has_room_at(region, request, avoid, start) {
+      result is some(place) and zones.prefers(request.side, place.start, start)
+    }
+  }
+
+  zones.search(request, part => @find_room(region, part, avoid))
+}
+
+// And the same for `find_room_without_tables`.
+pub fn SpanTable.find_best_room_without_tables(
+  self,
+  region: Region,
+  zones: Zones,
+  request: Request,
+) -> Area? {
+  proved require @is_valid(region)
+  claim if result is some(place) {
+    place.size() == request.size and @could_make_room_at(region, request, place.start)
+  }
+
+  claim every start: Address {
+    if @could_make_room_at(region, request, start) {
+      result is some(place) and zones.prefers(request.side, place.start, start)
+    }
+  }
+
+  zones.search(request, part => @find_room_without_tables(region, part))
+}
+
 // Gives an area a new usage, whatever it had before, and first moves the table if it has to.
 pub fn SpanTable.mark(edit self, edit region: Region, span: Span) fails Problem {
   claim region.is_same_in(old region, span.area)
@@ -561,6 +604,19 @@ spec fn SpanTable.could_free(self, address: Int) -> Bool {
 
 pub spec fn SpanTable.is_outside(self, area: Area) -> Bool {
   not (@home else nowhere).overlaps(area)
+}
+
+// Every byte outside the region is reserved, so a stretch that has no reserved byte is inside it.
+pub proof fn room_is_in_region(table: SpanTable, region: Region, size: Size) {
+  require table.is_valid(region), size > 0
+  claim every start: Address {
+    if every address in start..start + size { table.usages.at(address) is not :reserved } {
+      region.area().start <= start and start + size <= region.area().end
+    }
+  } by {
+    prove table.usages.at(start) is not :reserved
+      and table.usages.at(start + size - 1) is not :reserved
+  }
 }
 
 // A table depends on no part of the region but its home.

@@ -1,5 +1,5 @@
 // The ranges of addresses that the kernel's boundaries cut memory into, numbered from the bottom.
-import ./area { Address, Area, Request, address_limit }
+import ./area { Address, Area, Request, Side, address_limit }
 import ./free_lists { PageSize }
 
 pub const max_zones = 4
@@ -90,14 +90,18 @@ pub spec fn Zones.has(self, zone: Zone, address: Int) -> Bool {
   @edges[zone] <= address < @edges[zone + 1]
 }
 
-// Whether a permanent block is at least as well placed at `start` as at `other`.
-pub spec fn Zones.prefers(self, start: Int, other: Int) -> Bool {
+// Whether a request from this side is at least as well placed at `start` as at `other`.
+pub spec fn Zones.prefers(self, side: Side, start: Int, other: Int) -> Bool {
+  if side is :top { return start >= other }
   @zone_of(start) > @zone_of(other) or (@zone_of(start) == @zone_of(other) and start <= other)
 }
 
 // Whether there's one zone more than there are boundaries, with each boundary between two of them.
 pub spec fn Zones.are_cut_at(self, boundaries: [Int]) -> Bool {
-  @top == boundaries.size and every zone in 0..@top {
-    @area(zone).end == boundaries[zone] and @area(zone + 1).start == boundaries[zone]
-  }
+  @top == boundaries.size
+    and @area(0).start == 0
+    and @area(@top).end == address_limit
+    and every zone in 0..@top {
+      @area(zone).end == boundaries[zone] and @area(zone + 1).start == boundaries[zone]
+    }
 }

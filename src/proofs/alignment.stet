@@ -36,6 +36,58 @@ pub proof fn run_has_halves(run: Int, page_size: PageSize, half: Order, whole: O
   claim if is_aligned(run, 2 * size) { is_aligned(run, size) and is_aligned(run + size, size) }
 }
 
+// A run's first part is a run too.
+pub proof fn starts_smaller_run(page_size: PageSize, run: Int, order: Order, smaller: Order) {
+  require smaller <= order, is_aligned(run, bytes_in(page_size, order))
+  decreases order
+  claim is_aligned(run, bytes_in(page_size, smaller))
+  claim bytes_in(page_size, smaller) <= bytes_in(page_size, order)
+
+  if smaller < order {
+    run_has_halves(run, page_size, order - 1, order)
+    starts_smaller_run(page_size, run, order - 1, smaller)
+  }
+}
+
+// Of two runs side by side, only one can be the lower half of a larger one.
+pub proof fn one_is_lower_half(run: Int, size: Int) {
+  require is_aligned(run, 2 * size)
+  claim not is_aligned(run + size, 2 * size) and not is_aligned(run - size, 2 * size)
+}
+
+proof fn aligned_are_apart(a: Int, b: Int, size: Int) {
+  require is_aligned(a, size), is_aligned(b, size)
+  claim a == b or a + size <= b or b + size <= a
+}
+
+// A run that shares a byte with one that's at least as large lies inside it.
+pub proof fn runs_nest(
+  page_size: PageSize,
+  part: Int,
+  part_order: Order,
+  whole: Int,
+  whole_order: Order,
+) {
+  spec part_end = part + bytes_in(page_size, part_order)
+  spec whole_end = whole + bytes_in(page_size, whole_order)
+
+  require part_order <= whole_order, part < whole_end, whole < part_end
+  require is_aligned(part, bytes_in(page_size, part_order)),
+    is_aligned(whole, bytes_in(page_size, whole_order))
+  decreases whole_order
+
+  claim whole <= part and part_end <= whole_end
+
+  if part_order == whole_order {
+    aligned_are_apart(part, whole, bytes_in(page_size, part_order))
+  } else {
+    half = whole_order - 1
+    run_has_halves(whole, page_size, half, whole_order)
+    upper = whole + bytes_in(page_size, half)
+    runs_nest(page_size, part, part_order, if part < upper { whole } else { upper }, half)
+  }
+}
+
 pub proof fn page_size_is_shift(page_size: PageSize) {
   claim 4 <= page_size.trailing_zeros() <= 56 and page_size == 1 << page_size.trailing_zeros()
 }

@@ -205,31 +205,6 @@ proof fn links_unchanged(before: FreeLists, was: Region, after: FreeLists, regio
   }
 }
 
-// No free run is lost, since following its links back leads to its list's head.
-proof fn is_reachable(lists: FreeLists, region: Region, run: Address, order: Order) {
-  require lists.has_right_links(region), lists.has_run(run, order, :free), run != no_run
-  decreases max(lists.clock.now - lists.cells.at(run).age, 0)
-  claim has_bit(lists.filled_orders[lists.zones.zone_of(run)], order)
-
-  previous = previous_of(region, run)
-  if previous != no_run { is_reachable(lists, region, previous, order) }
-}
-
-// If no order's bit is set, no byte is free.
-proof fn nothing_is_free(lists: FreeLists, region: Region, zone: Zone) {
-  require lists.is_stored_in(region), lists.filled_orders[zone] == 0
-  claim every address: Int {
-    lists.state(address) is not :free or not lists.zones.has(zone, address)
-  }
-
-  prove every address: Int {
-    lists.state(address) is not :free or not lists.zones.has(zone, address)
-  } by {
-    cell = lists.cells.at(address)
-    is_reachable(lists, region, cell.start, cell.order)
-  }
-}
-
 // Taking a withheld run, or withholding a taken one, leaves the lists alone.
 proof fn only_tag_changed(
   before: FreeLists,

@@ -35,7 +35,7 @@ proof fn section_is_window(index: PageIndex, i: Int) {
   require 0 <= i < index.count
 
   spec section = index.sections[i]
-  claim not index.lists(section.end)
+  claim not index.lists(section.start - 1) and not index.lists(section.end)
   claim every page in section.start..section.end {
     index.lists(page)
       and index.rank(page) == size_of_first(index.sections, i) + page - section.start

@@ -103,14 +103,18 @@ spec fn FreeLists.tags_end(self, area: Area) -> Int {
 }
 
 proof fn stays_in_window(lists: FreeLists, window: Window, from: Address, to: Address) {
-  require lists.is_in_window(window, from),
-    from <= to < address_limit,
-    lists.covers_all(from, to + 1)
-  claim lists.is_in_window(window, to)
+  require from <= to < address_limit, lists.covers_all(from, to + 1)
+  claim lists.is_in_window(window, from) == lists.is_in_window(window, to)
 
   area = Area { start: from, end: to + 1 }
-  prove if window.end <= page_number(to, lists.page_size) {
+  pages_are_in_order(area, lists.page_size)
+  (first, last) = (page_number(from, lists.page_size), page_number(to, lists.page_size))
+  prove if first <= window.end <= last {
     lists.covers(first_in_page(area, window.end, lists.page_size))
+  }
+
+  prove if first < window.start <= last {
+    lists.covers(first_in_page(area, window.start - 1, lists.page_size))
   }
 }
 
@@ -226,7 +230,7 @@ proof fn tags_stay_right(
 }
 
 spec fn FreeLists.has_right_runs(self, region: Region) -> Bool {
-  @has_sound_runs(region.area()) and @has_right_tags(region)
+  @has_sound_runs(region.area()) and @has_right_tags(region) and @is_joined()
 }
 
 // The runs depend on no part of the region but the directory, and not on the lists' heads.
@@ -274,6 +278,34 @@ proof fn counts_change(lists: FreeLists, cell: Cell, was_free: Bool) {
   }
 }
 
+spec fn FreeLists.has_right_counts(self) -> Bool {
+  opaque
+
+  every zone: Zone { @free_counts[zone] * @page_size == @free_bytes_in(zone) }
+}
+
+// Whether one zone has this many more free bytes, and the others have as many as before.
+spec fn FreeLists.gains(self, before: FreeLists, zone: Zone, size: Int) -> Bool {
+  every other: Zone {
+    @free_bytes_in(other) == before.free_bytes_in(other) + if other == zone { size } else { 0 }
+  }
+}
+
+// Whether one zone's count is this many pages higher, and the others are as before.
+spec fn FreeLists.counts_more(self, before: FreeLists, zone: Zone, pages: Int) -> Bool {
+  every other: Zone {
+    @free_counts[other] == before.free_counts[other] + if other == zone { pages } else { 0 }
+  }
+}
+
+proof fn counts_stay_right(before: FreeLists, after: FreeLists, zone: Zone, pages: Int, size: Int) {
+  require before.has_right_counts(), after.page_size == before.page_size
+  require size == pages * after.page_size,
+    after.gains(before, zone, size),
+    after.counts_more(before, zone, pages)
+  claim after.has_right_counts()
+}
+
 proof fn starts_valid(lists: FreeLists, region: Region) {
   require identical(lists, FreeLists {
     page_size: lists.page_size,
@@ -294,12 +326,20 @@ proof fn starts_valid(lists: FreeLists, region: Region) {
 }
 
 // Whether the only change is that one run's worth of free bytes is now withheld.
-spec fn FreeLists.has_split(self, before: FreeLists, bounds: Area, run: Int, order: Order) -> Bool {
+spec fn FreeLists.has_split(
+  self,
+  before: FreeLists,
+  bounds: Area,
+  zone: Zone,
+  run: Int,
+  order: Order,
+) -> Bool {
   end = run + @size_of(order)
   @can_hold(bounds, run, order)
     and @sets_just(before, run, end, :withheld)
     and (every address in run..end { before.state(address) is :free })
-    and @gains(before, run, -@size_of(order))
+    and @zones.zone_of(run) == zone
+    and @gains(before, zone, -@size_of(order))
     and @free_counts == before.free_counts
 }
 
@@ -353,6 +393,7 @@ proof fn keeping_is_valid(
   last = page_number(area.end - 1, before.page_size)
   ranks_grow(before.index, last, last + 1)
   prove after.has_sound_runs(bounds)
+  prove after.is_joined()
 
   prove every address in bounds.start..bounds.end { after.has_right_tag(region, address) } by {
     touched_tags_are(before, address, area)
