@@ -313,7 +313,6 @@ fn BootAllocator.mark(edit self, span: Span) fails Problem {
 
   // Painting freed nothing, so the search has seen every place that's left.
   prove every address: Int { searched.usages.at(address) is not :directory }
-  prove searched.gives(@directory, :free)
   prove every address: Int {
     if @usage(address) is :free | :directory {
       searched.usages.at(address) is :free and not area.has(address)

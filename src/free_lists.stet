@@ -226,7 +226,6 @@ pub fn FreeLists.take_run(
   }
 
   Source { whole, whole_order, run } = try @find_source(region, zone, order, within)
-  proof run_at(self, region.area(), whole)
   window = @window_of(whole) else panic("a free page is listed")
   @split(edit region, window, zone, whole, whole_order, run, order)
 
@@ -279,14 +278,12 @@ fn FreeLists.search(self, region: Region, zone: Zone, order: Order, within: Area
   size = @run_size(order)
   request = Request { size, align: size, side: :bottom, bounds: within }
   proof all_room_is_listed(self, region, zone, order, within)
-  prove every start: Address { is_aligned(start, size) == (start % size == 0) }
   for whole_order in order..max_order + 1 {
     invariant every start: Address {
       if @has_room_at(start, zone, order, within) { @cells.at(start).order >= whole_order }
     }
 
     var whole = @heads[zone][whole_order]
-    proof links_at(self, region, whole, zone, whole_order)
     while whole != no_run {
       // Any run of this order that would do is still ahead.
       invariant whole == no_run or @belongs(whole, zone, whole_order)
@@ -420,13 +417,13 @@ fn FreeLists.release(
     decreases max_order - order
     invariant 0 <= order <= max_order and 0 <= run <= start and end <= run + @size_of(order)
     invariant @is_stored_in(region) and @wrote_only_own(region, old self, old region)
-    invariant @can_hold(region.area(), run, order) and @is_in_window(window, run)
-    invariant @zones.zone_of(run) == zone and @counts_more(old self, zone, 1 << first_order)
-    invariant @gains(old self, zone, @size_of(first_order) - @size_of(order))
     invariant @sets_just(old self, run, run + @size_of(order), :withheld)
     invariant every address in run..run + @size_of(order) {
       start <= address < end or (old self).state(address) is :free
     }
+
+    // The run stays in its zone, whose count already has the freed pages and still has the buddies.
+    invariant @zones.zone_of(run) == zone and @counts_more(old self, zone, 1 << first_order)
 
     buddy = @free_buddy(region, window, zone, run, order) else break
     @unlink(edit region, window, zone, buddy, order)
@@ -766,7 +763,6 @@ pub proof fn free_byte_is_room(lists: FreeLists, region: Region, address: Int) {
 
   cell = lists.cells.at(address)
   run_at(lists, region.area(), address)
-  run_is_whole_pages(cell.start, lists.page_size, cell.order)
   prove lists.has_room_at(cell.start, zone, 0, anywhere)
   free_byte_counts(lists.cells, address, lists.zones.area(zone).start, lists.zones.area(zone).end)
 }

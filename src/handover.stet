@@ -51,7 +51,6 @@ pub fn keep_permanent_pages(table: SpanTable, edit region: Region, edit lists: F
 
   for row in 0..table.count {
     invariant are_valid(table, lists, region) and has_first_round(lists, table.usages)
-    invariant lists.has_same_runs(old lists) and region.is_same_outside(old region, lists.directory)
     invariant every address: Int {
       if address < table.edge(old region, row) and table.usages.at(address) is :permanent {
         lists.state(address) is :kept

@@ -613,9 +613,6 @@ pub proof fn room_is_in_region(table: SpanTable, region: Region, size: Size) {
     if every address in start..start + size { table.usages.at(address) is not :reserved } {
       region.area().start <= start and start + size <= region.area().end
     }
-  } by {
-    prove table.usages.at(start) is not :reserved
-      and table.usages.at(start + size - 1) is not :reserved
   }
 }
 

@@ -43,21 +43,13 @@ pub proof fn starts_smaller_run(page_size: PageSize, run: Int, order: Order, sma
   claim is_aligned(run, bytes_in(page_size, smaller))
   claim bytes_in(page_size, smaller) <= bytes_in(page_size, order)
 
-  if smaller < order {
-    run_has_halves(run, page_size, order - 1, order)
-    starts_smaller_run(page_size, run, order - 1, smaller)
-  }
+  if smaller < order { starts_smaller_run(page_size, run, order - 1, smaller) }
 }
 
 // Of two runs side by side, only one can be the lower half of a larger one.
 pub proof fn one_is_lower_half(run: Int, size: Int) {
   require is_aligned(run, 2 * size)
   claim not is_aligned(run + size, 2 * size) and not is_aligned(run - size, 2 * size)
-}
-
-proof fn aligned_are_apart(a: Int, b: Int, size: Int) {
-  require is_aligned(a, size), is_aligned(b, size)
-  claim a == b or a + size <= b or b + size <= a
 }
 
 // A run that shares a byte with one that's at least as large lies inside it.
@@ -78,11 +70,8 @@ pub proof fn runs_nest(
 
   claim whole <= part and part_end <= whole_end
 
-  if part_order == whole_order {
-    aligned_are_apart(part, whole, bytes_in(page_size, part_order))
-  } else {
+  if part_order < whole_order {
     half = whole_order - 1
-    run_has_halves(whole, page_size, half, whole_order)
     upper = whole + bytes_in(page_size, half)
     runs_nest(page_size, part, part_order, if part < upper { whole } else { upper }, half)
   }

@@ -107,7 +107,6 @@ proof fn stays_in_window(lists: FreeLists, window: Window, from: Address, to: Ad
   claim lists.is_in_window(window, from) == lists.is_in_window(window, to)
 
   area = Area { start: from, end: to + 1 }
-  pages_are_in_order(area, lists.page_size)
   (first, last) = (page_number(from, lists.page_size), page_number(to, lists.page_size))
   prove if first <= window.end <= last {
     lists.covers(first_in_page(area, window.end, lists.page_size))
@@ -381,10 +380,6 @@ proof fn keeping_is_valid(
 
   claim after.is_valid(region) and region.is_same_outside(was, before.directory)
   claim every address: Int {
-    page_touches(address, before.page_size, area) == (cell.start <= address < cell.end)
-  }
-
-  prove every address: Int {
     page_touches(address, before.page_size, area) == (cell.start <= address < cell.end)
   }
 

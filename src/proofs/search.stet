@@ -106,12 +106,8 @@ proof fn is_reachable(
   decreases max(lists.clock.now - lists.cells.at(from).age, 0)
   claim lists.leads_to(region, lists.heads[zone][order], run)
 
-  links_at(lists, region, from, zone, order)
   previous = previous_of(region, from)
-  if previous != no_run {
-    links_at(lists, region, previous, zone, order)
-    is_reachable(lists, region, previous, run, zone, order)
-  }
+  if previous != no_run { is_reachable(lists, region, previous, run, zone, order) }
 }
 
 // Whether the free run that has an address is large enough for a request, and can be reached.
@@ -146,9 +142,7 @@ proof fn all_room_is_listed(
   } by {
     cell = lists.cells.at(start)
     room_is_in_one_run(lists, region.area(), start, zone, order)
-    run_at(lists, region.area(), no_run)
     is_reachable(lists, region, cell.start, cell.start, zone, cell.order)
-    links_at(lists, region, cell.start, zone, cell.order)
   }
 }
 
