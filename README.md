@@ -33,12 +33,23 @@ fn main() {
 
 demo/main.stet boots a volcano sensor, and prints what becomes of its memory. Build it with `stet build demo/main.stet -o tmp/demo`.
 
+## Zones
+
+Many devices reach only low addresses, so `new` takes up to three `boundaries`. They cut the addresses into zones, numbered from 0 at the bottom, and a boundary's own address is in the zone above it. Permanent blocks, the page directory and pages then come from the highest zone that has room. An early block may cross a boundary, but a run of pages never does.
+
+```stet
+boot = BootAllocator.new(memory, 0, edit map, boundaries: [1 << 20, 16 << 20])
+var pages = boot.hand_over()
+pages.set_floor(1, 256)  // Zone 1 keeps 256 pages from requests that reach above 16 MiB.
+buffer = pages.allocate(order: 4, within: Area.at(0, 16 << 20))
+```
+
 ## The calls
 
 | BootAllocator | What it does |
 |-|-|
-| `new(memory, base, edit map, page_size = 4096)` | Takes the bytes that start at the physical address `base`, and sorts the map in place. Reserved wins over temporary, and temporary over usable. What no entry mentions is reserved. |
-| `allocate(size, lifetime, align = 8, within)` | Carves a `:permanent` block at the lowest address that fits, or a `:startup` one at the highest. If no free place fits, the bytes under the allocator's own tables count as free too, and the tables move out of the block's way. |
+| `new(memory, base, edit map, page_size = 4096, boundaries = [])` | Takes the bytes that start at the physical address `base`, and sorts the map in place. Reserved wins over temporary, and temporary over usable. What no entry mentions is reserved. |
+| `allocate(size, lifetime, align = 8, within)` | Carves a `:permanent` block at the lowest of the places that start in the highest zone, or a `:startup` one at the highest place. If no free place fits in any zone, the bytes under the allocator's own tables count as free too, and the tables move out of the block's way. |
 | `reserve(area)` | Keeps an area from being written or given out. The allocator's own tables move out of it. |
 | `each_span(visit)` | Visits the tidied map, with what has been carved from it. |
 | `hand_over()` | Uses up the boot allocator, and returns a PageAllocator that has every wholly free page. It can't fail. |
@@ -46,9 +57,11 @@ demo/main.stet boots a volcano sensor, and prints what becomes of its memory. Bu
 | PageAllocator | What it does |
 |-|-|
 | `reclaim()` | Frees the startup blocks, the temporary areas and the boot table, and returns how many pages that gained. The table stays if more than 32 reserved areas share pages with permanent blocks, since `bytes` then needs it to protect them. |
-| `allocate(order = 0)` | Takes 2^order pages, aligned to their size. |
-| `free(address)` | Gives them back, and joins them to their free neighbors. |
-| `free_pages()`, `block_at(address)` | Say how many pages are free, and which were taken at an address. |
+| `allocate(order = 0, within)` | Takes 2^order pages, aligned to their size and wholly `within` the bounds, from the highest zone that can serve them. |
+| `set_floor(zone, pages)` | Has any zone but the top one refuse a request that would leave it fewer free pages than this, unless the request's bounds end at or below the zone's upper boundary. Floors start at 0, may exceed what's free, and take no page back. |
+| `free(address)` | Gives them back, and joins them to their free neighbors in the same zone. |
+| `free_pages()`, `free_pages_in(zone)` | Say how many pages are free, including those that a floor guards. |
+| `block_at(address)` | Says which pages were taken at an address. |
 
 Both have `bytes(block)`, to read or change a block, and `peek(area)`, to read any part of the region. Blocks aren't cleared. `bytes` panics unless `is_live(block)`, which looks the block up in the allocator's own records, so no block reaches a reserved byte, a free page or the allocator's tables. But a block is known only by its area and how it was given out, so one that was freed is live again if the same pages are taken again, and another allocator's can pass for one of this one's.
 
@@ -56,7 +69,7 @@ A call that's refused fails with a `Problem`, and leaves every block and reserva
 
 | Problem | When |
 |-|-|
-| `:out_of_memory` | Nothing free fits the request. For an early block, nothing would fit even with the allocator's tables gone. |
+| `:out_of_memory` | Nothing free fits the request, or floors guard all that does. For an early block, nothing would fit even with the allocator's tables gone. |
 | `:no_room_for_table` | One of the allocator's tables has to be placed, grow or move, and no gap would hold it. For an early block, no other place is then tried. |
 | `:in_use` | Part of the area to reserve is in a block. |
 | `:not_allocated` | `free` was given an address that `allocate` didn't return, or that's already free. |
@@ -65,9 +78,11 @@ A call that's refused fails with a `Problem`, and leaves every block and reserva
 
 The page directory has one byte for each page of a bank, which is a longest run of pages that each have a usable or temporary byte in the map. It has none for the pages before the first bank, after the last, or in the seven widest holes between banks. So up to eight banks cost the same however far apart they are, and with more, each page of the other holes costs a byte. The allocator's own record says which holes are left out.
 
-The table has 8 bytes for each span. Its first 32 rows are in the allocator's own record, and after that it moves into the region and doubles as it fills. Carving and reserving take time in proportion to its rows, which suits hundreds or thousands of early blocks, and not millions. Taking or freeing pages takes at most one step for each order, after one look through a list of up to eight banks. For an early block, `bytes` makes a binary search of the table, or after reclaiming reads one byte for each of the block's pages, so call it once outside a loop.
+The table has 8 bytes for each span. Its first 32 rows are in the allocator's own record, and after that it moves into the region and doubles as it fills. Carving and reserving take time in proportion to its rows, which suits hundreds or thousands of early blocks, and not millions. A permanent block may take one pass over them for each zone. For an early block, `bytes` makes a binary search of the table, or after reclaiming reads one byte for each of the block's pages, so call it once outside a loop.
 
-bench/main.stet times each stage on 1 GiB. On one machine, a map of a million entries took 200 ms to read, its handover 10 ms and its reclaiming 40 ms. Carving 20,000 blocks took 550 ms. A page took 75 ns to take, and 200 ns to free in random order. With over 100,000 banks, moving both tables out of blocks' way took 4 ms.
+Zones and their lists are in the allocator's record, and not in the region. Freeing pages takes at most one step for each order, after one look through a list of up to eight banks. So does taking them, after a look at up to four zones, if there are no bounds or they take in each zone wholly or not at all. Where the bounds cut through a zone, the request walks that zone's free runs that are large enough, smallest first, until one has room inside the bounds. At worst that's a step for each free run in the one or two zones that are cut, so it grows as they fragment. To avoid it, put a boundary at each device's limit.
+
+bench/main.stet times each stage on 1 GiB. On one machine, a map of a million entries took 200 ms to read, its handover 10 ms and its reclaiming 40 ms. Carving 20,000 blocks took 550 ms. A page took 75 ns to take, and 200 ns to free in random order. With over 100,000 banks, moving both tables out of blocks' way took 4 ms. Four zones made taking a page no slower, and a search of 120,000 free runs that found nothing took 13 ms.
 
 ## How sure it is
 
@@ -78,22 +93,26 @@ The proofs are about calls that return. proved.stet has the laws about whole boo
 - A byte that's reserved, by the map or by `reserve`, is never given out or written from then on. A temporary byte isn't written before it's reclaimed.
 - `reserve` writes no byte of its area, even if the table grows or moves. If it succeeds, the whole area is reserved, and both of the allocator's tables lie outside it. It fails with `:in_use` exactly when part of the area is in a block.
 - A carved block takes only bytes that were free or under the allocator's own tables, which then lie outside it. It has the size and alignment that were asked for, and lies `within` its bounds. It stays live, and the allocator writes none of its bytes, for as long as its lifetime lasts.
-- A permanent block goes to the lowest free place that fits, and a startup one to the highest. Only if there's no such place does it take bytes from under the tables, and then it goes to the lowest or highest place that would fit with them gone. Carving fails with `:out_of_memory` only if there's none of those either.
+- A permanent block goes to the lowest of the free places that fit and start in the highest zone, and a startup one to the highest free place. Only if no free place fits does it take bytes from under the tables, and then it goes by the same rule with them gone. Carving fails with `:out_of_memory` only if there's none of those either.
 - Neither table ever moves onto a block or a reserved byte, and carving moves the directory only if the block lies on it.
+- After `new`, and whenever it moves, the directory is where a permanent block aligned to 1 would go.
 - When the table moves, it takes only bytes that were free, its old home is free again, and it says the same as before of every other byte.
 - `hand_over` frees every wholly free page, and no other. `reclaim` adds every other page that has no reserved byte, no permanent block and no part of the page directory or of a table that stays, and leaves taken pages taken. The table stays only if more than 32 reserved areas share pages with permanent blocks.
-- The page allocator's `allocate` takes only free pages, in an aligned run of the right size, so no page is given out twice unless it's freed in between. A single page is refused only if none is free. The allocator writes nothing to pages while they're taken.
-- `free` accepts exactly the addresses that `allocate` returned and that are still taken, and frees just those pages. `free_pages` is the number that are free.
+- The page allocator's `allocate` takes only free pages, in an aligned run of the right size, so no page is given out twice unless it's freed in between. The allocator writes nothing to pages while they're taken.
+- Pages lie `within` their bounds, and in one zone. That's the highest zone that has such a run free and whose floor allows it, and the request is refused as `:out_of_memory` only if there's none.
+- A request that reaches above a zone never takes it below its floor, or further below. Floors start at 0, only `set_floor` changes one, and it changes nothing else.
+- `free` accepts exactly the addresses that `allocate` returned and that are still taken, and frees just those pages. `free_pages` is the number that are free, `free_pages_in` is the number of those that lie between the zone's boundaries, and the zones' counts add up to the total.
 - Every page of a bank has its own byte in the directory. No address in a hole is ever free, taken or part of a live block, so `free` refuses it and `block_at` finds nothing there.
 - A refused call leaves every block and reservation as it was, and after the handover, every page.
-- `new`, `reserve`, `hand_over`, `reclaim`, `free` and both `allocate`s never use the heap.
+- `new`, `reserve`, `hand_over`, `reclaim`, `free`, `set_floor` and both `allocate`s never use the heap.
 
-**Only tested,** by examples and by random boots beside a model of every byte (tests/model.tests). Those lie anywhere up to 2^56, and some have maps that only just fit.
+**Only tested,** by examples and by random boots beside a model of every byte (tests/model.tests). Those lie anywhere up to 2^56, with any zones, bounds and floors, and some have maps that only just fit.
 - No call panics on valid input, and every call ends.
 - The table moves only when it's full or in the way, and `:no_room_for_table` comes only when the tables can't be placed. So it's only tested that `new`, `reserve` and carving ever succeed.
 - A block that wouldn't fit even with the tables gone is refused as `:out_of_memory`, and not with another problem.
-- Several pages are refused only if no aligned run of them is free, which needs free neighbors to join up.
 - The page directory has no more bytes than "What it costs" says.
 - `each_span` visits every span of the table.
 
-**Checked at run time,** with a panic: that a size is positive, that an alignment or a page size is a power of two, that a page has at least 16 bytes, that an order is from 0 to 52, that an address is from 0 to 2^56, that `peek` stays inside the region, and that `bytes` is given a block that's live in this allocator.
+How long the calls take is only measured.
+
+**Checked at run time,** with a panic: that a size is positive, that an alignment or a page size is a power of two, that a page has at least 16 bytes, that an order is from 0 to 52, that an address is from 0 to 2^56, that there are at most three boundaries and they're strictly rising multiples of the page size, above 0 and below 2^56, that a zone exists, that a floor isn't negative or for the top zone, that `peek` stays inside the region, and that `bytes` is given a block that's live in this allocator.
