@@ -756,6 +756,7 @@ pub spec fn FreeLists.free_bytes_in(self, zone: Zone) -> Int {
 // A zone that has a free byte has room for a page, and counts at least one.
 pub proof fn free_byte_is_room(lists: FreeLists, region: Region, address: Int) {
   require lists.is_valid(region), lists.state(address) is :free
+  require Int.min_value() <= address <= Int.max_value()
 
   spec zone = lists.zones.zone_of(address)
   claim lists.free_counts[zone] > 0
