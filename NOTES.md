@@ -1,7 +1,7 @@
 # Notes
 
 ## Open questions
-None.
+- What should reserving an address just outside the region do, if its page is partly inside and in use there? The ticket says both that such a page is refused, and that such an address succeeds. For now it's refused as in use, so that success always means that the whole page is safe from writes. Nothing changes either way.
 
 ## Rules that must always hold
 1. Where map entries conflict, the more restrictive one wins: reserved, then temporary, then usable.
@@ -9,21 +9,25 @@ None.
 3. A table that grows or moves never lands on an area that's being reserved, or on a block, including the one that's being carved.
 4. No byte has two owners: a block keeps what I put in it for as long as it's mine.
 5. When the table moves, the new copy is protected and the old one is free again.
-6. Every wholly free page of every bank is handed over exactly once, to its own zone, and no other page ever is, so none of a hole.
+6. Every wholly free page of every bank is handed over exactly once, to its own zone, and no other page ever is, so none of a hole, and none that has been reserved since the handover.
 7. After reclaiming, the allocator holds nothing in the region but the page directory, which has one byte for each page at most, unless rule 2 needs the table, as below.
 8. An early block is never refused as out of memory because the allocator's own tables are in its way.
 9. Pages lie within their request's bounds and in one zone, and never come from a zone while a higher one could serve the request.
 10. A request that reaches above a zone never takes it below its floor.
+11. Reserving a page costs no other page: with no floors, every run that could be taken before, and doesn't include it, still can be.
+12. With no floors, exactly as many single pages can be taken as are said to be free.
 
 ## Other rules
 - A temporary area is memory, even with no usable entry under it, so `reclaim` frees its pages.
 - A byte that no entry mentions is reserved.
-- Reserving bytes in a block is refused, and reserving under the allocator's tables moves them. What those bytes held earlier is gone, so contents that matter belong in the map.
+- Reserving bytes in a block is refused, and before the handover, reserving under the allocator's tables moves them. What those bytes held earlier is gone, so contents that matter belong in the map.
 - "Reserved bytes are never written" comes before the footprint. If more than 32 reserved areas share pages with permanent blocks, `reclaim` keeps the boot table, which takes about 8 to 16 bytes for each span.
 - A block of pages is known by its address and size, so a freed one is live again once the same pages are taken again, and another allocator's may pass for this one's.
 - An early block is known by its area and its lifetime, and not by who carved it. Another allocator's counts as live if this one gave out those bytes for that lifetime too, or, after reclaiming, if they're left over in a permanent block's page.
 - An early block can't be freed by itself. One that's needed only briefly is a startup block, and a permanent one is never freed.
-- Areas can be reserved only before the handover.
+- Areas can be reserved only before the handover, and after it only whole pages.
+- A temporary area isn't a block, so its pages can be reserved before they're reclaimed. Reclaiming then doesn't write, free or count them.
+- The boot table's pages are in use until reclaiming frees them, or for good if the table stays.
 - Parts of an entry or a reservation that lie outside the region are ignored. A page that's only partly inside it is never handed over, but can be part of a bank, since early blocks may lie there.
 - The page directory is set aside by `new`, in one piece where a permanent block aligned to 1 would go, so a map with no such gap is refused. When it moves, it goes by the same rule, and its old bytes count as free. Its size is settled by the map, and later reservations don't shrink it.
 - The table moves only when it's full, or in an area that's being reserved or carved. Placing the page directory always counts as needing one more row, or two if it would start at a zone's boundary with free bytes on both sides of it.
