@@ -7,7 +7,7 @@
 // like anything.
 part proofs/links, proofs/runs, proofs/search
 
-import ./area { Address, Alignment, Area, Request, address_limit, anywhere }
+import ./area { Address, Alignment, Area, Request, address_limit, align_down, anywhere }
 import ./byte_map { ByteMap }
 import ./page_index { PageIndex, Window, page_of, ranks_grow }
 import ./proofs/alignment {
@@ -187,6 +187,42 @@ pub fn FreeLists.has_page(self, region: Region, area: Area, is_kept: Bool) -> Bo
   }
 
   found is not none
+}
+
+// Returns the state of the page that has an address.
+pub fn FreeLists.state_of(self, region: Region, address: Address) -> State {
+  proved require @is_valid(region), region.area().has(address)
+  claim result == @state(address)
+
+  window = @window_of(address) else return :withheld
+  if region.byte(@tag_address(window, address)) == kept_tag { return :kept }
+  @run_around(region, window, address)?.state else :withheld
+}
+
+// A run that's free or taken.
+data Run { start: Address, order: Order, state: State }
+
+// Returns the run that has an address. Only a run's first page is tagged, so this looks at where
+// one of each order would start.
+fn FreeLists.run_around(self, region: Region, window: Window, address: Address) -> Run? {
+  proved require @is_in_window(window, address), @has_right_runs(region)
+  claim (result is not none) == (@state(address) is :free | :taken)
+  claim if result is some(run) {
+    cell = @cells.at(address)
+    run.start == cell.start and run.order == cell.order and run.state == cell.state
+  }
+
+  for order in 0..max_order + 1 {
+    size = @run_size(order)
+    start = align_down(address, size)
+    if not region.area().has(start) or not window.has(page_of(start, @page_size)) { break }
+    tag = region.byte(@tag_address(window, start))
+    if tag == free_tag + order { return Run { start, order, state: :free } }
+    if tag == taken_tag + order { return Run { start, order, state: :taken } }
+    if size >= region.area().size() { break }
+  }
+
+  none
 }
 
 // Takes a run from a zone, by splitting the smallest free one that has room for it inside the

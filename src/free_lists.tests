@@ -91,6 +91,22 @@ test "only the start of a taken run can be put back, and only once" {
   expect not lists.put_back(edit region, 8 * page)
 }
 
+test "a page's state is found from any of its bytes, however far into a run it is" {
+  var (lists, region) = empty_lists()
+  lists.add(edit region, pages(6, 39))
+  lists.keep(edit region, pages(39, 40))
+  expect lists.take_run(edit region, 0, 3) == pages(8, 16)
+  for (part, state) in [
+    (pages(3, 6), State.withheld),
+    (pages(6, 8), State.free),
+    (pages(8, 16), State.taken),
+    (pages(16, 39), State.free),
+    (pages(39, 40), State.kept),
+  ] {
+    for address in part.start..part.end { expect lists.state_of(region, address) == state }
+  }
+}
+
 type SmallOrder = Int where 0 <= it <= 3
 type Step = take_run(SmallOrder) | put_back(u8)
 
