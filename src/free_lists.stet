@@ -35,11 +35,12 @@ const no_run = address_limit
 const free_tag = 0x40
 const taken_tag = 0x80
 
-// Or it's this, if the page holds part of a permanent block.
+// Or it's one of these, if the page holds part of a permanent block or has been reserved.
 const kept_tag = 1
+const reserved_tag = 2
 
 // A page is withheld until it's added, and for a moment while its run is being split or joined.
-pub type State = withheld | kept | free | taken
+pub type State = withheld | kept | reserved | free | taken
 
 pub type FreeLists {
   pub readonly page_size: PageSize,
@@ -50,6 +51,7 @@ pub type FreeLists {
   pub readonly free_counts: [Size; max_zones] = [0; max_zones],
   heads: [[Address; max_order + 1]; max_zones] = [[no_run; max_order + 1]; max_zones],
   filled_orders: [u64; max_zones] = [0; max_zones],  // Bit n is set if a run of order n is free.
+  has_reserved: Bool = false,  // Until it has, adding pages needn't read their tags.
   // These are only for proofs: each byte's state and run, and how many runs have been linked.
   cells: ProofOnly<ByteMap<Cell>> = proof_only(byte_map.filled(Cell { state: :withheld })),
   clock: ProofOnly<Ticks> = proof_only(Ticks {}),
@@ -78,11 +80,14 @@ pub fn FreeLists.new(
 
 pub fn FreeLists.free_pages(self) -> Size { @free_counts.sum() }
 
-// Adds the whole pages of an area, each to its own zone. None of them may have been added before.
+// Adds the whole pages of an area that aren't reserved, each to its own zone. None of them may have
+// been added before.
 pub fn FreeLists.add(edit self, edit region: Region, area: Area) {
   proved require @is_valid(region), region.area().contains(area), not area.overlaps(@directory)
   proved require every address: Int {
-    if page_is_in(address, @page_size, area.start, area.end) { @state(address) is :withheld }
+    if page_is_in(address, @page_size, area.start, area.end) {
+      @state(address) is :withheld | :reserved
+    }
   }
 
   proved require @covers_all(area.start, area.end)
@@ -90,7 +95,7 @@ pub fn FreeLists.add(edit self, edit region: Region, area: Area) {
   claim every address: Int {
     @state(address)
         == (if page_is_in(address, @page_size, area.start, area.end) {
-          :free
+          (old self).state(address).once_added()
         } else {
           (old self).state(address)
         })
@@ -100,6 +105,22 @@ pub fn FreeLists.add(edit self, edit region: Region, area: Area) {
   whole_pages = area.whole_pages(@page_size)
   proof whole_pages_are(area, @page_size, whole_pages)
   pages = whole_pages else return
+  var at: Int = pages.start
+  while at < pages.end {
+    end = @first_reserved(region, Area { start: at, end: pages.end }) else pages.end
+    @add_all(edit region, Area { start: at, end })
+    at = end + @page_size
+  }
+}
+
+// Returns the address of the first of these pages that's reserved.
+fn FreeLists.first_reserved(self, region: Region, pages: Area) -> Address? {
+  if not @has_reserved { return none }
+  pages_before = try region.slice(@tags_of(region, pages)).find(reserved_tag)
+  pages.start + pages_before * @page_size
+}
+
+fn FreeLists.add_all(edit self, edit region: Region, pages: Area) {
   var at = pages.start
   while at < pages.end {
     invariant pages.start <= at <= pages.end
@@ -195,7 +216,9 @@ pub fn FreeLists.state_of(self, region: Region, address: Address) -> State {
   claim result == @state(address)
 
   window = @window_of(address) else return :withheld
-  if region.byte(@tag_address(window, address)) == kept_tag { return :kept }
+  tag = region.byte(@tag_address(window, address))
+  if tag == kept_tag { return :kept }
+  if tag == reserved_tag { return :reserved }
   @run_around(region, window, address)?.state else :withheld
 }
 
@@ -223,6 +246,19 @@ fn FreeLists.run_around(self, region: Region, window: Window, address: Address) 
   }
 
   none
+}
+
+// Sets a page aside for good, without writing to it. If it's free, the rest of its run stays free.
+pub fn FreeLists.reserve(edit self, edit region: Region, page: Address) {
+  window = @window_of(page) else panic("only listed pages are reserved")
+  if @run_around(region, window, page) is some(run) {
+    zone = @zones.at(page)
+    @split(edit region, window, zone, run.start, run.order, page, 0)
+    @free_counts[zone] -= 1
+  }
+
+  @has_reserved = true
+  @set_run(edit region, window, page, 0, :reserved)
 }
 
 // Takes a run from a zone, by splitting the smallest free one that has room for it inside the
@@ -633,6 +669,7 @@ fn FreeLists.set_run(
   region.byte(@tag_address(window, run)) = match state {
     :free => u8(free_tag + order)
     :taken => u8(taken_tag + order)
+    :reserved => reserved_tag
     else => 0
   }
 
@@ -677,6 +714,11 @@ fn FreeLists.run_size(self, order: Order) -> Size {
 // The claims above are written in terms of these, which are never compiled.
 
 pub spec fn FreeLists.state(self, address: Int) -> State { @cells.at(address).state }
+
+// What `add` makes of a page.
+pub spec fn State.once_added(self) -> State {
+  if self is :reserved { :reserved } else { :free }
+}
 
 // Whether the page that has an address has a byte in the directory.
 pub spec fn FreeLists.covers(self, address: Int) -> Bool {

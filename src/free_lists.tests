@@ -107,6 +107,36 @@ test "a page's state is found from any of its bytes, however far into a run it i
   }
 }
 
+const around_21: List<Area> = [pages(16, 20), pages(20, 21), pages(22, 24), pages(24, 32)]
+
+test "a run is split around a reserved page, and never joins across it" {
+  var (lists, region) = empty_lists()
+  lists.add(edit region, pages(16, 32))
+  lists.reserve(edit region, 21 * page)
+  expect free_runs(lists, region) == around_21
+  expect lists.state_of(region, 21 * page) is :reserved
+
+  expect lists.take_run(edit region, 0, 0) == pages(20, 21)
+  expect lists.put_back(edit region, 20 * page) and not lists.put_back(edit region, 21 * page)
+  expect free_runs(lists, region) == around_21
+}
+
+test "reserving pages before they're added leaves the same runs as reserving them after" {
+  bad = Set.of([each(6, 7, 21), each(7, 22, 39)])
+  var (early, early_region) = empty_lists()
+  var (late, late_region) = empty_lists()
+  late.add(edit late_region, pages(6, 40))
+  for number in bad {
+    early.reserve(edit early_region, number * page)
+    late.reserve(edit late_region, number * page)
+  }
+
+  early.add(edit early_region, pages(6, 40))
+  expect early.free_pages() == 34 - bad.size
+  expect free_runs(early, early_region) == free_runs(late, late_region)
+  expect bad.all(number => early_region.slice(pages(number, number + 1)).all(byte => byte == 0xff))
+}
+
 type SmallOrder = Int where 0 <= it <= 3
 type Step = take_run(SmallOrder) | put_back(u8)
 

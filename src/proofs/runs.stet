@@ -149,6 +149,7 @@ spec fn FreeLists.right_tag(self, address: Int) -> Int {
     :free if is_first_page => free_tag + cell.order
     :taken if is_first_page => taken_tag + cell.order
     :kept => kept_tag
+    :reserved => reserved_tag
     else => 0
   }
 }
