@@ -596,6 +596,43 @@ pub fn PageAllocator.free(edit self, address: Address) fails Problem {
   if not @lists.put_back(edit @region, address) { fail :not_allocated }
 }
 
+// Keeps the page that has an address from ever being written or given out again. It's refused if
+// any of the page is in a live block or one of the allocator's tables. What lies outside the region
+// is ignored.
+pub fn PageAllocator.reserve_page(edit self, address: Address) fails Problem {
+  claim never allocates
+
+  page = Area.page_around(address, @lists.page_size).intersection(@region.area())
+  if page.is_empty() { return }
+  match @lists.state_of(@region, page.start) {
+    :taken | :kept => fail :in_use
+    :free => @lists.reserve(edit @region, page.start)
+    :reserved => {}
+    :withheld => {
+      if @has_table_or_early_block(page) { fail :in_use }
+      if @will_reclaim(page) { @lists.reserve(edit @region, page.start) }
+    }
+  }
+}
+
+// Once the boot table is gone, the only early blocks are permanent, and their pages aren't
+// withheld.
+fn PageAllocator.has_table_or_early_block(self, withheld_page: Area) -> Bool {
+  if @lists.directory.overlaps(withheld_page) { return true }
+  table = @boot_table else return false
+  table.any_in(@region, withheld_page, usage => {
+    usage is :permanent | :span_table or (usage is :startup and not @has_reclaimed)
+  })
+}
+
+// Any other page that's withheld and unused will never be handed over, so it needs no mark.
+fn PageAllocator.will_reclaim(self, unused_page: Area) -> Bool {
+  not @has_reclaimed
+    and unused_page.size() == @lists.page_size
+    and @boot_table is some(table)
+    and not table.any_in(@region, unused_page, usage => usage is :reserved)
+}
+
 // Returns the pages that `allocate` returned at this address, unless they've been freed. It's for
 // a kernel that has kept only the address, as in a page table.
 pub fn PageAllocator.block_at(self, address: Address) -> Block? {

@@ -19,6 +19,12 @@ pub fn Area.at(start: Address, size: Size) -> Area {
   Area { start, end: start + size }
 }
 
+// Returns the page that has an address. At the address limit itself, that's empty.
+pub fn Area.page_around(address: Address, page_size: Alignment) -> Area {
+  start = align_down(address, page_size)
+  Area { start, end: min(start + page_size, address_limit) }
+}
+
 pub fn Area.size(self) -> Size { @end - @start }
 
 pub fn Area.is_empty(self) -> Bool { @start == @end }
