@@ -368,28 +368,73 @@ fn Model.crowding(self) -> Int {
   area_starts.size
 }
 
+// What has been reserved since the handover, and what each of those bytes held at the time.
+type BadBytes = Map<Int, u8>
+
+// Reserves a few pages. `in_use` has the usages of the early blocks and tables that are still live,
+// and `handed_over` has the pages that would be free if none were taken or bad.
+fn Model.reserve_pages(
+  self,
+  usages: [Usage],
+  in_use: [Usage],
+  handed_over: [Int],
+  taken: [Block],
+  edit bad: BadBytes,
+  edit pages: PageAllocator,
+  edit rng: Rng,
+) {
+  for _ in 0..rng.below(if rng.chance(0.3) { 40 } else { 3 }) {
+    address = @random_area(edit rng, 1).start
+    page = clipped(address / @page_size * @page_size, @page_size)
+    before = copy pages.peek(@area())
+    var counts = free_by_zone(pages, @boundaries.size + 1)
+    if taken.any(block => block.area.has(address))
+        or @offsets(page).any(at => in_use.has(usages[at])) {
+      expect pages.reserve_page(address) fails :in_use
+      expect pages.peek(@area()) == before
+    } else {
+      pages.reserve_page(address)
+      if handed_over.has(page.start) and not bad.has(page.start) { counts[@zone_of(address)] -= 1 }
+      for at in @offsets(page) { _ = bad.get_or_insert(@base + at, before[at]) }
+      expect pages.block_at(page.start) is none
+      expect pages.free(page.start) fails :not_allocated
+    }
+
+    expect free_by_zone(pages, counts.size) == counts and pages.free_pages() == counts.sum()
+  }
+}
+
+fn good_pages(pages: [Int], bad: BadBytes) -> List<Int> { pages.filter(page => not bad.has(page)) }
+
 fn Model.finish(self, take boot: BootAllocator, edit rng: Rng) {
   usages = @compare(boot)
-  var pages = boot.hand_over(), taken = List<Block>()
-  @take_all(@pages(usages, usage => usage is :free), edit pages, edit taken, edit rng)
+  var pages = boot.hand_over(), taken = List<Block>(), bad = BadBytes()
+  first_round = @pages(usages, usage => usage is :free)
+  in_use: List<Usage> = [:permanent, :startup, :span_table, :directory]
+  @reserve_pages(usages, in_use, first_round, taken, edit bad, edit pages, edit rng)
+  @take_all(good_pages(first_round, bad), edit pages, edit taken, edit rng)
 
   // Some pages are still taken when startup memory is reclaimed, and some have been freed.
   rng.shuffle(edit taken)
   for block in taken.split_off(rng.below(taken.size + 1)) { pages.free(block.area.start) }
-  @expect_contents(pages.peek(@area()), [:reserved, :temporary, :permanent, :startup])
   held = taken.map(block => copy pages.bytes(block))
-  gained = pages.reclaim()
+  @reserve_pages(usages, in_use, first_round, taken, edit bad, edit pages, edit rng)
+  @expect_contents(pages.peek(@area()), [:reserved, :temporary, :permanent, :startup])
+
+  var kept: List<Usage> = [:permanent, :directory]
+  if @crowding() > 32 { kept.push(:span_table) }
+  expected = @pages(usages, usage => usage is not :reserved and not kept.has(usage))
+  expect pages.reclaim() == good_pages(expected, bad).size - good_pages(first_round, bad).size
+  @reserve_pages(usages, kept, expected, taken, edit bad, edit pages, edit rng)
   for i, block in taken {
     expect pages.bytes(block) == held[i]
     pages.free(block.area.start)
   }
 
-  var kept: List<Usage> = [:reserved, :permanent, :directory]
-  if @crowding() > 32 { kept.push(:span_table) }
-  expected = @pages(usages, usage => not kept.has(usage))
-  expect gained == expected.size - @pages(usages, usage => usage is :free).size
-  @take_all(expected, edit pages, edit taken, edit rng)
-  @expect_contents(pages.peek(@area()), [:reserved, :permanent])
+  @take_all(good_pages(expected, bad), edit pages, edit taken, edit rng)
+  memory = pages.peek(@area())
+  @expect_contents(memory, [:reserved, :permanent])
+  expect bad.all((address, byte) => memory[address - @base] == byte)
 }
 
 // The first entry leaves room for the tables, and the rest lie anywhere outside that room.
