@@ -106,9 +106,30 @@ fn time_zones() {
   }
 }
 
+// The upper half is temporary, so that reclaiming has to look for the reserved page there.
+fn time_bad_pages() {
+  var rng = random.new(3)
+  var map = [
+    whole_region(),
+    Entry { start: memory_size / 2, size: memory_size / 2, kind: :temporary },
+  ]
+  var pages = BootAllocator.new(List.filled(memory_size, u8(1)), 0, edit map).hand_over()
+  pages.reserve_page(memory_size - 1)
+  var start = Clock.monotonic()
+  gained = pages.reclaim()
+  lap(edit start, "Reclaiming {gained} pages beside a reserved one")
+
+  var addresses = List.filled_by(pages.free_pages(), n => memory_size - (n + 2) * 4096)
+  rng.shuffle(edit addresses)
+  start = Clock.monotonic()
+  for address in addresses { pages.reserve_page(address) }
+  lap(edit start, "Reserving all {addresses.size} free pages in random order")
+}
+
 fn main() {
   time_long_map()
   time_many_calls()
   time_many_banks()
   time_zones()
+  time_bad_pages()
 }
