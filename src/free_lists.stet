@@ -377,8 +377,9 @@ fn FreeLists.search(self, region: Region, zone: Zone, order: Order, within: Area
   none
 }
 
-// Unlinks one part of a free run, and leaves the rest free.
-fn FreeLists.split(
+// Unlinks one part of a free run, and leaves the rest free. As a call, this made taking a page a
+// third slower.
+inline fn FreeLists.split(
   edit self,
   edit region: Region,
   window: Window,
