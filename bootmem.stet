@@ -13,7 +13,7 @@ import ./src/free_lists { FreeLists }
 import ./src/handover
 import ./src/page_index { PageIndex }
 import ./src/problem
-import ./src/proofs/alignment { page_number }
+import ./src/proofs/alignment { page_number, page_start, rounds_to_page }
 import ./src/region { Region }
 import ./src/sorting
 import ./src/span
@@ -69,6 +69,7 @@ pub unique type BootAllocator {
   zones: Zones,
 }
   claim @table.is_valid(@region)
+  claim @zones.are_whole_pages(@page_size)
   claim every address: Int {
     (@table.usages.at(address) is :directory) == @directory.has(address)
   }
@@ -370,6 +371,7 @@ pub fn BootAllocator.hand_over(take self) -> PageAllocator {
   claim every address: Int {
     result.is_free(address) == handover.is_in_free_page(old @table.usages, old @page_size, address)
       and result.taken_from(address) is none
+      and not result.is_set_aside(address)
       and result.usage(address) == (old self).usage(address)
       and (result.byte(address) == (old self).byte(address)
         or result.usage(address) is :directory
@@ -395,13 +397,15 @@ pub unique type PageAllocator {
 }
   // The pages that are free or taken are just those that were wholly free, and after reclaiming,
   // all those with no reserved byte, no permanent block and none of the records that it keeps.
+  // Those that `reserve_page` has set aside are neither.
   claim every address: Int {
-    (@lists.state(address) is :free | :taken)
-      == if @has_reclaimed {
-        handover.is_in_spare_page(@usages, @lists.page_size, @keeps_table(), address)
-      } else {
-        handover.is_in_free_page(@usages, @lists.page_size, address)
-      }
+    @is_set_aside(address)
+      or (@lists.state(address) is :free | :taken)
+        == if @has_reclaimed {
+          handover.is_in_spare_page(@usages, @lists.page_size, @keeps_table(), address)
+        } else {
+          handover.is_in_free_page(@usages, @lists.page_size, address)
+        }
   }
   // The table lasts until reclaiming, and past it only if it has to.
   claim @has_reclaimed or @boot_table is not none
@@ -410,6 +414,7 @@ pub unique type PageAllocator {
   }
   // The records in the region agree with that.
   claim @lists.is_valid(@region)
+  claim @lists.zones.are_whole_pages(@lists.page_size)
   claim handover.lists_directory(@usages, @lists)
     and handover.is_reserved_outside(@usages, @region.area())
   claim if @boot_table is some(table) {
@@ -421,6 +426,10 @@ pub unique type PageAllocator {
     } else {
       @lists.state(address) is not :kept
     }
+  }
+  claim every address: Int {
+    (if @lists.state(address) is :kept { @is_in_permanent_page(address) })
+      and if @is_set_aside(address) { @is_retired(address) }
   }
   claim if @boot_table is none {
     not @fences.has_overflowed()
@@ -441,6 +450,17 @@ pub unique type PageAllocator {
   }
   claim every pub method except [bytes] { identical(@lists.zones, (old self).lists.zones) }
   claim every pub method except [bytes, set_floor] { @floors == old @floors }
+  claim every pub method except [bytes, reserve_page] {
+    every address: Int { @is_set_aside(address) == (old self).is_set_aside(address) }
+  }
+  // No call writes a page that's been reserved, or takes the reservation back.
+  claim every pub method except [bytes] {
+    every address: Int {
+      if (old self).is_retired(address) {
+        @is_retired(address) and @byte(address) == (old self).byte(address)
+      }
+    }
+  }
 
 // Frees the startup blocks, the firmware's temporary areas and the boot allocator's table. Returns
 // how many pages that gained, which is 0 if it has been done before. The table stays if more than
@@ -455,6 +475,7 @@ pub fn PageAllocator.reclaim(edit self) -> Size {
     @taken_from(address) == (old self).taken_from(address)
       and @is_free(address)
         == (@taken_from(address) is none
+          and not @is_set_aside(address)
           and handover.is_in_spare_page(@usages, @page_size(), @keeps_table(), address))
   }
 
@@ -600,10 +621,37 @@ pub fn PageAllocator.free(edit self, address: Address) fails Problem {
 // any of the page is in a live block or one of the allocator's tables. What lies outside the region
 // is ignored.
 pub fn PageAllocator.reserve_page(edit self, address: Address) fails Problem {
+  spec start = page_start(address, (old self).page_size())
+  spec end = start + (old self).page_size()
   claim never allocates
 
+  claim fails == any other in start..end { (old self).is_in_use(other) }
+  claim if fails { fails :in_use }
+  claim if fails or (old self).is_retired(address) or (old self).usage(address) is :reserved {
+    identical(self, old self)
+  }
+
+  // The whole page goes out of use without being written, and no other page changes hands.
+  claim every other: Int {
+    if succeeds and start <= other < end {
+      @is_retired(other) and @byte(other) == (old self).byte(other)
+    } else {
+      @is_free(other) == (old self).is_free(other)
+        and @is_set_aside(other) == (old self).is_set_aside(other)
+    }
+  }
+
+  claim every other: Int { @taken_from(other) == (old self).taken_from(other) }
+  claim every zone: Zone {
+    was_counted = (old self).is_free(address) and @zone(zone).has(address)
+    @free_in(zone) == (old self).free_in(zone) - if was_counted { 1 } else { 0 }
+  }
+
+  proof rounds_to_page(address, @page_size())
+  proof handover.page_is_alike(@usages, @page_size(), address)
   page = Area.page_around(address, @lists.page_size).intersection(@region.area())
   if page.is_empty() { return }
+  proof free_lists.page_has_one_state(@lists, @region, page.start)
   match @lists.state_of(@region, page.start) {
     :taken | :kept => fail :in_use
     :free => @lists.reserve(edit @region, page.start)
@@ -618,6 +666,12 @@ pub fn PageAllocator.reserve_page(edit self, address: Address) fails Problem {
 // Once the boot table is gone, the only early blocks are permanent, and their pages aren't
 // withheld.
 fn PageAllocator.has_table_or_early_block(self, withheld_page: Area) -> Bool {
+  proved require every address in withheld_page.start..withheld_page.end {
+    @lists.state(address) is :withheld
+  }
+
+  claim result == any address in withheld_page.start..withheld_page.end { @is_in_use(address) }
+
   if @lists.directory.overlaps(withheld_page) { return true }
   table = @boot_table else return false
   table.any_in(@region, withheld_page, usage => {
@@ -627,6 +681,19 @@ fn PageAllocator.has_table_or_early_block(self, withheld_page: Area) -> Bool {
 
 // Any other page that's withheld and unused will never be handed over, so it needs no mark.
 fn PageAllocator.will_reclaim(self, unused_page: Area) -> Bool {
+  spec start = page_start(unused_page.start, @page_size())
+  proved require not unused_page.is_empty(),
+    unused_page.start == max(start, @region.area().start),
+    unused_page.end == min(start + @page_size(), @region.area().end)
+  proved require every address in unused_page.start..unused_page.end {
+    @lists.state(address) is :withheld and not @is_in_use(address)
+  }
+
+  claim if result { @lists.can_reserve(@region.area(), unused_page.start) }
+  claim result or every address in start..start + @page_size() { @is_retired(address) }
+
+  proof handover.page_is_alike(@usages, @page_size(), unused_page.start)
+  proof if @usage(start) is not :reserved { free_lists.page_is_listed(@lists, @region, start) }
   not @has_reclaimed
     and unused_page.size() == @lists.page_size
     and @boot_table is some(table)
@@ -741,6 +808,33 @@ pub spec fn PageAllocator.can_serve(self, zone: Zone, order: Order, within: Area
 // If a byte is in pages that `allocate` returned and that haven't been freed, where those start.
 pub spec fn PageAllocator.taken_from(self, address: Int) -> Int? { @lists.taken_from(address) }
 
+// Whether a byte is in a live block, or in one of the allocator's tables.
+pub spec fn PageAllocator.is_in_use(self, address: Int) -> Bool {
+  @taken_from(address) is not none or match @usage(address) {
+    :permanent | :directory => true
+    :startup => not @is_reclaimed()
+    :span_table => not @is_reclaimed() or @keeps_table()
+    :free | :temporary | :reserved => false
+  }
+}
+
+// Whether `reserve_page` has marked a byte's page, which was free or still to be reclaimed.
+pub spec fn PageAllocator.is_set_aside(self, address: Int) -> Bool {
+  @lists.state(address) is :reserved
+}
+
+// Whether a byte is out of use for good, since its page is set aside or was never to be handed
+// over.
+pub spec fn PageAllocator.is_retired(self, address: Int) -> Bool {
+  not (@is_free(address) or @is_in_use(address) or @is_in_permanent_page(address))
+    and (@is_set_aside(address)
+      or not handover.is_in_spare_page(@usages, @page_size(), false, address))
+}
+
+spec fn PageAllocator.is_in_permanent_page(self, address: Int) -> Bool {
+  handover.is_in_permanent_page(@usages, @page_size(), address)
+}
+
 // Whether all of a block's bytes were carved for its lifetime, and that hasn't ended.
 pub spec fn PageAllocator.has_carved(self, block: Block) -> Bool {
   block.origin is :carved(lifetime)
@@ -751,7 +845,7 @@ pub spec fn PageAllocator.has_carved(self, block: Block) -> Bool {
 
 // Whether the kernel could write a byte without breaking a rule or harming the allocator.
 pub spec fn PageAllocator.may_lend(self, address: Int) -> Bool {
-  not @is_free(address) and match @usage(address) {
+  not @is_free(address) and not @is_retired(address) and match @usage(address) {
     :free | :permanent | :startup => true
     :temporary => @is_reclaimed()
     :span_table => @is_reclaimed() and not @keeps_table()

@@ -5,6 +5,7 @@ import ./bootmem {
   PageAllocator, PageSize, Problem, Zone,
 }
 import ./src/firmware { strictest }
+import ./src/proofs/alignment { page_start }
 
 // A write may name any block at all, even one that's stale or another allocator's.
 pub type BootCall =
@@ -51,6 +52,7 @@ pub type PageCall =
   | allocate(Order, Area)
   | free(Address)
   | reclaim
+  | reserve_page(Address)
   | set_floor(Zone, Floor)
   | write(Block, Size, u8)
 
@@ -64,6 +66,7 @@ pub fn make_page_calls(edit pages: PageAllocator, calls: [PageCall]) {
       :allocate(order, within) => _ = pages.allocate(order, within) catch _ { continue }
       :free(address) => pages.free(address) catch _ { continue }
       :reclaim => _ = pages.reclaim()
+      :reserve_page(address) => pages.reserve_page(address) catch _ { continue }
       :set_floor(zone, floor) => pages.set_floor(zone, floor)
       :write(block, at, value) => write_late(edit pages, block, at, value)
     }
@@ -84,6 +87,9 @@ spec fn keeps_bytes(before: PageAllocator, after: PageAllocator, calls: [PageCal
 
     after.usage(address) == before.usage(address)
       and (may_change or after.byte(address) == before.byte(address))
+      and if before.is_retired(address) {
+        after.is_retired(address) and after.byte(address) == before.byte(address)
+      }
   }
 }
 
@@ -110,6 +116,7 @@ pub fn write_late(edit pages: PageAllocator, block: Block, at: Size, value: u8) 
   claim every address: Int {
     pages.usage(address) == (old pages).usage(address)
       and pages.is_free(address) == (old pages).is_free(address)
+      and pages.is_retired(address) == (old pages).is_retired(address)
       and pages.taken_from(address) == (old pages).taken_from(address)
       and (pages.byte(address) == (old pages).byte(address)
         or (block.area.has(address) and (old pages).may_lend(address)))
@@ -132,6 +139,21 @@ pub fn allocate_twice(
   block = pages.allocate(first.0, first.1)
   make_page_calls(edit pages, calls)
   (block, pages.allocate(second.0, second.1))
+}
+
+// Once a page is reserved after the handover, none of it is ever given out or written.
+pub fn reserve_and_go_on(edit pages: PageAllocator, bad: Address, calls: [PageCall]) fails Problem {
+  spec page = page_start(bad, (old pages).page_size())
+  claim if succeeds {
+    every address in page..page + (old pages).page_size() {
+      not pages.is_free(address)
+        and not pages.is_in_use(address)
+        and pages.byte(address) == (old pages).byte(address)
+    }
+  }
+
+  pages.reserve_page(bad)
+  make_page_calls(edit pages, calls)
 }
 
 // Once a byte is reserved, by the map or by a call, it's never given out or written.

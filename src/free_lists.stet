@@ -13,7 +13,8 @@ import ./page_index { PageIndex, Window, page_of, ranks_grow }
 import ./proofs/alignment {
   buddies_join, one_is_lower_half, runs_nest, starts_smaller_run, bytes_in, first_in_page,
   is_aligned, order_of_size, page_is_in, page_number, page_start, page_touches, pages_are_in_order,
-  run_has_halves, run_is_whole_pages, touched_pages_are, whole_pages_are,
+  run_has_halves, run_is_whole_pages, touched_pages_are, whole_pages_are, rounds_to_run, same_page,
+  nth_page,
 }
 import ./region { Region, same_word }
 import ./zones { Zone, Zones, max_zones }
@@ -107,6 +108,14 @@ pub fn FreeLists.add(edit self, edit region: Region, area: Area) {
   pages = whole_pages else return
   var at: Int = pages.start
   while at < pages.end {
+    invariant pages.start <= at and is_aligned(at, @page_size)
+    invariant @is_valid(region) and @wrote_only_own(region, old self, old region)
+    invariant every address: Int {
+      was = (old self).state(address)
+      @state(address) == (if pages.has(address) and address < at { was.once_added() } else { was })
+        and @taken_from(address) == (old self).taken_from(address)
+    }
+
     end = @first_reserved(region, Area { start: at, end: pages.end }) else pages.end
     @add_all(edit region, Area { start: at, end })
     at = end + @page_size
@@ -115,12 +124,27 @@ pub fn FreeLists.add(edit self, edit region: Region, area: Area) {
 
 // Returns the address of the first of these pages that's reserved.
 fn FreeLists.first_reserved(self, region: Region, pages: Area) -> Address? {
+  proved require @is_valid(region), @are_listed_pages(region, pages), not pages.is_empty()
+  claim every address in pages.start..(result else pages.end) { @state(address) is not :reserved }
+  claim if result is some(page) {
+    pages.has(page)
+      and is_aligned(page, @page_size)
+      and every address in page..page + @page_size { @state(address) is :reserved }
+  }
+
   if not @has_reserved { return none }
-  pages_before = try region.slice(@tags_of(region, pages)).find(reserved_tag)
-  pages.start + pages_before * @page_size
+  pages_before = region.slice(@tags_of(region, pages)).find(reserved_tag)
+  spec count = pages_before else (@tags_end(pages) - @tag_place(pages.start))
+  proof tags_show_reserved(self, region, pages, count)
+  pages.start + (try pages_before) * @page_size
 }
 
 fn FreeLists.add_all(edit self, edit region: Region, pages: Area) {
+  proved require @is_valid(region), @are_listed_pages(region, pages)
+  proved require @withholds(pages.start, pages.end), not pages.overlaps(@directory)
+  claim @is_valid(region) and @wrote_only_own(region, old self, old region)
+  claim @sets_just(old self, pages.start, pages.end, :free)
+
   var at = pages.start
   while at < pages.end {
     invariant pages.start <= at <= pages.end
@@ -130,6 +154,7 @@ fn FreeLists.add_all(edit self, edit region: Region, pages: Area) {
     size = largest_run(at, min(pages.end, @zones.area(@zones.at(at)).end))
     order = Order(size.trailing_zeros() - @page_bits())
     proof order_of_size(size, @page_size, order)
+    proof tag_at(self, region, at)
     window = @window_of(at) else panic("only listed pages are added")
     @release(edit region, window, at, order)
     at += size
@@ -215,6 +240,7 @@ pub fn FreeLists.state_of(self, region: Region, address: Address) -> State {
   proved require @is_valid(region), region.area().has(address)
   claim result == @state(address)
 
+  proof tag_at(self, region, address)
   window = @window_of(address) else return :withheld
   tag = region.byte(@tag_address(window, address))
   if tag == kept_tag { return :kept }
@@ -235,10 +261,16 @@ fn FreeLists.run_around(self, region: Region, window: Window, address: Address) 
     run.start == cell.start and run.order == cell.order and run.state == cell.state
   }
 
+  proof run_at(self, region.area(), address)
   for order in 0..max_order + 1 {
+    invariant if @state(address) is :free | :taken { @cells.at(address).order >= order }
+
     size = @run_size(order)
     start = align_down(address, size)
+    proof rounds_to_run(address, @page_size, order, size)
+    proof rounding_stays_in_run(self, region.area(), window, address, start, order)
     if not region.area().has(start) or not window.has(page_of(start, @page_size)) { break }
+    proof tag_tells(self, region, start)
     tag = region.byte(@tag_address(window, start))
     if tag == free_tag + order { return Run { start, order, state: :free } }
     if tag == taken_tag + order { return Run { start, order, state: :taken } }
@@ -250,15 +282,32 @@ fn FreeLists.run_around(self, region: Region, window: Window, address: Address) 
 
 // Sets a page aside for good, without writing to it. If it's free, the rest of its run stays free.
 pub fn FreeLists.reserve(edit self, edit region: Region, page: Address) {
+  spec end = page + old @page_size
+  spec lost = if (old self).state(page) is :free { 1 } else { 0 }
+  proved require @is_valid(region), @can_reserve(region.area(), page)
+  claim @is_valid(region) and @wrote_only_own(region, old self, old region)
+  claim @sets_just(old self, page, end, :reserved)
+  claim @counts_more(old self, @zones.zone_of(page), -lost)
+  claim every address in page..end { region.at(address) == (old region).at(address) }
+
   window = @window_of(page) else panic("only listed pages are reserved")
   if @run_around(region, window, page) is some(run) {
     zone = @zones.at(page)
+    proof run_at(self, region.area(), page)
+    proof runs_nest(@page_size, page, 0, run.start, run.order)
     @split(edit region, window, zone, run.start, run.order, page, 0)
+    spec uncounted = self
     @free_counts[zone] -= 1
+    proof count_is_ignored(uncounted, self, region, 0)
   }
 
-  @has_reserved = true
+  spec (split, was) = (self, region)
   @set_run(edit region, window, page, 0, :reserved)
+  proof only_tag_changed(split, was, self, region, page)
+  spec tagged = self
+  @has_reserved = true
+  proof count_is_ignored(tagged, self, region, 0)
+  proof counts_stay_right(old self, self, @zones.zone_of(page), -lost, -lost * @page_size)
 }
 
 // Takes a run from a zone, by splitting the smallest free one that has room for it inside the
@@ -393,6 +442,7 @@ inline fn FreeLists.split(
   proved require @can_supply(Source { whole, whole_order, run: part }, zone, part_order, anywhere)
   claim @is_stored_in(region) and @wrote_only_own(region, old self, old region)
   claim @has_split(old self, region.area(), zone, part, part_order) and @is_in_window(window, part)
+  claim @wrote_only_free(region, old region)
 
   proof run_at(self, region.area(), whole)
   @unlink(edit region, window, zone, whole, whole_order)
@@ -401,6 +451,7 @@ inline fn FreeLists.split(
     // What's withheld is one run, and on each pass the half that doesn't have the part goes back.
     invariant @has_split(old self, region.area(), zone, run, half) and @is_in_window(window, run)
     invariant @is_stored_in(region) and @wrote_only_own(region, old self, old region)
+    invariant @wrote_only_free(region, old region)
     invariant run <= part and part + @size_of(part_order) <= run + @size_of(half)
 
     proof run_has_halves(run, @page_size, half, half + 1)
@@ -595,7 +646,7 @@ fn FreeLists.unlink(
   proved require @is_in_window(window, run), @zones.zone_of(run) == zone
   proved require @is_stored_in(region), @has_run(run, order, :free)
   claim @is_stored_in(region) and @wrote_only_own(region, old self, old region)
-  claim @changes_just(old self, run, end, :withheld)
+  claim @changes_just(old self, run, end, :withheld) and @wrote_only_free(region, old region)
   claim @gains(old self, zone, run - end) and @free_counts == old @free_counts
 
   next = region.load_address(run + next_link)
@@ -645,6 +696,7 @@ fn FreeLists.set_run(
   proved require @is_in_window(window, run)
   proved require @has_right_runs(region), @can_set(region.area(), run, order), state is not :kept
   proved require if state is :free { not @has_free_buddy(run, order) }
+  proved require if state is :reserved { order == 0 }
   claim identical(self, FreeLists {
     ..old self,
     cells: proof_only((old @cells).painted(run, run + size, cell)),
@@ -730,6 +782,17 @@ pub spec fn FreeLists.covers_all(self, start: Int, end: Int) -> Bool {
   every address in start..end { @covers(address) }
 }
 
+spec fn FreeLists.are_listed_pages(self, region: Region, area: Area) -> Bool {
+  region.area().contains(area)
+    and is_aligned(area.start, @page_size)
+    and is_aligned(area.end, @page_size)
+    and @covers_all(area.start, area.end)
+}
+
+pub spec fn FreeLists.can_reserve(self, bounds: Area, page: Int) -> Bool {
+  @can_hold(bounds, page, 0) and (@state(page) is :free or @withholds(page, page + @page_size))
+}
+
 spec fn FreeLists.is_in_window(self, window: Window, address: Int) -> Bool {
   @index.has_window(window) and window.start <= page_number(address, @page_size) < window.end
 }
@@ -740,7 +803,9 @@ spec fn FreeLists.is_stored_in(self, region: Region) -> Bool {
 }
 
 pub spec fn FreeLists.is_valid(self, region: Region) -> Bool {
-  @is_stored_in(region) and @has_right_counts()
+  @is_stored_in(region)
+    and @has_right_counts()
+    and (@has_reserved or every address: Int { @state(address) is not :reserved })
 }
 
 // Whether a zone has an aligned run of free pages here that's inside the bounds, however those
@@ -785,6 +850,7 @@ pub spec fn FreeLists.has_same_runs(self, before: FreeLists) -> Bool {
     and @free_counts == before.free_counts
     and every address: Int {
       (@state(address) is :free) == (before.state(address) is :free)
+        and (@state(address) is :reserved) == (before.state(address) is :reserved)
         and @taken_from(address) == before.taken_from(address)
     }
 }
@@ -807,6 +873,13 @@ pub spec fn FreeLists.wrote_only_own(self, region: Region, before: FreeLists, wa
         or @state(address) is :free
         or before.state(address) is :free
     }
+}
+
+// Whether it wrote only the directory, and bytes that are still free.
+spec fn FreeLists.wrote_only_free(self, region: Region, was: Region) -> Bool {
+  every address: Address {
+    region.at(address) == was.at(address) or @directory.has(address) or @state(address) is :free
+  }
 }
 
 // Whether start..end has a new state, and every other byte is in the run that it was in.
@@ -845,6 +918,50 @@ pub proof fn free_byte_is_room(lists: FreeLists, region: Region, address: Int) {
   run_at(lists, region.area(), address)
   prove lists.has_room_at(cell.start, zone, 0, anywhere)
   free_byte_counts(lists.cells, address, lists.zones.area(zone).start, lists.zones.area(zone).end)
+}
+
+// A listed page lies in one zone, so only the region's edge or the directory can keep it from being
+// a run.
+pub proof fn page_is_listed(lists: FreeLists, region: Region, page: Address) {
+  require lists.is_valid(region), lists.zones.are_whole_pages(lists.page_size)
+  require is_aligned(page, lists.page_size), lists.covers(page), region.area().has(page)
+
+  spec end = page + lists.page_size
+  claim if end <= region.area().end
+      and (every address in page..end { not lists.directory.has(address) }) {
+    lists.can_hold(region.area(), page, 0)
+  }
+
+  tag_at(lists, region, page)
+  prove is_aligned(lists.zones.area(lists.zones.zone_of(page)).end, lists.page_size)
+  prove end <= lists.zones.area(lists.zones.zone_of(page)).end
+  prove every address in page..end { lists.covers(address) } by {
+    same_page(page, address, lists.page_size)
+  }
+
+  prove lists.directory.end <= page or lists.directory.has(max(page, lists.directory.start))
+}
+
+// All of a page's bytes are in one state, and a page that's free or taken is wholly in the region.
+pub proof fn page_has_one_state(lists: FreeLists, region: Region, address: Address) {
+  require lists.is_valid(region), region.area().has(address)
+
+  spec page = page_start(address, lists.page_size)
+  spec cell = lists.cells.at(address)
+  claim if cell.is_in_run() { lists.can_hold(region.area(), page, 0) }
+  claim every other in page..page + lists.page_size {
+    if region.area().has(other) { lists.state(other) == lists.state(address) }
+  }
+
+  page_is_in_run(lists, region.area(), address)
+  tag_at(lists, region, address)
+  prove every other in page..page + lists.page_size {
+    if region.area().has(other) { lists.state(other) == lists.state(address) }
+  } by {
+    same_page(address, other, lists.page_size)
+    page_is_in_run(lists, region.area(), other)
+    tag_at(lists, region, other)
+  }
 }
 
 // The lists depend on no part of the region but the directory and the free pages.

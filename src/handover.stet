@@ -5,7 +5,7 @@ import ./area { Address, Area, nowhere }
 import ./byte_map { ByteMap }
 import ./fences { Fences }
 import ./free_lists { FreeLists, PageSize }
-import ./proofs/alignment { page_is_in, page_start, page_touches }
+import ./proofs/alignment { page_is_in, page_start, page_touches, same_page }
 import ./region { Region }
 import ./span { Span, Usage }
 import ./span_table { SpanTable, only_home_matters }
@@ -43,6 +43,12 @@ pub fn add_free_pages(table: SpanTable, edit region: Region, edit lists: FreeLis
 pub fn keep_permanent_pages(table: SpanTable, edit region: Region, edit lists: FreeLists) {
   spec page_size = (old lists).page_size
   proved require are_valid(table, lists, region), has_first_round(lists, table.usages)
+  proved require every address: Int {
+    if is_in_permanent_page(table.usages, page_size, address) {
+      lists.state(address) is not :reserved
+    }
+  }
+
   claim are_valid(table, lists, region) and has_first_round(lists, table.usages)
   claim lists.has_same_runs(old lists) and region.is_same_outside(old region, lists.directory)
   claim every address: Int {
@@ -112,7 +118,7 @@ pub fn add_startup_pages(
   claim every address: Int {
     lists.state(address)
         == (if is_in_startup_page(usages, page_size, keeps_table, address) {
-          :free
+          (old lists).state(address).once_added()
         } else {
           (old lists).state(address)
         })
@@ -203,14 +209,15 @@ fn add_stretch(
   proved require area.is_empty() or is_stretch(usages, page_size, keeps_table, area)
   proved require every address in area.start..area.end {
     if is_in_startup_page(usages, page_size, keeps_table, address) {
-      lists.state(address) is :withheld
+      lists.state(address) is :withheld | :reserved
     }
   }
 
   claim lists.is_valid(region) and lists.wrote_only_own(region, old lists, old region)
   claim every address: Int {
     is_added = area.has(address) and is_in_startup_page(usages, page_size, keeps_table, address)
-    lists.state(address) == (if is_added { :free } else { (old lists).state(address) })
+    was = (old lists).state(address)
+    lists.state(address) == (if is_added { was.once_added() } else { was })
       and lists.taken_from(address) == (old lists).taken_from(address)
   }
 
@@ -241,7 +248,11 @@ pub spec fn is_in_free_page(usages: ByteMap<Usage>, page_size: PageSize, address
 }
 
 // Whether that page holds part of a permanent block.
-spec fn is_in_permanent_page(usages: ByteMap<Usage>, page_size: PageSize, address: Int) -> Bool {
+pub spec fn is_in_permanent_page(
+  usages: ByteMap<Usage>,
+  page_size: PageSize,
+  address: Int,
+) -> Bool {
   opaque
 
   page = page_start(address, page_size)
@@ -281,10 +292,13 @@ pub spec fn is_in_startup_page(
     and not is_in_free_page(usages, page_size, address)
 }
 
-// Whether the lists have just the first round's pages, and can be given the second's.
+// Whether the lists have just the first round's pages, apart from any that have been reserved, and
+// can be given the second's.
 pub spec fn has_first_round(lists: FreeLists, usages: ByteMap<Usage>) -> Bool {
   every address: Int {
-    (lists.state(address) is :free | :taken) == is_in_free_page(usages, lists.page_size, address)
+    (lists.state(address) is :free | :taken)
+        == (is_in_free_page(usages, lists.page_size, address)
+          and lists.state(address) is not :reserved)
       and if lists.state(address) is :kept {
         is_in_permanent_page(usages, lists.page_size, address)
       }

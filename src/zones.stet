@@ -1,6 +1,7 @@
 // The ranges of addresses that the kernel's boundaries cut memory into, numbered from the bottom.
 import ./area { Address, Area, Request, Side, address_limit }
 import ./free_lists { PageSize }
+import ./proofs/alignment { is_aligned }
 
 pub const max_zones = 4
 
@@ -22,7 +23,7 @@ pub fn Zones.new(boundaries: [Int], page_size: PageSize) -> Zones {
   require boundaries.size < max_zones
   require boundaries.all(boundary => 0 < boundary < address_limit and boundary % page_size == 0)
   require every i in 1..boundaries.size { boundaries[i - 1] < boundaries[i] }
-  claim result.are_cut_at(boundaries)
+  claim result.are_cut_at(boundaries) and result.are_whole_pages(page_size)
 
   var edges: [Address; max_zones + 1] = [address_limit; max_zones + 1]
   edges[0] = 0
@@ -104,4 +105,10 @@ pub spec fn Zones.are_cut_at(self, boundaries: [Int]) -> Bool {
     and every zone in 0..@top {
       @area(zone).end == boundaries[zone] and @area(zone + 1).start == boundaries[zone]
     }
+}
+
+pub spec fn Zones.are_whole_pages(self, page_size: PageSize) -> Bool {
+  opaque
+
+  every zone: Zone { is_aligned(@area(zone).end, page_size) }
 }

@@ -1,5 +1,5 @@
 // The arithmetic of pages and runs, so that other proofs need only add and compare.
-import ../area { Address, Area, address_limit }
+import ../area { Address, Area, address_limit, align_down }
 import ../free_lists { Order, PageSize }
 
 pub spec fn is_aligned(address: Int, size: Int) -> Bool {
@@ -129,6 +129,41 @@ pub spec fn page_start(address: Int, page_size: PageSize) -> Int {
   claim result <= address < result + page_size
 
   if address < 0 { address } else { address / page_size * page_size }
+}
+
+pub proof fn same_page(address: Int, other: Int, page_size: PageSize) {
+  spec page = page_start(address, page_size)
+
+  require address >= 0, page <= other < page + page_size
+
+  claim page_number(other, page_size) == page_number(address, page_size)
+  claim page_start(other, page_size) == page
+}
+
+// Where an address lies, compared with the page that's `count` pages above `start`.
+pub proof fn nth_page(start: Int, count: Int, address: Int, page_size: PageSize) {
+  require is_aligned(start, page_size), count >= 0, address >= 0
+
+  spec page = start + count * page_size
+  spec number = page_number(start, page_size) + count
+  claim page >= start and is_aligned(page, page_size)
+  claim (address < page) == (page_number(address, page_size) < number)
+  claim (address < page + page_size) == (page_number(address, page_size) <= number)
+
+  prove page == number * page_size
+}
+
+pub proof fn rounds_to_run(address: Address, page_size: PageSize, order: Order, size: Size) {
+  require size == bytes_in(page_size, order), size.is_power_of_two()
+
+  spec run = align_down(address, size)
+  claim is_aligned(run, size) and is_aligned(run, page_size) and run <= address < run + size
+
+  run_is_whole_pages(run, page_size, order)
+}
+
+pub proof fn rounds_to_page(address: Address, page_size: PageSize) {
+  claim align_down(address, page_size) == page_start(address, page_size)
 }
 
 // Whether all of the page that has an address lies in start..end.

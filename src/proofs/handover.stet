@@ -70,6 +70,24 @@ proof fn page_is_kept(usages: ByteMap<Usage>, page_size: PageSize, area: Area, a
   unfold is_in_permanent_page(usages, page_size, address)
 }
 
+// What's said of a byte's page is said of all that page's bytes.
+pub proof fn page_is_alike(usages: ByteMap<Usage>, page_size: PageSize, address: Address) {
+  spec start = page_start(address, page_size)
+  spec end = start + page_size
+  spec has_permanent = any byte in start..end { usages.at(byte) is :permanent }
+  spec is_all_spare = every byte in start..end { is_spare(usages.at(byte), false) }
+  claim every other in start..end {
+    page_start(other, page_size) == start
+      and is_in_permanent_page(usages, page_size, other) == has_permanent
+      and is_in_spare_page(usages, page_size, false, other) == is_all_spare
+  } by {
+    same_page(address, other, page_size)
+  }
+
+  claim is_in_spare_page(usages, page_size, true, address)
+    == every byte in start..end { is_spare(usages.at(byte), true) }
+}
+
 proof fn page_is_covered(lists: FreeLists, area: Area, address: Int) {
   require not area.is_empty(), lists.covers_all(area.start, area.end)
   claim if page_touches(address, lists.page_size, area) { lists.covers(address) }
@@ -103,7 +121,8 @@ spec fn has_reclaimed(
     is_added = address < end
       and not put_off.has(address)
       and is_in_startup_page(usages, before.page_size, keeps_table, address)
-    after.state(address) == (if is_added { :free } else { before.state(address) })
+    was = before.state(address)
+    after.state(address) == (if is_added { was.once_added() } else { was })
       and after.taken_from(address) == before.taken_from(address)
   }
 }

@@ -58,6 +58,54 @@ proof fn run_at(lists: FreeLists, bounds: Area, address: Int) {
   }
 }
 
+proof fn page_is_in_run(lists: FreeLists, bounds: Area, address: Address) {
+  require lists.has_sound_runs(bounds)
+
+  spec cell = lists.cells.at(address)
+  spec page = page_start(address, lists.page_size)
+  claim if cell.is_in_run() {
+    lists.can_hold(bounds, page, 0)
+      and every other in page..page + lists.page_size { lists.cells.at(other) == cell }
+  }
+
+  run_at(lists, bounds, address)
+  if cell.is_in_run() { runs_nest(lists.page_size, page, 0, cell.start, cell.order) }
+}
+
+// Rounding an address down doesn't leave its run, and at the run's own order comes to its start.
+proof fn rounding_stays_in_run(
+  lists: FreeLists,
+  bounds: Area,
+  window: Window,
+  address: Address,
+  start: Address,
+  order: Order,
+) {
+  require lists.has_sound_runs(bounds), lists.is_in_window(window, address)
+  require is_aligned(start, lists.size_of(order)), start <= address < start + lists.size_of(order)
+
+  spec cell = lists.cells.at(address)
+  claim if cell.is_in_run() and order <= cell.order {
+    cell.start <= start
+      and lists.is_in_window(window, start)
+      and if order == cell.order {
+        start == cell.start
+      } else {
+        lists.size_of(order) < bounds.size()
+      }
+  }
+
+  run_at(lists, bounds, address)
+  if cell.is_in_run() and order <= cell.order {
+    runs_nest(lists.page_size, start, order, cell.start, cell.order)
+    stays_in_window(lists, window, start, address)
+    if order < cell.order {
+      starts_smaller_run(lists.page_size, cell.start, cell.order, order + 1)
+      run_has_halves(cell.start, lists.page_size, order, order + 1)
+    }
+  }
+}
+
 // Whether `after` differs in just one run, which was either a whole run or wholly withheld.
 spec fn FreeLists.sets_run(self, after: FreeLists, bounds: Area, cell: Cell) -> Bool {
   after.page_size == @page_size
@@ -66,6 +114,7 @@ spec fn FreeLists.sets_run(self, after: FreeLists, bounds: Area, cell: Cell) -> 
     and identical(after.zones, @zones)
     and identical(after.cells, @cells.painted(cell.start, cell.end, cell))
     and cell.state is not :kept
+    and (cell.state is not :reserved or cell.order == 0)
     and cell.end == cell.start + @size_of(cell.order)
     and @can_set(bounds, cell.start, cell.order)
 }
@@ -189,6 +238,56 @@ proof fn hole_is_withheld(lists: FreeLists, region: Region, area: Area) {
       tag_at(lists, region, first_in_page(area, page, lists.page_size))
     }
   }
+}
+
+// Listed pages in a row have their tags in a row, so the first reserved tag is the first such
+// page's.
+proof fn tags_show_reserved(lists: FreeLists, region: Region, pages: Area, count: Int) {
+  spec first = lists.tag_place(pages.start)
+  spec page = pages.start + count * lists.page_size
+
+  require lists.has_right_tags(region), lists.are_listed_pages(region, pages), not pages.is_empty()
+  require count >= 0, every place in first..first + count { region.at(place) != reserved_tag }
+  require first + count == lists.tags_end(pages)
+    or (first + count < lists.tags_end(pages) and region.at(first + count) == reserved_tag)
+
+  claim every address in pages.start..page { lists.state(address) is not :reserved }
+  claim if first + count == lists.tags_end(pages) {
+    page == pages.end
+  } else {
+    pages.start <= page < pages.end
+      and is_aligned(page, lists.page_size)
+      and every address in page..page + lists.page_size { lists.state(address) is :reserved }
+  }
+
+  tags_are_in_a_row(lists, pages, pages.end - 1)
+  last = page_number(pages.end - 1, lists.page_size)
+  ranks_grow(lists.index, last, last + 1)
+  nth_page(pages.start, count, pages.end - 1, lists.page_size)
+  nth_page(pages.start, count, pages.end, lists.page_size)
+  nth_page(pages.end, 0, pages.end - 1, lists.page_size)
+  prove every address in pages.start..pages.end {
+    if address < page + lists.page_size { (lists.state(address) is :reserved) == (address >= page) }
+  } by {
+    tags_are_in_a_row(lists, pages, address)
+    nth_page(pages.start, count, address, lists.page_size)
+    tag_at(lists, region, address)
+  }
+}
+
+proof fn tags_are_in_a_row(lists: FreeLists, area: Area, address: Address) {
+  require lists.covers_all(area.start, area.end), area.has(address)
+
+  spec first = page_number(area.start, lists.page_size)
+  spec last = page_number(address, lists.page_size)
+  claim lists.tag_place(address) - lists.tag_place(area.start) == last - first
+
+  pages_are_in_order(area, lists.page_size)
+  prove every page in first..last { lists.index.lists(page) } by {
+    prove lists.covers(first_in_page(area, page, lists.page_size))
+  }
+
+  ranks_grow(lists.index, first, last)
 }
 
 // A page's tag says just whether a run starts there.
