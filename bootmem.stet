@@ -491,7 +491,7 @@ pub fn PageAllocator.reclaim(edit self) -> Size {
 }
 
 pub fn PageAllocator.free_pages(self) -> Size {
-  claim result * @page_size() == @lists.free_bytes()
+  claim result == @free_total() and result * @page_size() == @lists.free_bytes()
   claim result == range_list(0, @lists.zones.top + 1).sum(zone => @free_in(zone))
 
   @lists.free_pages()
@@ -551,6 +551,7 @@ pub fn PageAllocator.allocate(edit self, order: Order = 0, within: Area = anywhe
     }
   }
 
+  claim if succeeds { @free_total() == (old self).free_total() - (1 << order) }
   claim if fails { fails :out_of_memory and identical(self, old self) }
 
   // No zone that could serve it is passed over for a lower one, or for a refusal.
@@ -579,9 +580,10 @@ pub fn PageAllocator.allocate(edit self, order: Order = 0, within: Area = anywhe
       and order == 0
       and within == anywhere
       and (every zone: Zone { @floor(zone) == 0 }) {
-    every address: Int { not @is_free(address) }
+    (every address: Int { not @is_free(address) }) and @free_total() == 0
   }
 
+  proof free_lists.only_free_bytes_count(@lists, @region)
   prove every address: Int {
     if @is_free(address) and @floor(@lists.zones.zone_of(address)) == 0 {
       @can_serve(@lists.zones.zone_of(address), 0, anywhere)
@@ -799,6 +801,8 @@ pub spec fn PageAllocator.floor(self, zone: Zone) -> Int { @floors[zone] }
 // How many pages are free in a zone.
 pub spec fn PageAllocator.free_in(self, zone: Zone) -> Int { @lists.free_counts[zone] }
 
+pub spec fn PageAllocator.free_total(self) -> Int { @lists.free_counts.sum() }
+
 // Whether a zone has an aligned run of free pages inside the bounds, and its floor lets it go.
 pub spec fn PageAllocator.can_serve(self, zone: Zone, order: Order, within: Area) -> Bool {
   (within.end <= @zone(zone).end or @free_in(zone) >= @floor(zone) + (1 << order))
@@ -850,5 +854,18 @@ pub spec fn PageAllocator.may_lend(self, address: Int) -> Bool {
     :temporary => @is_reclaimed()
     :span_table => @is_reclaimed() and not @keeps_table()
     :reserved | :directory => false
+  }
+}
+
+// Bounds that are just a free run never reach above its zone, so no floor keeps it back.
+pub proof fn free_run_can_be_served(pages: PageAllocator, run: Area, order: Order) {
+  require run.size() == pages.page_size() << order, run.start % run.size() == 0
+  claim every zone: Zone {
+    if pages.zone(zone).contains(run)
+        and (every address in run.start..run.end { pages.is_free(address) }) {
+      pages.can_serve(zone, order, run)
+    }
+  } by {
+    prove pages.lists.has_room_at(run.start, zone, order, run)
   }
 }

@@ -156,6 +156,43 @@ pub fn reserve_and_go_on(edit pages: PageAllocator, bad: Address, calls: [PageCa
   make_page_calls(edit pages, calls)
 }
 
+// Any run that could be taken before a page was reserved can be taken after, unless it has that
+// page.
+pub fn take_around_reserving(
+  edit pages: PageAllocator,
+  order: Order,
+  within: Area,
+  bad: Address,
+) -> (Block, Block?) fails Problem {
+  spec page = page_start(bad, (old pages).page_size())
+  claim if succeeds
+      and (result.0.area.end <= page or page + pages.page_size() <= result.0.area.start) {
+    result.1 is some(again) and again.area == result.0.area
+  }
+
+  block = pages.allocate(order, within)
+  pages.free(block.area.start)
+  pages.reserve_page(bad)
+  proof bootmem.free_run_can_be_served(pages, block.area, order)
+  again = pages.allocate(order, block.area) catch _ { return (block, none) }
+  (block, again)
+}
+
+// With no floors, exactly as many single pages can be taken as are said to be free.
+pub fn take_every_page(edit pages: PageAllocator) -> Size {
+  proved require every zone: Zone { pages.floor(zone) == 0 }
+  claim result == (old pages).free_total()
+
+  var count = 0
+  loop {
+    invariant count + pages.free_total() == (old pages).free_total()
+    invariant every zone: Zone { pages.floor(zone) == 0 }
+
+    _ = pages.allocate() catch _ { return count }
+    count += 1
+  }
+}
+
 // Once a byte is reserved, by the map or by a call, it's never given out or written.
 pub fn finish_boot(take boot: BootAllocator, early: [BootCall], late: [PageCall]) -> PageAllocator {
   claim every address: Int {

@@ -920,6 +920,17 @@ pub proof fn free_byte_is_room(lists: FreeLists, region: Region, address: Int) {
   free_byte_counts(lists.cells, address, lists.zones.area(zone).start, lists.zones.area(zone).end)
 }
 
+pub proof fn only_free_bytes_count(lists: FreeLists, region: Region) {
+  require lists.is_valid(region)
+  claim if every address: Int { lists.state(address) is not :free } {
+    every zone: Zone { lists.free_counts[zone] == 0 }
+  } by {
+    prove every end: Address { free_below(lists.cells, end) == 0 } by {
+      none_free_below(lists.cells, end)
+    }
+  }
+}
+
 // A listed page lies in one zone, so only the region's edge or the directory can keep it from being
 // a run.
 pub proof fn page_is_listed(lists: FreeLists, region: Region, page: Address) {

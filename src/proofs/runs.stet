@@ -349,6 +349,14 @@ spec fn free_below(cells: ByteMap<Cell>, end: Int) -> Int {
   free_below(cells, end - 1) + if cells.at(end - 1).state is :free { 1 } else { 0 }
 }
 
+proof fn none_free_below(cells: ByteMap<Cell>, end: Address) {
+  require every address: Int { cells.at(address).state is not :free }
+  decreases end
+  claim free_below(cells, end) == 0
+
+  if end > 0 { none_free_below(cells, end - 1) }
+}
+
 proof fn count_changes(before: ByteMap<Cell>, cell: Cell, was_free: Bool, end: Int) {
   require 0 <= cell.start <= cell.end
   require every address in cell.start..cell.end { (before.at(address).state is :free) == was_free }
