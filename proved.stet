@@ -186,7 +186,6 @@ pub fn take_every_page(edit pages: PageAllocator) -> Size {
   var count = 0
   loop {
     invariant count + pages.free_total() == (old pages).free_total()
-    invariant every zone: Zone { pages.floor(zone) == 0 }
 
     _ = pages.allocate() catch _ { return count }
     count += 1

@@ -13,8 +13,7 @@ import ./page_index { PageIndex, Window, page_of, ranks_grow }
 import ./proofs/alignment {
   buddies_join, one_is_lower_half, runs_nest, starts_smaller_run, bytes_in, first_in_page,
   is_aligned, order_of_size, page_is_in, page_number, page_start, page_touches, pages_are_in_order,
-  run_has_halves, run_is_whole_pages, touched_pages_are, whole_pages_are, rounds_to_run, same_page,
-  nth_page,
+  run_has_halves, run_is_whole_pages, touched_pages_are, whole_pages_are, nth_page, same_page,
 }
 import ./region { Region, same_word }
 import ./zones { Zone, Zones, max_zones }
@@ -108,6 +107,7 @@ pub fn FreeLists.add(edit self, edit region: Region, area: Area) {
   pages = whole_pages else return
   var at: Int = pages.start
   while at < pages.end {
+    // Each pass adds the pages up to a reserved one, and leaves the lists valid.
     invariant pages.start <= at and is_aligned(at, @page_size)
     invariant @is_valid(region) and @wrote_only_own(region, old self, old region)
     invariant every address: Int {
@@ -240,7 +240,6 @@ pub fn FreeLists.state_of(self, region: Region, address: Address) -> State {
   proved require @is_valid(region), region.area().has(address)
   claim result == @state(address)
 
-  proof tag_at(self, region, address)
   window = @window_of(address) else return :withheld
   tag = region.byte(@tag_address(window, address))
   if tag == kept_tag { return :kept }
@@ -267,7 +266,6 @@ fn FreeLists.run_around(self, region: Region, window: Window, address: Address) 
 
     size = @run_size(order)
     start = align_down(address, size)
-    proof rounds_to_run(address, @page_size, order, size)
     proof rounding_stays_in_run(self, region.area(), window, address, start, order)
     if not region.area().has(start) or not window.has(page_of(start, @page_size)) { break }
     proof tag_tells(self, region, start)
@@ -293,7 +291,6 @@ pub fn FreeLists.reserve(edit self, edit region: Region, page: Address) {
   window = @window_of(page) else panic("only listed pages are reserved")
   if @run_around(region, window, page) is some(run) {
     zone = @zones.at(page)
-    proof run_at(self, region.area(), page)
     proof runs_nest(@page_size, page, 0, run.start, run.order)
     @split(edit region, window, zone, run.start, run.order, page, 0)
     spec uncounted = self
@@ -540,6 +537,8 @@ fn FreeLists.release(
   loop {
     decreases max_order - order
     invariant 0 <= order <= max_order and 0 <= run <= start and end <= run + @size_of(order)
+
+    // The lists stay sound, and lack only the run that's growing.
     invariant @is_stored_in(region) and @wrote_only_own(region, old self, old region)
     invariant @sets_just(old self, run, run + @size_of(order), :withheld)
     invariant every address in run..run + @size_of(order) {
@@ -925,9 +924,7 @@ pub proof fn only_free_bytes_count(lists: FreeLists, region: Region) {
   claim if every address: Int { lists.state(address) is not :free } {
     every zone: Zone { lists.free_counts[zone] == 0 }
   } by {
-    prove every end: Address { free_below(lists.cells, end) == 0 } by {
-      none_free_below(lists.cells, end)
-    }
+    prove every end: Address { free_below(lists.cells, end) == 0 }
   }
 }
 
@@ -945,12 +942,6 @@ pub proof fn page_is_listed(lists: FreeLists, region: Region, page: Address) {
 
   tag_at(lists, region, page)
   prove is_aligned(lists.zones.area(lists.zones.zone_of(page)).end, lists.page_size)
-  prove end <= lists.zones.area(lists.zones.zone_of(page)).end
-  prove every address in page..end { lists.covers(address) } by {
-    same_page(page, address, lists.page_size)
-  }
-
-  prove lists.directory.end <= page or lists.directory.has(max(page, lists.directory.start))
 }
 
 // All of a page's bytes are in one state, and a page that's free or taken is wholly in the region.
@@ -965,13 +956,10 @@ pub proof fn page_has_one_state(lists: FreeLists, region: Region, address: Addre
   }
 
   page_is_in_run(lists, region.area(), address)
-  tag_at(lists, region, address)
   prove every other in page..page + lists.page_size {
     if region.area().has(other) { lists.state(other) == lists.state(address) }
   } by {
     same_page(address, other, lists.page_size)
-    page_is_in_run(lists, region.area(), other)
-    tag_at(lists, region, other)
   }
 }
 

@@ -75,6 +75,7 @@ pub fn keep_permanent_pages(table: SpanTable, edit region: Region, edit lists: F
     }
 
     lists.keep(edit region, span.area)
+    prove region.is_same_outside(old region, lists.directory)  // So the table wasn't written.
     proof only_home_matters(table, old region, region)
   }
 }

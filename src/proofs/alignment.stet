@@ -149,17 +149,6 @@ pub proof fn nth_page(start: Int, count: Int, address: Int, page_size: PageSize)
   claim page >= start and is_aligned(page, page_size)
   claim (address < page) == (page_number(address, page_size) < number)
   claim (address < page + page_size) == (page_number(address, page_size) <= number)
-
-  prove page == number * page_size
-}
-
-pub proof fn rounds_to_run(address: Address, page_size: PageSize, order: Order, size: Size) {
-  require size == bytes_in(page_size, order), size.is_power_of_two()
-
-  spec run = align_down(address, size)
-  claim is_aligned(run, size) and is_aligned(run, page_size) and run <= address < run + size
-
-  run_is_whole_pages(run, page_size, order)
 }
 
 pub proof fn rounds_to_page(address: Address, page_size: PageSize) {

@@ -80,8 +80,6 @@ pub proof fn page_is_alike(usages: ByteMap<Usage>, page_size: PageSize, address:
     page_start(other, page_size) == start
       and is_in_permanent_page(usages, page_size, other) == has_permanent
       and is_in_spare_page(usages, page_size, false, other) == is_all_spare
-  } by {
-    same_page(address, other, page_size)
   }
 
   claim is_in_spare_page(usages, page_size, true, address)

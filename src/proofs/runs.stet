@@ -68,7 +68,6 @@ proof fn page_is_in_run(lists: FreeLists, bounds: Area, address: Address) {
       and every other in page..page + lists.page_size { lists.cells.at(other) == cell }
   }
 
-  run_at(lists, bounds, address)
   if cell.is_in_run() { runs_nest(lists.page_size, page, 0, cell.start, cell.order) }
 }
 
@@ -99,10 +98,6 @@ proof fn rounding_stays_in_run(
   if cell.is_in_run() and order <= cell.order {
     runs_nest(lists.page_size, start, order, cell.start, cell.order)
     stays_in_window(lists, window, start, address)
-    if order < cell.order {
-      starts_smaller_run(lists.page_size, cell.start, cell.order, order + 1)
-      run_has_halves(cell.start, lists.page_size, order, order + 1)
-    }
   }
 }
 
@@ -263,15 +258,11 @@ proof fn tags_show_reserved(lists: FreeLists, region: Region, pages: Area, count
   tags_are_in_a_row(lists, pages, pages.end - 1)
   last = page_number(pages.end - 1, lists.page_size)
   ranks_grow(lists.index, last, last + 1)
-  nth_page(pages.start, count, pages.end - 1, lists.page_size)
   nth_page(pages.start, count, pages.end, lists.page_size)
-  nth_page(pages.end, 0, pages.end - 1, lists.page_size)
   prove every address in pages.start..pages.end {
     if address < page + lists.page_size { (lists.state(address) is :reserved) == (address >= page) }
   } by {
-    tags_are_in_a_row(lists, pages, address)
     nth_page(pages.start, count, address, lists.page_size)
-    tag_at(lists, region, address)
   }
 }
 
@@ -282,7 +273,6 @@ proof fn tags_are_in_a_row(lists: FreeLists, area: Area, address: Address) {
   spec last = page_number(address, lists.page_size)
   claim lists.tag_place(address) - lists.tag_place(area.start) == last - first
 
-  pages_are_in_order(area, lists.page_size)
   prove every page in first..last { lists.index.lists(page) } by {
     prove lists.covers(first_in_page(area, page, lists.page_size))
   }
@@ -347,14 +337,6 @@ spec fn free_below(cells: ByteMap<Cell>, end: Int) -> Int {
 
   if end <= 0 { return 0 }
   free_below(cells, end - 1) + if cells.at(end - 1).state is :free { 1 } else { 0 }
-}
-
-proof fn none_free_below(cells: ByteMap<Cell>, end: Address) {
-  require every address: Int { cells.at(address).state is not :free }
-  decreases end
-  claim free_below(cells, end) == 0
-
-  if end > 0 { none_free_below(cells, end - 1) }
 }
 
 proof fn count_changes(before: ByteMap<Cell>, cell: Cell, was_free: Bool, end: Int) {
@@ -492,7 +474,6 @@ proof fn keeping_is_valid(
   }
 
   prove every address in cell.start..cell.end { not before.cells.at(address).is_in_run() }
-  tag_at(before, was, area.end - 1)
   last = page_number(area.end - 1, before.page_size)
   ranks_grow(before.index, last, last + 1)
   prove after.has_sound_runs(bounds)
