@@ -2,6 +2,7 @@
 
 ## Open questions
 - What should reserving an address just outside the region do, if its page is partly inside and in use there? The ticket says both that such a page is refused, and that such an address succeeds. For now it's refused as in use, so that success always means that the whole page is safe from writes. Nothing changes either way.
+- Should reserving a page survive a failed cell in its first 16 bytes? If the page starts a free run, those hold the run's links, and reserving it reads them once, as taking it would. For now they're trusted, since the simulated memory can't fail. Doing without them would take a search of the directory, or more bytes.
 
 ## Rules that must always hold
 1. Where map entries conflict, the more restrictive one wins: reserved, then temporary, then usable.

@@ -28,6 +28,7 @@ fn main() {
   stack = pages.allocate(order: 2)  // Four pages in a row.
   pages.bytes(stack).fill(0)
   pages.free(stack.area.start)
+  pages.reserve_page(0x9_0123)  // A cell that has gone bad since.
 }
 ```
 
@@ -60,6 +61,7 @@ buffer = pages.allocate(order: 4, within: Area.at(0, 16 << 20))
 | `allocate(order = 0, within)` | Takes 2^order pages, aligned to their size and wholly `within` the bounds, from the highest zone that can serve them. |
 | `set_floor(zone, pages)` | Has any zone but the top one refuse a request that would leave it fewer free pages than this, unless the request's bounds end at or below the zone's upper boundary. Floors start at 0, may exceed what's free, and take no page back. |
 | `free(address)` | Gives them back, and joins them to their free neighbors in the same zone. |
+| `reserve_page(address)` | Keeps the whole page that has this address from being written or given out, even by a later `reclaim`. If the page was free, the total and its zone's count drop by one, whatever the floor. There's no limit on how many are reserved, and a repeat, a hole or a page outside the region changes nothing. |
 | `free_pages()`, `free_pages_in(zone)` | Say how many pages are free, including those that a floor guards. |
 | `block_at(address)` | Says which pages were taken at an address. |
 
@@ -71,7 +73,7 @@ A call that's refused fails with a `Problem`, and leaves every block and reserva
 |-|-|
 | `:out_of_memory` | Nothing free fits the request, or floors guard all that does. For an early block, nothing would fit even with the allocator's tables gone. |
 | `:no_room_for_table` | One of the allocator's tables has to be placed, grow or move, and no gap would hold it. For an early block, no other place is then tried. |
-| `:in_use` | Part of the area to reserve is in a block. |
+| `:in_use` | Part of the area or page to reserve is in a live block, or after the handover, in one of the allocator's tables. |
 | `:not_allocated` | `free` was given an address that `allocate` didn't return, or that's already free. |
 
 ## What it costs
@@ -82,7 +84,9 @@ The table has 8 bytes for each span. Its first 32 rows are in the allocator's ow
 
 Zones and their lists are in the allocator's record, and not in the region. Freeing pages takes at most one step for each order, after one look through a list of up to eight banks. So does taking them, after a look at up to four zones, if there are no bounds or they take in each zone wholly or not at all. Where the bounds cut through a zone, the request walks that zone's free runs that are large enough, smallest first, until one has room inside the bounds. At worst that's a step for each free run in the one or two zones that are cut, so it grows as they fragment. To avoid it, put a boundary at each device's limit.
 
-bench/main.stet times each stage on 1 GiB. On one machine, a map of a million entries took 200 ms to read, its handover 10 ms and its reclaiming 40 ms. Carving 20,000 blocks took 550 ms. A page took 75 ns to take, and 200 ns to free in random order. With over 100,000 banks, moving both tables out of blocks' way took 4 ms. Four zones made taking a page no slower, and a search of 120,000 free runs that found nothing took 13 ms.
+A reserved page is marked in its own byte of the directory, so it takes no more room. Reserving one takes a few steps for each order, or if it isn't free and the table is still there, a binary search of that and a look at the page's rows. Once any page has been reserved, `reclaim` reads a byte of the directory for each page that it adds.
+
+bench/main.stet times each stage on 1 GiB. On one machine, a map of a million entries took 200 ms to read, its handover 10 ms and its reclaiming 40 ms. Carving 20,000 blocks took 550 ms. A page took 75 ns to take, and 200 ns to free in random order. With over 100,000 banks, moving both tables out of blocks' way took 4 ms. Four zones made taking a page no slower, and a search of 120,000 free runs that found nothing took 13 ms. Reserving every page in random order took 200 ns each.
 
 ## How sure it is
 
@@ -97,16 +101,19 @@ The proofs are about calls that return. proved.stet has the laws about whole boo
 - Neither table ever moves onto a block or a reserved byte, and carving moves the directory only if the block lies on it.
 - After `new`, and whenever it moves, the directory is where a permanent block aligned to 1 would go.
 - When the table moves, it takes only bytes that were free, its old home is free again, and it says the same as before of every other byte.
-- `hand_over` frees every wholly free page, and no other. `reclaim` adds every other page that has no reserved byte, no permanent block and no part of the page directory or of a table that stays, and leaves taken pages taken. The table stays only if more than 32 reserved areas share pages with permanent blocks.
+- `hand_over` frees every wholly free page, and no other. `reclaim` adds every other page that has no reserved byte, no permanent block and no part of the page directory or of a table that stays, unless `reserve_page` has reserved it, and leaves taken pages taken. The table stays only if more than 32 reserved areas share pages with permanent blocks.
 - The page allocator's `allocate` takes only free pages, in an aligned run of the right size, so no page is given out twice unless it's freed in between. The allocator writes nothing to pages while they're taken.
 - Pages lie `within` their bounds, and in one zone. That's the highest zone that has such a run free and whose floor allows it, and the request is refused as `:out_of_memory` only if there's none.
 - A request that reaches above a zone never takes it below its floor, or further below. Floors start at 0, only `set_floor` changes one, and it changes nothing else.
 - `free` accepts exactly the addresses that `allocate` returned and that are still taken, and frees just those pages. `free_pages` is the number that are free, `free_pages_in` is the number of those that lie between the zone's boundaries, and the zones' counts add up to the total.
+- With no floors, exactly as many single pages can be taken as `free_pages` says.
+- `reserve_page` is refused, as `:in_use`, exactly when a byte of the page is in a live block or one of the allocator's tables. If it succeeds, no byte of the page is written, free or in a block from then on, and the call itself writes none of them. A refusal, a repeat, or an address in a hole or outside the region changes nothing at all.
+- Reserving a page takes one from its zone's count if it was free, and changes no other count. Every run that could be taken before, and doesn't include the page, still can be.
 - Every page of a bank has its own byte in the directory. No address in a hole is ever free, taken or part of a live block, so `free` refuses it and `block_at` finds nothing there.
 - A refused call leaves every block and reservation as it was, and after the handover, every page.
-- `new`, `reserve`, `hand_over`, `reclaim`, `free`, `set_floor` and both `allocate`s never use the heap.
+- `new`, `reserve`, `hand_over`, `reclaim`, `free`, `set_floor`, `reserve_page` and both `allocate`s never use the heap.
 
-**Only tested,** by examples and by random boots beside a model of every byte (tests/model.tests). Those lie anywhere up to 2^56, with any zones, bounds and floors, and some have maps that only just fit.
+**Only tested,** by examples and by random boots beside a model of every byte (tests/model.tests). Those lie anywhere up to 2^56, with any zones, bounds, floors and reserved pages, and some have maps that only just fit.
 - No call panics on valid input, and every call ends.
 - The table moves only when it's full or in the way, and `:no_room_for_table` comes only when the tables can't be placed. So it's only tested that `new`, `reserve` and carving ever succeed.
 - A block that wouldn't fit even with the tables gone is refused as `:out_of_memory`, and not with another problem.
