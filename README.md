@@ -92,23 +92,27 @@ bench/main.stet times each stage on 1 GiB. On one machine, a map of a million en
 
 The proofs are about calls that return. proved.stet has the laws about whole boots, which hold for any map and any calls in any order, with the kernel's own writes through `bytes` among them.
 
+The proofs and the tests all assume that memory keeps what's written to it, as the simulated region does. On real hardware that matters even for a page that's being reserved: a free page may hold the allocator's links in its first 16 bytes, and `reserve_page` trusts them. If the failed cell is there, the call can panic or write to the wrong place, even a reserved one.
+
 **Proved**
 - After `new`, every byte has the most restrictive kind that the map gives it, whatever the map's order. The allocator's own tables lie only on bytes that are usable.
 - A byte that's reserved, by the map or by `reserve`, is never given out or written from then on. A temporary byte isn't written before it's reclaimed.
 - `reserve` writes no byte of its area, even if the table grows or moves. If it succeeds, the whole area is reserved, and both of the allocator's tables lie outside it. It fails with `:in_use` exactly when part of the area is in a block.
 - A carved block takes only bytes that were free or under the allocator's own tables, which then lie outside it. It has the size and alignment that were asked for, and lies `within` its bounds. It stays live, and the allocator writes none of its bytes, for as long as its lifetime lasts.
-- A permanent block goes to the lowest of the free places that fit and start in the highest zone, and a startup one to the highest free place. Only if no free place fits does it take bytes from under the tables, and then it goes by the same rule with them gone. Carving fails with `:out_of_memory` only if there's none of those either.
+- A permanent block starts in the highest zone where it fits, as low there as it can. A startup block goes as high as it can. The bytes under the tables count as free only if no free place fits. Carving fails with `:out_of_memory` only if the block wouldn't fit even with the tables gone.
 - Neither table ever moves onto a block or a reserved byte, and carving moves the directory only if the block lies on it.
 - After `new`, and whenever it moves, the directory is where a permanent block aligned to 1 would go.
 - When the table moves, it takes only bytes that were free, its old home is free again, and it says the same as before of every other byte.
-- `hand_over` frees every wholly free page, and no other. `reclaim` adds every other page that has no reserved byte, no permanent block and no part of the page directory or of a table that stays, unless `reserve_page` has reserved it, and leaves taken pages taken. The table stays only if more than 32 reserved areas share pages with permanent blocks.
+- `hand_over` frees every wholly free page, and no other.
+- `reclaim` leaves taken pages taken. Every other page is then free, unless it's reserved in whole or in part, or holds part of a permanent block, the page directory or a table that stays. The table stays only if more than 32 reserved areas share pages with permanent blocks.
 - The page allocator's `allocate` takes only free pages, in an aligned run of the right size, so no page is given out twice unless it's freed in between. The allocator writes nothing to pages while they're taken.
 - Pages lie `within` their bounds, and in one zone. That's the highest zone that has such a run free and whose floor allows it, and the request is refused as `:out_of_memory` only if there's none.
 - A request that reaches above a zone never takes it below its floor, or further below. Floors start at 0, only `set_floor` changes one, and it changes nothing else.
 - `free` accepts exactly the addresses that `allocate` returned and that are still taken, and frees just those pages. `free_pages` is the number that are free, `free_pages_in` is the number of those that lie between the zone's boundaries, and the zones' counts add up to the total.
 - With no floors, exactly as many single pages can be taken as `free_pages` says.
 - `reserve_page` is refused, as `:in_use`, exactly when a byte of the page is in a live block or one of the allocator's tables. If it succeeds, no byte of the page is written, free or in a block from then on, and the call itself writes none of them. A refusal, a repeat, or an address in a hole or outside the region changes nothing at all.
-- Reserving a page takes one from its zone's count if it was free, and changes no other count. Every run that could be taken before, and doesn't include the page, still can be.
+- Reserving a free page takes one from the total and from its zone's count. Reserving any other page changes no count.
+- With no floors, every run that could be taken before a page was reserved, and doesn't include it, still can be. With a floor, the lower count may get a request refused.
 - Every page of a bank has its own byte in the directory. No address in a hole is ever free, taken or part of a live block, so `free` refuses it and `block_at` finds nothing there.
 - A refused call leaves every block and reservation as it was, and after the handover, every page.
 - `new`, `reserve`, `hand_over`, `reclaim`, `free`, `set_floor`, `reserve_page` and both `allocate`s never use the heap.
