@@ -67,8 +67,14 @@ pub unique type BootAllocator {
   directory: Area,
   index: PageIndex,
   zones: Zones,
+  snapshot: ProofOnly<Region>,  // The region as the allocator's own last write left it.
 }
-  claim @table.is_valid(@region)
+  // A kernel that writes through `bytes` has to prove again each claim that reads the region. So
+  // only this simple one does, and the others read the snapshot.
+  claim @region.area() == @snapshot.area() and every address: Int {
+    @usage(address) is :permanent | :startup or @region.at(address) == @snapshot.at(address)
+  }
+  claim @table.is_valid(@snapshot)
   claim @zones.are_whole_pages(@page_size)
   claim every address: Int {
     (@table.usages.at(address) is :directory) == @directory.has(address)
@@ -135,7 +141,7 @@ pub fn BootAllocator.new(
   proof room_is_in_region(table, region, request.size)
   directory = table.find_best_room(region, zones, request) else fail :no_room_for_table
   table.paint(edit region, Span { area: directory, usage: :directory })
-  BootAllocator { region, table, page_size, directory, index, zones }
+  BootAllocator { region, table, page_size, directory, index, zones, snapshot: proof_only(region) }
 }
 
 // It goes at the very start of a gap or of a zone. So it adds one row to the table at most, or two
@@ -216,6 +222,7 @@ pub fn BootAllocator.allocate(
     }
   }
 
+  proof table_is_intact(self)
   request = Request { size, align, side: lifetime.side(), bounds: within }
   proof room_is_in_region(@table, @region, size)
   free_place = @table.find_best_room(@region, @zones, request)
@@ -254,6 +261,7 @@ pub fn BootAllocator.reserve(edit self, area: Area) fails Problem {
   claim (fails :in_use)
     == any address in area.start..area.end { (old self).usage(address) is :permanent | :startup }
 
+  proof table_is_intact(self)
   wanted = area.intersection(@region.area())
   if wanted.is_empty() { return }
   if @table.any_in(@region, wanted, usage => usage is :permanent | :startup) { fail :in_use }
@@ -283,9 +291,11 @@ fn BootAllocator.mark(edit self, span: Span) fails Problem {
       and (was is :free or @byte(address) == (old self).byte(address))
   }
 
+  proof table_is_intact(self)
   area = span.area
   if not @directory.overlaps(area) {
     @table.mark(edit @region, span)
+    @snapshot = proof_only(@region)
     return
   }
 
@@ -304,31 +314,17 @@ fn BootAllocator.mark(edit self, span: Span) fails Problem {
 
   // In this order, the table never has more rows than it starts or ends with.
   @table.paint(edit @region, Span { area: @directory, usage: :free })
-  proof room_is_in_region(@table, @region, request.size)
   spec (searched, was) = (@table, @region)
   place = @table.find_best_room(@region, @zones, request, area)
   if place is not none { @table.paint(edit @region, span) }
   @directory = place else @directory
   @table.paint(edit @region, Span { area: @directory, usage: :directory })
+  @snapshot = proof_only(@region)
   if place is none { fail :no_room_for_table }
 
   // Painting freed nothing, so the search has seen every place that's left.
   prove every address: Int { searched.usages.at(address) is not :directory }
-  prove every address: Int {
-    if @usage(address) is :free | :directory {
-      searched.usages.at(address) is :free and not area.has(address)
-    }
-  }
-
-  prove every start: Address {
-    if every address in start..start + request.size { @usage(address) is :free | :directory } {
-      searched.has_room_at(was, request, area, start)
-    }
-  } by {
-    shared = max(start, area.start)
-    prove if shared < start + request.size { not area.has(shared) }
-    prove every address in start..start + request.size { searched.usages.at(address) is :free }
-  }
+  proof span_table.search_saw_all(searched, was, request, area, @table.usages)
 }
 
 // Returns any place outside `avoid` that's free or `nearby`, which is the directory's own gap.
@@ -340,6 +336,7 @@ fn BootAllocator.room_for_directory(self, request: Request, nearby: Area, avoid:
 pub fn BootAllocator.is_live(self, block: Block) -> Bool {
   claim result == @has_given_out(block)
 
+  proof table_is_intact(self)
   block.origin is :carved(lifetime) and @table.is_all(@region, block.area, lifetime.usage())
 }
 
@@ -378,10 +375,17 @@ pub fn BootAllocator.hand_over(take self) -> PageAllocator {
         or result.is_free(address))
   }
 
+  proof table_is_intact(self)
   var region = take @region
   var lists = FreeLists.new(edit region, @directory, @index, @zones, @page_size)
   handover.add_free_pages(@table, edit region, edit lists)
-  PageAllocator { region, lists, usages: @table.usages, boot_table: take @table }
+  PageAllocator {
+    region,
+    lists,
+    usages: @table.usages,
+    boot_table: take @table,
+    snapshot: proof_only(region),
+  }
 }
 
 pub unique type PageAllocator {
@@ -394,7 +398,12 @@ pub unique type PageAllocator {
   has_reclaimed: Bool = false,
   floors: [Floor; max_zones] = [0; max_zones],
   usages: ProofOnly<ByteMap<Usage>>,  // What the table said at the handover.
+  snapshot: ProofOnly<Region>,        // The region as the allocator's own last write left it.
 }
+  // As in BootAllocator, no other claim may read the region, or kernels couldn't be released.
+  claim @region.area() == @snapshot.area() and every address: Int {
+    @may_lend(address) or @region.at(address) == @snapshot.at(address)
+  }
   // The pages that are free or taken are just those that were wholly free, and after reclaiming,
   // all those with no reserved byte, no permanent block and none of the records that it keeps.
   // Those that `reserve_page` has set aside are neither.
@@ -410,15 +419,15 @@ pub unique type PageAllocator {
   // The table lasts until reclaiming, and past it only if it has to.
   claim @has_reclaimed or @boot_table is not none
   claim if @keeps_table() {
-    handover.crowding(@usages, @lists.page_size, @region.area().start, @region.area().end) > 32
+    handover.crowding(@usages, @lists.page_size, @snapshot.area().start, @snapshot.area().end) > 32
   }
   // The records in the region agree with that.
-  claim @lists.is_valid(@region)
+  claim @lists.is_valid(@snapshot)
   claim @lists.zones.are_whole_pages(@lists.page_size)
   claim handover.lists_directory(@usages, @lists)
-    and handover.is_reserved_outside(@usages, @region.area())
+    and handover.is_reserved_outside(@usages, @snapshot.area())
   claim if @boot_table is some(table) {
-    table.is_valid(@region) and identical(table.usages, @usages)
+    table.is_valid(@snapshot) and identical(table.usages, @usages)
   }
   claim every address: Int {
     if @has_reclaimed {
@@ -433,7 +442,13 @@ pub unique type PageAllocator {
   }
   claim if @boot_table is none {
     not @fences.has_overflowed()
-      and handover.are_fenced(@fences, @usages, @lists, @region.area().start, @region.area().end)
+      and handover.are_fenced(
+        @fences,
+        @usages,
+        @lists,
+        @snapshot.area().start,
+        @snapshot.area().end,
+      )
   }
   // A call writes only the directory and pages that are free, before it or after it.
   claim every pub method except [bytes] {
@@ -480,6 +495,7 @@ pub fn PageAllocator.reclaim(edit self) -> Size {
   }
 
   if @has_reclaimed { return 0 }
+  proof records_are_intact(self)
   table = @boot_table.take() else panic("the table lasts until reclaiming")
   before = @lists.free_pages()
   handover.keep_permanent_pages(table, edit @region, edit @lists)
@@ -487,6 +503,7 @@ pub fn PageAllocator.reclaim(edit self) -> Size {
   keeps_table = @fences.has_overflowed()
   @boot_table = handover.add_startup_pages(table, keeps_table, edit @region, edit @lists)
   @has_reclaimed = true
+  @snapshot = proof_only(@region)
   @lists.free_pages() - before
 }
 
@@ -583,6 +600,7 @@ pub fn PageAllocator.allocate(edit self, order: Order = 0, within: Area = anywhe
     (every address: Int { not @is_free(address) }) and @free_total() == 0
   }
 
+  proof records_are_intact(self)
   proof free_lists.only_free_bytes_count(@lists, @region)
   prove every address: Int {
     if @is_free(address) and @floor(@lists.zones.zone_of(address)) == 0 {
@@ -595,6 +613,7 @@ pub fn PageAllocator.allocate(edit self, order: Order = 0, within: Area = anywhe
   for zone in reverse 0..@lists.zones.top + 1 {
     if @is_barred_by_floor(zone, order, within) { continue }
     run = @lists.take_run(edit @region, zone, order, within) else continue
+    @snapshot = proof_only(@region)
     return Block { area: run, origin: :free_lists }
   }
 
@@ -616,7 +635,9 @@ pub fn PageAllocator.free(edit self, address: Address) fails Problem {
     }
   }
 
+  proof records_are_intact(self)
   if not @lists.put_back(edit @region, address) { fail :not_allocated }
+  @snapshot = proof_only(@region)
 }
 
 // Keeps the page that has an address from ever being written or given out again. It's refused if
@@ -649,6 +670,7 @@ pub fn PageAllocator.reserve_page(edit self, address: Address) fails Problem {
     @free_in(zone) == (old self).free_in(zone) - if was_counted { 1 } else { 0 }
   }
 
+  proof records_are_intact(self)
   proof rounds_to_page(address, @page_size())
   proof handover.page_is_alike(@usages, @page_size(), address)
   page = Area.page_around(address, @lists.page_size).intersection(@region.area())
@@ -656,13 +678,16 @@ pub fn PageAllocator.reserve_page(edit self, address: Address) fails Problem {
   proof free_lists.page_has_one_state(@lists, @region, page.start)
   match @lists.state_of(@region, page.start) {
     :taken | :kept => fail :in_use
-    :free => @lists.reserve(edit @region, page.start)
-    :reserved => {}
+    :free => {}
+    :reserved => return
     :withheld => {
       if @has_table_or_early_block(page) { fail :in_use }
-      if @will_reclaim(page) { @lists.reserve(edit @region, page.start) }
+      if not @will_reclaim(page) { return }
     }
   }
+
+  @lists.reserve(edit @region, page.start)
+  @snapshot = proof_only(@region)
 }
 
 // Once the boot table is gone, the only early blocks are permanent, and their pages aren't
@@ -674,6 +699,7 @@ fn PageAllocator.has_table_or_early_block(self, withheld_page: Area) -> Bool {
 
   claim result == any address in withheld_page.start..withheld_page.end { @is_in_use(address) }
 
+  proof records_are_intact(self)
   if @lists.directory.overlaps(withheld_page) { return true }
   table = @boot_table else return false
   table.any_in(@region, withheld_page, usage => {
@@ -694,6 +720,7 @@ fn PageAllocator.will_reclaim(self, unused_page: Area) -> Bool {
   claim if result { @lists.can_reserve(@region.area(), unused_page.start) }
   claim result or every address in start..start + @page_size() { @is_retired(address) }
 
+  proof records_are_intact(self)
   proof handover.page_is_alike(@usages, @page_size(), unused_page.start)
   proof if @usage(start) is not :reserved { free_lists.page_is_listed(@lists, @region, start) }
   not @has_reclaimed
@@ -708,6 +735,7 @@ pub fn PageAllocator.block_at(self, address: Address) -> Block? {
   claim (result is not none) == (@taken_from(address) == address)
   claim if result is some(block) { block.area.start == address and @lists.has_taken(block.area) }
 
+  proof records_are_intact(self)
   Block { area: try @lists.taken_run(@region, address), origin: :free_lists }
 }
 
@@ -724,6 +752,7 @@ pub fn PageAllocator.is_live(self, block: Block) -> Bool {
     every address in block.area.start..block.area.end { @taken_from(address) is none }
   }
 
+  proof records_are_intact(self)
   prove if @has_carved(block) {
     @usage(block.area.start) is not :reserved and @usage(block.area.end - 1) is not :reserved
   }
@@ -854,6 +883,23 @@ pub spec fn PageAllocator.may_lend(self, address: Int) -> Bool {
     :temporary => @is_reclaimed()
     :span_table => @is_reclaimed() and not @keeps_table()
     :reserved | :directory => false
+  }
+}
+
+// Since the snapshot, the kernel has written only to its own blocks, and no record lies in one.
+proof fn table_is_intact(boot: BootAllocator) {
+  claim boot.table.is_valid(boot.region)
+
+  span_table.only_home_matters(boot.table, boot.snapshot, boot.region)
+}
+
+proof fn records_are_intact(pages: PageAllocator) {
+  claim pages.lists.is_valid(pages.region)
+  claim if pages.boot_table is some(table) { table.is_valid(pages.region) }
+
+  free_lists.only_own_bytes_matter(pages.lists, pages.snapshot, pages.region)
+  if pages.boot_table is some(table) {
+    span_table.only_home_matters(table, pages.snapshot, pages.region)
   }
 }
 

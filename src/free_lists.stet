@@ -480,6 +480,7 @@ pub fn FreeLists.put_back(edit self, edit region: Region, address: Address) -> B
   proved require @is_valid(region)
   claim @is_valid(region) and @wrote_only_own(region, old self, old region)
   claim result == ((old self).taken_from(address) == address)
+  claim result or (identical(self, old self) and identical(region, old region))
   claim every other: Int {
     if (old self).taken_from(other) == address {
       result and @state(other) is :free

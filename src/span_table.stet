@@ -339,6 +339,7 @@ pub fn SpanTable.find_best_room_without_tables(
 pub fn SpanTable.mark(edit self, edit region: Region, span: Span) fails Problem {
   claim region.is_same_in(old region, span.area)
   claim if succeeds { @is_outside(span.area) } else { fails :no_room_for_table }
+  claim if fails { identical(self, old self) and identical(region, old region) }
   claim if (old self).is_valid(old region) and span.usage is not :span_table {
     @is_valid(region) and (old self).allows(old region, region) and every address: Int {
       @usage_under(address)
@@ -372,6 +373,7 @@ pub fn SpanTable.make_room(
   require new_rows <= spare_rows - rows_per_paint
   claim region.is_same_in(old region, avoid)
   claim if succeeds { @is_outside(avoid) } else { fails :no_room_for_table }
+  claim if fails { identical(self, old self) and identical(region, old region) }
 
   // A move takes only free bytes, loses no row, and leaves the old home free.
   claim if (old self).is_valid(old region) {
@@ -613,6 +615,34 @@ pub proof fn room_is_in_region(table: SpanTable, region: Region, size: Size) {
     if every address in start..start + size { table.usages.at(address) is not :reserved } {
       region.area().start <= start and start + size <= region.area().end
     }
+  }
+}
+
+// If all that's free or the directory's was free for a search, that could have found any such
+// place.
+pub proof fn search_saw_all(
+  searched: SpanTable,
+  region: Region,
+  request: Request,
+  avoid: Area,
+  usages: ByteMap<Usage>,
+) {
+  require searched.is_valid(region), request.align == 1, request.bounds == anywhere
+  require every address: Int {
+    if usages.at(address) is :free | :directory {
+      searched.usages.at(address) is :free and not avoid.has(address)
+    }
+  }
+
+  claim every start: Address {
+    if every address in start..start + request.size { usages.at(address) is :free | :directory } {
+      searched.has_room_at(region, request, avoid, start)
+    }
+  } by {
+    room_is_in_region(searched, region, request.size)
+    shared = max(start, avoid.start)
+    prove if shared < start + request.size { not avoid.has(shared) }
+    prove every address in start..start + request.size { searched.usages.at(address) is :free }
   }
 }
 
