@@ -18,7 +18,7 @@ fn main() {
   var boot = BootAllocator.new(List.filled(0x10_0000, u8(0)), 0, edit map)
   boot.reserve(Area.at(0x8_0000, 64))  // A bad cell.
   samples = boot.allocate(2000, :permanent)
-  boot.bytes(samples).fill(0)
+  boot.edit_bytes(samples, (edit bytes) => bytes.fill(0))
   _ = boot.allocate(8192, :startup, align: 4096)
 
   var pages = boot.hand_over()
@@ -26,7 +26,7 @@ fn main() {
   Console.print("{pages.reclaim()} more")      // 5 more
 
   stack = pages.allocate(order: 2)  // Four pages in a row.
-  pages.bytes(stack).fill(0)
+  pages.edit_bytes(stack, (edit bytes) => bytes.fill(0))
   pages.free(stack.area.start)
   pages.reserve_page(0x9_0123)  // A cell that has gone bad since.
 }
@@ -65,7 +65,9 @@ buffer = pages.allocate(order: 4, within: Area.at(0, 16 << 20))
 | `free_pages()`, `free_pages_in(zone)` | Say how many pages are free, including those that a floor guards. |
 | `block_at(address)` | Says which pages were taken at an address. |
 
-Both have `bytes(block)`, to read or change a block, and `peek(area)`, to read any part of the region. Blocks aren't cleared. `bytes` panics unless `is_live(block)`, which looks the block up in the allocator's own records, so no block reaches a reserved byte, a free page or the allocator's tables. But a block is known only by its area and how it was given out, so one that was freed is live again if the same pages are taken again, and another allocator's can pass for one of this one's.
+Both have `bytes(block)`, to read a block, `edit_bytes(block, change)`, to change one in place, and `peek(area)`, to read any part of the region. Blocks aren't cleared. `bytes` and `edit_bytes` panic unless `is_live(block)`, which looks the block up in the allocator's own records, so no block reaches a reserved byte, a free page or the allocator's tables. But a block is known only by its area and how it was given out, so one that was freed is live again if the same pages are taken again, and another allocator's can pass for one of this one's.
+
+A kernel can also write through `bytes`, as in `pages.bytes(block).fill(0)`, but its release then has to prove that the function which does so leaves the allocator sound. That needs no proof steps in a short function, even one with loops. In a long one, such as one that takes and clears ten blocks one after another, the prover gives up after some minutes, on a claim in bootmem.stet. `edit_bytes` has no such limit. It returns what `change` returns, and passes on its failure.
 
 A call that's refused fails with a `Problem`, and leaves every block and reservation as it was.
 
@@ -80,7 +82,7 @@ A call that's refused fails with a `Problem`, and leaves every block and reserva
 
 The page directory has one byte for each page of a bank, which is a longest run of pages that each have a usable or temporary byte in the map. It has none for the pages before the first bank, after the last, or in the seven widest holes between banks. So up to eight banks cost the same however far apart they are, and with more, each page of the other holes costs a byte. The allocator's own record says which holes are left out.
 
-The table has 8 bytes for each span. Its first 32 rows are in the allocator's own record, and after that it moves into the region and doubles as it fills. Carving and reserving take time in proportion to its rows, which suits hundreds or thousands of early blocks, and not millions. A permanent block may take one pass over them for each zone. For an early block, `bytes` makes a binary search of the table, or after reclaiming reads one byte for each of the block's pages, so call it once outside a loop.
+The table has 8 bytes for each span. Its first 32 rows are in the allocator's own record, and after that it moves into the region and doubles as it fills. Carving and reserving take time in proportion to its rows, which suits hundreds or thousands of early blocks, and not millions. A permanent block may take one pass over them for each zone. For an early block, `bytes` and `edit_bytes` make a binary search of the table, or after reclaiming read one byte for each of the block's pages, so call them once outside a loop.
 
 Zones and their lists are in the allocator's record, and not in the region. Freeing pages takes at most one step for each order, after one look through a list of up to eight banks. So does taking them, after a look at up to four zones, if there are no bounds or they take in each zone wholly or not at all. Where the bounds cut through a zone, the request walks that zone's free runs that are large enough, smallest first, until one has room inside the bounds. At worst that's a step for each free run in the one or two zones that are cut, so it grows as they fragment. To avoid it, put a boundary at each device's limit.
 
@@ -90,7 +92,7 @@ bench/main.stet times each stage on 1 GiB. On one machine, a map of a million en
 
 ## How sure it is
 
-The proofs are about calls that return. proved.stet has the laws about whole boots, which hold for any map and any calls in any order, with the kernel's own writes through `bytes` among them.
+The proofs are about calls that return. proved.stet has the laws about whole boots, which hold for any map and any calls in any order, with the kernel's own writes through `bytes` and `edit_bytes` among them.
 
 The proofs and the tests all assume that memory keeps what's written to it, as the simulated region does. On real hardware that matters even for a page that's being reserved: a free page may hold the allocator's links in its first 16 bytes, and `reserve_page` trusts them. If the failed cell is there, the call can panic or write to the wrong place, even a reserved one.
 
@@ -115,7 +117,7 @@ The proofs and the tests all assume that memory keeps what's written to it, as t
 - With no floors, every run that could be taken before a page was reserved, and doesn't include it, still can be. With a floor, the lower count may get a request refused.
 - Every page of a bank has its own byte in the directory. No address in a hole is ever free, taken or part of a live block, so `free` refuses it and `block_at` finds nothing there.
 - A refused call leaves every block and reservation as it was, and after the handover, every page.
-- `new`, `reserve`, `hand_over`, `reclaim`, `free`, `set_floor`, `reserve_page` and both `allocate`s never use the heap.
+- `new`, `reserve`, `hand_over`, `reclaim`, `free`, `set_floor`, `reserve_page` and both `allocate`s never use the heap. Nor does `edit_bytes`, unless its `change` does.
 
 **Only tested,** by examples and by random boots beside a model of every byte (tests/model.tests). Those lie anywhere up to 2^56, with any zones, bounds, floors and reserved pages, and some have maps that only just fit.
 - No call panics on valid input, and every call ends.
@@ -124,6 +126,8 @@ The proofs and the tests all assume that memory keeps what's written to it, as t
 - The page directory has no more bytes than "What it costs" says.
 - `each_span` visits every span of the table.
 
+That a kernel can be released is tried on the programs in callers/. `stet prove` covers them, and slow/release_callers.sh releases and runs each as a project of its own.
+
 How long the calls take is only measured.
 
-**Checked at run time,** with a panic: that a size is positive, that an alignment or a page size is a power of two, that a page has at least 16 bytes, that an order is from 0 to 52, that an address is from 0 to 2^56, that there are at most three boundaries and they're strictly rising multiples of the page size, above 0 and below 2^56, that a zone exists, that a floor isn't negative or for the top zone, that `peek` stays inside the region, and that `bytes` is given a block that's live in this allocator.
+**Checked at run time,** with a panic: that a size is positive, that an alignment or a page size is a power of two, that a page has at least 16 bytes, that an order is from 0 to 52, that an address is from 0 to 2^56, that there are at most three boundaries and they're strictly rising multiples of the page size, above 0 and below 2^56, that a zone exists, that a floor isn't negative or for the top zone, that `peek` stays inside the region, and that `bytes` or `edit_bytes` is given a block that's live in this allocator.

@@ -84,9 +84,9 @@ pub unique type BootAllocator {
   claim every address: Int {
     @table.usages.at(address) is :reserved or @index.lists(page_number(address, @page_size))
   }
-  claim every pub method except [bytes] { identical(@zones, (old self).zones) }
+  claim every pub method except [bytes, edit_bytes] { identical(@zones, (old self).zones) }
   // No call writes a byte that's reserved, temporary or in a block, or takes a reservation back.
-  claim every pub method except [bytes] {
+  claim every pub method except [bytes, edit_bytes] {
     every address: Int {
       ((old self).owner(address) is :free or @byte(address) == (old self).byte(address))
         and if (old self).owner(address) is :reserved { @owner(address) is :reserved }
@@ -340,10 +340,20 @@ pub fn BootAllocator.is_live(self, block: Block) -> Bool {
   block.origin is :carved(lifetime) and @table.is_all(@region, block.area, lifetime.usage())
 }
 
-// Returns a live block's bytes, to read or to change.
+// Returns a live block's bytes. A function that changes them has to be proved to leave the
+// allocator sound, which fails if it's long, so prefer `edit_bytes` for that.
 pub fn BootAllocator.bytes(self, block: Block) -> edit [u8] {
   if not @is_live(block) { panic("the block isn't live in this allocator") }
   @region.slice(block.area)
+}
+
+// Calls `change` on a live block's bytes, where they lie, and returns what it returns.
+pub fn BootAllocator.edit_bytes<R: Owned, E>(
+  edit self,
+  block: Block,
+  change: fn(edit [u8]) -> R fails E,
+) -> R fails E {
+  change(edit @bytes(block))
 }
 
 // Returns any part of the region to read, such as the firmware's data in a temporary area.
@@ -451,7 +461,7 @@ pub unique type PageAllocator {
       )
   }
   // A call writes only the directory and pages that are free, before it or after it.
-  claim every pub method except [bytes] {
+  claim every pub method except [bytes, edit_bytes] {
     @page_size() == (old self).page_size() and every address: Int {
       @usage(address) == (old self).usage(address)
         and (@byte(address) == (old self).byte(address)
@@ -460,16 +470,18 @@ pub unique type PageAllocator {
           or (old self).is_free(address))
     }
   }
-  claim every pub method except [bytes, reclaim] {
+  claim every pub method except [bytes, edit_bytes, reclaim] {
     @is_reclaimed() == (old self).is_reclaimed() and @keeps_table() == (old self).keeps_table()
   }
-  claim every pub method except [bytes] { identical(@lists.zones, (old self).lists.zones) }
-  claim every pub method except [bytes, set_floor] { @floors == old @floors }
-  claim every pub method except [bytes, reserve_page] {
+  claim every pub method except [bytes, edit_bytes] {
+    identical(@lists.zones, (old self).lists.zones)
+  }
+  claim every pub method except [bytes, edit_bytes, set_floor] { @floors == old @floors }
+  claim every pub method except [bytes, edit_bytes, reserve_page] {
     every address: Int { @is_set_aside(address) == (old self).is_set_aside(address) }
   }
   // No call writes a page that's been reserved, or takes the reservation back.
-  claim every pub method except [bytes] {
+  claim every pub method except [bytes, edit_bytes] {
     every address: Int {
       if (old self).is_retired(address) {
         @is_retired(address) and @byte(address) == (old self).byte(address)
@@ -770,10 +782,20 @@ pub fn PageAllocator.is_live(self, block: Block) -> Bool {
   }
 }
 
-// Returns a live block's bytes, to read or to change.
+// Returns a live block's bytes. A function that changes them has to be proved to leave the
+// allocator sound, which fails if it's long, so prefer `edit_bytes` for that.
 pub fn PageAllocator.bytes(self, block: Block) -> edit [u8] {
   if not @is_live(block) { panic("the block isn't live in this allocator") }
   @region.slice(block.area)
+}
+
+// Calls `change` on a live block's bytes, where they lie, and returns what it returns.
+pub fn PageAllocator.edit_bytes<R: Owned, E>(
+  edit self,
+  block: Block,
+  change: fn(edit [u8]) -> R fails E,
+) -> R fails E {
+  change(edit @bytes(block))
 }
 
 // Returns any part of the region to read.

@@ -12,6 +12,7 @@ pub type BootCall =
   | allocate(BlockSize, Lifetime, Alignment, Area)
   | reserve(Area)
   | write(Block, Size, u8)
+  | overwrite(Block, List<u8>)
 
 pub fn make_boot_calls(edit boot: BootAllocator, calls: [BootCall]) {
   claim protects(old boot, boot)
@@ -23,6 +24,7 @@ pub fn make_boot_calls(edit boot: BootAllocator, calls: [BootCall]) {
       }
       :reserve(area) => boot.reserve(area) catch _ { continue }
       :write(block, at, value) => write_early(edit boot, block, at, value)
+      :overwrite(block, contents) => overwrite_early(edit boot, block, contents)
     }
   }
 }
@@ -39,13 +41,26 @@ spec fn protects(before: BootAllocator, after: BootAllocator) -> Bool {
 // A write through `bytes` reaches only that block, and only bytes that have been given out.
 pub fn write_early(edit boot: BootAllocator, block: Block, at: Size, value: u8) {
   claim boot.byte(block.area.start + at) == value
-  claim every address: Int {
-    boot.usage(address) == (old boot).usage(address)
-      and (boot.byte(address) == (old boot).byte(address)
-        or (block.area.has(address) and boot.usage(address) is :permanent | :startup))
-  }
+  claim wrote_only_early_block(old boot, boot, block)
 
   boot.bytes(block)[at] = value
+}
+
+// So does `edit_bytes`, whatever is left in the block.
+pub fn overwrite_early(edit boot: BootAllocator, block: Block, contents: [u8]) {
+  claim never allocates
+  claim every i, byte in contents { boot.byte(block.area.start + i) == byte }
+  claim wrote_only_early_block(old boot, boot, block)
+
+  boot.edit_bytes(block, (edit bytes) => bytes.copy_from(contents))
+}
+
+spec fn wrote_only_early_block(before: BootAllocator, after: BootAllocator, block: Block) -> Bool {
+  every address: Int {
+    after.usage(address) == before.usage(address)
+      and (after.byte(address) == before.byte(address)
+        or (block.area.has(address) and after.usage(address) is :permanent | :startup))
+  }
 }
 
 pub type PageCall =
@@ -55,6 +70,7 @@ pub type PageCall =
   | reserve_page(Address)
   | set_floor(Zone, Floor)
   | write(Block, Size, u8)
+  | overwrite(Block, List<u8>)
 
 pub fn make_page_calls(edit pages: PageAllocator, calls: [PageCall]) {
   claim keeps_bytes(old pages, pages, calls) and keeps_taken(old pages, pages, calls)
@@ -69,6 +85,7 @@ pub fn make_page_calls(edit pages: PageAllocator, calls: [PageCall]) {
       :reserve_page(address) => pages.reserve_page(address) catch _ { continue }
       :set_floor(zone, floor) => pages.set_floor(zone, floor)
       :write(block, at, value) => write_late(edit pages, block, at, value)
+      :overwrite(block, contents) => overwrite_late(edit pages, block, contents)
     }
   }
 }
@@ -96,7 +113,8 @@ spec fn keeps_bytes(before: PageAllocator, after: PageAllocator, calls: [PageCal
 // Whether the kernel writes to a block that has this address.
 spec fn is_written(calls: [PageCall], address: Int) -> Bool {
   any call in calls {
-    call is :write(block, _, _) and block.area.start <= address < block.area.end
+    call is :write(block, _, _) | :overwrite(block, _)
+      and block.area.start <= address < block.area.end
   }
 }
 
@@ -112,17 +130,28 @@ spec fn keeps_taken(before: PageAllocator, after: PageAllocator, calls: [PageCal
 
 pub fn write_late(edit pages: PageAllocator, block: Block, at: Size, value: u8) {
   claim pages.byte(block.area.start + at) == value
-  claim pages.is_reclaimed() == (old pages).is_reclaimed()
-  claim every address: Int {
-    pages.usage(address) == (old pages).usage(address)
-      and pages.is_free(address) == (old pages).is_free(address)
-      and pages.is_retired(address) == (old pages).is_retired(address)
-      and pages.taken_from(address) == (old pages).taken_from(address)
-      and (pages.byte(address) == (old pages).byte(address)
-        or (block.area.has(address) and (old pages).may_lend(address)))
-  }
+  claim wrote_only_block(old pages, pages, block)
 
   pages.bytes(block)[at] = value
+}
+
+pub fn overwrite_late(edit pages: PageAllocator, block: Block, contents: [u8]) {
+  claim never allocates
+  claim every i, byte in contents { pages.byte(block.area.start + i) == byte }
+  claim wrote_only_block(old pages, pages, block)
+
+  pages.edit_bytes(block, (edit bytes) => bytes.copy_from(contents))
+}
+
+spec fn wrote_only_block(before: PageAllocator, after: PageAllocator, block: Block) -> Bool {
+  after.is_reclaimed() == before.is_reclaimed() and every address: Int {
+    after.usage(address) == before.usage(address)
+      and after.is_free(address) == before.is_free(address)
+      and after.is_retired(address) == before.is_retired(address)
+      and after.taken_from(address) == before.taken_from(address)
+      and (after.byte(address) == before.byte(address)
+        or (block.area.has(address) and before.may_lend(address)))
+  }
 }
 
 // No page is given out twice, unless it has been freed in between.

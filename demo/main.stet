@@ -33,7 +33,7 @@ fn main() {
 
   // The seismometer writes its samples itself, and can reach only the first 256 KiB.
   samples = boot.allocate(16_384, :permanent, align: 4096, within: Area.at(base, 256 << 10))
-  boot.bytes(samples).fill(0)
+  boot.edit_bytes(samples, (edit bytes) => bytes.fill(0))
   _ = boot.allocate(50_000, :startup)  // Room to unpack the calibration data.
 
   // A memory test finds bad cells, and there are too many for the table's built-in rows.

@@ -1,6 +1,6 @@
 // A block opens only bytes that this allocator has given out, and only while they are.
-import bootmem { Area, Block, Lifetime }
-import ./helpers { area, entry, page, panics, start }
+import bootmem { Area, Block, Lifetime, Problem }
+import ./helpers { area, entry, page, panics, start, untouched }
 
 // Carves exactly this area, which has to be above 0, from another allocator.
 fn foreign(place: Area, lifetime: Lifetime = :permanent) -> Block {
@@ -137,5 +137,38 @@ test "a block can be written until it's reclaimed or freed, and no longer" {
     }
 
     pages.bytes(block).fill(0)
+  })
+}
+
+test "edit_bytes changes just its block, and passes on a result or a failure" {
+  var boot = start(4 * page)
+  early = boot.allocate(3, each(Lifetime.all))
+  expect boot.edit_bytes(early, (edit bytes) => replace(edit bytes[1], 7)) == untouched
+  expect boot.bytes(early) == [untouched, 7, untouched]
+
+  var pages = boot.hand_over()
+  taken = pages.allocate()
+  expect pages.edit_bytes(early, (edit bytes) => replace(edit bytes[1], 8)) == 7
+  expect pages.edit_bytes(taken, (edit bytes) => {
+    bytes.fill(9)
+    if bytes.size == page { fail Problem.in_use }
+  }) fails :in_use
+
+  expect pages.bytes(early) == [untouched, 8, untouched]
+  expect pages.peek(taken.area).all(byte => byte == 9)
+}
+
+test "edit_bytes panics on a block that isn't live" {
+  block = foreign(area(16, 20))
+  expect panics(() => {
+    var boot = start(4 * page)
+    boot.edit_bytes(block, (edit bytes) => bytes.fill(0))
+  })
+
+  expect panics(() => {
+    var pages = start(4 * page).hand_over()
+    freed = pages.allocate()
+    pages.free(freed.area.start)
+    pages.edit_bytes(freed, (edit bytes) => bytes.fill(0))
   })
 }
