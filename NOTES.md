@@ -1,8 +1,7 @@
 # Notes
 
 ## Open questions
-- What should reserving an address just outside the region do, if its page is partly inside and in use there? The ticket says both that such a page is refused, and that such an address succeeds. For now it's refused as in use, so that success always means that the whole page is safe from writes. Nothing changes either way.
-- Should reserving a page survive a failed cell in its first 16 bytes? If the page starts a free run, those hold the run's links, and reserving it reads them once, as taking it would. For now they're trusted, since the simulated memory can't fail. Doing without them would take a search of the directory, or more bytes.
+None.
 
 ## Rules that must always hold
 1. Where map entries conflict, the more restrictive one wins: reserved, then temporary, then usable.
@@ -17,6 +16,7 @@
 10. A request that reaches above a zone never takes it below its floor.
 11. Reserving a page costs no other page: with no floors, every run that could be taken before, and doesn't include it, still can be.
 12. With no floors, exactly as many single pages can be taken as are said to be free.
+13. Whatever a page holds, reserving it writes no reserved byte and no block, and costs no other page.
 
 ## Other rules
 - A temporary area is memory, even with no usable entry under it, so `reclaim` frees its pages.
@@ -27,6 +27,7 @@
 - An early block is known by its area and its lifetime, and not by who carved it. Another allocator's counts as live if this one gave out those bytes for that lifetime too, or, after reclaiming, if they're left over in a permanent block's page.
 - An early block can't be freed by itself. One that's needed only briefly is a startup block, and a permanent one is never freed.
 - Areas can be reserved only before the handover, and after it only whole pages.
+- An address just outside the region is refused as in use if its page is partly inside, and in use there.
 - A temporary area isn't a block, so its pages can be reserved before they're reclaimed. Reclaiming then doesn't write, free or count them.
 - The boot table's pages are in use until reclaiming frees them, or for good if the table stays.
 - Parts of an entry or a reservation that lie outside the region are ignored. A page that's only partly inside it is never handed over, but can be part of a bank, since early blocks may lie there.

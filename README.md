@@ -61,13 +61,13 @@ buffer = pages.allocate(order: 4, within: Area.at(0, 16 << 20))
 | `allocate(order = 0, within)` | Takes 2^order pages, aligned to their size and wholly `within` the bounds, from the highest zone that can serve them. |
 | `set_floor(zone, pages)` | Has any zone but the top one refuse a request that would leave it fewer free pages than this, unless the request's bounds end at or below the zone's upper boundary. Floors start at 0, may exceed what's free, and take no page back. |
 | `free(address)` | Gives them back, and joins them to their free neighbors in the same zone. |
-| `reserve_page(address)` | Keeps the whole page that has this address from being written or given out, even by a later `reclaim`. If the page was free, the total and its zone's count drop by one, whatever the floor. There's no limit on how many are reserved, and a repeat, a hole or a page outside the region changes nothing. |
+| `reserve_page(address)` | Keeps the whole page that has this address from being written or given out, even by a later `reclaim`. If the page was free, the total and its zone's count drop by one, whatever the floor. It does the same whatever the page's own bytes hold. There's no limit on how many are reserved, and a repeat, a hole or a page outside the region changes nothing. |
 | `free_pages()`, `free_pages_in(zone)` | Say how many pages are free, including those that a floor guards. |
 | `block_at(address)` | Says which pages were taken at an address. |
 
 Both have `bytes(block)`, to read a block, `edit_bytes(block, change)`, to change one in place, and `peek(area)`, to read any part of the region. Blocks aren't cleared. `bytes` and `edit_bytes` panic unless `is_live(block)`, which looks the block up in the allocator's own records, so no block reaches a reserved byte, a free page or the allocator's tables. But a block is known only by its area and how it was given out, so one that was freed is live again if the same pages are taken again, and another allocator's can pass for one of this one's.
 
-A kernel can also write through `bytes`, as in `pages.bytes(block).fill(0)`, but its release then has to prove that the function which does so leaves the allocator sound. That needs no proof steps in a short function, even one with loops. In a long one, such as one that takes and clears ten blocks one after another, the prover gives up after some minutes, on a claim in bootmem.stet. `edit_bytes` has no such limit. It returns what `change` returns, and passes on its failure.
+A kernel can also write through `bytes`, as in `pages.bytes(block).fill(0)`, but its release then has to prove that the function which does so leaves the allocator sound. That needs no proof steps in a short function, even one with loops. In a long one, such as one that takes and clears a dozen blocks one after another, the prover gives up after some minutes, on a claim in bootmem.stet. `edit_bytes` has no such limit. It returns what `change` returns, and passes on its failure.
 
 A call that's refused fails with a `Problem`, and leaves every block and reservation as it was.
 
@@ -86,7 +86,7 @@ The table has 8 bytes for each span. Its first 32 rows are in the allocator's ow
 
 Zones and their lists are in the allocator's record, and not in the region. Freeing pages takes at most one step for each order, after one look through a list of up to eight banks. So does taking them, after a look at up to four zones, if there are no bounds or they take in each zone wholly or not at all. Where the bounds cut through a zone, the request walks that zone's free runs that are large enough, smallest first, until one has room inside the bounds. At worst that's a step for each free run in the one or two zones that are cut, so it grows as they fragment. To avoid it, put a boundary at each device's limit.
 
-A reserved page is marked in its own byte of the directory, so it takes no more room. Reserving one takes a few steps for each order, or if it isn't free and the table is still there, a binary search of that and a look at the page's rows. Once any page has been reserved, `reclaim` reads a byte of the directory for each page that it adds.
+A reserved page is marked in its own byte of the directory, so it takes no more room. Reserving one takes a few steps for each order, or if it isn't free and the table is still there, a binary search of that and a look at the page's rows. If it starts a free run and its links are damaged, it also takes up to a step for each free run of that size in its zone. Once any page has been reserved, `reclaim` reads a byte of the directory for each page that it adds.
 
 bench/main.stet times each stage on 1 GiB. On one machine, a map of a million entries took 200 ms to read, its handover 10 ms and its reclaiming 40 ms. Carving 20,000 blocks took 550 ms. A page took 75 ns to take, and 200 ns to free in random order. With over 100,000 banks, moving both tables out of blocks' way took 4 ms. Four zones made taking a page no slower, and a search of 120,000 free runs that found nothing took 13 ms. Reserving every page in random order took 200 ns each.
 
@@ -94,7 +94,7 @@ bench/main.stet times each stage on 1 GiB. On one machine, a map of a million en
 
 The proofs are about calls that return. proved.stet has the laws about whole boots, which hold for any map and any calls in any order, with the kernel's own writes through `bytes` and `edit_bytes` among them.
 
-The proofs and the tests all assume that memory keeps what's written to it, as the simulated region does. On real hardware that matters even for a page that's being reserved: a free page may hold the allocator's links in its first 16 bytes, and `reserve_page` trusts them. If the failed cell is there, the call can panic or write to the wrong place, even a reserved one.
+Memory is trusted to keep what's written to it, apart from the one page that `reserve_page` is reserving. So reserve a failed page before any other call. A free page may hold the allocator's links in its first 16 bytes, and if those have failed, taking pages, freeing, reclaiming or reserving another page can panic, hang or write to the wrong place, even a reserved one. The same goes for a failed cell in the directory or the table, whose pages are in use and can't be reserved.
 
 **Proved**
 - After `new`, every byte has the most restrictive kind that the map gives it, whatever the map's order. The allocator's own tables lie only on bytes that are usable.
@@ -113,6 +113,7 @@ The proofs and the tests all assume that memory keeps what's written to it, as t
 - `free` accepts exactly the addresses that `allocate` returned and that are still taken, and frees just those pages. `free_pages` is the number that are free, `free_pages_in` is the number of those that lie between the zone's boundaries, and the zones' counts add up to the total.
 - With no floors, exactly as many single pages can be taken as `free_pages` says.
 - `reserve_page` is refused, as `:in_use`, exactly when a byte of the page is in a live block or one of the allocator's tables. If it succeeds, no byte of the page is written, free or in a block from then on, and the call itself writes none of them. A refusal, a repeat, or an address in a hole or outside the region changes nothing at all.
+- Whatever a free page holds, taking it out of the free lists writes only the directory and other free pages, leaves every other page as free or as taken as it was, and leaves the lists sound.
 - Reserving a free page takes one from the total and from its zone's count. Reserving any other page changes no count.
 - With no floors, every run that could be taken before a page was reserved, and doesn't include it, still can be. With a floor, the lower count may get a request refused.
 - Every page of a bank has its own byte in the directory. No address in a hole is ever free, taken or part of a live block, so `free` refuses it and `block_at` finds nothing there.
@@ -124,6 +125,7 @@ The proofs and the tests all assume that memory keeps what's written to it, as t
 - The table moves only when it's full or in the way, and `:no_room_for_table` comes only when the tables can't be placed. So it's only tested that `new`, `reserve` and carving ever succeed.
 - A block that wouldn't fit even with the tables gone is refused as `:out_of_memory`, and not with another problem.
 - The page directory has no more bytes than "What it costs" says.
+- Reserving a damaged page of any kind gives the same answer, counts and other bytes as it would have if the page were sound (bootmem.tests).
 - `each_span` visits every span of the table.
 
 That a kernel can be released is tried on the programs in callers/. `stet prove` covers them, and slow/release_callers.sh releases and runs each as a project of its own.

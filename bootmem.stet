@@ -654,7 +654,7 @@ pub fn PageAllocator.free(edit self, address: Address) fails Problem {
 
 // Keeps the page that has an address from ever being written or given out again. It's refused if
 // any of the page is in a live block or one of the allocator's tables. What lies outside the region
-// is ignored.
+// is ignored. Nothing that the page holds is trusted, since its cells may have failed.
 pub fn PageAllocator.reserve_page(edit self, address: Address) fails Problem {
   spec start = page_start(address, (old self).page_size())
   spec end = start + (old self).page_size()
@@ -687,35 +687,47 @@ pub fn PageAllocator.reserve_page(edit self, address: Address) fails Problem {
   proof handover.page_is_alike(@usages, @page_size(), address)
   page = Area.page_around(address, @lists.page_size).intersection(@region.area())
   if page.is_empty() { return }
+
+  // This has to come before either table is read, since the failed cell may be in one.
+  if @has_table_in(page) { fail :in_use }
+
+  // Checking the page's links has to wait for memory, and starting now hides most of that.
+  @region.prefetch(page.start)
   proof free_lists.page_has_one_state(@lists, @region, page.start)
   match @lists.state_of(@region, page.start) {
     :taken | :kept => fail :in_use
     :free => {}
     :reserved => return
     :withheld => {
-      if @has_table_or_early_block(page) { fail :in_use }
+      if @has_early_block(page) { fail :in_use }
       if not @will_reclaim(page) { return }
     }
   }
 
-  @lists.reserve(edit @region, page.start)
+  @lists.reserve(edit @region, page.start, proof_only(@region))
   @snapshot = proof_only(@region)
+}
+
+// Whether an area has part of the directory or of the boot table. It reads no byte of the region.
+fn PageAllocator.has_table_in(self, area: Area) -> Bool {
+  claim result == any address in area.start..area.end { @is_in_table(address) }
+
+  @lists.directory.overlaps(area) or (@boot_table?.home else nowhere).overlaps(area)
 }
 
 // Once the boot table is gone, the only early blocks are permanent, and their pages aren't
 // withheld.
-fn PageAllocator.has_table_or_early_block(self, withheld_page: Area) -> Bool {
+fn PageAllocator.has_early_block(self, withheld_page: Area) -> Bool {
   proved require every address in withheld_page.start..withheld_page.end {
-    @lists.state(address) is :withheld
+    @lists.state(address) is :withheld and not @is_in_table(address)
   }
 
   claim result == any address in withheld_page.start..withheld_page.end { @is_in_use(address) }
 
   proof records_are_intact(self)
-  if @lists.directory.overlaps(withheld_page) { return true }
   table = @boot_table else return false
   table.any_in(@region, withheld_page, usage => {
-    usage is :permanent | :span_table or (usage is :startup and not @has_reclaimed)
+    usage is :permanent or (usage is :startup and not @has_reclaimed)
   })
 }
 
@@ -871,6 +883,10 @@ pub spec fn PageAllocator.is_in_use(self, address: Int) -> Bool {
     :span_table => not @is_reclaimed() or @keeps_table()
     :free | :temporary | :reserved => false
   }
+}
+
+spec fn PageAllocator.is_in_table(self, address: Int) -> Bool {
+  @usage(address) is :directory or (@usage(address) is :span_table and @boot_table is not none)
 }
 
 // Whether `reserve_page` has marked a byte's page, which was free or still to be reclaimed.

@@ -31,6 +31,8 @@ const next_link = 0
 const previous_link = 8
 const no_run = address_limit
 
+data Links { next: Address, previous: Address }
+
 // A directory's byte is 0, or one of these plus the order of the run that starts at its page.
 const free_tag = 0x40
 const taken_tag = 0x80
@@ -50,6 +52,8 @@ pub type FreeLists {
   // Each of these has an item for each zone.
   pub readonly free_counts: [Size; max_zones] = [0; max_zones],
   heads: [[Address; max_order + 1]; max_zones] = [[no_run; max_order + 1]; max_zones],
+  // These say which runs are last, for when a run's own links can't be trusted.
+  tails: [[Address; max_order + 1]; max_zones] = [[no_run; max_order + 1]; max_zones],
   filled_orders: [u64; max_zones] = [0; max_zones],  // Bit n is set if a run of order n is free.
   has_reserved: Bool = false,  // Until it has, adding pages needn't read their tags.
   // These are only for proofs: each byte's state and run, and how many runs have been linked.
@@ -260,6 +264,8 @@ fn FreeLists.run_around(self, region: Region, window: Window, address: Address) 
     run.start == cell.start and run.order == cell.order and run.state == cell.state
   }
 
+  claim if result is some(run) { @is_in_window(window, run.start) }
+
   proof run_at(self, region.area(), address)
   for order in 0..max_order + 1 {
     invariant if @state(address) is :free | :taken { @cells.at(address).order >= order }
@@ -279,20 +285,32 @@ fn FreeLists.run_around(self, region: Region, window: Window, address: Address) 
 }
 
 // Sets a page aside for good, without writing to it. If it's free, the rest of its run stays free.
-pub fn FreeLists.reserve(edit self, edit region: Region, page: Address) {
+// The page may hold anything. `sound` is what the region would be if none of its cells had failed.
+pub fn FreeLists.reserve(edit self, edit region: Region, page: Address, sound: ProofOnly<Region>) {
   spec end = page + old @page_size
   spec lost = if (old self).state(page) is :free { 1 } else { 0 }
-  proved require @is_valid(region), @can_reserve(region.area(), page)
+  proved require @is_valid(sound), @can_reserve(region.area(), page)
+  proved require differ_only_in(region, sound, page, end)
   claim @is_valid(region) and @wrote_only_own(region, old self, old region)
   claim @sets_just(old self, page, end, :reserved)
   claim @counts_more(old self, @zones.zone_of(page), -lost)
   claim every address in page..end { region.at(address) == (old region).at(address) }
 
+  proof runs_unchanged(self, sound, self, region)
+  proof if @state(page) is not :free { only_own_bytes_matter(self, sound, region) }
   window = @window_of(page) else panic("only listed pages are reserved")
   if @run_around(region, window, page) is some(run) {
     zone = @zones.at(page)
     proof runs_nest(@page_size, page, 0, run.start, run.order)
-    @split(edit region, window, zone, run.start, run.order, page, 0)
+    proof if run.start != page { links_precede_page(self, region, sound, page) }
+    links = if run.start == page {
+      @recover_links(region, zone, page, run.order, sound)
+    } else {
+      load_links(region, run.start)
+    }
+
+    source = Source { whole: run.start, whole_order: run.order, run: page }
+    @split(edit region, window, zone, source, 0, links, sound)
     spec uncounted = self
     @free_counts[zone] -= 1
     proof count_is_ignored(uncounted, self, region, 0)
@@ -305,6 +323,77 @@ pub fn FreeLists.reserve(edit self, edit region: Region, page: Address) {
   @has_reserved = true
   proof count_is_ignored(tagged, self, region, 0)
   proof counts_stay_right(old self, self, @zones.zone_of(page), -lost, -lost * @page_size)
+}
+
+// Returns the links that a free run should have, whatever it holds.
+fn FreeLists.recover_links(
+  self,
+  region: Region,
+  zone: Zone,
+  run: Address,
+  order: Order,
+  sound: ProofOnly<Region>,
+) -> Links {
+  proved require @is_sound_but_for(region, sound, run, order), @zones.zone_of(run) == zone
+  claim result.are_of(sound, run)
+
+  proof links_at(self, sound, run, zone, order)
+  Links {
+    next: @neighbor(region, run, order, next_link, @tails[zone][order], sound),
+    previous: @neighbor(region, run, order, previous_link, @heads[zone][order], sound),
+  }
+}
+
+// Returns where one of a run's links should lead. `list_end` is the list's last run that way.
+fn FreeLists.neighbor(
+  self,
+  region: Region,
+  run: Address,
+  order: Order,
+  link: Int,
+  list_end: Address,
+  sound: ProofOnly<Region>,
+) -> Address {
+  proved require @is_sound_but_for(region, sound, run, order),
+    link == next_link or link == previous_link
+  proved require list_end == no_run or @is_free_run(list_end)
+  proved require if list_end == run { sound.word_at(run + link) == no_run }
+  claim result == sound.word_at(run + link)
+
+  if list_end == run { return no_run }
+  proof other_runs_are_sound(self, region, sound, run, order)
+  back_link = if link == next_link { previous_link } else { next_link }
+
+  // The link is believed only if it leads to another free run, which links back.
+  if region.try_load_address(run + link) is some(other)
+      and other != run
+      and @has_free_run(region, other, order)
+      and region.load_address(other + back_link) == run {
+    proof links_at(self, sound, other, 0, 0)
+    return other
+  }
+
+  // Otherwise the list is walked from its end, and that stops just short of the run.
+  var at = list_end
+  loop {
+    invariant at != run and (at == no_run or @is_free_run(at))
+
+    proof links_at(self, sound, at, 0, 0)
+    nearer = region.load_address(at + back_link)
+    if nearer == run { return at }
+    at = nearer
+  }
+}
+
+// Whether the directory says that a free run of this order starts at an address.
+fn FreeLists.has_free_run(self, region: Region, address: Address, order: Order) -> Bool {
+  proved require @has_right_runs(region)
+  claim if result { @has_run(address, order, :free) }
+
+  if not region.area().has(address) or (address & (@page_size - 1)) != 0 { return false }
+  window = @window_of(address) else return false
+  proof tag_tells(self, region, address)
+  region.byte(@tag_address(window, address)) == free_tag + order
 }
 
 // Takes a run from a zone, by splitting the smallest free one that has room for it inside the
@@ -343,9 +432,10 @@ pub fn FreeLists.take_run(
     every start: Address { not @has_room_at(start, zone, order, within) }
   }
 
-  Source { whole, whole_order, run } = try @find_source(region, zone, order, within)
+  source = try @find_source(region, zone, order, within)
+  Source { whole, run, .. } = source
   window = @window_of(whole) else panic("a free page is listed")
-  @split(edit region, window, zone, whole, whole_order, run, order)
+  @split(edit region, window, zone, source, order, load_links(region, whole), proof_only(region))
 
   spec (split, was) = (self, region)
   @set_run(edit region, window, run, order, :taken)
@@ -430,19 +520,22 @@ inline fn FreeLists.split(
   edit region: Region,
   window: Window,
   zone: Zone,
-  whole: Address,
-  whole_order: Order,
-  part: Address,
+  source: Source,
   part_order: Order,
+  links: Links,
+  sound: ProofOnly<Region>,
 ) {
-  proved require @is_in_window(window, whole), @is_stored_in(region)
-  proved require @can_supply(Source { whole, whole_order, run: part }, zone, part_order, anywhere)
+  proved require @is_in_window(window, source.whole),
+    @can_supply(source, zone, part_order, anywhere)
+  proved require @is_sound_but_for(region, sound, source.whole, source.whole_order),
+    links.are_of(sound, source.whole)
   claim @is_stored_in(region) and @wrote_only_own(region, old self, old region)
-  claim @has_split(old self, region.area(), zone, part, part_order) and @is_in_window(window, part)
-  claim @wrote_only_free(region, old region)
+  claim @has_split(old self, region.area(), zone, source.run, part_order)
+  claim @is_in_window(window, source.run) and @wrote_only_free(region, old region)
 
+  Source { whole, whole_order, run: part } = source
   proof run_at(self, region.area(), whole)
-  @unlink(edit region, window, zone, whole, whole_order)
+  @unlink(edit region, window, zone, whole, whole_order, links, sound)
   var run = whole
   for half in reverse part_order..whole_order {
     // What's withheld is one run, and on each pass the half that doesn't have the part goes back.
@@ -550,7 +643,7 @@ fn FreeLists.release(
     invariant @zones.zone_of(run) == zone and @counts_more(old self, zone, 1 << first_order)
 
     buddy = @free_buddy(region, window, zone, run, order) else break
-    @unlink(edit region, window, zone, buddy, order)
+    @unlink(edit region, window, zone, buddy, order, load_links(region, buddy), proof_only(region))
     run = min(run, buddy)
     order += 1
   }
@@ -622,7 +715,12 @@ fn FreeLists.link(
   next = @heads[zone][order]
   region.store_address(run + next_link, next)
   region.store_address(run + previous_link, no_run)
-  if next != no_run { region.store_address(next + previous_link, run) }
+  if next == no_run {
+    @tails[zone][order] = run
+  } else {
+    region.store_address(next + previous_link, run)
+  }
+
   @set_head(zone, order, run)
 
   @set_run(edit region, window, run, order, :free)
@@ -634,6 +732,16 @@ fn FreeLists.link(
   }
 }
 
+fn load_links(region: Region, run: Address) -> Links {
+  claim result.are_of(region, run)
+
+  Links {
+    next: region.load_address(run + next_link),
+    previous: region.load_address(run + previous_link),
+  }
+}
+
+// Takes a run out of its list. It's given the run's links, and reads none of the run's own bytes.
 fn FreeLists.unlink(
   edit self,
   edit region: Region,
@@ -641,24 +749,31 @@ fn FreeLists.unlink(
   zone: Zone,
   run: Address,
   order: Order,
+  links: Links,
+  sound: ProofOnly<Region>,
 ) {
   spec end = run + (old self).size_of(order)
   proved require @is_in_window(window, run), @zones.zone_of(run) == zone
-  proved require @is_stored_in(region), @has_run(run, order, :free)
+  proved require @is_sound_but_for(region, sound, run, order), links.are_of(sound, run)
   claim @is_stored_in(region) and @wrote_only_own(region, old self, old region)
   claim @changes_just(old self, run, end, :withheld) and @wrote_only_free(region, old region)
   claim @gains(old self, zone, run - end) and @free_counts == old @free_counts
 
-  next = region.load_address(run + next_link)
-  previous = region.load_address(run + previous_link)
+  Links { next, previous } = links
   proof {
-    links_at(self, region, run, zone, order)
+    other_runs_are_sound(self, region, sound, run, order)
+    links_at(self, sound, run, zone, order)
     run_at(self, region.area(), run)
     links_are_apart(self, region.area(), next)
     links_are_apart(self, region.area(), previous)
   }
 
-  if next != no_run { region.store_address(next + previous_link, previous) }
+  if next == no_run {
+    @tails[zone][order] = previous
+  } else {
+    region.store_address(next + previous_link, previous)
+  }
+
   if previous == no_run {
     @set_head(zone, order, next)
   } else {
@@ -667,7 +782,7 @@ fn FreeLists.unlink(
 
   @set_run(edit region, window, run, order, :withheld)
 
-  proof removing_keeps_links(old self, old region, self, region, run, order)
+  proof removing_keeps_links(old self, sound, self, region, run, order)
 }
 
 fn FreeLists.set_head(edit self, zone: Zone, order: Order, head: Address) {
@@ -800,6 +915,25 @@ spec fn FreeLists.is_in_window(self, window: Window, address: Int) -> Bool {
 // Whether the directory and the links say just what `cells` does.
 spec fn FreeLists.is_stored_in(self, region: Region) -> Bool {
   @has_right_runs(region) and @has_right_links(region)
+}
+
+// Whether they would in `sound`, from which the region differs only inside one free run.
+spec fn FreeLists.is_sound_but_for(
+  self,
+  region: Region,
+  sound: Region,
+  run: Int,
+  order: Order,
+) -> Bool {
+  @is_stored_in(sound)
+    and @has_run(run, order, :free)
+    and differ_only_in(region, sound, run, run + @size_of(order))
+}
+
+spec fn differ_only_in(region: Region, other: Region, start: Int, end: Int) -> Bool {
+  region.area() == other.area() and every address: Address {
+    start <= address < end or region.at(address) == other.at(address)
+  }
 }
 
 pub spec fn FreeLists.is_valid(self, region: Region) -> Bool {

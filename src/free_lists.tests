@@ -29,6 +29,8 @@ fn free_runs(lists: FreeLists, region: Region) -> List<Area> {
         size += page << order
         (previous, run) = (run, region.load_address(run + next_link))
       }
+
+      expect lists.tails[zone][order] == previous
     }
 
     expect size == lists.free_counts[zone] * page
@@ -112,7 +114,7 @@ const around_21: List<Area> = [pages(16, 20), pages(20, 21), pages(22, 24), page
 test "a run is split around a reserved page, and never joins across it" {
   var (lists, region) = empty_lists()
   lists.add(edit region, pages(16, 32))
-  lists.reserve(edit region, 21 * page)
+  lists.reserve(edit region, 21 * page, proof_only(region))
   expect free_runs(lists, region) == around_21
   expect lists.state_of(region, 21 * page) is :reserved
 
@@ -127,8 +129,8 @@ test "reserving pages before they're added leaves the same runs as reserving the
   var (late, late_region) = empty_lists()
   late.add(edit late_region, pages(6, 40))
   for number in bad {
-    early.reserve(edit early_region, number * page)
-    late.reserve(edit late_region, number * page)
+    early.reserve(edit early_region, number * page, proof_only(early_region))
+    late.reserve(edit late_region, number * page, proof_only(late_region))
   }
 
   early.add(edit early_region, pages(6, 40))

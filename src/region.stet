@@ -36,6 +36,13 @@ pub fn Region.load_address(self, at: Int) -> Address {
   Int(@bytes.load_le64(at - @base))
 }
 
+// Does the same for bytes that may hold anything, and returns none if that isn't an address.
+pub fn Region.try_load_address(self, at: Int) -> Address? {
+  Address.of(try Int.of(@bytes.load_le64(at - @base)))
+}
+
+pub fn Region.prefetch(self, at: Address) { @bytes.prefetch(at - @base) }
+
 pub fn Region.store_address(edit self, at: Int, address: Address) {
   claim @word_at(at) == address and @area() == (old self).area()
   claim every other: Int { at <= other < at + 8 or @at(other) == (old self).at(other) }

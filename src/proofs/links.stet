@@ -5,6 +5,10 @@ spec fn next_of(region: Region, run: Int) -> Int { region.word_at(run + next_lin
 
 spec fn previous_of(region: Region, run: Int) -> Int { region.word_at(run + previous_link) }
 
+spec fn Links.are_of(self, region: Region, run: Int) -> Bool {
+  @next == next_of(region, run) and @previous == previous_of(region, run)
+}
+
 spec fn FreeLists.is_free_run(self, run: Int) -> Bool {
   @state(run) is :free and @cells.at(run).start == run
 }
@@ -19,10 +23,13 @@ spec fn FreeLists.is_linked(self, region: Region, run: Int) -> Bool {
   (cell, zone) = (@cells.at(run), @zones.zone_of(run))
   (next, previous) = (next_of(region, run), previous_of(region, run))
   cell.age < @clock.now
-    and (next == no_run
-      or (@belongs(next, zone, cell.order)
+    and (if next == no_run {
+      @tails[zone][cell.order] == run
+    } else {
+      @belongs(next, zone, cell.order)
         and previous_of(region, next) == run
-        and @cells.at(next).age < cell.age))
+        and @cells.at(next).age < cell.age
+    })
     and if previous == no_run {
       @heads[zone][cell.order] == run
     } else {
@@ -38,6 +45,12 @@ spec fn FreeLists.has_right_head(self, region: Region, zone: Zone, order: Order)
     and (head == no_run or (@belongs(head, zone, order) and previous_of(region, head) == no_run))
 }
 
+spec fn FreeLists.has_right_tail(self, region: Region, zone: Zone, order: Order) -> Bool {
+  tail = @tails[zone][order]
+  (tail == no_run) == (@heads[zone][order] == no_run)
+    and (tail == no_run or (@belongs(tail, zone, order) and next_of(region, tail) == no_run))
+}
+
 spec fn FreeLists.has_right_links(self, region: Region) -> Bool {
   opaque
 
@@ -45,13 +58,15 @@ spec fn FreeLists.has_right_links(self, region: Region) -> Bool {
     if @is_free_run(run) { @is_linked(region, run) }
   })
     and every zone: Zone {
-      every order: Order { @has_right_head(region, zone, order) }
+      every order: Order {
+        @has_right_head(region, zone, order) and @has_right_tail(region, zone, order)
+      }
     }
 }
 
 proof fn links_at(lists: FreeLists, region: Region, run: Address, zone: Zone, order: Order) {
   require lists.has_right_links(region)
-  claim lists.has_right_head(region, zone, order)
+  claim lists.has_right_head(region, zone, order) and lists.has_right_tail(region, zone, order)
   claim if lists.is_free_run(run) { lists.is_linked(region, run) }
 }
 
@@ -100,6 +115,64 @@ spec fn FreeLists.has_new_head(
   }
 }
 
+spec fn FreeLists.has_new_tail(
+  self,
+  before: FreeLists,
+  zone: Zone,
+  order: Order,
+  tail: Int,
+) -> Bool {
+  every z: Zone {
+    every n: Order {
+      @tails[z][n] == if z == zone and n == order { tail } else { before.tails[z][n] }
+    }
+  }
+}
+
+// Damage inside one free run leaves the directory, and the links of every other, as they were.
+proof fn other_runs_are_sound(
+  lists: FreeLists,
+  region: Region,
+  sound: Region,
+  run: Address,
+  order: Order,
+) {
+  require lists.is_sound_but_for(region, sound, run, order)
+  claim lists.has_right_runs(region)
+  claim every other: Address {
+    if lists.is_free_run(other) and other != run {
+      next_of(region, other) == next_of(sound, other)
+        and previous_of(region, other) == previous_of(sound, other)
+    }
+  } by {
+    run_at(lists, sound.area(), run)
+    links_are_apart(lists, sound.area(), other)
+    same_word(region, sound, other + next_link)
+    same_word(region, sound, other + previous_link)
+  }
+
+  run_at(lists, sound.area(), run)
+  runs_unchanged(lists, sound, lists, region)
+}
+
+// Only a run's first page has its links.
+proof fn links_precede_page(lists: FreeLists, region: Region, sound: Region, page: Address) {
+  spec run = lists.cells.at(page).start
+
+  require lists.has_sound_runs(region.area()), lists.state(page) is :free, page != run
+  require is_aligned(page, lists.page_size),
+    differ_only_in(region, sound, page, page + lists.page_size)
+
+  claim next_of(region, run) == next_of(sound, run)
+    and previous_of(region, run) == previous_of(sound, run)
+
+  run_at(lists, region.area(), page)
+  run_is_whole_pages(run, lists.page_size, lists.cells.at(page).order)
+  prove run + lists.page_size <= page
+  same_word(region, sound, run + next_link)
+  same_word(region, sound, run + previous_link)
+}
+
 proof fn pushing_keeps_links(
   before: FreeLists,
   was: Region,
@@ -115,6 +188,12 @@ proof fn pushing_keeps_links(
   require after.has_run(run, order, :free), after.has_same_other_runs(before, run)
   require after.cells.at(run).age == before.clock.now, after.clock.now == before.clock.now + 1
   require after.has_new_head(before, zone, order, run)
+  require after.has_new_tail(
+    before,
+    zone,
+    order,
+    if head == no_run { run } else { before.tails[zone][order] },
+  )
   require next_of(region, run) == head, previous_of(region, run) == no_run
   require every other: Address {
     if before.is_free_run(other) {
@@ -156,6 +235,12 @@ proof fn removing_keeps_links(
     order,
     if previous == no_run { next } else { before.heads[zone][order] },
   )
+  require after.has_new_tail(
+    before,
+    zone,
+    order,
+    if next == no_run { previous } else { before.tails[zone][order] },
+  )
   require every other: Address {
     if before.is_free_run(other) and other != run {
       next_of(region, other) == (if other == previous { next } else { next_of(was, other) })
@@ -178,6 +263,10 @@ proof fn removing_keeps_links(
   prove every z: Zone {
     every n: Order { after.has_right_head(region, z, n) }
   }
+
+  prove every z: Zone {
+    every n: Order { after.has_right_tail(region, z, n) }
+  }
 }
 
 // The lists depend on no part of the region but the free runs.
@@ -186,7 +275,9 @@ proof fn links_unchanged(before: FreeLists, was: Region, after: FreeLists, regio
     before.has_sound_runs(was.area()),
     region.area() == was.area()
   require identical(after.zones, before.zones)
-  require after.heads == before.heads, after.filled_orders == before.filled_orders
+  require after.heads == before.heads,
+    after.tails == before.tails,
+    after.filled_orders == before.filled_orders
   require after.clock.now == before.clock.now, after.has_same_other_runs(before, -1)
   require every address: Address {
     if before.state(address) is :free { region.at(address) == was.at(address) }
