@@ -1,0 +1,67 @@
+// A block or a reservation that leaves room for both tables isn't refused. The first four are the
+// owner's cases.
+import bootmem { Area, BootAllocator, Kind }
+import ./helpers { area, entry, find, spans, start }
+
+const low = 0x2_8000
+
+fn start_with_45_spans() -> BootAllocator {
+  entries = List.filled_by(40, n => {
+    entry(n * 4096, (n + 1) * 4096, if n % 2 == 0 { Kind.reserved } else { :temporary })
+  })
+
+  var boot = start(3 << 20, entries, page_size: 4096)
+  boot.reserve(Area.at((3 << 20) - 16, 16))
+  expect find(boot, :directory) == Area.at(low, 760)
+  expect find(boot, :span_table) == Area.at(0x2f_fa00, 784)
+  boot
+}
+
+test "the table grows by less, so that the directory can have its old home" {
+  var boot = start_with_45_spans()
+  if each(true, false) {
+    expect boot.allocate(0x2d_7b00, :permanent).area.start == low
+  } else {
+    boot.reserve(area(low, 0x2f_fb00))
+  }
+
+  expect find(boot, :directory)?.start == 0x2f_fb00
+  var pages = boot.hand_over()
+  expect pages.free_pages() == 0 and pages.reclaim() == 20
+}
+
+test "the table moves to make room for the directory" {
+  var boot = start_with_45_spans()
+  expect boot.allocate(0x2d_7a00, :permanent).area.start == low
+  expect find(boot, :directory)?.start == 0x2f_fa00
+}
+
+test "every block that leaves room for both is given, and they stay put if it fits between them" {
+  for size in 0x2d_7709..=0x2d_7b60 {
+    var boot = start_with_45_spans()
+    expect boot.allocate(size, :permanent).area.start == low
+  }
+
+  var boot = start_with_45_spans()
+  expect boot.allocate(0x2d_7708, :permanent).area.start == 0x2_82f8
+  expect find(boot, :directory)?.start == low and find(boot, :span_table)?.start == 0x2f_fa00
+}
+
+test "a block that leaves too little is refused" {
+  var boot = start_with_45_spans()
+  expect boot.allocate(each(0x2d_7b61, 0x2d_7e00), :permanent) fails :no_room_for_table
+  expect find(boot, :directory)?.start == low
+  expect boot.allocate(0x2d_7ff1, :permanent) fails :out_of_memory
+}
+
+test "a full table that can't move stays, if the directory exactly fills what's left" {
+  var boot = start(4096, List.filled_by(15, n => entry(2 * n, 2 * n + 1, :reserved)))
+  for n in 0..15 {
+    _ = boot.allocate(1, :startup, align: 1, within: Area.at(2 * n + 1, 1))
+  }
+
+  expect spans(boot).size == 32 and find(boot, :span_table) is none
+
+  expect boot.allocate(4096 - 30 - 16, :permanent, align: 1, within: area(0, 4080)).area.start == 30
+  expect find(boot, :directory) == area(4080, 4096) and find(boot, :span_table) is none
+}
