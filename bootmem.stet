@@ -222,6 +222,17 @@ pub fn BootAllocator.allocate(
     }
   }
 
+  // It's refused for lack of room only over a place that would leave the tables none to move to.
+  claim if fails :no_room_for_table {
+    any start: Address {
+      start % align == 0
+        and within.start <= start
+        and start + size <= within.end
+        and (every address in start..start + size { (old self).owner(address) is :free })
+        and not (old self).could_move_tables_from(start, start + size)
+    }
+  }
+
   proof table_is_intact(self)
   request = Request { size, align, side: lifetime.side(), bounds: within }
   proof room_is_in_region(@table, @region, size)
@@ -261,6 +272,8 @@ pub fn BootAllocator.reserve(edit self, area: Area) fails Problem {
   claim (fails :in_use)
     == any address in area.start..area.end { (old self).usage(address) is :permanent | :startup }
 
+  claim if fails :no_room_for_table { not (old self).could_move_tables_from(area.start, area.end) }
+
   proof table_is_intact(self)
   wanted = area.intersection(@region.area())
   if wanted.is_empty() { return }
@@ -282,7 +295,7 @@ fn BootAllocator.mark(edit self, span: Span) fails Problem {
   claim if succeeds {
     @table.is_outside(span.area) and not @directory.overlaps(span.area)
   } else {
-    fails :no_room_for_table
+    fails :no_room_for_table and not (old self).could_move_tables_from(span.area.start, span.area.end)
   }
 
   claim every address: Int {
@@ -834,6 +847,20 @@ pub spec fn BootAllocator.has_best_directory(self) -> Bool {
   every start: Address {
     if every address in start..start + @directory.size() { @usage(address) is :free | :directory } {
       @zones.prefers(:bottom, @directory.start, start)
+    }
+  }
+}
+
+// Whether both tables have places outside start..end. The table's has six spare rows, and is on
+// bytes that are free. The directory's may also be where either of them is now.
+pub spec fn BootAllocator.could_move_tables_from(self, start: Int, end: Int) -> Bool {
+  any home: Address {
+    any directory: Address {
+      (home_end, directory_end) = (home + (@table.count + 6) * 8, directory + @directory.size())
+      home % 8 == 0
+        and (home_end <= directory or directory_end <= home)
+        and (every address in home..home_end { @usage(address) is :free and not (start <= address < end) })
+        and every address in directory..directory_end { @owner(address) is :free and not (start <= address < end) }
     }
   }
 }

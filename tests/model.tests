@@ -163,32 +163,60 @@ fn Model.rows_with_new_directory(self, usages: [Usage]) -> Int {
 // Whether the table is in a new span's way, or too small for it and the directory.
 fn Model.must_move_table(self, usages: [Usage], span: Span) -> Bool {
   after = @painted(usages, span)
-  has_directory = after.count(usage => usage is :directory) == @directory_size
-  rows = if has_directory { count_spans(after) } else { @rows_with_new_directory(after) }
-  size = usages.count(usage => usage is :span_table)
-  after.count(usage => usage is :span_table) < size or rows > if size == 0 { 32 } else { size / 8 }
+  rows = if @has_directory(after) { count_spans(after) } else { @rows_with_new_directory(after) }
+  not keeps_home(usages, after, rows)
 }
 
-// A new span may be refused for lack of room only if there's no way at all to place the tables that
-// have to move. The directory may overlap its old place, but neither may overlap the table's.
-fn Model.expect_no_room(self, usages: [Usage], span: Span) {
-  after = @painted(usages, span)
-  (table_size, directory_size) = ((count_spans(usages) + 6) * 8, @directory_size)
-  directories = @places(without_directory(after), directory_size, 1, @area())
-  if directories.is_empty() { return }
-  expect @must_move_table(usages, span)
-  homes = @places(after, table_size, 8, @area())
-  if homes.is_empty() { return }
+fn Model.has_directory(self, usages: [Usage]) -> Bool {
+  usages.count(usage => usage is :directory) == @directory_size
+}
 
-  // They overlap even when they're as far apart as they can be.
-  expect homes[0] + table_size > directories[directories.size - 1]
-  expect directories[0] + directory_size > homes[homes.size - 1]
+// Whether a change leaves the table all of its home, and that holds this many rows.
+fn keeps_home(before: [Usage], after: [Usage], rows: Int) -> Bool {
+  size = before.count(usage => usage is :span_table)
+  after.count(usage => usage is :span_table) == size
+    and rows <= if size == 0 { 32 } else { size / 8 }
+}
+
+// Whether a new span leaves the directory a place, and the table enough rows where it is.
+fn Model.table_could_stay(self, usages: [Usage], span: Span) -> Bool {
+  var after = @painted(usages, span)
+  if not @has_directory(after) {
+    start = @directory_place(after) else return false
+    directory = Span { area: Area.at(start, @directory_size), usage: :directory }
+    after = @painted(without_directory(after), directory)
+  }
+
+  keeps_home(usages, after, count_spans(after))
+}
+
+// Whether it leaves places for both if the table moves. The table takes only free bytes, and needs
+// six spare rows. The directory may also take its own old place, and the table's.
+fn Model.table_could_move(self, usages: [Usage], span: Span) -> Bool {
+  table_size = (count_spans(usages) + 6) * 8
+  homes = @places(@painted(usages, span), table_size, 8, @area())
+  directories = @places(@painted(@owners, span), @directory_size, 1, @area())
+  if homes.is_empty() or directories.is_empty() { return false }
+
+  // They're put as far apart as they can be.
+  homes[0] + table_size <= directories[directories.size - 1]
+    or directories[0] + @directory_size <= homes[homes.size - 1]
+}
+
+// A new span may be refused for lack of room only if there's no way at all to place the tables.
+fn Model.expect_no_room(self, usages: [Usage], span: Span) {
+  expect not @table_could_stay(usages, span) and not @table_could_move(usages, span)
+}
+
+fn Model.expect_no_room_to_boot(self) {
+  expect @directory_place(@owners) is none or @must_move_table(@owners, no_span)
+  expect not @table_could_move(@owners, no_span)
 }
 
 fn Model.expect_no_needless_move(self, usages: [Usage], span: Span, boot: BootAllocator) {
   home = spans(boot).first_where(other => other.usage is :span_table)?.area.start
   if home != usages.find(:span_table).map(at => @base + at) {
-    expect @must_move_table(usages, span)
+    expect @must_move_table(usages, span) or @directory_place(@painted(usages, span)) is none
   }
 
   directory = spans(boot).first_where(other => other.usage is :directory)?.area.start
@@ -569,7 +597,7 @@ test "so does a boot whose map only just fits, or only just doesn't" (seed: u32)
   var model = Model.new(memory, base, map, page_size, boundaries)
   boot = model.boot(edit map) catch problem {
     expect problem == :no_room_for_table
-    model.expect_no_room(model.owners, no_span)
+    model.expect_no_room_to_boot()
     return
   }
 
@@ -600,7 +628,7 @@ test "so does a boot whose tables compete for a few gaps" (seed: u32) {
   boundaries = random_boundaries(area(base, base + size), page_size, edit rng)
   var model = Model.new(memory, base, map, page_size, boundaries)
   var boot = model.boot(edit map) catch :no_room_for_table {
-    model.expect_no_room(model.owners, no_span)
+    model.expect_no_room_to_boot()
     return
   }
 
@@ -615,6 +643,39 @@ test "so does a boot whose tables compete for a few gaps" (seed: u32) {
 
   for _ in 0..rng.below(4) {
     model.allocate_on_tables(edit boot, model.compare(boot), edit rng)
+  }
+
+  model.finish(boot, edit rng)
+}
+
+test "so does a boot with a call that leaves the tables barely enough" (seed: u32) {
+  var rng = random.new(seed)
+  (size, page_size) = (2500 + rng.below(1500), 16)
+  (base, memory) = (random_base(size, edit rng), rng.bytes(size))
+
+  // The table starts in the region, and then moves down, which leaves a gap above it.
+  var map =
+    List.filled_by(16 + rng.below(3), n => entry(base + 2 * n, base + 2 * n + 1, :temporary))
+  map.push(entry(base + 40, base + size, :usable))
+  boundaries = random_boundaries(area(base, base + size), page_size, edit rng)
+  var model = Model.new(memory, base, map, page_size, boundaries), boot = model.boot(edit map)
+  top = base + size - 100 - rng.below(250)
+  model.reserve(edit boot, model.compare(boot), area(top, base + size))
+
+  // Each call leaves a little more than the one before, from about what both tables need.
+  needed = (spans(boot).size + 6) * 8 + model.directory_size
+  var end = top - needed + rng.below(20)
+  start = base + 40 + [0, 0, rng.below(400)][rng.below(3)]
+  if rng.chance(0.5) { end -= rng.below(needed) }
+  for _ in 0..4 {
+    (usages, wanted) = (model.compare(boot), area(start, max(start + 1, end)))
+    if rng.chance(0.7) {
+      model.reserve(edit boot, usages, wanted)
+    } else {
+      model.allocate(edit boot, usages, max(wanted.size() - rng.below(20), 1), wanted, edit rng)
+    }
+
+    end -= rng.below(10)
   }
 
   model.finish(boot, edit rng)
