@@ -1,7 +1,7 @@
 # Notes
 
 ## Open questions
-None.
+- Should the directory take a worse place, if that would save a row in a table that's full and has no new home? The ticket says both that a call isn't refused while the tables could be placed, and that the rules for their places stand. For now the directory goes only where a permanent block would, as is proved, so that call is refused.
 
 ## Rules that must always hold
 1. Where map entries conflict, the more restrictive one wins: reserved, then temporary, then usable.
@@ -17,6 +17,7 @@ None.
 11. Reserving a page costs no other page: with no floors, every run that could be taken before, and doesn't include it, still can be.
 12. With no floors, exactly as many single pages can be taken as are said to be free.
 13. Whatever a page holds, reserving it writes no reserved byte and no block, and costs no other page.
+14. A block or a reservation is never refused for lack of room for the tables while both could be placed.
 
 ## Other rules
 - A temporary area is memory, even with no usable entry under it, so `reclaim` frees its pages.
@@ -32,9 +33,10 @@ None.
 - The boot table's pages are in use until reclaiming frees them, or for good if the table stays.
 - Parts of an entry or a reservation that lie outside the region are ignored. A page that's only partly inside it is never handed over, but can be part of a bank, since early blocks may lie there.
 - The page directory is set aside by `new`, in one piece where a permanent block aligned to 1 would go, so a map with no such gap is refused. When it moves, it goes by the same rule, and its old bytes count as free. Its size is settled by the map, and later reservations don't shrink it.
-- The table moves only when it's full, or in an area that's being reserved or carved. Placing the page directory always counts as needing one more row, or two if it would start at a zone's boundary with free bytes on both sides of it.
+- The table moves only when it's full, when it's in an area that's being reserved or carved, or when the directory has to move and fits nowhere without the table's bytes.
+- Placing the page directory counts as needing one more row, or two if it would start at a zone's boundary with free bytes on both sides of it. But if the table can't move, a block or a reservation isn't refused over a row that the directory doesn't use, as when it exactly fills a gap. A map still is.
 - The table takes no notice of zones, and still goes as high as it can. If both tables need a place, the table gets its own first, so it may leave the directory only a lower zone.
-- If memory is too short for the table to double, or that would crowd out the page directory, it grows by less. A new home needs at least six spare rows, and can't overlap the old one or the directory.
+- If memory is too short for the table to double, or that would crowd out the page directory, it grows by less. A new home needs at least six spare rows, and can't overlap the old one or where the directory was. The directory may take the table's old home.
 - The tables make way for a block only when no free place fits it. If they can't leave the place that's then chosen, it's refused with `:no_room_for_table`, and no other place is tried.
 - A refused reservation or early block may still have moved the table.
 - A zone is a range of addresses, whatever memory lies there. So a boundary may be outside the region, and the top zone is the one above the last boundary even if it's empty.

@@ -74,7 +74,7 @@ A call that's refused fails with a `Problem`, and leaves every block and reserva
 | Problem | When |
 |-|-|
 | `:out_of_memory` | Nothing free fits the request, or floors guard all that does. For an early block, nothing would fit even with the allocator's tables gone. |
-| `:no_room_for_table` | One of the allocator's tables has to be placed, grow or move, and no gap would hold it. For an early block, no other place is then tried. |
+| `:no_room_for_table` | One of the allocator's tables has to be placed, grow or move, and there aren't places for both. For an early block, no other place is then tried. |
 | `:in_use` | Part of the area or page to reserve is in a live block, or after the handover, in one of the allocator's tables. |
 | `:not_allocated` | `free` was given an address that `allocate` didn't return, or that's already free. |
 
@@ -105,6 +105,7 @@ Memory is trusted to keep what's written to it, apart from the one page that `re
 - Neither table ever moves onto a block or a reserved byte, and carving moves the directory only if the block lies on it.
 - After `new`, and whenever it moves, the directory is where a permanent block aligned to 1 would go.
 - When the table moves, it takes only bytes that were free, its old home is free again, and it says the same as before of every other byte.
+- `reserve` never fails with `:no_room_for_table` if the table has a new home and the directory a place beside it, both outside the area. That home is on free bytes and has six spare rows, and the directory may also lie where either table was. Carving fails that way only if the block fits at some place that leaves no such pair.
 - `hand_over` frees every wholly free page, and no other.
 - `reclaim` leaves taken pages taken. Every other page is then free, unless it's reserved in whole or in part, or holds part of a permanent block, the page directory or a table that stays. The table stays only if more than 32 reserved areas share pages with permanent blocks.
 - The page allocator's `allocate` takes only free pages, in an aligned run of the right size, so no page is given out twice unless it's freed in between. The allocator writes nothing to pages while they're taken.
@@ -122,7 +123,7 @@ Memory is trusted to keep what's written to it, apart from the one page that `re
 
 **Only tested,** by examples and by random boots beside a model of every byte (tests/model.tests). Those lie anywhere up to 2^56, with any zones, bounds, floors and reserved pages, and some have maps that only just fit.
 - No call panics on valid input, and every call ends.
-- The table moves only when it's full or in the way, and `:no_room_for_table` comes only when the tables can't be placed. So it's only tested that `new`, `reserve` and carving ever succeed.
+- The table moves only when it's full, or in the way of a block, a reservation or the directory. `:no_room_for_table` doesn't come when the table could stay where it is, and a block is judged by the one place that was chosen for it. It's only tested that `new` ever succeeds.
 - A block that wouldn't fit even with the tables gone is refused as `:out_of_memory`, and not with another problem.
 - The page directory has no more bytes than "What it costs" says.
 - Reserving a damaged page of any kind gives the same answer, counts and other bytes as it would have if the page were sound (bootmem.tests).

@@ -295,7 +295,8 @@ fn BootAllocator.mark(edit self, span: Span) fails Problem {
   claim if succeeds {
     @table.is_outside(span.area) and not @directory.overlaps(span.area)
   } else {
-    fails :no_room_for_table and not (old self).could_move_tables_from(span.area.start, span.area.end)
+    fails :no_room_for_table
+      and not (old self).could_move_tables_from(span.area.start, span.area.end)
   }
 
   claim every address: Int {
@@ -312,23 +313,26 @@ fn BootAllocator.mark(edit self, span: Span) fails Problem {
     return
   }
 
-  // The directory holds nothing yet, so its new place may overlap its old one.
-  request = directory_request(@directory.size())
-  nearby = @table.with_free_neighbors(@region, @directory)
-  leave = @room_for_directory(request, nearby, area) else nowhere
-
-  // Its new place takes a row or two, and each end of its old one that joins a free span gives one
-  // back.
-  var new_rows = @table.added_rows(@region, span) + 1
-  if @zones.splits_gap(request, part => @room_for_directory(part, nearby, area)) { new_rows += 1 }
-  if nearby.start < @directory.start < area.start { new_rows -= 1 }
-  if area.end < @directory.end < nearby.end { new_rows -= 1 }
-  @table.make_room(edit @region, new_rows, area, leave)
+  @make_room_for_directory(span)
+  proof table_is_intact(self)
+  spec made_room = self
 
   // In this order, the table never has more rows than it starts or ends with.
   @table.paint(edit @region, Span { area: @directory, usage: :free })
   spec (searched, was) = (@table, @region)
+  request = directory_request(@directory.size())
   place = @table.find_best_room(@region, @zones, request, area)
+  proof if place is none {
+    span_table.search_saw_all(
+      searched,
+      was,
+      request,
+      area,
+      made_room.table.usages.painted(area.start, area.end, span.usage),
+    )
+    prove not made_room.has_place_for_directory(area)
+  }
+
   if place is not none { @table.paint(edit @region, span) }
   @directory = place else @directory
   @table.paint(edit @region, Span { area: @directory, usage: :directory })
@@ -340,9 +344,72 @@ fn BootAllocator.mark(edit self, span: Span) fails Problem {
   proof span_table.search_saw_all(searched, was, request, area, @table.usages)
 }
 
+// Moves the table if it has to, for a span that's about to push the directory out.
+fn BootAllocator.make_room_for_directory(edit self, span: Span) fails Problem {
+  proved require @directory.overlaps(span.area)
+  claim @region.is_same_in(old @region, span.area)
+  claim @directory == old @directory and identical(@zones, old @zones)
+  claim if succeeds { @table.is_outside(span.area) } else { fails :no_room_for_table }
+  claim every address: Int {
+    @owner(address) == (old self).owner(address)
+      and (@owner(address) is :free or @byte(address) == (old self).byte(address))
+  }
+
+  claim if (old self).could_move_tables_from(span.area.start, span.area.end) {
+    succeeds and @has_place_for_directory(span.area)
+  }
+
+  proof table_is_intact(self)
+  area = span.area
+
+  // The directory holds nothing yet, so its new place may overlap its old one.
+  request = directory_request(@directory.size())
+  prove @usage(@directory.start) is :directory and @usage(@directory.end - 1) is :directory
+  prove @table.has_span(@region.area(), Span { area: @directory, usage: :directory })
+  nearby = @table.with_free_neighbors(@region, @directory)
+  room = @room_for_directory(request, nearby, area)
+  leave = room else nowhere
+
+  // Its new place takes a row or two, and each end of its old one that joins a free span gives one
+  // back.
+  var new_rows = @table.added_rows(@region, span) + 1
+  if @zones.splits_gap(request, part => @room_for_directory(part, nearby, area)) { new_rows += 1 }
+  if nearby.start < @directory.start < area.start { new_rows -= 1 }
+  if area.end < @directory.end < nearby.end { new_rows -= 1 }
+
+  // The table moves if it has to, or if the directory needs its home. Failing that, it may still be
+  // able to stay, since a directory that fills its gap takes no row after all.
+  proof if room is some(place) { room_is_place(self, area, place.start) }
+  proof if @could_move_tables_from(area.start, area.end) { places_give_home(self, request, area) }
+  if room is none or @table.must_move(@region, new_rows, area) {
+    if @directory_would_fill_gap(request, nearby, area) { new_rows -= 1 }
+    has_moved = @table.move_beside(edit @region, request, area, leave)
+    if not has_moved { @table.make_room(edit @region, new_rows, area, leave) }
+    @snapshot = proof_only(@region)
+    proof if has_moved { moving_leaves_place(old self, self, request, area) }
+  }
+}
+
 // Returns any place outside `avoid` that's free or `nearby`, which is the directory's own gap.
 fn BootAllocator.room_for_directory(self, request: Request, nearby: Area, avoid: Area) -> Area? {
   request.fit_around(nearby, avoid) else @table.find_room(@region, request, avoid)
+}
+
+// Whether the directory's best place has no free byte on either side, if the table stays.
+fn BootAllocator.directory_would_fill_gap(
+  self,
+  request: Request,
+  nearby: Area,
+  avoid: Area,
+) -> Bool {
+  best = @zones.search(request, part => {
+    (near, other) = (part.fit_around(nearby, avoid), @table.find_room(@region, part, avoid))
+    if near is some(a) and other is some(b) and b.start < a.start { other } else { near else other }
+  })
+
+  place = best else return false
+  bounds = Area { start: max(place.start - 1, 0), end: min(place.end + 1, area.address_limit) }
+  @room_for_directory(Request { ..request, size: request.size + 1, bounds }, nearby, avoid) is none
 }
 
 // Whether this allocator has given out all of the block's bytes, for the block's lifetime.
@@ -859,8 +926,21 @@ pub spec fn BootAllocator.could_move_tables_from(self, start: Int, end: Int) -> 
       (home_end, directory_end) = (home + (@table.count + 6) * 8, directory + @directory.size())
       home % 8 == 0
         and (home_end <= directory or directory_end <= home)
-        and (every address in home..home_end { @usage(address) is :free and not (start <= address < end) })
-        and every address in directory..directory_end { @owner(address) is :free and not (start <= address < end) }
+        and (every address in home..home_end {
+          @usage(address) is :free and not (start <= address < end)
+        })
+        and every address in directory..directory_end {
+          @owner(address) is :free and not (start <= address < end)
+        }
+    }
+  }
+}
+
+// Whether the directory has a place outside an area, with the table where it is.
+spec fn BootAllocator.has_place_for_directory(self, area: Area) -> Bool {
+  any start: Address {
+    every address in start..start + @directory.size() {
+      @usage(address) is :free | :directory and not area.has(address)
     }
   }
 }
@@ -956,6 +1036,55 @@ proof fn table_is_intact(boot: BootAllocator) {
   claim boot.table.is_valid(boot.region)
 
   span_table.only_home_matters(boot.table, boot.snapshot, boot.region)
+}
+
+proof fn places_give_home(boot: BootAllocator, request: Request, area: Area) {
+  require boot.could_move_tables_from(area.start, area.end)
+  require request.size == boot.directory.size(), request.align == 1, request.bounds == anywhere
+  claim not boot.table.has_no_home_beside(boot.region, request, area)
+
+  table_is_intact(boot)
+  prove every start: Address {
+    if every address in start..start + request.size {
+      boot.owner(address) is :free and not area.has(address)
+    } {
+      boot.table.could_make_room_at(boot.region, request, area, start)
+    }
+  } by {
+    room_is_in_region(boot.table, boot.region, request.size)
+    shared = max(start, area.start)
+    prove if shared < start + request.size { boot.owner(shared) is :free and not area.has(shared) }
+  }
+}
+
+proof fn room_is_place(boot: BootAllocator, area: Area, start: Address) {
+  require every address in start..start + boot.directory.size() {
+    boot.usage(address) is :free | :directory and not area.has(address)
+  }
+
+  claim boot.has_place_for_directory(area)
+}
+
+proof fn moving_leaves_place(
+  before: BootAllocator,
+  after: BootAllocator,
+  request: Request,
+  area: Area,
+) {
+  require before.table.leaves_room(before.region, request, area, after.table.home else nowhere)
+  require request.size == after.directory.size(),
+    every address: Int { after.owner(address) == before.owner(address) }
+  claim after.has_place_for_directory(area)
+
+  home = after.table.home else nowhere
+  prove every start: Address {
+    if before.table.could_make_room_at(before.region, request, area, start)
+        and (home.end <= start or start + request.size <= home.start) {
+      after.has_place_for_directory(area)
+    }
+  } by {
+    room_is_place(after, area, start)
+  }
 }
 
 proof fn records_are_intact(pages: PageAllocator) {

@@ -64,7 +64,8 @@ pub fn SpanTable.new(
   var table = SpanTable {}
   if count + 1 > built_in_rows or needs_two_rows {
     leave = if next is some(request) { last_fit(spans, request) else nowhere } else { nowhere }
-    table.home = choose_home(count, leave, request => last_fit(spans, request))
+    table.home =
+      choose_home(count, leave, request => last_fit(spans, request)) else fail :no_room_for_table
   }
 
   prove if is_whole and table.home is some(home) { spans.is_free(home) }
@@ -126,24 +127,29 @@ fn last_fit(spans: Spans, request: Request) -> Area? {
   last
 }
 
-// Finds a place for a table that has `count` rows now. It asks for twice what's needed, so that
-// moves are rare, and settles for less if memory outside `leave` is short.
-fn choose_home(count: Size, leave: Area, find: fn(Request) -> Area?) -> Area fails Problem {
-  needed = count + spare_rows
-  var extra = needed
+// Finds a place for a table that has `count` rows now, outside `leave` if it can. As a last resort
+// the table goes first, in case the directory fits after it or in another gap.
+fn choose_home(count: Size, leave: Area, find: fn(Request) -> Area?) -> Area? {
+  largest_home(count, leave.end, leave.start, find)
+    else find(Request { ..smallest_home(count), side: :bottom })
+}
+
+// Finds one that starts at or above `from`, or else ends at or below `until`. It asks for twice
+// what's needed, so that moves are rare, and settles for less if memory is short.
+fn largest_home(count: Size, from: Address, until: Address, find: fn(Request) -> Area?) -> Area? {
+  var extra = count + spare_rows
   loop {
-    request = Request { size: (needed + extra) * row_size, align: row_size, side: :top }
-    above = Request { ..request, bounds: Area { ..anywhere, start: leave.end } }
-    below = Request { ..request, bounds: Area { ..anywhere, end: leave.start } }
+    request = Request { ..smallest_home(count), size: (count + spare_rows + extra) * row_size }
+    above = Request { ..request, bounds: Area { ..anywhere, start: from } }
+    below = Request { ..request, bounds: Area { ..anywhere, end: until } }
     if (find(above) else find(below)) is some(home) { return home }
-
-    // As a last resort it goes first, in case the directory fits after it or in another gap.
-    if extra == 0 {
-      return find(Request { ..request, side: :bottom }) else fail :no_room_for_table
-    }
-
+    if extra == 0 { return none }
     extra /= 2
   }
+}
+
+fn smallest_home(count: Size) -> Request {
+  Request { size: (count + spare_rows) * row_size, align: row_size, side: :top }
 }
 
 pub fn SpanTable.span(self, region: Region, row: Size) -> Span {
@@ -194,6 +200,10 @@ pub fn SpanTable.is_all(self, region: Region, area: Area, usage: Usage) -> Bool 
 
 // Returns a span's area, together with any free span on either side of it.
 pub fn SpanTable.with_free_neighbors(self, region: Region, area: Area) -> Area {
+  claim if @is_stored_in(region) and @has_span(region.area(), Span { area, usage: :directory }) {
+    every address in result.start..result.end { @usages.at(address) is :free | :directory }
+  }
+
   rows = @rows(region)
   row = @count.partition_point(other => start_of(rows, other) < area.start)
   first = if row > 0 and usage_of(rows, row - 1) is :free { row - 1 } else { row }
@@ -247,14 +257,19 @@ pub fn SpanTable.find_room(self, region: Region, request: Request, avoid: Area =
 }
 
 // Does the same as `find_room`, but as if the bytes under this table and the directory were free.
-pub fn SpanTable.find_room_without_tables(self, region: Region, request: Request) -> Area? {
+pub fn SpanTable.find_room_without_tables(
+  self,
+  region: Region,
+  request: Request,
+  avoid: Area = nowhere,
+) -> Area? {
   proved require @is_valid(region)
   claim if result is some(place) {
-    place.size() == request.size and @could_make_room_at(region, request, place.start)
+    place.size() == request.size and @could_make_room_at(region, request, avoid, place.start)
   }
 
   claim every start: Address {
-    if @could_make_room_at(region, request, start) {
+    if @could_make_room_at(region, request, avoid, start) {
       result is some(place)
         and if request.side is :bottom { place.start <= start } else { place.start >= start }
     }
@@ -271,11 +286,11 @@ pub fn SpanTable.find_room_without_tables(self, region: Region, request: Request
       request.side is :top
         and place.size() == request.size
         and place.end <= edge
-        and @could_make_room_at(region, request, place.start)
+        and @could_make_room_at(region, request, avoid, place.start)
     }
 
     invariant every start: Address {
-      if @could_make_room_at(region, request, start) and start + request.size <= edge {
+      if @could_make_room_at(region, request, avoid, start) and start + request.size <= edge {
         found is some(place) and place.start >= start
       }
     }
@@ -283,7 +298,8 @@ pub fn SpanTable.find_room_without_tables(self, region: Region, request: Request
     span = @span(region, row)
     if span.usage is not (:free | :span_table | :directory) {
       gap_start = span.area.end
-    } else if request.fit(Area { start: gap_start, end: span.area.end }) is some(place) {
+    } else if request.fit_around(Area { start: gap_start, end: span.area.end }, avoid)
+        is some(place) {
       if request.side is :bottom { return place }
       found = place
     }
@@ -323,11 +339,11 @@ pub fn SpanTable.find_best_room_without_tables(
 ) -> Area? {
   proved require @is_valid(region)
   claim if result is some(place) {
-    place.size() == request.size and @could_make_room_at(region, request, place.start)
+    place.size() == request.size and @could_make_room_at(region, request, nowhere, place.start)
   }
 
   claim every start: Address {
-    if @could_make_room_at(region, request, start) {
+    if @could_make_room_at(region, request, nowhere, start) {
       result is some(place) and zones.prefers(request.side, place.start, start)
     }
   }
@@ -340,6 +356,10 @@ pub fn SpanTable.mark(edit self, edit region: Region, span: Span) fails Problem 
   claim region.is_same_in(old region, span.area)
   claim if succeeds { @is_outside(span.area) } else { fails :no_room_for_table }
   claim if fails { identical(self, old self) and identical(region, old region) }
+  claim if fails and @is_valid(region) {
+    every home: Address { not @could_move_to(home, span.area) }
+  }
+
   claim if (old self).is_valid(old region) and span.usage is not :span_table {
     @is_valid(region) and (old self).allows(old region, region) and every address: Int {
       @usage_under(address)
@@ -374,19 +394,104 @@ pub fn SpanTable.make_room(
   claim region.is_same_in(old region, avoid)
   claim if succeeds { @is_outside(avoid) } else { fails :no_room_for_table }
   claim if fails { identical(self, old self) and identical(region, old region) }
-
-  // A move takes only free bytes, loses no row, and leaves the old home free.
-  claim if (old self).is_valid(old region) {
-    @is_valid(region)
-      and (@home == old @home or (old self).gives(@home else nowhere, :free))
-      and (old self).allows(old region, region)
-      and every address: Int { @usage_under(address) == (old self).usage_under(address) }
+  claim if (old self).is_valid(old region) { @has_only_moved(region, old self, old region) }
+  claim if fails and @is_valid(region) {
+    every home: Address { not @could_move_to(home, avoid) }
   }
 
-  is_in_the_way = @home is some(home) and home.overlaps(avoid)
-  if @count + new_rows <= @rows(region).size / row_size and not is_in_the_way { return }
-  new_home = choose_home(@count, leave, request => @find_room(region, request, avoid))
+  if not @must_move(region, new_rows, avoid) { return }
+  new_home = @find_home(region, avoid, leave) else fail :no_room_for_table
   @move_to(edit region, new_home)
+}
+
+// Whether the table is too small for `new_rows` more rows, or lies in `avoid`.
+pub fn SpanTable.must_move(self, region: Region, new_rows: Int, avoid: Area) -> Bool {
+  claim result or @is_outside(avoid)
+
+  @count + new_rows > @rows(region).size / row_size or (@home else nowhere).overlaps(avoid)
+}
+
+// Moves the table out of `avoid`, to a home that leaves the directory a place outside it too. That
+// place may be the old home. Returns false, and changes nothing, if there's no such home.
+pub fn SpanTable.move_beside(
+  edit self,
+  edit region: Region,
+  directory: Request,
+  avoid: Area,
+  leave: Area,
+) -> Bool {
+  proved require @is_valid(region), directory.side is :bottom
+  claim region.is_same_in(old region, avoid) and @has_only_moved(region, old self, old region)
+  claim if result {
+    @is_outside(avoid) and (old self).leaves_room(old region, directory, avoid, @home else nowhere)
+  } else {
+    identical(self, old self)
+      and identical(region, old region)
+      and @has_no_home_beside(region, directory, avoid)
+  }
+
+  new_home = @find_home_beside(region, directory, avoid, leave) else return false
+  @move_to(edit region, new_home)
+  true
+}
+
+// The home is the one that `make_room` would choose, unless that would crowd the directory out.
+fn SpanTable.find_home_beside(
+  self,
+  region: Region,
+  directory: Request,
+  avoid: Area,
+  leave: Area,
+) -> Area? {
+  proved require @is_valid(region), directory.side is :bottom
+  claim if result is some(home) {
+    @gives(home, :free)
+      and not home.overlaps(avoid)
+      and @leaves_room(region, directory, avoid, home)
+  } else {
+    @has_no_home_beside(region, directory, avoid)
+  }
+
+  // A home leaves the directory a place just if it's above the lowest one, or below the highest.
+  lowest = try @find_room_without_tables(region, directory, avoid)
+  highest = try @find_room_without_tables(region, Request { ..directory, side: :top }, avoid)
+  usual = try @find_home(region, avoid, leave)
+  if lowest.end <= usual.start or usual.end <= highest.start { return usual }
+  @find_largest_home(region, avoid, lowest.end, highest.start)
+}
+
+fn SpanTable.find_home(self, region: Region, avoid: Area, leave: Area) -> Area? {
+  claim if result is some(home) { not home.overlaps(avoid) }
+  claim if @is_valid(region) {
+    if result is some(home) {
+      @gives(home, :free)
+    } else {
+      every home: Address { not @could_move_to(home, avoid) }
+    }
+  }
+
+  proof if @is_valid(region) { homes_are_room(self, region, avoid) }
+  choose_home(@count, leave, request => @find_room(region, request, avoid))
+}
+
+fn SpanTable.find_largest_home(
+  self,
+  region: Region,
+  avoid: Area,
+  from: Address,
+  until: Address,
+) -> Area? {
+  proved require @is_valid(region)
+  claim if result is some(home) {
+    @gives(home, :free) and not home.overlaps(avoid) and (from <= home.start or home.end <= until)
+  } else {
+    every home: Address {
+      if @could_move_to(home, avoid) { home < from and until < home + @least_home_size() }
+    }
+  }
+
+  proof homes_are_room(self, region, avoid)
+  largest_home(@count, from, until, request => @find_room(region, request, avoid))
 }
 
 // The rows are copied before either home is painted, because only the new one has room for that.
@@ -556,6 +661,54 @@ pub spec fn SpanTable.allows(self, before: Region, after: Region) -> Bool {
   }
 }
 
+// Whether any move took only free bytes, lost no row, and left the old home free.
+pub spec fn SpanTable.has_only_moved(self, region: Region, before: SpanTable, was: Region) -> Bool {
+  @is_valid(region)
+    and (@home == before.home or before.gives(@home else nowhere, :free))
+    and before.allows(was, region)
+    and every address: Int { @usage_under(address) == before.usage_under(address) }
+}
+
+pub spec fn SpanTable.least_home_size(self) -> Int { (@count + spare_rows) * row_size }
+
+// Whether the smallest new home could start at this address.
+pub spec fn SpanTable.could_move_to(self, home: Int, avoid: Area) -> Bool {
+  home % row_size == 0 and every address in home..home + @least_home_size() {
+    @usages.at(address) is :free and not avoid.has(address)
+  }
+}
+
+// Whether the directory could be outside `avoid` and a new home, with both tables gone from where
+// they are.
+pub spec fn SpanTable.leaves_room(
+  self,
+  region: Region,
+  directory: Request,
+  avoid: Area,
+  home: Area,
+) -> Bool {
+  any start: Address {
+    @could_make_room_at(region, directory, avoid, start)
+      and (home.end <= start or start + directory.size <= home.start)
+  }
+}
+
+// Whether even the smallest new home would overlap each of those places.
+pub spec fn SpanTable.has_no_home_beside(
+  self,
+  region: Region,
+  directory: Request,
+  avoid: Area,
+) -> Bool {
+  every home: Address {
+    every start: Address {
+      if @could_move_to(home, avoid) and @could_make_room_at(region, directory, avoid, start) {
+        start < home + @least_home_size() and home < start + directory.size
+      }
+    }
+  }
+}
+
 // Where a row's span starts. The row after the last starts at the region's end.
 pub spec fn SpanTable.edge(self, region: Region, row: Int) -> Int {
   row_end(@stored(region), row - 1, region.area().end)
@@ -594,9 +747,11 @@ pub spec fn SpanTable.could_make_room_at(
   self,
   region: Region,
   request: Request,
+  avoid: Area,
   start: Address,
 ) -> Bool {
   request.can_start_at(start, region.area())
+    and not Area.at(start, request.size).overlaps(avoid)
     and every address in start..start + request.size { @could_free(address) }
 }
 

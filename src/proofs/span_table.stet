@@ -163,3 +163,21 @@ proof fn room_is_in_one_row(
 
   prove end == region.area().end or table.usages.at(end) != table.stored(region)[row].usage
 }
+
+// A search for the smallest home would find any place that the table could move to.
+proof fn homes_are_room(table: SpanTable, region: Region, avoid: Area) {
+  require table.is_valid(region)
+
+  spec size = table.least_home_size()
+  claim every home: Address {
+    if table.could_move_to(home, avoid) {
+      region.area().start <= home
+        and home + size <= region.area().end
+        and (avoid.is_empty() or avoid.end <= home or home + size <= avoid.start)
+    }
+  } by {
+    prove table.usages.at(home) is :free and table.usages.at(home + size - 1) is :free
+    shared = max(home, avoid.start)
+    prove if shared < home + size { table.usages.at(shared) is :free and not avoid.has(shared) }
+  }
+}
