@@ -1,5 +1,7 @@
 // Runs whole boots beside a model that has an owner and a value for each byte.
-import bootmem { Area, Block, BootAllocator, Entry, Kind, Lifetime, PageAllocator, Span, Usage }
+import bootmem {
+  Area, Block, BootAllocator, Entry, Kind, Lifetime, PageAllocator, Problem, Span, Usage,
+}
 import random { Rng }
 import ./helpers { area, entry, find, free_by_zone, spans }
 
@@ -282,13 +284,20 @@ fn Model.reserve(edit self, edit boot: BootAllocator, usages: [Usage], wanted: A
 
   boot.reserve(wanted) catch problem {
     expect problem == if is_in_use { :in_use } else { :no_room_for_table }
-    if not is_in_use { @expect_no_room(usages, span) }
+    if is_in_use { expect_true_message([]) } else { @expect_no_room(usages, span) }
     return
   }
 
   expect not is_in_use
   @expect_no_needless_move(usages, span, boot)
   for at in @offsets(wanted) { (@owners[at], @contents[at]) = (:reserved, before[at]) }
+}
+
+// A refusal as in use has to name whatever is there, which is a block unless it's one of the
+// tables.
+fn expect_true_message(holders: [Usage]) {
+  has_table = holders.any(usage => usage is :span_table | :directory)
+  expect "{Problem.in_use}".contains(if has_table { "the allocator's tables" } else { "a block" })
 }
 
 fn Model.random_area(self, edit rng: Rng, max_size: Int) -> Area {
@@ -419,6 +428,7 @@ fn Model.reserve_pages(
     if taken.any(block => block.area.has(address))
         or @offsets(page).any(at => in_use.has(usages[at])) {
       expect pages.reserve_page(address) fails :in_use
+      expect_true_message(@offsets(page).map(at => usages[at]).filter(usage => in_use.has(usage)))
       expect pages.peek(@area()) == before
     } else {
       pages.reserve_page(address)
