@@ -1100,8 +1100,6 @@ pub proof fn page_has_one_state(lists: FreeLists, region: Region, address: Addre
 
 // The lists depend on no part of the region but the directory and the free pages.
 pub proof fn only_own_bytes_matter(lists: FreeLists, before: Region, after: Region) {
-  about lists.is_valid(before), lists.is_valid(after)
-
   require lists.is_valid(before), after.is_same_in(before, lists.directory)
   require every address: Address {
     if lists.state(address) is :free { after.at(address) == before.at(address) }

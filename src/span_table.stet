@@ -803,8 +803,6 @@ pub proof fn search_saw_all(
 
 // A table depends on no part of the region but its home.
 pub proof fn only_home_matters(table: SpanTable, before: Region, after: Region) {
-  about table.is_valid(before), table.is_valid(after)
-
   require after.is_same_in(before, table.home else nowhere)
 
   claim table.is_valid(after) == table.is_valid(before)

@@ -1,0 +1,71 @@
+// Why the allocators' records survive the kernel's writes, and why the directory finds its place.
+part of bootmem
+
+// Since the snapshot, the kernel has written only to its own blocks, and no record lies in one.
+proof fn table_is_intact(boot: BootAllocator) {
+  claim boot.table.is_valid(boot.region)
+
+  span_table.only_home_matters(boot.table, boot.snapshot, boot.region)
+}
+
+proof fn records_are_intact(pages: PageAllocator) {
+  claim pages.lists.is_valid(pages.region)
+  claim if pages.boot_table is some(table) { table.is_valid(pages.region) }
+
+  free_lists.only_own_bytes_matter(pages.lists, pages.snapshot, pages.region)
+  if pages.boot_table is some(table) {
+    span_table.only_home_matters(table, pages.snapshot, pages.region)
+  }
+}
+
+// If both tables have places, the table's search for a home beside the directory finds one.
+proof fn places_give_home(boot: BootAllocator, request: Request, area: Area) {
+  require boot.could_move_tables_from(area.start, area.end)
+  require request.size == boot.directory.size(), request.align == 1, request.bounds == anywhere
+  claim not boot.table.has_no_home_beside(boot.region, request, area)
+
+  table_is_intact(boot)
+  prove every start: Address {
+    if every address in start..start + request.size {
+      boot.owner(address) is :free and not area.has(address)
+    } {
+      boot.table.could_make_room_at(boot.region, request, area, start)
+    }
+  } by {
+    room_is_in_region(boot.table, boot.region, request.size)
+    shared = max(start, area.start)
+    prove if shared < start + request.size { boot.owner(shared) is :free and not area.has(shared) }
+  }
+}
+
+// This names the place that `has_place_for_directory` says there is.
+proof fn room_is_place(boot: BootAllocator, area: Area, start: Address) {
+  require every address in start..start + boot.directory.size() {
+    boot.usage(address) is :free | :directory and not area.has(address)
+  }
+
+  claim boot.has_place_for_directory(area)
+}
+
+// Once the table has moved, its old home is free for the directory.
+proof fn moving_leaves_place(
+  before: BootAllocator,
+  after: BootAllocator,
+  request: Request,
+  area: Area,
+) {
+  require before.table.leaves_room(before.region, request, area, after.table.home else nowhere)
+  require request.size == after.directory.size(),
+    every address: Int { after.owner(address) == before.owner(address) }
+  claim after.has_place_for_directory(area)
+
+  home = after.table.home else nowhere
+  prove every start: Address {
+    if before.table.could_make_room_at(before.region, request, area, start)
+        and (home.end <= start or start + request.size <= home.start) {
+      after.has_place_for_directory(area)
+    }
+  } by {
+    room_is_place(after, area, start)
+  }
+}
