@@ -707,6 +707,7 @@ pub fn PageAllocator.allocate(edit self, order: Order = 0, within: Area = anywhe
   for zone in reverse 0..@lists.zones.top + 1 {
     if @is_barred_by_floor(zone, order, within) { continue }
     run = @lists.take_run(edit @region, zone, order, within) else continue
+    proof table_is_unwritten(old self, @lists, @region)
     @snapshot = proof_only(@region)
     return Block { area: run, origin: :free_lists }
   }
@@ -731,6 +732,7 @@ pub fn PageAllocator.free(edit self, address: Address) fails Problem {
 
   proof records_are_intact(self)
   if not @lists.put_back(edit @region, address) { fail :not_allocated }
+  proof table_is_unwritten(old self, @lists, @region)
   @snapshot = proof_only(@region)
 }
 
@@ -787,6 +789,7 @@ pub fn PageAllocator.reserve_page(edit self, address: Address) fails Problem {
   }
 
   @lists.reserve(edit @region, page.start, proof_only(@region))
+  proof table_is_unwritten(old self, @lists, @region)
   @snapshot = proof_only(@region)
 }
 

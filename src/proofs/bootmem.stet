@@ -18,6 +18,19 @@ proof fn records_are_intact(pages: PageAllocator) {
   }
 }
 
+// The free lists write only the directory and pages that were free or taken, so never the table.
+proof fn table_is_unwritten(before: PageAllocator, lists: FreeLists, region: Region) {
+  require lists.wrote_only_own(region, before.lists, before.region)
+  require every address: Int {
+    if lists.state(address) is :free { before.lists.state(address) is :free | :taken }
+  }
+
+  claim if before.boot_table is some(table) { table.is_valid(region) }
+
+  records_are_intact(before)
+  if before.boot_table is some(table) { span_table.only_home_matters(table, before.region, region) }
+}
+
 // If both tables have places, the table's search for a home beside the directory finds one.
 proof fn places_give_home(boot: BootAllocator, request: Request, area: Area) {
   require boot.could_move_tables_from(area.start, area.end)
