@@ -235,7 +235,6 @@ pub fn BootAllocator.allocate(
     }
   }
 
-  proof table_is_intact(self)
   request = Request { size, align, side: lifetime.side(), bounds: within }
   proof room_is_in_region(@table, @region, size)
   free_place = @table.find_best_room(@region, @zones, request)
@@ -367,7 +366,6 @@ fn BootAllocator.make_room_for_directory(edit self, span: Span) fails Problem {
   // The directory holds nothing yet, so its new place may overlap its old one.
   request = directory_request(@directory.size())
   prove @usage(@directory.start) is :directory and @usage(@directory.end - 1) is :directory
-  prove @table.has_span(@region.area(), Span { area: @directory, usage: :directory })
   nearby = @table.with_free_neighbors(@region, @directory)
   room = @room_for_directory(request, nearby, area)
   leave = room else nowhere

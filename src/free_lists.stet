@@ -111,8 +111,10 @@ pub fn FreeLists.add(edit self, edit region: Region, area: Area) {
   pages = whole_pages else return
   var at: Int = pages.start
   while at < pages.end {
-    // Each pass adds the pages up to a reserved one, and leaves the lists valid.
+    // Each pass adds the pages up to a reserved one.
     invariant pages.start <= at and is_aligned(at, @page_size)
+
+    // It leaves the lists valid.
     invariant @is_valid(region) and @wrote_only_own(region, old self, old region)
     invariant every address: Int {
       was = (old self).state(address)
@@ -296,7 +298,6 @@ pub fn FreeLists.reserve(edit self, edit region: Region, page: Address, sound: P
   claim @counts_more(old self, @zones.zone_of(page), -lost)
   claim every address in page..end { region.at(address) == (old region).at(address) }
 
-  proof runs_unchanged(self, sound, self, region)
   proof if @state(page) is not :free { only_own_bytes_matter(self, sound, region) }
   window = @window_of(page) else panic("only listed pages are reserved")
   if @run_around(region, window, page) is some(run) {

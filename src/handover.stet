@@ -75,6 +75,9 @@ pub fn keep_permanent_pages(table: SpanTable, edit region: Region, edit lists: F
     }
 
     lists.keep(edit region, span.area)
+
+    // Without this, the loop's second invariant takes the longer search.
+    prove every address in span.area.start..span.area.end { lists.state(address) is :kept }
     prove region.is_same_outside(old region, lists.directory)  // So the table wasn't written.
     proof only_home_matters(table, old region, region)
   }

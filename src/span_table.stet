@@ -795,9 +795,6 @@ pub proof fn search_saw_all(
     }
   } by {
     room_is_in_region(searched, region, request.size)
-    shared = max(start, avoid.start)
-    prove if shared < start + request.size { not avoid.has(shared) }
-    prove every address in start..start + request.size { searched.usages.at(address) is :free }
   }
 }
 

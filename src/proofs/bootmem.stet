@@ -5,6 +5,7 @@ part of bootmem
 proof fn table_is_intact(boot: BootAllocator) {
   claim boot.table.is_valid(boot.region)
 
+  // The table's home isn't a block, so it's as it was in the snapshot.
   span_table.only_home_matters(boot.table, boot.snapshot, boot.region)
 }
 
@@ -37,7 +38,6 @@ proof fn places_give_home(boot: BootAllocator, request: Request, area: Area) {
   require request.size == boot.directory.size(), request.align == 1, request.bounds == anywhere
   claim not boot.table.has_no_home_beside(boot.region, request, area)
 
-  table_is_intact(boot)
   prove every start: Address {
     if every address in start..start + request.size {
       boot.owner(address) is :free and not area.has(address)
@@ -46,8 +46,6 @@ proof fn places_give_home(boot: BootAllocator, request: Request, area: Area) {
     }
   } by {
     room_is_in_region(boot.table, boot.region, request.size)
-    shared = max(start, area.start)
-    prove if shared < start + request.size { boot.owner(shared) is :free and not area.has(shared) }
   }
 }
 
@@ -71,14 +69,4 @@ proof fn moving_leaves_place(
   require request.size == after.directory.size(),
     every address: Int { after.owner(address) == before.owner(address) }
   claim after.has_place_for_directory(area)
-
-  home = after.table.home else nowhere
-  prove every start: Address {
-    if before.table.could_make_room_at(before.region, request, area, start)
-        and (home.end <= start or start + request.size <= home.start) {
-      after.has_place_for_directory(area)
-    }
-  } by {
-    room_is_place(after, area, start)
-  }
 }

@@ -145,13 +145,11 @@ proof fn other_runs_are_sound(
         and previous_of(region, other) == previous_of(sound, other)
     }
   } by {
-    run_at(lists, sound.area(), run)
     links_are_apart(lists, sound.area(), other)
     same_word(region, sound, other + next_link)
     same_word(region, sound, other + previous_link)
   }
 
-  run_at(lists, sound.area(), run)
   runs_unchanged(lists, sound, lists, region)
 }
 
@@ -167,10 +165,9 @@ proof fn links_precede_page(lists: FreeLists, region: Region, sound: Region, pag
     and previous_of(region, run) == previous_of(sound, run)
 
   run_at(lists, region.area(), page)
-  run_is_whole_pages(run, lists.page_size, lists.cells.at(page).order)
   prove run + lists.page_size <= page
   same_word(region, sound, run + next_link)
-  same_word(region, sound, run + previous_link)
+  same_word(region, sound, run + previous_link)  // Both links lie before the page.
 }
 
 proof fn pushing_keeps_links(

@@ -176,7 +176,6 @@ proof fn homes_are_room(table: SpanTable, region: Region, avoid: Area) {
         and (avoid.is_empty() or avoid.end <= home or home + size <= avoid.start)
     }
   } by {
-    prove table.usages.at(home) is :free and table.usages.at(home + size - 1) is :free
     shared = max(home, avoid.start)
     prove if shared < home + size { table.usages.at(shared) is :free and not avoid.has(shared) }
   }
