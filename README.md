@@ -88,7 +88,7 @@ Zones and their lists are in the allocator's record, and not in the region. Free
 
 A reserved page is marked in its own byte of the directory, so it takes no more room. Reserving one takes a few steps for each order, or if it isn't free and the table is still there, a binary search of that and a look at the page's rows. If it starts a free run and its links are damaged, it also takes up to a step for each free run of that size in its zone. Once any page has been reserved, `reclaim` reads a byte of the directory for each page that it adds.
 
-bench/main.stet times each stage on 1 GiB. On one machine, a map of a million entries took 200 ms to read, its handover 10 ms and its reclaiming 40 ms. Carving 20,000 blocks took 550 ms. A page took 75 ns to take, and 200 ns to free in random order. With over 100,000 banks, moving both tables out of blocks' way took 4 ms. Four zones made taking a page no slower, and a search of 120,000 free runs that found nothing took 13 ms. Reserving every page in random order took 200 ns each.
+bench/main.stet times each stage on 1 GiB. On one machine, a map of a million entries took 200 ms to read, its handover 10 ms and its reclaiming 40 ms. Carving 20,000 blocks took 550 ms. A page took 75 ns to take, and 200 ns to free in random order. With over 100,000 banks, moving both tables out of blocks' way took 4 ms. Four zones made taking a page no slower, and a search of 120,000 free runs that found nothing took 13 ms. Reserving every page in random order took 230 ns each. Reserving a damaged one among 500,000 free runs, which the benchmark has no way to do, took 70 ms.
 
 ## How sure it is
 
