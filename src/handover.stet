@@ -57,12 +57,15 @@ pub fn keep_permanent_pages(table: SpanTable, edit region: Region, edit lists: F
 
   for row in 0..table.count {
     invariant are_valid(table, lists, region) and has_first_round(lists, table.usages)
+    invariant region.is_same_outside(old region, lists.directory)  // So the table isn't written.
     invariant every address: Int {
       if address < table.edge(old region, row) and table.usages.at(address) is :permanent {
         lists.state(address) is :kept
       }
     }
 
+    // The rows are as they were. Without this, a caller's release may not find the proof.
+    proof only_home_matters(table, old region, region)
     span = table.span(region, row)
     if span.usage is not :permanent { continue }
     prove every address: Int {
@@ -75,10 +78,6 @@ pub fn keep_permanent_pages(table: SpanTable, edit region: Region, edit lists: F
     }
 
     lists.keep(edit region, span.area)
-
-    // Without this, the loop's second invariant takes the longer search.
-    prove every address in span.area.start..span.area.end { lists.state(address) is :kept }
-    prove region.is_same_outside(old region, lists.directory)  // So the table wasn't written.
     proof only_home_matters(table, old region, region)
   }
 }
