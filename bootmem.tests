@@ -1,7 +1,9 @@
 // Reserving a page whose cells have failed. These tests are here since no public call can damage a
-// free page. The first two are the owner's cases.
+// free page.
 import random { Rng }
-import ./tests/helpers { area, entry, free_by_zone, is_untouched, start, start_board }
+import ./tests/helpers {
+  area, entry, every_other_byte, free_by_zone, is_untouched, start, start_board,
+}
 
 fn PageAllocator.damage(edit self, address: Address, contents: [u8]) {
   @region.slice(Area.at(address, contents.size)).copy_from(contents)
@@ -58,9 +60,8 @@ test "a page that holds the directory is in use, even if its own byte there has 
   expect pages.peek(area(0, 0x4_0000)) == before and free_by_zone(pages, 2) == [15, 47]
 }
 
-test "so is a page that holds the table, even if its rows have failed" {
-  cells = List.filled_by(20, n => entry(2 * n, 2 * n + 1, :reserved))
-  var pages = start_board(entries: cells).hand_over()
+test "a page that holds the table is in use, even if its rows have failed" {
+  var pages = start_board(entries: every_other_byte(20)).hand_over()
   pages.damage(0x3_f000, List.filled(4096, u8(each(0, 0xff))))
   expect pages.reserve_page(0x3_f000) fails :in_use
 }

@@ -1,4 +1,4 @@
-fn area(start: Address, end: Address) -> Area { Area { start, end } }
+import /tests/helpers { area }
 
 test "areas overlap only if they share a byte" {
   expect area(0, 10).overlaps(area(9, 20))

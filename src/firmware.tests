@@ -1,6 +1,5 @@
 import ./sorting { sort }
-
-fn entry(start: u64, end: u64, kind: Kind) -> Entry { Entry { start, size: end - start, kind } }
+import /tests/helpers { entry }
 
 fn resolved(take map: List<Entry>, start: Address = 0, end: Address = 100) -> Text {
   var parts = List<Text>()

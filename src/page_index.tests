@@ -1,11 +1,8 @@
 import ./area { Area }
 import ./firmware { Entry, Kind }
+import /tests/helpers { entry }
 
 const page = 16
-
-fn entry(start: Int, end: Int, kind: Kind = :usable) -> Entry {
-  Entry { start: u64(start), size: u64(end - start), kind }
-}
 
 // Returns the pages that a sorted map's index lists, and checks that each has the next place.
 fn listed(map: [Entry], end: Int = 20) -> List<Int> {
@@ -23,8 +20,9 @@ fn listed(map: [Entry], end: Int = 20) -> List<Int> {
 }
 
 test "the pages before, between and after the banks are left out" {
-  expect listed([entry(2 * page, 4 * page), entry(9 * page, 10 * page)]) == [2, 3, 9]
-  expect listed([entry(0, 6 * page), entry(page, 5 * page, :reserved)]) == [0, 5]
+  expect listed([entry(2 * page, 4 * page, :usable), entry(9 * page, 10 * page, :usable)])
+    == [2, 3, 9]
+  expect listed([entry(0, 6 * page, :usable), entry(page, 5 * page, :reserved)]) == [0, 5]
   expect listed([]) == []
 }
 
@@ -39,7 +37,7 @@ type Width = Int where 1 <= it <= 12
 test "every bank is listed, and no page of the seven widest holes" (widths: List<(Width, Width)>) {
   var map = List<Entry>(), banks = List<Int>(), end = 0
   for (hole, bank) in widths {
-    map.push(entry((end + hole) * page, (end + hole + bank) * page))
+    map.push(entry((end + hole) * page, (end + hole + bank) * page, :usable))
     banks.extend(List.filled_by(bank, n => end + hole + n))
     end += hole + bank
   }

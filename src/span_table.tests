@@ -1,12 +1,13 @@
-import ./firmware { Entry }
+import /tests/helpers { entry, every_other_byte }
 
+// The region doesn't start at 0, so that mistaking an offset for an address shows.
 const base = 1000
 
-fn area(start: Int, end: Int) -> Area { Area { start: base + start, end: base + end } }
+fn past_base(start: Int, end: Int) -> Area { Area { start: base + start, end: base + end } }
 
 fn all_free(size: Size) -> (SpanTable, Region) {
   var region = Region.new(List.filled(size, u8(0)), base)
-  map = [Entry { start: base, size: u64(size), kind: :usable }]
+  map = [entry(base, base + size, :usable)]
   table = SpanTable.new(edit region, firmware.resolve(map, region.area()))
   (table, region)
 }
@@ -31,7 +32,7 @@ test "painting the table is like painting each byte" (strokes: List<(Offset, Off
   var model = List.filled(24, Usage.free)
   for (a, b, usage) in strokes {
     (start, end) = (min(a, b), max(a, b) + 1)
-    table.paint(edit region, Span { area: area(start, end), usage })
+    table.paint(edit region, Span { area: past_base(start, end), usage })
     model[start..end].fill(usage)
     expect usages(table, region) == model
   }
@@ -39,21 +40,24 @@ test "painting the table is like painting each byte" (strokes: List<(Offset, Off
 
 test "a search takes the first gap that fits, from either side" {
   var (table, region) = all_free(100)
-  table.paint(edit region, Span { area: area(5, 40), usage: :reserved })
-  table.paint(edit region, Span { area: area(60, 95), usage: :temporary })
+  table.paint(edit region, Span { area: past_base(5, 40), usage: :reserved })
+  table.paint(edit region, Span { area: past_base(60, 95), usage: :temporary })
 
   low = Request { size: 6, align: 1, side: :bottom }
-  expect table.find_room(region, low) == area(40, 46)
-  expect table.find_room(region, Request { ..low, side: :top }) == area(54, 60)
-  expect table.find_room(region, Request { ..low, size: 5 }) == area(0, 5)
+  expect table.find_room(region, low) == past_base(40, 46)
+  expect table.find_room(region, Request { ..low, side: :top }) == past_base(54, 60)
+  expect table.find_room(region, Request { ..low, size: 5 }) == past_base(0, 5)
   expect table.find_room(region, Request { ..low, size: 21 }) is none
-  expect table.find_room(region, low, avoid: area(45, 50)) == area(50, 56)
+  expect table.find_room(region, low, avoid: past_base(45, 50)) == past_base(50, 56)
 }
 
 // Reserves single bytes at the bottom, until one more would move the table.
 fn fill_up(edit table: SpanTable, edit region: Region) {
   while table.count + rows_per_paint <= table.rows(region).size / row_size {
-    table.paint(edit region, Span { area: area(table.count, table.count + 1), usage: :reserved })
+    table.paint(edit region, Span {
+      area: past_base(table.count, table.count + 1),
+      usage: :reserved,
+    })
   }
 }
 
@@ -80,7 +84,7 @@ test "a full table moves into the region, and each move frees the home before" {
 test "a growing table stays off the area that's being reserved" {
   var (table, region) = all_free(4000)
   fill_up(edit table, edit region)
-  wanted = area(each(3000, 3500, 3990), 3999)  // The table would have gone to the top.
+  wanted = past_base(each(3000, 3500, 3990), 3999)  // The table would have gone to the top.
   table.mark(edit region, Span { area: wanted, usage: :reserved })
   expect region.slice(wanted).all(byte => byte == 0)
   expect_only_home_is_listed(table, region)
@@ -92,22 +96,22 @@ test "a table settles for less than double, and changes nothing if even that won
   before = usages(table, region)
   needed = (table.count + spare_rows) * row_size
 
-  too_much = Span { area: area(100, 4000 - needed + 1), usage: :reserved }
+  too_much = Span { area: past_base(100, 4000 - needed + 1), usage: :reserved }
   expect table.mark(edit region, too_much) fails :no_room_for_table
   expect usages(table, region) == before and table.home is none
 
-  table.mark(edit region, Span { area: area(100, 4000 - needed), usage: :reserved })
-  expect table.home == area(4000 - needed, 4000)
+  table.mark(edit region, Span { area: past_base(100, 4000 - needed), usage: :reserved })
+  expect table.home == past_base(4000 - needed, 4000)
 }
 
 test "a long map's first home avoids an area that only its last entry reserves" {
   var region = Region.new(List.filled(4000, u8(0)), base)
-  var map = List.filled_by(40, i => Entry { start: u64(base + 2 * i), size: 1, kind: :temporary })
-  map.insert(0, Entry { start: base, size: 4000, kind: :usable })
-  map.push(Entry { start: base + 3000, size: 1000, kind: :reserved })
+  var map = every_other_byte(40, base, :temporary)
+  map.insert(0, entry(base, base + 4000, :usable))
+  map.push(entry(base + 3000, base + 4000, :reserved))
 
   table = SpanTable.new(edit region, firmware.resolve(map, region.area()))
   expect table.home?.end == base + 3000
-  expect region.slice(area(3000, 4000)).all(byte => byte == 0)
+  expect region.slice(past_base(3000, 4000)).all(byte => byte == 0)
   expect_only_home_is_listed(table, region)
 }

@@ -1,6 +1,8 @@
-// A page that goes bad after the handover can be reserved. The first eight are the owner's cases.
+// A page that goes bad after the handover can be reserved.
 import bootmem { BootAllocator, PageAllocator }
-import ./helpers { area, drain, entry, find, free_by_zone, is_untouched, page, start, start_board }
+import ./helpers {
+  area, drain, entry, every_other_byte, find, free_by_zone, is_untouched, page, start, start_board,
+}
 
 test "a reserved page is never given out, even once its neighbors have been freed" {
   var pages = start_board().hand_over()
@@ -105,7 +107,7 @@ test "reclaiming neither writes nor frees a temporary page that has been reserve
 
 test "the table's pages are in use for as long as it stays, and a startup block's no longer" {
   cells = each(32, 33)
-  var boot = start(8 * page, List.filled_by(cells, n => entry(100 + 2 * n, 101 + 2 * n, :reserved)))
+  var boot = start(8 * page, every_other_byte(cells, from: 100))
   _ = boot.allocate(8, :permanent)
   _ = boot.allocate(page, :startup, within: area(page, 2 * page))
   home = find(boot, :span_table) else panic("the table is in the region")

@@ -1,3 +1,4 @@
+// What the tests share.
 import bootmem { Area, BootAllocator, Entry, Kind, PageAllocator, Problem, Span, Usage }
 import sim
 import tasks
@@ -11,6 +12,11 @@ pub fn area(start: Int, end: Int) -> Area { Area { start, end } }
 
 pub fn entry(start: Int, end: Int, kind: Kind) -> Entry {
   Entry { start: u64(start), size: u64(end - start), kind }
+}
+
+// Returns entries of one byte each, at `from`, `from + 2` and so on.
+pub fn every_other_byte(count: Size, from: Int = 0, kind: Kind = :reserved) -> List<Entry> {
+  List.filled_by(count, n => entry(from + 2 * n, from + 2 * n + 1, kind))
 }
 
 // Starts on a region at address 0 that's usable, except where the entries say otherwise.
@@ -51,11 +57,12 @@ pub fn panics(call: concurrent fn() fails Problem) -> Bool {
   false
 }
 
-// 512 MiB with zones below 1 MiB and 16 MiB.
-pub fn start_zoned_pc() -> BootAllocator {
-  start(512 << 20, [entry(0, 0x1000, :reserved)], 4096, [1 << 20, 16 << 20])
+// A PC has 512 MiB, of which the first page is reserved.
+pub fn start_pc(boundaries: [Int] = []) -> BootAllocator {
+  start(512 << 20, [entry(0, 0x1000, :reserved)], 4096, boundaries)
 }
 
+// A board has 256 KiB.
 pub fn start_board(boundaries: [Int] = [0x1_0000], entries: [Entry] = []) -> BootAllocator {
   start(256 << 10, entries, 4096, boundaries)
 }

@@ -1,10 +1,6 @@
 // The allocator's own tables make way for a block that fits nowhere else.
 import bootmem { BootAllocator, Lifetime }
-import ./helpers { area, entry, find, spans, start, untouched }
-
-fn start_pc() -> BootAllocator {
-  start(512 << 20, [entry(0, 0x1000, :reserved)], page_size: 4096)
-}
+import ./helpers { area, entry, every_other_byte, find, spans, start, start_pc, untouched }
 
 test "the directory makes way for a page below 64 KiB" {
   (lifetime, address) = each((Lifetime.permanent, 0x1000), (Lifetime.startup, 0xf000))
@@ -48,7 +44,7 @@ test "the span table makes way for a block of exactly its bytes" {
 // The directory is at 1000..1512 and the table at 7408..8192, with only free bytes between them.
 // The one other gap is at 40, and would just hold the table.
 fn start_with_both_tables() -> BootAllocator {
-  var entries = List.filled_by(20, n => entry(2 * n + 1, 2 * n + 2, :reserved))
+  var entries = every_other_byte(20, from: 1)
   entries.extend([entry(0, 40, :temporary), entry(448, 1000, :temporary)])
   boot = start(8192, entries, page_size: 16)
   expect find(boot, :directory) == area(1000, 1512) and find(boot, :span_table) == area(7408, 8192)

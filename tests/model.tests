@@ -3,7 +3,7 @@ import bootmem {
   Area, Block, BootAllocator, Entry, Kind, Lifetime, PageAllocator, Problem, Span, Usage,
 }
 import random { Rng }
-import ./helpers { area, entry, find, free_by_zone, spans }
+import ./helpers { area, entry, every_other_byte, find, free_by_zone, spans }
 
 const no_span = Span { area: area(0, 0), usage: :reserved }
 
@@ -620,7 +620,7 @@ test "so does a boot whose tables compete for a few gaps" (seed: u32) {
   (base, memory) = (random_base(size, edit rng), rng.bytes(size))
   has_holes = rng.chance(0.2)
   kind = if has_holes { Kind.temporary } else { :reserved }
-  var map = List.filled_by(12 + rng.below(6), n => entry(base + 2 * n, base + 2 * n + 1, kind))
+  var map = every_other_byte(12 + rng.below(6), base, kind)
 
   // Each gap is near what the table needs, or a directory of every page, or both.
   gaps = 1 + rng.below(3)
@@ -664,8 +664,7 @@ test "so does a boot with a call that leaves the tables barely enough" (seed: u3
   (base, memory) = (random_base(size, edit rng), rng.bytes(size))
 
   // The table starts in the region, and then moves down, which leaves a gap above it.
-  var map =
-    List.filled_by(16 + rng.below(3), n => entry(base + 2 * n, base + 2 * n + 1, :temporary))
+  var map = every_other_byte(16 + rng.below(3), base, :temporary)
   map.push(entry(base + 40, base + size, :usable))
   boundaries = random_boundaries(area(base, base + size), page_size, edit rng)
   var model = Model.new(memory, base, map, page_size, boundaries), boot = model.boot(edit map)
@@ -694,7 +693,7 @@ test "so does a boot with a call that leaves the tables barely enough" (seed: u3
 test "the directory can move down into free bytes, however full the table is" {
   // The table and then the directory fill the gap at 400.
   memory = List.filled(6192, u8(0))
-  var map = List.filled_by(17, n => entry(2 * n, 2 * n + 1, :temporary))
+  var map = every_other_byte(17, kind: :temporary)
   map.extend([entry(400, 1014, :usable), entry(2000, 2120, :usable), entry(3000, 6192, :temporary)])
   var model = Model.new(memory, 0, map, 16), boot = BootAllocator.new(memory, 0, edit map, 16)
   expect spans(boot).has(Span { area: area(760, 1010), usage: :directory })

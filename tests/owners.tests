@@ -1,6 +1,6 @@
 // A block opens only bytes that this allocator has given out, and only while they are.
 import bootmem { Area, Block, Lifetime, Problem }
-import ./helpers { area, entry, page, panics, start, untouched }
+import ./helpers { area, entry, every_other_byte, page, panics, start, untouched }
 
 // Carves exactly this area, which has to be above 0, from another allocator.
 fn foreign(place: Area, lifetime: Lifetime = :permanent) -> Block {
@@ -17,7 +17,7 @@ test "another allocator's block can't be used to write reserved bytes" {
   })
 }
 
-test "nor can it after the handover, or after reclaiming" {
+test "another allocator's block can't write reserved bytes after the handover or reclaiming" {
   block = foreign(area(16, 20), each(Lifetime.all))
   is_reclaimed = each(false, true)
   expect panics(() => {
@@ -98,10 +98,9 @@ test "among any number of reserved areas, just the permanent blocks stay live" {
 }
 
 test "another allocator's block can't write the 33rd reserved area in a permanent block's page" {
-  cells = List.filled_by(33, n => entry(100 + 2 * n, 101 + 2 * n, :reserved))
   block = foreign(area(164, 165))
   expect panics(() => {
-    var boot = start(16 * page, cells)
+    var boot = start(16 * page, every_other_byte(33, from: 100))
     _ = boot.allocate(8, :permanent)
     var pages = boot.hand_over()
     _ = pages.reclaim()
@@ -110,7 +109,7 @@ test "another allocator's block can't write the 33rd reserved area in a permanen
 }
 
 test "reserved areas in other pages don't use up the fences" {
-  var boot = start(16 * page, List.filled_by(40, n => entry(100 + 2 * n, 101 + 2 * n, :reserved)))
+  var boot = start(16 * page, every_other_byte(40, from: 100))
   cell = area(2 * page + 8, 2 * page + 9)
   block = boot.allocate(8, :permanent, within: area(2 * page, cell.start))
   boot.reserve(cell)

@@ -1,5 +1,5 @@
 import bootmem { BootAllocator }
-import ./helpers { area, drain, entry, find, is_untouched, page, spans, start }
+import ./helpers { area, drain, entry, every_other_byte, find, is_untouched, page, spans, start }
 
 test "only the pages that are wholly free are handed over" {
   var boot = start(8 * page, [
@@ -39,7 +39,7 @@ test "a map with no free memory is refused" {
 test "a long map is accepted whenever one gap holds the smallest table and the directory" {
   // There are 42 spans, so the table needs 384 bytes, and the directory needs 16.
   gap = each(400..800)
-  var entries = List.filled_by(20, i => entry(2 * i + 1, 2 * i + 2, :reserved))
+  var entries = every_other_byte(20, from: 1)
   entries.push(entry(0, 16 * page - gap, :temporary))
   expect start(16 * page, entries) succeeds
 }

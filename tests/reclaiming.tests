@@ -1,4 +1,4 @@
-import ./helpers { area, drain, entry, is_untouched, page, spans, start }
+import ./helpers { area, drain, entry, every_other_byte, is_untouched, page, spans, start }
 
 test "reclaiming frees startup blocks and temporary areas, once" {
   var boot = start(8 * page, [entry(2 * page, 4 * page, :temporary)])
@@ -54,7 +54,7 @@ test "the table's own pages are reclaimed without losing its later rows" {
 
 test "the table stays only if more than 32 reserved areas share a permanent block's page" {
   count = each(32, 33)
-  var boot = start(8 * page, List.filled_by(count, n => entry(100 + 2 * n, 101 + 2 * n, :reserved)))
+  var boot = start(8 * page, every_other_byte(count, from: 100))
   _ = boot.allocate(8, :permanent)
   _ = boot.allocate(page, :startup)
   var pages = boot.hand_over()

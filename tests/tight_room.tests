@@ -1,7 +1,6 @@
-// A block or a reservation that leaves room for both tables isn't refused. The first four are the
-// owner's cases.
+// A block or a reservation that leaves room for both tables isn't refused.
 import bootmem { Area, BootAllocator, Kind }
-import ./helpers { area, entry, find, spans, start }
+import ./helpers { area, entry, every_other_byte, find, spans, start }
 
 const low = 0x2_8000
 
@@ -55,7 +54,7 @@ test "a block that leaves too little is refused" {
 }
 
 test "a full table that can't move stays, if the directory exactly fills what's left" {
-  var boot = start(4096, List.filled_by(15, n => entry(2 * n, 2 * n + 1, :reserved)))
+  var boot = start(4096, every_other_byte(15))
   for n in 0..15 {
     _ = boot.allocate(1, :startup, align: 1, within: Area.at(2 * n + 1, 1))
   }

@@ -1,8 +1,9 @@
 // Zones keep low memory for the devices that need it.
-import bootmem { Entry }
 import ./helpers {
-  area, entry, find, free_by_zone, panics, spans, start, start_board, start_zoned_pc,
+  area, entry, every_other_byte, find, free_by_zone, panics, spans, start, start_board, start_pc,
 }
+
+const pc_boundaries = [1 << 20, 16 << 20]
 
 test "bad boundaries panic, even with a map that would be refused" {
   bad: List<List<Int>> = [
@@ -29,7 +30,7 @@ test "a permanent block may cross a boundary, and counts for the zone that it st
 }
 
 test "ordinary blocks leave low memory to those that ask for it" {
-  var boot = start_zoned_pc()
+  var boot = start_pc(pc_boundaries)
   expect find(boot, :directory) == area(0x100_0000, 0x100_0000 + 131_071)
   expect boot.allocate(11 << 20, :permanent, align: 4096).area.start == 0x102_0000
 
@@ -64,26 +65,21 @@ test "a block that the tables make way for starts in the highest zone that it ca
   expect find(boot, :directory)?.start == 0x3_c000
 }
 
-// Reserves 15 single bytes in the first page, which makes 30 spans, or 31 if `offset` isn't 0.
-fn cells(offset: Int) -> List<Entry> {
-  List.filled_by(15, n => entry(offset + 2 * n, offset + 2 * n + 1, :reserved))
-}
-
 test "the table grows for the directory's second row only if it needs one" {
   (boundary, needs_two_rows) = each((0x1_0000, true), (0x4_0000, false))
-  boot = start_board([boundary], cells(offset: 1))
+  boot = start_board([boundary], every_other_byte(15, from: 1))  // That makes 31 spans.
   expect (find(boot, :span_table) is not none) == needs_two_rows
 }
 
-test "nor does it overflow when the directory moves into the middle of a gap" {
-  var boot = start_board([0x1_0000, 0x3_0000], cells(offset: 0))
+test "the table doesn't overflow when the directory moves into the middle of a gap" {
+  var boot = start_board([0x1_0000, 0x3_0000], every_other_byte(15))
   expect spans(boot).size == 32 and find(boot, :span_table) is none
   boot.reserve(area(0x3_0000, 0x4_0000))
   expect find(boot, :directory)?.start == 0x1_0000 and find(boot, :span_table) is not none
 }
 
 test "pages come from the highest zone that has any" {
-  var pages = start_zoned_pc().hand_over()
+  var pages = start_pc(pc_boundaries).hand_over()
   expect pages.free_pages() == 131_039 and free_by_zone(pages, 3) == [255, 3840, 126_944]
 
   high = List.filled_by(126_944, _ => pages.allocate().area.start)
