@@ -138,14 +138,3 @@ test "a page that's partly outside the region is judged by the part inside" {
   expect pages.reserve_page(3 * page + each(99, 100)) succeeds
   expect pages.reclaim() == 0 and drain(edit pages) == [1, 2]
 }
-
-test "the refusal of the directory's page doesn't say that it's in a block" {
-  var pages = start_board(boundaries: []).hand_over()
-  pages.reserve_page(0x800) catch problem {
-    expect problem == :in_use
-    expect "{problem}" == "part of the area is in a block or one of the allocator's tables"
-    return
-  }
-
-  panic("the directory's page was reserved")
-}

@@ -44,6 +44,18 @@ test "a floor may exceed what's free, takes no page back and outlasts reclaiming
   expect free_by_zone(pages, 2) == [15, 0]
 }
 
+test "reserving a page may leave a floor in the way of a run elsewhere" {
+  var pages = start_board().hand_over()
+  pages.set_floor(0, 8)
+  within = area(0x8000, 0x1_1000)
+  if each(false, true) {
+    pages.reserve_page(0)
+    expect pages.allocate(3, within) fails :out_of_memory
+  } else {
+    expect pages.allocate(3, within).area.start == 0x8000
+  }
+}
+
 test "a negative floor panics, and so does one for the top zone or one that doesn't exist" {
   (zone, floor) = (each(-1..=4), each(-1, 0, 1))
   is_valid = zone == 0 and floor >= 0

@@ -1,5 +1,5 @@
 // A block or a reservation that leaves room for both tables isn't refused.
-import bootmem { Area, BootAllocator, Kind }
+import bootmem { Area, BootAllocator, Entry, Kind }
 import ./helpers { area, entry, every_other_byte, find, spans, start }
 
 const low = 0x2_8000
@@ -63,4 +63,37 @@ test "a full table that can't move stays, if the directory exactly fills what's 
 
   expect boot.allocate(4096 - 30 - 16, :permanent, align: 1, within: area(0, 4080)).area.start == 30
   expect find(boot, :directory) == area(4080, 4096) and find(boot, :span_table) is none
+}
+
+// The gaps are at 1000, 2000 and 4080. Each holds the directory's 16 bytes, and none holds a table.
+fn three_small_gaps(middle_size: Int) -> List<Entry> {
+  every_other_byte(13) + [
+    entry(0, 1000, :temporary),
+    entry(1016, 2000, :temporary),
+    entry(2000 + middle_size, 4080, :temporary),
+  ]
+}
+
+fn start_with_32_spans(middle_size: Int) -> BootAllocator {
+  var boot = start(4096, three_small_gaps(middle_size))
+  boot.reserve(area(4079, 4080))
+  expect spans(boot).size == 32
+  boot
+}
+
+test "the directory doesn't take a worse place to save a row" {
+  var boot = start_with_32_spans(middle_size: 20)
+  expect boot.reserve(area(1000, 1016)) fails :no_room_for_table
+  expect find(boot, :directory)?.start == 1000
+}
+
+test "the directory needs no row if it exactly fills its best place" {
+  var boot = start_with_32_spans(middle_size: 16)
+  boot.reserve(area(1000, 1016))
+  expect find(boot, :directory)?.start == 2000
+}
+
+test "a map has to leave a row for the directory, even one that would exactly fill its gap" {
+  entries = three_small_gaps(middle_size: 16) + [entry(4079, 4080, :reserved)]
+  expect start(4096, entries) fails :no_room_for_table
 }
