@@ -39,10 +39,21 @@ demo/main.stet boots a volcano sensor, and prints what becomes of its memory. Bu
 Many devices reach only low addresses, so `new` takes up to three `boundaries`. They cut the addresses into zones, numbered from 0 at the bottom, and a boundary's own address is in the zone above it. Permanent blocks, the page directory and pages then come from the highest zone that has room. An early block may cross a boundary, but a run of pages never does.
 
 ```stet
-boot = BootAllocator.new(memory, 0, edit map, boundaries: [1 << 20, 16 << 20])
-var pages = boot.hand_over()
-pages.set_floor(1, 256)  // Zone 1 keeps 256 pages from requests that reach above 16 MiB.
-buffer = pages.allocate(order: 4, within: Area.at(0, 16 << 20))
+import boot/bootmem { Area, BootAllocator, Entry }
+
+fn main() {
+  var map = [Entry { start: 0, size: 32 << 20, kind: :usable }]
+  memory = List.filled(32 << 20, u8(0))
+  boot = BootAllocator.new(memory, 0, edit map, boundaries: [1 << 20, 16 << 20])
+
+  var pages = boot.hand_over()
+  pages.set_floor(1, 256)  // Zone 1 keeps 256 pages from requests that reach above 16 MiB.
+
+  // This device reaches only the first 16 MiB, so its buffer comes from zone 1.
+  buffer = pages.allocate(order: 4, within: Area.at(0, 16 << 20))
+  Console.print("buffer at 0x{buffer.area.start.hex(6)}")   // buffer at 0x100000
+  Console.print("{pages.free_pages_in(1)} left in zone 1")  // 3824 left in zone 1
+}
 ```
 
 ## The calls
