@@ -19,7 +19,7 @@ import ./src/proofs/alignment { page_number, page_start, rounds_to_page }
 import ./src/region { Region }
 import ./src/sorting
 import ./src/span
-import ./src/span_table { SpanTable, room_is_in_region }
+import ./src/span_table { SpanTable, directory_request, room_is_in_region }
 import ./src/zones { Zones, max_zones }
 
 pub type Address = area.Address
@@ -139,16 +139,12 @@ pub fn BootAllocator.new(
   index = PageIndex.new(spans, page_size)
   if index.size() == 0 { fail :no_room_for_table }
   request = directory_request(index.size())
-  var table = SpanTable.new(edit region, spans, next: request, zones: zones)
+  var table = SpanTable.new(edit region, spans, request.size, zones)
   proof room_is_in_region(table, region, request.size)
   directory = table.find_best_room(region, zones, request) else fail :no_room_for_table
   table.paint(edit region, Span { area: directory, usage: :directory })
   BootAllocator { region, table, page_size, directory, index, zones, snapshot: proof_only(region) }
 }
-
-// It goes at the very start of a gap or of a zone. So it adds one row to the table at most, or two
-// if it splits a gap.
-fn directory_request(size: BlockSize) -> Request { Request { size, align: 1, side: :bottom } }
 
 // Carves a block. A permanent one takes the lowest of the places that start in the highest zone,
 // and a startup one the highest place. `within` is for a device that can reach only some addresses.
@@ -314,14 +310,14 @@ fn BootAllocator.mark(edit self, span: Span) fails Problem {
     return
   }
 
-  @make_room_for_directory(span)
-  proof table_is_intact(self)
-  spec made_room = self
+  request = directory_request(@directory.size())
+  proof if @could_move_tables_from(area.start, area.end) { places_give_home(self, request, area) }
+  @table.make_room_for_directory(edit @region, span, @directory, @zones)
+  spec made_room = @table
 
   // In this order, the table never has more rows than it starts or ends with.
   @table.paint(edit @region, Span { area: @directory, usage: :free })
   spec (searched, was) = (@table, @region)
-  request = directory_request(@directory.size())
   place = @table.find_best_room(@region, @zones, request, area)
   proof if place is none {
     span_table.search_saw_all(
@@ -329,9 +325,9 @@ fn BootAllocator.mark(edit self, span: Span) fails Problem {
       was,
       request,
       area,
-      made_room.table.usages.painted(area.start, area.end, span.usage),
+      made_room.usages.painted(area.start, area.end, span.usage),
     )
-    prove not made_room.has_place_for_directory(area)
+    prove not made_room.has_place_for_directory(request.size, area)
   }
 
   if place is not none { @table.paint(edit @region, span) }
@@ -343,73 +339,6 @@ fn BootAllocator.mark(edit self, span: Span) fails Problem {
   // Painting freed nothing, so the search has seen every place that's left.
   prove every address: Int { searched.usages.at(address) is not :directory }
   proof span_table.search_saw_all(searched, was, request, area, @table.usages)
-}
-
-// Moves the table if it has to, for a span that's about to push the directory out.
-fn BootAllocator.make_room_for_directory(edit self, span: Span) fails Problem {
-  proved require @directory.overlaps(span.area)
-  claim @region.is_same_in(old @region, span.area)
-  claim @directory == old @directory and identical(@zones, old @zones)
-  claim if succeeds { @table.is_outside(span.area) } else { fails :no_room_for_table }
-  claim every address: Int {
-    @owner(address) == (old self).owner(address)
-      and (@owner(address) is :free or @byte(address) == (old self).byte(address))
-  }
-
-  claim if (old self).could_move_tables_from(span.area.start, span.area.end) {
-    succeeds and @has_place_for_directory(span.area)
-  }
-
-  proof table_is_intact(self)
-  area = span.area
-
-  // The directory holds nothing yet, so its new place may overlap its old one.
-  request = directory_request(@directory.size())
-  prove @usage(@directory.start) is :directory and @usage(@directory.end - 1) is :directory
-  nearby = @table.with_free_neighbors(@region, @directory)
-  room = @room_for_directory(request, nearby, area)
-  leave = room else nowhere
-
-  // Its new place takes a row or two, and each end of its old one that joins a free span gives one
-  // back.
-  var new_rows = @table.added_rows(@region, span) + 1
-  if @zones.splits_gap(request, part => @room_for_directory(part, nearby, area)) { new_rows += 1 }
-  if nearby.start < @directory.start < area.start { new_rows -= 1 }
-  if area.end < @directory.end < nearby.end { new_rows -= 1 }
-
-  // The table moves if it has to, or if the directory needs its home. Failing that, it may still be
-  // able to stay, since a directory that fills its gap takes no row after all.
-  proof if room is some(place) { room_is_place(self, area, place.start) }
-  proof if @could_move_tables_from(area.start, area.end) { places_give_home(self, request, area) }
-  if room is none or @table.must_move(@region, new_rows, area) {
-    if @directory_would_fill_gap(request, nearby, area) { new_rows -= 1 }
-    has_moved = @table.move_beside(edit @region, request, area, leave)
-    if not has_moved { @table.make_room(edit @region, new_rows, area, leave) }
-    @snapshot = proof_only(@region)
-    proof if has_moved { moving_leaves_place(old self, self, request, area) }
-  }
-}
-
-// Returns any place outside `avoid` that's free or `nearby`, which is the directory's own gap.
-fn BootAllocator.room_for_directory(self, request: Request, nearby: Area, avoid: Area) -> Area? {
-  request.fit_around(nearby, avoid) else @table.find_room(@region, request, avoid)
-}
-
-// Whether the directory's best place has no free byte on either side, if the table stays.
-fn BootAllocator.directory_would_fill_gap(
-  self,
-  request: Request,
-  nearby: Area,
-  avoid: Area,
-) -> Bool {
-  best = @zones.search(request, part => {
-    (near, other) = (part.fit_around(nearby, avoid), @table.find_room(@region, part, avoid))
-    if near is some(a) and other is some(b) and b.start < a.start { other } else { near else other }
-  })
-
-  place = best else return false
-  bounds = Area { start: max(place.start - 1, 0), end: min(place.end + 1, area.address_limit) }
-  @room_for_directory(Request { ..request, size: request.size + 1, bounds }, nearby, avoid) is none
 }
 
 // Whether this allocator has given out all of the block's bytes, for the block's lifetime.
@@ -935,15 +864,6 @@ pub spec fn BootAllocator.could_move_tables_from(self, start: Int, end: Int) -> 
         and every address in directory..directory_end {
           @owner(address) is :free and not (start <= address < end)
         }
-    }
-  }
-}
-
-// Whether the directory has a place outside an area, with the table where it is.
-spec fn BootAllocator.has_place_for_directory(self, area: Area) -> Bool {
-  any start: Address {
-    every address in start..start + @directory.size() {
-      @usage(address) is :free | :directory and not area.has(address)
     }
   }
 }

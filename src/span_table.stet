@@ -3,28 +3,22 @@
 // Each row holds the address at which a span starts and the span's usage, and the next row says
 // where it ends. So no byte can be left out or listed twice. The rows are in order of address, and
 // neighbors never have the same usage. Once it outgrows its built-in rows, the table lives in the
-// region, and has a row for itself.
-part proofs/span_table
+// region, and has a row for itself. span_table/placement.stet decides where.
+part span_table/placement, proofs/span_table
 
-import ./area { Address, Area, Request, anywhere, nowhere }
+import ./area { Address, Area, BlockSize, Request, anywhere, nowhere }
 import ./byte_map { ByteMap }
 import ./firmware { Spans, strictest }
 import ./problem { Problem }
 import ./region { Region, same_contents }
 import ./span { Span, Usage }
-import ./zones { Zones, one_zone }
+import ./zones { Zones }
 
 const row_size = 8
 const usage_bits = 3
 
 // The first rows are in the record itself, so a simple map costs no write to the region.
 const built_in_rows = 32
-
-// Painting an area adds a row at its start and one at its end, at most.
-const rows_per_paint = 2
-
-// A new home has room to record itself, and then for the largest change, which paints two areas.
-const spare_rows = 3 * rows_per_paint
 
 pub unique type SpanTable {
   built_in: [u8; built_in_rows * row_size] = [0; built_in_rows * row_size],
@@ -34,55 +28,23 @@ pub unique type SpanTable {
   pub readonly usages: ProofOnly<ByteMap<Usage>> = proof_only(byte_map.filled(Usage.reserved)),
 }
 
-// Nothing is written until the whole map has been read, since any entry may rule a place out.
-// It leaves rows for `next`, which the caller is about to place in `zones`, and room for it too if
-// it can.
-pub fn SpanTable.new(
-  edit region: Region,
-  spans: Spans,
-  next: Request? = none,
-  zones: Zones = one_zone,
-) -> SpanTable fails Problem {
-  spec is_whole = spans.is_valid() and spans.rest() == (old region).area() and spans.at < spans.end
-  claim region.area() == (old region).area()
-  claim if is_whole and succeeds {
-    result.is_valid(region)
-      and result.allows(old region, region)
-      and every address in spans.at..spans.end {
-        result.usage_under(address) == strictest(spans.map, address)
-      }
+// Returns a table of a map's spans. Its rows are in `home`, or with none in the record itself.
+fn SpanTable.of_map(edit region: Region, spans: Spans, home: Area?) -> SpanTable {
+  spec is_whole = covers_region(spans, old region)
+  claim region.is_same_outside(old region, home else nowhere)
+  claim if is_whole and (home is none or spans.is_free(home else nowhere)) {
+    result.is_table_of(spans, old region, region)
   }
 
-  var count = 0
-  for _ in spans { count += 1 }
-
-  // The second row matters only if there's just one to spare, and takes more sweeps to find out.
-  needs_two_rows = count + 1 == built_in_rows
-    and next is some(wanted)
-    and zones.splits_gap(wanted, part => last_fit(spans, part))
-
-  var table = SpanTable {}
-  if count + 1 > built_in_rows or needs_two_rows {
-    leave = if next is some(request) { last_fit(spans, request) else nowhere } else { nowhere }
-    table.home =
-      choose_home(count, leave, request => last_fit(spans, request)) else fail :no_room_for_table
-  }
-
-  prove if is_whole and table.home is some(home) { spans.is_free(home) }
+  var table = SpanTable { home }
   table.fill(edit region, spans)
-  if table.home is some(home) {
-    table.paint(edit region, Span { area: home, usage: :span_table })
-  }
-
+  if home is some(area) { table.paint(edit region, Span { area, usage: :span_table }) }
   table
 }
 
 // Gives an empty table a row for each span.
 fn SpanTable.fill(edit self, edit region: Region, spans: Spans) {
-  spec is_whole = old @count == 0
-    and spans.is_valid()
-    and spans.rest() == (old region).area()
-    and spans.at < spans.end
+  spec is_whole = old @count == 0 and covers_region(spans, old region)
   claim @home == old @home and region.is_same_outside(old region, @home else nowhere)
   claim if is_whole {
     @is_stored_in(region) and @has_read(spans, spans.end, old @usages)
@@ -110,46 +72,6 @@ fn SpanTable.fill(edit self, edit region: Region, spans: Spans) {
 
     @usages = proof_only(@usages.painted(span.area.start, span.area.end, span.usage))
   }
-}
-
-fn last_fit(spans: Spans, request: Request) -> Area? {
-  claim if spans.is_valid() and result is some(place) {
-    place.size() == request.size and spans.is_free(place)
-  }
-
-  var last: Area? = none
-  for span in spans {
-    invariant if spans.is_valid() { _rest.is_valid() and spans.at <= _rest.at }
-
-    if span.usage is :free { last = request.fit(span.area) else last }
-  }
-
-  last
-}
-
-// Finds a place for a table that has `count` rows now, outside `leave` if it can. As a last resort
-// the table goes first, in case the directory fits after it or in another gap.
-fn choose_home(count: Size, leave: Area, find: fn(Request) -> Area?) -> Area? {
-  largest_home(count, leave.end, leave.start, find)
-    else find(Request { ..smallest_home(count), side: :bottom })
-}
-
-// Finds one that starts at or above `from`, or else ends at or below `until`. It asks for twice
-// what's needed, so that moves are rare, and settles for less if memory is short.
-fn largest_home(count: Size, from: Address, until: Address, find: fn(Request) -> Area?) -> Area? {
-  var extra = count + spare_rows
-  loop {
-    request = Request { ..smallest_home(count), size: (count + spare_rows + extra) * row_size }
-    above = Request { ..request, bounds: Area { ..anywhere, start: from } }
-    below = Request { ..request, bounds: Area { ..anywhere, end: until } }
-    if (find(above) else find(below)) is some(home) { return home }
-    if extra == 0 { return none }
-    extra /= 2
-  }
-}
-
-fn smallest_home(count: Size) -> Request {
-  Request { size: (count + spare_rows) * row_size, align: row_size, side: :top }
 }
 
 pub fn SpanTable.span(self, region: Region, row: Size) -> Span {
@@ -199,7 +121,7 @@ pub fn SpanTable.is_all(self, region: Region, area: Area, usage: Usage) -> Bool 
 }
 
 // Returns a span's area, together with any free span on either side of it.
-pub fn SpanTable.with_free_neighbors(self, region: Region, area: Area) -> Area {
+fn SpanTable.with_free_neighbors(self, region: Region, area: Area) -> Area {
   claim if @is_stored_in(region) and @has_span(region.area(), Span { area, usage: :directory }) {
     every address in result.start..result.end { @usages.at(address) is :free | :directory }
   }
@@ -212,7 +134,7 @@ pub fn SpanTable.with_free_neighbors(self, region: Region, area: Area) -> Area {
 }
 
 // Returns the free place that's nearest to the request's side and shares no byte with `avoid`.
-pub fn SpanTable.find_room(self, region: Region, request: Request, avoid: Area = nowhere) -> Area? {
+fn SpanTable.find_room(self, region: Region, request: Request, avoid: Area = nowhere) -> Area? {
   claim if result is some(place) {
     place.size() == request.size
       and place.start % request.align == 0
@@ -257,7 +179,7 @@ pub fn SpanTable.find_room(self, region: Region, request: Request, avoid: Area =
 }
 
 // Does the same as `find_room`, but as if the bytes under this table and the directory were free.
-pub fn SpanTable.find_room_without_tables(
+fn SpanTable.find_room_without_tables(
   self,
   region: Region,
   request: Request,
@@ -351,149 +273,6 @@ pub fn SpanTable.find_best_room_without_tables(
   zones.search(request, part => @find_room_without_tables(region, part))
 }
 
-// Gives an area a new usage, whatever it had before, and first moves the table if it has to.
-pub fn SpanTable.mark(edit self, edit region: Region, span: Span) fails Problem {
-  claim region.is_same_in(old region, span.area)
-  claim if succeeds { @is_outside(span.area) } else { fails :no_room_for_table }
-  claim if fails { identical(self, old self) and identical(region, old region) }
-  claim if fails and @is_valid(region) {
-    every home: Address { not @could_move_to(home, span.area) }
-  }
-
-  claim if (old self).is_valid(old region) and span.usage is not :span_table {
-    @is_valid(region) and (old self).allows(old region, region) and every address: Int {
-      @usage_under(address)
-        == if succeeds and span.area.has(address) {
-          span.usage
-        } else {
-          (old self).usage_under(address)
-        }
-    }
-  }
-
-  @make_room(edit region, @added_rows(region, span), avoid: span.area)
-  @paint(edit region, span)
-}
-
-// How many rows the table would gain by painting a span. It's negative if it would lose some.
-pub fn SpanTable.added_rows(self, region: Region, span: Span) -> Int {
-  @plan(region, span).added_rows()
-}
-
-// Sees to it that the table can take `new_rows` more rows, and lies outside `avoid`. That's the
-// area that the caller is about to paint, which the table itself may still list as free. It stays
-// off `leave` too, unless even its smallest home fits nowhere else.
-pub fn SpanTable.make_room(
-  edit self,
-  edit region: Region,
-  new_rows: Int,
-  avoid: Area,
-  leave: Area = nowhere,
-) fails Problem {
-  require new_rows <= spare_rows - rows_per_paint
-  claim region.is_same_in(old region, avoid)
-  claim if succeeds { @is_outside(avoid) } else { fails :no_room_for_table }
-  claim if fails { identical(self, old self) and identical(region, old region) }
-  claim if (old self).is_valid(old region) { @has_only_moved(region, old self, old region) }
-  claim if fails and @is_valid(region) {
-    every home: Address { not @could_move_to(home, avoid) }
-  }
-
-  if not @must_move(region, new_rows, avoid) { return }
-  new_home = @find_home(region, avoid, leave) else fail :no_room_for_table
-  @move_to(edit region, new_home)
-}
-
-// Whether the table is too small for `new_rows` more rows, or lies in `avoid`.
-pub fn SpanTable.must_move(self, region: Region, new_rows: Int, avoid: Area) -> Bool {
-  claim result or @is_outside(avoid)
-
-  @count + new_rows > @rows(region).size / row_size or (@home else nowhere).overlaps(avoid)
-}
-
-// Moves the table out of `avoid`, to a home that leaves the directory a place outside it too. That
-// place may be the old home. Returns false, and changes nothing, if there's no such home.
-pub fn SpanTable.move_beside(
-  edit self,
-  edit region: Region,
-  directory: Request,
-  avoid: Area,
-  leave: Area,
-) -> Bool {
-  proved require @is_valid(region), directory.side is :bottom
-  claim region.is_same_in(old region, avoid) and @has_only_moved(region, old self, old region)
-  claim if result {
-    @is_outside(avoid) and (old self).leaves_room(old region, directory, avoid, @home else nowhere)
-  } else {
-    identical(self, old self)
-      and identical(region, old region)
-      and @has_no_home_beside(region, directory, avoid)
-  }
-
-  new_home = @find_home_beside(region, directory, avoid, leave) else return false
-  @move_to(edit region, new_home)
-  true
-}
-
-// The home is the one that `make_room` would choose, unless that would crowd the directory out.
-fn SpanTable.find_home_beside(
-  self,
-  region: Region,
-  directory: Request,
-  avoid: Area,
-  leave: Area,
-) -> Area? {
-  proved require @is_valid(region), directory.side is :bottom
-  claim if result is some(home) {
-    @gives(home, :free)
-      and not home.overlaps(avoid)
-      and @leaves_room(region, directory, avoid, home)
-  } else {
-    @has_no_home_beside(region, directory, avoid)
-  }
-
-  // A home leaves the directory a place just if it's above the lowest one, or below the highest.
-  lowest = try @find_room_without_tables(region, directory, avoid)
-  highest = try @find_room_without_tables(region, Request { ..directory, side: :top }, avoid)
-  usual = try @find_home(region, avoid, leave)
-  if lowest.end <= usual.start or usual.end <= highest.start { return usual }
-  @find_largest_home(region, avoid, lowest.end, highest.start)
-}
-
-fn SpanTable.find_home(self, region: Region, avoid: Area, leave: Area) -> Area? {
-  claim if result is some(home) { not home.overlaps(avoid) }
-  claim if @is_valid(region) {
-    if result is some(home) {
-      @gives(home, :free)
-    } else {
-      every home: Address { not @could_move_to(home, avoid) }
-    }
-  }
-
-  proof if @is_valid(region) { homes_are_room(self, region, avoid) }
-  choose_home(@count, leave, request => @find_room(region, request, avoid))
-}
-
-fn SpanTable.find_largest_home(
-  self,
-  region: Region,
-  avoid: Area,
-  from: Address,
-  until: Address,
-) -> Area? {
-  proved require @is_valid(region)
-  claim if result is some(home) {
-    @gives(home, :free) and not home.overlaps(avoid) and (from <= home.start or home.end <= until)
-  } else {
-    every home: Address {
-      if @could_move_to(home, avoid) { home < from and until < home + @least_home_size() }
-    }
-  }
-
-  proof homes_are_room(self, region, avoid)
-  largest_home(@count, from, until, request => @find_room(region, request, avoid))
-}
-
 // The rows are copied before either home is painted, because only the new one has room for that.
 fn SpanTable.move_to(edit self, edit region: Region, new_home: Area) {
   require @count * row_size <= new_home.size()
@@ -519,7 +298,7 @@ fn SpanTable.move_to(edit self, edit region: Region, new_home: Area) {
   if old_home is some(home) { @paint(edit region, Span { area: home, usage: :free }) }
 }
 
-// Does what `mark` does, for a caller that has already made room.
+// Gives an area a new usage. The caller has to have made room for the rows that this adds.
 pub fn SpanTable.paint(edit self, edit region: Region, span: Span) {
   claim @home == old @home and region.is_same_outside(old region, @home else nowhere)
   claim identical(@usages, (old @usages).painted(span.area.start, span.area.end, span.usage))
@@ -612,6 +391,9 @@ fn store_row(edit rows: [u8], row: Int, word: u64) {
   rows.store_le64(row * row_size, word)
 }
 
+// How many more rows fit where the table is now.
+fn SpanTable.unused_rows(self, region: Region) -> Int { @rows(region).size / row_size - @count }
+
 fn SpanTable.rows(self, region: Region) -> [u8] {
   if @home is some(home) { region.slice(home) } else { @built_in[..] }
 }
@@ -649,6 +431,18 @@ pub spec fn SpanTable.is_valid(self, region: Region) -> Bool {
   }
 }
 
+// Whether a sweep of a map has all of the region ahead of it.
+pub spec fn covers_region(spans: Spans, region: Region) -> Bool {
+  spans.is_valid() and spans.rest() == region.area() and spans.at < spans.end
+}
+
+// Whether a new table says what a map does, and wrote only bytes that the map leaves free.
+pub spec fn SpanTable.is_table_of(self, spans: Spans, before: Region, after: Region) -> Bool {
+  @is_valid(after) and @allows(before, after) and every address in spans.at..spans.end {
+    @usage_under(address) == strictest(spans.map, address)
+  }
+}
+
 // A byte's usage, apart from whether the table happens to lie on it.
 pub spec fn SpanTable.usage_under(self, address: Int) -> Usage {
   if @usages.at(address) is :span_table { :free } else { @usages.at(address) }
@@ -667,46 +461,6 @@ pub spec fn SpanTable.has_only_moved(self, region: Region, before: SpanTable, wa
     and (@home == before.home or before.gives(@home else nowhere, :free))
     and before.allows(was, region)
     and every address: Int { @usage_under(address) == before.usage_under(address) }
-}
-
-pub spec fn SpanTable.least_home_size(self) -> Int { (@count + spare_rows) * row_size }
-
-// Whether the smallest new home could start at this address.
-pub spec fn SpanTable.could_move_to(self, home: Int, avoid: Area) -> Bool {
-  home % row_size == 0 and every address in home..home + @least_home_size() {
-    @usages.at(address) is :free and not avoid.has(address)
-  }
-}
-
-// Whether the directory could be outside `avoid` and a new home, with both tables gone from where
-// they are.
-pub spec fn SpanTable.leaves_room(
-  self,
-  region: Region,
-  directory: Request,
-  avoid: Area,
-  home: Area,
-) -> Bool {
-  any start: Address {
-    @could_make_room_at(region, directory, avoid, start)
-      and (home.end <= start or start + directory.size <= home.start)
-  }
-}
-
-// Whether even the smallest new home would overlap each of those places.
-pub spec fn SpanTable.has_no_home_beside(
-  self,
-  region: Region,
-  directory: Request,
-  avoid: Area,
-) -> Bool {
-  every home: Address {
-    every start: Address {
-      if @could_move_to(home, avoid) and @could_make_room_at(region, directory, avoid, start) {
-        start < home + @least_home_size() and home < start + directory.size
-      }
-    }
-  }
 }
 
 // Where a row's span starts. The row after the last starts at the region's end.

@@ -8,7 +8,7 @@ fn past_base(start: Int, end: Int) -> Area { Area { start: base + start, end: ba
 fn all_free(size: Size) -> (SpanTable, Region) {
   var region = Region.new(List.filled(size, u8(0)), base)
   map = [entry(base, base + size, :usable)]
-  table = SpanTable.new(edit region, firmware.resolve(map, region.area()))
+  table = SpanTable.of_map(edit region, firmware.resolve(map, region.area()), home: none)
   (table, region)
 }
 
@@ -53,7 +53,7 @@ test "a search takes the first gap that fits, from either side" {
 
 // Reserves single bytes at the bottom, until one more would move the table.
 fn fill_up(edit table: SpanTable, edit region: Region) {
-  while table.count + rows_per_paint <= table.rows(region).size / row_size {
+  while table.unused_rows(region) >= rows_per_paint {
     table.paint(edit region, Span {
       area: past_base(table.count, table.count + 1),
       usage: :reserved,
@@ -110,7 +110,8 @@ test "a long map's first home avoids an area that only its last entry reserves" 
   map.insert(0, entry(base, base + 4000, :usable))
   map.push(entry(base + 3000, base + 4000, :reserved))
 
-  table = SpanTable.new(edit region, firmware.resolve(map, region.area()))
+  spans = firmware.resolve(map, region.area())
+  table = SpanTable.new(edit region, spans, directory_size: 16, zones: Zones.new([], 256))
   expect table.home?.end == base + 3000
   expect region.slice(past_base(3000, 4000)).all(byte => byte == 0)
   expect_only_home_is_listed(table, region)

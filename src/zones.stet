@@ -17,8 +17,6 @@ pub type Zones {
     if zone <= @top { @edges[zone] < @edges[zone + 1] } else { @edges[zone] == address_limit }
   }
 
-pub const one_zone = Zones.new([], 16)
-
 pub fn Zones.new(boundaries: [Int], page_size: PageSize) -> Zones {
   require boundaries.size < max_zones
   require boundaries.all(boundary => 0 < boundary < address_limit and boundary % page_size == 0)
@@ -51,19 +49,6 @@ pub fn Zones.search(self, request: Request, find: fn(Request) -> Area?) -> Area?
   }
 
   find(request)
-}
-
-// Whether `search` would leave room on both sides of a request from the bottom that's aligned to 1,
-// which happens only at a boundary. Here `find` may return any place that fits.
-pub fn Zones.splits_gap(self, request: Request, find: fn(Request) -> Area?) -> Bool {
-  for zone in reverse 1..@top + 1 {
-    boundary = @edges[zone]
-    if find(request.starting_from(boundary)) is none { continue }
-    bounds = Area { start: boundary - 1, end: min(boundary + request.size + 1, address_limit) }
-    return find(Request { ..request, size: request.size + 2, bounds }) is not none
-  }
-
-  false
 }
 
 // The claims above are written in terms of these, which are never compiled.

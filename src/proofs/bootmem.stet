@@ -36,7 +36,7 @@ proof fn table_is_unwritten(before: PageAllocator, lists: FreeLists, region: Reg
 proof fn places_give_home(boot: BootAllocator, request: Request, area: Area) {
   require boot.could_move_tables_from(area.start, area.end)
   require request.size == boot.directory.size(), request.align == 1, request.bounds == anywhere
-  claim not boot.table.has_no_home_beside(boot.region, request, area)
+  claim not boot.table.every_home_crowds_out(boot.region, request, area)
 
   prove every start: Address {
     if every address in start..start + request.size {
@@ -47,26 +47,4 @@ proof fn places_give_home(boot: BootAllocator, request: Request, area: Area) {
   } by {
     room_is_in_region(boot.table, boot.region, request.size)
   }
-}
-
-// This names the place that `has_place_for_directory` says there is.
-proof fn room_is_place(boot: BootAllocator, area: Area, start: Address) {
-  require every address in start..start + boot.directory.size() {
-    boot.usage(address) is :free | :directory and not area.has(address)
-  }
-
-  claim boot.has_place_for_directory(area)
-}
-
-// Once the table has moved, its old home is free for the directory.
-proof fn moving_leaves_place(
-  before: BootAllocator,
-  after: BootAllocator,
-  request: Request,
-  area: Area,
-) {
-  require before.table.leaves_room(before.region, request, area, after.table.home else nowhere)
-  require request.size == after.directory.size(),
-    every address: Int { after.owner(address) == before.owner(address) }
-  claim after.has_place_for_directory(area)
 }

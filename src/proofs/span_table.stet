@@ -180,3 +180,29 @@ proof fn homes_are_room(table: SpanTable, region: Region, avoid: Area) {
     prove if shared < home + size { table.usages.at(shared) is :free and not avoid.has(shared) }
   }
 }
+
+// This names the place that `has_place_for_directory` says there is.
+proof fn room_is_place(table: SpanTable, size: Size, avoid: Area, start: Address) {
+  require every address in start..start + size {
+    table.usages.at(address) is :free | :directory and not avoid.has(address)
+  }
+
+  claim table.has_place_for_directory(size, avoid)
+}
+
+// Once the table has moved, its old home is free for the directory.
+proof fn moving_leaves_place(
+  before: SpanTable,
+  was: Region,
+  after: SpanTable,
+  directory: Request,
+  avoid: Area,
+) {
+  require before.leaves_room(was, directory, avoid, after.home else nowhere)
+  require every address: Int {
+    after.usage_under(address) == before.usage_under(address)
+      and (after.usages.at(address) is :span_table) == (after.home else nowhere).has(address)
+  }
+
+  claim after.has_place_for_directory(directory.size, avoid)
+}
