@@ -8,11 +8,11 @@ pub module
 // The public calls.
 part src/bootmem/boot_allocator, src/bootmem/page_allocator
 
-// The private work behind them.
-part src/bootmem/marking, src/bootmem/page_checks
+// The private work behind them. Read snapshot.stet before you add a method or a claim.
+part src/bootmem/marking, src/bootmem/page_checks, src/bootmem/snapshot
 
-// The terms that their claims use, and the lemmas that prove them.
-part src/specs/boot_allocator, src/specs/page_allocator, src/proofs/bootmem
+// The terms that their claims are written in.
+part src/specs/boot_allocator, src/specs/page_allocator
 
 import ./src/area { Request, anywhere, nowhere }
 import ./src/byte_map { ByteMap }

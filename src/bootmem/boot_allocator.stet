@@ -11,8 +11,7 @@ pub unique type BootAllocator {
   zones: Zones,
   snapshot: ProofOnly<Region>,  // The region as the allocator's own last write left it.
 }
-  // A kernel that writes through `bytes` has to prove again each claim that reads the region. So
-  // only this simple one does, and the others read the snapshot.
+  // The kernel writes only to its blocks. No other claim may read the region (see snapshot.stet).
   claim @region.area() == @snapshot.area() and every address: Int {
     @usage(address) is :permanent | :startup or @region.at(address) == @snapshot.at(address)
   }
@@ -211,7 +210,7 @@ pub fn BootAllocator.reserve(edit self, area: Area) fails Problem {
 
   claim if fails :no_room_for_table { not (old self).could_move_tables_from(area.start, area.end) }
 
-  proof table_is_intact(self)
+  proof @records_are_intact()
   wanted = area.intersection(@region.area())
   if wanted.is_empty() { return }
   if @table.any_in(@region, wanted, usage => usage is :permanent | :startup) { fail :in_use }
@@ -222,7 +221,7 @@ pub fn BootAllocator.reserve(edit self, area: Area) fails Problem {
 pub fn BootAllocator.is_live(self, block: Block) -> Bool {
   claim result == @has_given_out(block)
 
-  proof table_is_intact(self)
+  proof @records_are_intact()
   block.origin is :carved(lifetime) and @table.is_all(@region, block.area, lifetime.usage())
 }
 
@@ -271,7 +270,7 @@ pub fn BootAllocator.hand_over(take self) -> PageAllocator {
         or result.is_free(address))
   }
 
-  proof table_is_intact(self)
+  proof @records_are_intact()
   var region = take @region
   var lists = FreeLists.new(edit region, @directory, @index, @zones, @page_size)
   handover.add_free_pages(@table, edit region, edit lists)

@@ -25,7 +25,7 @@ fn BootAllocator.mark(edit self, span: Span) fails Problem {
       and (was is :free or @byte(address) == (old self).byte(address))
   }
 
-  proof table_is_intact(self)
+  proof @records_are_intact()
   area = span.area
   if not @directory.overlaps(area) {
     @table.mark(edit @region, span)
@@ -53,6 +53,7 @@ fn BootAllocator.mark(edit self, span: Span) fails Problem {
     prove not made_room.has_place_for_directory(request.size, area)
   }
 
+  // If there's no place, the directory goes back where it was.
   if place is not none { @table.paint(edit @region, span) }
   @directory = place else @directory
   @table.paint(edit @region, Span { area: @directory, usage: :directory })
@@ -62,4 +63,21 @@ fn BootAllocator.mark(edit self, span: Span) fails Problem {
   // Painting freed nothing, so the search has seen every place that's left.
   prove every address: Int { searched.usages.at(address) is not :directory }
   proof span_table.search_saw_all(searched, was, request, area, @table.usages)
+}
+
+// If both tables have places, the table's search finds a home that leaves the directory one.
+proof fn places_give_home(boot: BootAllocator, request: Request, area: Area) {
+  require boot.could_move_tables_from(area.start, area.end)
+  require request.size == boot.directory.size(), request.align == 1, request.bounds == anywhere
+  claim not boot.table.every_home_crowds_out(boot.region, request, area)
+
+  prove every start: Address {
+    if every address in start..start + request.size {
+      boot.owner(address) is :free and not area.has(address)
+    } {
+      boot.table.could_make_room_at(boot.region, request, area, start)
+    }
+  } by {
+    room_is_in_region(boot.table, boot.region, request.size)
+  }
 }

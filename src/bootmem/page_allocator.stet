@@ -13,7 +13,7 @@ pub unique type PageAllocator {
   usages: ProofOnly<ByteMap<Usage>>,  // What the table said at the handover.
   snapshot: ProofOnly<Region>,        // The region as the allocator's own last write left it.
 }
-  // As in BootAllocator, no other claim may read the region, or kernels couldn't be released.
+  // The kernel writes only to its blocks. No other claim may read the region (see snapshot.stet).
   claim @region.area() == @snapshot.area() and every address: Int {
     @may_lend(address) or @region.at(address) == @snapshot.at(address)
   }
@@ -110,7 +110,7 @@ pub fn PageAllocator.reclaim(edit self) -> Size {
   }
 
   if @has_reclaimed { return 0 }
-  proof records_are_intact(self)
+  proof @records_are_intact()
   table = @boot_table.take() else panic("the table lasts until reclaiming")
   before = @lists.free_pages()
   handover.keep_permanent_pages(table, edit @region, edit @lists)
@@ -210,7 +210,7 @@ pub fn PageAllocator.allocate(edit self, order: Order = 0, within: Area = anywhe
     (every address: Int { not @is_free(address) }) and @free_total() == 0
   }
 
-  proof records_are_intact(self)
+  proof @records_are_intact()
   proof free_lists.only_free_bytes_count(@lists, @region)
   prove every address: Int {
     if @is_free(address) and @floor(@lists.zones.zone_of(address)) == 0 {
@@ -246,7 +246,7 @@ pub fn PageAllocator.free(edit self, address: Address) fails Problem {
     }
   }
 
-  proof records_are_intact(self)
+  proof @records_are_intact()
   if not @lists.put_back(edit @region, address) { fail :not_allocated }
   proof table_is_unwritten(old self, @lists, @region)
   @snapshot = proof_only(@region)
@@ -282,7 +282,7 @@ pub fn PageAllocator.reserve_page(edit self, address: Address) fails Problem {
     @free_in(zone) == (old self).free_in(zone) - if was_counted { 1 } else { 0 }
   }
 
-  proof records_are_intact(self)
+  proof @records_are_intact()
   proof rounds_to_page(address, @page_size())
   proof handover.page_is_alike(@usages, @page_size(), address)
   page = Area.page_around(address, @lists.page_size).intersection(@region.area())
@@ -315,7 +315,7 @@ pub fn PageAllocator.block_at(self, address: Address) -> Block? {
   claim (result is not none) == (@taken_from(address) == address)
   claim if result is some(block) { block.area.start == address and @lists.has_taken(block.area) }
 
-  proof records_are_intact(self)
+  proof @records_are_intact()
   Block { area: try @lists.taken_run(@region, address), origin: :free_lists }
 }
 
@@ -332,7 +332,7 @@ pub fn PageAllocator.is_live(self, block: Block) -> Bool {
     every address in block.area.start..block.area.end { @taken_from(address) is none }
   }
 
-  proof records_are_intact(self)
+  proof @records_are_intact()
   prove if @has_carved(block) {
     @usage(block.area.start) is not :reserved and @usage(block.area.end - 1) is not :reserved
   }

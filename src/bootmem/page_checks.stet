@@ -22,7 +22,7 @@ fn PageAllocator.has_early_block(self, withheld_page: Area) -> Bool {
 
   claim result == any address in withheld_page.start..withheld_page.end { @is_in_use(address) }
 
-  proof records_are_intact(self)
+  proof @records_are_intact()
   table = @boot_table else return false
   table.any_in(@region, withheld_page, usage => {
     usage is :permanent or (usage is :startup and not @has_reclaimed)
@@ -42,7 +42,7 @@ fn PageAllocator.will_reclaim(self, unused_page: Area) -> Bool {
   claim if result { @lists.can_reserve(@region.area(), unused_page.start) }
   claim result or every address in start..start + @page_size() { @is_retired(address) }
 
-  proof records_are_intact(self)
+  proof @records_are_intact()
   proof handover.page_is_alike(@usages, @page_size(), unused_page.start)
   proof if @usage(start) is not :reserved { free_lists.page_is_listed(@lists, @region, start) }
   not @has_reclaimed
