@@ -37,12 +37,16 @@ data Links { next: Address, previous: Address }
 const free_tag = 0x40
 const taken_tag = 0x80
 
-// Or it's one of these, if the page holds part of a permanent block or has been reserved.
+// Or it's one of these, if the page holds part of a permanent block or has been set aside.
 const kept_tag = 1
-const reserved_tag = 2
+const set_aside_tag = 2
 
-// A page is withheld until it's added, and for a moment while its run is being split or joined.
-pub type State = withheld | kept | reserved | free | taken
+pub type State =
+  | withheld   // It hasn't been added, or its run is just being split or joined.
+  | kept       // It holds part of a permanent block, so it's never added.
+  | set_aside  // `reserve_page` has taken it out of use for good.
+  | free
+  | taken
 
 pub type FreeLists {
   pub readonly page_size: PageSize,
@@ -55,7 +59,7 @@ pub type FreeLists {
   // These say which runs are last, for when a run's own links can't be trusted.
   tails: [[Address; max_order + 1]; max_zones] = [[no_run; max_order + 1]; max_zones],
   filled_orders: [u64; max_zones] = [0; max_zones],  // Bit n is set if a run of order n is free.
-  has_reserved: Bool = false,  // Until it has, adding pages needn't read their tags.
+  has_set_aside: Bool = false,  // Until it has, adding pages needn't read their tags.
   // These are only for proofs: each byte's state and run, and how many runs have been linked.
   cells: ProofOnly<ByteMap<Cell>> = proof_only(byte_map.filled(Cell { state: :withheld })),
   clock: ProofOnly<Ticks> = proof_only(Ticks {}),
@@ -84,13 +88,13 @@ pub fn FreeLists.new(
 
 pub fn FreeLists.free_pages(self) -> Size { @free_counts.sum() }
 
-// Adds the whole pages of an area that aren't reserved, each to its own zone. None of them may have
-// been added before.
+// Adds the whole pages of an area that aren't set aside, each to its own zone. None of them may
+// have been added before.
 pub fn FreeLists.add(edit self, edit region: Region, area: Area) {
   proved require @is_valid(region), region.area().contains(area), not area.overlaps(@directory)
   proved require every address: Int {
     if page_is_in(address, @page_size, area.start, area.end) {
-      @state(address) is :withheld | :reserved
+      @state(address) is :withheld | :set_aside
     }
   }
 
@@ -111,7 +115,7 @@ pub fn FreeLists.add(edit self, edit region: Region, area: Area) {
   pages = whole_pages else return
   var at: Int = pages.start
   while at < pages.end {
-    // Each pass adds the pages up to a reserved one.
+    // Each pass adds the pages up to one that's set aside.
     invariant pages.start <= at and is_aligned(at, @page_size)
 
     // It leaves the lists valid.
@@ -122,26 +126,26 @@ pub fn FreeLists.add(edit self, edit region: Region, area: Area) {
         and @taken_from(address) == (old self).taken_from(address)
     }
 
-    end = @first_reserved(region, Area { start: at, end: pages.end }) else pages.end
+    end = @first_set_aside(region, Area { start: at, end: pages.end }) else pages.end
     @add_all(edit region, Area { start: at, end })
     at = end + @page_size
   }
 }
 
-// Returns the address of the first of these pages that's reserved.
-fn FreeLists.first_reserved(self, region: Region, pages: Area) -> Address? {
+// Returns the address of the first of these pages that's set aside.
+fn FreeLists.first_set_aside(self, region: Region, pages: Area) -> Address? {
   proved require @is_valid(region), @are_listed_pages(region, pages), not pages.is_empty()
-  claim every address in pages.start..(result else pages.end) { @state(address) is not :reserved }
+  claim every address in pages.start..(result else pages.end) { @state(address) is not :set_aside }
   claim if result is some(page) {
     pages.has(page)
       and is_aligned(page, @page_size)
-      and every address in page..page + @page_size { @state(address) is :reserved }
+      and every address in page..page + @page_size { @state(address) is :set_aside }
   }
 
-  if not @has_reserved { return none }
-  pages_before = region.slice(@tags_of(region, pages)).find(reserved_tag)
+  if not @has_set_aside { return none }
+  pages_before = region.slice(@tags_of(region, pages)).find(set_aside_tag)
   spec count = pages_before else (@tags_end(pages) - @tag_place(pages.start))
-  proof tags_show_reserved(self, region, pages, count)
+  proof tags_show_set_aside(self, region, pages, count)
   pages.start + (try pages_before) * @page_size
 }
 
@@ -249,7 +253,7 @@ pub fn FreeLists.state_of(self, region: Region, address: Address) -> State {
   window = @window_of(address) else return :withheld
   tag = region.byte(@tag_address(window, address))
   if tag == kept_tag { return :kept }
-  if tag == reserved_tag { return :reserved }
+  if tag == set_aside_tag { return :set_aside }
   @run_around(region, window, address)?.state else :withheld
 }
 
@@ -288,18 +292,23 @@ fn FreeLists.run_around(self, region: Region, window: Window, address: Address) 
 
 // Sets a page aside for good, without writing to it. If it's free, the rest of its run stays free.
 // The page may hold anything. `sound` is what the region would be if none of its cells had failed.
-pub fn FreeLists.reserve(edit self, edit region: Region, page: Address, sound: ProofOnly<Region>) {
+pub fn FreeLists.set_aside(
+  edit self,
+  edit region: Region,
+  page: Address,
+  sound: ProofOnly<Region>,
+) {
   spec end = page + old @page_size
   spec lost = if (old self).state(page) is :free { 1 } else { 0 }
-  proved require @is_valid(sound), @can_reserve(region.area(), page)
+  proved require @is_valid(sound), @can_set_aside(region.area(), page)
   proved require differ_only_in(region, sound, page, end)
   claim @is_valid(region) and @wrote_only_own(region, old self, old region)
-  claim @sets_just(old self, page, end, :reserved)
+  claim @sets_just(old self, page, end, :set_aside)
   claim @counts_more(old self, @zones.zone_of(page), -lost)
   claim every address in page..end { region.at(address) == (old region).at(address) }
 
   proof if @state(page) is not :free { only_own_bytes_matter(self, sound, region) }
-  window = @window_of(page) else panic("only listed pages are reserved")
+  window = @window_of(page) else panic("only listed pages are set aside")
   if @run_around(region, window, page) is some(run) {
     zone = @zones.at(page)
     proof runs_nest(@page_size, page, 0, run.start, run.order)
@@ -318,10 +327,10 @@ pub fn FreeLists.reserve(edit self, edit region: Region, page: Address, sound: P
   }
 
   spec (split, was) = (self, region)
-  @set_run(edit region, window, page, 0, :reserved)
+  @set_run(edit region, window, page, 0, :set_aside)
   proof only_tag_changed(split, was, self, region, page)
   spec tagged = self
-  @has_reserved = true
+  @has_set_aside = true
   proof count_is_ignored(tagged, self, region, 0)
   proof counts_stay_right(old self, self, @zones.zone_of(page), -lost, -lost * @page_size)
 }
@@ -812,7 +821,7 @@ fn FreeLists.set_run(
   proved require @is_in_window(window, run)
   proved require @has_right_runs(region), @can_set(region.area(), run, order), state is not :kept
   proved require if state is :free { not @has_free_buddy(run, order) }
-  proved require if state is :reserved { order == 0 }
+  proved require if state is :set_aside { order == 0 }
   claim identical(self, FreeLists {
     ..old self,
     cells: proof_only((old @cells).painted(run, run + size, cell)),
@@ -838,7 +847,7 @@ fn FreeLists.set_run(
   region.byte(@tag_address(window, run)) = match state {
     :free => u8(free_tag + order)
     :taken => u8(taken_tag + order)
-    :reserved => reserved_tag
+    :set_aside => set_aside_tag
     else => 0
   }
 
@@ -886,7 +895,7 @@ pub spec fn FreeLists.state(self, address: Int) -> State { @cells.at(address).st
 
 // What `add` makes of a page.
 pub spec fn State.once_added(self) -> State {
-  if self is :reserved { :reserved } else { :free }
+  if self is :set_aside { :set_aside } else { :free }
 }
 
 // Whether the page that has an address has a byte in the directory.
@@ -905,7 +914,7 @@ spec fn FreeLists.are_listed_pages(self, region: Region, area: Area) -> Bool {
     and @covers_all(area.start, area.end)
 }
 
-pub spec fn FreeLists.can_reserve(self, bounds: Area, page: Int) -> Bool {
+pub spec fn FreeLists.can_set_aside(self, bounds: Area, page: Int) -> Bool {
   @can_hold(bounds, page, 0) and (@state(page) is :free or @withholds(page, page + @page_size))
 }
 
@@ -940,7 +949,7 @@ spec fn differ_only_in(region: Region, other: Region, start: Int, end: Int) -> B
 pub spec fn FreeLists.is_valid(self, region: Region) -> Bool {
   @is_stored_in(region)
     and @has_right_counts()
-    and (@has_reserved or every address: Int { @state(address) is not :reserved })
+    and (@has_set_aside or every address: Int { @state(address) is not :set_aside })
 }
 
 // Whether a zone has an aligned run of free pages here that's inside the bounds, however those
@@ -985,7 +994,7 @@ pub spec fn FreeLists.has_same_runs(self, before: FreeLists) -> Bool {
     and @free_counts == before.free_counts
     and every address: Int {
       (@state(address) is :free) == (before.state(address) is :free)
-        and (@state(address) is :reserved) == (before.state(address) is :reserved)
+        and (@state(address) is :set_aside) == (before.state(address) is :set_aside)
         and @taken_from(address) == before.taken_from(address)
     }
 }

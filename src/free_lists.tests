@@ -111,26 +111,26 @@ test "a page's state is found from any of its bytes, however far into a run it i
 
 const around_21: List<Area> = [pages(16, 20), pages(20, 21), pages(22, 24), pages(24, 32)]
 
-test "a run is split around a reserved page, and never joins across it" {
+test "a run is split around a page that's set aside, and never joins across it" {
   var (lists, region) = empty_lists()
   lists.add(edit region, pages(16, 32))
-  lists.reserve(edit region, 21 * page, proof_only(region))
+  lists.set_aside(edit region, 21 * page, proof_only(region))
   expect free_runs(lists, region) == around_21
-  expect lists.state_of(region, 21 * page) is :reserved
+  expect lists.state_of(region, 21 * page) is :set_aside
 
   expect lists.take_run(edit region, 0, 0) == pages(20, 21)
   expect lists.put_back(edit region, 20 * page) and not lists.put_back(edit region, 21 * page)
   expect free_runs(lists, region) == around_21
 }
 
-test "reserving pages before they're added leaves the same runs as reserving them after" {
+test "setting pages aside before they're added leaves the same runs as doing so after" {
   bad = Set.of([each(6, 7, 21), each(7, 22, 39)])
   var (early, early_region) = empty_lists()
   var (late, late_region) = empty_lists()
   late.add(edit late_region, pages(6, 40))
   for number in bad {
-    early.reserve(edit early_region, number * page, proof_only(early_region))
-    late.reserve(edit late_region, number * page, proof_only(late_region))
+    early.set_aside(edit early_region, number * page, proof_only(early_region))
+    late.set_aside(edit late_region, number * page, proof_only(late_region))
   }
 
   early.add(edit early_region, pages(6, 40))

@@ -45,7 +45,7 @@ pub fn keep_permanent_pages(table: SpanTable, edit region: Region, edit lists: F
   proved require are_valid(table, lists, region), has_first_round(lists, table.usages)
   proved require every address: Int {
     if is_in_permanent_page(table.usages, page_size, address) {
-      lists.state(address) is not :reserved
+      lists.state(address) is not :set_aside
     }
   }
 
@@ -212,7 +212,7 @@ fn add_stretch(
   proved require area.is_empty() or is_stretch(usages, page_size, keeps_table, area)
   proved require every address in area.start..area.end {
     if is_in_startup_page(usages, page_size, keeps_table, address) {
-      lists.state(address) is :withheld | :reserved
+      lists.state(address) is :withheld | :set_aside
     }
   }
 
@@ -295,13 +295,13 @@ pub spec fn is_in_startup_page(
     and not is_in_free_page(usages, page_size, address)
 }
 
-// Whether the lists have just the first round's pages, apart from any that have been reserved, and
+// Whether the lists have just the first round's pages, apart from any that have been set aside, and
 // can be given the second's.
 pub spec fn has_first_round(lists: FreeLists, usages: ByteMap<Usage>) -> Bool {
   every address: Int {
     (lists.state(address) is :free | :taken)
         == (is_in_free_page(usages, lists.page_size, address)
-          and lists.state(address) is not :reserved)
+          and lists.state(address) is not :set_aside)
       and if lists.state(address) is :kept {
         is_in_permanent_page(usages, lists.page_size, address)
       }

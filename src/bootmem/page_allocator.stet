@@ -83,7 +83,7 @@ pub unique type PageAllocator {
   claim every pub method except [bytes, edit_bytes, reserve_page] {
     every address: Int { @is_set_aside(address) == (old self).is_set_aside(address) }
   }
-  // No call writes a page that's been reserved, or takes the reservation back.
+  // No call writes a page that's retired, or brings one back into use.
   claim every pub method except [bytes, edit_bytes] {
     every address: Int {
       if (old self).is_retired(address) {
@@ -122,6 +122,7 @@ pub fn PageAllocator.reclaim(edit self) -> Size {
   @lists.free_pages() - before
 }
 
+// How many pages are free, including those that a floor guards.
 pub fn PageAllocator.free_pages(self) -> Size {
   claim result == @free_total() and result * @page_size() == @lists.free_bytes()
   claim result == range_list(0, @lists.zones.top + 1).sum(zone => @free_in(zone))
@@ -297,14 +298,14 @@ pub fn PageAllocator.reserve_page(edit self, address: Address) fails Problem {
   match @lists.state_of(@region, page.start) {
     :taken | :kept => fail :in_use
     :free => {}
-    :reserved => return
+    :set_aside => return
     :withheld => {
       if @has_early_block(page) { fail :in_use }
       if not @will_reclaim(page) { return }
     }
   }
 
-  @lists.reserve(edit @region, page.start, proof_only(@region))
+  @lists.set_aside(edit @region, page.start, proof_only(@region))
   proof table_is_unwritten(old self, @lists, @region)
   @snapshot = proof_only(@region)
 }

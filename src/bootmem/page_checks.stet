@@ -39,7 +39,7 @@ fn PageAllocator.will_reclaim(self, unused_page: Area) -> Bool {
     @lists.state(address) is :withheld and not @is_in_use(address)
   }
 
-  claim if result { @lists.can_reserve(@region.area(), unused_page.start) }
+  claim if result { @lists.can_set_aside(@region.area(), unused_page.start) }
   claim result or every address in start..start + @page_size() { @is_retired(address) }
 
   proof @records_are_intact()

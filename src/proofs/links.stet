@@ -311,13 +311,13 @@ proof fn only_tag_changed(
   links_unchanged(before, was, after, region)
 }
 
-// Counting a run in or out, or noting that a page is reserved, leaves the rest as it was.
+// Counting a run in or out, or noting that a page is set aside, leaves the rest as it was.
 proof fn count_is_ignored(before: FreeLists, after: FreeLists, region: Region, order: Order) {
   require before.is_stored_in(region),
     identical(after, FreeLists {
       ..before,
       free_counts: after.free_counts,
-      has_reserved: after.has_reserved,
+      has_set_aside: after.has_set_aside,
     })
 
   claim after.is_stored_in(region) and (1 << order) * after.page_size == after.size_of(order)

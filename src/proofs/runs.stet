@@ -109,7 +109,7 @@ spec fn FreeLists.sets_run(self, after: FreeLists, bounds: Area, cell: Cell) -> 
     and identical(after.zones, @zones)
     and identical(after.cells, @cells.painted(cell.start, cell.end, cell))
     and cell.state is not :kept
-    and (cell.state is not :reserved or cell.order == 0)
+    and (cell.state is not :set_aside or cell.order == 0)
     and cell.end == cell.start + @size_of(cell.order)
     and @can_set(bounds, cell.start, cell.order)
 }
@@ -193,7 +193,7 @@ spec fn FreeLists.right_tag(self, address: Int) -> Int {
     :free if is_first_page => free_tag + cell.order
     :taken if is_first_page => taken_tag + cell.order
     :kept => kept_tag
-    :reserved => reserved_tag
+    :set_aside => set_aside_tag
     else => 0
   }
 }
@@ -235,24 +235,24 @@ proof fn hole_is_withheld(lists: FreeLists, region: Region, area: Area) {
   }
 }
 
-// Listed pages in a row have their tags in a row, so the first reserved tag is the first such
-// page's.
-proof fn tags_show_reserved(lists: FreeLists, region: Region, pages: Area, count: Int) {
+// Listed pages in a row have their tags in a row, so a search of those finds the first page
+// that's set aside.
+proof fn tags_show_set_aside(lists: FreeLists, region: Region, pages: Area, count: Int) {
   spec first = lists.tag_place(pages.start)
   spec page = pages.start + count * lists.page_size
 
   require lists.has_right_tags(region), lists.are_listed_pages(region, pages), not pages.is_empty()
-  require count >= 0, every place in first..first + count { region.at(place) != reserved_tag }
+  require count >= 0, every place in first..first + count { region.at(place) != set_aside_tag }
   require first + count == lists.tags_end(pages)
-    or (first + count < lists.tags_end(pages) and region.at(first + count) == reserved_tag)
+    or (first + count < lists.tags_end(pages) and region.at(first + count) == set_aside_tag)
 
-  claim every address in pages.start..page { lists.state(address) is not :reserved }
+  claim every address in pages.start..page { lists.state(address) is not :set_aside }
   claim if first + count == lists.tags_end(pages) {
     page == pages.end
   } else {
     pages.start <= page < pages.end
       and is_aligned(page, lists.page_size)
-      and every address in page..page + lists.page_size { lists.state(address) is :reserved }
+      and every address in page..page + lists.page_size { lists.state(address) is :set_aside }
   }
 
   tags_are_in_a_row(lists, pages, pages.end - 1)
@@ -260,7 +260,9 @@ proof fn tags_show_reserved(lists: FreeLists, region: Region, pages: Area, count
   ranks_grow(lists.index, last, last + 1)
   nth_page(pages.start, count, pages.end, lists.page_size)
   prove every address in pages.start..pages.end {
-    if address < page + lists.page_size { (lists.state(address) is :reserved) == (address >= page) }
+    if address < page + lists.page_size {
+      (lists.state(address) is :set_aside) == (address >= page)
+    }
   } by {
     nth_page(pages.start, count, address, lists.page_size)
   }

@@ -46,13 +46,15 @@ spec fn PageAllocator.is_in_table(self, address: Int) -> Bool {
   @usage(address) is :directory or (@usage(address) is :span_table and @boot_table is not none)
 }
 
-// Whether `reserve_page` has marked a byte's page, which was free or still to be reclaimed.
+// Whether `reserve_page` has marked a byte's page in the directory. It marks only a page that was
+// free or still to be reclaimed. That's not the usage `:reserved`, which is settled at the
+// handover.
 pub spec fn PageAllocator.is_set_aside(self, address: Int) -> Bool {
-  @lists.state(address) is :reserved
+  @lists.state(address) is :set_aside
 }
 
-// Whether a byte is out of use for good, since its page is set aside or was never to be handed
-// over.
+// Whether a byte is out of use for good, which is what `reserve_page` promises. Its page is either
+// set aside, or needs no mark since it was never to be handed over, as in a hole.
 pub spec fn PageAllocator.is_retired(self, address: Int) -> Bool {
   not (@is_free(address) or @is_in_use(address) or @is_in_permanent_page(address))
     and (@is_set_aside(address)
