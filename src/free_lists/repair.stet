@@ -1,0 +1,73 @@
+// Finding a free run's neighbors when its own links may be damaged.
+part of free_lists
+
+// Returns the links that a free run should have, whatever it holds.
+fn FreeLists.recover_links(
+  self,
+  region: Region,
+  zone: Zone,
+  run: Address,
+  order: Order,
+  sound: ProofOnly<Region>,
+) -> Links {
+  proved require @is_sound_but_for(region, sound, run, order), @zones.zone_of(run) == zone
+  claim result.are_of(sound, run)
+
+  proof links_at(self, sound, run, zone, order)
+  Links {
+    next: @neighbor(region, run, order, next_link, @tails[zone][order], sound),
+    previous: @neighbor(region, run, order, previous_link, @heads[zone][order], sound),
+  }
+}
+
+// Returns where one of a run's links should lead. `list_end` is the list's last run that way.
+fn FreeLists.neighbor(
+  self,
+  region: Region,
+  run: Address,
+  order: Order,
+  link: Int,
+  list_end: Address,
+  sound: ProofOnly<Region>,
+) -> Address {
+  proved require @is_sound_but_for(region, sound, run, order),
+    link == next_link or link == previous_link
+  proved require list_end == no_run or @is_free_run(list_end)
+  proved require if list_end == run { sound.word_at(run + link) == no_run }
+  claim result == sound.word_at(run + link)
+
+  if list_end == run { return no_run }
+  proof other_runs_are_sound(self, region, sound, run, order)
+  back_link = if link == next_link { previous_link } else { next_link }
+
+  // The link is believed only if it leads to another free run, which links back.
+  if region.try_load_address(run + link) is some(other)
+      and other != run
+      and @has_free_run(region, other, order)
+      and region.load_address(other + back_link) == run {
+    proof links_at(self, sound, other, 0, 0)
+    return other
+  }
+
+  // Otherwise the list is walked from its end, and that stops just short of the run.
+  var at = list_end
+  loop {
+    invariant at != run and (at == no_run or @is_free_run(at))
+
+    proof links_at(self, sound, at, 0, 0)
+    nearer = region.load_address(at + back_link)
+    if nearer == run { return at }
+    at = nearer
+  }
+}
+
+// Whether the directory says that a free run of this order starts at an address.
+fn FreeLists.has_free_run(self, region: Region, address: Address, order: Order) -> Bool {
+  proved require @has_right_runs(region)
+  claim if result { @has_run(address, order, :free) }
+
+  if not region.area().has(address) or (address & (@page_size - 1)) != 0 { return false }
+  window = @window_of(address) else return false
+  proof tag_tells(self, region, address)
+  region.byte(@tag_address(window, address)) == free_tag + order
+}
