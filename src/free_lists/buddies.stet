@@ -123,8 +123,7 @@ fn FreeLists.free_buddy(
 
   if not region.area().has(buddy) or not @zones.area(zone).has(buddy) { return none }
   if not window.has(page_of(buddy, @page_size)) { return none }
-  proof tag_tells(self, region, buddy)
-  if region.byte(@tag_address(window, buddy)) != free_tag + order { return none }
+  if @read_tag(region, window, buddy) != tag_for(:free, order) { return none }
   proof run_has_halves(run, @page_size, order, order + 1)
   buddy
 }

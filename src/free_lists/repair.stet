@@ -66,8 +66,7 @@ fn FreeLists.has_free_run(self, region: Region, address: Address, order: Order) 
   proved require @has_right_runs(region)
   claim if result { @has_run(address, order, :free) }
 
-  if not region.area().has(address) or (address & (@page_size - 1)) != 0 { return false }
-  window = @window_of(address) else return false
-  proof tag_tells(self, region, address)
-  region.byte(@tag_address(window, address)) == free_tag + order
+  @starts_page(region, address)
+    and @window_of(address) is some(window)
+    and @read_tag(region, window, address) == tag_for(:free, order)
 }

@@ -1,13 +1,44 @@
 // The directory's bytes, or tags, which say what state each page is in.
 part of free_lists
 
-// A directory's byte is 0, or one of these plus the order of the run that starts at its page.
+type Tag = Int where 0 <= it <= 0xff
+
+const kept_tag = 1
+const set_aside_tag = 2
 const free_tag = 0x40
 const taken_tag = 0x80
 
-// Or it's one of these, if the page holds part of a permanent block or has been set aside.
-const kept_tag = 1
-const set_aside_tag = 2
+// Only a run's first page is tagged as free or taken, along with the run's order. Its other pages
+// have the same tag as one that's withheld.
+table tag_for(state: State, order: Order) -> Tag {
+  :withheld  | _ => 0
+  :kept      | _ => kept_tag
+  :set_aside | _ => set_aside_tag
+  :free      | _ => free_tag + order
+  :taken     | _ => taken_tag + order
+}
+
+// Only this ever decodes a tag. Other code compares one with `tag_for`, which is quicker.
+fn order_if_taken(tag: Tag) -> Order? {
+  if tag >= taken_tag { tag - taken_tag } else { none }
+}
+
+// Returns the tag of the page that has an address.
+inline fn FreeLists.read_tag(self, region: Region, window: Window, address: Address) -> Tag {
+  proved require @is_in_window(window, address), region.area().has(address)
+  proved require @has_right_runs(region)
+  claim result == @right_tag(address)
+  claim if is_aligned(address, @page_size) {
+    every order: Order {
+      (result == tag_for(:free, order)) == @has_run(address, order, :free)
+        and (result == tag_for(:taken, order)) == @has_run(address, order, :taken)
+    }
+  }
+
+  proof tag_at(self, region, address)
+  proof if is_aligned(address, @page_size) { tag_tells(self, region, address) }
+  Int(region.byte(@tag_address(window, address)))
+}
 
 // Records a run's new state in the directory.
 fn FreeLists.set_run(
@@ -46,13 +77,7 @@ fn FreeLists.set_run(
   claim @has_same_other_runs(old self, run)
 
   proof counts_change(self, cell, @state(run) is :free)
-  region.byte(@tag_address(window, run)) = match state {
-    :free => u8(free_tag + order)
-    :taken => u8(taken_tag + order)
-    :set_aside => set_aside_tag
-    else => 0
-  }
-
+  region.byte(@tag_address(window, run)) = u8(tag_for(state, order))
   @cells = proof_only(@cells.painted(run, run + size, cell))
   proof runs_stay_sound(old self, self, region.area(), cell)
   proof runs_stay_joined(old self, self, cell)
@@ -89,7 +114,7 @@ pub fn FreeLists.state_of(self, region: Region, address: Address) -> State {
   claim result == @state(address)
 
   window = @window_of(address) else return :withheld
-  tag = region.byte(@tag_address(window, address))
+  tag = @read_tag(region, window, address)
   if tag == kept_tag { return :kept }
   if tag == set_aside_tag { return :set_aside }
   @run_around(region, window, address)?.state else :withheld
@@ -118,16 +143,17 @@ fn FreeLists.run_around(self, region: Region, window: Window, address: Address) 
     start = align_down(address, size)
     proof rounding_stays_in_run(self, region.area(), window, address, start, order)
     if not region.area().has(start) or not window.has(page_of(start, @page_size)) { break }
-    proof tag_tells(self, region, start)
-    tag = region.byte(@tag_address(window, start))
-    if tag == free_tag + order { return Run { start, order, state: :free } }
-    if tag == taken_tag + order { return Run { start, order, state: :taken } }
+    proof run_is_whole_pages(start, @page_size, order)
+    tag = @read_tag(region, window, start)
+    if tag == tag_for(:free, order) { return Run { start, order, state: :free } }
+    if tag == tag_for(:taken, order) { return Run { start, order, state: :taken } }
     if size >= region.area().size() { break }
   }
 
   none
 }
 
+// Returns the order of the taken run that starts at exactly this address, if there is one.
 fn FreeLists.taken_order(self, region: Region, window: Window, address: Address) -> Order? {
   proved require @is_in_window(window, address)
   proved require @has_right_runs(region)
@@ -138,10 +164,12 @@ fn FreeLists.taken_order(self, region: Region, window: Window, address: Address)
     run_is_whole_pages(address, @page_size, @cells.at(address).order)
   }
 
-  if not region.area().has(address) or (address & (@page_size - 1)) != 0 { return none }
-  proof tag_tells(self, region, address)
-  tag = Int(region.byte(@tag_address(window, address)))
-  if tag >= taken_tag { tag - taken_tag } else { none }
+  if not @starts_page(region, address) { return none }
+  order_if_taken(@read_tag(region, window, address))
+}
+
+fn FreeLists.starts_page(self, region: Region, address: Address) -> Bool {
+  region.area().has(address) and (address & (@page_size - 1)) == 0
 }
 
 // Returns the address of the first of these pages that's set aside.
