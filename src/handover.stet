@@ -97,9 +97,7 @@ pub fn find_fences(table: SpanTable, region: Region, lists: FreeLists) -> Fences
 
     span = table.span(region, row)
     proof crowding_grows(table.usages, lists.page_size, start, span.area.start, span.area.end)
-    if span.usage is :reserved and lists.has_page(region, span.area, is_kept: true) {
-      fences.add(span.area)
-    }
+    if span.usage is :reserved and lists.keeps_any(region, span.area) { fences.add(span.area) }
   }
 
   fences

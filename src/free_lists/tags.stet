@@ -220,37 +220,25 @@ pub fn FreeLists.keeps_all(self, region: Region, area: Area) -> Bool {
       and not area.is_empty()
       and every address in area.start..area.end { @state(address) is :kept })
 
-  region.area().contains(area)
-    and not area.is_empty()
-    and not @has_page(region, area, is_kept: false)
-}
-
-// Whether an area touches a page that's kept, or else one that isn't.
-pub fn FreeLists.has_page(self, region: Region, area: Area, is_kept: Bool) -> Bool {
-  proved require @is_valid(region)
-  claim result == any address in area.start..area.end { (@state(address) is :kept) == is_kept }
-
+  if not region.area().contains(area) or area.is_empty() { return false }
   tags = region.slice(@tags_of(region, area))
-  (first, end) = (page_of(area.start, @page_size), page_of(area.end - 1, @page_size) + 1)
 
   // A page that has no tag is in a hole, so it isn't kept.
-  if not is_kept and tags.size < end - first {
+  if tags.size < page_of(area.end - 1, @page_size) + 1 - page_of(area.start, @page_size) {
     proof hole_is_withheld(self, region, area)
-    return true
+    return false
   }
 
-  found = tags.find_where(tag => (tag == kept_tag) == is_kept)
-  proof if found is some(i) {
-    page = @index.page_at(@index.rank(first) + i, first, end)
-    tag_at(self, region, first_in_page(area, page, @page_size))
-  } else {
-    ranks_grow(@index, first, end)
-    prove every address in area.start..area.end { (@state(address) is :kept) != is_kept } by {
-      touched_pages_are(address, @page_size, area)
-      touched_tags_are(self, address, area)
-      tag_at(self, region, address)
-    }
-  }
+  proof tags_show_kept(self, region, area)
+  tags.all(tag => tag == kept_tag)
+}
 
-  found is not none
+// Whether an area touches a page that's kept.
+pub fn FreeLists.keeps_any(self, region: Region, area: Area) -> Bool {
+  proved require @is_valid(region)
+  claim result == any address in area.start..area.end { @state(address) is :kept }
+
+  tags = region.slice(@tags_of(region, area))
+  proof tags_show_kept(self, region, area)
+  tags.any(tag => tag == kept_tag)
 }

@@ -235,6 +235,40 @@ proof fn hole_is_withheld(lists: FreeLists, region: Region, area: Area) {
   }
 }
 
+// Each of an area's tags is that of a page which it touches, and each such page that's listed has
+// its tag among them.
+proof fn tags_show_kept(lists: FreeLists, region: Region, area: Area) {
+  spec first = page_number(area.start, lists.page_size)
+  spec end = page_number(area.end - 1, lists.page_size) + 1
+  spec from = lists.tag_place(area.start)
+  spec to = lists.tags_end(area)
+
+  require lists.has_right_tags(region), region.area().contains(area), not area.is_empty()
+
+  claim every place in from..to {
+    any address in area.start..area.end {
+      (lists.state(address) is :kept) == (region.at(place) == kept_tag)
+    }
+  } by {
+    pages_are_in_order(area, lists.page_size)
+    page = lists.index.page_at(place - lists.directory.start, first, end)
+    tag_at(lists, region, first_in_page(area, page, lists.page_size))
+  }
+
+  claim every address in area.start..area.end {
+    if lists.state(address) is :kept or to - from >= end - first {
+      from <= lists.tag_place(address) < to
+        and (lists.state(address) is :kept) == (region.at(lists.tag_place(address)) == kept_tag)
+    }
+  } by {
+    pages_are_in_order(area, lists.page_size)
+    ranks_grow(lists.index, first, end)
+    touched_pages_are(address, lists.page_size, area)
+    touched_tags_are(lists, address, area)
+    tag_at(lists, region, address)
+  }
+}
+
 // Listed pages in a row have their tags in a row, so a search of those finds the first page
 // that's set aside.
 proof fn tags_show_set_aside(lists: FreeLists, region: Region, pages: Area, count: Int) {
