@@ -189,9 +189,11 @@ pub fn FreeLists.take_run(
   }
 
   source = try @find_source(region, zone, order, within)
-  Source { whole, run, .. } = source
+  Source { whole, whole_order, run } = source
   window = @window_of(whole) else panic("a free page is listed")
-  @split(edit region, window, zone, source, order, load_links(region, whole), proof_only(region))
+  proof run_at(self, region.area(), whole)
+  @unlink(edit region, window, zone, whole, whole_order)
+  @split(edit region, window, zone, source, order)
 
   spec (split, was) = (self, region)
   @set_run(edit region, window, run, order, :taken)
@@ -261,16 +263,12 @@ pub fn FreeLists.set_aside(
   window = @window_of(page) else panic("only listed pages are set aside")
   if @run_around(region, window, page) is some(run) {
     zone = @zones.at(page)
+    proof run_at(self, region.area(), page)
     proof runs_nest(@page_size, page, 0, run.start, run.order)
-    proof if run.start != page { links_precede_page(self, region, sound, page) }
-    links = if run.start == page {
-      @recover_links(region, zone, page, run.order, sound)
-    } else {
-      load_links(region, run.start)
-    }
-
+    links = @recover_links(region, zone, run, page, sound)
+    @unlink_given(edit region, window, zone, run.start, run.order, links, sound)
     source = Source { whole: run.start, whole_order: run.order, run: page }
-    @split(edit region, window, zone, source, 0, links, sound)
+    @split(edit region, window, zone, source, 0)
     spec uncounted = self
     @free_counts[zone] -= 1
     proof count_is_ignored(uncounted, self, region, 0)

@@ -1,7 +1,7 @@
 // Splitting a run into halves, and joining it to its other half, which is called its buddy.
 part of free_lists
 
-// Unlinks one part of a free run, and leaves the rest free. As a call, this made taking a page a
+// Frees all but one part of a run that has just been unlinked. As a call, this made taking a page a
 // third slower.
 inline fn FreeLists.split(
   edit self,
@@ -10,26 +10,20 @@ inline fn FreeLists.split(
   zone: Zone,
   source: Source,
   part_order: Order,
-  links: Links,
-  sound: ProofOnly<Region>,
 ) {
-  proved require @is_in_window(window, source.whole),
-    @can_supply(source, zone, part_order, anywhere)
-  proved require @is_sound_but_for(region, sound, source.whole, source.whole_order),
-    links.are_of(sound, source.whole)
+  proved require @is_stored_in(region), @is_in_window(window, source.whole)
+  proved require @can_split(region.area(), zone, source, part_order)
   claim @is_stored_in(region) and @wrote_only_own(region, old self, old region)
-  claim @has_split(old self, region.area(), zone, source.run, part_order)
+  claim @has_freed_around(old self, region.area(), zone, source, source.run, part_order)
   claim @is_in_window(window, source.run) and @wrote_only_free(region, old region)
 
   Source { whole, whole_order, run: part } = source
-  proof run_at(self, region.area(), whole)
-  @unlink(edit region, window, zone, whole, whole_order, links, sound)
   var run = whole
   for half in reverse part_order..whole_order {
     // What's withheld is one run, and on each pass the half that doesn't have the part goes back.
-    invariant @has_split(old self, region.area(), zone, run, half) and @is_in_window(window, run)
+    invariant @has_freed_around(old self, region.area(), zone, source, run, half)
     invariant @is_stored_in(region) and @wrote_only_own(region, old self, old region)
-    invariant @wrote_only_free(region, old region)
+    invariant @is_in_window(window, run) and @wrote_only_free(region, old region)
     invariant run <= part and part + @size_of(part_order) <= run + @size_of(half)
 
     proof run_has_halves(run, @page_size, half, half + 1)
@@ -78,7 +72,7 @@ fn FreeLists.release(
     invariant @zones.zone_of(run) == zone and @counts_more(old self, zone, 1 << first_order)
 
     buddy = @free_buddy(region, window, zone, run, order) else break
-    @unlink(edit region, window, zone, buddy, order, load_links(region, buddy), proof_only(region))
+    @unlink(edit region, window, zone, buddy, order)
     run = min(run, buddy)
     order += 1
   }

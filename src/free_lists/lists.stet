@@ -55,8 +55,21 @@ fn load_links(region: Region, run: Address) -> Links {
   }
 }
 
-// Takes a run out of its list. It's given the run's links, and reads none of the run's own bytes.
-fn FreeLists.unlink(
+// Takes a free run out of its list, and withholds it.
+inline fn FreeLists.unlink(
+  edit self,
+  edit region: Region,
+  window: Window,
+  zone: Zone,
+  run: Address,
+  order: Order,
+) {
+  @unlink_given(edit region, window, zone, run, order, load_links(region, run), proof_only(region))
+}
+
+// Does the same, given the run's links. It reads none of the run's own bytes, so those may be
+// damaged. repair.stet says what `sound` is.
+fn FreeLists.unlink_given(
   edit self,
   edit region: Region,
   window: Window,

@@ -1,22 +1,36 @@
 // Finding a free run's neighbors when its own links may be damaged.
+//
+// A page that's being set aside may hold anything, so the lists needn't be valid in the region as
+// it is. The proofs speak of `sound` instead, which is what the region would be if none of that
+// page's cells had failed.
 part of free_lists
 
-// Returns the links that a free run should have, whatever it holds.
+// Returns the links that a free run should have, whatever one of its pages holds.
 fn FreeLists.recover_links(
   self,
   region: Region,
   zone: Zone,
-  run: Address,
-  order: Order,
+  run: Run,
+  bad_page: Address,
   sound: ProofOnly<Region>,
 ) -> Links {
-  proved require @is_sound_but_for(region, sound, run, order), @zones.zone_of(run) == zone
-  claim result.are_of(sound, run)
+  proved require @is_sound_but_for(region, sound, run.start, run.order),
+    @zones.zone_of(run.start) == zone
+  proved require @state(bad_page) is :free, @cells.at(bad_page).start == run.start
+  proved require is_aligned(bad_page, @page_size),
+    differ_only_in(region, sound, bad_page, bad_page + @page_size)
+  claim result.are_of(sound, run.start)
 
-  proof links_at(self, sound, run, zone, order)
+  Run { start, order, .. } = run
+  if bad_page != start {
+    proof links_precede_page(self, region, sound, bad_page)
+    return load_links(region, start)
+  }
+
+  proof links_at(self, sound, start, zone, order)
   Links {
-    next: @neighbor(region, run, order, next_link, @tails[zone][order], sound),
-    previous: @neighbor(region, run, order, previous_link, @heads[zone][order], sound),
+    next: @neighbor(region, start, order, next_link, @tails[zone][order], sound),
+    previous: @neighbor(region, start, order, previous_link, @heads[zone][order], sound),
   }
 }
 

@@ -450,22 +450,43 @@ proof fn starts_valid(lists: FreeLists, region: Region) {
   }
 }
 
-// Whether the only change is that one run's worth of free bytes is now withheld.
-spec fn FreeLists.has_split(
+// Whether a source is a withheld run of the zone, with an aligned part of this order.
+spec fn FreeLists.can_split(self, bounds: Area, zone: Zone, source: Source, order: Order) -> Bool {
+  Source { whole, whole_order, run } = source
+  whole_end = whole + @size_of(whole_order)
+  @can_hold(bounds, whole, whole_order)
+    and @withholds(whole, whole_end)
+    and @zones.zone_of(whole) == zone
+    and order <= whole_order
+    and is_aligned(run, @size_of(order))
+    and whole <= run
+    and run + @size_of(order) <= whole_end
+}
+
+// Whether the only change is that all of a source is now free, apart from one run inside it.
+spec fn FreeLists.has_freed_around(
   self,
   before: FreeLists,
   bounds: Area,
   zone: Zone,
+  source: Source,
   run: Int,
   order: Order,
 ) -> Bool {
-  end = run + @size_of(order)
+  (end, whole_end) = (run + @size_of(order), source.whole + @size_of(source.whole_order))
   @can_hold(bounds, run, order)
-    and @sets_just(before, run, end, :withheld)
-    and (every address in run..end { before.state(address) is :free })
+    and source.whole <= run
+    and end <= whole_end
     and @zones.zone_of(run) == zone
-    and @gains(before, zone, -@size_of(order))
+    and @gains(before, zone, @size_of(source.whole_order) - @size_of(order))
     and @free_counts == before.free_counts
+    and every address: Int {
+      if source.whole <= address < whole_end {
+        @state(address) == if run <= address < end { :withheld } else { :free }
+      } else {
+        @cells.at(address) == before.cells.at(address)
+      }
+    }
 }
 
 // The pages that an area touches, as kept.
