@@ -19,6 +19,7 @@ import ./proofs/alignment {
   buddies_join, one_is_lower_half, runs_nest, starts_smaller_run, bytes_in, first_in_page,
   is_aligned, order_of_size, page_is_in, page_number, page_start, page_touches, pages_are_in_order,
   run_has_halves, run_is_whole_pages, touched_pages_are, whole_pages_are, nth_page, same_page,
+  pages_in_run,
 }
 import ./region { Region, same_word }
 import ./zones { Zone, Zones, max_zones }
@@ -200,7 +201,8 @@ pub fn FreeLists.take_run(
   proof only_tag_changed(split, was, self, region, run)
   spec tagged = self
   @free_counts[zone] -= 1 << order
-  proof count_is_ignored(tagged, self, region, order)
+  proof only_summaries_changed(tagged, self, region)
+  proof pages_in_run(@page_size, order)
   proof counts_stay_right(old self, self, zone, -(1 << order), -@size_of(order))
   Area.at(run, @run_size(order))
 }
@@ -271,7 +273,7 @@ pub fn FreeLists.set_aside(
     @split(edit region, window, zone, source, 0)
     spec uncounted = self
     @free_counts[zone] -= 1
-    proof count_is_ignored(uncounted, self, region, 0)
+    proof only_summaries_changed(uncounted, self, region)
   }
 
   spec (split, was) = (self, region)
@@ -279,7 +281,7 @@ pub fn FreeLists.set_aside(
   proof only_tag_changed(split, was, self, region, page)
   spec tagged = self
   @has_set_aside = true
-  proof count_is_ignored(tagged, self, region, 0)
+  proof only_summaries_changed(tagged, self, region)
   proof counts_stay_right(old self, self, @zones.zone_of(page), -lost, -lost * @page_size)
 }
 

@@ -55,7 +55,8 @@ fn FreeLists.release(
 
   zone = @zones.at(start)
   @free_counts[zone] += 1 << first_order
-  proof count_is_ignored(old self, self, region, first_order)
+  proof only_summaries_changed(old self, self, region)
+  proof pages_in_run(@page_size, first_order)
   var run = start, order = first_order
   loop {
     decreases max_order - order

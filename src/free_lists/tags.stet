@@ -76,7 +76,7 @@ fn FreeLists.set_run(
 
   claim @has_same_other_runs(old self, run)
 
-  proof counts_change(self, cell, @state(run) is :free)
+  proof painting_changes_free_bytes(self, cell, @state(run) is :free)
   region.byte(@tag_address(window, run)) = u8(tag_for(state, order))
   @cells = proof_only(@cells.painted(run, run + size, cell))
   proof runs_stay_sound(old self, self, region.area(), cell)

@@ -17,6 +17,10 @@ pub spec fn bytes_in(page_size: PageSize, order: Order) -> Int {
   page_size << order
 }
 
+pub proof fn pages_in_run(page_size: PageSize, order: Order) {
+  claim (1 << order) * page_size == bytes_in(page_size, order)
+}
+
 proof fn aligned_to_factor(address: Int, size: Int, factor: Int) {
   require size > 0, factor > 0, is_aligned(address, size * factor)
   claim is_aligned(address, size)

@@ -311,8 +311,8 @@ proof fn only_tag_changed(
   links_unchanged(before, was, after, region)
 }
 
-// Counting a run in or out, or noting that a page is set aside, leaves the rest as it was.
-proof fn count_is_ignored(before: FreeLists, after: FreeLists, region: Region, order: Order) {
+// The directory and the links depend on neither the counts nor `has_set_aside`.
+proof fn only_summaries_changed(before: FreeLists, after: FreeLists, region: Region) {
   require before.is_stored_in(region),
     identical(after, FreeLists {
       ..before,
@@ -320,7 +320,7 @@ proof fn count_is_ignored(before: FreeLists, after: FreeLists, region: Region, o
       has_set_aside: after.has_set_aside,
     })
 
-  claim after.is_stored_in(region) and (1 << order) * after.page_size == after.size_of(order)
+  claim after.is_stored_in(region)
 
   runs_unchanged(before, region, after, region)
 }

@@ -375,21 +375,9 @@ spec fn free_below(cells: ByteMap<Cell>, end: Int) -> Int {
   free_below(cells, end - 1) + if cells.at(end - 1).state is :free { 1 } else { 0 }
 }
 
-proof fn count_changes(before: ByteMap<Cell>, cell: Cell, was_free: Bool, end: Int) {
-  require 0 <= cell.start <= cell.end
-  require every address in cell.start..cell.end { (before.at(address).state is :free) == was_free }
-  decreases max(end, 0)
-
-  spec size = min(end, cell.end) - min(end, cell.start)
-  spec after = before.painted(cell.start, cell.end, cell)
-  claim free_below(after, end) - free_below(before, end)
-    == (if cell.state is :free { size } else { 0 }) - (if was_free { size } else { 0 })
-
-  if end > 0 { count_changes(before, cell, was_free, end - 1) }
-}
-
-// The same, below every address at once.
-proof fn counts_change(lists: FreeLists, cell: Cell, was_free: Bool) {
+// Below any address, painting a cell changes the number of free bytes by just the part that's
+// there.
+proof fn painting_changes_free_bytes(lists: FreeLists, cell: Cell, was_free: Bool) {
   require 0 <= cell.start <= cell.end
   require every address in cell.start..cell.end { (lists.state(address) is :free) == was_free }
 
@@ -399,8 +387,22 @@ proof fn counts_change(lists: FreeLists, cell: Cell, was_free: Bool) {
     free_below(after, end) - free_below(lists.cells, end)
       == (if cell.state is :free { size } else { 0 }) - (if was_free { size } else { 0 })
   } by {
-    count_changes(lists.cells, cell, was_free, end)
+    free_below_by_induction(lists.cells, cell, was_free, end)
   }
+}
+
+// The same for one address, by induction on it.
+proof fn free_below_by_induction(before: ByteMap<Cell>, cell: Cell, was_free: Bool, end: Int) {
+  require 0 <= cell.start <= cell.end
+  require every address in cell.start..cell.end { (before.at(address).state is :free) == was_free }
+  decreases max(end, 0)
+
+  spec size = min(end, cell.end) - min(end, cell.start)
+  spec after = before.painted(cell.start, cell.end, cell)
+  claim free_below(after, end) - free_below(before, end)
+    == (if cell.state is :free { size } else { 0 }) - (if was_free { size } else { 0 })
+
+  if end > 0 { free_below_by_induction(before, cell, was_free, end - 1) }
 }
 
 spec fn FreeLists.has_right_counts(self) -> Bool {
@@ -541,5 +543,5 @@ proof fn keeping_is_valid(
   }
 
   links_unchanged(before, was, after, region)
-  counts_change(before, cell, false)
+  painting_changes_free_bytes(before, cell, false)
 }
