@@ -82,9 +82,8 @@ fn SpanTable.make_room(
   }
 
   if new_rows <= @unused_rows(region) and not @lies_in(avoid) { return }
-  proof if @is_valid(region) { homes_are_room(self, region, avoid) }
-  home = usual_home(@count, directory_place, request => @find_room(region, request, avoid))
-  @move_to(edit region, home else fail :no_room_for_table)
+  home = @next_home(region, avoid, directory_place) else fail :no_room_for_table
+  @move_to(edit region, home)
 }
 
 // Does the same for a span that's about to push the directory out. Then the table also needs rows
@@ -206,6 +205,21 @@ fn first_home(spans: Spans, count: Size, directory: Request) -> Area? {
   usual_home(count, last_fit(spans, directory) else nowhere, request => last_fit(spans, request))
 }
 
+// Returns the usual home outside `avoid`, for a table that's moving.
+fn SpanTable.next_home(self, region: Region, avoid: Area, directory_place: Area) -> Area? {
+  claim if result is some(home) { not home.overlaps(avoid) }
+  claim if @is_valid(region) {
+    if result is some(home) {
+      @gives(home, :free)
+    } else {
+      every home: Address { not @could_move_to(home, avoid) }
+    }
+  }
+
+  proof if @is_valid(region) { homes_are_room(self, region, avoid) }
+  usual_home(@count, directory_place, request => @find_room(region, request, avoid))
+}
+
 // Returns a home outside `avoid` that leaves the directory a place outside it too, which may be the
 // table's old home. That's the usual home, unless that one would crowd the directory out.
 fn SpanTable.home_leaving_room(
@@ -227,9 +241,9 @@ fn SpanTable.home_leaving_room(
   // A home leaves the directory a place just if it's above the lowest one, or below the highest.
   lowest = try @find_room_without_tables(region, directory, avoid)
   highest = try @find_room_without_tables(region, Request { ..directory, side: :top }, avoid)
-  proof homes_are_room(self, region, avoid)
-  usual = try usual_home(@count, directory_place, request => @find_room(region, request, avoid))
+  usual = try @next_home(region, avoid, directory_place)
   if lowest.end <= usual.start or usual.end <= highest.start { return usual }
+  proof homes_are_room(self, region, avoid)
   largest_home(@count, lowest, highest, request => @find_room(region, request, avoid))
 }
 
