@@ -3,92 +3,18 @@ import bootmem {
   Area, Block, BootAllocator, Entry, Kind, Lifetime, PageAllocator, Problem, Span, Usage,
 }
 import random { Rng }
+import ./model/bytes { Model, clipped }
+import ./model/tables { directory_place, has_room_for_tables, must_move_table, table_could_move }
 import ./helpers { area, entry, every_other_byte, find, free_by_zone, spans }
 
 const no_span = Span { area: area(0, 0), usage: :reserved }
 
-// The model doesn't say where the allocator's tables go, only that they take bytes that are free.
-type Model {
-  base: Int,
-  page_size: Int,
-  boundaries: List<Int>,
-  directory_size: Int,
-  owners: List<Usage>,
-  contents: List<u8>,
-}
-
-fn Model.new(
-  memory: [u8],
-  base: Int,
-  map: [Entry],
-  page_size: Int,
-  boundaries: [Int] = [],
-) -> Model {
-  var owners = List.filled(memory.size, Usage.reserved)
-  for (kind, usage) in [
-    (Kind.usable, Usage.free),
-    (:temporary, :temporary),
-    (:reserved, :reserved),
-  ] {
-    for entry in map.filter(entry => entry.kind == kind) {
-      end = min(Int(entry.start + entry.size), base + memory.size)
-      for address in max(Int(entry.start), base)..end { owners[address - base] = usage }
-    }
-  }
-
-  directory_size = count_directory_bytes(owners, base, page_size)
-  Model { base, page_size, boundaries, directory_size, owners, contents: copy memory }
-}
-
-// There's one for each page of a bank, and of a hole that isn't among the seven widest.
-fn count_directory_bytes(owners: [Usage], base: Int, page_size: Int) -> Int {
-  var pages = List<Int>(), holes = List<Int>()
-  for at, owner in owners {
-    if owner is not :reserved { pages.push((base + at) / page_size) }
-  }
-
-  pages.dedup()
-  for i in 1..pages.size { holes.push(pages[i] - pages[i - 1] - 1) }
-  pages.size + holes.sum() - holes.sorted().last_items(7).sum()
-}
-
-fn Model.boot(self, edit map: [Entry]) -> BootAllocator {
+fn Model.boot(self) -> BootAllocator {
+  var map = copy @map
   boot = BootAllocator.new(@contents, @base, edit map, @page_size, @boundaries)
-  expect find(boot, :directory)?.start == @directory_place(usages_of(boot))
-  expect (find(boot, :span_table) is not none) == @must_move_table(@owners, no_span)
+  expect find(boot, :directory)?.start == directory_place(self, usages_of(boot))
+  expect (find(boot, :span_table) is not none) == must_move_table(self, @owners, no_span)
   boot
-}
-
-fn Model.zone_of(self, address: Int) -> Int { @boundaries.count(boundary => boundary <= address) }
-
-// Of the places that start in the highest zone, returns the lowest.
-fn Model.permanent_place(self, places: [Int]) -> Int? {
-  places.min_by(start => (-@zone_of(start), start))
-}
-
-fn Model.area(self) -> Area { area(@base, @base + @owners.size) }
-
-fn Model.offsets(self, part: Area) -> List<Int> {
-  List.filled_by(part.size(), i => part.start + i - @base).filter(at => 0 <= at < @owners.size)
-}
-
-// Lists the pages whose every byte is inside the region and passes the test.
-fn Model.pages(self, usages: [Usage], passes: fn(Usage) -> Bool) -> List<Int> {
-  var found = List<Int>()
-  for at in 0..usages.size - @page_size + 1 {
-    if (@base + at) % @page_size == 0 and usages[at..at + @page_size].all(passes) {
-      found.push(@base + at)
-    }
-  }
-
-  found
-}
-
-// Checks that each byte of those usages still holds what it should.
-fn Model.expect_contents(self, memory: [u8], kept: [Usage]) {
-  for at, owner in @owners {
-    if memory[at] != @contents[at] { expect not kept.has(owner) }
-  }
 }
 
 fn usages_of(boot: BootAllocator) -> List<Usage> {
@@ -112,119 +38,27 @@ fn Model.compare(self, boot: BootAllocator) -> List<Usage> {
   usages
 }
 
-// Lists each address in `within` at which `size` free bytes start.
-fn Model.places(self, usages: [Usage], size: Int, align: Int, within: Area) -> List<Int> {
-  var found = List<Int>(), free_run = 0
-  for at, usage in usages {
-    free_run = if usage is :free and within.start <= @base + at < within.end {
-      free_run + 1
-    } else {
-      0
-    }
-
-    start = @base + at + 1 - size
-    if free_run >= size and start % align == 0 { found.push(start) }
-  }
-
-  found
-}
-
-fn Model.painted(self, usages: [Usage], span: Span) -> List<Usage> {
-  var after = copy usages
-  for at in @offsets(span.area) { after[at] = span.usage }
-  after
-}
-
-fn without_directory(usages: [Usage]) -> List<Usage> {
-  usages.map(usage => if usage is :directory { :free } else { usage })
-}
-
-fn count_spans(usages: [Usage]) -> Int {
-  var count = 1
-  for at in 1..usages.size {
-    if usages[at] != usages[at - 1] { count += 1 }
-  }
-
-  count
-}
-
-// Where the directory would go, with its own bytes counted as free.
-fn Model.directory_place(self, usages: [Usage]) -> Int? {
-  @permanent_place(@places(without_directory(usages), @directory_size, 1, @area()))
-}
-
-// Placing the directory takes one more row, or two if it has free bytes on both sides.
-fn Model.rows_with_new_directory(self, usages: [Usage]) -> Int {
-  rest = without_directory(usages)
-  splits_gap = @directory_place(rest) is some(start)
-    and rest.get(start - @base - 1) == :free
-    and rest.get(start - @base + @directory_size) == :free
-  count_spans(rest) + if splits_gap { 2 } else { 1 }
-}
-
-// Whether the table is in a new span's way, or too small for it and the directory.
-fn Model.must_move_table(self, usages: [Usage], span: Span) -> Bool {
-  after = @painted(usages, span)
-  rows = if @has_directory(after) { count_spans(after) } else { @rows_with_new_directory(after) }
-  not keeps_home(usages, after, rows)
-}
-
-fn Model.has_directory(self, usages: [Usage]) -> Bool {
-  usages.count(usage => usage is :directory) == @directory_size
-}
-
-// Whether a change leaves the table all of its home, and that holds this many rows.
-fn keeps_home(before: [Usage], after: [Usage], rows: Int) -> Bool {
-  size = before.count(usage => usage is :span_table)
-  after.count(usage => usage is :span_table) == size
-    and rows <= if size == 0 { 32 } else { size / 8 }
-}
-
-// Whether a new span leaves the directory a place, and the table enough rows where it is.
-fn Model.table_could_stay(self, usages: [Usage], span: Span) -> Bool {
-  var after = @painted(usages, span)
-  if not @has_directory(after) {
-    start = @directory_place(after) else return false
-    directory = Span { area: Area.at(start, @directory_size), usage: :directory }
-    after = @painted(without_directory(after), directory)
-  }
-
-  keeps_home(usages, after, count_spans(after))
-}
-
-// Whether it leaves places for both if the table moves. The table takes only free bytes, and needs
-// six spare rows. The directory may also take its own old place, and the table's.
-fn Model.table_could_move(self, usages: [Usage], span: Span) -> Bool {
-  table_size = (count_spans(usages) + 6) * 8
-  homes = @places(@painted(usages, span), table_size, 8, @area())
-  directories = @places(@painted(@owners, span), @directory_size, 1, @area())
-  if homes.is_empty() or directories.is_empty() { return false }
-
-  // They're put as far apart as they can be.
-  homes[0] + table_size <= directories[directories.size - 1]
-    or directories[0] + @directory_size <= homes[homes.size - 1]
-}
-
 // A new span may be refused for lack of room only if there's no way at all to place the tables.
 fn Model.expect_no_room(self, usages: [Usage], span: Span) {
-  expect not @table_could_stay(usages, span) and not @table_could_move(usages, span)
+  expect not has_room_for_tables(self, usages, span)
 }
 
 fn Model.expect_no_room_to_boot(self) {
-  expect @directory_place(@owners) is none or @must_move_table(@owners, no_span)
-  expect not @table_could_move(@owners, no_span)
+  expect directory_place(self, @owners) is none or must_move_table(self, @owners, no_span)
+  expect not table_could_move(self, @owners, no_span)
 }
 
 fn Model.expect_no_needless_move(self, usages: [Usage], span: Span, boot: BootAllocator) {
   home = spans(boot).first_where(other => other.usage is :span_table)?.area.start
   if home != usages.find(:span_table).map(at => @base + at) {
-    expect @must_move_table(usages, span) or @directory_place(@painted(usages, span)) is none
+    expect must_move_table(self, usages, span)
+      or directory_place(self, @painted(usages, span)) is none
   }
 
   directory = spans(boot).first_where(other => other.usage is :directory)?.area.start
   if directory != usages.find(:directory).map(at => @base + at) {
     expect @offsets(span.area).any(at => usages[at] is :directory)
-    expect directory == @directory_place(usages_of(boot))
+    expect directory == directory_place(self, usages_of(boot))
   }
 }
 
@@ -312,10 +146,6 @@ fn Model.random_bounds(self, edit rng: Rng) -> Area {
     2 => clipped(0, (rng.choice(@boundaries) else (1 << 56)) - 1 + rng.below(3))
     else => area(0, 1 << 56)
   }
-}
-
-fn clipped(start: Int, size: Int) -> Area {
-  area(start.clamp(0, 1 << 56), (start + size).clamp(0, 1 << 56))
 }
 
 // Takes runs until none is left, and scribbles on them. They have to be just the `free` pages.
@@ -545,7 +375,7 @@ test "a whole boot agrees with a model of every byte" (seed: u32) {
   var map = random_map(base, size, edit rng)
   boundaries = random_boundaries(area(base, base + size), page_size, edit rng)
   var model = Model.new(memory, base, map, page_size, boundaries)
-  model.run(model.boot(edit map), rng.below(150), edit rng)
+  model.run(model.boot(), rng.below(150), edit rng)
 }
 
 test "so does a boot with bad cells among its permanent blocks" (seed: u32) {
@@ -556,7 +386,7 @@ test "so does a boot with bad cells among its permanent blocks" (seed: u32) {
   for n in 0..30 + rng.below(10) { map.push(entry(base + 3 * n, base + 3 * n + 1, :reserved)) }
   boundaries = random_boundaries(area(base, base + size), page_size, edit rng)
   var model = Model.new(memory, base, map, page_size, boundaries)
-  model.run(model.boot(edit map), rng.below(30), edit rng)
+  model.run(model.boot(), rng.below(30), edit rng)
 }
 
 test "so does a boot of many small banks" (seed: u32) {
@@ -576,7 +406,7 @@ test "so does a boot of many small banks" (seed: u32) {
   rng.shuffle(edit map)
   boundaries = random_boundaries(area(base, base + size), page_size, edit rng)
   var model = Model.new(memory, base, map, page_size, boundaries)
-  model.run(model.boot(edit map), rng.below(60), edit rng)
+  model.run(model.boot(), rng.below(60), edit rng)
 }
 
 // Returns a map of this many spans, of which the last is free and the rest are a few bytes each.
@@ -605,7 +435,7 @@ test "so does a boot whose map only just fits, or only just doesn't" (seed: u32)
   var map = tight_map(base, rows, area(base + size - gap_size, base + size), edit rng)
   boundaries = random_boundaries(area(base + size - gap_size, base + size), page_size, edit rng)
   var model = Model.new(memory, base, map, page_size, boundaries)
-  boot = model.boot(edit map) catch problem {
+  boot = model.boot() catch problem {
     expect problem == :no_room_for_table
     model.expect_no_room_to_boot()
     return
@@ -637,7 +467,7 @@ test "so does a boot whose tables compete for a few gaps" (seed: u32) {
   if not has_holes { map.push(entry(end, base + size, :temporary)) }
   boundaries = random_boundaries(area(base, base + size), page_size, edit rng)
   var model = Model.new(memory, base, map, page_size, boundaries)
-  var boot = model.boot(edit map) catch :no_room_for_table {
+  var boot = model.boot() catch :no_room_for_table {
     model.expect_no_room_to_boot()
     return
   }
@@ -667,7 +497,7 @@ test "so does a boot with a call that leaves the tables barely enough" (seed: u3
   var map = every_other_byte(16 + rng.below(3), base, :temporary)
   map.push(entry(base + 40, base + size, :usable))
   boundaries = random_boundaries(area(base, base + size), page_size, edit rng)
-  var model = Model.new(memory, base, map, page_size, boundaries), boot = model.boot(edit map)
+  var model = Model.new(memory, base, map, page_size, boundaries), boot = model.boot()
   top = base + size - 100 - rng.below(250)
   model.reserve(edit boot, model.compare(boot), area(top, base + size))
 
