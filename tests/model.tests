@@ -4,6 +4,7 @@ import bootmem {
 }
 import random { Rng }
 import ./model/bytes { Model, clipped }
+import ./model/checked_pages { CheckedPages, expect_refusal_names }
 import ./model/tables { directory_place, has_room_for_tables, must_move_table, table_could_move }
 import ./helpers { area, entry, every_other_byte, find, free_by_zone, spans }
 
@@ -118,20 +119,18 @@ fn Model.reserve(edit self, edit boot: BootAllocator, usages: [Usage], wanted: A
 
   boot.reserve(wanted) catch problem {
     expect problem == if is_in_use { :in_use } else { :no_room_for_table }
-    if is_in_use { expect_true_message([]) } else { @expect_no_room(usages, span) }
+    if is_in_use {
+      expect_refusal_names(problem, holders: [])
+    } else {
+      @expect_no_room(usages, span)
+    }
+
     return
   }
 
   expect not is_in_use
   @expect_no_needless_move(usages, span, boot)
   for at in @offsets(wanted) { (@owners[at], @contents[at]) = (:reserved, before[at]) }
-}
-
-// A refusal as in use has to name whatever is there, which is a block unless it's one of the
-// tables.
-fn expect_true_message(holders: [Usage]) {
-  has_table = holders.any(usage => usage is :span_table | :directory)
-  expect "{Problem.in_use}".contains(if has_table { "the allocator's tables" } else { "a block" })
 }
 
 fn Model.random_area(self, edit rng: Rng, max_size: Int) -> Area {
@@ -148,161 +147,43 @@ fn Model.random_bounds(self, edit rng: Rng) -> Area {
   }
 }
 
-// Takes runs until none is left, and scribbles on them. They have to be just the `free` pages.
-fn Model.take_all(
-  self,
-  free: [Int],
-  edit pages: PageAllocator,
-  edit taken: List<Block>,
-  edit rng: Rng,
-) {
-  var left = Set.of(free)
-  var floors = List.filled(@boundaries.size, 0)
-  while pages.free_pages() > 0 {
-    expect pages.free_pages() == left.size
-    counts = @count_by_zone(left)
-    expect free_by_zone(pages, counts.size) == counts
-    if not floors.is_empty() and rng.below(10) == 0 {
-      zone = rng.below(floors.size)
-      floors[zone] = max(counts[zone] + 2 - rng.below(12), 0)
-      pages.set_floor(zone, floors[zone])
+// Takes runs until none is left, with floors that come and go.
+fn take_all(edit pages: CheckedPages, edit rng: Rng) {
+  while not pages.free.is_empty() {
+    if not pages.floors.is_empty() and rng.below(10) == 0 {
+      zone = rng.below(pages.floors.size)
+      pages.set_floor(zone, max(pages.counts()[zone] + 2 - rng.below(12), 0))
     }
 
     order = rng.below(if rng.below(8) == 0 { 7 } else { 3 })
-    within = @random_bounds(edit rng)
-    runs = @runs(left, order, within).filter(start => {
-      zone = @zone_of(start)
-      reaches_above = zone < @boundaries.size and within.end > @boundaries[zone]
-      not (reaches_above and counts[zone] - (1 << order) < floors[zone])
-    })
-
-    block = pages.allocate(order, within) catch :out_of_memory {
-      expect runs.is_empty()
-      continue
-    }
-
-    expect runs.has(block.area.start) and block.area.size() == @page_size << order
-    expect @zone_of(block.area.start) == runs.map(start => @zone_of(start)).max()
-    pages.bytes(block).copy_from(rng.bytes(block.area.size()))
-    for address in block.area.start..block.area.end by @page_size {
-      expect left.swap_remove(address)
-    }
-
-    taken.push(block)
+    pages.allocate(order, pages.model.random_bounds(edit rng), edit rng)
   }
 
-  for zone in 0..floors.size { pages.set_floor(zone, 0) }
-  expect pages.allocate() fails :out_of_memory
-  expect left.is_empty()
-
-  // Every page is taken now, so one in a hole that borrowed another's tag would look taken too.
-  for address in @pages(@owners, owner => owner is :reserved) {
-    expect pages.block_at(address) is none
-    expect pages.free(address) fails :not_allocated
-  }
+  pages.expect_exhausted()
 }
 
-fn Model.count_by_zone(self, free: Set<Int>) -> List<Int> {
-  List.filled_by(@boundaries.size + 1, zone => free.count(page => @zone_of(page) == zone))
-}
-
-// Lists where each aligned run of free pages starts, unless it crosses a boundary or its bounds.
-fn Model.runs(self, free: Set<Int>, order: Int, within: Area) -> List<Int> {
-  size = @page_size << order
-  free.keys().filter(start => {
-    start % size == 0
-      and within.start <= start <= within.end - size
-      and @zone_of(start) == @zone_of(start + size - 1)
-      and every n in 0..1 << order { free.has(start + n * @page_size) }
-  })
-}
-
-// Counts the reserved areas that share a page with a permanent block.
-fn Model.crowding(self) -> Int {
-  var permanent_pages = Set<Int>(), area_starts = Set<Int>(), start = 0
-  for at, owner in @owners {
-    if owner is :permanent { permanent_pages.add((@base + at) / @page_size) }
-  }
-
-  for at, owner in @owners {
-    if owner is not :reserved {
-      start = at + 1
-    } else if permanent_pages.has((@base + at) / @page_size) {
-      area_starts.add(start)
-    }
-  }
-
-  area_starts.size
-}
-
-// What has been reserved since the handover, and what each of those bytes held at the time.
-type BadBytes = Map<Int, u8>
-
-// Reserves a few pages. `in_use` has the usages of the early blocks and tables that are still live,
-// and `handed_over` has the pages that would be free if none were taken or bad.
-fn Model.reserve_pages(
-  self,
-  usages: [Usage],
-  in_use: [Usage],
-  handed_over: [Int],
-  taken: [Block],
-  edit bad: BadBytes,
-  edit pages: PageAllocator,
-  edit rng: Rng,
-) {
+fn reserve_some_pages(edit pages: CheckedPages, edit rng: Rng) {
   for _ in 0..rng.below(if rng.chance(0.3) { 40 } else { 3 }) {
-    address = @random_area(edit rng, 1).start
-    page = clipped(address / @page_size * @page_size, @page_size)
-    before = copy pages.peek(@area())
-    var counts = free_by_zone(pages, @boundaries.size + 1)
-    if taken.any(block => block.area.has(address))
-        or @offsets(page).any(at => in_use.has(usages[at])) {
-      expect pages.reserve_page(address) fails :in_use
-      expect_true_message(@offsets(page).map(at => usages[at]).filter(usage => in_use.has(usage)))
-      expect pages.peek(@area()) == before
-    } else {
-      pages.reserve_page(address)
-      if handed_over.has(page.start) and not bad.has(page.start) { counts[@zone_of(address)] -= 1 }
-      for at in @offsets(page) { _ = bad.get_or_insert(@base + at, before[at]) }
-      expect pages.block_at(page.start) is none
-      expect pages.free(page.start) fails :not_allocated
-    }
-
-    expect free_by_zone(pages, counts.size) == counts and pages.free_pages() == counts.sum()
+    pages.reserve_page(pages.model.random_area(edit rng, 1).start)
   }
 }
-
-fn good_pages(pages: [Int], bad: BadBytes) -> List<Int> { pages.filter(page => not bad.has(page)) }
 
 fn Model.finish(self, take boot: BootAllocator, edit rng: Rng) {
   usages = @compare(boot)
-  var pages = boot.hand_over(), taken = List<Block>(), bad = BadBytes()
-  first_round = @pages(usages, usage => usage is :free)
-  in_use: List<Usage> = [:permanent, :startup, :span_table, :directory]
-  @reserve_pages(usages, in_use, first_round, taken, edit bad, edit pages, edit rng)
-  @take_all(good_pages(first_round, bad), edit pages, edit taken, edit rng)
+  var pages = CheckedPages.new(self, boot.hand_over(), usages)
+  reserve_some_pages(edit pages, edit rng)
+  take_all(edit pages, edit rng)
 
   // Some pages are still taken when startup memory is reclaimed, and some have been freed.
+  var taken = pages.taken_addresses()
   rng.shuffle(edit taken)
-  for block in taken.split_off(rng.below(taken.size + 1)) { pages.free(block.area.start) }
-  held = taken.map(block => copy pages.bytes(block))
-  @reserve_pages(usages, in_use, first_round, taken, edit bad, edit pages, edit rng)
-  @expect_contents(pages.peek(@area()), [:reserved, :temporary, :permanent, :startup])
+  for address in taken.split_off(rng.below(taken.size + 1)) { pages.free_run(address) }
+  reserve_some_pages(edit pages, edit rng)
+  pages.reclaim()
+  reserve_some_pages(edit pages, edit rng)
 
-  var kept: List<Usage> = [:permanent, :directory]
-  if @crowding() > 32 { kept.push(:span_table) }
-  expected = @pages(usages, usage => usage is not :reserved and not kept.has(usage))
-  expect pages.reclaim() == good_pages(expected, bad).size - good_pages(first_round, bad).size
-  @reserve_pages(usages, kept, expected, taken, edit bad, edit pages, edit rng)
-  for i, block in taken {
-    expect pages.bytes(block) == held[i]
-    pages.free(block.area.start)
-  }
-
-  @take_all(good_pages(expected, bad), edit pages, edit taken, edit rng)
-  memory = pages.peek(@area())
-  @expect_contents(memory, [:reserved, :permanent])
-  expect bad.all((address, byte) => memory[address - @base] == byte)
+  for address in taken { pages.free_run(address) }
+  take_all(edit pages, edit rng)
 }
 
 // The first entry leaves room for the tables, and the rest lie anywhere outside that room.
