@@ -14,14 +14,9 @@ pub fn directory_place(model: Model, usages: [Usage]) -> Int? {
 // uses none.
 pub fn must_move_table(model: Model, usages: [Usage], span: Span) -> Bool {
   after = model.painted(usages, span)
-  rows = rows_used(model, after) else 0
-  least_rows = if has_directory(model, after) {
-    0
-  } else {
-    count_spans(without_directory(after)) + 1
-  }
-
-  not keeps_home(usages, after, max(rows, least_rows))
+  var rows = rows_used(model, after) else 0
+  if not has_directory(model, after) { rows = max(rows, count_spans(without_directory(after)) + 1) }
+  not keeps_home(usages, after, rows)
 }
 
 // Whether there's any way at all to place both tables around a new span.
