@@ -129,7 +129,8 @@ pub fn SpanTable.make_room_for_directory(
   }
 
   // No new home would leave the directory a place, so the span can be marked only if the table
-  // stays. So it may now do without a row that the directory wouldn't use.
+  // stays, and for that it needs just the rows that will be used. If it has to move after all, the
+  // caller finds no place for the directory.
   @make_room(edit region, span_rows + @directory_rows(region, search), avoid, directory_place)
 }
 
@@ -159,8 +160,8 @@ fn SpanTable.has_rows_for_directory(
 }
 
 // How many rows the directory adds in its best place, which is one for each side of it that's left
-// with a free byte. It starts at the bottom of a gap or of a zone, so that's usually one, and
-// that's what it counts as if it has no place.
+// with a free byte. That's usually one, none if it fills its gap, and two if it starts at a zone's
+// boundary in the middle of a gap. With no place at all, it counts as the usual one.
 fn SpanTable.directory_rows(self, region: Region, search: DirectorySearch) -> Int {
   DirectorySearch { request, zones, old_gap, avoid } = search
   best = zones.search(request, part => {
