@@ -55,8 +55,13 @@ fn FreeLists.release(
 
   zone = @zones.at(start)
   @free_counts[zone] += 1 << first_order
-  proof only_summaries_changed(old self, self, region)
-  proof pages_in_run(@page_size, first_order)
+
+  // The count is ahead of the lists until the run is linked, and by just the run's own pages.
+  proof {
+    only_summaries_changed(old self, self, region)
+    pages_in_run(@page_size, first_order)
+  }
+
   var run = start, order = first_order
   loop {
     decreases max_order - order

@@ -35,7 +35,6 @@ inline fn FreeLists.read_tag(self, region: Region, window: Window, address: Addr
     }
   }
 
-  proof tag_at(self, region, address)
   proof if is_aligned(address, @page_size) { tag_tells(self, region, address) }
   Int(region.byte(@tag_address(window, address)))
 }

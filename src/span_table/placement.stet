@@ -244,7 +244,7 @@ fn SpanTable.home_leaving_room(
   highest = try @find_room_without_tables(region, Request { ..directory, side: :top }, avoid)
   usual = try @next_home(region, avoid, directory_place)
   if lowest.end <= usual.start or usual.end <= highest.start { return usual }
-  proof homes_are_room(self, region, avoid)
+  proof homes_are_room(self, region, avoid)  // So if this finds none, there's none.
   largest_home(@count, lowest, highest, request => @find_room(region, request, avoid))
 }
 
