@@ -69,9 +69,9 @@ fn main() {
 
 The allocator keeps two tables of its own. They take up usable bytes, so they explain most of its limits.
 
-**The table** says what every byte of the region is used for. It has a row of 8 bytes for each *span*, which is a stretch of bytes that are all used in one way. Its first 32 rows are in the allocator's record, by which this page means the `BootAllocator` or `PageAllocator` value itself. When it outgrows those, it moves into the region, and doubles each time that it fills. `reclaim` frees it, unless more than 32 reserved areas share pages with permanent blocks. Then it stays, since it's needed to keep blocks off those areas.
+**The table** says what every byte of the region is used for. It has a row of 8 bytes for each *span*, which is a stretch of bytes that are all used in one way. Its first 32 rows are in the allocator's record, by which this page means the `BootAllocator` or `PageAllocator` value itself. When it outgrows those, it moves into the region, and doubles each time that it fills, if there's room. `reclaim` frees it, unless more than 32 reserved areas share pages with permanent blocks. Then it stays, since it's needed to keep blocks off those areas.
 
-**The directory** has a byte for each page, which says whether that page is free, taken or neither. `new` sets it aside, so that the handover can't fail, and it's normally all that the allocator holds in the region after reclaiming. It covers each *bank*, which is a stretch of pages that each have a usable or temporary byte in the map. It leaves out the pages before the first bank, after the last, and in the seven widest *holes* between banks. So up to eight banks cost the same however far apart they are. With more, each page of the other holes costs a byte.
+**The directory** has a byte for each page, which says whether that page is free, taken or neither. `new` gives it a place, so that the handover can't fail, and it's normally all that the allocator holds in the region after reclaiming. It covers each *bank*, which is a stretch of pages that each have a usable or temporary byte in the map. It leaves out the pages before the first bank, after the last, and in the seven widest *holes* between banks. So up to eight banks cost the same however far apart they are. With more, each page of the other holes costs a byte.
 
 Until the handover, both tables move out of an area that you reserve, and out of the way of a block that fits nowhere else.
 

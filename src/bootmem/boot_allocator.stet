@@ -5,7 +5,7 @@ pub unique type BootAllocator {
   region: Region,
   table: SpanTable,
   page_size: PageSize,
-  // This is set aside from the start, so that the handover can't fail. It isn't written until then.
+  // This has a place from the start, so that the handover can't fail. It isn't written until then.
   directory: Area,
   index: PageIndex,
   zones: Zones,
